@@ -1,0 +1,42 @@
+# Notes
+
+## Open questions
+The brief is silent on these. Each line says what the app does until the owner decides otherwise.
+
+- **May the mentor watch cuts before closing?** Yes, those that have been handed in, since the mentor isn't a rival and can't enter. Nobody else may, not even an admin.
+- **Who closes a contest whose mentor has left?** Nobody. The brief gives that to the mentor, and an admin may be a rival. A mentor who is made a trainee still runs the contests that they set.
+- **Is the running time only a maximum?** It has a minimum too, which the mentor sets. Without one, a film of two seconds would get full marks.
+- **May a shot be used twice, or split?** No. A cut has each shot at most once, as one unbroken run of whole seconds.
+
+## Rules that always hold
+Who may see and do what:
+
+| Who | May see | May do |
+|-|-|-|
+| A visitor | Nothing | Join as a trainee, and sign in |
+| A trainee | Open and closed contests, how many cuts each has, their own work, and every cut in a closed contest | Work on one cut for each open contest, hand it in, replace it and withdraw it |
+| A mentor | Also their own drafts, and the cuts handed in to their own contests | Also set, open and close their own contests, write notes on those cuts, and invite or disable trainees |
+| An admin | What a mentor may | Also give out roles |
+
+The film:
+1. A viewer learns a clue if the second that reveals it survives the trim, and not otherwise.
+2. A cut's running time is exactly the sum of its kept seconds.
+3. Nobody comes under suspicion without a clue that the viewer has already seen.
+4. A cut that's handed in uses only the contest's footage, and is within its running time.
+5. A cut's score is the one that the simulated viewer gives it. Nobody can choose a score.
+
+The contest:
+
+6. No rival sees my cut or its score until the mentor closes the contest.
+7. Once a contest is closed, no cut in it is added, changed or removed, and it never reopens.
+8. Only I can change my cut, and a mentor can't enter their own contest.
+9. Everyone gets the same footage and assignment: neither changes once the contest is open.
+10. Only a mentor can set a contest, and only its own mentor can change, open or close it.
+11. Work that I haven't handed in is seen by nobody else, ever.
+12. Only the contest's mentor can write a note on my cut, and only the two of us can read it.
+
+## Other rules
+- A shot's seconds are numbered from 1, and a trim keeps both its first and its last second.
+- Work in the cutting room is saved as it's done, and may be any length. Only a cut that's handed in takes part.
+- Equal scores share a place.
+- Only a draft can be deleted.
