@@ -1,0 +1,89 @@
+// The first screen: every contest that this person may see.
+import icons { Icon }
+import widgets/dialog
+import widgets/relative_time { RelativeTime }
+import ../../src/account
+import ../../src/contests { ListedContest, Stage }
+import ./layout { Field, Shell }
+
+const stages_in_order: [Stage] = [:open, :draft, :closed]
+
+table heading(stage: Stage) -> Str {
+  :open   => "Now cutting"
+  :draft  => "Your drafts"
+  :closed => "Now showing"
+}
+
+table milestone(stage: Stage) -> Str {
+  :open   => "opened"
+  :draft  => "drafted"
+  :closed => "closed"
+}
+
+view ContestsScreen() at "/" in Shell {
+  live listed = await Server.contests.list()
+  live is_mentor = await Server.account.is_mentor()
+  var is_creating = false
+
+  <title>"Contests"</title>
+  <header>
+    <hgroup>
+      <h1>"Contests"</h1>
+      <p>"Everyone gets the same shots. Who looks guilty is up to you."</p>
+    </hgroup>
+    if @is_mentor {
+      <button class="primary" on.click={@is_creating = true}>
+        <Icon name={icons.plus}/>
+        "New contest"
+      </button>
+    }
+  </header>
+  if @listed.is_empty() {
+    <p class="empty">
+      if @is_mentor {
+        "There are no contests yet. Set the first one."
+      } else {
+        "There are no contests yet. When a mentor opens one, it will appear here."
+      }
+    </p>
+  }
+  for stage in stages_in_order if @listed.any(contest => contest.stage == stage) key stage {
+    <section aria-label={heading(stage)}>
+      <h2>{heading(stage)}</h2>
+      <ul class="posters">
+        for contest in @listed if contest.stage == stage { <Poster contest={contest}/> }
+      </ul>
+    </section>
+  }
+  if @is_creating { <NewContestDialog on.close={@is_creating = false}/> }
+}
+
+view Poster(contest: ListedContest) {
+  <li class="card poster">
+    <h3>{contest.story.title}</h3>
+    <p class="premise">{contest.story.premise}</p>
+    <small class="muted">
+      "{contest.mentor} · {milestone(contest.stage)} "
+      <RelativeTime at={contest.since} is_past={true}/>
+    </small>
+  </li>
+}
+
+view NewContestDialog(on.close) {
+  <dialog.Dialog aria-label="New contest" on.close={on.close()}>
+    <form
+      on.submit={
+        _ = await Server.contests.create(form)
+        on.close()
+      }
+    >
+      <h2>"New contest"</h2>
+      <Field label="Title" name="title" required autofocus autocomplete="off"/>
+      <div><label>"Premise" <textarea name="premise" rows="3"></textarea></label></div>
+      <footer>
+        <button type="button" on.click={on.close()}>"Cancel"</button>
+        <button class="primary">"Create draft"</button>
+      </footer>
+    </form>
+  </dialog.Dialog>
+}
