@@ -1,0 +1,38 @@
+// A cut is a list of clips, in the order that they're shown.
+import ./footage { Second }
+
+// The part of a shot that's kept, which includes both `first` and `last`.
+pub data Clip { key shot_id: Int, first: Second, last: Second } where first <= last
+
+pub fn Clip.length(self) -> Int { @last - @first + 1 }
+
+pub fn Clip.keeps(self, second: Int) -> Bool { @first <= second <= @last }
+
+pub fn running_time(clips: [Clip]) -> Int {
+  claim result == clips.sum(clip => clip.last - clip.first + 1)
+
+  clips.sum(clip => clip.length())
+}
+
+// One second of a film. `position` is its clip's place in the cut.
+pub data Frame { position: Size, shot_id: Int, second: Int }
+
+// The film, a second at a time.
+pub fn frames(clips: [Clip]) -> List<Frame> {
+  // The film that's played is exactly as long as the running time, and shows nothing that was cut.
+  claim result.size == running_time(clips)
+  claim every frame in result {
+    clips.get(frame.position) is some(clip)
+      and clip.shot_id == frame.shot_id
+      and clip.first <= frame.second <= clip.last
+  }
+
+  var film = List<Frame>()
+  for position, clip in clips {
+    for second in clip.first..=clip.last {
+      film.push(Frame { position, shot_id: clip.shot_id, second })
+    }
+  }
+
+  film
+}

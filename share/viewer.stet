@@ -1,0 +1,99 @@
+// The simulated viewer. The page runs this while someone edits, and the server runs it to score.
+// A film's seconds are numbered from 1, as a shot's are.
+import ./cut { Clip, running_time }
+import ./footage { Clue, Shot, find_shot }
+
+// A character needs this many points before the viewer suspects them.
+pub const threshold = 20
+
+// How many seconds it takes a clue to fade to nothing.
+pub type Memory = Int where 5 <= it <= 120, "Enter a number from 5 to 120."
+
+// A clue that the viewer learns in the film's second `at`, from the clip at `position`.
+pub data Sighting { at: Int, position: Size, shot_id: Int, clue: Clue }
+
+// The clues that the viewer learns from a cut.
+pub fn sightings(shots: [Shot], clips: [Clip]) -> List<Sighting> {
+  // A clue is only learned if its second is kept, and then just as that second is shown.
+  claim every seen in result {
+    clips.get(seen.position) is some(clip)
+      and clip.shot_id == seen.shot_id
+      and find_shot(shots, clip.shot_id) is some(shot)
+      and shot.clues.has(seen.clue)
+      and clip.first <= seen.clue.second <= clip.last
+      and seen.at == running_time(clips[..seen.position]) + seen.clue.second - clip.first + 1
+  }
+
+  // No clue whose second is kept is missed.
+  claim every position in 0..clips.size {
+    clip = clips[position]
+    if find_shot(shots, clip.shot_id) is some(shot) {
+      every clue in shot.clues {
+        if clip.first <= clue.second <= clip.last {
+          any seen in result { seen.position == position and seen.clue == clue }
+        }
+      }
+    }
+  }
+
+  var learned = List<Sighting>()
+  for position, clip in clips {
+    shot = find_shot(shots, clip.shot_id) else continue
+    elapsed = running_time(clips[..position])
+    for clue in shot.clues {
+      if not clip.keeps(clue.second) { continue }
+      at = elapsed + clue.second - clip.first + 1
+      learned.push(Sighting { at, position, shot_id: shot.id, clue })
+    }
+  }
+
+  learned
+}
+
+// What's left of a clue's points in the film's second `now`. It fades evenly, in whole points, so
+// that the figures on a screen add up exactly.
+pub fn Sighting.pull(self, now: Int, memory: Memory) -> Int {
+  spec points = @clue.strength.points
+  claim if now < @at or now >= @at + memory { result == 0 }
+  claim if now == @at { result == points }
+  claim min(points, 0) <= result <= max(points, 0)
+
+  age = now - @at
+  if 0 <= age < memory { @clue.strength.points * (memory - age) / memory } else { 0 }
+}
+
+pub fn suspicion(learned: [Sighting], character_id: Int, now: Int, memory: Memory) -> Int {
+  // Nobody is under suspicion without a clue against them that's been seen and not yet forgotten.
+  claim result >= 0
+  claim if result > 0 {
+    any seen in learned {
+      seen.clue.character_id == character_id
+        and seen.clue.strength != :alibi
+        and seen.at <= now < seen.at + memory
+    }
+  }
+
+  var total = 0
+  for seen in learned {
+    if seen.clue.character_id == character_id { total += seen.pull(now, memory) }
+  }
+
+  max(total, 0)
+}
+
+// Given each character's suspicion, returns the position of the one whom the viewer suspects. A
+// tie leaves the viewer undecided.
+pub fn prime_suspect(levels: [Int]) -> Size? {
+  claim every i in 0..levels.size {
+    (result == some(i))
+      == (levels[i] >= threshold and every j in 0..levels.size { j == i or levels[j] < levels[i] })
+  }
+
+  for i, level in levels {
+    is_ahead =
+      levels[..i].all(other => other < level) and levels[i + 1..].all(other => other < level)
+    if level >= threshold and is_ahead { return i }
+  }
+
+  none
+}
