@@ -1,6 +1,40 @@
 // What a mentor gives every editor. A form shows the message that follows each `where`.
-import ./footage { Prose, Title }
+import ./assignment { Assignment, Goal }
+import ./footage { Prose, Shot, Title, find_shot }
 
-pub data Story { title: Title, premise: Prose = "" }
+pub type Name = Text
+  where not it.is_blank() and it.char_count() <= 30, "Enter a name of up to 30 characters."
 
-pub data Brief { story: Story }
+pub data Character { key id: Int, name: Name }
+
+// A chart can keep six colors apart.
+pub type Cast = List<Character> where it.size <= 6, "A story can have up to 6 characters."
+
+pub data Story { title: Title, premise: Prose = "", cast: Cast = [] }
+
+pub type Shots = List<Shot> where it.size <= 30, "A contest can have up to 30 shots."
+
+pub data Brief { story: Story, shots: Shots = [], assignment: Assignment = Assignment {} }
+
+// The character's position in the cast, which also chooses their color.
+pub fn Brief.billing(self, character_id: Int) -> Size? {
+  @story.cast.find_where(character => character.id == character_id)
+}
+
+pub fn Brief.name_of(self, character_id: Int) -> Text {
+  @story.cast.first_where(character => character.id == character_id)?.name else "Someone"
+}
+
+// The name for the middle of a sentence, where "The driver" becomes "the driver".
+pub fn Brief.mention(self, character_id: Int) -> Text {
+  name = @name_of(character_id)
+  if name.strip_prefix("The ") is some(rest) { "the {rest}" } else { name }
+}
+
+pub fn Brief.shot_title(self, shot_id: Int) -> Text {
+  find_shot(@shots, shot_id)?.title else "A removed shot"
+}
+
+pub fn Brief.describe(self, goal: Goal) -> Text {
+  "{goal.aim.opening} {@mention(goal.character_id)} {goal.aim.closing}"
+}

@@ -48,7 +48,9 @@ pub data Shot {
 }
 
 pub fn find_shot(shots: [Shot], id: Int) -> Shot? {
-  claim if result is some(found) { found.id == id and shots.has(found) } else {
+  claim if result is some(found) {
+    found.id == id and shots.has(found)
+  } else {
     every shot in shots { shot.id != id }
   }
 

@@ -1,0 +1,63 @@
+// A small contest for every test to share, with figures that are easy to work out by hand.
+import ./assignment { Aim, Assignment, Goal }
+import ./brief { Brief, Character, Story }
+import ./cut { Clip }
+import ./footage { Clue, Second, Shot, Strength }
+
+pub const driver = 1
+pub const niece = 2
+
+pub const garage = 1
+pub const hall = 2
+pub const study = 3
+
+fn clue(second: Second, character_id: Int, strength: Strength, detail: Str) -> Clue {
+  Clue { id: second, second, character_id, strength, detail }
+}
+
+pub fn goal(aim: Aim, character_id: Int) -> Goal { Goal { id: Int(aim), aim, character_id } }
+
+// A clue fades in 10 seconds, so a damning one loses 6 points a second, and an alibi 4.
+pub fn the_will() -> Brief {
+  cast = [Character { id: driver, name: "The driver" }, Character { id: niece, name: "The niece" }]
+  Brief {
+    story: Story { title: "The Will", premise: "Someone has burned it.", cast: copy cast },
+    shots: [
+      Shot {
+        id: garage,
+        title: "Garage",
+        length: 10,
+        clues: [clue(4, driver, :damning, "Ash on his cuff")],
+      },
+      Shot {
+        id: hall,
+        title: "Hall",
+        length: 8,
+        clues: [clue(2, niece, :hint, "She hums"), clue(8, driver, :alibi, "He's outside")],
+      },
+      Shot {
+        id: study,
+        title: "Study",
+        length: 6,
+        clues: [clue(5, niece, :damning, "Her matches")],
+      },
+    ],
+    assignment: Assignment {
+      goals: [goal(:mislead, driver), goal(:unmask, niece)],
+      shortest: 8,
+      longest: 16,
+      memory: 10,
+    },
+  }
+}
+
+pub fn clip(shot_id: Int, first: Second, last: Second) -> Clip { Clip { shot_id, first, last } }
+
+// The driver is suspected for all 7 seconds before the final shot, and the niece at the end.
+pub fn perfect_cut() -> List<Clip> { [clip(garage, 4, 8), clip(hall, 1, 2), clip(study, 5, 6)] }
+
+// The driver is suspected in 7 of the 10 seconds before the final shot, which scores 85.
+pub fn slow_cut() -> List<Clip> { [clip(garage, 1, 10), clip(study, 1, 6)] }
+
+// The driver is suspected in all 7 seconds, but the ending is trimmed away, which scores 50.
+pub fn endless_cut() -> List<Clip> { [clip(garage, 4, 10), clip(study, 1, 4)] }

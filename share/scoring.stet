@@ -1,0 +1,104 @@
+// Scores a cut against its assignment, and names the shots that helped or hurt.
+import ./assignment { Goal }
+import ./brief { Brief }
+import ./cut { Clip }
+import ./screening { Beat, Screening, screen }
+import ./viewer { threshold }
+
+pub type Percent = Int where 0 <= it <= 100
+
+// How a cut did on one goal, which was `met` in that many of the `judged` seconds. A goal that's
+// simply met or not is judged once. `helped` and `hurt` are the ids of shots.
+pub data Mark {
+  goal: Goal,
+  met: Int = 0,
+  judged: Int = 0,
+  helped: Set<Int> = Set(),
+  hurt: Set<Int> = Set(),
+}
+
+// A film of one shot has no seconds before its final one, and earns nothing for them.
+pub fn Mark.percent(self) -> Percent {
+  claim (result == 100) == (0 < @judged <= @met)
+
+  if @judged <= 0 or @met <= 0 { 0 } else if @met >= @judged { 100 } else { @met * 100 / @judged }
+}
+
+// Every goal counts equally.
+pub fn total(percents: [Percent]) -> Percent {
+  // Rounding never gives full marks to a cut that fell short.
+  claim (result == 100) == (percents.size > 0 and every percent in percents { percent == 100 })
+
+  if percents.is_empty() { 0 } else { percents.sum(percent => percent) / percents.size }
+}
+
+pub fn score(brief: Brief, clips: [Clip]) -> Percent {
+  total(marks(brief, screen(brief, clips)).map(mark => mark.percent()))
+}
+
+pub fn marks(brief: Brief, film: Screening) -> List<Mark> {
+  final_position = film.beats.last()?.frame.position else 0
+  build_up = film.beats.filter(beat => beat.frame.position < final_position)
+  ending = film.beats[max(film.beats.size - 1, 0)..]
+
+  brief.assignment.goals.map(goal => match goal.aim {
+    :mislead => mark_suspected(brief, film, goal, build_up)
+    :conceal => mark_overlooked(brief, film, goal, build_up)
+    :plant => mark_planted(film, goal, final_position)
+    :unmask => mark_suspected(brief, film, goal, ending)
+    :clear => mark_overlooked(brief, film, goal, ending)
+  })
+}
+
+fn mark_suspected(brief: Brief, film: Screening, goal: Goal, beats: [Beat]) -> Mark {
+  var mark = Mark { goal, judged: beats.size }
+  for beat in beats {
+    if beat.suspect == goal.character_id {
+      mark.met += 1
+      mark.helped.extend(film.accusing_shots(goal.character_id, beat.at))
+    } else {
+      mark.hurt.extend(obstacles(brief, film, goal.character_id, beat))
+    }
+  }
+
+  mark
+}
+
+// The shots that stand between a character and suspicion: their alibis, and the clues against
+// anyone who looks at least as guilty.
+fn obstacles(brief: Brief, film: Screening, character_id: Int, beat: Beat) -> List<Int> {
+  bar = max(level_of(brief, beat, character_id), threshold)
+  rivals =
+    brief.story.cast.filter(it => it.id != character_id and level_of(brief, beat, it.id) >= bar)
+  film.clearing_shots(character_id, beat.at)
+    + rivals.flat_map(rival => film.accusing_shots(rival.id, beat.at))
+}
+
+fn mark_overlooked(brief: Brief, film: Screening, goal: Goal, beats: [Beat]) -> Mark {
+  var mark = Mark { goal, judged: beats.size }
+  for beat in beats {
+    if level_of(brief, beat, goal.character_id) < threshold {
+      mark.met += 1
+      mark.helped.extend(film.clearing_shots(goal.character_id, beat.at))
+    } else {
+      mark.hurt.extend(film.accusing_shots(goal.character_id, beat.at))
+    }
+  }
+
+  mark
+}
+
+fn mark_planted(film: Screening, goal: Goal, final_position: Int) -> Mark {
+  planted = film.sightings.filter(seen => {
+    seen.position < final_position
+      and seen.clue.character_id == goal.character_id
+      and seen.clue.strength != :alibi
+  })
+
+  helped = Set.of(planted.map(seen => seen.shot_id))
+  Mark { goal, met: min(planted.size, 1), judged: 1, helped }
+}
+
+fn level_of(brief: Brief, beat: Beat, character_id: Int) -> Int {
+  beat.levels[brief.billing(character_id) else panic("a brief's goals only name its cast")]
+}

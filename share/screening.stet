@@ -1,0 +1,68 @@
+// What the viewer makes of a whole cut, second by second, and which shots are responsible.
+import ./brief { Brief }
+import ./cut { Clip, Frame, frames }
+import ./viewer { Memory, Sighting }
+
+// The viewer's mind in the film's second `at`. `levels` is in the cast's order, and `suspect` is a
+// character's id.
+pub data Beat { at: Int, frame: Frame, levels: List<Int>, suspect: Int? }
+
+pub data Screening { sightings: List<Sighting>, beats: List<Beat>, memory: Memory }
+
+pub fn screen(brief: Brief, clips: [Clip]) -> Screening {
+  claim result.beats.size == cut.running_time(clips)
+  claim result.sightings == viewer.sightings(brief.shots, clips)
+
+  sightings = viewer.sightings(brief.shots, clips)
+  var beats = List<Beat>()
+  for index, frame in frames(clips) { beats.push(beat_at(brief, sightings, index + 1, frame)) }
+
+  Screening { sightings, beats, memory: brief.assignment.memory }
+}
+
+fn beat_at(brief: Brief, sightings: [Sighting], at: Int, frame: Frame) -> Beat {
+  (cast, memory) = (brief.story.cast, brief.assignment.memory)
+  levels = cast.map(character => viewer.suspicion(sightings, character.id, at, memory))
+  suspect = viewer.prime_suspect(levels).map(position => cast[position].id)
+  Beat { at, frame, levels, suspect }
+}
+
+// A clue that's still on the viewer's mind, and the points that it has left.
+pub data Reason { seen: Sighting, points: Int }
+
+// The reasons for a character's suspicion in the second `at`, in the order that they were seen.
+pub fn Screening.reasons(self, character_id: Int, at: Int) -> List<Reason> {
+  @sightings
+    .filter(seen => seen.clue.character_id == character_id)
+    .map(seen => Reason { seen, points: seen.pull(at, @memory) })
+    .filter(reason => reason.points != 0)
+    .sorted_by(reason => reason.seen.at)
+}
+
+// The ids of the shots that count against a character in the second `at`.
+pub fn Screening.accusing_shots(self, character_id: Int, at: Int) -> List<Int> {
+  @reasons(character_id, at).filter(reason => reason.points > 0).map(reason => reason.seen.shot_id)
+}
+
+pub fn Screening.clearing_shots(self, character_id: Int, at: Int) -> List<Int> {
+  @reasons(character_id, at).filter(reason => reason.points < 0).map(reason => reason.seen.shot_id)
+}
+
+// Seconds in a row in which the viewer suspects the same character, or nobody.
+pub data Stretch { key first: Int, last: Int, suspect: Int?, shot_ids: Set<Int> = Set() }
+
+pub fn Screening.stretches(self) -> List<Stretch> {
+  var stretches = List<Stretch>()
+  for beat in @beats {
+    if not (stretches.last() is some(latest) and latest.suspect == beat.suspect) {
+      stretches.push(Stretch { first: beat.at, last: beat.at, suspect: beat.suspect })
+    }
+
+    edit stretch = stretches[stretches.size - 1]
+    stretch.last = beat.at
+    suspect = beat.suspect else continue
+    stretch.shot_ids.extend(@accusing_shots(suspect, beat.at))
+  }
+
+  stretches
+}
