@@ -1,4 +1,5 @@
 // What a cut is asked to do, and how long it may take to do it.
+import ./footage { RowId }
 import ./viewer { Memory }
 
 // A goal reads as its aim's `opening`, the character's name and then its `closing`.
@@ -10,7 +11,7 @@ pub table Aim | opening: Str                 | closing: Str {
   clear       | "Viewers overlook"           | "at the very end"
 }
 
-pub data Goal { key id: Int, aim: Aim = :mislead, character_id: Int }
+pub data Goal { key id: RowId, aim: Aim = :mislead, character_id: Int }
 
 pub type Goals = List<Goal> where it.size <= 5, "An assignment can have up to 5 goals."
 

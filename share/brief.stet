@@ -1,11 +1,11 @@
 // What a mentor gives every editor. A form shows the message that follows each `where`.
 import ./assignment { Assignment, Goal }
-import ./footage { Prose, Shot, Title, find_shot }
+import ./footage { Prose, RowId, Shot, Title, find_shot }
 
 pub type Name = Text
   where not it.is_blank() and it.char_count() <= 30, "Enter a name of up to 30 characters."
 
-pub data Character { key id: Int, name: Name }
+pub data Character { key id: RowId, name: Name }
 
 // A chart can keep six colors apart.
 pub type Cast = List<Character> where it.size <= 6, "A story can have up to 6 characters."

@@ -2,6 +2,9 @@
 
 pub const longest_shot = 30
 
+// The page picks these at random for the rows that it adds to a form.
+pub type RowId = Int where 0 <= it < 1 << 50
+
 pub type Title = Text
   where not it.is_blank() and it.char_count() <= 60, "Enter a title of up to 60 characters."
 
@@ -29,7 +32,7 @@ pub table Framing | label: Str {
 }
 
 pub data Clue {
-  key id: Int,
+  key id: RowId,
   second: Second,
   character_id: Int,
   strength: Strength = :lead,
@@ -38,8 +41,9 @@ pub data Clue {
 
 pub type Clues = List<Clue> where it.size <= 5, "A shot can have up to 5 clues."
 
+// The server numbers each shot as it's added.
 pub data Shot {
-  key id: Int,
+  key id: Int = 0,
   title: Title,
   framing: Framing = :medium,
   description: Prose = "",

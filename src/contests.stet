@@ -1,8 +1,10 @@
 // Listing contests, and taking one from a draft to its close.
+import calls { Seen }
 import server/backend { Staff, Tx, User }
 import ../share/brief { Brief, Story }
 import ./access
 import ./account
+import ./review
 import ./state { Contest, State }
 
 pub type Stage = state.Stage
@@ -22,8 +24,57 @@ export query list(user: User, db: State) -> List<ListedContest> {
   listed.sorted_by(contest => contest.since).reversed()
 }
 
+// `still_needed` lists what keeps a draft from opening.
+pub data ShownContest {
+  id: Text,
+  brief: Brief,
+  mentor: Text,
+  stage: Stage,
+  is_mine: Bool,
+  still_needed: List<Text>,
+}
+
+export query one(user: User, db: State, id: Text) -> ShownContest {
+  saved = access.contest(db, user, id)
+  ShownContest {
+    id,
+    brief: saved.brief,
+    mentor: account.name_of(db, saved.mentor_id),
+    stage: saved.stage,
+    is_mine: access.is_mentor_of(user, saved),
+    still_needed: review.still_needed(saved.brief),
+  }
+}
+
 export mutation create(_: Staff, edit db: State, edit tx: Tx, story: Story) -> Text {
+  add_draft(edit db, edit tx, Brief { story })
+}
+
+fn add_draft(edit db: State, edit tx: Tx, take brief: Brief) -> Text {
+  if review.mistake(brief) is some(why) { fail calls.invalid(why) }
   id = tx.new_id()
-  db.contests.insert(id, Contest { mentor_id: tx.user_id, brief: Brief { story }, since: tx.now })
+  db.contests.insert(id, Contest { mentor_id: tx.user_id, brief, since: tx.now })
   id
+}
+
+// Opening can't be undone, so it's refused if the brief isn't the one that the mentor was shown.
+export mutation open(user: User, edit db: State, edit tx: Tx, id: Text, seen: Seen<Brief>) {
+  saved = access.own_draft(db, user, id)
+  seen.check_unchanged(saved.brief)
+  if review.still_needed(saved.brief).first() is some(step) { fail calls.invalid(step) }
+  db.contests.put(id, Contest { ..saved, stage: :open, since: tx.now })
+}
+
+export mutation close(user: User, edit db: State, edit tx: Tx, id: Text) {
+  saved = access.own_contest(db, user, id)
+  match saved.stage {
+    :draft => fail calls.invalid("This contest hasn't been opened yet.")
+    :open => db.contests.put(id, Contest { ..saved, stage: :closed, since: tx.now })
+    :closed => fail calls.invalid("This contest has already closed.")
+  }
+}
+
+export mutation delete(user: User, edit db: State, id: Text, seen: Seen<Brief>) {
+  seen.check_unchanged(access.own_draft(db, user, id).brief)
+  db.contests.remove(id)
 }

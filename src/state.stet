@@ -4,6 +4,7 @@ import server/members
 import server/saved_state
 import server/store
 import ../share/brief { Brief }
+import ./review
 import ./roles { Role }
 
 // A form shows the message that follows each `where`.
@@ -64,5 +65,38 @@ pub State is saved_state.Stored {
     own_contests = contests.all_old_rows(before.contests, it => it.mentor_id == tx.user_id)
     kept_own_contests = tx.keeps_rule("only its mentor changes a contest", own_contests)
     proved require kept_own_contests
+
+    same_footage = contests.all_changes(before.contests, (_, old_contest, new_contest) => {
+      previous = old_contest else return true
+      previous.stage == :draft or new_contest?.brief == previous.brief
+    })
+
+    kept_same_footage = tx.keeps_rule("a brief is fixed once its contest opens", same_footage)
+    proved require kept_same_footage
+
+    moves_on = contests.all_changes(before.contests, (_, old_contest, new_contest) => {
+      may_move(old_contest?.stage, new_contest?.stage)
+    })
+
+    kept_moves_on = tx.keeps_rule("a contest is drafted, opened and closed, in turn", moves_on)
+    proved require kept_moves_on
+  }
+
+  fn invariants(before: State, after: State, edit checks: saved_state.Checks) {
+    is_sound = after.contests.all_new_values(
+      before.contests,
+      contest => copy contest.brief,
+      brief => review.mistake(brief) is none,
+    )
+    checks.guard_rule("the parts of a brief agree with one another", is_sound)
+  }
+}
+
+// A stage of none is for a contest that doesn't exist.
+fn may_move(from: Stage?, to: Stage?) -> Bool {
+  match (from, to) {
+    (none, some(:draft)) | (some(:draft), none) => true
+    (some(:draft), some(:open)) | (some(:open), some(:closed)) => true
+    else => from == to
   }
 }

@@ -1,10 +1,9 @@
 // These tests break each rule in `State.rules` on purpose. The mutations never do, so nothing else
 // would notice if a rule were weakened or removed.
-import ../share/brief { Story }
+import ../share/examples { the_will }
 
 fn contest_by(mentor_id: Str, stage: Stage) -> Contest {
-  brief = Brief { story: Story { title: "The Will" } }
-  Contest { mentor_id, brief, stage, since: Moment.epoch() }
+  Contest { mentor_id, brief: the_will(), stage, since: Moment.epoch() }
 }
 
 // Returns whether the rules let `user_id` make this edit, starting from a State in which Mia has a
@@ -35,4 +34,26 @@ test "only its mentor changes a contest" {
   expect not is_allowed("max", :draft, db => db.contests.remove("1"))
   expect not is_allowed("max", :open, db => db.contests.put("1", contest_by("mia", :closed)))
   expect not is_allowed("max", :draft, db => db.contests.put("1", contest_by("max", :draft)))
+}
+
+test "a brief is fixed once its contest opens" {
+  stage: Stage = each(:draft, :open, :closed)
+  var shortened = contest_by("mia", stage)
+  shortened.brief.shots[0].length = 9
+  expect is_allowed("mia", stage, db => db.contests.put("1", shortened)) == (stage == :draft)
+}
+
+test "a contest is drafted, opened and closed, in turn" {
+  (from, to) = (Stage.all[each(0..3)], Stage.all[each(0..3)])
+  expect is_allowed("mia", from, db => db.contests.put("1", contest_by("mia", to)))
+    == (Int(to) - Int(from) is 0 | 1)
+  expect is_allowed("mia", from, db => db.contests.remove("1")) == (from == :draft)
+  expect is_allowed("mia", from, db => db.contests.put("2", contest_by("mia", to)))
+    == (to == :draft)
+}
+
+test "the parts of a brief agree with one another" {
+  var uncast = contest_by("mia", :draft)
+  uncast.brief.story.cast = []
+  expect not is_allowed("mia", :draft, db => db.contests.put("1", uncast))
 }

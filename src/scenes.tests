@@ -1,0 +1,27 @@
+// What many scenes begin with.
+import calls { Edit, Seen }
+import server/scenarios { TestClient }
+import ../share/assignment { Assignment }
+import ../share/brief { Brief }
+import ../share/examples { the_will }
+import ./contests
+import ./people { invited }
+import ./setup
+
+pub fn mentor(name: Str) -> TestClient { invited(name, :mentor).0 }
+
+pub fn brief_of(viewer: TestClient, id: Str) -> Brief { viewer.send(Server.contests.one(id)).brief }
+
+// Returns the id of a draft that's ready to open.
+pub fn drafted(owner: TestClient, brief: Brief = the_will()) -> Text {
+  id = owner.send(Server.contests.create(brief.story))
+  for shot in brief.shots { owner.send(Server.setup.add_shot(id, shot)) }
+  _ = owner.send(Server.setup.save_assignment(id, Edit.of(Assignment {}, brief.assignment)))
+  id
+}
+
+pub fn opened(owner: TestClient, brief: Brief = the_will()) -> Text {
+  id = drafted(owner, brief)
+  owner.send(Server.contests.open(id, Seen.of(brief)))
+  id
+}
