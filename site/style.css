@@ -6,6 +6,22 @@
 :root { --font-heading: "Iowan Old Style", Charter, Georgia, "Liberation Serif", serif }
 body { overflow-wrap: anywhere }
 
+/* Each character has a color, by their place in the cast. */
+.cast-0 { --who: #6cc2ff }
+.cast-1 { --who: #ff85a8 }
+.cast-2 { --who: #7fdc9c }
+.cast-3 { --who: #c7a4ff }
+.cast-4 { --who: #f2e273 }
+.cast-5 { --who: #ff9f6b }
+
+.tiles {
+  display: grid;
+  grid-template-columns: repeat(auto-fill, minmax(min(20rem, 100%), 1fr));
+  gap: 1rem;
+  padding: 0;
+  list-style: none;
+}
+
 .account-link { display: flex; gap: 0.5rem; align-items: center; color: inherit; text-decoration: none }
 .short-form { max-width: 30rem }
 

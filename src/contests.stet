@@ -5,6 +5,7 @@ import ../share/brief { Brief, Story }
 import ./access
 import ./account
 import ./review
+import ./sample
 import ./state { Contest, State }
 
 pub type Stage = state.Stage
@@ -48,6 +49,15 @@ export query one(user: User, db: State, id: Text) -> ShownContest {
 
 export mutation create(_: Staff, edit db: State, edit tx: Tx, story: Story) -> Text {
   add_draft(edit db, edit tx, Brief { story })
+}
+
+export mutation load_sample(_: Staff, edit db: State, edit tx: Tx) -> Text {
+  add_draft(edit db, edit tx, sample.brief())
+}
+
+// Copies a brief into a new draft, so that the same footage can be given a different assignment.
+export mutation reuse(staff: Staff, edit db: State, edit tx: Tx, id: Text) -> Text {
+  add_draft(edit db, edit tx, access.contest(db, User.of_staff(staff), id).brief)
 }
 
 fn add_draft(edit db: State, edit tx: Tx, take brief: Brief) -> Text {

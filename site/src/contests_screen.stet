@@ -1,5 +1,6 @@
 // The first screen: every contest that this person may see.
 import icons { Icon }
+import router
 import widgets/dialog
 import widgets/relative_time { RelativeTime }
 import ../../src/account
@@ -32,16 +33,24 @@ view ContestsScreen() at "/" in Shell {
       <p>"Everyone gets the same shots. Who looks guilty is up to you."</p>
     </hgroup>
     if @is_mentor {
-      <button class="primary" on.click={@is_creating = true}>
-        <Icon name={icons.plus}/>
-        "New contest"
-      </button>
+      <div class="row">
+        <button
+          class="ghost"
+          on.click={router.push("/contests/{await Server.contests.load_sample()}")}
+        >
+          "Load the sample"
+        </button>
+        <button class="primary" on.click={@is_creating = true}>
+          <Icon name={icons.plus}/>
+          "New contest"
+        </button>
+      </div>
     }
   </header>
   if @listed.is_empty() {
     <p class="empty">
       if @is_mentor {
-        "There are no contests yet. Set the first one."
+        "There are no contests yet. Set the first one, or load the sample to see how it's done."
       } else {
         "There are no contests yet. When a mentor opens one, it will appear here."
       }
@@ -50,7 +59,7 @@ view ContestsScreen() at "/" in Shell {
   for stage in stages_in_order if @listed.any(contest => contest.stage == stage) key stage {
     <section aria-label={heading(stage)}>
       <h2>{heading(stage)}</h2>
-      <ul class="posters">
+      <ul class="tiles">
         for contest in @listed if contest.stage == stage { <Poster contest={contest}/> }
       </ul>
     </section>
@@ -60,7 +69,7 @@ view ContestsScreen() at "/" in Shell {
 
 view Poster(contest: ListedContest) {
   <li class="card poster">
-    <h3>{contest.story.title}</h3>
+    <h3><a href="/contests/{contest.id}">{contest.story.title}</a></h3>
     <p class="premise">{contest.story.premise}</p>
     <small class="muted">
       "{contest.mentor} · {milestone(contest.stage)} "
@@ -73,8 +82,8 @@ view NewContestDialog(on.close) {
   <dialog.Dialog aria-label="New contest" on.close={on.close()}>
     <form
       on.submit={
-        _ = await Server.contests.create(form)
-        on.close()
+        id = await Server.contests.create(form)
+        router.push("/contests/{id}")
       }
     >
       <h2>"New contest"</h2>

@@ -1,0 +1,81 @@
+// The top of each of a contest's screens: its title, its links and its mentor's decisions.
+import calls
+import icons { Icon }
+import router
+import widgets/dialog
+import ../../src/account
+import ../../src/contests { ShownContest }
+
+pub view ContestHeader(contest: ShownContest) {
+  live is_mentor = Server.account.is_mentor()
+
+  <header>
+    <hgroup>
+      <h1>{contest.brief.story.title}</h1>
+      <p class="byline">
+        match contest.stage {
+          :draft => <span class="badge">"Draft"</span>
+          :open => <span class="badge success">"Open"</span>
+          :closed => <span class="badge primary">"Closed"</span>
+        }
+        " Set by {contest.mentor}"
+      </p>
+    </hgroup>
+    <div class="row">
+      if @is_mentor == true and contest.stage != :draft {
+        <button
+          class="ghost"
+          on.click={router.push("/contests/{await Server.contests.reuse(contest.id)}")}
+        >
+          <Icon name={icons.copy_plus}/>
+          "Reuse footage"
+        </button>
+      }
+      if contest.is_mine and contest.stage == :draft { <DraftButtons contest={contest}/> }
+      if contest.is_mine and contest.stage == :open { <CloseButton id={contest.id}/> }
+    </div>
+  </header>
+}
+
+view DraftButtons(contest: ShownContest) {
+  live decision = calls.deciding_on(contest.brief)
+
+  <button
+    class="ghost"
+    on.click={
+      if await dialog.confirm("Delete this draft?", accept: "Delete", is_destructive: true) {
+        await Server.contests.delete(contest.id, @decision.seen)
+        router.push("/")
+      }
+    }
+  >
+    "Delete draft"
+  </button>
+  <button
+    class="primary"
+    disabled={not contest.still_needed.is_empty()}
+    on.click={
+      warning =
+        "Everyone will be able to enter, and the footage and assignment can't change after that."
+      if await dialog.confirm("Open this contest?", detail: warning, accept: "Open it") {
+        await Server.contests.open(contest.id, @decision.seen)
+      }
+    }
+  >
+    "Open contest"
+  </button>
+}
+
+view CloseButton(id: Text) {
+  <button
+    on.click={
+      warning = "Every cut that's been handed in will be locked and shown to everyone. This can't be undone."
+      if await dialog.confirm("Close this contest?", detail: warning, accept: "Close it") {
+        await Server.contests.close(id)
+      }
+    }
+  >
+    <Icon name={icons.lock}/>
+    "Close contest"
+  </button>
+}

@@ -1,0 +1,77 @@
+// Small views that show the parts of a brief, on any screen.
+import ../../share/brief { Brief }
+import ../../share/cut { Clip }
+import ../../share/footage { Clue, Shot }
+
+// As in 1:05.
+pub fn timecode(seconds: Int) -> Text { "{seconds / 60}:{(seconds % 60).zero_pad(2)}" }
+
+pub fn signed(points: Int) -> Text {
+  if points < 0 { "−{-points}" } else { "+{points}" }
+}
+
+// The number in the class `cast-N`, which gives an element the character's color.
+pub fn color_of(brief: Brief, character_id: Int) -> Int { brief.billing(character_id) else 0 }
+
+pub view Who(brief: Brief, id: Int) {
+  <span class="who cast-{color_of(brief, id)}">{brief.name_of(id)}</span>
+}
+
+// A shot as a strip of film, with a cell for each second. Any seconds outside `kept` are dimmed.
+pub view Strip(brief: Brief, shot: Shot, kept: Clip? = none) {
+  <div class="strip" aria-hidden="true">
+    for second in 1..=shot.length key second {
+      <span class="cell" class.dropped={kept?.keeps(second) == false}>
+        for clue in shot.clues if clue.second == second {
+          <i
+            class="pip cast-{color_of(brief, clue.character_id)} {clue.strength.name}"
+            data-tip={clue.detail}
+          ></i>
+        }
+      </span>
+    }
+  </div>
+}
+
+pub view ClueList(brief: Brief, shot: Shot, kept: Clip? = none) {
+  <ul class="clues">
+    for clue in shot.clues.sorted_by(it => it.second) {
+      <ClueLine brief={brief} clue={clue} is_dropped={kept?.keeps(clue.second) == false}/>
+    }
+  </ul>
+}
+
+view ClueLine(brief: Brief, clue: Clue, is_dropped: Bool) {
+  <li class.dropped={is_dropped}>
+    <span class="clue-facts">
+      <Who brief={brief} id={clue.character_id}/>
+      " "
+      <span class="muted">
+        "{clue.strength.label} {signed(clue.strength.points)} at second {clue.second}"
+      </span>
+      if is_dropped { " " <span class="badge">"Cut out"</span> }
+    </span>
+    " "
+    <span class="clue-detail">{clue.detail}</span>
+  </li>
+}
+
+// `children` are the card's buttons.
+pub view ShotCard(brief: Brief, shot: Shot, children: view(), ...li) {
+  <li class="card shot" ...>
+    <div class="shot-heading">
+      <div>
+        <h3>{shot.title}</h3>
+        <small class="muted">"{shot.framing.label} · {shot.length} s"</small>
+      </div>
+      children()
+    </div>
+    if not shot.description.is_blank() { <p class="description">{shot.description}</p> }
+    <Strip brief={brief} shot={shot}/>
+    if shot.clues.is_empty() {
+      <small class="muted">"It has no clues."</small>
+    } else {
+      <ClueList brief={brief} shot={shot}/>
+    }
+  </li>
+}
