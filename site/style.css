@@ -25,6 +25,16 @@ body { overflow-wrap: anywhere }
 .account-link { display: flex; gap: 0.5rem; align-items: center; color: inherit; text-decoration: none }
 .short-form { max-width: 30rem }
 
+/* Forms that have rows to add and remove. */
+dialog.roomy { width: 44rem; max-width: calc(100vw - 2rem) }
+.form-rows { display: grid; gap: 0.6rem }
+.form-row { display: flex; flex-wrap: wrap; gap: 0.6rem; align-items: start }
+.form-row > :not(button) { flex: 1 1 7rem; min-width: 0 }
+.form-row > .wider { flex: 2 1 16rem }
+.form-row :is(input, select) { width: 100% }
+.add-row { justify-self: start }
+.clue-fields { display: grid; gap: 0.6rem; padding: 0.75rem; border-radius: var(--radius); background: var(--muted) }
+
 .sign-in { width: 100%; max-width: 24rem; margin-inline: auto }
 .signed-out { visibility: hidden }
 .sign-in-again { width: 26rem; border: 0; background: none; box-shadow: none }

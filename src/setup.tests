@@ -1,3 +1,4 @@
+import test_tabs { BrowserTab, css }
 import server/scenarios { TestClient }
 import ../share/examples { the_will }
 import ./account { joined, signed_in }
@@ -87,5 +88,102 @@ test "only its mentor closes a contest, once, and only after opening it" {
     mia.send(Server.contests.close(id))
     expect mia.send(Server.contests.close(id)) fails e
       and e.message == "This contest has already closed."
+  })
+}
+
+// ## Through the page
+
+fn describe_shot(tab: BrowserTab, title: Str, length: Str, clue_second: Str, character: Str) {
+  tab.click("Add a shot")
+  tab.type("Title", title)
+  tab.type("Length (s)", length)
+  tab.click("Add a clue")
+  tab.type("At second", clue_second)
+  tab.type("Points to", character)
+  tab.type("What it reveals", "A glance")
+  tab.click("Save")
+}
+
+test "a mentor writes a contest from nothing, and opens it" with test_tabs {
+  play(() => {
+    tab = mentor("mia").open_tab("/")
+    tab.click("New contest")
+    tab.type("Title", "The Cake")
+    tab.click("Create draft")
+    expect tab.is_disabled("Open contest") and tab.count(css(".to-do li")) == 3
+
+    tab.click("Edit the story")
+    for i, name in ["The cook", "Rex"] {
+      tab.click("Add a character")
+      tab.type("Character {i + 1}", name)
+    }
+
+    tab.click("Save")
+    describe_shot(tab, "Kitchen", "12", "3", "The cook")
+    describe_shot(tab, "Kennel", "9", "9", "Rex")
+
+    tab.click("Edit the assignment")
+    tab.click("Add a goal")
+    tab.click("Add a goal")
+    tab.type("Aim of goal 2", "Viewers suspect … at the very end")
+    tab.type("Character in goal 2", "Rex")
+    tab.type("Shortest cut (s)", "15")
+    tab.click("Save")
+
+    tab.click("Open contest")
+    tab.click("Open it")
+    expect tab.texts(css(".byline")) == ["Open Set by mia"] and not tab.is_visible("Add a shot")
+    expect tab.texts(css(".goals li"))
+      == ["Viewers suspect the cook until the final shot", "Viewers suspect Rex at the very end"]
+    expect tab.texts(css(".limits dd")) == ["15 to 45 s", "20 s"]
+    expect tab.texts(css(".clue-facts"))
+      == ["The cook Lead +35 at second 3", "Rex Lead +35 at second 9"]
+  })
+}
+
+test "a mentor's mistakes are explained, and what was typed stays" with test_tabs {
+  play(() => {
+    mia = mentor("mia")
+    tab = mia.open_tab("/contests/{drafted(mia)}")
+    describe_shot(tab, "Attic", "5", "6", "The niece")
+    expect tab.is_visible("“Attic” ends at second 5, so it can't have a clue at second 6.")
+    tab.type("Length (s)", "31")
+    tab.click("Save")
+    expect tab.is_visible("Enter a number from 1 to 30.") and tab.value("Title") == "Attic"
+    tab.click("Cancel")
+
+    tab.click("Edit the story")
+    tab.click("Remove character 1")
+    tab.click("Save")
+    expect tab.is_visible("A clue in “Garage” would point to someone who isn't in the cast.")
+  })
+}
+
+test "a mentor edits one shot and removes another" with test_tabs {
+  play(() => {
+    mia = mentor("mia")
+    tab = mia.open_tab("/contests/{drafted(mia)}")
+    tab.click("Edit Hall")
+    tab.click("Remove clue 1")
+    tab.type("At second", "7")
+    tab.click("Save")
+    tab.click("Remove Garage")
+    tab.click("Remove")
+    expect tab.texts(css(".clue-facts"))
+      == ["The driver Alibi −40 at second 7", "The niece Damning +60 at second 5"]
+  })
+}
+
+test "a form that's left open can't change a contest that has opened meanwhile" with test_tabs {
+  play(() => {
+    mia = mentor("mia")
+    id = drafted(mia)
+    tab = mia.open_tab("/contests/{id}")
+    tab.click("Edit the assignment")
+    tab.type("Longest cut (s)", "99")
+    mia.send(Server.contests.open(id, Seen.of(the_will())))
+    tab.click("Save")
+    expect tab.is_visible("This contest has been opened, so its footage and assignment are fixed.")
+    expect brief_of(mia, id) == the_will()
   })
 }
