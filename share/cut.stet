@@ -1,5 +1,5 @@
 // A cut is a list of clips, in the order that they're shown.
-import ./footage { Second }
+import ./footage { Second, Shot, find_shot }
 
 // The part of a shot that's kept, which includes both `first` and `last`.
 pub data Clip { key shot_id: Int, first: Second, last: Second } where first <= last
@@ -12,6 +12,15 @@ pub fn running_time(clips: [Clip]) -> Int {
   claim result == clips.sum(clip => clip.last - clip.first + 1)
 
   clips.sum(clip => clip.length())
+}
+
+// Whether a cut uses only these shots, each at most once, and no second that they don't have.
+pub fn fits(shots: [Shot], clips: [Clip]) -> Bool {
+  clips.all(clip => {
+    find_shot(shots, clip.shot_id) is some(shot)
+      and clip.last <= shot.length
+      and clips.count(other => other.shot_id == clip.shot_id) == 1
+  })
 }
 
 // One second of a film. `position` is its clip's place in the cut.

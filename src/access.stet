@@ -2,7 +2,11 @@
 // test the user themselves.
 import calls
 import server/backend { User }
+import server/private_rows
+import ../share/cut { Clip }
 import ./state { Contest, State }
+
+// ## Contests
 
 // A draft is its mentor's alone. Once it's open, everyone who is signed in may see it.
 fn may_see(user: User, saved: Contest) -> Bool {
@@ -37,4 +41,29 @@ pub fn own_draft(db: State, user: User, id: Str) -> Contest {
   }
 
   saved
+}
+
+// Returns why the user may not work on a cut for this contest, or none if they may.
+pub fn entry_refusal(user: User, saved: Contest) -> Str? {
+  claim (result is none) == (saved.stage == :open and saved.mentor_id != user.id)
+
+  if is_mentor_of(user, saved) { return "You set this contest, so you can't enter it." }
+  if saved.stage != :open { return "This contest has closed, so its cuts can't change." }
+  none
+}
+
+pub fn contest_to_enter(db: State, user: User, id: Str) -> Contest {
+  saved = contest(db, user, id)
+  if entry_refusal(user, saved) is some(why) { fail calls.forbidden(why) }
+  saved
+}
+
+// ## Private rows
+// main.stet lists these functions as the only ones that can look inside a private row.
+
+pub fn own_bench(db: State, user: User, id: Str) -> List<Clip> {
+  claim if not result.is_empty() { db.benches.row((id, user.id))?.owner == user.id }
+
+  stored = db.benches.get((id, user.id)) else return []
+  stored.read(private_rows.read_as(user.id))?.clips else []
 }

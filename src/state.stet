@@ -1,9 +1,11 @@
 // What the server saves, and the rules that it follows. Rows are held in memory, and each change is
 // synced to a log on disk before the reply is sent.
 import server/members
+import server/private_rows { Private }
 import server/saved_state
 import server/store
 import ../share/brief { Brief }
+import ../share/cut { Clip }
 import ./review
 import ./roles { Role }
 
@@ -16,10 +18,18 @@ pub type Stage = draft | open | closed
 // `since` is when the contest reached its stage.
 pub data Contest { mentor_id: Text, brief: Brief, stage: Stage = :draft, since: Moment }
 
+// An editor's work in progress, which may be any length.
+pub data Bench { clips: List<Clip> }
+
+// A contest's id, and then an editor's.
+pub type EditorKey = (Text, Text)
+
+// A private row belongs to its editor, and only access.stet and the rules can look inside it.
 pub type State {
   // By user id. Show these to others, and not email addresses.
   pub names: store.Table<Text, UserName> = store.Table(),
   pub contests: store.Table<Text, Contest> = store.Table(),  // by id
+  pub benches: store.Table<EditorKey, Private<Bench>> = store.Table(),
 }
 
 pub State is store.Tables
@@ -46,7 +56,7 @@ pub State is saved_state.Stored {
   // nothing is saved. state.tests breaks each one on purpose.
   fn rules(before: State, after: State, edit tx: saved_state.Tx) {
     // A new table won't compile until it's listed here. Give it a rule, or write `name: _`.
-    State { names, contests } = after
+    State { names, contests, benches } = after
 
     only_own_name = names.all_changes(before.names, (member_id, _, _) => member_id == tx.user_id)
     tx.guard_rule(
@@ -80,6 +90,16 @@ pub State is saved_state.Stored {
 
     kept_moves_on = tx.keeps_rule("a contest is drafted, opened and closed, in turn", moves_on)
     proved require kept_moves_on
+
+    own_benches = benches.all_changes(before.benches, ((id, editor_id), _, bench) => {
+      editor_id == tx.user_id
+        and (bench is none or bench?.owner == editor_id)
+        and before.contests.get(id)?.stage == :open
+    })
+
+    kept_own_benches =
+      tx.keeps_rule("only its editor changes work in progress, until the close", own_benches)
+    proved require kept_own_benches
   }
 
   fn invariants(before: State, after: State, edit checks: saved_state.Checks) {

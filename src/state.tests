@@ -1,6 +1,6 @@
 // These tests break each rule in `State.rules` on purpose. The mutations never do, so nothing else
 // would notice if a rule were weakened or removed.
-import ../share/examples { the_will }
+import ../share/examples { perfect_cut, the_will }
 
 fn contest_by(mentor_id: Str, stage: Stage) -> Contest {
   Contest { mentor_id, brief: the_will(), stage, since: Moment.epoch() }
@@ -56,4 +56,13 @@ test "the parts of a brief agree with one another" {
   var uncast = contest_by("mia", :draft)
   uncast.brief.story.cast = []
   expect not is_allowed("mia", :draft, db => db.contests.put("1", uncast))
+}
+
+test "only its editor changes work in progress, until the close" {
+  stage: Stage = each(:draft, :open, :closed)
+  key: EditorKey = ("1", "ann")
+  bench = Private("ann", Bench { clips: perfect_cut() })
+  expect is_allowed("ann", stage, db => db.benches.put(key, bench)) == (stage == :open)
+  expect not is_allowed(each("bo", "mia"), stage, db => db.benches.put(key, bench))
+  expect not is_allowed("ann", stage, db => db.benches.put(key, Private("bo", Bench { clips: [] })))
 }

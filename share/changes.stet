@@ -1,0 +1,34 @@
+// The edits that make a cut. The page applies each at once and the server applies it again, so
+// making the same one twice is harmless.
+import ./cut { Clip }
+
+pub type Change =
+  | add(Clip)
+  | trim(Clip)
+  | move(shot_id: Int, before: Int?)
+  | remove(shot_id: Int)
+  | replace(List<Clip>)
+
+// A change to a shot that has left the cut, as it may have in another tab, does nothing.
+pub fn Change.apply(self, edit clips: List<Clip>) {
+  match self {
+    :add(clip) => if position_of(clips, clip.shot_id) is none { clips.push(clip) }
+    :trim(clip) => if position_of(clips, clip.shot_id) is some(at) { clips[at] = clip }
+    :move(shot_id, before) => move(edit clips, shot_id, before)
+    :remove(shot_id) => clips.retain(clip => clip.shot_id != shot_id)
+    :replace(others) => clips = others
+  }
+}
+
+fn position_of(clips: [Clip], shot_id: Int?) -> Size? {
+  clips.find_where(clip => clip.shot_id == shot_id)
+}
+
+// Puts a shot before another, or else at the end.
+fn move(edit clips: List<Clip>, shot_id: Int, before: Int?) {
+  claim is_permutation(clips, old clips)
+
+  from = position_of(clips, shot_id) else return
+  clip = clips.remove(from)
+  clips.insert(position_of(clips, before) else clips.size, clip)
+}

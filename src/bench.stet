@@ -1,0 +1,24 @@
+// An editor's work in progress, which is saved at each change and shown to nobody else.
+import calls
+import server/backend { User }
+import server/private_rows { Private }
+import ../share/changes { Change }
+import ../share/cut { Clip }
+import ./access
+import ./state { Bench, State }
+
+export query clips(user: User, db: State, id: Text) -> List<Clip> {
+  _ = access.contest(db, user, id)
+  access.own_bench(db, user, id)
+}
+
+export mutation apply(user: User, edit db: State, id: Text, change: Change) {
+  contest = access.contest_to_enter(db, user, id)
+  var edited = access.own_bench(db, user, id)
+  change.apply(edit edited)
+  if not cut.fits(contest.brief.shots, edited) {
+    fail calls.invalid("A cut can only use this contest's footage, and each shot once.")
+  }
+
+  db.benches.put((id, user.id), Private(user.id, Bench { clips: edited }))
+}
