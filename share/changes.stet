@@ -32,3 +32,9 @@ fn move(edit clips: List<Clip>, shot_id: Int, before: Int?) {
   clip = clips.remove(from)
   clips.insert(position_of(clips, before) else clips.size, clip)
 }
+
+pub fn after(clips: [Clip], changes: [Change]) -> List<Clip> {
+  var edited: List<Clip> = copy clips
+  for change in changes { change.apply(edit edited) }
+  edited
+}

@@ -14,6 +14,9 @@ body { overflow-wrap: anywhere }
 .cast-4 { --who: #f2e273 }
 .cast-5 { --who: #ff9f6b }
 
+/* Every screen is as wide as the cutting room, so that a contest's links stay put between them. */
+.shell > main.flow { max-width: 96rem; padding-block: 1rem }
+
 .tiles {
   display: grid;
   grid-template-columns: repeat(auto-fill, minmax(min(20rem, 100%), 1fr));

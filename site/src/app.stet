@@ -6,6 +6,7 @@ import ./layout { Lobby }
 import ./account_screen
 import ./brief_screen
 import ./contests_screen
+import ./cutting_screen
 import ./people_screen
 import ./reset_screens
 import ./sign_in { SignInForm }

@@ -9,7 +9,7 @@ import ../../src/contests { ShownContest }
 pub view ContestHeader(contest: ShownContest) {
   live is_mentor = Server.account.is_mentor()
 
-  <header>
+  <header class="contest-header">
     <hgroup>
       <h1>{contest.brief.story.title}</h1>
       <p class="byline">
@@ -21,6 +21,7 @@ pub view ContestHeader(contest: ShownContest) {
         " Set by {contest.mentor}"
       </p>
     </hgroup>
+    <ContestLinks contest={contest}/>
     <div class="row">
       if @is_mentor == true and contest.stage != :draft {
         <button
@@ -35,6 +36,24 @@ pub view ContestHeader(contest: ShownContest) {
       if contest.is_mine and contest.stage == :open { <CloseButton id={contest.id}/> }
     </div>
   </header>
+}
+
+view ContestLinks(contest: ShownContest) {
+  live section = router.segments().get(2) else ""
+
+  <nav class="contest-links" aria-label="This contest">
+    <a href="/contests/{contest.id}" aria-current={if @section == "" { "page" }}>
+      "Brief"
+    </a>
+    if contest.is_mine or contest.stage == :open {
+      <a
+        href="/contests/{contest.id}/cutting-room"
+        aria-current={if @section == "cutting-room" { "page" }}
+      >
+        "Cutting room"
+      </a>
+    }
+  </nav>
 }
 
 view DraftButtons(contest: ShownContest) {

@@ -1,0 +1,44 @@
+.room {
+  display: grid;
+  grid-template: auto minmax(0, 1fr) / minmax(0, 5fr) minmax(0, 6fr) minmax(0, 8fr);
+  gap: 0.75rem 1rem;
+  height: max(32rem, calc(100dvh - var(--look-bars) - 6.5rem));
+}
+
+.toolbar { display: flex; flex-wrap: wrap; gap: 0.5rem 1.75rem; align-items: center; grid-column: 1 / -1; padding: 0.6rem 1rem }
+.history { --gap: 0 }
+.switcher { display: none }
+
+.pane { position: relative; overflow: hidden auto; padding-inline-end: 0.25rem; scrollbar-width: thin; outline: none }
+
+.pane > h2 {
+  margin-bottom: 0.5rem;
+  color: var(--muted-foreground);
+  font: 600 0.75rem var(--font-sans);
+  letter-spacing: 0.08em;
+  text-transform: uppercase;
+}
+
+.bin { display: grid; gap: 0.6rem; margin: 0; padding: 0; list-style: none }
+.used { background: none }
+
+.running-time { --tone: var(--success); display: grid; gap: 0.3rem; width: 15rem }
+.running-time.under { --tone: var(--muted-foreground) }
+.running-time.over { --tone: var(--destructive) }
+.running-time strong { font-size: 1.25rem; font-variant-numeric: tabular-nums }
+.running-time span { color: var(--tone); font-size: 0.85rem }
+
+.gauge { position: relative; height: 4px; border-radius: 2px; background: var(--secondary) }
+.gauge > div { position: absolute }
+.allowed { inset-block: -3px; border-inline: 2px solid var(--muted-foreground); background: #fff2 }
+.elapsed { inset-block: 0; border-radius: 2px; background: var(--tone); transition: width 0.12s }
+
+@media (width < 64rem) {
+  .room { display: flex; flex-direction: column; height: auto }
+  .switcher { display: flex; position: sticky; top: var(--look-bars); z-index: 2 }
+  .switcher button { flex: 1 }
+  .pane { display: none; overflow: visible; padding: 0 }
+  .pane > h2 { display: none }
+  .showing-footage .footage, .showing-sequence .sequence, .showing-viewer .viewer { display: block }
+  .running-time { flex: 1 1 11rem }
+}

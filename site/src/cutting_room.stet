@@ -1,0 +1,156 @@
+// The footage, the cut and the viewer, side by side. A narrow screen shows one at a time.
+import icons { Icon }
+import extra/undo
+import widgets/shortcuts { Command }
+import ../../share/brief { Brief }
+import ../../share/changes { Change }
+import ../../share/cut { Clip, running_time }
+import ./clip_list { ClipList }
+import ./story_parts { ShotCard }
+
+table Pane | label: Str {
+  footage  | "Footage"
+  sequence | "Your cut"
+}
+
+type Step = back | forward
+
+const commands: List<Command<Step>> = [
+  Command { id: :back, label: "Undo", keys: "mod+z" },
+  Command { id: :forward, label: "Redo", keys: "mod+shift+z" },
+]
+
+// `children` go at the end of the toolbar.
+pub view CuttingRoom(brief: Brief, clips: List<Clip>, on.edit: Change, children: view()) {
+  var history = undo.History<List<Clip>>.new()
+  var listener = shortcuts.Listener()
+  var pane = Pane.footage
+
+  // A trim that's still being dragged shows everywhere, but is only saved when it's let go.
+  var trimming: Clip? = none
+  live shown = if @trimming is some(clip) { changes.after(clips, [:trim(clip)]) } else { clips }
+
+  fn make(change: Change) {
+    @trimming = none
+    if changes.after(clips, [change]) == clips { return }
+    @history.record(clips)
+    on.edit(change)
+  }
+
+  fn travel(step: Step) {
+    var version = copy clips
+    has_moved = if step == :back {
+      @history.undo(edit version)
+    } else {
+      @history.redo(edit version)
+    }
+
+    if has_moved { on.edit(:replace(version)) }
+  }
+
+  <div
+    class="room showing-{@pane.name}"
+    on.keydown={if @listener.press(event, commands) is some(step) { travel(step) }}
+  >
+    <div class="toolbar card">
+      <RunningTime brief={brief} seconds={running_time(@shown)}/>
+      <div class="row history">
+        <button
+          class="ghost icon"
+          aria-label="Undo"
+          data-tip="Undo"
+          disabled={not @history.can_undo()}
+          on.click={travel(:back)}
+        >
+          <Icon name={icons.undo_2}/>
+        </button>
+        <button
+          class="ghost icon"
+          aria-label="Redo"
+          data-tip="Redo"
+          disabled={not @history.can_redo()}
+          on.click={travel(:forward)}
+        >
+          <Icon name={icons.redo_2}/>
+        </button>
+      </div>
+      <div class="row end">children()</div>
+    </div>
+    <div class="segmented switcher" role="group" aria-label="Panes">
+      for choice in Pane.all {
+        <button
+          aria-label="Show {choice.label}"
+          aria-pressed={@pane == choice}
+          on.click={@pane = choice}
+        >
+          {choice.label}
+        </button>
+      }
+    </div>
+    <section class="pane footage" aria-label="Footage">
+      <h2>"Footage"</h2>
+      <Bin brief={brief} clips={clips} on.edit={make(value)}/>
+    </section>
+    <section class="pane sequence" aria-label="Your cut" tabindex="-1">
+      <h2>"Your cut"</h2>
+      <ClipList brief={brief} clips={@shown} on.edit={make(value)} on.preview={@trimming = value}/>
+    </section>
+  </div>
+}
+
+view Bin(brief: Brief, clips: [Clip], on.edit: Change) {
+  <ul class="bin">
+    for shot in brief.shots {
+      is_used = clips.any(clip => clip.shot_id == shot.id)
+      <ShotCard brief={brief} shot={shot} class.used={is_used}>
+        <button
+          class="small"
+          aria-label="Use {shot.title}"
+          aria-pressed={is_used}
+          on.click={
+            whole = Clip { shot_id: shot.id, first: 1, last: shot.length }
+            on.edit(if is_used { :remove(shot.id) } else { :add(whole) })
+          }
+        >
+          if is_used {
+            <Icon name={icons.check}/> "In cut"
+          } else {
+            <Icon name={icons.plus}/> "Use"
+          }
+        </button>
+      </ShotCard>
+    }
+  </ul>
+}
+
+view RunningTime(brief: Brief, seconds: Int) {
+  live shortest = brief.assignment.shortest
+  live longest = brief.assignment.longest
+
+  // The gauge runs on for a quarter past the limit.
+  fn percent(time: Int) -> Int { min(time * 80 / @longest, 100) }
+
+  <div class="running-time" class.over={seconds > @longest} class.under={seconds < @shortest}>
+    <p>
+      <strong>"{seconds} s"</strong>
+      " "
+      <span>
+        if seconds > @longest {
+          "{seconds - @longest} s over the limit of {@longest}"
+        } else if seconds < @shortest {
+          "{@shortest - seconds} s short of {@shortest}"
+        } else {
+          "within {@shortest} to {@longest} s"
+        }
+      </span>
+    </p>
+    <div class="gauge" aria-hidden="true">
+      <div
+        class="allowed"
+        style.left="{percent(@shortest)}%"
+        style.right="{100 - percent(@longest)}%"
+      ></div>
+      <div class="elapsed" style.width="{percent(seconds)}%"></div>
+    </div>
+  </div>
+}

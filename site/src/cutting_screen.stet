@@ -1,0 +1,50 @@
+// Where an editor makes a cut, and where a mentor tries out their own assignment.
+import ../../share/changes
+import ../../share/cut { Clip }
+import ../../src/bench
+import ../../src/contests { ShownContest }
+import ./contest_header { ContestHeader }
+import ./cutting_room { CuttingRoom }
+import ./layout { Shell }
+
+view CuttingScreen(id: Text) at "/contests/{id}/cutting-room" in Shell {
+  live contest = await Server.contests.one(id)
+  live saved = await Server.bench.clips(id)
+
+  <title>"Cutting {@contest.brief.story.title}"</title>
+  <ContestHeader contest={@contest}/>
+  if @contest.is_mine {
+    <TryOut contest={@contest}/>
+  } else if @contest.stage == :open {
+    <Bench contest={@contest} saved={@saved}/>
+  } else {
+    <p class="empty">"This contest has closed, so its cuts can't change."</p>
+  }
+}
+
+// Draws the changes that are still on their way too, so that editing never waits for the server.
+view Bench(contest: ShownContest, saved: List<Clip>) {
+  live unsaved = Server.bench.apply.pending.filter(call => call.args.id == contest.id)
+  live clips = changes.after(saved, @unsaved.map(call => copy call.args.change))
+
+  <CuttingRoom brief={contest.brief} clips={@clips} on.edit={Server.bench.apply(contest.id, value)}>
+    <small class="muted" role="status">
+      if @unsaved.is_empty() { "Work saved" } else { "Saving…" }
+    </small>
+  </CuttingRoom>
+}
+
+view TryOut(contest: ShownContest) {
+  var clips: List<Clip> = []
+
+  // The footage of a draft can change under a try-out, from another tab.
+  live usable = @clips.filter(clip => cut.fits(contest.brief.shots, [clip]))
+
+  <CuttingRoom
+    brief={contest.brief}
+    clips={@usable}
+    on.edit={@clips = changes.after(@usable, [value])}
+  >
+    <small class="muted">"Try your assignment here. Nothing is saved."</small>
+  </CuttingRoom>
+}
