@@ -25,6 +25,9 @@ body { overflow-wrap: anywhere }
   list-style: none;
 }
 
+.score { color: var(--muted-foreground); font-size: 0.85rem; white-space: nowrap }
+.score strong { color: var(--primary-text); font: 600 2.1rem/1 var(--font-heading); font-variant-numeric: lining-nums tabular-nums }
+
 .account-link { display: flex; gap: 0.5rem; align-items: center; color: inherit; text-decoration: none }
 .short-form { max-width: 30rem }
 

@@ -142,3 +142,67 @@ test "a mentor tries out a draft, and nothing is saved" with test_tabs {
     expect titles(tab).is_empty()
   })
 }
+
+// ## What the viewer is shown to think
+
+fn cutting(clips: List<Clip>) -> BrowserTab {
+  (id, ann) = (opened(mentor("mia")), joined("ann"))
+  ann.send(Server.bench.apply(id, :replace(clips)))
+  ann.open_tab("/contests/{id}/cutting-room")
+}
+
+// Returns the points of a character's line on the chart, by their place in the cast.
+fn line(tab: BrowserTab, billing: Int) -> Text? {
+  tab.attribute(css("polyline.cast-{billing}"), "points")
+}
+
+test "the chart and the score follow a trim that drops a clue" with test_tabs {
+  play(() => {
+    tab = cutting(perfect_cut())
+    expect tab.texts(css(".score")) == ["100 out of 100"]
+    expect line(tab, 0) == "1,-60 2,-54 3,-48 4,-42 5,-36 6,-30 7,-24 8,-18 9,-12"
+    expect line(tab, 1) == "1,0 2,0 3,0 4,0 5,0 6,0 7,-15 8,-73 9,-66"
+    expect tab.attribute(css(".plot svg"), "viewBox") == "0.5 -80 9 80"
+    expect tab.texts(css(".suspects span")) == ["The driver", "The niece"]
+    expect tab.texts(css(".band.shots li")) == ["Garage", "Hall", "Study"]
+    expect tab.attribute(css(".dot.cast-0"), "data-tip") == "0:01 Garage: Ash on his cuff (+60)"
+    expect (tab.attribute(css(".dot.cast-0"), "style") else "").contains("bottom: 75")
+
+    tab.type("First second of Garage", "5")
+    expect tab.texts(css(".score")) == ["50 out of 100"] and tab.count(css(".dot")) == 2
+    expect line(tab, 0) == "1,0 2,0 3,0 4,0 5,0 6,0 7,0 8,0"
+  })
+}
+
+test "each goal and each turn names the shots responsible" with test_tabs {
+  play(() => {
+    tab = cutting([clip(garage, 4, 5), clip(hall, 7, 8), clip(study, 1, 4)])
+    expect tab.texts(css(".percent")) == ["75%", "0%"] and tab.texts(css(".score strong")) == ["37"]
+    expect tab.texts(css(".marks .because"))
+      == ["Met in 3 of 4 seconds. Helped by Garage. Hurt by Hall.", "Not met."]
+    tab.click("Turns")
+    expect tab.texts(css(".turns button")) == ["0:01–0:03", "0:04–0:08"]
+    expect tab.texts(css(".turns p"))
+      == ["The driver is suspected, because of Garage.", "Nobody stands out."]
+  })
+}
+
+test "a cut plays a second at a time, and stops at its end" with test_tabs {
+  play(() => {
+    tab = cutting(perfect_cut())
+    tab.click("Play")
+    expect tab.texts(css(".subtitles p")) == ["Ash on his cuff"]
+    wait(7500ms)
+    expect tab.texts(css(".monitor figcaption")) == ["3. Study · Medium · second 5"]
+    expect tab.texts(css(".mind strong")) == ["18", "73"]
+    expect tab.texts(css(".mind .because")) == ["Garage +18", "Hall +13, Study +60"]
+    expect tab.texts(css(".suspected .who")) == ["The niece"]
+    wait(5s)
+    expect tab.is_visible("Play") and tab.is_visible("0:09 / 0:09")
+
+    tab.click("Take out Study")
+    expect tab.is_visible("0:07 / 0:07")
+    tab.type("Playhead", "2")
+    expect tab.texts(css(".mind strong")) == ["54", "0"]
+  })
+}

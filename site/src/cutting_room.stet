@@ -5,12 +5,15 @@ import widgets/shortcuts { Command }
 import ../../share/brief { Brief }
 import ../../share/changes { Change }
 import ../../share/cut { Clip, running_time }
+import ../../share/scoring { score }
 import ./clip_list { ClipList }
+import ./preview { Preview }
 import ./story_parts { ShotCard }
 
 table Pane | label: Str {
   footage  | "Footage"
   sequence | "Your cut"
+  viewer   | "The viewer"
 }
 
 type Step = back | forward
@@ -53,6 +56,7 @@ pub view CuttingRoom(brief: Brief, clips: List<Clip>, on.edit: Change, children:
     on.keydown={if @listener.press(event, commands) is some(step) { travel(step) }}
   >
     <div class="toolbar card">
+      <p class="score"><strong>{score(brief, @shown)}</strong> " out of 100"</p>
       <RunningTime brief={brief} seconds={running_time(@shown)}/>
       <div class="row history">
         <button
@@ -94,6 +98,10 @@ pub view CuttingRoom(brief: Brief, clips: List<Clip>, on.edit: Change, children:
     <section class="pane sequence" aria-label="Your cut" tabindex="-1">
       <h2>"Your cut"</h2>
       <ClipList brief={brief} clips={@shown} on.edit={make(value)} on.preview={@trimming = value}/>
+    </section>
+    <section class="pane viewer" aria-label="The viewer">
+      <h2>"The viewer's suspicions"</h2>
+      <Preview brief={brief} clips={@shown}/>
     </section>
   </div>
 }

@@ -1,0 +1,43 @@
+.chart { display: grid; grid-template-columns: 1.6rem minmax(0, 1fr); gap: 3px 0.4rem; padding-top: 0.5rem }
+
+.axis { position: relative; color: var(--muted-foreground); font-size: 0.7rem }
+.axis span { position: absolute; right: 0; translate: 0 50%; white-space: nowrap }
+
+.plot { position: relative; height: var(--chart-height, 10rem); margin-bottom: 5px; background: #0003; cursor: crosshair; touch-action: pan-y }
+svg { display: block; width: 100%; height: 100%; overflow: visible }
+line, polyline { vector-effect: non-scaling-stroke }
+polyline { fill: none; stroke: var(--who); stroke-width: 2; stroke-linejoin: round }
+polygon { fill: var(--who); opacity: 0.1 }
+.splice { stroke: var(--border) }
+.threshold { stroke: var(--muted-foreground); stroke-dasharray: 3 4 }
+
+.playhead { position: absolute; inset-block: 0; border-left: 1.5px solid var(--primary); pointer-events: none }
+
+.dot {
+  position: absolute;
+  width: 11px;
+  height: 11px;
+  border: 2px solid var(--who);
+  border-radius: 50%;
+  background: var(--who);
+  translate: -50% 50%;
+}
+
+.dot.alibi { background: var(--background) }
+
+.band { display: flex; grid-column: 2; margin: 0; padding: 0; list-style: none; font-size: 0.7rem }
+.band li { flex-basis: 0; min-width: 0; margin: 0; line-height: 1.35rem }
+
+.band span {
+  display: block;
+  overflow: hidden;
+  margin-inline: 1px;
+  border-radius: 3px;
+  text-indent: 0.3rem;
+  text-overflow: ellipsis;
+  white-space: nowrap;
+}
+
+.suspects { min-height: 1.35rem }
+.suspects span { background: var(--who); color: #14110d; font-weight: 600 }
+.shots span { background: var(--secondary) }

@@ -1,0 +1,93 @@
+// The viewer's suspicion of each character, over the length of a film. The drawing is stretched to
+// fit, so its units are seconds and points, and its words and dots are HTML that lies over it.
+import ../../share/brief { Brief }
+import ../../share/cut { Clip, running_time }
+import ../../share/screening { Screening }
+import ../../share/viewer { Sighting, threshold }
+import ./story_parts { color_of, signed, timecode }
+
+// The most points that a chart of this film has room for.
+pub fn ceiling(film: Screening) -> Int {
+  peak = film.beats.filter_map(beat => beat.levels.max()).max() else 0
+  max(peak.ceil_div(40), 2) * 40
+}
+
+fn percent(part: F64, whole: Int) -> F64 { part * 100.0 / F64(whole) }
+
+// `now` is the playhead, which follows the pointer. The film mustn't be empty.
+pub view Chart(brief: Brief, clips: [Clip], film: Screening, top: Int, now: Int, on.seek: Int) {
+  live length = film.beats.size
+
+  <div class="chart">
+    <div class="axis" aria-hidden="true">
+      for points in [0, threshold, top / 2, top] {
+        <span style.bottom="{percent(F64(points), top)}%">{points}</span>
+      }
+    </div>
+    <div
+      class="plot"
+      on.pointermove={on.seek(
+        (event.x * F64(@length) / event.width + 1.0).to_int_clamped(1, @length)
+      )}
+    >
+      <Lines brief={brief} clips={clips} film={film} top={top}/>
+      <div class="playhead" style.left="{percent(F64(now) - 0.5, @length)}%"></div>
+      for seen in film.sightings key (seen.position, seen.clue.id) {
+        <ClueDot brief={brief} film={film} seen={seen} top={top}/>
+      }
+    </div>
+    <ol class="band suspects" aria-hidden="true">
+      for stretch in film.stretches() {
+        <li style.flex-grow={stretch.last - stretch.first + 1}>
+          if stretch.suspect is some(id) {
+            <span class="cast-{color_of(brief, id)}">{brief.name_of(id)}</span>
+          }
+        </li>
+      }
+    </ol>
+    <ol class="band shots" aria-label="Shots">
+      for clip in clips {
+        title = brief.shot_title(clip.shot_id)
+        <li style.flex-grow={clip.length()} data-tip="{title}, {clip.length()} s">
+          <span>{title}</span>
+        </li>
+      }
+    </ol>
+  </div>
+}
+
+view Lines(brief: Brief, clips: [Clip], film: Screening, top: Int) {
+  live length = film.beats.size
+
+  // A second's point is in its middle, so the drawing starts half a second before the first.
+  <svg
+    viewBox="0.5 {-top} {@length} {top}"
+    preserveAspectRatio="none"
+    role="img"
+    aria-label="Suspicion, second by second"
+  >
+    for position in 1..clips.size key position {
+      x = F64(running_time(clips[..position])) + 0.5
+      <line class="splice" x1={x} x2={x} y1={-top} y2="0"/>
+    }
+    <line class="threshold" x1="0.5" x2={F64(@length) + 0.5} y1={-threshold} y2={-threshold}/>
+    for billing, character in brief.story.cast {
+      points = film.beats.map(beat => "{beat.at},{-beat.levels[billing]}").join(" ")
+      <polygon class="cast-{billing}" points="1,0 {points} {@length},0"/>
+      <polyline class="cast-{billing}" points={points}/>
+    }
+  </svg>
+}
+
+view ClueDot(brief: Brief, film: Screening, seen: Sighting, top: Int) {
+  live billing = color_of(brief, seen.clue.character_id)
+  live level = film.beats[seen.at - 1].levels[@billing]
+
+  <i
+    class="dot cast-{@billing}"
+    class.alibi={seen.clue.strength == :alibi}
+    style.left="{percent(F64(seen.at) - 0.5, film.beats.size)}%"
+    style.bottom="{percent(F64(@level), top)}%"
+    data-tip="{timecode(seen.at)} {brief.shot_title(seen.shot_id)}: {seen.clue.detail} ({signed(seen.clue.strength.points)})"
+  ></i>
+}

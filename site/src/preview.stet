@@ -1,0 +1,72 @@
+// The cutting room's viewer, who watches the cut again at every change.
+import widgets/tabs
+import ../../share/brief { Brief }
+import ../../share/cut { Clip }
+import ../../share/scoring
+import ../../share/screening { screen }
+import ./chart { Chart, ceiling }
+import ./projector { Monitor, Transport }
+import ./verdict { Marks, Mind, Turns }
+
+table Report | label: Str {
+  goals      | "Goals"
+  watch      | "Watch"
+  turns      | "Turns"
+}
+
+pub view Preview(brief: Brief, clips: [Clip]) {
+  live film = screen(brief, clips)
+  var playhead = 1
+  var is_playing = false
+  var report = Report.goals
+
+  // A trim can leave the playhead past the end.
+  live beat = @film.beats.get(@playhead - 1) else @film.beats.last()
+
+  task show_screen {
+    run while @is_playing
+
+    @report = :watch
+  }
+
+  <div class="card stack">
+    if @beat is some(beat) {
+      <Chart
+        brief={brief}
+        clips={clips}
+        film={@film}
+        top={ceiling(@film)}
+        now={beat.at}
+        on.seek={if not @is_playing { @playhead = value }}
+      />
+      <Transport
+        now={beat.at}
+        length={@film.beats.size}
+        is_playing={edit @is_playing}
+        on.seek={@playhead = value}
+      />
+      <tabs.Tabs
+        id="report"
+        aria-label="The viewer's report"
+        items={Report.all}
+        selected={@report}
+        on.select={@report = value}
+      >
+        view label(tab) { {tab.label} }
+      </tabs.Tabs>
+      <tabs.Panel id="report" class="stack">
+        match @report {
+          :goals => <Marks brief={brief} marks={scoring.marks(brief, @film)}/>
+          :watch => {
+            <Monitor brief={brief} film={@film} beat={beat}/>
+            <Mind brief={brief} film={@film} beat={beat}/>
+          }
+          :turns => <Turns brief={brief} film={@film} on.seek={@playhead = value}/>
+        }
+      </tabs.Panel>
+    } else {
+      <p class="empty">"The viewer is waiting for the first shot."</p>
+      <Marks brief={brief} marks={scoring.marks(brief, @film)}/>
+    }
+  </div>
+}
