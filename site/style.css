@@ -6,6 +6,9 @@
 :root { --font-heading: "Iowan Old Style", Charter, Georgia, "Liberation Serif", serif }
 body { overflow-wrap: anywhere }
 
+/* Gaps set the spacing here, so text needs no margins of its own. */
+:where(li, .card, figure) :where(p, h3) { margin-block: 0 }
+
 /* Each character has a color, by their place in the cast. */
 .cast-0 { --who: #6cc2ff }
 .cast-1 { --who: #ff85a8 }
@@ -16,6 +19,8 @@ body { overflow-wrap: anywhere }
 
 /* Every screen is as wide as the cutting room, so that a contest's links stay put between them. */
 .shell > main.flow { max-width: 96rem; padding-block: 1rem }
+.shell > main > section { border-top: 1px solid var(--border) }
+@media (width >= 64rem) { .shell > header { padding-inline: max(2.5rem, 50% - 45.5rem) } }
 
 .tiles {
   display: grid;

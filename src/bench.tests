@@ -163,7 +163,7 @@ test "the chart and the score follow a trim that drops a clue" with test_tabs {
     expect line(tab, 0) == "1,-60 2,-54 3,-48 4,-42 5,-36 6,-30 7,-24 8,-18 9,-12"
     expect line(tab, 1) == "1,0 2,0 3,0 4,0 5,0 6,0 7,-15 8,-73 9,-66"
     expect tab.attribute(css(".plot svg"), "viewBox") == "0.5 -80 9 80"
-    expect tab.texts(css(".suspects span")) == ["The driver", "The niece"]
+    expect tab.texts(css(".suspects span")) == ["Driver", "Niece"]
     expect tab.texts(css(".band.shots li")) == ["Garage", "Hall", "Study"]
     expect tab.attribute(css(".dot.cast-0"), "data-tip") == "0:01 Garage: Ash on his cuff (+60)"
     expect (tab.attribute(css(".dot.cast-0"), "style") else "").contains("bottom: 75")
@@ -204,5 +204,6 @@ test "a cut plays a second at a time, and stops at its end" with test_tabs {
     expect tab.is_visible("0:07 / 0:07")
     tab.type("Playhead", "2")
     expect tab.texts(css(".mind strong")) == ["54", "0"]
+    expect tab.texts(css(".legend li")) == ["The driver 54", "The niece 0"]
   })
 }

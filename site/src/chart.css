@@ -1,6 +1,10 @@
-.chart { display: grid; grid-template-columns: 1.6rem minmax(0, 1fr); gap: 3px 0.4rem; padding-top: 0.5rem }
+.chart { display: grid; grid-template-columns: 1.6rem minmax(0, 1fr); gap: 3px 0.4rem }
 
-.axis { position: relative; color: var(--muted-foreground); font-size: 0.7rem }
+.legend { display: flex; flex-wrap: wrap; gap: 0 1rem; grid-column: 1 / -1; margin: 0 0 0.6rem; padding: 0; list-style: none; font-size: 0.8rem }
+.legend li { margin: 0 }
+.legend b { display: inline-block; min-width: 2ch; font-variant-numeric: tabular-nums }
+
+.axis { position: relative; margin-bottom: 5px; color: var(--muted-foreground); font-size: 0.7rem }
 .axis span { position: absolute; right: 0; translate: 0 50%; white-space: nowrap }
 
 .plot { position: relative; height: var(--chart-height, 10rem); margin-bottom: 5px; background: #0003; cursor: crosshair; touch-action: pan-y }

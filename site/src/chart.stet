@@ -4,7 +4,7 @@ import ../../share/brief { Brief }
 import ../../share/cut { Clip, running_time }
 import ../../share/screening { Screening }
 import ../../share/viewer { Sighting, threshold }
-import ./story_parts { color_of, signed, timecode }
+import ./story_parts { Who, color_of, signed, timecode }
 
 // The most points that a chart of this film has room for.
 pub fn ceiling(film: Screening) -> Int {
@@ -14,11 +14,25 @@ pub fn ceiling(film: Screening) -> Int {
 
 fn percent(part: F64, whole: Int) -> F64 { part * 100.0 / F64(whole) }
 
+// A band has little room, so its labels begin with the word that tells them apart.
+fn label(name: Str) -> Text {
+  rest = name.strip_prefix("The ") else return name
+  initial = rest.first_bytes(1)
+  "{initial.upper_ascii()}{rest[initial.size..]}"
+}
+
 // `now` is the playhead, which follows the pointer. The film mustn't be empty.
 pub view Chart(brief: Brief, clips: [Clip], film: Screening, top: Int, now: Int, on.seek: Int) {
   live length = film.beats.size
 
   <div class="chart">
+    <ul class="legend">
+      for billing, character in brief.story.cast {
+        <li>
+          <Who brief={brief} id={character.id}/> " " <b>{film.beats[now - 1].levels[billing]}</b>
+        </li>
+      }
+    </ul>
     <div class="axis" aria-hidden="true">
       for points in [0, threshold, top / 2, top] {
         <span style.bottom="{percent(F64(points), top)}%">{points}</span>
@@ -40,7 +54,7 @@ pub view Chart(brief: Brief, clips: [Clip], film: Screening, top: Int, now: Int,
       for stretch in film.stretches() {
         <li style.flex-grow={stretch.last - stretch.first + 1}>
           if stretch.suspect is some(id) {
-            <span class="cast-{color_of(brief, id)}">{brief.name_of(id)}</span>
+            <span class="cast-{color_of(brief, id)}">{label(brief.name_of(id))}</span>
           }
         </li>
       }
@@ -49,7 +63,7 @@ pub view Chart(brief: Brief, clips: [Clip], film: Screening, top: Int, now: Int,
       for clip in clips {
         title = brief.shot_title(clip.shot_id)
         <li style.flex-grow={clip.length()} data-tip="{title}, {clip.length()} s">
-          <span>{title}</span>
+          <span>{label(title)}</span>
         </li>
       }
     </ol>

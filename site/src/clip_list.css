@@ -1,4 +1,4 @@
-.clip { display: grid; flex: 1; gap: 0.35rem; min-width: 0 }
+.clip { display: grid; flex: 1; gap: 0.35rem; min-width: 0; padding: 0.5rem 0.35rem 0.5rem 0 }
 .clip-heading { display: flex; gap: 0.4rem; align-items: start }
 .clip-heading > :first-child { flex: 1; min-width: 0 }
 .clip h3 { font: 600 1.15rem/1.25 var(--font-heading) }

@@ -1,5 +1,6 @@
 .contest-header { display: flex; flex-wrap: wrap; gap: 0.75rem 2.5rem; align-items: center }
-.contest-header hgroup { flex: 0 1 auto; margin: 0 }
+.contest-header hgroup { display: flex; flex: 0 1 auto; flex-wrap: wrap; gap: 0.25rem 1rem; align-items: baseline; margin: 0 }
+.byline .badge { margin-inline-end: 0.25rem }
 .contest-header > .row { margin-inline-start: auto }
 
 .contest-links { display: flex; gap: 1.5rem }

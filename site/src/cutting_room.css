@@ -2,7 +2,8 @@
   display: grid;
   grid-template: auto minmax(0, 1fr) / minmax(0, 5fr) minmax(0, 6fr) minmax(0, 8fr);
   gap: 0.75rem 1rem;
-  height: max(32rem, calc(100dvh - var(--look-bars) - 6.5rem));
+  margin-top: -0.75rem;
+  height: max(32rem, calc(100dvh - var(--look-bars) - 6rem));
 }
 
 .toolbar { display: flex; flex-wrap: wrap; gap: 0.5rem 1.75rem; align-items: center; grid-column: 1 / -1; padding: 0.6rem 1rem }
@@ -35,7 +36,7 @@
 
 @media (width < 64rem) {
   .room { display: flex; flex-direction: column; height: auto }
-  .switcher { display: flex; position: sticky; top: var(--look-bars); z-index: 2 }
+  .switcher { display: flex; position: sticky; top: 3.25rem; z-index: 2 }
   .switcher button { flex: 1 }
   .pane { display: none; overflow: visible; padding: 0 }
   .pane > h2 { display: none }
