@@ -4,7 +4,7 @@ import calls
 import server/backend { User }
 import server/private_rows
 import ../share/cut { Clip }
-import ./state { Contest, State }
+import ./state { Contest, Entry, State }
 
 // ## Contests
 
@@ -58,6 +58,24 @@ pub fn contest_to_enter(db: State, user: User, id: Str) -> Contest {
   saved
 }
 
+pub fn may_watch_all(user: User, saved: Contest) -> Bool {
+  saved.stage == :closed or is_mentor_of(user, saved)
+}
+
+// Every cut in a contest, by its editor's id.
+pub fn all_entries(db: State, user: User, id: Str) -> Map<Text, Entry> {
+  if not may_watch_all(user, contest(db, user, id)) {
+    fail calls.forbidden("Cuts stay private until the mentor closes the contest.")
+  }
+
+  var found = Map<Text, Entry>()
+  for (_, editor_id) in db.entries.all().under(id).keys() {
+    if entry(db, user, id, editor_id) is some(visible) { found[editor_id] = visible }
+  }
+
+  found
+}
+
 // ## Private rows
 // main.stet lists these functions as the only ones that can look inside a private row.
 
@@ -66,4 +84,18 @@ pub fn own_bench(db: State, user: User, id: Str) -> List<Clip> {
 
   stored = db.benches.get((id, user.id)) else return []
   stored.read(private_rows.read_as(user.id))?.clips else []
+}
+
+// Returns none if there's no such cut, or the user may not see it.
+pub fn entry(db: State, user: User, id: Str, editor_id: Str) -> Entry? {
+  // No rival sees a cut before the close. Its editor and the mentor always do, and then everyone.
+  claim (result is not none)
+    == (db.contests.row(id) is some(held)
+      and db.entries.row((id, editor_id)) is some(row)
+      and (user.id == row.owner or user.id == held.mentor_id or held.stage == :closed))
+
+  saved = try db.contests.get(id)
+  stored = try db.entries.get((id, editor_id))
+  if stored.owner != user.id and not may_watch_all(user, saved) { return none }
+  stored.read(private_rows.read_as(stored.owner))
 }

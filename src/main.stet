@@ -17,8 +17,9 @@ import ./people
 import ./routes
 import ./state { database }
 
-// Only these can look inside a private row, and each has a claim about whom it does that for.
-claim never uses private_rows.read_as except [access.own_bench]
+// Only these can look inside a private row. Those in access.stet have claims about whom they do
+// that for, and the rules show nothing to anyone.
+claim never uses private_rows.read_as except [access.own_bench, access.entry, state.State.rules]
 
 fn main() {
   system.private_file_modes()  // so that this machine's other users can't read what it saves

@@ -5,6 +5,7 @@ import ./account
 import ./account_mail
 import ./bench
 import ./contests
+import ./entries
 import ./people
 import ./reset
 import ./setup
@@ -22,6 +23,7 @@ pub fn add(edit router: backend.Router) {
   account.add_routes(edit router)
   bench.add_routes(edit router)
   contests.add_routes(edit router)
+  entries.add_routes(edit router)
   people.add_routes(edit router)
   reset.add_routes(edit router)
   setup.add_routes(edit router)

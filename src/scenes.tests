@@ -1,10 +1,12 @@
 // What many scenes begin with.
-import calls { Edit, Seen }
+import calls { Edit, ExportCall, Seen }
 import server/scenarios { TestClient }
 import ../share/assignment { Assignment }
 import ../share/brief { Brief }
+import ../share/cut { Clip }
 import ../share/examples { the_will }
 import ./contests
+import ./entries
 import ./people { invited }
 import ./setup
 
@@ -24,4 +26,13 @@ pub fn opened(owner: TestClient, brief: Brief = the_will()) -> Text {
   id = drafted(owner, brief)
   owner.send(Server.contests.open(id, Seen.of(brief)))
   id
+}
+
+// The call that hands in a cut, in place of any that the editor has now.
+pub fn handing_in(editor: TestClient, id: Str, clips: List<Clip>, title: Str) -> ExportCall<()> {
+  Server.entries.hand_in(id, Seen.of(editor.send(Server.entries.mine(id))), clips, title)
+}
+
+pub fn hand_in(editor: TestClient, id: Str, clips: List<Clip>, title: Str = "Untitled") {
+  editor.send(handing_in(editor, id, clips, title))
 }

@@ -5,7 +5,9 @@ import server/private_rows { Private }
 import server/saved_state
 import server/store
 import ../share/brief { Brief }
-import ../share/cut { Clip }
+import ../share/cut { Clip, fits, running_time }
+import ../share/footage { Title }
+import ../share/scoring { Percent }
 import ./review
 import ./roles { Role }
 
@@ -21,6 +23,9 @@ pub data Contest { mentor_id: Text, brief: Brief, stage: Stage = :draft, since: 
 // An editor's work in progress, which may be any length.
 pub data Bench { clips: List<Clip> }
 
+// A cut that has been handed in. Its score is saved so that no list has to screen it again.
+pub data Entry { title: Title, clips: List<Clip>, score: Percent, handed_in: Moment }
+
 // A contest's id, and then an editor's.
 pub type EditorKey = (Text, Text)
 
@@ -30,6 +35,7 @@ pub type State {
   pub names: store.Table<Text, UserName> = store.Table(),
   pub contests: store.Table<Text, Contest> = store.Table(),  // by id
   pub benches: store.Table<EditorKey, Private<Bench>> = store.Table(),
+  pub entries: store.Table<EditorKey, Private<Entry>> = store.Table(),
 }
 
 pub State is store.Tables
@@ -56,7 +62,7 @@ pub State is saved_state.Stored {
   // nothing is saved. state.tests breaks each one on purpose.
   fn rules(before: State, after: State, edit tx: saved_state.Tx) {
     // A new table won't compile until it's listed here. Give it a rule, or write `name: _`.
-    State { names, contests, benches } = after
+    State { names, contests, benches, entries } = after
 
     only_own_name = names.all_changes(before.names, (member_id, _, _) => member_id == tx.user_id)
     tx.guard_rule(
@@ -100,6 +106,33 @@ pub State is saved_state.Stored {
     kept_own_benches =
       tx.keeps_rule("only its editor changes work in progress, until the close", own_benches)
     proved require kept_own_benches
+
+    own_entries = entries.all_changes(before.entries, ((id, editor_id), _, entry) => {
+      editor_id == tx.user_id
+        and (entry is none or entry?.owner == editor_id)
+        and before.contests.get(id)?.mentor_id != editor_id
+    })
+
+    kept_own_entries =
+      tx.keeps_rule("only its editor changes a cut, and a mentor can't enter", own_entries)
+    proved require kept_own_entries
+
+    while_open = entries.all_changes(before.entries, ((id, _), _, _) => {
+      before.contests.get(id)?.stage == :open
+    })
+
+    kept_while_open = tx.keeps_rule("cuts only change while their contest is open", while_open)
+    proved require kept_while_open
+
+    are_fair = entries.all_changes(before.entries, ((id, _), _, entry) => {
+      stored = entry else return true
+      contests.get(id) is some(contest)
+        and stored.read(private_rows.read_as(stored.owner)) is some(handed_in)
+        and is_fair(contest.brief, handed_in)
+    })
+
+    kept_are_fair = tx.keeps_rule("a cut fits its brief, and has the viewer's score", are_fair)
+    proved require kept_are_fair
   }
 
   fn invariants(before: State, after: State, edit checks: saved_state.Checks) {
@@ -110,6 +143,12 @@ pub State is saved_state.Stored {
     )
     checks.guard_rule("the parts of a brief agree with one another", is_sound)
   }
+}
+
+fn is_fair(brief: Brief, entry: Entry) -> Bool {
+  fits(brief.shots, entry.clips)
+    and brief.assignment.shortest <= running_time(entry.clips) <= brief.assignment.longest
+    and entry.score == scoring.score(brief, entry.clips)
 }
 
 // A stage of none is for a contest that doesn't exist.

@@ -1,16 +1,22 @@
 // These tests break each rule in `State.rules` on purpose. The mutations never do, so nothing else
 // would notice if a rule were weakened or removed.
-import ../share/examples { perfect_cut, the_will }
+import ../share/examples { clip, garage, perfect_cut, slow_cut, the_will }
 
 fn contest_by(mentor_id: Str, stage: Stage) -> Contest {
   Contest { mentor_id, brief: the_will(), stage, since: Moment.epoch() }
 }
 
+fn enter(edit db: State, editor_id: Str, clips: List<Clip>, score: Percent) {
+  entry = Entry { title: "A film", clips, score, handed_in: Moment.epoch() }
+  db.entries.put(("1", editor_id), Private(editor_id, entry))
+}
+
 // Returns whether the rules let `user_id` make this edit, starting from a State in which Mia has a
-// contest at `stage`. Mia and Max are mentors.
+// contest at `stage`, which Ann has entered. Mia and Max are mentors.
 fn is_allowed(user_id: Str, stage: Stage, make_edit: fn(edit State)) -> Bool {
   var before = State {}
   before.contests.insert("1", contest_by("mia", stage))
+  enter(edit before, "ann", slow_cut(), 85)
   role: Role = if user_id is "mia" | "max" { :mentor } else { :trainee }
   var after = copy before, tx = saved_state.fake_tx(user_id, Moment.epoch(), role.rank())
   make_edit(edit after)
@@ -65,4 +71,28 @@ test "only its editor changes work in progress, until the close" {
   expect is_allowed("ann", stage, db => db.benches.put(key, bench)) == (stage == :open)
   expect not is_allowed(each("bo", "mia"), stage, db => db.benches.put(key, bench))
   expect not is_allowed("ann", stage, db => db.benches.put(key, Private("bo", Bench { clips: [] })))
+}
+
+test "only its editor changes a cut, and a mentor can't enter" {
+  expect is_allowed("max", :open, db => enter(edit db, "max", perfect_cut(), 100))
+  expect not is_allowed("mia", :open, db => enter(edit db, "mia", perfect_cut(), 100))
+  expect not is_allowed(each("bo", "mia"), :open, db => enter(edit db, "ann", perfect_cut(), 100))
+  expect not is_allowed(each("bo", "mia"), :open, db => db.entries.remove(("1", "ann")))
+}
+
+test "cuts only change while their contest is open" {
+  stage: Stage = each(:draft, :open, :closed)
+  is_open = stage == :open
+  expect is_allowed("bo", stage, db => enter(edit db, "bo", perfect_cut(), 100)) == is_open
+  expect is_allowed("ann", stage, db => enter(edit db, "ann", perfect_cut(), 100)) == is_open
+  expect is_allowed("ann", stage, db => db.entries.remove(("1", "ann"))) == is_open
+}
+
+test "a cut fits its brief, and has the viewer's score" {
+  expect not is_allowed("ann", :open, db => enter(edit db, "ann", slow_cut(), 86))
+  too_long = slow_cut() + [clip(2, 1, 1)]
+  for clips in [too_long, [clip(garage, 1, 7)], [clip(garage, 1, 11)]] {
+    score = scoring.score(the_will(), clips)
+    expect not is_allowed("ann", :open, db => enter(edit db, "ann", clips, score))
+  }
 }

@@ -1,0 +1,85 @@
+// The cuts that editors hand in, and how they rank.
+import calls { Seen }
+import server/backend { Tx, User }
+import server/private_rows { Private }
+import ../share/brief { Brief }
+import ../share/cut { Clip, fits, running_time }
+import ../share/footage { Title }
+import ../share/scoring
+import ./access
+import ./account
+import ./state { Entry, State }
+
+pub data Film { title: Title, clips: List<Clip>, score: Int, handed_in: Moment }
+
+fn Film.new(entry: Entry) -> Film {
+  Film { title: entry.title, clips: entry.clips, score: entry.score, handed_in: entry.handed_in }
+}
+
+fn own_film(db: State, user: User, id: Str) -> Film? {
+  access.entry(db, user, id, user.id).map(entry => Film(entry))
+}
+
+export query mine(user: User, db: State, id: Text) -> Film? {
+  _ = access.contest(db, user, id)
+  own_film(db, user, id)
+}
+
+// This takes the clips that the editor is looking at, and not their saved work, which another tab
+// may have changed. `replacing` keeps a late call from undoing a newer one.
+export mutation hand_in(
+  user: User,
+  edit db: State,
+  edit tx: Tx,
+  id: Text,
+  replacing: Seen<Film?>,
+  clips: List<Clip>,
+  title: Title,
+) {
+  brief = access.contest_to_enter(db, user, id).brief
+  replacing.check_unchanged(own_film(db, user, id))
+  check_cut(brief, clips)
+  entry = Entry { title, clips, score: scoring.score(brief, clips), handed_in: tx.now }
+  db.entries.put((id, user.id), Private(user.id, entry))
+}
+
+fn check_cut(brief: Brief, clips: [Clip]) {
+  // The rules would hold if every cut were refused, so this claims just when one is accepted.
+  claim succeeds
+    == (fits(brief.shots, clips)
+      and brief.assignment.shortest <= running_time(clips) <= brief.assignment.longest)
+
+  if not fits(brief.shots, clips) {
+    fail calls.invalid("A cut can only use this contest's footage, and each shot once.")
+  }
+
+  (seconds, shortest, longest) =
+    (running_time(clips), brief.assignment.shortest, brief.assignment.longest)
+  if seconds < shortest or seconds > longest {
+    fail calls.invalid(
+      "This cut runs for {seconds} s, and has to run for {shortest} to {longest} s."
+    )
+  }
+}
+
+export mutation withdraw(user: User, edit db: State, id: Text, seen: Seen<Film?>) {
+  _ = access.contest_to_enter(db, user, id)
+  seen.check_unchanged(own_film(db, user, id))
+  db.entries.remove((id, user.id))
+}
+
+pub data Standing { key editor_id: Text, editor: Text, is_mine: Bool, place: Int, film: Film }
+
+// Gives the best cut first. Equal scores share a place, and are listed as they were handed in.
+export query standings(user: User, db: State, id: Text) -> List<Standing> {
+  entries = access.all_entries(db, user, id)
+  ranked = entries.map((editor_id, entry) => Standing {
+    editor_id,
+    editor: account.name_of(db, editor_id),
+    is_mine: editor_id == user.id,
+    place: 1 + entries.count((_, other) => other.score > entry.score),
+    film: Film(entry),
+  })
+
+  ranked.sorted_by(standing => (standing.place, standing.film.handed_in))
+}
