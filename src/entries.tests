@@ -1,7 +1,9 @@
 import tasks
-import server/scenarios { TestClient, anonymous, kill, start, wait }
+import test_tabs { BrowserTab, css }
+import server/scenarios { TestClient, anonymous, becomes_true, kill, start, wait }
 import ../share/examples { clip, endless_cut, garage, hall, perfect_cut, slow_cut, study }
 import ./account { joined, signed_in }
+import ./bench
 import ./contests
 import ./main { play }
 import ./scenes { hand_in, handing_in, mentor, opened }
@@ -125,5 +127,67 @@ test "a cut is handed in once, even if the server crashes or its disk fails" {
     _ = simulate(() => same_call.post_call(call))
     same_call.send(call)
     expect places(mia, id) == [(1, "ann", 85)]
+  })
+}
+
+// ## Through the page
+
+fn cutting_room(editor: TestClient, id: Str, clips: List<Clip>) -> BrowserTab {
+  editor.send(Server.bench.apply(id, :replace(clips)))
+  editor.open_tab("/contests/{id}/cutting-room")
+}
+
+test "an editor hands in a cut, changes it, goes back to it and withdraws it" with test_tabs {
+  play(() => {
+    (mia, ann) = (mentor("mia"), joined("ann"))
+    id = opened(mia)
+    tab = cutting_room(ann, id, slow_cut())
+    expect tab.is_visible("Not handed in")
+    tab.click("Hand in")
+    expect tab.has_text(css("dialog"), "It runs for 16 s and scores 85.")
+    tab.type("Your film's title", "Ashes")
+    tab.click("Hand it in")
+    expect tab.is_visible("Handed in as “Ashes”")
+
+    tab.click("Use Hall")
+    expect tab.is_visible("Changed since you handed in “Ashes” (85)") and tab.is_disabled("Hand in")
+    expect places(mia, id) == [(1, "ann", 85)]
+    tab.click("More")
+    tab.click("Go back to the cut I handed in")
+    tab.click("Discard")
+    expect tab.texts(css(".clip h3")) == ["Garage", "Study"]
+
+    tab.click("More")
+    tab.click("Withdraw from the contest")
+    tab.click("Withdraw")
+    expect tab.is_visible("Not handed in") and places(mia, id).is_empty()
+  })
+}
+
+test "a cut is handed in though the reply is lost" with test_tabs {
+  play(() => {
+    (id, ann) = (opened(mentor("mia")), joined("ann"))
+    tab = cutting_room(ann, id, perfect_cut())
+    tab.click("Hand in")
+    tab.type("Your film's title", "Ashes")
+    tab.set_network(each(:lost_request(1), :lost_reply(1), :repeat(5s)))
+    tab.click("Hand it in")
+    wait(45s)
+    expect tab.is_visible("Handed in as “Ashes”") and tab.count(css("dialog")) == 0
+  })
+}
+
+test "an editor whose cut arrives just after the close is told so" with test_tabs {
+  play(() => {
+    mia = mentor("mia")
+    id = opened(mia)
+    tab = cutting_room(joined("ann"), id, perfect_cut())
+    tab.click("Hand in")
+    tab.type("Your film's title", "Ashes")
+    tab.set_network(:late_request(2s))
+    tab.click("Hand it in")
+    mia.send(Server.contests.close(id))
+    expect becomes_true(15s, () => tab.has_text(css("main"), "You didn't hand in a cut."))
+    expect places(mia, id).is_empty() and not tab.is_visible("Your cut is in.")
   })
 }

@@ -1,36 +1,62 @@
 // Where an editor makes a cut, and where a mentor tries out their own assignment.
+import widgets/dialog
 import ../../share/changes
 import ../../share/cut { Clip }
 import ../../src/bench
 import ../../src/contests { ShownContest }
+import ../../src/entries { Film }
 import ./contest_header { ContestHeader }
 import ./cutting_room { CuttingRoom }
+import ./hand_in { HandIn }
 import ./layout { Shell }
 
 view CuttingScreen(id: Text) at "/contests/{id}/cutting-room" in Shell {
   live contest = await Server.contests.one(id)
   live saved = await Server.bench.clips(id)
+  live film = await Server.entries.mine(id)
 
   <title>"Cutting {@contest.brief.story.title}"</title>
   <ContestHeader contest={@contest}/>
   if @contest.is_mine {
     <TryOut contest={@contest}/>
   } else if @contest.stage == :open {
-    <Bench contest={@contest} saved={@saved}/>
+    <Bench contest={@contest} saved={@saved} film={@film}/>
   } else {
-    <p class="empty">"This contest has closed, so its cuts can't change."</p>
+    <p class="empty">
+      "This contest has closed, so its cuts can't change. "
+      if @film is some(film) {
+        "Yours is “{film.title}”, which scored {film.score}."
+      } else {
+        "You didn't hand in a cut."
+      }
+    </p>
   }
 }
 
 // Draws the changes that are still on their way too, so that editing never waits for the server.
-view Bench(contest: ShownContest, saved: List<Clip>) {
+view Bench(contest: ShownContest, saved: List<Clip>, film: Film?) {
   live unsaved = Server.bench.apply.pending.filter(call => call.args.id == contest.id)
   live clips = changes.after(saved, @unsaved.map(call => copy call.args.change))
+
+  action restore(handed_in: List<Clip>) {
+    skip if running
+
+    if await dialog.confirm("Discard your changes since handing in?", accept: "Discard") {
+      await Server.bench.apply(contest.id, :replace(handed_in))
+    }
+  }
 
   <CuttingRoom brief={contest.brief} clips={@clips} on.edit={Server.bench.apply(contest.id, value)}>
     <small class="muted" role="status">
       if @unsaved.is_empty() { "Work saved" } else { "Saving…" }
     </small>
+    <HandIn
+      id={contest.id}
+      brief={contest.brief}
+      clips={@clips}
+      film={film}
+      on.restore={restore(value)}
+    />
   </CuttingRoom>
 }
 

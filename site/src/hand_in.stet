@@ -1,0 +1,85 @@
+// Says whether an editor's work is the cut that they've handed in, and lets them make it so.
+import calls
+import icons { Icon }
+import widgets/dialog
+import widgets/menus
+import widgets/toasts
+import ../../share/brief { Brief }
+import ../../share/cut { Clip, running_time }
+import ../../share/scoring { score }
+import ../../src/entries { Film }
+import ./layout { Field }
+
+pub view HandIn(id: Text, brief: Brief, clips: List<Clip>, film: Film?, on.restore: List<Clip>) {
+  live decision = calls.deciding_on(film)
+  live is_current = film?.clips == clips
+  live is_in_time = brief.assignment.shortest <= running_time(clips) <= brief.assignment.longest
+  var is_asking = false
+
+  <p class="status entry-status" class.success={@is_current} class.warning={not @is_current}>
+    if film is some(entered) {
+      if @is_current {
+        "Handed in as “{entered.title}”"
+      } else {
+        "Changed since you handed in “{entered.title}” ({entered.score})"
+      }
+    } else {
+      "Not handed in"
+    }
+  </p>
+  <button class.primary={not @is_current} disabled={not @is_in_time} on.click={@is_asking = true}>
+    if @is_current { "Rename" } else { "Hand in" }
+  </button>
+  if film is some(entered) {
+    <menus.Menu aria-label="More" class="ghost icon">
+      view label() { <Icon name={icons.ellipsis}/> }
+      <menus.MenuItem disabled={@is_current} on.click={on.restore(entered.clips)}>
+        "Go back to the cut I handed in"
+      </menus.MenuItem>
+      <menus.MenuItem on.click={withdraw(id, @decision.seen)}>
+        "Withdraw from the contest"
+      </menus.MenuItem>
+    </menus.Menu>
+  }
+  if @is_asking {
+    <dialog.Dialog aria-label="Hand in your cut" on.close={@is_asking = false}>
+      <form
+        on.submit={
+          await Server.entries.hand_in(id, @decision.seen, clips, form)
+          @is_asking = false
+          toasts.show("Your cut is in.", kind: :success)
+        }
+      >
+        <h2>"Hand in your cut"</h2>
+        <p>
+          "It runs for {running_time(clips)} s and scores {score(brief, clips)}. "
+          if film is some(entered) {
+            "It replaces “{entered.title}”, which scored {entered.score}. "
+          }
+          "Only the mentor can watch it until the contest closes, and until then you can replace it."
+        </p>
+        <Field
+          label="Your film's title"
+          name="title"
+          value={film?.title}
+          required
+          autofocus
+          autocomplete="off"
+        />
+        <footer>
+          <button type="button" on.click={@is_asking = false}>"Cancel"</button>
+          <button class="primary">"Hand it in"</button>
+        </footer>
+      </form>
+    </dialog.Dialog>
+  }
+}
+
+action withdraw(id: Text, seen: calls.Seen<Film?>) {
+  skip if running
+
+  detail = "Your work stays in the cutting room, and you can hand it in again."
+  if await dialog.confirm("Withdraw your cut?", detail: detail, accept: "Withdraw") {
+    await Server.entries.withdraw(id, seen)
+  }
+}
