@@ -27,6 +27,9 @@ fn beat_at(brief: Brief, sightings: [Sighting], at: Int, frame: Frame) -> Beat {
   Beat { at, frame, levels, suspect }
 }
 
+// A playhead that's past the end, as it may be after a trim, rests on the last second.
+pub fn Screening.beat_near(self, at: Int) -> Beat? { @beats.get(min(at, @beats.size) - 1) }
+
 // A clue that's still on the viewer's mind, and the points that it has left.
 pub data Reason { seen: Sighting, points: Int }
 

@@ -30,6 +30,30 @@ body { overflow-wrap: anywhere }
   list-style: none;
 }
 
+/* A strip of film, with sprocket holes and a cell for each second. */
+.strip {
+  display: flex;
+  gap: 2px;
+  padding: 7px 2px;
+  border-radius: 3px;
+  background:
+    repeating-linear-gradient(90deg, #0000 0 4px, #57504a 4px 8px) 0 2px / 100% 3px no-repeat,
+    repeating-linear-gradient(90deg, #0000 0 4px, #57504a 4px 8px) 0 calc(100% - 2px) / 100% 3px no-repeat,
+    #050404;
+}
+
+.cell {
+  display: flex;
+  flex: 1 1 0;
+  align-items: center;
+  justify-content: center;
+  min-width: 0;
+  height: 20px;
+  border-radius: 2px;
+  background: #443c33;
+  transition: opacity 0.12s;
+}
+
 .score { color: var(--muted-foreground); font-size: 0.85rem; white-space: nowrap }
 .score strong { color: var(--primary-text); font: 600 2.1rem/1 var(--font-heading); font-variant-numeric: lining-nums tabular-nums }
 

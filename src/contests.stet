@@ -32,6 +32,9 @@ pub data ShownContest {
   mentor: Text,
   stage: Stage,
   is_mine: Bool,
+  may_enter: Bool,
+  may_watch: Bool,
+  cut_count: Int,
   still_needed: List<Text>,
 }
 
@@ -43,6 +46,9 @@ export query one(user: User, db: State, id: Text) -> ShownContest {
     mentor: account.name_of(db, saved.mentor_id),
     stage: saved.stage,
     is_mine: access.is_mentor_of(user, saved),
+    may_enter: access.entry_refusal(user, saved) is none,
+    may_watch: access.may_watch_all(user, saved),
+    cut_count: db.entries.count_under(id),
     still_needed: review.still_needed(saved.brief),
   }
 }

@@ -9,6 +9,8 @@ import ./contests_screen
 import ./cutting_screen
 import ./people_screen
 import ./reset_screens
+import ./screening_screen
+import ./standings_screen
 import ./sign_in { SignInForm }
 
 // The page's settings, which an ordinary app leaves as they are.

@@ -19,7 +19,13 @@ view BriefScreen(id: Text) at "/contests/{id}" in Shell {
   live may_edit = @contest.is_mine and @contest.stage == :draft
 
   <title>{@brief.story.title}</title>
-  <ContestHeader contest={@contest}/>
+  <ContestHeader contest={@contest}>
+    if @contest.may_enter {
+      <a class="button primary" href="/contests/{id}/cutting-room">
+        <Icon name={icons.scissors}/>"Start cutting"
+      </a>
+    }
+  </ContestHeader>
   if not @contest.still_needed.is_empty() {
     <div class="alert to-do">
       <strong>"Before you can open this contest"</strong>

@@ -29,7 +29,8 @@ polygon { fill: var(--who); opacity: 0.1 }
 
 .dot.alibi { background: var(--background) }
 
-.band { display: flex; grid-column: 2; margin: 0; padding: 0; list-style: none; font-size: 0.7rem }
+.chart > .band { grid-column: 2 }
+.band { display: flex; width: 100%; margin: 0; padding: 0; list-style: none; font-size: 0.7rem }
 .band li { flex-basis: 0; min-width: 0; margin: 0; line-height: 1.35rem }
 
 .band span {
@@ -42,6 +43,6 @@ polygon { fill: var(--who); opacity: 0.1 }
   white-space: nowrap;
 }
 
-.suspects { min-height: 1.35rem }
+.suspects { min-height: 1.35rem; border-radius: 3px; background: #ffffff0a }
 .suspects span { background: var(--who); color: #14110d; font-weight: 600 }
 .shots span { background: var(--secondary) }

@@ -50,15 +50,7 @@ pub view Chart(brief: Brief, clips: [Clip], film: Screening, top: Int, now: Int,
         <ClueDot brief={brief} film={film} seen={seen} top={top}/>
       }
     </div>
-    <ol class="band suspects" aria-hidden="true">
-      for stretch in film.stretches() {
-        <li style.flex-grow={stretch.last - stretch.first + 1}>
-          if stretch.suspect is some(id) {
-            <span class="cast-{color_of(brief, id)}">{label(brief.name_of(id))}</span>
-          }
-        </li>
-      }
-    </ol>
+    <SuspectBand brief={brief} film={film}/>
     <ol class="band shots" aria-label="Shots">
       for clip in clips {
         title = brief.shot_title(clip.shot_id)
@@ -68,6 +60,19 @@ pub view Chart(brief: Brief, clips: [Clip], film: Screening, top: Int, now: Int,
       }
     </ol>
   </div>
+}
+
+// The film as a bar, in the color of whoever is suspected.
+pub view SuspectBand(brief: Brief, film: Screening) {
+  <ol class="band suspects" aria-hidden="true">
+    for stretch in film.stretches() {
+      <li style.flex-grow={stretch.last - stretch.first + 1}>
+        if stretch.suspect is some(id) {
+          <span class="cast-{color_of(brief, id)}">{label(brief.name_of(id))}</span>
+        }
+      </li>
+    }
+  </ol>
 }
 
 view Lines(brief: Brief, clips: [Clip], film: Screening, top: Int) {

@@ -6,7 +6,8 @@ import widgets/dialog
 import ../../src/account
 import ../../src/contests { ShownContest }
 
-pub view ContestHeader(contest: ShownContest) {
+// `children` are the screen's own buttons.
+pub view ContestHeader(contest: ShownContest, children: view() = view() {}) {
   live is_mentor = Server.account.is_mentor()
 
   <header class="contest-header">
@@ -19,6 +20,7 @@ pub view ContestHeader(contest: ShownContest) {
           :closed => <span class="badge primary">"Closed"</span>
         }
         " Set by {contest.mentor}"
+        if contest.cut_count > 0 { " · {contest.cut_count.with_noun("cut", "cuts")}" }
       </p>
     </hgroup>
     <ContestLinks contest={contest}/>
@@ -34,6 +36,7 @@ pub view ContestHeader(contest: ShownContest) {
       }
       if contest.is_mine and contest.stage == :draft { <DraftButtons contest={contest}/> }
       if contest.is_mine and contest.stage == :open { <CloseButton id={contest.id}/> }
+      children()
     </div>
   </header>
 }
@@ -45,12 +48,17 @@ view ContestLinks(contest: ShownContest) {
     <a href="/contests/{contest.id}" aria-current={if @section == "" { "page" }}>
       "Brief"
     </a>
-    if contest.is_mine or contest.stage == :open {
+    if contest.is_mine or contest.may_enter {
       <a
         href="/contests/{contest.id}/cutting-room"
         aria-current={if @section == "cutting-room" { "page" }}
       >
         "Cutting room"
+      </a>
+    }
+    if contest.may_watch and contest.stage != :draft {
+      <a href="/contests/{contest.id}/cuts" aria-current={if @section == "cuts" { "page" }}>
+        if contest.stage == :closed { "Results" } else { "Cuts so far" }
       </a>
     }
   </nav>

@@ -19,7 +19,7 @@ view CuttingScreen(id: Text) at "/contests/{id}/cutting-room" in Shell {
   <ContestHeader contest={@contest}/>
   if @contest.is_mine {
     <TryOut contest={@contest}/>
-  } else if @contest.stage == :open {
+  } else if @contest.may_enter {
     <Bench contest={@contest} saved={@saved} film={@film}/>
   } else {
     <p class="empty">

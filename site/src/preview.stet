@@ -20,9 +20,6 @@ pub view Preview(brief: Brief, clips: [Clip]) {
   var is_playing = false
   var report = Report.goals
 
-  // A trim can leave the playhead past the end.
-  live beat = @film.beats.get(@playhead - 1) else @film.beats.last()
-
   task show_screen {
     run while @is_playing
 
@@ -30,7 +27,7 @@ pub view Preview(brief: Brief, clips: [Clip]) {
   }
 
   <div class="card stack">
-    if @beat is some(beat) {
+    if @film.beat_near(@playhead) is some(beat) {
       <Chart
         brief={brief}
         clips={clips}

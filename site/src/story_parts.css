@@ -1,28 +1,5 @@
 .who { color: var(--who); font-weight: 600 }
 
-.strip {
-  display: flex;
-  gap: 2px;
-  padding: 7px 2px;
-  border-radius: 3px;
-  background:
-    repeating-linear-gradient(90deg, #0000 0 4px, #57504a 4px 8px) 0 2px / 100% 3px no-repeat,
-    repeating-linear-gradient(90deg, #0000 0 4px, #57504a 4px 8px) 0 calc(100% - 2px) / 100% 3px no-repeat,
-    #050404;
-}
-
-.cell {
-  display: flex;
-  flex: 1 1 0;
-  align-items: center;
-  justify-content: center;
-  min-width: 0;
-  height: 20px;
-  border-radius: 2px;
-  background: #443c33;
-  transition: opacity 0.12s;
-}
-
 .cell.dropped { opacity: 0.25 }
 
 /* A stronger clue has a larger dot, and an alibi is a ring. */

@@ -22,15 +22,20 @@ pub view Strip(brief: Brief, shot: Shot, kept: Clip? = none) {
   <div class="strip" aria-hidden="true">
     for second in 1..=shot.length key second {
       <span class="cell" class.dropped={kept?.keeps(second) == false}>
-        for clue in shot.clues if clue.second == second {
-          <i
-            class="pip cast-{color_of(brief, clue.character_id)} {clue.strength.name}"
-            data-tip={clue.detail}
-          ></i>
-        }
+        <Pips brief={brief} shot={shot} second={second}/>
       </span>
     }
   </div>
+}
+
+// A dot for each clue in one second of a shot.
+pub view Pips(brief: Brief, shot: Shot, second: Int) {
+  for clue in shot.clues if clue.second == second {
+    <i
+      class="pip cast-{color_of(brief, clue.character_id)} {clue.strength.name}"
+      data-tip={clue.detail}
+    ></i>
+  }
 }
 
 pub view ClueList(brief: Brief, shot: Shot, kept: Clip? = none) {

@@ -1,0 +1,47 @@
+// Which seconds of each shot the editors kept.
+import ../../share/brief { Brief }
+import ../../share/cut { Clip }
+import ../../share/footage { Shot }
+import ./story_parts { Pips }
+
+pub view FootageUse(brief: Brief, cuts: List<List<Clip>>) {
+  live clips = cuts.flat_map(it => copy it)
+
+  <section aria-label="How the footage was used">
+    <hgroup>
+      <h2>"How the footage was used"</h2>
+      <p>"The brighter a second is, the more cuts kept it."</p>
+    </hgroup>
+    <ul class="tiles">
+      for shot in brief.shots {
+        <ShotUse
+          brief={brief}
+          shot={shot}
+          uses={@clips.filter(it => it.shot_id == shot.id)}
+          cut_count={cuts.size}
+        />
+      }
+    </ul>
+  </section>
+}
+
+view ShotUse(brief: Brief, shot: Shot, uses: List<Clip>, cut_count: Int) {
+  <li class="shot-use">
+    <p>
+      <strong>{shot.title}</strong> " "
+      <small class="muted">"in {uses.size} of {cut_count.with_noun("cut", "cuts")}"</small>
+    </p>
+    <div class="strip" aria-hidden="true">
+      for second in 1..=shot.length key second {
+        kept = uses.count(clip => clip.keeps(second))
+        <span
+          class="cell"
+          style.--share="{kept * 100 / cut_count}%"
+          data-tip="Second {second} was kept in {kept}"
+        >
+          <Pips brief={brief} shot={shot} second={second}/>
+        </span>
+      }
+    </div>
+  </li>
+}

@@ -1,0 +1,125 @@
+// One cut, played and explained, or two side by side.
+import ../../share/brief { Brief }
+import ../../share/cut { running_time }
+import ../../share/scoring
+import ../../share/screening { screen }
+import ../../src/contests
+import ../../src/entries { Standing }
+import ./chart { Chart, ceiling }
+import ./contest_header { ContestHeader }
+import ./layout { Shell }
+import ./projector { Monitor, Transport }
+import ./verdict { Marks, Mind, Turns }
+
+// `against` is the id of the editor whose cut is shown alongside.
+view ScreeningScreen(
+  id: Text,
+  editor_id: Text,
+  edit against: Text = "",
+) at "/contests/{id}/cuts/{editor_id}" in Shell {
+  live contest = await Server.contests.one(id)
+  live standings = await Server.entries.standings(id)
+  live others = @standings.filter(it => it.editor_id != editor_id)
+  live rival = @others.filter(it => it.editor_id == @against)
+
+  <title>"A cut of {@contest.brief.story.title}"</title>
+  <ContestHeader contest={@contest}/>
+  if @standings.first_where(it => it.editor_id == editor_id) is some(chosen) {
+    <Bill brief={@contest.brief} shown={[chosen] + @rival}>
+      if not @others.is_empty() {
+        <label class="compare">
+          "Compare with"
+          <select value={edit @against}>
+            <option value="">"No other cut"</option>
+            for other in @others {
+              <option value={other.editor_id}>"{other.film.title} ({other.editor})"</option>
+            }
+          </select>
+        </label>
+      }
+    </Bill>
+  } else {
+    <p class="empty">"There's no such cut. Its editor may have withdrawn it."</p>
+  }
+}
+
+// Cuts that are compared share a scale and a playhead. `children` go beside the scrubber.
+view Bill(brief: Brief, shown: [Standing], children: view()) {
+  live top = shown.map(it => ceiling(screen(brief, it.film.clips))).max() else 0
+  live length = shown.map(it => running_time(it.film.clips)).max() else 0
+  var playhead = 1
+  var is_playing = false
+
+  <div class="card controls">
+    <Transport
+      now={min(@playhead, @length)}
+      length={@length}
+      is_playing={edit @is_playing}
+      on.seek={@playhead = value}
+    />
+    children()
+  </div>
+  <div class="bill">
+    for standing in shown {
+      <Feature
+        brief={brief}
+        standing={standing}
+        top={@top}
+        playhead={@playhead}
+        on.seek={@playhead = value}
+        on.point={if not @is_playing { @playhead = value }}
+      />
+    }
+  </div>
+}
+
+view Feature(
+  brief: Brief,
+  standing: Standing,
+  top: Int,
+  playhead: Int,
+  on.seek: Int,
+  on.point: Int,
+) {
+  live clips = standing.film.clips
+  live film = screen(brief, @clips)
+
+  <article class="card feature" aria-label={standing.film.title}>
+    <div class="credits">
+      <hgroup>
+        <h2>{standing.film.title}</h2>
+        <p>"Cut by {standing.editor} · {running_time(@clips)} s · place {standing.place}"</p>
+      </hgroup>
+      <p class="score"><strong>{standing.film.score}</strong> " out of 100"</p>
+    </div>
+    if @film.beat_near(playhead) is some(beat) {
+      <div class="parts">
+        <div class="stack">
+          <Monitor brief={brief} film={@film} beat={beat}/>
+          <Mind brief={brief} film={@film} beat={beat}/>
+        </div>
+        <Chart
+          brief={brief}
+          clips={@clips}
+          film={@film}
+          top={top}
+          now={beat.at}
+          on.seek={on.point(value)}
+        />
+        <div class="stack">
+          <h3>"Against the assignment"</h3> <Marks
+            brief={brief}
+            marks={scoring.marks(brief, @film)}
+          />
+        </div>
+        <div class="stack">
+          <h3>"As the viewer saw it"</h3> <Turns
+            brief={brief}
+            film={@film}
+            on.seek={on.seek(value)}
+          />
+        </div>
+      </div>
+    }
+  </article>
+}
