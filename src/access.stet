@@ -4,7 +4,7 @@ import calls
 import server/backend { User }
 import server/private_rows
 import ../share/cut { Clip }
-import ./state { Contest, Entry, State }
+import ./state { Contest, Entry, Note, State }
 
 // ## Contests
 
@@ -97,5 +97,17 @@ pub fn entry(db: State, user: User, id: Str, editor_id: Str) -> Entry? {
   saved = try db.contests.get(id)
   stored = try db.entries.get((id, editor_id))
   if stored.owner != user.id and not may_watch_all(user, saved) { return none }
+  stored.read(private_rows.read_as(stored.owner))
+}
+
+pub fn note(db: State, user: User, id: Str, editor_id: Str) -> Note? {
+  // Closing a contest doesn't publish its notes.
+  claim if result is not none {
+    db.notes.row((id, editor_id))?.owner == user.id or db.contests.row(id)?.mentor_id == user.id
+  }
+
+  saved = try db.contests.get(id)
+  stored = try db.notes.get((id, editor_id))
+  if stored.owner != user.id and not is_mentor_of(user, saved) { return none }
   stored.read(private_rows.read_as(stored.owner))
 }

@@ -19,7 +19,12 @@ import ./state { database }
 
 // Only these can look inside a private row. Those in access.stet have claims about whom they do
 // that for, and the rules show nothing to anyone.
-claim never uses private_rows.read_as except [access.own_bench, access.entry, state.State.rules]
+claim never uses private_rows.read_as except [
+  access.own_bench,
+  access.entry,
+  access.note,
+  state.State.rules,
+]
 
 fn main() {
   system.private_file_modes()  // so that this machine's other users can't read what it saves

@@ -6,6 +6,7 @@ import ./account_mail
 import ./bench
 import ./contests
 import ./entries
+import ./notes
 import ./people
 import ./reset
 import ./setup
@@ -24,6 +25,7 @@ pub fn add(edit router: backend.Router) {
   bench.add_routes(edit router)
   contests.add_routes(edit router)
   entries.add_routes(edit router)
+  notes.add_routes(edit router)
   people.add_routes(edit router)
   reset.add_routes(edit router)
   setup.add_routes(edit router)

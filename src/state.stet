@@ -6,7 +6,7 @@ import server/saved_state
 import server/store
 import ../share/brief { Brief }
 import ../share/cut { Clip, fits, running_time }
-import ../share/footage { Title }
+import ../share/footage { Prose, Title }
 import ../share/scoring { Percent }
 import ./review
 import ./roles { Role }
@@ -26,6 +26,9 @@ pub data Bench { clips: List<Clip> }
 // A cut that has been handed in. Its score is saved so that no list has to screen it again.
 pub data Entry { title: Title, clips: List<Clip>, score: Percent, handed_in: Moment }
 
+// A mentor's note to an editor, and the cut that it's about.
+pub data Note { text: Prose, about: List<Clip> }
+
 // A contest's id, and then an editor's.
 pub type EditorKey = (Text, Text)
 
@@ -36,6 +39,7 @@ pub type State {
   pub contests: store.Table<Text, Contest> = store.Table(),  // by id
   pub benches: store.Table<EditorKey, Private<Bench>> = store.Table(),
   pub entries: store.Table<EditorKey, Private<Entry>> = store.Table(),
+  pub notes: store.Table<EditorKey, Private<Note>> = store.Table(),
 }
 
 pub State is store.Tables
@@ -62,7 +66,7 @@ pub State is saved_state.Stored {
   // nothing is saved. state.tests breaks each one on purpose.
   fn rules(before: State, after: State, edit tx: saved_state.Tx) {
     // A new table won't compile until it's listed here. Give it a rule, or write `name: _`.
-    State { names, contests, benches, entries } = after
+    State { names, contests, benches, entries, notes } = after
 
     only_own_name = names.all_changes(before.names, (member_id, _, _) => member_id == tx.user_id)
     tx.guard_rule(
@@ -133,6 +137,14 @@ pub State is saved_state.Stored {
 
     kept_are_fair = tx.keeps_rule("a cut fits its brief, and has the viewer's score", are_fair)
     proved require kept_are_fair
+
+    by_mentor = notes.all_changes(before.notes, ((id, editor_id), _, note) => {
+      before.contests.get(id)?.mentor_id == tx.user_id
+        and (note is none or note?.owner == editor_id)
+    })
+
+    kept_by_mentor = tx.keeps_rule("only a contest's mentor writes its notes", by_mentor)
+    proved require kept_by_mentor
   }
 
   fn invariants(before: State, after: State, edit checks: saved_state.Checks) {

@@ -96,3 +96,11 @@ test "a cut fits its brief, and has the viewer's score" {
     expect not is_allowed("ann", :open, db => enter(edit db, "ann", clips, score))
   }
 }
+
+test "only a contest's mentor writes its notes" {
+  key: EditorKey = ("1", "ann")
+  note = Note { text: "Tighter.", about: slow_cut() }
+  expect is_allowed("mia", each(:open, :closed), db => db.notes.put(key, Private("ann", note)))
+  expect not is_allowed(each("max", "ann"), :open, db => db.notes.put(key, Private("ann", note)))
+  expect not is_allowed("mia", :open, db => db.notes.put(key, Private("bo", note)))
+}

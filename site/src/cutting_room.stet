@@ -23,8 +23,14 @@ const commands: List<Command<Step>> = [
   Command { id: :forward, label: "Redo", keys: "mod+shift+z" },
 ]
 
-// `children` go at the end of the toolbar.
-pub view CuttingRoom(brief: Brief, clips: List<Clip>, on.edit: Change, children: view()) {
+// `children` go at the end of the toolbar, and `advice` above the cut.
+pub view CuttingRoom(
+  brief: Brief,
+  clips: List<Clip>,
+  on.edit: Change,
+  children: view(),
+  advice: view() = view() {},
+) {
   var history = undo.History<List<Clip>>.new()
   var listener = shortcuts.Listener()
   var pane = Pane.footage
@@ -97,6 +103,7 @@ pub view CuttingRoom(brief: Brief, clips: List<Clip>, on.edit: Change, children:
     </section>
     <section class="pane sequence" aria-label="Your cut" tabindex="-1">
       <h2>"Your cut"</h2>
+      advice()
       <ClipList brief={brief} clips={@shown} on.edit={make(value)} on.preview={@trimming = value}/>
     </section>
     <section class="pane viewer" aria-label="The viewer">

@@ -5,22 +5,25 @@ import ../../share/cut { Clip }
 import ../../src/bench
 import ../../src/contests { ShownContest }
 import ../../src/entries { Film }
+import ../../src/notes { ShownNote }
 import ./contest_header { ContestHeader }
 import ./cutting_room { CuttingRoom }
 import ./hand_in { HandIn }
 import ./layout { Shell }
+import ./mentor_notes { MentorNote }
 
 view CuttingScreen(id: Text) at "/contests/{id}/cutting-room" in Shell {
   live contest = await Server.contests.one(id)
   live saved = await Server.bench.clips(id)
   live film = await Server.entries.mine(id)
+  live note = await Server.notes.mine(id)
 
   <title>"Cutting {@contest.brief.story.title}"</title>
   <ContestHeader contest={@contest}/>
   if @contest.is_mine {
     <TryOut contest={@contest}/>
   } else if @contest.may_enter {
-    <Bench contest={@contest} saved={@saved} film={@film}/>
+    <Bench contest={@contest} saved={@saved} film={@film} note={@note}/>
   } else {
     <p class="empty">
       "This contest has closed, so its cuts can't change. "
@@ -34,7 +37,7 @@ view CuttingScreen(id: Text) at "/contests/{id}/cutting-room" in Shell {
 }
 
 // Draws the changes that are still on their way too, so that editing never waits for the server.
-view Bench(contest: ShownContest, saved: List<Clip>, film: Film?) {
+view Bench(contest: ShownContest, saved: List<Clip>, film: Film?, note: ShownNote) {
   live unsaved = Server.bench.apply.pending.filter(call => call.args.id == contest.id)
   live clips = changes.after(saved, @unsaved.map(call => copy call.args.change))
 
@@ -47,6 +50,7 @@ view Bench(contest: ShownContest, saved: List<Clip>, film: Film?) {
   }
 
   <CuttingRoom brief={contest.brief} clips={@clips} on.edit={Server.bench.apply(contest.id, value)}>
+    view advice() { <MentorNote mentor={contest.mentor} note={note}/> }
     <small class="muted" role="status">
       if @unsaved.is_empty() { "Work saved" } else { "Saving…" }
     </small>

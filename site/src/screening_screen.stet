@@ -5,9 +5,11 @@ import ../../share/scoring
 import ../../share/screening { screen }
 import ../../src/contests
 import ../../src/entries { Standing }
+import ../../src/notes
 import ./chart { Chart, ceiling }
 import ./contest_header { ContestHeader }
 import ./layout { Shell }
+import ./mentor_notes { MentorNote, NoteForm }
 import ./projector { Monitor, Transport }
 import ./verdict { Marks, Mind, Turns }
 
@@ -19,12 +21,14 @@ view ScreeningScreen(
 ) at "/contests/{id}/cuts/{editor_id}" in Shell {
   live contest = await Server.contests.one(id)
   live standings = await Server.entries.standings(id)
+  live note = await Server.notes.about(id, editor_id)
   live others = @standings.filter(it => it.editor_id != editor_id)
   live rival = @others.filter(it => it.editor_id == @against)
 
   <title>"A cut of {@contest.brief.story.title}"</title>
   <ContestHeader contest={@contest}/>
   if @standings.first_where(it => it.editor_id == editor_id) is some(chosen) {
+    if chosen.is_mine { <MentorNote mentor={@contest.mentor} note={@note}/> }
     <Bill brief={@contest.brief} shown={[chosen] + @rival}>
       if not @others.is_empty() {
         <label class="compare">
@@ -38,6 +42,7 @@ view ScreeningScreen(
         </label>
       }
     </Bill>
+    if @contest.is_mine { <NoteForm id={id} standing={chosen} note={@note}/> }
   } else {
     <p class="empty">"There's no such cut. Its editor may have withdrawn it."</p>
   }

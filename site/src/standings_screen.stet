@@ -8,18 +8,22 @@ import ../../share/cut { Clip, running_time }
 import ../../share/screening { screen }
 import ../../src/contests
 import ../../src/entries { Standing }
+import ../../src/notes
 import ./chart { SuspectBand }
 import ./contest_header { ContestHeader }
 import ./footage_use { FootageUse }
 import ./layout { Shell }
+import ./mentor_notes { MentorNote }
 
 view StandingsScreen(id: Text) at "/contests/{id}/cuts" in Shell {
   live contest = await Server.contests.one(id)
   live standings = await Server.entries.standings(id)
+  live note = await Server.notes.mine(id)
   live is_closed = @contest.stage == :closed
 
   <title>"Cuts of {@contest.brief.story.title}"</title>
   <ContestHeader contest={@contest}/>
+  <MentorNote mentor={@contest.mentor} note={@note}/>
   if @standings.is_empty() {
     <p class="empty">
       if @is_closed { "Nobody handed in a cut." } else { "Nobody has handed in a cut yet." }

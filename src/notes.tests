@@ -1,0 +1,61 @@
+import calls { Seen }
+import test_tabs { css }
+import server/scenarios { becomes_true }
+import ../share/examples { perfect_cut, slow_cut }
+import ./account { joined }
+import ./contests
+import ./entries
+import ./main { play }
+import ./people { invited }
+import ./scenes { hand_in, mentor, opened }
+
+with scenarios
+
+test "an editor reads the mentor's note, which says when it's about an earlier cut" with test_tabs {
+  play(() => {
+    (mia, (ann, ann_id)) = (mentor("mia"), invited("ann"))
+    id = opened(mia)
+    hand_in(ann, id, slow_cut())
+    (office, room) =
+      (mia.open_tab("/contests/{id}/cuts/{ann_id}"), ann.open_tab("/contests/{id}/cutting-room"))
+    office.type("Your note to ann", "Come in later.")
+    office.click("Save note")
+    expect becomes_true(15s, () => room.is_visible("Come in later."))
+    expect room.is_visible("mia, on your cut")
+
+    hand_in(ann, id, perfect_cut())
+    expect becomes_true(15s, () => room.is_visible("mia, on an earlier cut of yours"))
+    office.type("Your note to ann", " ")
+    office.click("Save note")
+    expect becomes_true(15s, () => room.count(css(".mentor-note")) == 0)
+  })
+}
+
+test "nobody else reads or writes a note, even after the close" with test_tabs {
+  play(() => {
+    (mia, (ann, ann_id)) = (mentor("mia"), invited("ann"))
+    id = opened(mia)
+    hand_in(ann, id, slow_cut())
+    mia.send(Server.contests.close(id))
+    _ = mia.send(Server.notes.save(id, ann_id, slow_cut(), Edit.of("", "Too slow.")))
+    expect ann.open_tab("/contests/{id}/cuts").is_visible("Too slow.")
+
+    rewrite = Server.notes.save(id, ann_id, slow_cut(), Edit.of("Too slow.", "Perfect."))
+    expect ann.send(rewrite) fails e and e.kind is :forbidden
+    for other in [joined("bo"), mentor("max")] {
+      expect other.send(Server.notes.about(id, ann_id)) == ShownNote {}
+      expect other.send(rewrite) fails e and e.kind is :forbidden
+    }
+  })
+}
+
+test "a note on a cut that has been withdrawn is refused" {
+  play(() => {
+    (mia, (ann, ann_id)) = (mentor("mia"), invited("ann"))
+    id = opened(mia)
+    hand_in(ann, id, slow_cut())
+    ann.send(Server.entries.withdraw(id, Seen.of(ann.send(Server.entries.mine(id)))))
+    expect mia.send(Server.notes.save(id, ann_id, slow_cut(), Edit.of("", "Hello?"))) fails e
+      and e.message == "That cut has been withdrawn."
+  })
+}
