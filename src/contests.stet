@@ -10,7 +10,17 @@ import ./state { Contest, State }
 
 pub type Stage = state.Stage
 
-pub data ListedContest { key id: Text, story: Story, mentor: Text, stage: Stage, since: Moment }
+pub data ListedContest {
+  key id: Text,
+  story: Story,
+  mentor: Text,
+  stage: Stage,
+  since: Moment,
+  shot_count: Int,
+  cut_count: Int,
+  my_score: Int?,
+  has_started: Bool,
+}
 
 // Gives the contest that was most recently drafted, opened or closed first.
 export query list(user: User, db: State) -> List<ListedContest> {
@@ -20,6 +30,10 @@ export query list(user: User, db: State) -> List<ListedContest> {
     mentor: account.name_of(db, saved.mentor_id),
     stage: saved.stage,
     since: saved.since,
+    shot_count: saved.brief.shots.size,
+    cut_count: db.entries.count_under(id),
+    my_score: access.entry(db, user, id, user.id)?.score,
+    has_started: not access.own_bench(db, user, id).is_empty(),
   })
 
   listed.sorted_by(contest => contest.since).reversed()

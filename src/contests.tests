@@ -1,8 +1,10 @@
 import test_tabs { css, open_tab }
-import server/scenarios { anonymous, becomes_true, kill, start }
+import server/scenarios { anonymous, becomes_true, kill, start, wait }
+import ../share/examples { perfect_cut, slow_cut }
+import ./bench
 import ./account { join_by_form, joined }
 import ./main { play }
-import ./scenes { brief_of, drafted, mentor, opened }
+import ./scenes { brief_of, drafted, hand_in, mentor, opened }
 
 with scenarios
 
@@ -100,5 +102,31 @@ test "another mentor reuses open footage in a draft of their own, and deletes th
     tab.click("Delete draft")
     tab.click("Delete")
     expect tab.texts(css("h2")) == ["Now cutting"] and brief_of(max, id).shots.size == 3
+  })
+}
+
+test "each poster says how far this editor has got, newest first" with test_tabs {
+  play(() => {
+    (mia, ann) = (mentor("mia"), joined("ann"))
+    entered = opened(mia)
+    hand_in(ann, entered, slow_cut())
+    hand_in(joined("bo"), entered, perfect_cut())
+    wait(1h)
+    started = opened(mia)
+    ann.send(Server.bench.apply(started, :replace(slow_cut())))
+
+    tab = ann.open_tab("/")
+    expect tab.texts(css(".figures span"))
+      == ["3 shots · 0 cuts", "Not handed in", "3 shots · 2 cuts", "Your cut: 85"]
+    tab.click(css(".poster:first-child a"))
+    expect tab.address() == "/contests/{started}/cutting-room"
+  })
+}
+
+test "the guide gives each kind of clue's points" with test_tabs {
+  play(() => {
+    tab = joined("ann").open_tab("/")
+    tab.click("How it works")
+    expect tab.texts(css(".stats dd")) == ["+15", "+35", "+60", "−40"]
   })
 }

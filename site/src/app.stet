@@ -7,6 +7,7 @@ import ./account_screen
 import ./brief_screen
 import ./contests_screen
 import ./cutting_screen
+import ./guide_screen
 import ./people_screen
 import ./reset_screens
 import ./screening_screen

@@ -1,4 +1,14 @@
-.poster { position: relative; display: flex; flex-direction: column; gap: 0.6rem; margin: 0 }
+/* Each poster has a clapperboard's stripes along its top. */
+.poster {
+  position: relative;
+  display: flex;
+  flex-direction: column;
+  gap: 0.6rem;
+  margin: 0;
+  padding-top: 2rem;
+  background: repeating-linear-gradient(120deg, #d9cdb8 0 18px, #0a0908 18px 36px) top / 100% 12px no-repeat, var(--card);
+}
+
 .poster h3 { font: 600 1.4rem/1.2 var(--font-heading) }
 .poster:hover { border-color: var(--primary) }
 
@@ -13,3 +23,7 @@
   -webkit-line-clamp: 3;
   color: var(--muted-foreground);
 }
+
+.lineup { display: flex; flex-wrap: wrap; gap: 0 0.9rem; font-size: 0.85rem }
+.lineup span { color: var(--who) }
+.figures { margin-top: auto; padding-top: 0.6rem; border-top: 1px solid var(--border) }

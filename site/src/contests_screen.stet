@@ -67,12 +67,37 @@ view ContestsScreen() at "/" in Shell {
   if @is_creating { <NewContestDialog on.close={@is_creating = false}/> }
 }
 
+// A poster leads to wherever this person is likeliest to be going.
+fn destination(contest: ListedContest) -> Href {
+  match contest.stage {
+    :closed => "/contests/{contest.id}/cuts"
+    :open if contest.has_started => "/contests/{contest.id}/cutting-room"
+    else => "/contests/{contest.id}"
+  }
+}
+
 view Poster(contest: ListedContest) {
   <li class="card poster">
-    <h3><a href="/contests/{contest.id}">{contest.story.title}</a></h3>
+    <h3><a href={destination(contest)}>{contest.story.title}</a></h3>
     <p class="premise">{contest.story.premise}</p>
+    <p class="lineup">
+      for billing, character in contest.story.cast {
+        <span class="cast-{billing}">{character.name}</span>
+      }
+    </p>
+    <div class="row figures">
+      <span>
+        {contest.shot_count.with_noun("shot", "shots")}
+        if contest.stage != :draft { " · {contest.cut_count.with_noun("cut", "cuts")}" }
+      </span>
+      if contest.my_score is some(score) {
+        <span class="badge success end">"Your cut: {score}"</span>
+      } else if contest.has_started and contest.stage == :open {
+        <span class="badge warning end">"Not handed in"</span>
+      }
+    </div>
     <small class="muted">
-      "{contest.mentor} · {milestone(contest.stage)} "
+      "Set by {contest.mentor} · {milestone(contest.stage)} "
       <RelativeTime at={contest.since} is_past={true}/>
     </small>
   </li>

@@ -44,6 +44,10 @@ pub view Shell(children: view()) in Layout {
           <Icon name={icons.film}/>
           "Contests"
         </a>
+        <a href="/guide" aria-current={if @section == "guide" { "page" }}>
+          <Icon name={icons.eye}/>
+          "How it works"
+        </a>
         if @is_mentor {
           <a href="/people" aria-current={if @section == "people" { "page" }}>
             <Icon name={icons.users}/>

@@ -1,0 +1,50 @@
+// How the viewer thinks, and how a cut is scored. Its figures come from the code that it describes.
+import ../../share/assignment { Aim }
+import ../../share/footage { Strength }
+import ../../share/viewer { threshold }
+import ./layout { Shell }
+import ./story_parts { signed }
+
+table how_judged(aim: Aim) -> Str {
+  :mislead => "The share of the seconds before the final shot in which they're the suspect."
+  :conceal => "The share of the seconds before the final shot in which they're under the line."
+  :plant   => "All or nothing. Any clue will do but an alibi."
+  :unmask  => "All or nothing. They have to be the suspect in the film's last second."
+  :clear   => "All or nothing. They have to be under the line in the film's last second."
+}
+
+view GuideScreen() at "/guide" in Shell {
+  <title>"How it works"</title>
+  <article class="guide">
+    <h1>"How the viewer thinks"</h1>
+    <p>
+      "The viewer knows only what you show them. A clue is revealed in one second of its shot: keep that second and they learn it, or trim it away and it never happened."
+    </p>
+    <h2>"Clues arrive, and fade"</h2>
+    <p>"Each clue changes the suspicion on one character."</p>
+    <dl class="stats">
+      for strength in Strength.all {
+        <div><dt>{strength.label}</dt><dd>{signed(strength.points)}</dd></div>
+      }
+    </dl>
+    <p>
+      "It then fades evenly to nothing, over a time that the mentor sets. A character's suspicion is what's left of all their clues, and is never less than zero."
+    </p>
+    <h2>"One suspect at a time"</h2>
+    <p>
+      "The viewer suspects whoever has the most points, as long as that's at least {threshold}, which is the chart's dotted line. A tie leaves them undecided. Anyone under the line is overlooked."
+    </p>
+    <h2>"The score"</h2>
+    <p>"Each goal earns up to 100%, and the score is their average, rounded down."</p>
+    <dl class="aims">
+      for aim in Aim.all {
+        <dt>"{aim.opening} someone {aim.closing}"</dt>
+        <dd>{how_judged(aim)}</dd>
+      }
+    </dl>
+    <h2>"The contest"</h2>
+    <p>
+      "Your work is saved as you go, and only you can see it. To take part, hand in a cut that's within the running time. The mentor can watch that and send you a note, and you can replace it as often as you like. When the mentor closes the contest, every cut is locked and shown to everyone."
+    </p>
+  </article>
+}
