@@ -71,6 +71,7 @@ dialog.roomy { width: 44rem; max-width: calc(100vw - 2rem) }
 .clue-fields { display: grid; gap: 0.6rem; padding: 0.75rem; border-radius: var(--radius); background: var(--muted) }
 
 .sign-in { width: 100%; max-width: 25rem; margin: 8vh auto 0; border-top: 3px solid var(--primary) }
+.sign-in h1 { margin-bottom: 0.5rem }
 .signed-out { visibility: hidden }
 .sign-in-again { width: 26rem; border: 0; background: none; box-shadow: none }
 .sign-in-again[open] { display: grid; gap: 1rem }

@@ -68,9 +68,9 @@ test "an editor chooses, trims and orders shots, and finds them after a reload" 
   play(() => {
     tab = joined("ann").open_tab("/contests/{opened(mentor("mia"))}")
     tab.click("Cutting room")
-    expect running_time(tab) == "0 s 8 s short of 8"
+    expect running_time(tab) == "0 s too short for 8 to 16 s"
     for title in ["Study", "Garage", "Hall"] { tab.click("Use {title}") }
-    expect running_time(tab) == "24 s 8 s over the limit of 16"
+    expect running_time(tab) == "24 s too long for 8 to 16 s"
 
     tab.click("Take out Hall")
     expect running_time(tab) == "16 s within 8 to 16 s"
@@ -101,6 +101,24 @@ test "undo and redo move the trim, and are saved" with test_tabs {
     tab.press_in("First second of Garage", "control+shift+z")
     expect tab.value("First second of Garage") == "4" and tab.is_disabled("Redo")
     expect ann.send(Server.bench.clips(id)) == [clip(garage, 4, 10)]
+  })
+}
+
+test "a trim shows as its thumb is dragged, and is saved when that's let go" with test_tabs {
+  play(() => {
+    (id, ann) = (opened(mentor("mia")), joined("ann"))
+    tab = ann.open_tab("/contests/{id}/cutting-room")
+    tab.resize(1400, 900)
+    tab.click("Use Garage")
+    (thumb, strip) =
+      (tab.bounding_box("First second of Garage"), tab.bounding_box(css(".clip .strip")))
+    tab.point_at(css("body"), thumb.x + 8.0, thumb.y + thumb.height / 2.0)
+    tab.pointer_down()
+    tab.point_at(css("body"), thumb.x + 8.0 + strip.width * 0.4, thumb.y + thumb.height / 2.0)
+    expect tab.texts(css(".kept")) == ["Seconds 5–10 of 10 · 6 s"]
+    expect ann.send(Server.bench.clips(id)) == [clip(garage, 1, 10)]
+    tab.pointer_up()
+    expect ann.send(Server.bench.clips(id)) == [clip(garage, 5, 10)]
   })
 }
 

@@ -39,7 +39,7 @@ test "a rival gets no results until the close, and then sees them all" {
     tab.reload()
     expect tab.texts(css(".winners p")) == ["Cinders cut by cy", "100 out of 100"]
     expect column(tab, 1) == ["1", "2", "3"] and column(tab, 2) == ["Cinders", "Ashes", "Blank"]
-    expect column(tab, 3) == ["cy", "ann You", "bo"]
+    expect column(tab, 3) == ["cy", "ann (you)", "bo"]
     expect column(tab, 6) == ["9 s", "16 s", "11 s"] and column(tab, 7) == ["100", "85", "50"]
     expect tab.texts(css("tbody tr:last-child .suspects span")) == ["Driver"]
   })

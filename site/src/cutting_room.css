@@ -3,10 +3,11 @@
   grid-template: auto minmax(0, 1fr) / minmax(0, 5fr) minmax(0, 6fr) minmax(0, 8fr);
   gap: 0.75rem 1rem;
   margin-top: -0.75rem;
-  height: max(32rem, calc(100dvh - var(--look-bars) - 6rem));
+  height: max(32rem, calc(100dvh - var(--look-bars) - 5.5rem));
 }
 
 .toolbar { display: flex; flex-wrap: wrap; gap: 0.5rem 1.75rem; align-items: center; grid-column: 1 / -1; padding: 0.6rem 1rem }
+.extras { --gap: 0.75rem }
 .history { --gap: 0 }
 .switcher { display: none }
 
@@ -41,5 +42,7 @@
   .pane { display: none; overflow: visible; padding: 0 }
   .pane > h2 { display: none }
   .showing-footage .footage, .showing-sequence .sequence, .showing-viewer .viewer { display: block }
-  .running-time { flex: 1 1 11rem }
+  .toolbar { column-gap: 0.75rem }
+  .extras { display: contents }
+  .running-time { flex: 1 1 55% }
 }

@@ -39,6 +39,11 @@ pub view CuttingRoom(
   var trimming: Clip? = none
   live shown = if @trimming is some(clip) { changes.after(clips, [:trim(clip)]) } else { clips }
 
+  // A thumb that's dragged back to where it began never reports a change, so that ends the trim.
+  fn preview(clip: Clip) {
+    @trimming = if clips.has(clip) { none } else { clip }
+  }
+
   fn make(change: Change) {
     @trimming = none
     if changes.after(clips, [change]) == clips { return }
@@ -84,7 +89,7 @@ pub view CuttingRoom(
           <Icon name={icons.redo_2}/>
         </button>
       </div>
-      <div class="row end">children()</div>
+      <div class="row end extras">children()</div>
     </div>
     <div class="segmented switcher" role="group" aria-label="Panes">
       for choice in Pane.all {
@@ -104,7 +109,7 @@ pub view CuttingRoom(
     <section class="pane sequence" aria-label="Your cut" tabindex="-1">
       <h2>"Your cut"</h2>
       advice()
-      <ClipList brief={brief} clips={@shown} on.edit={make(value)} on.preview={@trimming = value}/>
+      <ClipList brief={brief} clips={@shown} on.edit={make(value)} on.preview={preview(value)}/>
     </section>
     <section class="pane viewer" aria-label="The viewer">
       <h2>"The viewer's suspicions"</h2>
@@ -151,9 +156,9 @@ view RunningTime(brief: Brief, seconds: Int) {
       " "
       <span>
         if seconds > @longest {
-          "{seconds - @longest} s over the limit of {@longest}"
+          "too long for {@shortest} to {@longest} s"
         } else if seconds < @shortest {
-          "{@shortest - seconds} s short of {@shortest}"
+          "too short for {@shortest} to {@longest} s"
         } else {
           "within {@shortest} to {@longest} s"
         }

@@ -26,7 +26,7 @@ pub view Preview(brief: Brief, clips: [Clip]) {
     @report = :watch
   }
 
-  <div class="card stack">
+  <div class="card stack preview">
     if @film.beat_near(@playhead) is some(beat) {
       <Chart
         brief={brief}

@@ -3,7 +3,7 @@
 .compare { display: flex; gap: 0.6rem; align-items: center; min-width: 0; white-space: nowrap }
 .compare select { min-width: 0; max-width: 18rem }
 
-.bill { display: grid; grid-template-columns: repeat(auto-fit, minmax(min(26rem, 100%), 1fr)); gap: 1rem; margin-top: -0.75rem }
+.bill { display: grid; grid-template-columns: repeat(auto-fit, minmax(min(26rem, 100%), 1fr)); gap: 1rem }
 .feature { container-type: inline-size }
 
 .credits { display: flex; gap: 1rem; justify-content: space-between; margin-bottom: 1rem }

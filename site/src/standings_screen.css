@@ -11,3 +11,5 @@
 .winners a { margin-inline-end: 0.25rem; color: inherit; font: 600 1.6rem var(--font-heading); text-decoration: none }
 .winners a:hover { text-decoration: underline }
 .trophy { width: 2.5rem; height: 2.5rem; color: var(--primary-text) }
+
+a.row-link { color: var(--primary-text); font-weight: 600 }

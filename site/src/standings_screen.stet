@@ -108,10 +108,7 @@ view StandingsTable(id: Text, brief: Brief, standings: List<Standing>) {
     view cell(row, field) {
       match field {
         "title" => <a class="row-link" href="/contests/{id}/cuts/{row.editor_id}">{row.title}</a>
-        "editor" => {
-          {row.editor}
-          if row.is_mine { " " <span class="badge primary">"You"</span> }
-        }
+        "editor" => if row.is_mine { <strong>"{row.editor} (you)"</strong> } else { {row.editor} }
         "clips" => <SuspectBand brief={brief} film={screen(brief, row.clips)}/>
         "handed_in" => <RelativeTime at={row.handed_in} is_past={true}/>
         "seconds" => "{row.seconds} s"

@@ -1,6 +1,7 @@
 .marks, .mind, .turns { display: grid; margin: 0; padding: 0; list-style: none }
 li { margin: 0 }
 .because { color: var(--muted-foreground); font-size: 0.85rem }
+.because span { white-space: nowrap }
 
 .marks { gap: 0.65rem }
 .marks li { display: grid; grid-template-columns: 3.4rem minmax(0, 1fr); gap: 0.75rem; align-items: start }
