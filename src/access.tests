@@ -1,6 +1,15 @@
+import calls { Edit, Seen }
 import server/access_test { Customer }
-import server/scenarios { anonymous }
+import server/scenarios { TestClient, anonymous }
 import server/two_worlds
+import ../share/examples { endless_cut, perfect_cut, slow_cut, the_will }
+import ../share/brief { Story }
+import ./bench
+import ./contests
+import ./entries
+import ./notes
+import ./scenes { drafted, hand_in, handing_in, mentor, opened }
+import ./setup
 import ./account { joined, signed_in }
 import ./main { play }
 import ./people { invited }
@@ -12,6 +21,23 @@ test "each route keeps users apart" with scenarios {
   access_test.run(play, set_up_users, [
     :shared("/_calls/account/join"),
     :shared("/_calls/reset/*"),
+
+    // Every mentor may invite and disable any trainee.
+    :shared("/_calls/people/list"),
+    :shared("/_calls/people/invite"),
+    :shared("/_calls/people/withdraw"),
+    :shared("/_calls/people/set_disabled"),
+
+    // Everyone may read and enter an open contest. The tests below cover what stays hidden there.
+    :shared("/_calls/contests/list"),
+    :shared("/_calls/contests/one"),
+    :shared_input("/_calls/contests/reuse", "id"),
+    :shared_input("/_calls/bench/*", "id"),
+    :shared_input("/_calls/entries/mine", "id"),
+    :shared_input("/_calls/entries/hand_in", "id"),
+    :shared_input("/_calls/entries/withdraw", "id"),
+    :shared_input("/_calls/notes/mine", "id"),
+    :shared_input("/_calls/notes/about", "id"),
   ])
 }
 
@@ -30,27 +56,102 @@ test "only mentors can tell what a trainee's email address is" with scenarios {
   })
 }
 
+test "until the close, no rival can tell what's in a cut, or its score" with scenarios {
+  set_time_limit(5m)
+  two_worlds.run(play, worlds => {
+    (id, ann, bo) = (opened(mentor("mia")), joined("ann"), joined("bo"))
+    hand_in(bo, id, slow_cut())
+    _ = worlds.secretly_either(
+      owner: ann,
+      outsiders: [bo, signed_in("admin"), anonymous()],
+      () => ann.post_call(handing_in(ann, id, perfect_cut(), "Cinders")),
+      () => ann.post_call(handing_in(ann, id, endless_cut(), "Blank")),
+    )
+  })
+}
+
+test "even after the close, nobody can tell that an editor has work in progress" with scenarios {
+  set_time_limit(5m)
+  two_worlds.run(play, worlds => {
+    (mia, ann, bo) = (mentor("mia"), joined("ann"), joined("bo"))
+    id = opened(mia)
+    hand_in(ann, id, slow_cut())
+    working = Server.bench.apply(id, :replace(perfect_cut()))
+    _ = worlds.secretly(owner: ann, outsiders: [copy mia, bo], () => ann.post_call(working))
+    mia.send(Server.contests.close(id))
+  })
+}
+
+test "even after the close, no rival can tell that a cut has a note" with scenarios {
+  set_time_limit(5m)
+  two_worlds.run(play, worlds => {
+    (mia, (ann, ann_id), bo) = (mentor("mia"), invited("ann"), joined("bo"))
+    id = opened(mia)
+    hand_in(ann, id, slow_cut())
+    mia.send(Server.contests.close(id))
+    writing = Server.notes.save(id, ann_id, slow_cut(), Edit.of("", "Too slow."))
+    _ = worlds.secretly(owner: mia, outsiders: [bo], () => mia.post_call(writing))
+  })
+}
+
+test "nobody else can tell what's in a draft" with scenarios {
+  set_time_limit(5m)
+  two_worlds.run(play, worlds => {
+    (mia, ann, story) = (mentor("mia"), joined("ann"), the_will().story)
+    renaming =
+      Server.setup.save_story(drafted(mia), Edit.of(story, Story { ..story, title: "Ashes" }))
+    _ = worlds.secretly(
+      owner: mia,
+      outsiders: [ann, signed_in("admin")],
+      () => mia.post_call(renaming),
+    )
+  })
+}
+
 // List what a lower role may use after `except`, so that a route that's added later is refused too.
 const only_for_admins = """
   /_calls/people/* except /_calls/people/list /_calls/people/invite /_calls/people/withdraw
   /_calls/people/set_disabled
   """
 
-// This is called for each of two users, on one server. If the test can't make an export work, it
-// prints a line to add here, and a release waits for that.
+const only_for_mentors = """
+  /_calls/people/* /_calls/contests/create /_calls/contests/load_sample /_calls/contests/reuse
+  """
+
+// A customer is a mentor and their trainee. This is called for each of two, on one server. If the
+// test can't make an export work, it prints a line to add here.
 fn set_up_users(name: Str) -> Customer {
-  (user, signed_out, admin) = (joined(name), joined("old-{name}"), signed_in("admin"))
+  (teacher, (trainee, trainee_id)) = (mentor("mentor-{name}"), invited(name))
+  (signed_out, admin) = (joined("old-{name}"), signed_in("admin"))
   expect signed_out.post("/_calls/sign_out", "").status() == 204
-  ((clerk, _), (leaver, leaver_id)) =
-    (invited("clerk-{name}", :mentor), invited("left-{name}", :mentor))
+  (leaver, leaver_id) = invited("left-{name}", :mentor)
+  admin.send(Server.people.invite("new-{name}", "new-{name}@example.com", :trainee))
+  run_contest(name, teacher, trainee, trainee_id)
   Customer {
-    people: [user],
-    staff: [copy admin, copy clerk],  // They may see every user's data.
-    staff_only: [
-      "/_calls/people/*", "/_calls/contests/create", "/_calls/contests/load_sample",
-      "/_calls/contests/reuse",
+    people: [copy teacher, copy trainee],
+    staff: [copy admin],
+    staff_only: ["/_calls/people/set_role"],
+    refused: [
+      (signed_out, "/_calls/account/my_name"),
+      (teacher, only_for_admins),
+      (trainee, only_for_mentors),
     ],
-    refused: [(signed_out, "/_calls/account/my_name"), (clerk, only_for_admins)],
     leavers: [(leaver, admin.new_call(Server.people.set_disabled(leaver_id, true)))],
   }
+}
+
+fn run_contest(name: Str, teacher: TestClient, trainee: TestClient, trainee_id: Str) {
+  var brief = the_will()
+  brief.story.title = "Draft of {name}"
+  draft = drafted(teacher, brief)
+  shot = brief.shots[0]
+  _ = teacher.send(Server.setup.save_shot(draft, shot.id, Edit.of(shot, shot)))
+  teacher.send(Server.setup.remove_shot(draft, Seen.of(brief.shots[1])))
+
+  id = opened(teacher)
+  trainee.send(Server.bench.apply(id, :replace(perfect_cut())))
+  hand_in(trainee, id, perfect_cut())
+  trainee.send(Server.entries.withdraw(id, Seen.of(trainee.send(Server.entries.mine(id)))))
+  hand_in(trainee, id, slow_cut(), "Film of {name}")
+  _ = teacher.send(Server.notes.save(id, trainee_id, slow_cut(), Edit.of("", "Note to {name}")))
 }
