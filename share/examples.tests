@@ -61,3 +61,22 @@ pub fn slow_cut() -> List<Clip> { [clip(garage, 1, 10), clip(study, 1, 6)] }
 
 // The driver is suspected in all 7 seconds, but the ending is trimmed away, which scores 50.
 pub fn endless_cut() -> List<Clip> { [clip(garage, 4, 10), clip(study, 1, 4)] }
+
+// As many characters, shots, seconds, clues and goals as a brief can have.
+pub fn largest_brief() -> Brief {
+  cast = List.filled_by(6, i => Character { id: i, name: "Wilhelmina Featherstonehaugh {i}" })
+  shots = List.filled_by(30, i => Shot {
+    id: i + 1,
+    title: "The long walk from the boathouse to the east wing, take {i + 1}",
+    description: "Fog. ".repeat(120),
+    length: 30,
+    clues: List.filled_by(5, j => clue(j * 6 + 1, (i + j) % 6, Strength.all[j % 4], "Mud. ".repeat(28))),
+  })
+
+  goals = Aim.all.map(aim => goal(aim, Int(aim)))
+  Brief {
+    story: Story { title: "The Longest Night ".repeat(3), premise: "Rain. ".repeat(100), cast },
+    shots,
+    assignment: Assignment { goals, shortest: 2, longest: 300, memory: 120 },
+  }
+}

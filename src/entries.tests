@@ -1,7 +1,9 @@
 import tasks
 import test_tabs { BrowserTab, css }
 import server/scenarios { TestClient, anonymous, becomes_true, kill, start, wait }
-import ../share/examples { clip, endless_cut, garage, hall, perfect_cut, slow_cut, study }
+import ../share/examples {
+  clip, endless_cut, garage, hall, largest_brief, perfect_cut, slow_cut, study,
+}
 import ./account { joined, signed_in }
 import ./bench
 import ./contests
@@ -127,6 +129,16 @@ test "a cut is handed in once, even if the server crashes or its disk fails" {
     _ = simulate(() => same_call.post_call(call))
     same_call.send(call)
     expect places(mia, id) == [(1, "ann", 85)]
+  })
+}
+
+test "the largest contest takes the longest cut" {
+  set_time_limit(2m)
+  play(() => {
+    (mia, ann) = (mentor("mia"), joined("ann"))
+    id = opened(mia, largest_brief())
+    hand_in(ann, id, List.filled_by(30, i => clip(i + 1, 1, 10)))
+    expect mia.send(Server.entries.standings(id)).map(it => running_time(it.film.clips)) == [300]
   })
 }
 
