@@ -70,7 +70,10 @@ pub fn largest_brief() -> Brief {
     title: "The long walk from the boathouse to the east wing, take {i + 1}",
     description: "Fog. ".repeat(120),
     length: 30,
-    clues: List.filled_by(5, j => clue(j * 6 + 1, (i + j) % 6, Strength.all[j % 4], "Mud. ".repeat(28))),
+    clues: List.filled_by(
+      5,
+      j => clue(j * 6 + 1, (i + j) % 6, Strength.all[j % 4], "Mud. ".repeat(28)),
+    ),
   })
 
   goals = Aim.all.map(aim => goal(aim, Int(aim)))

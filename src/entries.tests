@@ -176,6 +176,16 @@ test "an editor hands in a cut, changes it, goes back to it and withdraws it" wi
   })
 }
 
+test "a long title doesn't push the cutting room off a phone" with test_tabs {
+  play(() => {
+    (id, ann) = (opened(mentor("mia")), joined("ann"))
+    hand_in(ann, id, slow_cut(), "Ashes ".repeat(10))
+    tab = cutting_room(ann, id, perfect_cut())
+    tab.resize(390, 800)
+    expect not tab.overflows_horizontally(css("html"))
+  })
+}
+
 test "a cut is handed in though the reply is lost" with test_tabs {
   play(() => {
     (id, ann) = (opened(mentor("mia")), joined("ann"))

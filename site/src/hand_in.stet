@@ -10,6 +10,12 @@ import ../../share/scoring { score }
 import ../../src/entries { Film }
 import ./layout { Field }
 
+fn status(film: Film?, clips: [Clip]) -> Text {
+  entered = film else return "Not handed in"
+  if entered.clips == clips { return "Handed in as “{entered.title}”" }
+  "Changed since you handed in “{entered.title}” ({entered.score})"
+}
+
 pub view HandIn(id: Text, brief: Brief, clips: List<Clip>, film: Film?, on.restore: List<Clip>) {
   live decision = calls.deciding_on(film)
   live is_current = film?.clips == clips
@@ -17,15 +23,7 @@ pub view HandIn(id: Text, brief: Brief, clips: List<Clip>, film: Film?, on.resto
   var is_asking = false
 
   <p class="status entry-status" class.success={@is_current} class.warning={not @is_current}>
-    if film is some(entered) {
-      if @is_current {
-        "Handed in as “{entered.title}”"
-      } else {
-        "Changed since you handed in “{entered.title}” ({entered.score})"
-      }
-    } else {
-      "Not handed in"
-    }
+    <span>{status(film, clips)}</span>
   </p>
   <button class.primary={not @is_current} disabled={not @is_in_time} on.click={@is_asking = true}>
     if @is_current { "Rename" } else { "Hand in" }
@@ -42,37 +40,55 @@ pub view HandIn(id: Text, brief: Brief, clips: List<Clip>, film: Film?, on.resto
     </menus.Menu>
   }
   if @is_asking {
-    <dialog.Dialog aria-label="Hand in your cut" on.close={@is_asking = false}>
-      <form
-        on.submit={
-          await Server.entries.hand_in(id, @decision.seen, clips, form)
-          @is_asking = false
-          toasts.show("Your cut is in.", kind: :success)
-        }
-      >
-        <h2>"Hand in your cut"</h2>
-        <p>
-          "It runs for {running_time(clips)} s and scores {score(brief, clips)}. "
-          if film is some(entered) {
-            "It replaces “{entered.title}”, which scored {entered.score}. "
-          }
-          "Only the mentor can watch it until the contest closes, and until then you can replace it."
-        </p>
-        <Field
-          label="Your film's title"
-          name="title"
-          value={film?.title}
-          required
-          autofocus
-          autocomplete="off"
-        />
-        <footer>
-          <button type="button" on.click={@is_asking = false}>"Cancel"</button>
-          <button class="primary">"Hand it in"</button>
-        </footer>
-      </form>
-    </dialog.Dialog>
+    <HandInDialog
+      id={id}
+      brief={brief}
+      clips={clips}
+      replacing={@decision.seen}
+      on.close={@is_asking = false}
+    />
   }
+}
+
+view HandInDialog(
+  id: Text,
+  brief: Brief,
+  clips: List<Clip>,
+  replacing: calls.Seen<Film?>,
+  on.close,
+) {
+  live film = replacing.value
+
+  <dialog.Dialog aria-label="Hand in your cut" on.close={on.close()}>
+    <form
+      on.submit={
+        await Server.entries.hand_in(id, replacing, clips, form)
+        on.close()
+        toasts.show("Your cut is in.", kind: :success)
+      }
+    >
+      <h2>"Hand in your cut"</h2>
+      <p>
+        "It runs for {running_time(clips)} s and scores {score(brief, clips)}. "
+        if @film is some(entered) {
+          "It replaces “{entered.title}”, which scored {entered.score}. "
+        }
+        "Only the mentor can watch it until the contest closes, and until then you can replace it."
+      </p>
+      <Field
+        label="Your film's title"
+        name="title"
+        value={@film?.title}
+        required
+        autofocus
+        autocomplete="off"
+      />
+      <footer>
+        <button type="button" on.click={on.close()}>"Cancel"</button>
+        <button class="primary">"Hand it in"</button>
+      </footer>
+    </form>
+  </dialog.Dialog>
 }
 
 action withdraw(id: Text, seen: calls.Seen<Film?>) {
