@@ -16,6 +16,14 @@ pub fn running_time(clips: [Clip]) -> Int {
 
 // Whether a cut uses only these shots, each at most once, and no second that they don't have.
 pub fn fits(shots: [Shot], clips: [Clip]) -> Bool {
+  // No shot is stretched or repeated to fill the running time.
+  claim if result {
+    every clip in clips {
+      any shot in shots { shot.id == clip.shot_id and clip.last <= shot.length }
+        and clips.count(other => other.shot_id == clip.shot_id) == 1
+    }
+  }
+
   clips.all(clip => {
     find_shot(shots, clip.shot_id) is some(shot)
       and clip.last <= shot.length

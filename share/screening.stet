@@ -13,6 +13,13 @@ pub fn screen(brief: Brief, clips: [Clip]) -> Screening {
   claim result.beats.size == cut.running_time(clips)
   claim result.sightings == viewer.sightings(brief.shots, clips)
 
+  // Every figure that's charted or scored is the viewer's suspicion from just those sightings.
+  claim every index in 0..result.beats.size {
+    result.beats[index].levels == brief.story.cast.map(character => {
+      viewer.suspicion(result.sightings, character.id, index + 1, brief.assignment.memory)
+    })
+  }
+
   sightings = viewer.sightings(brief.shots, clips)
   var beats = List<Beat>()
   for index, frame in frames(clips) { beats.push(beat_at(brief, sightings, index + 1, frame)) }

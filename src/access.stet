@@ -19,6 +19,10 @@ pub fn contests(db: State, user: User) -> List<(Text, Contest)> {
 }
 
 pub fn contest(db: State, user: User, id: Str) -> Contest {
+  // Nobody but its mentor gets a draft, and everyone gets any other contest.
+  claim succeeds
+    == (db.contests.row(id) is some(held) and (held.stage != :draft or held.mentor_id == user.id))
+
   if db.contests.get(id) is some(saved) and may_see(user, saved) { return saved }
   fail calls.not_found("There's no such contest. It may have been deleted.")
 }

@@ -52,7 +52,7 @@ pub const store_options: saved_state.Options = saved_state.Options {
     token_transport: :cookie,
     names: :confirmed_emails,
     // So that an admin who leaves can be removed by another. Any admin can then demote or disable
-    // the rest, so say that in your README.
+    // the rest.
     top_role: Role.admin.rank(),
   },
 }
@@ -65,7 +65,7 @@ pub State is saved_state.Stored {
   // This runs after every change, whichever mutation, job or sign-up made it. If a rule is broken,
   // nothing is saved. state.tests breaks each one on purpose.
   fn rules(before: State, after: State, edit tx: saved_state.Tx) {
-    // A new table won't compile until it's listed here. Give it a rule, or write `name: _`.
+    // A new table won't compile until it's listed here.
     State { names, contests, benches, entries, notes } = after
 
     only_own_name = names.all_changes(before.names, (member_id, _, _) => member_id == tx.user_id)
@@ -73,6 +73,8 @@ pub State is saved_state.Stored {
       "only a mentor can set someone else's name",
       only_own_name or tx.role >= Role.mentor.rank(),
     )
+
+    // ## Contests
 
     set_by_mentor = contests.all_new_values(
       before.contests,
@@ -100,6 +102,8 @@ pub State is saved_state.Stored {
 
     kept_moves_on = tx.keeps_rule("a contest is drafted, opened and closed, in turn", moves_on)
     proved require kept_moves_on
+
+    // ## Cuts
 
     own_benches = benches.all_changes(before.benches, ((id, editor_id), _, bench) => {
       editor_id == tx.user_id
@@ -137,6 +141,8 @@ pub State is saved_state.Stored {
 
     kept_are_fair = tx.keeps_rule("a cut fits its brief, and has the viewer's score", are_fair)
     proved require kept_are_fair
+
+    // ## Notes
 
     by_mentor = notes.all_changes(before.notes, ((id, editor_id), _, note) => {
       before.contests.get(id)?.mentor_id == tx.user_id
