@@ -1,7 +1,7 @@
 import tasks
 import test_tabs { BrowserTab, css }
 import server/scenarios { becomes_true, kill, start, wait }
-import ../share/examples { clip, garage, hall, perfect_cut, study }
+import ../share/examples { clip, garage, hall, perfect_cut, slow_cut, study }
 import ./account { joined }
 import ./contests
 import ./main { play }
@@ -189,6 +189,23 @@ test "the chart and the score follow a trim that drops a clue" with test_tabs {
     tab.type("First second of Garage", "5")
     expect tab.texts(css(".score")) == ["50 out of 100"] and tab.count(css(".dot")) == 2
     expect line(tab, 0) == "1,0 2,0 3,0 4,0 5,0 6,0 7,0 8,0"
+  })
+}
+
+test "the chart's dots, shots and playhead are drawn at their seconds" with test_tabs {
+  play(() => {
+    tab = cutting(slow_cut())
+    tab.resize(1400, 900)
+    plot = tab.bounding_box(css(".plot"))
+    second = plot.width / 16.0
+    dots = tab.bounding_boxes(css(".dot")).map(it => (it.x + it.width / 2.0 - plot.x) / second)
+    expect dots.map(it => it.to_fixed(1)) == ["3.5", "14.5"]
+    expect tab.bounding_boxes(css(".band li")).map(it => (it.width / second).to_fixed(0))
+      == ["3", "7", "4", "2", "10", "6"]
+
+    tab.point_at(css(".plot"), second * 5.9, 10.0)
+    expect tab.is_visible("0:06 / 0:16")
+    expect ((tab.bounding_box(css(".playhead")).x - plot.x) / second).to_fixed(1) == "5.5"
   })
 }
 

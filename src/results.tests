@@ -93,6 +93,18 @@ test "the mentor is told if the cut that they're watching is withdrawn" {
   })
 }
 
+test "editors who tie for first are joint winners" {
+  play(() => {
+    mia = mentor("mia")
+    (id, ann) = three_cuts(mia)
+    hand_in(ann, id, perfect_cut(), "Embers")
+    mia.send(Server.contests.close(id))
+    tab = ann.open_tab("/contests/{id}/cuts")
+    expect tab.texts(css(".winners a")) == ["Cinders", "Embers"]
+      and column(tab, 1) == ["1", "1", "3"]
+  })
+}
+
 test "a contest can close with no cuts" {
   play(() => {
     mia = mentor("mia")
