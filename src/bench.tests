@@ -86,6 +86,7 @@ test "an editor chooses, trims and orders shots, and finds them after a reload" 
     expect tab.texts(css(".clip .clue-facts"))
       == ["The driver Damning +60 at second 4 Cut out", "The niece Damning +60 at second 5"]
     expect tab.count(css(".clip .cell.dropped")) == 5
+    expect tab.texts(css(".clip:has(.badge.primary) h3")) == ["Study"]
   })
 }
 
@@ -219,6 +220,17 @@ test "each goal and each turn names the shots responsible" with test_tabs {
     expect tab.texts(css(".turns button")) == ["0:01–0:03", "0:04–0:08"]
     expect tab.texts(css(".turns p"))
       == ["The driver is suspected, because of Garage.", "Nobody stands out."]
+  })
+}
+
+test "a clue's subtitle shows from its second, and not before" with test_tabs {
+  play(() => {
+    tab = cutting(slow_cut())
+    tab.click("Watch")
+    for (second, count) in [(3, 0), (4, 1), (7, 1), (8, 0)] {
+      tab.type("Playhead", "{second}")
+      expect tab.count(css(".subtitles p")) == count
+    }
   })
 }
 
