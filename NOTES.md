@@ -15,7 +15,7 @@ Who may see and do what:
 |-|-|-|
 | A visitor | Nothing | Join as a trainee, and sign in |
 | A trainee | Open and closed contests, how many cuts each has, their own work, and every cut in a closed contest | Work on one cut for each open contest, hand it in, replace it and withdraw it |
-| A mentor | Also their own drafts, and the cuts handed in to their own contests | Also set, open and close their own contests, write notes on those cuts, and invite or disable trainees |
+| A mentor | Also their own drafts, the cuts handed in to their own contests, and people's email addresses | Also set, open and close their own contests, write notes on those cuts, copy any brief that they can see into a new draft, and invite or disable trainees |
 | An admin | What a mentor may | Also give out roles |
 
 The film:
@@ -38,5 +38,11 @@ The contest:
 ## Other rules
 - A shot's seconds are numbered from 1, and a trim keeps both its first and its last second.
 - Work in the cutting room is saved as it's done, and may be any length. Only a cut that's handed in takes part.
-- Equal scores share a place.
+- A contest has no deadline. It's open until its mentor closes it.
+- Equal scores share a place, and are listed in the order that they were last handed in.
+- A film of one shot earns nothing for a goal about what comes before the final shot.
+- A draft can open once it has two characters, two shots, enough footage for the shortest running time, a goal, and a clue against anyone whom a goal needs one for. Nothing checks that full marks are possible, so its mentor can try it in the cutting room, where their cut isn't saved.
+- Goals that plainly contradict each other are refused, and so are two characters or two shots with the same name.
+- A brief has up to 6 characters, 30 shots of up to 30 seconds and 5 clues each, and 5 goals. A running time is from 2 to 300 seconds, and a clue fades in 5 to 120.
 - Only a draft can be deleted.
+- A mentor can write or change a note before or after the close. It stays if the cut is replaced or withdrawn, and then says that it's about an earlier one.
