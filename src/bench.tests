@@ -25,9 +25,9 @@ test "work in progress outlasts a restart, and each editor has their own" {
 
 test "changes that three devices send at once are all kept" {
   play(() => {
+    (id, ann) = (opened(mentor("mia")), joined("ann"))
+    clips = perfect_cut()
     simulate(only: [], () => {
-      (id, ann) = (opened(mentor("mia")), joined("ann"))
-      clips = perfect_cut()
       _ = tasks.map_index(clips.size, i => ann.post_call(Server.bench.apply(id, :add(clips[i]))))
       expect ann.send(Server.bench.clips(id)).sorted_by(it => it.shot_id) == clips
     })

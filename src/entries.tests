@@ -103,11 +103,11 @@ test "after the close and a restart, no cut is added, replaced or withdrawn" {
 
 test "when editors race the close, the results have just the cuts that were accepted" {
   play(() => {
+    mia = mentor("mia")
+    (id, names) = (opened(mia), ["ann", "bo", "cy", "di"])
+    editors = names.map(name => joined(name))
+    call = Server.entries.hand_in(id, Seen.of(none), slow_cut(), "Just in time")
     simulate(only: [], () => {
-      mia = mentor("mia")
-      (id, names) = (opened(mia), ["ann", "bo", "cy", "di"])
-      editors = names.map(name => joined(name))
-      call = Server.entries.hand_in(id, Seen.of(none), slow_cut(), "Just in time")
       replies = tasks.map_index(5, i => {
         if i < 4 { editors[i].post_call(call) } else { mia.post_call(Server.contests.close(id)) }
       })
