@@ -41,6 +41,8 @@ The contest:
 - A contest has no deadline. It's open until its mentor closes it.
 - Equal scores share a place, and are listed in the order that they were last handed in.
 - A film of one shot earns nothing for a goal about what comes before the final shot.
+- What's left of a clue is rounded toward zero to whole points, and each goal's percentage is rounded down before they're averaged.
+- A shot is named for a goal only if one of its clues still has points in a second that's judged. Where someone should be suspected, clues against them help in the seconds that they are. In the others, their alibis hurt, and so do clues against anyone who has reached the line with at least as many points. Where someone should be overlooked, their alibis help in the seconds that they are, and clues against them hurt in the others. A planted clue's shot helps.
 - A draft can open once it has two characters, two shots, enough footage for the shortest running time, a goal, and a clue against anyone whom a goal needs one for. Nothing checks that full marks are possible, so its mentor can try it in the cutting room, where their cut isn't saved.
 - Goals that plainly contradict each other are refused, and so are two characters or two shots with the same name.
 - A brief has up to 6 characters, 30 shots of up to 30 seconds and 5 clues each, and 5 goals. A running time is from 2 to 300 seconds, and a clue fades in 5 to 120.
