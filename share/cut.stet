@@ -24,6 +24,15 @@ pub fn fits(shots: [Shot], clips: [Clip]) -> Bool {
     }
   }
 
+  // Any other cut fits, as long as no two shots have the same id.
+  claim if not result {
+    any clip in clips {
+      clips.count(other => other.shot_id == clip.shot_id) > 1
+        or (every shot in shots { shot.id != clip.shot_id })
+        or (any shot in shots { shot.id == clip.shot_id and shot.length < clip.last })
+    }
+  }
+
   clips.all(clip => {
     find_shot(shots, clip.shot_id) is some(shot)
       and clip.last <= shot.length
@@ -42,6 +51,18 @@ pub fn frames(clips: [Clip]) -> List<Frame> {
     clips.get(frame.position) is some(clip)
       and clip.shot_id == frame.shot_id
       and clip.first <= frame.second <= clip.last
+  }
+
+  // The clips play in their order, and each one's seconds in theirs, with none skipped or repeated.
+  claim every index, frame in result {
+    index == running_time(clips[..frame.position]) + frame.second - clips[frame.position].first
+  }
+
+  claim every position, clip in clips {
+    every second in clip.first..=clip.last {
+      result.get(running_time(clips[..position]) + second - clip.first)
+        == Frame { position, shot_id: clip.shot_id, second }
+    }
   }
 
   var film = List<Frame>()

@@ -12,11 +12,8 @@ pub fn contest(seed: u64) -> (Brief, List<Clip>) {
   var rng = random.new(seed)
   cast = ids(edit rng, 2 + rng.below(5)).map(id => Character { id, name: "Character {id}" })
   shots = ids(edit rng, 2 + rng.below(7)).map(id => shot(edit rng, id, cast))
-  goals = ids(edit rng, 1 + rng.below(5)).map(id => Goal {
-    id,
-    aim: one_of(edit rng, Aim.all),
-    character_id: one_of(edit rng, cast).id,
-  })
+  goals = ids(edit rng, 1 + rng.below(5))
+    .map(id => Goal { id, aim: one_of(edit rng, Aim.all), character_id: one_of(edit rng, cast).id })
 
   memory = one_of(edit rng, [5, 6, 7, 9, 12, 20, 120])
   clips = cut_of(edit rng, shots)

@@ -12,12 +12,29 @@ pub data Screening { sightings: List<Sighting>, beats: List<Beat>, memory: Memor
 pub fn screen(brief: Brief, clips: [Clip]) -> Screening {
   claim result.beats.size == cut.running_time(clips)
   claim result.sightings == viewer.sightings(brief.shots, clips)
+  claim result.memory == brief.assignment.memory
 
   // Every figure that's charted or scored is the viewer's suspicion from just those sightings.
   claim every index in 0..result.beats.size {
     result.beats[index].levels == brief.story.cast.map(character => {
       viewer.suspicion(result.sightings, character.id, index + 1, brief.assignment.memory)
     })
+  }
+
+  // Each beat is the next second of the film.
+  claim every index, beat in result.beats {
+    beat.at == index + 1 and frames(clips).get(index) == beat.frame
+  }
+
+  // The suspect is whoever has reached the line and is ahead of everyone else, if anyone is.
+  claim every beat in result.beats {
+    every character_id: Int {
+      (beat.suspect == character_id) == any billing, character in brief.story.cast {
+        character.id == character_id
+          and beat.levels[billing] >= viewer.threshold
+          and every other, level in beat.levels { other == billing or level < beat.levels[billing] }
+      }
+    }
   }
 
   sightings = viewer.sightings(brief.shots, clips)

@@ -36,6 +36,16 @@ pub fn sightings(shots: [Shot], clips: [Clip]) -> List<Sighting> {
     }
   }
 
+  // No clue is learned twice: a clip gives each kept clue just as often as its shot lists it.
+  claim every position, clip in clips {
+    if find_shot(shots, clip.shot_id) is some(shot) {
+      every clue_id: Int {
+        result.count(seen => seen.position == position and seen.clue.id == clue_id)
+          == shot.clues.count(clue => clue.id == clue_id and clip.first <= clue.second <= clip.last)
+      }
+    }
+  }
+
   var learned = List<Sighting>()
   for position, clip in clips {
     shot = find_shot(shots, clip.shot_id) else continue
@@ -50,6 +60,25 @@ pub fn sightings(shots: [Shot], clips: [Clip]) -> List<Sighting> {
   learned
 }
 
+// So no editor can make a clue count twice, in any cut that may be handed in. review.stet sees to
+// it that a shot's clues have different ids.
+pub proof fn no_clue_counts_twice(shots: [Shot], clips: [Clip], shot_id: Int, clue_id: Int) {
+  require cut.fits(shots, clips)
+  require every shot in shots { shot.clues.all_distinct(clue => clue.id) }
+  claim sightings(shots, clips).count(seen => seen.shot_id == shot_id and seen.clue.id == clue_id)
+    <= 1
+
+  // The shot has at most one position, so its sightings are that position's.
+  learned = sightings(shots, clips)
+  position = clips.find_where(clip => clip.shot_id == shot_id) else return
+  prove every other, clip in clips { clip.shot_id != shot_id or other == position }
+  count_same(
+    learned,
+    seen => seen.shot_id == shot_id and seen.clue.id == clue_id,
+    seen => seen.position == position and seen.clue.id == clue_id,
+  )
+}
+
 // What's left of a clue's points in the film's second `now`. It fades evenly, in whole points, so
 // that the figures on a screen add up exactly.
 pub fn Sighting.pull(self, now: Int, memory: Memory) -> Int {
@@ -58,11 +87,26 @@ pub fn Sighting.pull(self, now: Int, memory: Memory) -> Int {
   claim if now == @at { result == points }
   claim min(points, 0) <= result <= max(points, 0)
 
+  // In between, it has the share of its points that it has of its time, rounded toward zero.
+  spec exact = points.abs() * (@at + memory - now)
+  claim if @at <= now < @at + memory {
+    result.abs() * memory <= exact < (result.abs() + 1) * memory
+  }
+
   age = now - @at
   if 0 <= age < memory { @clue.strength.points * (memory - age) / memory } else { 0 }
 }
 
 pub fn suspicion(learned: [Sighting], character_id: Int, now: Int, memory: Memory) -> Int {
+  // It's what's left of all the character's clues, and never less than zero.
+  spec own = learned.filter(seen => seen.clue.character_id == character_id)
+  claim result == max(own.sum(seen => seen.pull(now, memory)), 0)
+
+  // A clue doesn't go unnoticed. Only an alibi can take anything from one that has just been seen.
+  claim if every seen in own { seen.clue.strength != :alibi } {
+    every seen in own { seen.at != now or result >= seen.clue.strength.points }
+  }
+
   // Nobody is under suspicion without a clue against them that's been seen and not yet forgotten.
   claim result >= 0
   claim if result > 0 {
