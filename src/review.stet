@@ -4,8 +4,26 @@ import ../share/assignment { Goal }
 import ../share/brief { Brief }
 import ../share/footage { Shot }
 
+spec fn is_cast(brief: Brief, id: Int) -> Bool {
+  any it in brief.story.cast { it.id == id }
+}
+
+spec fn has_sound_clues(brief: Brief, shot: Shot) -> Bool {
+  shot.clues.all_distinct(it => it.id) and every clue in shot.clues {
+    clue.second <= shot.length and is_cast(brief, clue.character_id)
+  }
+}
+
 // Returns why a brief can't be saved, or none if it can.
 pub fn mistake(brief: Brief) -> Text? {
+  // The viewer and the scoring rely on these.
+  claim if result is none {
+    brief.story.cast.all_distinct(it => it.id)
+      and brief.shots.all_distinct(it => it.id)
+      and (every shot in brief.shots { has_sound_clues(brief, shot) })
+      and every goal in brief.assignment.goals { is_cast(brief, goal.character_id) }
+  }
+
   cast = brief.story.cast
   if has_repeats(cast.map(it => it.id)) or has_repeats(cast.map(it => spelling(it.name))) {
     return "Each character needs a name of their own."
@@ -24,6 +42,8 @@ pub fn mistake(brief: Brief) -> Text? {
 }
 
 fn shot_mistake(brief: Brief, shot: Shot) -> Text? {
+  claim (result is none) == has_sound_clues(brief, shot)
+
   if has_repeats(shot.clues.map(clue => clue.id)) { return "“{shot.title}” has a clue twice." }
 
   for clue in shot.clues {
@@ -40,6 +60,10 @@ fn shot_mistake(brief: Brief, shot: Shot) -> Text? {
 }
 
 fn assignment_mistake(brief: Brief) -> Text? {
+  claim if result is none {
+    every goal in brief.assignment.goals { is_cast(brief, goal.character_id) }
+  }
+
   goals = brief.assignment.goals
   if brief.assignment.shortest > brief.assignment.longest {
     return "The shortest running time can't be more than the longest."
