@@ -18,6 +18,12 @@ pub data Brief { story: Story, shots: Shots = [], assignment: Assignment = Assig
 
 // The character's position in the cast, which also chooses their color.
 pub fn Brief.billing(self, character_id: Int) -> Size? {
+  claim if result is some(billing) {
+    @story.cast.get(billing)?.id == character_id
+  } else {
+    every character in @story.cast { character.id != character_id }
+  }
+
   @story.cast.find_where(character => character.id == character_id)
 }
 

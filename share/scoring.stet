@@ -1,5 +1,5 @@
 // Scores a cut against its assignment, and names the shots that helped or hurt.
-import ./assignment { Goal }
+import ./assignment { Aim, Goal }
 import ./brief { Brief }
 import ./cut { Clip }
 import ./screening { Beat, Screening, screen }
@@ -20,6 +20,10 @@ pub data Mark {
 // A film of one shot has no seconds before its final one, and earns nothing for them.
 pub fn Mark.percent(self) -> Percent {
   claim (result == 100) == (0 < @judged <= @met)
+  claim if @judged == 0 { result == 0 }
+  claim if 0 <= @met <= @judged and @judged > 0 {
+    result * @judged <= @met * 100 < (result + 1) * @judged
+  }
 
   if @judged <= 0 or @met <= 0 { 0 } else if @met >= @judged { 100 } else { @met * 100 / @judged }
 }
@@ -28,15 +32,37 @@ pub fn Mark.percent(self) -> Percent {
 pub fn total(percents: [Percent]) -> Percent {
   // Rounding never gives full marks to a cut that fell short.
   claim (result == 100) == (percents.size > 0 and every percent in percents { percent == 100 })
+  claim if percents.is_empty() {
+    result == 0
+  } else {
+    result * percents.size <= percents.sum(percent => percent) < (result + 1) * percents.size
+  }
 
   if percents.is_empty() { 0 } else { percents.sum(percent => percent) / percents.size }
 }
 
 pub fn score(brief: Brief, clips: [Clip]) -> Percent {
+  spec earned = marks(brief, screen(brief, clips))
+  spec goal_count = brief.assignment.goals.size
+
+  // It's the average over all of the goals, rounded down.
+  claim if goal_count > 0 {
+    result * goal_count <= earned.sum(mark => mark.percent()) < (result + 1) * goal_count
+  }
+
+  // A cut that misses any goal, even for one second, never ties with one that meets them all.
+  claim (result == 100) == (goal_count > 0 and every mark in earned { 0 < mark.judged == mark.met })
+
   total(marks(brief, screen(brief, clips)).map(mark => mark.percent()))
 }
 
 pub fn marks(brief: Brief, film: Screening) -> List<Mark> {
+  claim result.map(mark => mark.goal) == brief.assignment.goals
+  claim every mark in result { is_marked_rightly(brief, film, mark) }
+
+  // No shot gets the credit or the blame unless the viewer saw a clue in it.
+  claim every mark in result { names_only_what_was_seen(film, mark) }
+
   final_position = film.beats.last()?.frame.position else 0
   build_up = film.beats.filter(beat => beat.frame.position < final_position)
   ending = film.beats[max(film.beats.size - 1, 0)..]
@@ -51,6 +77,10 @@ pub fn marks(brief: Brief, film: Screening) -> List<Mark> {
 }
 
 fn mark_suspected(brief: Brief, film: Screening, goal: Goal, beats: [Beat]) -> Mark {
+  claim result.goal == goal and result.judged == beats.size
+  claim result.met == beats.count(beat => beat.suspect == goal.character_id)
+  claim names_only_what_was_seen(film, result)
+
   var mark = Mark { goal, judged: beats.size }
   for beat in beats {
     if beat.suspect == goal.character_id {
@@ -75,6 +105,10 @@ fn obstacles(brief: Brief, film: Screening, character_id: Int, beat: Beat) -> Li
 }
 
 fn mark_overlooked(brief: Brief, film: Screening, goal: Goal, beats: [Beat]) -> Mark {
+  claim result.goal == goal and result.judged == beats.size
+  claim result.met == beats.count(beat => is_overlooked(brief, beat, goal.character_id))
+  claim names_only_what_was_seen(film, result)
+
   var mark = Mark { goal, judged: beats.size }
   for beat in beats {
     if level_of(brief, beat, goal.character_id) < threshold {
@@ -101,4 +135,52 @@ fn mark_planted(film: Screening, goal: Goal, final_position: Int) -> Mark {
 
 fn level_of(brief: Brief, beat: Beat, character_id: Int) -> Int {
   beat.levels[brief.billing(character_id) else panic("a brief's goals only name its cast")]
+}
+
+// ## What the claims above mean
+// These follow the "How it works" screen, and are kept apart from the code that they check.
+
+spec fn is_before_final_shot(film: Screening, position: Int) -> Bool {
+  film.beats.last() is some(last) and position < last.frame.position
+}
+
+spec fn judged_beats(film: Screening, aim: Aim) -> [Beat] {
+  if aim is :unmask | :clear {
+    if film.beats.last() is some(last) { [last] } else { [] }
+  } else {
+    film.beats.filter(beat => is_before_final_shot(film, beat.frame.position))
+  }
+}
+
+spec fn is_overlooked(brief: Brief, beat: Beat, character_id: Int) -> Bool {
+  brief.billing(character_id) is some(billing)
+    and beat.levels.get(billing) is some(level)
+    and level < threshold
+}
+
+spec fn is_marked_rightly(brief: Brief, film: Screening, mark: Mark) -> Bool {
+  (id, beats) = (mark.goal.character_id, judged_beats(film, mark.goal.aim))
+  match mark.goal.aim {
+    :mislead | :unmask =>
+      mark.judged == beats.size and mark.met == beats.count(beat => beat.suspect == id)
+    :conceal | :clear =>
+      mark.judged == beats.size and mark.met == beats.count(beat => is_overlooked(brief, beat, id))
+    :plant => {
+      is_planted = any seen in film.sightings {
+        is_before_final_shot(film, seen.position)
+          and seen.clue.character_id == id
+          and seen.clue.strength != :alibi
+      }
+
+      mark.judged == 1 and mark.met == Int(is_planted)
+    }
+  }
+}
+
+spec fn names_only_what_was_seen(film: Screening, mark: Mark) -> Bool {
+  every shot_id: Int {
+    if mark.helped.has(shot_id) or mark.hurt.has(shot_id) {
+      any seen in film.sightings { seen.shot_id == shot_id }
+    }
+  }
 }

@@ -59,6 +59,22 @@ pub data Reason { seen: Sighting, points: Int }
 
 // The reasons for a character's suspicion in the second `at`, in the order that they were seen.
 pub fn Screening.reasons(self, character_id: Int, at: Int) -> List<Reason> {
+  claim every reason in result {
+    @sightings.has(reason.seen)
+      and reason.seen.clue.character_id == character_id
+      and reason.points == reason.seen.pull(at, @memory)
+  }
+
+  claim every seen in @sightings {
+    if seen.clue.character_id == character_id and seen.pull(at, @memory) != 0 {
+      any reason in result { reason.seen == seen }
+    }
+  }
+
+  // The reasons that are shown add up to the figure that's charted.
+  claim max(result.sum(reason => reason.points), 0)
+    == viewer.suspicion(@sightings, character_id, at, @memory)
+
   @sightings
     .filter(seen => seen.clue.character_id == character_id)
     .map(seen => Reason { seen, points: seen.pull(at, @memory) })
@@ -68,10 +84,26 @@ pub fn Screening.reasons(self, character_id: Int, at: Int) -> List<Reason> {
 
 // The ids of the shots that count against a character in the second `at`.
 pub fn Screening.accusing_shots(self, character_id: Int, at: Int) -> List<Int> {
+  claim every shot_id: Int {
+    result.has(shot_id) == any seen in @sightings {
+      seen.shot_id == shot_id
+        and seen.clue.character_id == character_id
+        and seen.pull(at, @memory) > 0
+    }
+  }
+
   @reasons(character_id, at).filter(reason => reason.points > 0).map(reason => reason.seen.shot_id)
 }
 
 pub fn Screening.clearing_shots(self, character_id: Int, at: Int) -> List<Int> {
+  claim every shot_id: Int {
+    result.has(shot_id) == any seen in @sightings {
+      seen.shot_id == shot_id
+        and seen.clue.character_id == character_id
+        and seen.pull(at, @memory) < 0
+    }
+  }
+
   @reasons(character_id, at).filter(reason => reason.points < 0).map(reason => reason.seen.shot_id)
 }
 
