@@ -15,6 +15,10 @@ fn may_see(user: User, saved: Contest) -> Bool {
 
 // The contests that the user may see, with their ids.
 pub fn contests(db: State, user: User) -> List<(Text, Contest)> {
+  // The list has nobody else's draft, and every other contest, each once.
+  claim result == db.contests.entries()
+    .filter(((_, held)) => held.stage != :draft or held.mentor_id == user.id)
+
   db.contests.all().to_list().filter(((_, saved)) => may_see(user, saved))
 }
 
@@ -22,6 +26,7 @@ pub fn contest(db: State, user: User, id: Str) -> Contest {
   // Nobody but its mentor gets a draft, and everyone gets any other contest.
   claim succeeds
     == (db.contests.row(id) is some(held) and (held.stage != :draft or held.mentor_id == user.id))
+  claim if succeeds { db.contests.row(id) == result }
 
   if db.contests.get(id) is some(saved) and may_see(user, saved) { return saved }
   fail calls.not_found("There's no such contest. It may have been deleted.")
@@ -30,6 +35,9 @@ pub fn contest(db: State, user: User, id: Str) -> Contest {
 pub fn is_mentor_of(user: User, saved: Contest) -> Bool { saved.mentor_id == user.id }
 
 pub fn own_contest(db: State, user: User, id: Str) -> Contest {
+  claim succeeds == (db.contests.row(id)?.mentor_id == user.id)
+  claim if succeeds { db.contests.row(id) == result }
+
   saved = contest(db, user, id)
   if not is_mentor_of(user, saved) {
     fail calls.forbidden("Only this contest's mentor can do that.")
@@ -39,6 +47,10 @@ pub fn own_contest(db: State, user: User, id: Str) -> Contest {
 }
 
 pub fn own_draft(db: State, user: User, id: Str) -> Contest {
+  claim succeeds
+    == (db.contests.row(id) is some(held) and held.mentor_id == user.id and held.stage == :draft)
+  claim if succeeds { db.contests.row(id) == result }
+
   saved = own_contest(db, user, id)
   if saved.stage != :draft {
     fail calls.invalid("This contest has been opened, so its footage and assignment are fixed.")
@@ -57,6 +69,10 @@ pub fn entry_refusal(user: User, saved: Contest) -> Str? {
 }
 
 pub fn contest_to_enter(db: State, user: User, id: Str) -> Contest {
+  claim succeeds
+    == (db.contests.row(id) is some(held) and held.mentor_id != user.id and held.stage == :open)
+  claim if succeeds { db.contests.row(id) == result }
+
   saved = contest(db, user, id)
   if entry_refusal(user, saved) is some(why) { fail calls.forbidden(why) }
   saved
@@ -68,6 +84,16 @@ pub fn may_watch_all(user: User, saved: Contest) -> Bool {
 
 // Every cut in a contest, by its editor's id.
 pub fn all_entries(db: State, user: User, id: Str) -> Map<Text, Entry> {
+  claim succeeds
+    == (db.contests.row(id) is some(held) and (held.stage == :closed or held.mentor_id == user.id))
+
+  // Nobody's cut is left out of the results, and no other contest's gets in.
+  claim if succeeds {
+    every editor_id: Text {
+      result.has(editor_id) == (db.entries.row((id, editor_id)) is not none)
+    }
+  }
+
   if not may_watch_all(user, contest(db, user, id)) {
     fail calls.forbidden("Cuts stay private until the mentor closes the contest.")
   }
@@ -105,10 +131,11 @@ pub fn entry(db: State, user: User, id: Str, editor_id: Str) -> Entry? {
 }
 
 pub fn note(db: State, user: User, id: Str, editor_id: Str) -> Note? {
-  // Closing a contest doesn't publish its notes.
-  claim if result is not none {
-    db.notes.row((id, editor_id))?.owner == user.id or db.contests.row(id)?.mentor_id == user.id
-  }
+  // Its editor and the mentor get a note, and nobody else does, even after the close.
+  claim (result is not none)
+    == (db.contests.row(id) is some(held)
+      and db.notes.row((id, editor_id)) is some(row)
+      and (user.id == row.owner or user.id == held.mentor_id))
 
   saved = try db.contests.get(id)
   stored = try db.notes.get((id, editor_id))

@@ -72,6 +72,21 @@ pub data Standing { key editor_id: Text, editor: Text, is_mine: Bool, place: Int
 
 // Gives the best cut first. Equal scores share a place, and are listed as they were handed in.
 export query standings(user: User, db: State, id: Text) -> List<Standing> {
+  // A cut's place is one more than the number of cuts that beat it.
+  claim if succeeds {
+    every standing in result {
+      standing.place == 1 + result.count(other => other.film.score > standing.film.score)
+    }
+  }
+
+  claim if succeeds {
+    every i in 1..result.size {
+      (above, below) = (result[i - 1].film, result[i].film)
+      above.score > below.score
+        or (above.score == below.score and above.handed_in <= below.handed_in)
+    }
+  }
+
   entries = access.all_entries(db, user, id)
   ranked = entries.map((editor_id, entry) => Standing {
     editor_id,
