@@ -2,7 +2,7 @@
 // test the user themselves.
 import calls
 import server/backend { User }
-import server/private_rows
+import server/private_rows { Private }
 import ../share/cut { Clip }
 import ./state { Contest, Entry, Note, State }
 
@@ -16,8 +16,10 @@ fn may_see(user: User, saved: Contest) -> Bool {
 // The contests that the user may see, with their ids.
 pub fn contests(db: State, user: User) -> List<(Text, Contest)> {
   // The list has nobody else's draft, and every other contest, each once.
-  claim result == db.contests.entries()
-    .filter(((_, held)) => held.stage != :draft or held.mentor_id == user.id)
+  claim identical(
+    result,
+    db.contests.entries().filter(((_, held)) => held.stage != :draft or held.mentor_id == user.id),
+  )
 
   db.contests.all().to_list().filter(((_, saved)) => may_see(user, saved))
 }
@@ -83,14 +85,24 @@ pub fn may_watch_all(user: User, saved: Contest) -> Bool {
 }
 
 // Every cut in a contest, by its editor's id.
-pub fn all_entries(db: State, user: User, id: Str) -> Map<Text, Entry> {
+pub fn all_entries(db: State, user: User, id: Str) -> List<(Text, Entry)> {
   claim succeeds
     == (db.contests.row(id) is some(held) and (held.stage == :closed or held.mentor_id == user.id))
 
   // Nobody's cut is left out of the results, and no other contest's gets in.
   claim if succeeds {
     every editor_id: Text {
-      result.has(editor_id) == (db.entries.row((id, editor_id)) is not none)
+      result.any(row => row.0 == editor_id) == (db.entries.row((id, editor_id)) is not none)
+    }
+  }
+
+  claim if succeeds { result.all_distinct(row => row.0) }
+
+  // Each is the cut that's saved, in the order of the keys. privacy.stet rests on this.
+  claim if succeeds {
+    keys = db.entries.keys_in(:under(id))
+    result.size == keys.size and every i, (editor_id, found) in result {
+      editor_id == keys[i].1 and is_saved(db, id, editor_id, found)
     }
   }
 
@@ -98,12 +110,13 @@ pub fn all_entries(db: State, user: User, id: Str) -> Map<Text, Entry> {
     fail calls.forbidden("Cuts stay private until the mentor closes the contest.")
   }
 
-  var found = Map<Text, Entry>()
-  for (_, editor_id) in db.entries.all().under(id).keys() {
-    if entry(db, user, id, editor_id) is some(visible) { found[editor_id] = visible }
-  }
+  db.entries.keys_in(:under(id)).map(((_, editor_id)) => {
+    (editor_id, entry(db, user, id, editor_id) else panic("this user may watch every cut"))
+  })
+}
 
-  found
+pub spec fn is_saved(db: State, id: Str, editor_id: Str, cut: Entry) -> Bool {
+  db.entries.row((id, editor_id)) is some(row) and identical(row, Private(row.owner, cut))
 }
 
 // ## Private rows
@@ -123,6 +136,7 @@ pub fn entry(db: State, user: User, id: Str, editor_id: Str) -> Entry? {
     == (db.contests.row(id) is some(held)
       and db.entries.row((id, editor_id)) is some(row)
       and (user.id == row.owner or user.id == held.mentor_id or held.stage == :closed))
+  claim if result is some(found) { is_saved(db, id, editor_id, found) }
 
   saved = try db.contests.get(id)
   stored = try db.entries.get((id, editor_id))

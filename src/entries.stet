@@ -5,7 +5,7 @@ import server/private_rows { Private }
 import ../share/brief { Brief }
 import ../share/cut { Clip, fits, running_time }
 import ../share/footage { Title }
-import ../share/scoring
+import ../share/scoring { Percent }
 import ./access
 import ./account
 import ./state { Entry, State }
@@ -72,6 +72,21 @@ pub data Standing { key editor_id: Text, editor: Text, is_mine: Bool, place: Int
 
 // Gives the best cut first. Equal scores share a place, and are listed as they were handed in.
 export query standings(user: User, db: State, id: Text) -> List<Standing> {
+  // Every cut is listed once, as it was saved.
+  claim if succeeds {
+    result.size == db.entries.count_in(:under(id))
+      and result.all_distinct(standing => standing.editor_id)
+      and every standing in result {
+        Film { title, clips, score, handed_in } = standing.film
+        Percent.of(score) is some(percent) and access.is_saved(db, id, standing.editor_id, Entry {
+          title,
+          clips,
+          score: percent,
+          handed_in,
+        })
+      }
+  }
+
   // A cut's place is one more than the number of cuts that beat it.
   claim if succeeds {
     every standing in result {
@@ -88,13 +103,20 @@ export query standings(user: User, db: State, id: Text) -> List<Standing> {
   }
 
   entries = access.all_entries(db, user, id)
-  ranked = entries.map((editor_id, entry) => Standing {
+  ranked = entries.map(((editor_id, entry)) => Standing {
     editor_id,
     editor: account.name_of(db, editor_id),
     is_mine: editor_id == user.id,
-    place: 1 + entries.count((_, other) => other.score > entry.score),
+    place: 1 + entries.count(((_, other)) => other.score > entry.score),
     film: Film(entry),
   })
+
+  // A better score always has a better place.
+  prove every one in ranked {
+    every other in ranked {
+      one.film.score <= other.film.score or one.place < other.place
+    }
+  }
 
   ranked.sorted_by(standing => (standing.place, standing.film.handed_in))
 }
