@@ -1,13 +1,19 @@
 // Proves that no reply depends on a secret that its caller may not know, whether through a count,
 // an order or a refusal. Nothing calls this code.
-import server/backend { User }
+import calls { Edit, Seen }
+import server/backend { Staff, Tx, User }
 import server/private_rows { Private }
+import ../share/assignment { Assignment }
+import ../share/brief { Brief, Story }
+import ../share/changes { Change }
 import ../share/cut { Clip }
+import ../share/footage { Prose, Shot, Title }
 import ./access
 import ./bench
 import ./contests { ListedContest, ShownContest }
 import ./entries { Film, Standing }
 import ./notes { ShownNote }
+import ./setup
 import ./state { Bench, Contest, EditorKey, Entry, Note, State }
 
 // A row that might have been different. All but a cut might also not have been there, since
@@ -51,6 +57,8 @@ fn Secret.save(self, edit db: State) {
   }
 }
 
+pub type Proof = ProofOnly<Bool>
+
 // The proofs say `fails nothing`, so that each refusal has to be caught and compared too.
 type Outcome<T, E> = replied(T) | refused(E)
 
@@ -81,12 +89,8 @@ fn Lookup.ask(self, user: User, db: State) -> Answer {
   }
 }
 
-pub fn no_lookup_tells(
-  edit db: State,
-  user: User,
-  secret: Secret,
-  lookup: Lookup,
-) -> ProofOnly<Bool> fails nothing {
+pub fn no_lookup_tells(edit db: State, user: User, secret: Secret, lookup: Lookup) -> Proof
+    fails nothing {
   claim result
 
   if not secret.is_kept_from(user, db) { return proof_only(true) }
@@ -96,7 +100,7 @@ pub fn no_lookup_tells(
   proof_only(identical(before, after))
 }
 
-pub fn no_list_tells(edit db: State, user: User, secret: Secret) -> ProofOnly<Bool> fails nothing {
+pub fn no_list_tells(edit db: State, user: User, secret: Secret) -> Proof fails nothing {
   claim result
 
   if not secret.is_kept_from(user, db) { return proof_only(true) }
@@ -121,7 +125,7 @@ pub fn no_list_tells(edit db: State, user: User, secret: Secret) -> ProofOnly<Bo
   proof_only(identical(before, after))
 }
 
-pub fn no_standings_tell(edit db: State, user: User, secret: Secret, id: Text) -> ProofOnly<Bool>
+pub fn no_standings_tell(edit db: State, user: User, secret: Secret, id: Text) -> Proof
     fails nothing {
   claim result
 
@@ -142,4 +146,148 @@ pub fn no_standings_tell(edit db: State, user: User, secret: Secret, id: Text) -
   after = outcome(() => entries.standings(user, db, id))
   prove identical(before, after) by { cases secret }
   proof_only(identical(before, after))
+}
+
+// ## Mutations
+// Each has its own proof, since one for them all would take too long. privacy.tests lists them.
+
+// Any saved rows, a caller, and a secret to compare those rows with.
+pub data Trial { db: State, tx: Tx, user: User, secret: Secret }
+
+// Whether a write gets the same reply whatever the secret is, and copies none of it to another row.
+fn Trial.tells_nothing<T, E>(self, write: fn(edit State, edit Tx) -> T fails E) -> Proof {
+  if not @secret.is_kept_from(@user, @db) { return proof_only(true) }
+  var one = copy self, other = copy self
+
+  // allow(lost-edit): both worlds are only there to be compared.
+  @secret.save(edit other.db)
+
+  // allow(lost-edit): as above.
+  first = outcome(() => write(edit one.db, edit one.tx))
+  second = outcome(() => write(edit other.db, edit other.tx))
+  proof_only(identical(first, second) and @secret.is_only_difference(one.db, other.db))
+}
+
+// Whether two States have the same rows, apart from the one that holds the secret.
+spec fn Secret.is_only_difference(self, one: State, other: State) -> Bool {
+  (every id: Text {
+    identical(one.names.row(id), other.names.row(id))
+      and ((self is :draft(hidden, _) and hidden == id)
+        or identical(one.contests.row(id), other.contests.row(id)))
+  })
+    and every key: EditorKey {
+      ((self is :cut(hidden, _) and hidden == key)
+          or identical(one.entries.row(key), other.entries.row(key)))
+        and ((self is :work(hidden, _) and hidden == key)
+          or identical(one.benches.row(key), other.benches.row(key)))
+        and ((self is :note(hidden, _) and hidden == key)
+          or identical(one.notes.row(key), other.notes.row(key)))
+    }
+}
+
+pub fn creating(trial: Trial, staff: Staff, story: Story) -> Proof fails nothing {
+  claim result
+
+  trial.tells_nothing((db, tx) => contests.create(staff, edit db, edit tx, story))
+}
+
+pub fn loading_the_sample(trial: Trial, staff: Staff) -> Proof fails nothing {
+  claim result
+
+  trial.tells_nothing((db, tx) => contests.load_sample(staff, edit db, edit tx))
+}
+
+pub fn reusing(trial: Trial, staff: Staff, id: Text) -> Proof fails nothing {
+  claim result
+
+  if User.of_staff(staff).id != trial.user.id { return proof_only(true) }
+  trial.tells_nothing((db, tx) => contests.reuse(staff, edit db, edit tx, id))
+}
+
+pub fn opening(trial: Trial, id: Text, seen: Seen<Brief>) -> Proof fails nothing {
+  claim result
+
+  trial.tells_nothing((db, tx) => contests.open(trial.user, edit db, edit tx, id, seen))
+}
+
+pub fn closing(trial: Trial, id: Text) -> Proof fails nothing {
+  claim result
+
+  trial.tells_nothing((db, tx) => contests.close(trial.user, edit db, edit tx, id))
+}
+
+pub fn deleting(trial: Trial, id: Text, seen: Seen<Brief>) -> Proof fails nothing {
+  claim result
+
+  trial.tells_nothing((db, _) => contests.delete(trial.user, edit db, id, seen))
+}
+
+pub fn saving_a_story(trial: Trial, id: Text, change: Edit<Story>) -> Proof fails nothing {
+  claim result
+
+  trial.tells_nothing((db, _) => setup.save_story(trial.user, edit db, id, change))
+}
+
+pub fn saving_an_assignment(trial: Trial, id: Text, change: Edit<Assignment>) -> Proof
+    fails nothing {
+  claim result
+
+  trial.tells_nothing((db, _) => setup.save_assignment(trial.user, edit db, id, change))
+}
+
+pub fn adding_a_shot(trial: Trial, id: Text, shot: Shot) -> Proof fails nothing {
+  claim result
+
+  trial.tells_nothing((db, _) => setup.add_shot(trial.user, edit db, id, shot))
+}
+
+pub fn saving_a_shot(trial: Trial, id: Text, shot_id: Int, change: Edit<Shot>) -> Proof
+    fails nothing {
+  claim result
+
+  trial.tells_nothing((db, _) => setup.save_shot(trial.user, edit db, id, shot_id, change))
+}
+
+pub fn removing_a_shot(trial: Trial, id: Text, seen: Seen<Shot>) -> Proof fails nothing {
+  claim result
+
+  trial.tells_nothing((db, _) => setup.remove_shot(trial.user, edit db, id, seen))
+}
+
+pub fn working(trial: Trial, id: Text, change: Change) -> Proof fails nothing {
+  claim result
+
+  trial.tells_nothing((db, _) => bench.apply(trial.user, edit db, id, change))
+}
+
+pub fn handing_in(
+  trial: Trial,
+  id: Text,
+  seen: Seen<Film?>,
+  clips: List<Clip>,
+  title: Title,
+) -> Proof fails nothing {
+  claim result
+
+  trial.tells_nothing(
+    (db, tx) => entries.hand_in(trial.user, edit db, edit tx, id, seen, clips, title)
+  )
+}
+
+pub fn withdrawing(trial: Trial, id: Text, seen: Seen<Film?>) -> Proof fails nothing {
+  claim result
+
+  trial.tells_nothing((db, _) => entries.withdraw(trial.user, edit db, id, seen))
+}
+
+pub fn saving_a_note(
+  trial: Trial,
+  id: Text,
+  editor_id: Text,
+  watched: List<Clip>,
+  change: Edit<Prose>,
+) -> Proof fails nothing {
+  claim result
+
+  trial.tells_nothing((db, _) => notes.save(trial.user, edit db, id, editor_id, watched, change))
 }
