@@ -4,6 +4,7 @@ import server/scenarios { TestClient, anonymous }
 import server/two_worlds
 import ../share/examples { endless_cut, perfect_cut, slow_cut, the_will }
 import ../share/brief { Story }
+import ../share/footage { Shot }
 import ./bench
 import ./contests
 import ./entries
@@ -41,44 +42,69 @@ test "each route keeps users apart" with scenarios {
   ])
 }
 
+// two_worlds can't make up a write whose arguments have to agree, so an outsider sends each of
+// these itself, with arguments that fit the contest. Whatever the replies are, they're compared.
+fn try_writes(outsider: TestClient, id: Str) {
+  brief = the_will()
+  (shot, attic) = (brief.shots[0], Shot { title: "Attic", length: 3 })
+  _ = outsider.post_call(Server.bench.apply(id, :replace(slow_cut())))
+  _ = outsider.post_call(Server.setup.save_shot(id, shot.id, Edit.of(shot, shot)))
+  _ = outsider.post_call(Server.setup.add_shot(id, attic))
+  _ = outsider.post_call(Server.contests.open(id, Seen.of(brief)))
+  _ = outsider.post_call(Server.contests.close(id))
+  _ = outsider.post_call(Server.contests.delete(id, Seen.of(brief)))
+}
+
 // The test above lets a `:shared` route send anything. This one plays a scene twice, changing only
 // a secret, and fails if any route then sends an outsider something different.
 test "only mentors can tell what a trainee's email address is" with scenarios {
   set_time_limit(5m)
   two_worlds.run(play, worlds => {
     (admin, (bo, _)) = (signed_in("admin"), invited("bo"))
+    id = opened(admin)
     _ = worlds.secretly_either(
       owner: admin,
       outsiders: [bo, anonymous()],
       () => admin.post_call(Server.people.invite("Ann", "ann@example.com", :trainee)),
       () => admin.post_call(Server.people.invite("Ann", "amy@example.com", :trainee)),
     )
+    try_writes(bo, id)
+    hand_in(bo, id, slow_cut())
+    bo.send(Server.entries.withdraw(id, Seen.of(bo.send(Server.entries.mine(id)))))
   })
 }
 
 test "until the close, no rival can tell what's in a cut, or its score" with scenarios {
   set_time_limit(5m)
   two_worlds.run(play, worlds => {
-    (id, ann, bo) = (opened(mentor("mia")), joined("ann"), joined("bo"))
+    (id, ann, bo, admin) = (opened(mentor("mia")), joined("ann"), joined("bo"), signed_in("admin"))
     hand_in(bo, id, slow_cut())
     _ = worlds.secretly_either(
       owner: ann,
-      outsiders: [bo, signed_in("admin"), anonymous()],
+      outsiders: [copy bo, copy admin, anonymous()],
       () => ann.post_call(handing_in(ann, id, perfect_cut(), "Cinders")),
       () => ann.post_call(handing_in(ann, id, endless_cut(), "Blank")),
     )
+    for rival in [bo, admin] { try_writes(rival, id) }
   })
 }
 
 test "even after the close, nobody can tell that an editor has work in progress" with scenarios {
   set_time_limit(5m)
+
+  // Work of Bo's own would mask a reply that only says whether anyone has some.
+  is_bo_working = each(false, true)
   two_worlds.run(play, worlds => {
-    (mia, ann, bo) = (mentor("mia"), joined("ann"), joined("bo"))
+    (mia, (ann, ann_id), bo) = (mentor("mia"), invited("ann"), joined("bo"))
     id = opened(mia)
     hand_in(ann, id, slow_cut())
     working = Server.bench.apply(id, :replace(perfect_cut()))
-    _ = worlds.secretly(owner: ann, outsiders: [copy mia, bo], () => ann.post_call(working))
+    _ = worlds.secretly(owner: ann, outsiders: [copy mia, copy bo], () => ann.post_call(working))
+    if is_bo_working { try_writes(bo, id) }
     mia.send(Server.contests.close(id))
+    for outsider in [copy mia, copy bo] { try_writes(outsider, id) }
+    try_writes(mia, drafted(mia))
+    for outsider in [mia, bo] { _ = outsider.post_call(Server.people.withdraw(ann_id)) }
   })
 }
 
@@ -90,7 +116,8 @@ test "even after the close, no rival can tell that a cut has a note" with scenar
     hand_in(ann, id, slow_cut())
     mia.send(Server.contests.close(id))
     writing = Server.notes.save(id, ann_id, slow_cut(), Edit.of("", "Too slow."))
-    _ = worlds.secretly(owner: mia, outsiders: [bo], () => mia.post_call(writing))
+    _ = worlds.secretly(owner: mia, outsiders: [copy bo], () => mia.post_call(writing))
+    try_writes(bo, id)
   })
 }
 
@@ -98,13 +125,27 @@ test "nobody else can tell what's in a draft" with scenarios {
   set_time_limit(5m)
   two_worlds.run(play, worlds => {
     (mia, ann, story) = (mentor("mia"), joined("ann"), the_will().story)
-    renaming =
-      Server.setup.save_story(drafted(mia), Edit.of(story, Story { ..story, title: "Ashes" }))
+    (id, admin) = (drafted(mia), signed_in("admin"))
+    renaming = Server.setup.save_story(id, Edit.of(story, Story { ..story, title: "Ashes" }))
     _ = worlds.secretly(
       owner: mia,
-      outsiders: [ann, signed_in("admin")],
+      outsiders: [copy ann, copy admin],
       () => mia.post_call(renaming),
     )
+    for stranger in [ann, admin] { try_writes(stranger, id) }
+  })
+}
+
+test "nobody else can tell that a draft exists" with scenarios {
+  set_time_limit(5m)
+  two_worlds.run(play, worlds => {
+    (mia, max) = (mentor("mia"), mentor("max"))
+    drafting = Server.contests.create(the_will().story)
+    id = worlds
+      .secretly(owner: mia, outsiders: [copy max], () => mia.post_call(drafting))
+      .text_at("")
+    try_writes(max, id)
+    try_writes(max, drafted(max))
   })
 }
 
@@ -144,6 +185,7 @@ fn run_contest(name: Str, teacher: TestClient, trainee: TestClient, trainee_id: 
   var brief = the_will()
   brief.story.title = "Draft of {name}"
   draft = drafted(teacher, brief)
+  _ = teacher.send(Server.setup.save_story(draft, Edit.of(brief.story, brief.story)))
   shot = brief.shots[0]
   _ = teacher.send(Server.setup.save_shot(draft, shot.id, Edit.of(shot, shot)))
   teacher.send(Server.setup.remove_shot(draft, Seen.of(brief.shots[1])))
