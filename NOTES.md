@@ -23,7 +23,7 @@ The film:
 2. A cut's running time is exactly the sum of its kept seconds.
 3. Nobody comes under suspicion without a clue that the viewer has already seen.
 4. A cut that's handed in uses only the contest's footage, and is within its running time.
-5. A cut's score is the one that the simulated viewer gives it. Nobody can choose a score.
+5. A cut's score is the one that the simulated viewer gives it. Nobody can choose a score. That stays true from one version of the app to the next, so a saved score always agrees with the marks beside it.
 
 The contest:
 
@@ -47,4 +47,5 @@ The contest:
 - Goals that plainly contradict each other are refused, and so are two characters or two shots with the same name.
 - A brief has up to 6 characters, 30 shots of up to 30 seconds and 5 clues each, and 5 goals. A running time is from 2 to 300 seconds, and a clue fades in 5 to 120.
 - Only a draft can be deleted.
+- A new version whose viewer would give any saved cut another score refuses to start. Its log names the cut, and the data is left as it was.
 - A mentor can write or change a note before or after the close. It stays if the cut is replaced or withdrawn, and then says that it's about an earlier one.

@@ -19,12 +19,12 @@ import ./routes
 import ./state { database }
 
 // Only these can look inside a private row. Those in access.stet have claims about whom they do
-// that for, and the rules show nothing to anyone.
+// that for, and the invariants show nothing to anyone.
 claim never uses private_rows.read_as except [
   access.own_bench,
   access.entry,
   access.note,
-  state.State.rules,
+  state.State.invariants,
 ]
 
 fn main() {

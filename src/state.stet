@@ -32,7 +32,7 @@ pub data Note { text: Prose, about: List<Clip> }
 // A contest's id, and then an editor's.
 pub type EditorKey = (Text, Text)
 
-// A private row belongs to its editor, and only access.stet and the rules can look inside it.
+// A private row belongs to its editor, and only access.stet and the invariants can look inside it.
 pub type State {
   // By user id. Show these to others, and not email addresses.
   pub names: store.Table<Text, UserName> = store.Table(),
@@ -132,16 +132,6 @@ pub State is saved_state.Stored {
     kept_while_open = tx.keeps_rule("cuts only change while their contest is open", while_open)
     proved require kept_while_open
 
-    are_fair = entries.all_changes(before.entries, ((id, _), _, entry) => {
-      stored = entry else return true
-      contests.get(id) is some(contest)
-        and stored.read(private_rows.read_as(stored.owner)) is some(handed_in)
-        and is_fair(contest.brief, handed_in)
-    })
-
-    kept_are_fair = tx.keeps_rule("a cut fits its brief, and has the viewer's score", are_fair)
-    proved require kept_are_fair
-
     // ## Notes
 
     by_mentor = notes.all_changes(before.notes, ((id, editor_id), _, note) => {
@@ -153,13 +143,28 @@ pub State is saved_state.Stored {
     proved require kept_by_mentor
   }
 
+  // These run after every change too. They also run on all of the saved rows when a new version
+  // first starts, and it doesn't start unless they hold.
   fn invariants(before: State, after: State, edit checks: saved_state.Checks) {
     is_sound = after.contests.all_new_values(
       before.contests,
       contest => copy contest.brief,
       brief => review.mistake(brief) is none,
     )
-    checks.guard_rule("the parts of a brief agree with one another", is_sound)
+    kept_is_sound = checks.keeps_rule("the parts of a brief agree with one another", is_sound)
+    proved require kept_is_sound
+
+    // A score is saved, while its chart and marks are worked out afresh. So this also stops a
+    // version whose viewer would give any saved cut another score.
+    are_fair = after.entries.all_changes(before.entries, ((id, _), _, entry) => {
+      stored = entry else return true
+      after.contests.get(id) is some(contest)
+        and stored.read(private_rows.read_as(stored.owner)) is some(handed_in)
+        and is_fair(contest.brief, handed_in)
+    })
+
+    kept_are_fair = checks.keeps_rule("a cut fits its brief, and has the viewer's score", are_fair)
+    proved require kept_are_fair
   }
 }
 

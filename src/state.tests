@@ -1,5 +1,5 @@
-// These tests break each rule in `State.rules` on purpose. The mutations never do, so nothing else
-// would notice if a rule were weakened or removed.
+// These tests break each rule in `State.rules` and `State.invariants` on purpose. The mutations
+// never do, so nothing else would notice if a rule were weakened or removed.
 import ../share/examples { clip, garage, perfect_cut, slow_cut, the_will }
 
 fn contest_by(mentor_id: Str, stage: Stage) -> Contest {
