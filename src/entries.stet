@@ -36,6 +36,13 @@ export mutation hand_in(
   clips: List<Clip>,
   title: Title,
 ) {
+  // The cut that's saved is the one that was sent.
+  claim if succeeds {
+    any score: Percent {
+      access.is_saved(db, id, user.id, Entry { title, clips, score, handed_in: tx.now })
+    }
+  }
+
   brief = access.contest_to_enter(db, user, id).brief
   replacing.check_unchanged(own_film(db, user, id))
   check_cut(brief, clips)
@@ -63,6 +70,8 @@ fn check_cut(brief: Brief, clips: [Clip]) {
 }
 
 export mutation withdraw(user: User, edit db: State, id: Text, seen: Seen<Film?>) {
+  claim if succeeds { db.entries.row((id, user.id)) is none }
+
   _ = access.contest_to_enter(db, user, id)
   seen.check_unchanged(own_film(db, user, id))
   db.entries.remove((id, user.id))

@@ -12,11 +12,13 @@ fn enter(edit db: State, editor_id: Str, clips: List<Clip>, score: Percent) {
 }
 
 // Returns whether the rules let `user_id` make this edit, starting from a State in which Mia has a
-// contest at `stage`, which Ann has entered. Mia and Max are mentors.
+// contest at `stage`, which Ann has entered and has work and a note in. Mia and Max are mentors.
 fn is_allowed(user_id: Str, stage: Stage, make_edit: fn(edit State)) -> Bool {
   var before = State {}
   before.contests.insert("1", contest_by("mia", stage))
   enter(edit before, "ann", slow_cut(), 85)
+  before.benches.insert(("1", "ann"), Private("ann", Bench { clips: slow_cut() }))
+  before.notes.insert(("1", "ann"), Private("ann", Note { text: "Slow.", about: slow_cut() }))
   role: Role = if user_id is "mia" | "max" { :mentor } else { :trainee }
   var after = copy before, tx = saved_state.fake_tx(user_id, Moment.epoch(), role.rank())
   make_edit(edit after)
@@ -71,6 +73,7 @@ test "only its editor changes work in progress, until the close" {
   expect is_allowed("ann", stage, db => db.benches.put(key, bench)) == (stage == :open)
   expect not is_allowed(each("bo", "mia"), stage, db => db.benches.put(key, bench))
   expect not is_allowed("ann", stage, db => db.benches.put(key, Private("bo", Bench { clips: [] })))
+  expect not is_allowed(each("bo", "mia"), stage, db => db.benches.remove(key))
 }
 
 test "only its editor changes a cut, and a mentor can't enter" {
@@ -78,6 +81,10 @@ test "only its editor changes a cut, and a mentor can't enter" {
   expect not is_allowed("mia", :open, db => enter(edit db, "mia", perfect_cut(), 100))
   expect not is_allowed(each("bo", "mia"), :open, db => enter(edit db, "ann", perfect_cut(), 100))
   expect not is_allowed(each("bo", "mia"), :open, db => db.entries.remove(("1", "ann")))
+
+  // A row's owner can read it, so Bo would see this one.
+  entry = Entry { title: "A film", clips: perfect_cut(), score: 100, handed_in: Moment.epoch() }
+  expect not is_allowed("ann", :open, db => db.entries.put(("1", "ann"), Private("bo", entry)))
 }
 
 test "cuts only change while their contest is open" {
@@ -91,7 +98,8 @@ test "cuts only change while their contest is open" {
 test "a cut fits its brief, and has the viewer's score" {
   expect not is_allowed("ann", :open, db => enter(edit db, "ann", slow_cut(), 86))
   too_long = slow_cut() + [clip(2, 1, 1)]
-  for clips in [too_long, [clip(garage, 1, 7)], [clip(garage, 1, 11)]] {
+  repeated: List<Clip> = [clip(garage, 1, 5), clip(garage, 1, 5)]
+  for clips in [too_long, repeated, [clip(garage, 1, 7)], [clip(garage, 1, 11)], [clip(9, 1, 9)]] {
     score = scoring.score(the_will(), clips)
     expect not is_allowed("ann", :open, db => enter(edit db, "ann", clips, score))
   }
@@ -103,4 +111,6 @@ test "only a contest's mentor writes its notes" {
   expect is_allowed("mia", each(:open, :closed), db => db.notes.put(key, Private("ann", note)))
   expect not is_allowed(each("max", "ann"), :open, db => db.notes.put(key, Private("ann", note)))
   expect not is_allowed("mia", :open, db => db.notes.put(key, Private("bo", note)))
+  expect is_allowed("mia", :open, db => db.notes.remove(key))
+  expect not is_allowed(each("max", "ann"), :open, db => db.notes.remove(key))
 }
