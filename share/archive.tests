@@ -26,7 +26,7 @@ fn shot(id: Int, title: Str, length: Second, clues: [(Second, Int, Strength)]) -
   Shot { id, title, length, clues: listed }
 }
 
-fn closed_contest() -> Brief {
+pub fn closed_contest() -> Brief {
   cast = [(cook, "Cook"), (maid, "Maid"), (vicar, "Vicar")]
   aims: [(Aim, Int)] = [
     (:mislead, cook),

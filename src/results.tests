@@ -2,11 +2,13 @@
 import calls { Seen }
 import test_tabs { BrowserTab, css }
 import server/scenarios { TestClient, becomes_true }
-import ../share/examples { endless_cut, perfect_cut, slow_cut }
+import ../share/archive { closed_contest }
+import ../share/examples { clip, endless_cut, perfect_cut, slow_cut }
 import ./account { joined }
 import ./contests
 import ./entries
 import ./main { play }
+import ./people { invited }
 import ./scenes { hand_in, mentor, opened }
 
 with scenarios, test_tabs
@@ -111,5 +113,33 @@ test "a contest can close with no cuts" {
     id = opened(mia)
     mia.send(Server.contests.close(id))
     expect mia.open_tab("/contests/{id}/cuts").is_visible("Nobody handed in a cut.")
+  })
+}
+
+// The other scenes have two characters, whose ids are in their order. These figures are the second
+// cut's in share/archive.txt.
+test "a cut is charted and explained with three characters, whose ids aren't in order" {
+  play(() => {
+    var brief = closed_contest()
+    for i in 0..brief.shots.size { brief.shots[i].id = i + 1 }  // as the server numbers them
+    (mia, (ann, ann_id)) = (mentor("mia"), invited("ann"))
+    id = opened(mia, brief)
+    hand_in(ann, id, [clip(3, 1, 7), clip(1, 1, 6), clip(2, 1, 4), clip(4, 1, 3)])
+    mia.send(Server.contests.close(id))
+
+    tab = ann.open_tab("/contests/{id}/cuts/{ann_id}")
+    expect tab.texts(css(".score strong")) == ["88"]
+    expect tab.texts(css(".percent")) == ["41%", "100%", "100%", "100%", "100%"]
+    expect tab.texts(css(".marks li:first-child .because"))
+      == ["Met in 7 of 17 seconds. Helped by Vestry, Pantry. Hurt by Vestry, Pantry, Stairs."]
+    expect tab.texts(css(".suspects span")) == ["Cook", "Maid"]
+    expect [0, 1, 2].map(billing => tab.count(css(".dot.cast-{billing}"))) == [4, 3, 2]
+
+    // Two clues arrive in this second.
+    tab.type("Playhead", "12")
+    expect tab.count(css(".subtitles p")) == 2
+    expect tab.texts(css(".legend li")) == ["Cook 48", "Maid 0", "Vicar 35"]
+    expect tab.texts(css(".mind .because")) == ["Pantry +33, Pantry +15", "Vestry −4", "Pantry +35"]
+    expect tab.texts(css(".suspected .who")) == ["Cook"]
   })
 }
