@@ -59,3 +59,14 @@ test "a note on a cut that has been withdrawn is refused" {
       and e.message == "That cut has been withdrawn."
   })
 }
+
+test "a note outlasts the cut's withdrawal, and then says that it's about an earlier one" {
+  play(() => {
+    (mia, (ann, ann_id)) = (mentor("mia"), invited("ann"))
+    id = opened(mia)
+    hand_in(ann, id, slow_cut())
+    _ = mia.send(Server.notes.save(id, ann_id, slow_cut(), Edit.of("", "Too slow.")))
+    ann.send(Server.entries.withdraw(id, Seen.of(ann.send(Server.entries.mine(id)))))
+    expect ann.send(Server.notes.mine(id)) == ShownNote { text: "Too slow.", is_outdated: true }
+  })
+}

@@ -1,10 +1,11 @@
 import test_tabs { BrowserTab, css }
 import server/scenarios { TestClient }
-import ../share/examples { the_will }
+import ../share/examples { slow_cut, the_will }
 import ./account { joined, signed_in }
 import ./contests
 import ./main { play }
-import ./scenes { brief_of, drafted, mentor, opened }
+import ./people { invited }
+import ./scenes { brief_of, drafted, hand_in, mentor, opened }
 
 with scenarios
 
@@ -88,6 +89,20 @@ test "only its mentor closes a contest, once, and only after opening it" {
     mia.send(Server.contests.close(id))
     expect mia.send(Server.contests.close(id)) fails e
       and e.message == "This contest has already closed."
+  })
+}
+
+test "a mentor who is made a trainee still runs their contest, but can't enter it or set another" {
+  play(() => {
+    (mia, mia_id) = invited("mia", :mentor)
+    id = drafted(mia)
+    signed_in("admin").send(Server.people.set_role(mia_id, :trainee))
+    demoted = signed_in("mia")
+    demoted.send(Server.contests.open(id, Seen.of(the_will())))
+    expect hand_in(demoted, id, slow_cut()) fails e and e.kind is :forbidden
+    expect demoted.send(Server.contests.reuse(id)) fails e and e.kind is :forbidden
+    demoted.send(Server.contests.close(id))
+    expect demoted.send(Server.contests.one(id)).stage == :closed
   })
 }
 
