@@ -9,21 +9,42 @@ Open http://127.0.0.1:8081, sign in as that admin, press **Load the sample** and
 Anyone can join as a trainee, unless share/joining.stet says otherwise. Admins make people mentors on the People screen, and can demote or disable each other. The app's "How it works" screen explains the viewer and the score, and NOTES.md has the rules.
 
 ## What's proved
-`stet prove` shows these for every input, taking Stet's store and sign-in on trust.
+`stet prove` shows these for every input, taking Stet's store and sign-in on trust. They say nothing of a call that panics, or of how the page draws an answer.
 
-- The viewer learns a clue exactly when its second survives the trim, and at the moment that it's shown.
-- Running time is the sum of the kept seconds, and the film that's screened is that long.
-- Nobody has any suspicion without a clue against them that has been seen and hasn't yet faded.
-- No mutation changes a brief once its contest is open, changes a cut once it's closed, or reopens it.
-- Only its editor changes a cut, a mentor can't enter their own contest, and only a contest's mentor changes it or writes its notes.
-- Every cut that's saved as handed in uses each shot at most once, is within the running time, and has the score that the scoring code gives it. That this code judges each goal rightly is only tested.
+The film and its score:
+- Running time is the sum of the kept seconds. The film shows just those, once each and in order.
+- The viewer learns a clue exactly when its second survives the trim, and at the moment that it's shown. In a cut that can be handed in, no clue counts twice.
+- A clue fades evenly, and a character's suspicion is what's left of their clues, or zero. Nobody has any without a clue against them that has been seen and hasn't yet faded.
+- In each second, the suspect is whoever has reached the line and is ahead of everyone else. The proofs take the line, and each kind of clue's points, from the code, so those figures are only tested.
+- Each goal is judged in the seconds that "How it works" says, and earns the share in which it was met. The score is the average, rounded down, and is 100 only if every goal is met throughout.
+- A shot is only named as helping or hurting if the viewer saw a clue in it. Which of those shots are named is only tested.
+
+The contest, for every mutation, including any that's added later:
+- Only a mentor sets a contest, and only its own mentor changes it or writes its notes.
+- A saved brief's ids are distinct, and its clues and goals agree with its cast and shots.
+- No brief changes once its contest is open, no cut changes once it's closed, and it never reopens.
+- Only its editor changes a cut or work in progress, and a mentor can't enter their own contest.
+- A cut that's handed in uses each shot at most once, is within the running time, and has the viewer's score.
+
+The contest, for the code that there is today:
+- The list has every open or closed contest and the user's own drafts, and nothing else.
+- A hand-in that's accepted saves the cut that was sent, and a mentor can close their open contest. That other valid writes are accepted is only tested.
+- The results have every cut once, as it was saved, and best first. Equal scores share a place, and are in the order that they were handed in.
+
+What's private:
 - Queries can only look inside cuts, work in progress and notes through three functions. Those give a cut only to its editor and the contest's mentor until the close, work in progress only to its editor, and a note only to its editor and that mentor.
+- No query or mutation about contests gives a different reply, or refusal, because of a cut, work in progress, a note or a draft that its caller may not see. None copies any of those to another row. Everyone may know how many cuts a contest has. This is in src/privacy.stet, and covers the exports that are listed there, so a test fails if one is added without a proof. It leaves out the exports for accounts, how long a reply takes, and the signal that tells open pages to refresh.
+
+## What's checked as it runs
+- When a new version first starts, it checks every saved brief, and scores every saved cut again. It won't start if a score differs. That it refuses was tried by hand.
+- Only a mentor can set someone else's name. That's checked at every save.
 
 ## What's only tested
-- How fast clues fade, each goal's marks, the shots that are named as responsible, and the ranking. These are compared with answers that were worked out by hand.
-- That no reply gives a secret away indirectly. Scenes are played with and without a rival's cut, work, note or draft, and outsiders' replies are compared. A few writes, such as saving a shot, aren't reached by that comparison.
-- That a brief's clues and goals agree with its cast and shots, which is also checked at every save.
-- Everything on the page, and what happens in races, lost replies, crashes and restarts.
+- The figures for the line and the clues, the shots that are named for each goal, and the turns. The whole viewer and the scoring are compared with a plain model on drawn briefs, and with answers that were worked out by hand.
+- That a closed contest's charts and marks stay the same from one version to the next. share/archive.txt records one contest's.
+- That the whole server keeps those secrets, and email addresses. Scenes are played with and without each, and outsiders' replies to the reads and writes are compared.
+- That contradictory goals and repeated names are refused, and when a draft is ready to open.
+- Accounts, everything on the page, and what happens in races, lost replies, crashes and restarts.
 
 Run the tests with `stet test`. Some need Chromium, and `--scripts` also opens the built server in it.
 
