@@ -97,7 +97,10 @@ export mutation open(user: User, edit db: State, edit tx: Tx, id: Text, seen: Se
 
 export mutation close(user: User, edit db: State, edit tx: Tx, id: Text) {
   // The rules would hold if nobody could close a contest, so this claims that its mentor can.
-  claim succeeds == ((old db).contests.row(id) is some(held) and held.stage == :open and held.mentor_id == user.id)
+  claim succeeds
+    == ((old db).contests.row(id) is some(held)
+      and held.stage == :open
+      and held.mentor_id == user.id)
   claim if succeeds { db.contests.row(id)?.stage == :closed }
 
   saved = access.own_contest(db, user, id)
