@@ -151,6 +151,20 @@ test "an editor's laptop and phone work on the same cut" with test_tabs {
   })
 }
 
+test "Undo on the laptop leaves what has since been done on the phone" with test_tabs {
+  play(() => {
+    (id, ann) = (opened(mentor("mia")), joined("ann"))
+    address = "/contests/{id}/cutting-room"
+    (laptop, phone) = (ann.open_tab(address), ann.open_tab(address, browser: "phone"))
+    laptop.click("Use Hall")
+    phone.click("Use Garage")
+    phone.click("Use Study")
+    expect becomes_true(15s, () => titles(laptop) == ["Hall", "Garage", "Study"])
+    laptop.press_in("Use Hall", "control+z")
+    expect ann.send(Server.bench.clips(id)).map(it => it.shot_id) == [hall, garage, study]
+  })
+}
+
 test "a mentor tries out a draft, and nothing is saved" with test_tabs {
   play(() => {
     mia = mentor("mia")
