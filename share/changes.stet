@@ -11,12 +11,24 @@ pub type Change =
 
 // A change to a shot that has left the cut, as it may have in another tab, does nothing.
 pub fn Change.apply(self, edit clips: List<Clip>) {
+  // No work is lost by accident, however out of date the tab that made the change.
+  claim every clip in old clips { clips.has(clip) or @gives_up(clip) }
+
   match self {
     :add(clip) => if position_of(clips, clip.shot_id) is none { clips.push(clip) }
     :trim(clip) => if position_of(clips, clip.shot_id) is some(at) { clips[at] = clip }
     :move(shot_id, before) => move(edit clips, shot_id, before)
     :remove(shot_id) => clips.retain(clip => clip.shot_id != shot_id)
     :replace(others) => clips = others
+  }
+}
+
+// Whether the editor chose to do without this clip, as it's trimmed now.
+spec fn Change.gives_up(self, clip: Clip) -> Bool {
+  match self {
+    :trim(trimmed) => trimmed.shot_id == clip.shot_id
+    :remove(shot_id) => shot_id == clip.shot_id
+    else => false
   }
 }
 

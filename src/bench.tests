@@ -165,6 +165,50 @@ test "Undo on the laptop leaves what has since been done on the phone" with test
   })
 }
 
+type Turn = toggle_hall | add_elsewhere | trim_elsewhere | undo | redo
+type Turns = List<Turn> where it.size <= 8
+
+// The laptop only ever edits the hall, and the other device only the garage and the study.
+test "Undo and Redo move only this device's work, whether or not it has heard from the other" (
+  turns: Turns,
+  is_behind: Bool,
+) with test_tabs {
+  set_time_limit(2m)
+  play(() => {
+    (id, ann) = (opened(mentor("mia")), joined("ann"))
+    laptop = ann.open_tab("/contests/{id}/cutting-room")
+    if is_behind { laptop.set_network(:hold_streams, optional: true) }
+    var theirs = List<Clip>()
+
+    // Every case ends with each kind of step, so that even an empty list tries something.
+    for i, turn in turns + [:toggle_hall, :add_elsewhere, :undo, :trim_elsewhere, :redo] {
+      match turn {
+        :toggle_hall => laptop.click("Use Hall")
+        :undo => laptop.press_in("Use Hall", "control+z")
+        :redo => laptop.press_in("Use Hall", "control+shift+z")
+        :add_elsewhere | :trim_elsewhere => {
+          edited = clip(if i % 2 == 0 { garage } else { study }, 1, 1 + i % 6)
+          change: Change = if turn == :add_elsewhere { :add(edited) } else { :trim(edited) }
+          ann.send(Server.bench.apply(id, change))
+          theirs = ann.send(Server.bench.clips(id)).filter(it => it.shot_id != hall)
+        }
+      }
+
+      wait(1s)
+      expect ann.send(Server.bench.clips(id)).filter(it => it.shot_id != hall) == theirs
+    }
+
+    // Undo still takes back an edit of the laptop's own, and no more than that.
+    laptop.click("Use Hall")
+    wait(1s)
+    before = ann.send(Server.bench.clips(id))
+    laptop.click("Use Hall")
+    expect ann.send(Server.bench.clips(id)) != before
+    laptop.click("Undo")
+    expect ann.send(Server.bench.clips(id)) == before
+  })
+}
+
 test "a mentor tries out a draft, and nothing is saved" with test_tabs {
   play(() => {
     mia = mentor("mia")
