@@ -38,6 +38,7 @@ The contest:
 ## Other rules
 - A shot's seconds are numbered from 1, and a trim keeps both its first and its last second.
 - Work in the cutting room is saved as it's done, and may be any length. Only a cut that's handed in takes part.
+- Undo and Redo only take back or repeat what was done in that tab. Their steps end when the cut changes in any other way, as on another device.
 - A contest has no deadline. It's open until its mentor closes it.
 - Equal scores share a place, and are listed in the order that they were last handed in.
 - A film of one shot earns nothing for a goal about what comes before the final shot.

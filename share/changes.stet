@@ -7,9 +7,10 @@ pub type Change =
   | trim(Clip)
   | move(shot_id: Int, before: Int?)
   | remove(shot_id: Int)
-  | replace(List<Clip>)
+  | replace(seen: List<Clip>, wanted: List<Clip>)
 
-// A change to a shot that has left the cut, as it may have in another tab, does nothing.
+// Another tab may have changed the cut. So a change to a shot that has left it does nothing, and
+// nor does replacing any cut but the one that was seen.
 pub fn Change.apply(self, edit clips: List<Clip>) {
   // No work is lost by accident, however out of date the tab that made the change.
   claim every clip in old clips { clips.has(clip) or @gives_up(clip) }
@@ -19,7 +20,7 @@ pub fn Change.apply(self, edit clips: List<Clip>) {
     :trim(clip) => if position_of(clips, clip.shot_id) is some(at) { clips[at] = clip }
     :move(shot_id, before) => move(edit clips, shot_id, before)
     :remove(shot_id) => clips.retain(clip => clip.shot_id != shot_id)
-    :replace(others) => clips = others
+    :replace(seen, wanted) => if clips == seen { clips = wanted }
   }
 }
 
@@ -28,7 +29,8 @@ spec fn Change.gives_up(self, clip: Clip) -> Bool {
   match self {
     :trim(trimmed) => trimmed.shot_id == clip.shot_id
     :remove(shot_id) => shot_id == clip.shot_id
-    else => false
+    :replace(seen, _) => seen.has(clip)
+    :add(_) | :move(_, _) => false
   }
 }
 

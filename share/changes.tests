@@ -11,6 +11,8 @@ expect order_after(:move(garage, study)) == [hall, garage, study]
 expect order_after(:move(garage, none)) == [hall, study, garage]
 expect order_after(:remove(hall)) == [garage, study]
 expect order_after(:add(clip(garage, 1, 2))) == [garage, hall, study]
+expect order_after(:replace(perfect_cut(), [clip(hall, 1, 2)])) == [hall]
+expect order_after(:replace(perfect_cut()[..2], [])) == [garage, hall, study]
 expect order_after(:trim(clip(9, 1, 2))) == [garage, hall, study]
 
 test "making a change twice is the same as making it once" (change: Change) {

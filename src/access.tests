@@ -47,7 +47,7 @@ test "each route keeps users apart" with scenarios {
 fn try_writes(outsider: TestClient, id: Str) {
   brief = the_will()
   (shot, attic) = (brief.shots[0], Shot { title: "Attic", length: 3 })
-  _ = outsider.post_call(Server.bench.apply(id, :replace(slow_cut())))
+  _ = outsider.post_call(Server.bench.apply(id, :replace([], slow_cut())))
   _ = outsider.post_call(Server.setup.save_shot(id, shot.id, Edit.of(shot, shot)))
   _ = outsider.post_call(Server.setup.add_shot(id, attic))
   _ = outsider.post_call(Server.contests.open(id, Seen.of(brief)))
@@ -98,7 +98,7 @@ test "even after the close, nobody can tell that an editor has work in progress"
     (mia, (ann, ann_id), bo) = (mentor("mia"), invited("ann"), joined("bo"))
     id = opened(mia)
     hand_in(ann, id, slow_cut())
-    working = Server.bench.apply(id, :replace(perfect_cut()))
+    working = Server.bench.apply(id, :replace([], perfect_cut()))
     _ = worlds.secretly(owner: ann, outsiders: [copy mia, copy bo], () => ann.post_call(working))
     if is_bo_working { try_writes(bo, id) }
     mia.send(Server.contests.close(id))
@@ -191,7 +191,7 @@ fn run_contest(name: Str, teacher: TestClient, trainee: TestClient, trainee_id: 
   teacher.send(Server.setup.remove_shot(draft, Seen.of(brief.shots[1])))
 
   id = opened(teacher)
-  trainee.send(Server.bench.apply(id, :replace(perfect_cut())))
+  trainee.send(Server.bench.apply(id, :replace([], perfect_cut())))
   hand_in(trainee, id, perfect_cut())
   trainee.send(Server.entries.withdraw(id, Seen.of(trainee.send(Server.entries.mine(id)))))
   hand_in(trainee, id, slow_cut(), "Film of {name}")

@@ -37,7 +37,7 @@ test "changes that three devices send at once are all kept" {
 test "footage that doesn't exist is refused" {
   play(() => {
     (id, ann) = (opened(mentor("mia")), joined("ann"))
-    twice = Change.replace([clip(garage, 1, 2), clip(garage, 4, 5)])
+    twice = Change.replace([], [clip(garage, 1, 2), clip(garage, 4, 5)])
     for change in [Change.add(clip(9, 1, 2)), Change.add(clip(study, 1, 7)), twice] {
       expect ann.send(Server.bench.apply(id, change)) fails e
         and e.message == "A cut can only use this contest's footage, and each shot once."
@@ -160,6 +160,7 @@ test "Undo on the laptop leaves what has since been done on the phone" with test
     phone.click("Use Garage")
     phone.click("Use Study")
     expect becomes_true(15s, () => titles(laptop) == ["Hall", "Garage", "Study"])
+    expect laptop.is_disabled("Undo")
     laptop.press_in("Use Hall", "control+z")
     expect ann.send(Server.bench.clips(id)).map(it => it.shot_id) == [hall, garage, study]
   })
@@ -171,13 +172,16 @@ type Turns = List<Turn> where it.size <= 8
 // The laptop only ever edits the hall, and the other device only the garage and the study.
 test "Undo and Redo move only this device's work, whether or not it has heard from the other" (
   turns: Turns,
-  is_behind: Bool,
 ) with test_tabs {
   set_time_limit(2m)
+  is_behind = each(false, true)
   play(() => {
     (id, ann) = (opened(mentor("mia")), joined("ann"))
     laptop = ann.open_tab("/contests/{id}/cutting-room")
-    if is_behind { laptop.set_network(:hold_streams, optional: true) }
+    if is_behind {
+      laptop.set_network(:lost_request(1000), only: "/_calls/live")
+    }
+
     var theirs = List<Clip>()
 
     // Every case ends with each kind of step, so that even an empty list tries something.
@@ -224,7 +228,7 @@ test "a mentor tries out a draft, and nothing is saved" with test_tabs {
 
 fn cutting(clips: List<Clip>) -> BrowserTab {
   (id, ann) = (opened(mentor("mia")), joined("ann"))
-  ann.send(Server.bench.apply(id, :replace(clips)))
+  ann.send(Server.bench.apply(id, :replace([], clips)))
   ann.open_tab("/contests/{id}/cutting-room")
 }
 

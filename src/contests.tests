@@ -113,7 +113,7 @@ test "each poster says how far this editor has got, newest first" with test_tabs
     hand_in(joined("bo"), entered, perfect_cut())
     wait(1h)
     started = opened(mia)
-    ann.send(Server.bench.apply(started, :replace(slow_cut())))
+    ann.send(Server.bench.apply(started, :replace([], slow_cut())))
 
     tab = ann.open_tab("/")
     expect tab.texts(css(".figures span"))

@@ -145,7 +145,7 @@ test "the largest contest takes the longest cut" {
 // ## Through the page
 
 fn cutting_room(editor: TestClient, id: Str, clips: List<Clip>) -> BrowserTab {
-  editor.send(Server.bench.apply(id, :replace(clips)))
+  editor.send(Server.bench.apply(id, :replace([], clips)))
   editor.open_tab("/contests/{id}/cutting-room")
 }
 

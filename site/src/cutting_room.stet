@@ -35,6 +35,11 @@ pub view CuttingRoom(
   var listener = shortcuts.Listener()
   var pane = Pane.footage
 
+  // A step of the history is a whole cut. So once the cut isn't as this room left it, as after an
+  // edit on another device, taking one would undo that too.
+  var as_left = copy clips
+  live may_travel = clips == @as_left
+
   // A trim that's still being dragged shows everywhere, but is only saved when it's let go.
   var trimming: Clip? = none
   live shown = if @trimming is some(clip) { changes.after(clips, [:trim(clip)]) } else { clips }
@@ -46,12 +51,16 @@ pub view CuttingRoom(
 
   fn make(change: Change) {
     @trimming = none
-    if changes.after(clips, [change]) == clips { return }
+    edited = changes.after(clips, [change])
+    if edited == clips { return }
+    if not @may_travel { @history.clear() }
     @history.record(clips)
+    @as_left = edited
     on.edit(change)
   }
 
   fn travel(step: Step) {
+    if not @may_travel { return }
     var version = copy clips
     has_moved = if step == :back {
       @history.undo(edit version)
@@ -59,7 +68,9 @@ pub view CuttingRoom(
       @history.redo(edit version)
     }
 
-    if has_moved { on.edit(:replace(version)) }
+    if not has_moved { return }
+    @as_left = version
+    on.edit(:replace(clips, version))
   }
 
   <div
@@ -74,7 +85,7 @@ pub view CuttingRoom(
           class="ghost icon"
           aria-label="Undo"
           data-tip="Undo"
-          disabled={not @history.can_undo()}
+          disabled={not (@may_travel and @history.can_undo())}
           on.click={travel(:back)}
         >
           <Icon name={icons.undo_2}/>
@@ -83,7 +94,7 @@ pub view CuttingRoom(
           class="ghost icon"
           aria-label="Redo"
           data-tip="Redo"
-          disabled={not @history.can_redo()}
+          disabled={not (@may_travel and @history.can_redo())}
           on.click={travel(:forward)}
         >
           <Icon name={icons.redo_2}/>

@@ -45,7 +45,7 @@ view Bench(contest: ShownContest, saved: List<Clip>, film: Film?, note: ShownNot
     skip if running
 
     if await dialog.confirm("Discard your changes since handing in?", accept: "Discard") {
-      await Server.bench.apply(contest.id, :replace(handed_in))
+      await Server.bench.apply(contest.id, :replace(@clips, handed_in))
     }
   }
 
