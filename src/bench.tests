@@ -123,6 +123,23 @@ test "a trim shows as its thumb is dragged, and is saved when that's let go" wit
   })
 }
 
+test "a trim whose touch is interrupted is saved as it's shown" with test_tabs {
+  play(() => {
+    (id, ann) = (opened(mentor("mia")), joined("ann"))
+    tab = ann.open_tab("/contests/{id}/cutting-room")
+    tab.resize(1400, 900)
+    tab.click("Use Garage")
+    (thumb, strip) =
+      (tab.bounding_box("First second of Garage"), tab.bounding_box(css(".clip .strip")))
+    (x, y) = (thumb.x + 8.0, thumb.y + thumb.height / 2.0)
+    tab.finger_down(css("body"), x, y)
+    for share in [0.2, 0.4] { tab.finger_move(css("body"), x + strip.width * share, y) }
+    tab.cancel_touch()
+    expect tab.texts(css(".kept")) == ["Seconds 5–10 of 10 · 6 s"] and tab.is_visible("Work saved")
+    expect ann.send(Server.bench.clips(id)) == [clip(garage, 5, 10)]
+  })
+}
+
 test "edits show at once and are saved in order, whatever the network does" with test_tabs {
   play(() => {
     (id, ann) = (opened(mentor("mia")), joined("ann"))
