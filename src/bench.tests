@@ -140,6 +140,49 @@ test "a trim whose touch is interrupted is saved as it's shown" with test_tabs {
   })
 }
 
+type Gesture = mouse | touch | interrupted_touch
+
+// Drags the garage's first thumb from one second, by way of the fifth, to another.
+fn drag_trim(tab: BrowserTab, gesture: Gesture, from: Int, to: Int) {
+  (page, strip) = (css("body"), tab.bounding_box(css(".clip .strip")))
+  thumb = tab.bounding_box("First second of Garage")
+  y = thumb.y + thumb.height / 2.0
+  stops = [from, 5, to].map(second => thumb.x + 8.0 + strip.width * F64(second - 1) / 10.0)
+  if gesture == :mouse {
+    tab.point_at(page, stops[0], y)
+    tab.pointer_down()
+    for x in stops[1..] { tab.point_at(page, x, y) }
+    tab.pointer_up()
+  } else {
+    tab.finger_down(page, stops[0], y)
+    for x in stops[1..] { tab.finger_move(page, x, y) }
+    if gesture == :touch { tab.finger_up() } else { tab.cancel_touch() }
+  }
+}
+
+test "wherever and however a drag ends, the cut that's shown is the one that's saved"
+    with test_tabs {
+  set_time_limit(2m)
+  (one, other) = (Gesture.all[each(0..3)], Gesture.all[each(0..3)])
+  play(() => {
+    (id, ann) = (opened(mentor("mia")), joined("ann"))
+    tab = ann.open_tab("/contests/{id}/cutting-room")
+    tab.resize(1400, 900)
+    tab.click("Use Garage")
+    for (gesture, from, to) in [(one, 1, 3), (other, 3, 1), (one, 1, 1), (other, 1, 7)] {
+      drag_trim(tab, gesture, from, to)
+      expect tab.texts(css(".kept")) == ["Seconds {to}–10 of 10 · {11 - to} s"]
+      expect ann.send(Server.bench.clips(id)) == [clip(garage, to, 10)]
+    }
+
+    // Each drag that moved the trim was one step.
+    for first in [1, 3, 1] {
+      tab.click("Undo")
+      expect ann.send(Server.bench.clips(id)) == [clip(garage, first, 10)]
+    }
+  })
+}
+
 test "edits show at once and are saved in order, whatever the network does" with test_tabs {
   play(() => {
     (id, ann) = (opened(mentor("mia")), joined("ann"))
