@@ -76,7 +76,8 @@ view Trimmer(shot: Shot, clip: Clip, on.preview: Clip, on.trim: Clip) {
     Clip { shot_id: shot.id, first: @range.low, last: @range.high }
   }
 
-  // The thumbs point at the middles of the strip's cells.
+  // The thumbs point at the middles of the strip's cells. A browser reports no change for a touch
+  // that's interrupted, or a later drag back to where that began, so the pointer ends a trim too.
   <div class="trimmer" style.--cells={shot.length} data-never-store="">
     <range_slider.Slider
       aria-label="Trim {shot.title}"
@@ -87,6 +88,8 @@ view Trimmer(shot: Shot, clip: Clip, on.preview: Clip, on.trim: Clip) {
       value={edit @range}
       on.input={on.preview(trimmed())}
       on.change={on.trim(trimmed())}
+      on.pointerup={on.trim(trimmed())}
+      on.pointercancel={on.trim(trimmed())}
     />
   </div>
 }
