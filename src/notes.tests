@@ -1,6 +1,6 @@
 import calls { Seen }
 import test_tabs { css }
-import server/scenarios { becomes_true }
+import server/scenarios { becomes_true, wait }
 import ../share/examples { perfect_cut, slow_cut }
 import ./account { joined }
 import ./contests
@@ -28,6 +28,23 @@ test "an editor reads the mentor's note, which says when it's about an earlier c
     office.type("Your note to ann", " ")
     office.click("Save note")
     expect becomes_true(15s, () => room.count(css(".mentor-note")) == 0)
+  })
+}
+
+test "a note is about the cut that it was begun on, though that's replaced meanwhile"
+    with test_tabs {
+  play(() => {
+    (mia, (ann, ann_id)) = (mentor("mia"), invited("ann"))
+    id = opened(mia)
+    hand_in(ann, id, slow_cut(), "Ashes")
+    office = mia.open_tab("/contests/{id}/cuts/{ann_id}")
+    office.type("Your note to ann", "The start drags.")
+    hand_in(ann, id, perfect_cut(), "Cinders")
+    expect becomes_true(15s, () => office.is_visible("Cinders"))
+    wait(1s)
+    office.click("Save note")
+    expect ann.send(Server.notes.mine(id))
+      == ShownNote { text: "The start drags.", is_outdated: true }
   })
 }
 
