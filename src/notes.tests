@@ -48,6 +48,34 @@ test "a note is about the cut that it was begun on, though that's replaced meanw
   })
 }
 
+// The mentor writes two notes, in three steps each. The cut is replaced before any one step, or
+// after them all.
+test "a note is current just if the cut hasn't changed since its writing began" with test_tabs {
+  replaced_before = each(0..=6)
+  play(() => {
+    (mia, (ann, ann_id)) = (mentor("mia"), invited("ann"))
+    id = opened(mia)
+    hand_in(ann, id, slow_cut())
+    office = mia.open_tab("/contests/{id}/cuts/{ann_id}")
+    for step in 0..=6 {
+      if step == replaced_before { hand_in(ann, id, perfect_cut()) }
+      wait(5s)
+      if step is 3 | 6 {
+        is_outdated = step - 3 < replaced_before <= step
+        expect ann.send(Server.notes.mine(id))
+          == ShownNote { text: "Draft {step - 2}", is_outdated }
+        expect office.has_text(css("form"), "They've changed their cut") == is_outdated
+      }
+
+      match step {
+        0 | 1 | 3 | 4 => office.type("Your note to ann", "Draft {step}")
+        2 | 5 => office.click("Save note")
+        else => {}
+      }
+    }
+  })
+}
+
 test "nobody else reads or writes a note, even after the close" with test_tabs {
   play(() => {
     (mia, (ann, ann_id)) = (mentor("mia"), invited("ann"))
