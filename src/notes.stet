@@ -27,8 +27,8 @@ fn shown(db: State, user: User, id: Str, editor_id: Str) -> ShownNote {
   ShownNote { text: note.text, is_outdated }
 }
 
-// `watched` is the cut that was on the mentor's screen, which the editor may since have replaced.
-// A blank text removes the note.
+// `watched` is the cut that was on the mentor's screen as they began to write, which the editor may
+// since have replaced. A blank text removes the note.
 export mutation save(
   user: User,
   edit db: State,
