@@ -48,5 +48,6 @@ The contest:
 - Goals that plainly contradict each other are refused, and so are two characters or two shots with the same name.
 - A brief has up to 6 characters, 30 shots of up to 30 seconds and 5 clues each, and 5 goals. A running time is from 2 to 300 seconds, and a clue fades in 5 to 120.
 - Only a draft can be deleted.
+- Escape, or a click outside a dialog, asks before it discards what's been entered there. Cancel doesn't ask.
 - A new version whose viewer would give any saved cut another score refuses to start. Its log names the cut, and the data is left as it was.
 - A mentor can write or change a note before or after the close. It's about the cut that was on their screen when they began typing. It stays if that cut is replaced or withdrawn, and then says that it's about an earlier one. It can't be changed while its editor has no cut in.

@@ -4,7 +4,9 @@ import widgets/dialog
 import ../../share/assignment { Aim }
 import ../../share/brief { Brief }
 import ../../src/setup
-import ./form_parts { AddRowButton, CharacterOptions, RemoveRowButton, SaveOrCancel, new_row_id }
+import ./form_parts {
+  AddRowButton, CharacterOptions, RemoveRowButton, SaveOrCancel, may_close, new_row_id,
+}
 import ./layout { Field }
 
 pub view AssignmentDialog(id: Text, brief: Brief, on.close) {
@@ -16,8 +18,13 @@ pub view AssignmentDialog(id: Text, brief: Brief, on.close) {
     goal.character_id.set(character_id)
   }
 
-  <dialog.AlertDialog aria-label="The assignment" class="roomy" on.close={on.close()}>
+  <dialog.AlertDialog
+    aria-label="The assignment"
+    class="roomy"
+    on.close={if await may_close("assignment") { await on.close() }}
+  >
     <form
+      id="assignment"
       edits={edit @draft}
       key={id}
       on.submit={

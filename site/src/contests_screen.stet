@@ -5,6 +5,7 @@ import widgets/dialog
 import widgets/relative_time { RelativeTime }
 import ../../src/account
 import ../../src/contests { ListedContest, Stage }
+import ./form_parts { may_close }
 import ./layout { Field, Shell }
 
 const stages_in_order: [Stage] = [:open, :draft, :closed]
@@ -104,8 +105,12 @@ view Poster(contest: ListedContest) {
 }
 
 view NewContestDialog(on.close) {
-  <dialog.Dialog aria-label="New contest" on.close={on.close()}>
+  <dialog.Dialog
+    aria-label="New contest"
+    on.close={if await may_close("new-contest") { await on.close() }}
+  >
     <form
+      id="new-contest"
       on.submit={
         id = await Server.contests.create(form)
         router.push("/contests/{id}")

@@ -8,6 +8,7 @@ import ../../share/brief { Brief }
 import ../../share/cut { Clip, running_time }
 import ../../share/scoring { score }
 import ../../src/entries { Film }
+import ./form_parts { may_close }
 import ./layout { Field }
 
 fn status(film: Film?, clips: [Clip]) -> Text {
@@ -59,8 +60,12 @@ view HandInDialog(
 ) {
   live film = replacing.value
 
-  <dialog.Dialog aria-label="Hand in your cut" on.close={on.close()}>
+  <dialog.Dialog
+    aria-label="Hand in your cut"
+    on.close={if await may_close("hand-in") { await on.close() }}
+  >
     <form
+      id="hand-in"
       on.submit={
         await Server.entries.hand_in(id, replacing, clips, form)
         on.close()

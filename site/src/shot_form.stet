@@ -4,15 +4,22 @@ import widgets/dialog
 import ../../share/brief { Character }
 import ../../share/footage { Clue, Framing, Shot, Strength }
 import ../../src/setup
-import ./form_parts { AddRowButton, CharacterOptions, RemoveRowButton, SaveOrCancel, new_row_id }
+import ./form_parts {
+  AddRowButton, CharacterOptions, RemoveRowButton, SaveOrCancel, may_close, new_row_id,
+}
 import ./layout { Field }
 import ./story_parts { signed }
 
 pub view NewShotDialog(id: Text, cast: [Character], on.close) {
   var draft = Draft<Shot>.blank()
 
-  <dialog.AlertDialog aria-label="New shot" class="roomy" on.close={on.close()}>
+  <dialog.AlertDialog
+    aria-label="New shot"
+    class="roomy"
+    on.close={if await may_close("new-shot") { await on.close() }}
+  >
     <form
+      id="new-shot"
       edits={edit @draft}
       key={id}
       on.submit={
@@ -30,8 +37,13 @@ pub view NewShotDialog(id: Text, cast: [Character], on.close) {
 pub view EditShotDialog(id: Text, shot: Shot, cast: [Character], on.close) {
   var draft = Draft.of(shot)
 
-  <dialog.AlertDialog aria-label="Edit shot" class="roomy" on.close={on.close()}>
+  <dialog.AlertDialog
+    aria-label="Edit shot"
+    class="roomy"
+    on.close={if await may_close("shot") { await on.close() }}
+  >
     <form
+      id="shot"
       edits={edit @draft}
       key={shot.id}
       on.submit={

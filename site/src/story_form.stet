@@ -3,14 +3,19 @@ import editing { Draft }
 import widgets/dialog
 import ../../share/brief { Story }
 import ../../src/setup
-import ./form_parts { AddRowButton, RemoveRowButton, SaveOrCancel, new_row_id }
+import ./form_parts { AddRowButton, RemoveRowButton, SaveOrCancel, may_close, new_row_id }
 import ./layout { Field }
 
 pub view StoryDialog(id: Text, story: Story, on.close) {
   var draft = Draft.of(story)
 
-  <dialog.AlertDialog aria-label="The story" class="roomy" on.close={on.close()}>
+  <dialog.AlertDialog
+    aria-label="The story"
+    class="roomy"
+    on.close={if await may_close("story") { await on.close() }}
+  >
     <form
+      id="story"
       edits={edit @draft}
       key={id}
       on.submit={
