@@ -61,6 +61,16 @@ test "the mentor sees how the footage has been used so far" {
   })
 }
 
+test "how many cuts kept each second can be read without a pointer" {
+  play(() => {
+    mia = mentor("mia")
+    tab = mia.open_tab("/contests/{three_cuts(mia).0}/cuts")
+    tab.press_in("Figures for Garage", "enter")
+    expect tab.texts(css(".shot-use:first-child details li"))
+      == ["Seconds 1–3: 1 cut", "Seconds 4–8: 3 cuts", "Seconds 9–10: 2 cuts"]
+  })
+}
+
 test "two cuts are compared at the same second" {
   play(() => {
     mia = mentor("mia")
