@@ -3,7 +3,11 @@ import calls { Seen }
 import test_tabs { BrowserTab, css }
 import server/scenarios { TestClient, becomes_true }
 import ../share/archive { closed_contest }
-import ../share/examples { clip, endless_cut, perfect_cut, slow_cut }
+import ../share/assignment { Assignment }
+import ../share/brief { Brief }
+import ../share/drawn
+import ../share/examples { clip, endless_cut, goal, perfect_cut, slow_cut }
+import ../share/footage { Shot }
 import ./account { joined }
 import ./contests
 import ./entries
@@ -68,6 +72,44 @@ test "how many cuts kept each second can be read without a pointer" {
     tab.press_in("Figures for Garage", "enter")
     expect tab.texts(css(".shot-use:first-child details li"))
       == ["Seconds 1–3: 1 cut", "Seconds 4–8: 3 cuts", "Seconds 9–10: 2 cuts"]
+  })
+}
+
+// Returns the count for each second, from lines such as "Seconds 4–8: 3 cuts".
+fn counts_in(lines: [Text]) -> List<Int> {
+  var counts = List<Int>()
+  for line in lines {
+    words = line.replace(":", "").split(' ').list().map(it => Text(it))
+    (first, last) = words[1].cut_text("–")
+    expect first.to_int() == counts.size + 1
+    for _ in counts.size..((last else first).to_int() else 0) {
+      counts.push(words[2].to_int() else -1)
+    }
+  }
+
+  counts
+}
+
+test "the keyboard reaches every figure that pointing at the footage gives" {
+  (drawn_brief, _) = drawn.contest(each(1, 2, 3, 4))
+  shots = List.filled_by(drawn_brief.shots.size, i => Shot { ..drawn_brief.shots[i], id: i + 1 })
+  assignment = Assignment { goals: [goal(:clear, drawn_brief.story.cast[0].id)], shortest: 2 }
+  cuts = [1, 2, 3].map(step => shots.map(it => clip(it.id, min(step, it.length), it.length)))
+  play(() => {
+    mia = mentor("mia")
+    id = opened(mia, Brief { ..drawn_brief, shots, assignment })
+    for i, clips in cuts { hand_in(joined("editor{i}"), id, clips) }
+    tab = mia.open_tab("/contests/{id}/cuts")
+    for shot in shots {
+      tile: Text = ".shot-use:nth-child({shot.id})"
+      tab.press_in("Figures for {shot.title}", "enter")
+      counts = counts_in(tab.texts(css("{tile} details li")))
+      expect counts.size == shot.length
+      for i, count in counts {
+        expect tab.attribute(css("{tile} .cell:nth-child({i + 1})"), "data-tip")
+          == "Second {i + 1} was kept in {count}"
+      }
+    }
   })
 }
 
