@@ -25,6 +25,27 @@ pub view FootageUse(brief: Brief, cuts: List<List<Clip>>) {
   </section>
 }
 
+// Seconds in a row that the same number of cuts kept.
+data Run { key first: Int, last: Int, kept: Int }
+
+fn runs(shot: Shot, uses: [Clip]) -> List<Run> {
+  var found = List<Run>()
+  for second in 1..=shot.length {
+    kept = uses.count(clip => clip.keeps(second))
+    if found.last()?.kept == kept {
+      found[found.size - 1].last = second
+    } else {
+      found.push(Run { first: second, last: second, kept })
+    }
+  }
+
+  found
+}
+
+fn Run.seconds(self) -> Text {
+  if @first == @last { "Second {@first}" } else { "Seconds {@first}–{@last}" }
+}
+
 view ShotUse(brief: Brief, shot: Shot, uses: List<Clip>, cut_count: Int) {
   <li class="shot-use">
     <p>
@@ -43,5 +64,13 @@ view ShotUse(brief: Brief, shot: Shot, uses: List<Clip>, cut_count: Int) {
         </span>
       }
     </div>
+    <details>
+      <summary aria-label="Figures for {shot.title}">"Figures"</summary>
+      <ul>
+        for run in runs(shot, uses) {
+          <li>"{run.seconds()}: {run.kept.with_noun("cut", "cuts")}"</li>
+        }
+      </ul>
+    </details>
   </li>
 }
