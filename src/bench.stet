@@ -13,6 +13,9 @@ export query clips(user: User, db: State, id: Text) -> List<Clip> {
 }
 
 export mutation apply(user: User, edit db: State, id: Text, change: Change) {
+  // Working on a cut doesn't hand it in, or put anything of it where someone else could look.
+  claim identical(db, State { ..old db, benches: db.benches })
+
   contest = access.contest_to_enter(db, user, id)
   var edited = access.own_bench(db, user, id)
   change.apply(edit edited)

@@ -24,6 +24,13 @@ pub data ListedContest {
 
 // Gives the contest that was most recently drafted, opened or closed first.
 export query list(user: User, db: State) -> List<ListedContest> {
+  // Every contest is listed once, apart from other people's drafts.
+  spec visible =
+    db.contests.entries().filter(((_, held)) => held.stage != :draft or held.mentor_id == user.id)
+  claim succeeds
+    and result.size == visible.size
+    and every (id, _) in visible { result.any(it => it.id == id) }
+
   listed = access.contests(db, user).map(((id, saved)) => ListedContest {
     id,
     story: saved.brief.story,

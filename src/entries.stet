@@ -43,6 +43,9 @@ export mutation hand_in(
     }
   }
 
+  // Nothing of it gets into a table that a rival can read.
+  claim identical(db, State { ..old db, entries: db.entries })
+
   brief = access.contest_to_enter(db, user, id).brief
   replacing.check_unchanged(own_film(db, user, id))
   check_cut(brief, clips)
@@ -81,6 +84,10 @@ pub data Standing { key editor_id: Text, editor: Text, is_mine: Bool, place: Int
 
 // Gives the best cut first. Equal scores share a place, and are listed as they were handed in.
 export query standings(user: User, db: State, id: Text) -> List<Standing> {
+  // The mentor always gets the results, and everyone does after the close.
+  claim succeeds
+    == (db.contests.row(id) is some(held) and (held.stage == :closed or held.mentor_id == user.id))
+
   // Every cut is listed once, as it was saved.
   claim if succeeds {
     result.size == db.entries.count_in(:under(id))

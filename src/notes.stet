@@ -37,6 +37,9 @@ export mutation save(
   watched: List<Clip>,
   change: Edit<Prose>,
 ) -> Prose {
+  // Nothing of the note gets into a table that a rival can read.
+  claim identical(db, State { ..old db, notes: db.notes })
+
   contest = access.own_contest(db, user, id)
   if not db.entries.has((id, editor_id)) { fail calls.not_found("That cut has been withdrawn.") }
   if not fits(contest.brief.shots, watched) {
