@@ -16,10 +16,11 @@ import ./notes { ShownNote }
 import ./setup
 import ./state { Bench, Contest, EditorKey, Entry, Note, State }
 
-// A row that might have been different. All but a cut might also not have been there, since
-// everyone may know how many cuts a contest has.
+// A row that might have been different, or not been there. Everyone may know how many cuts a
+// contest has, so a cut that wasn't there would have been some other editor's.
 pub type Secret =
   | cut(EditorKey, Entry)
+  | entrant(EditorKey, other_id: Text, Entry)
   | work(EditorKey, Bench?)
   | note(EditorKey, Note?)
   | draft(id: Text, Contest?)
@@ -27,17 +28,24 @@ pub type Secret =
 // These are the rules in NOTES.md. They don't call access.stet, or a slip there would change both.
 fn Secret.is_kept_from(self, user: User, db: State) -> Bool {
   match self {
-    :cut((id, editor_id), _) => db.contests.get(id) is some(contest)
-      and contest.stage != :closed
-      and db.entries.get((id, editor_id))?.owner == editor_id
-      and user.id != editor_id
-      and user.id != contest.mentor_id
+    :cut((id, editor_id), _) => is_hidden_cut(db, id, editor_id, user)
+    :entrant((id, editor_id), other_id, _) => is_hidden_cut(db, id, editor_id, user)
+      and user.id != other_id
+      and not db.entries.has((id, other_id))
     :work((_, editor_id), _) => user.id != editor_id
     :note((id, editor_id), _) => (db.notes.get((id, editor_id))?.owner else editor_id) == editor_id
       and user.id != editor_id
       and db.contests.get(id)?.mentor_id != user.id
     :draft(id, other) => is_hidden_draft(db.contests.get(id), user) and is_hidden_draft(other, user)
   }
+}
+
+fn is_hidden_cut(db: State, id: Str, editor_id: Str, user: User) -> Bool {
+  db.contests.get(id) is some(contest)
+    and contest.stage != :closed
+    and db.entries.get((id, editor_id))?.owner == editor_id
+    and user.id != editor_id
+    and user.id != contest.mentor_id
 }
 
 fn is_hidden_draft(row: Contest?, user: User) -> Bool {
@@ -48,6 +56,10 @@ fn is_hidden_draft(row: Contest?, user: User) -> Bool {
 fn Secret.save(self, edit db: State) {
   match self {
     :cut(key, entry) => db.entries.put(key, Private(key.1, entry))
+    :entrant(key, other_id, entry) => {
+      db.entries.remove(key)
+      db.entries.put((key.0, other_id), Private(other_id, entry))
+    }
     :work(key, some(work)) => db.benches.put(key, Private(key.1, work))
     :work(key, none) => db.benches.remove(key)
     :note(key, some(note)) => db.notes.put(key, Private(key.1, note))
@@ -111,7 +123,7 @@ pub fn no_list_tells(edit db: State, user: User, secret: Secret) -> Proof fails 
 
   // The same contests are listed, and each has as many cuts.
   relisted = access.contests(db, user)
-  prove identical(listed, relisted)
+  prove identical(listed, relisted) by { cases secret }
   if secret is :draft(id, _) {
     prove every (listed_id, _) in listed { listed_id != id }
   }
@@ -130,6 +142,10 @@ pub fn no_standings_tell(edit db: State, user: User, secret: Secret, id: Text) -
   claim result
 
   if not secret.is_kept_from(user, db) { return proof_only(true) }
+  if secret is :entrant((entered_id, _), _, _) and entered_id == id {
+    return no_refusal_tells(edit db, user, secret, id)
+  }
+
   before = outcome(() => entries.standings(user, db, id))
   keys = db.entries.keys_in(:under(id))
   cuts = access.all_entries(db, user, id) catch _ { [] }
@@ -145,6 +161,19 @@ pub fn no_standings_tell(edit db: State, user: User, secret: Secret, id: Text) -
 
   after = outcome(() => entries.standings(user, db, id))
   prove identical(before, after) by { cases secret }
+  proof_only(identical(before, after))
+}
+
+// Who has entered a contest is only a secret from someone who is refused its cuts either way.
+fn no_refusal_tells(edit db: State, user: User, secret: Secret, id: Text) -> Proof fails nothing {
+  proved require secret.is_kept_from(user, db)
+  proved require secret is :entrant((entered_id, _), _, _) and entered_id == id
+  claim result
+
+  before = outcome(() => entries.standings(user, db, id))
+  secret.save(edit db)
+  after = outcome(() => entries.standings(user, db, id))
+  prove before is :refused(_) and after is :refused(_)
   proof_only(identical(before, after))
 }
 
@@ -168,7 +197,7 @@ fn Trial.tells_nothing<T, E>(self, write: fn(edit State, edit Tx) -> T fails E) 
   proof_only(identical(first, second) and @secret.is_only_difference(one.db, other.db))
 }
 
-// Whether two States have the same rows, apart from the one that holds the secret.
+// Whether two States have the same rows, apart from those that hold the secret.
 spec fn Secret.is_only_difference(self, one: State, other: State) -> Bool {
   (every id: Text {
     identical(one.names.row(id), other.names.row(id))
@@ -177,6 +206,8 @@ spec fn Secret.is_only_difference(self, one: State, other: State) -> Bool {
   })
     and every key: EditorKey {
       ((self is :cut(hidden, _) and hidden == key)
+          or (self is :entrant(hidden, other_id, _)
+            and (hidden == key or (hidden.0, other_id) == key))
           or identical(one.entries.row(key), other.entries.row(key)))
         and ((self is :work(hidden, _) and hidden == key)
           or identical(one.benches.row(key), other.benches.row(key)))
