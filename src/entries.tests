@@ -176,6 +176,22 @@ test "an editor hands in a cut, changes it, goes back to it and withdraws it" wi
   })
 }
 
+test "a rival's open page hears of nothing but the number of cuts" with test_tabs {
+  play(() => {
+    (id, ann) = (opened(mentor("mia")), joined("ann"))
+    tab = joined("bo").open_tab("/contests/{id}")
+    hand_in(ann, id, slow_cut())
+    wait(3s)
+    expect tab.texts(css(".byline")) == ["Open Set by mia · 1 cut"]
+
+    received = tab.received_text()
+    ann.send(Server.bench.apply(id, :replace([], perfect_cut())))
+    hand_in(ann, id, perfect_cut())
+    wait(3s)
+    expect tab.received_text() == received
+  })
+}
+
 test "a long title doesn't push the cutting room off a phone" with test_tabs {
   play(() => {
     (id, ann) = (opened(mentor("mia")), joined("ann"))
