@@ -36,7 +36,7 @@ What's private:
 - No query or mutation about contests gives a different reply, or refusal, because of a cut, work in progress, a note or a draft that its caller may not see. None copies any of those to another row. Everyone may know how many cuts a contest has. This is in src/privacy.stet, and covers the exports that are listed there, so a test fails if one is added without a proof. It leaves out the exports for accounts, how long a reply takes, and the signal that tells open pages to refresh.
 
 ## What's checked as it runs
-- When a new version first starts, it checks every saved brief, and scores every saved cut again. It won't start if a score differs. That it refuses was tried by hand.
+- When a new version first starts, it checks every saved brief, and scores every saved cut again. It won't start if a score differs. slow/new_viewer.py tests that it refuses, with two real builds. The gate doesn't run that.
 - Only a mentor can set someone else's name. That's checked at every save.
 
 ## What's only tested
