@@ -4,7 +4,7 @@ import calls
 import server/backend { User }
 import server/private_rows { Private }
 import ../share/cut { Clip }
-import ./state { Contest, Entry, Note, State }
+import ./state { Bench, Contest, Entry, Note, State }
 
 // ## Contests
 
@@ -124,6 +124,11 @@ pub spec fn is_saved(db: State, id: Str, editor_id: Str, cut: Entry) -> Bool {
 
 pub fn own_bench(db: State, user: User, id: Str) -> List<Clip> {
   claim if not result.is_empty() { db.benches.row((id, user.id))?.owner == user.id }
+
+  // An editor always gets back the work that was saved.
+  claim if db.benches.row((id, user.id)) is some(row) and row.owner == user.id {
+    identical(row, Private(user.id, Bench { clips: result }))
+  }
 
   stored = db.benches.get((id, user.id)) else return []
   stored.read(private_rows.read_as(user.id))?.clips else []

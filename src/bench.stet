@@ -13,6 +13,11 @@ export query clips(user: User, db: State, id: Text) -> List<Clip> {
 }
 
 export mutation apply(user: User, edit db: State, id: Text, change: Change) {
+  // What's saved is the editor's work with that one change made to it.
+  claim if succeeds {
+    access.own_bench(db, user, id) == changes.after(access.own_bench(old db, user, id), [change])
+  }
+
   // Working on a cut doesn't hand it in, or put anything of it where someone else could look.
   claim identical(db, State { ..old db, benches: db.benches })
 

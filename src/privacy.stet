@@ -123,6 +123,10 @@ pub fn no_list_tells(edit db: State, user: User, secret: Secret) -> Proof fails 
 
   // The same contests are listed, and each has as many cuts.
   relisted = access.contests(db, user)
+  if secret is not :draft(_, _) {
+    prove identical(was.contests, db.contests)
+  }
+
   prove identical(listed, relisted) by { cases secret }
   if secret is :draft(id, _) {
     prove every (listed_id, _) in listed { listed_id != id }
@@ -131,6 +135,12 @@ pub fn no_list_tells(edit db: State, user: User, secret: Secret) -> Proof fails 
   prove every (id, _) in listed {
     identical(was.contests.row(id), db.contests.row(id))
       and was.entries.count_in(:under(id)) == db.entries.count_in(:under(id))
+  }
+
+  // The user's own cut and work in each are the same too.
+  prove every (id, _) in listed {
+    identical(access.entry(was, user, id, user.id), access.entry(db, user, id, user.id))
+      and access.own_bench(was, user, id) == access.own_bench(db, user, id)
   }
 
   after = outcome(() => contests.list(user, db))
