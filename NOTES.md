@@ -3,8 +3,14 @@
 ## Open questions
 The brief is silent on these. Each line says what the app does until the owner decides otherwise.
 
-- **May the mentor watch cuts before closing?** Yes, those that have been handed in, since the mentor isn't a rival and can't enter. Nobody else may, not even an admin.
+- **May the mentor watch cuts before closing?** Yes, those that have been handed in, since the mentor isn't a rival and can't enter. Nobody else may, not even an admin. But anyone can join, so a mentor could copy the best cut and enter it under a second address. Joining by invitation alone wouldn't stop that, since mentors invite. Hiding the cuts from the mentor would.
 - **Who closes a contest whose mentor has left?** Nobody. The brief gives that to the mentor, and an admin may be a rival. A mentor who is made a trainee still runs the contests that they set.
+- **May a mentor who has entered a contest disable their rivals?** Yes. Any mentor can disable any trainee, who then can't hand in, or enable one whom an admin disabled. The alternative is to leave both to admins.
+- **May two people have the same name?** Yes, and the results show nothing else to tell them apart. A trainee can call themselves "Admin".
+- **Can an editor see work that they didn't hand in, after the close?** Not on the page, though it stays saved. The alternative is a cutting room that can only be watched.
+- **Should edits outlast a long outage?** They don't. Those that can't reach the server for 30 seconds are taken back, each with a notice. Keeping them would need a queue on the device.
+- **Is it enough to mislead for one second?** Yes. "Until the final shot" is a share of the seconds before that shot, however few, so one second and then a long final shot can earn 100%. Only a shortest running time well over the longest shot prevents it. The alternative is a limit on the final shot.
+- **Is a shot responsible if its clue made no difference?** Yes. An alibi is named as helping or hurting even where nothing accuses that character, while a shot with no clue is never named, though suspicion fades during it. The alternative is to name only shots that change a goal's mark.
 - **Is the running time only a maximum?** It has a minimum too, which the mentor sets. Without one, a film of two seconds would get full marks.
 - **May a shot be used twice, or split?** No. A cut has each shot at most once, as one unbroken run of whole seconds.
 

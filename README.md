@@ -29,11 +29,13 @@ The contest, for every mutation, including any that's added later:
 The contest, for the code that there is today:
 - The list has every open or closed contest and the user's own drafts, and nothing else.
 - A hand-in that's accepted saves the cut that was sent, and a mentor can close their open contest. That other valid writes are accepted is only tested.
-- The results have every cut once, as it was saved, and best first. Equal scores share a place, and are in the order that they were handed in.
+- An edit that's accepted is made to the editor's saved work, and only drops or retrims a clip that it names, or that was in the cut that it replaces. That it has the effect that was meant is only tested.
+- The mentor always gets the results, and everyone does after the close. They have every cut once, as it was saved, and best first. Equal scores share a place, and are in the order that they were handed in.
 
 What's private:
 - Queries can only look inside cuts, work in progress and notes through three functions. Those give a cut only to its editor and the contest's mentor until the close, work in progress only to its editor, and a note only to its editor and that mentor.
-- No query or mutation about contests gives a different reply, or refusal, because of a cut, work in progress, a note or a draft that its caller may not see. None copies any of those to another row. Everyone may know how many cuts a contest has. This is in src/privacy.stet, and covers the exports that are listed there, so a test fails if one is added without a proof. It leaves out the exports for accounts, how long a reply takes, and the signal that tells open pages to refresh.
+- No query or mutation about contests gives a different reply, or refusal, because of a cut, work in progress, a note or a draft that its caller may not see. None copies any of those to another row. Everyone may know how many cuts a contest has, but not whose they are until the close. This is in src/privacy.stet, and covers the exports that are listed there, so a test fails if one is added without a proof. It leaves out the exports for accounts, how long a reply takes, and the updates that are sent to open pages.
+- Saving work, a cut or a note changes no other table. Nothing proves that the other mutations don't publish a secret that their own caller may see, as a mentor may a cut.
 
 ## What's checked as it runs
 - When a new version first starts, it checks every saved brief, and scores every saved cut again. It won't start if a score differs. slow/new_viewer.py tests that it refuses, with two real builds. The gate doesn't run that.
@@ -42,7 +44,7 @@ What's private:
 ## What's only tested
 - The figures for the line and the clues, the shots that are named for each goal, and the turns. The whole viewer and the scoring are compared with a plain model on drawn briefs, and with answers that were worked out by hand.
 - That a closed contest's charts and marks stay the same from one version to the next. share/archive.txt records one contest's.
-- That the whole server keeps those secrets, and email addresses. Scenes are played with and without each, and outsiders' replies to the reads and writes are compared.
+- That the whole server keeps those secrets, and email addresses. Scenes are played with and without each, and outsiders' replies to the reads and writes are compared. One scene checks that a rival's open page is sent nothing when a hidden cut changes.
 - That contradictory goals and repeated names are refused, and when a draft is ready to open.
 - Accounts, everything on the page, and what happens in races, lost replies, crashes and restarts.
 
