@@ -3,16 +3,8 @@
 ## Open questions
 The brief is silent on these. Each line says what the app does until the owner decides otherwise.
 
-- **May the mentor watch cuts before closing?** Yes, those that have been handed in, since the mentor isn't a rival and can't enter. Nobody else may, not even an admin. But anyone can join, so a mentor could copy the best cut and enter it under a second address. Joining by invitation alone wouldn't stop that, since mentors invite. Hiding the cuts from the mentor would.
-- **Who closes a contest whose mentor has left?** Nobody. The brief gives that to the mentor, and an admin may be a rival. A mentor who is made a trainee still runs the contests that they set.
 - **May a mentor who has entered a contest disable their rivals?** Yes. Any mentor can disable any trainee, who then can't hand in, or enable one whom an admin disabled. The alternative is to leave both to admins.
-- **May two people have the same name?** Yes, and the results show nothing else to tell them apart. A trainee can call themselves "Admin".
-- **Can an editor see work that they didn't hand in, after the close?** Not on the page, though it stays saved. The alternative is a cutting room that can only be watched.
-- **Should edits outlast a long outage?** They don't. Those that can't reach the server for 30 seconds are taken back, each with a notice. Keeping them would need a queue on the device.
-- **Is it enough to mislead for one second?** Yes. "Until the final shot" is a share of the seconds before that shot, however few, so one second and then a long final shot can earn 100%. Only a shortest running time well over the longest shot prevents it. The alternative is a limit on the final shot.
 - **Is a shot responsible if its clue made no difference?** Yes. An alibi is named as helping or hurting even where nothing accuses that character, while a shot with no clue is never named, though suspicion fades during it. The alternative is to name only shots that change a goal's mark.
-- **Is the running time only a maximum?** It has a minimum too, which the mentor sets. Without one, a film of two seconds would get full marks.
-- **May a shot be used twice, or split?** No. A cut has each shot at most once, as one unbroken run of whole seconds.
 
 ## Rules that always hold
 Who may see and do what:
@@ -38,15 +30,24 @@ The contest:
 8. Only I can change my cut, and a mentor can't enter their own contest.
 9. Everyone gets the same footage and assignment: neither changes once the contest is open.
 10. Only a mentor can set a contest, and only its own mentor can change, open or close it.
-11. Work that I haven't handed in is seen by nobody else, ever.
+11. Work that I haven't handed in is seen by nobody else, ever, and can't change after the close.
 12. Only the contest's mentor can write a note on my cut, and only the two of us can read it.
+13. A contest's screens give my email address only to its own mentor, and only while they're a mentor or an admin.
 
 ## Other rules
+- A contest's mentor may watch the cuts that have been handed in before the close. Nobody else may, not even an admin.
+- Only its own mentor closes a contest, so one whose mentor has left stays open. A mentor who is made a trainee still runs the contests that they set.
+- Names may repeat. A contest's mentor sees each editor's email address with their name, in the list of cuts and on the screen where they write a note, before and after the close.
+- The running time has a minimum as well as a maximum, and the mentor sets both.
+- A cut has each shot at most once, as one unbroken run of whole seconds.
 - A shot's seconds are numbered from 1, and a trim keeps both its first and its last second.
 - Work in the cutting room is saved as it's done, and may be any length. Only a cut that's handed in takes part.
+- After the close, an editor who has clips saved keeps their cutting room, where they can play that work but not edit it or hand it in. It says whether the work is the cut that they handed in, differs from it, or was never handed in. A cut that was withdrawn counts as never handed in. The work adds nothing to the results, the count of cuts or the figures for the footage's use.
+- Edits that can't reach the server for 30 seconds are taken back, each with a notice.
 - Undo and Redo only take back or repeat what was done in that tab. Their steps end when the cut changes in any other way, as on another device.
 - A contest has no deadline. It's open until its mentor closes it.
 - Equal scores share a place, and are listed in the order that they were last handed in.
+- "Until the final shot" is a share of the seconds before that shot, however few.
 - A film of one shot earns nothing for a goal about what comes before the final shot.
 - What's left of a clue is rounded toward zero to whole points, and each goal's percentage is rounded down before they're averaged.
 - A shot is named for a goal only if one of its clues still has points in a second that's judged. Where someone should be suspected, clues against them help in the seconds that they are. In the others, their alibis hurt, and so do clues against anyone who has reached the line with at least as many points. Where someone should be overlooked, their alibis help in the seconds that they are, and clues against them hurt in the others. A planted clue's shot helps.

@@ -8,6 +8,8 @@ Open http://127.0.0.1:8081, sign in as that admin, press **Load the sample** and
 
 Anyone can join as a trainee, unless share/joining.stet says otherwise. Admins make people mentors on the People screen, and can demote or disable each other. The app's "How it works" screen explains the viewer and the score, and NOTES.md has the rules.
 
+Mentors and admins are trusted. A mentor watches their contest's cuts before the close, and could enter a copy of one under a second address. An admin who enters a contest could disable a rival.
+
 ## What's proved
 `stet prove` shows these for every input, taking Stet's store and sign-in on trust. They say nothing of a call that panics, or of how the page draws an answer.
 
