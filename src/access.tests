@@ -23,11 +23,10 @@ test "each route keeps users apart" with scenarios {
     :shared("/_calls/account/join"),
     :shared("/_calls/reset/*"),
 
-    // Every mentor may invite and disable any trainee.
+    // Every mentor may invite any trainee, and delete their invitation.
     :shared("/_calls/people/list"),
     :shared("/_calls/people/invite"),
     :shared("/_calls/people/withdraw"),
-    :shared("/_calls/people/set_disabled"),
 
     // Everyone may read and enter an open contest. The tests below cover what stays hidden there.
     :shared("/_calls/contests/list"),
@@ -152,7 +151,6 @@ test "nobody else can tell that a draft exists" with scenarios {
 // List what a lower role may use after `except`, so that a route that's added later is refused too.
 const only_for_admins = """
   /_calls/people/* except /_calls/people/list /_calls/people/invite /_calls/people/withdraw
-  /_calls/people/set_disabled
   """
 
 const only_for_mentors = """
@@ -167,11 +165,14 @@ fn set_up_users(name: Str) -> Customer {
   expect signed_out.post("/_calls/sign_out", "").status() == 204
   (leaver, leaver_id) = invited("left-{name}", :mentor)
   admin.send(Server.people.invite("new-{name}", "new-{name}@example.com", :trainee))
+
+  // The mentor then tries this on someone whom they outrank, and not just on the leaver.
+  admin.send(Server.people.set_disabled(invited("off-{name}").1, true))
   run_contest(name, teacher, trainee, trainee_id)
   Customer {
     people: [copy teacher, copy trainee],
     staff: [copy admin],
-    staff_only: ["/_calls/people/set_role"],
+    staff_only: ["/_calls/people/set_role", "/_calls/people/set_disabled"],
     refused: [
       (signed_out, "/_calls/account/my_name"),
       (teacher, only_for_admins),
