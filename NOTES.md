@@ -3,7 +3,7 @@
 ## Open questions
 The brief is silent on these. Each line says what the app does until the owner decides otherwise.
 
-- **May a mentor who has entered a contest disable their rivals?** Yes. Any mentor can disable any trainee, who then can't hand in, or enable one whom an admin disabled. The alternative is to leave both to admins.
+- **May a mentor delete the invitation of someone whom an admin has disabled?** No, only an admin may. Deleting it frees the address, so the mentor could invite them again, which would enable them in all but name. Mentors delete any other trainee's unaccepted invitation.
 - **Is a shot responsible if its clue made no difference?** Yes. An alibi is named as helping or hurting even where nothing accuses that character, while a shot with no clue is never named, though suspicion fades during it. The alternative is to name only shots that change a goal's mark.
 
 ## Rules that always hold
@@ -13,8 +13,8 @@ Who may see and do what:
 |-|-|-|
 | A visitor | Nothing | Join as a trainee, and sign in |
 | A trainee | Open and closed contests, how many cuts each has, their own work, and every cut in a closed contest | Work on one cut for each open contest, hand it in, replace it and withdraw it |
-| A mentor | Also their own drafts, the cuts handed in to their own contests, and people's email addresses | Also set, open and close their own contests, write notes on those cuts, copy any brief that they can see into a new draft, and invite or disable trainees |
-| An admin | What a mentor may | Also give out roles |
+| A mentor | Also their own drafts, the cuts handed in to their own contests, and people's email addresses | Also set, open and close their own contests, write notes on those cuts, copy any brief that they can see into a new draft, invite trainees, and delete their unaccepted invitations |
+| An admin | What a mentor may | Also give out roles, and disable or enable anyone else |
 
 The film:
 1. A viewer learns a clue if the second that reveals it survives the trim, and not otherwise.
@@ -33,6 +33,7 @@ The contest:
 11. Work that I haven't handed in is seen by nobody else, ever, and can't change after the close.
 12. Only the contest's mentor can write a note on my cut, and only the two of us can read it.
 13. A contest's screens give my email address only to its own mentor, and only while they're a mentor or an admin.
+14. Nobody but an admin can disable or enable my account.
 
 ## Other rules
 - A contest's mentor may watch the cuts that have been handed in before the close. Nobody else may, not even an admin.
@@ -55,6 +56,7 @@ The contest:
 - Goals that plainly contradict each other are refused, and so are two characters or two shots with the same name.
 - A brief has up to 6 characters, 30 shots of up to 30 seconds and 5 clues each, and 5 goals. A running time is from 2 to 300 seconds, and a clue fades in 5 to 120.
 - Only a draft can be deleted.
+- The People screen says who is disabled, to mentors as well as admins.
 - Escape, or a click outside a dialog, asks before it discards what's been entered there. Cancel doesn't ask.
 - A new version whose viewer would give any saved cut another score refuses to start. Its log names the cut, and the data is left as it was.
 - A mentor can write or change a note before or after the close. It's about the cut that was on their screen when they began typing. It stays if that cut is replaced or withdrawn, and then says that it's about an earlier one. It can't be changed while its editor has no cut in.

@@ -6,7 +6,7 @@ An editing contest. A mentor describes shots in words, notes the second at which
 
 Open http://127.0.0.1:8081, sign in as that admin, press **Load the sample** and open it. Then join in another browser to enter, with the code that `stet run` prints in place of mailing it. It needs Node 22.15 or later.
 
-Anyone can join as a trainee, unless share/joining.stet says otherwise. Admins make people mentors on the People screen, and can demote or disable each other. The app's "How it works" screen explains the viewer and the score, and NOTES.md has the rules.
+Anyone can join as a trainee, unless share/joining.stet says otherwise. Admins make people mentors on the People screen. Only they can disable or enable anyone, and they can demote or disable each other. The app's "How it works" screen explains the viewer and the score, and NOTES.md has the rules.
 
 Mentors and admins are trusted. A mentor watches their contest's cuts before the close, and could enter a copy of one under a second address. An admin who enters a contest could disable a rival.
 
@@ -34,6 +34,9 @@ The contest, for the code that there is today:
 - An edit that's accepted is made to the editor's saved work, and only drops or retrims a clip that it names, or that was in the cut that it replaces. That it has the effect that was meant is only tested.
 - The mentor always gets the results, and everyone does after the close. They have every cut once, as it was saved, and best first. Equal scores share a place, and are in the order that they were handed in.
 
+Accounts, for every route, including any that's added later:
+- Nobody but an admin disables or enables an account, or deletes one that's disabled. That an admin can, and that a disabled person is kept out, is only tested.
+
 What's private:
 - Queries can only look inside cuts, work in progress and notes through three functions. Those give a cut only to its editor and the contest's mentor until the close, work in progress only to its editor, and a note only to its editor and that mentor.
 - No query or mutation about contests gives a different reply, or refusal, because of a cut, work in progress, a note or a draft that its caller may not see. None copies any of those to another row. Everyone may know how many cuts a contest has, but not whose they are until the close. This is in src/privacy.stet, and covers the exports that are listed there, so a test fails if one is added without a proof. It leaves out the exports for accounts, how long a reply takes, and the updates that are sent to open pages.
@@ -48,7 +51,7 @@ What's private:
 - That a closed contest's charts and marks stay the same from one version to the next. share/archive.txt records one contest's.
 - That the whole server keeps those secrets, and email addresses. Scenes are played with and without each, and outsiders' replies to the reads and writes are compared. One scene checks that a rival's open page is sent nothing when a hidden cut changes.
 - That contradictory goals and repeated names are refused, and when a draft is ready to open.
-- Accounts, everything on the page, and what happens in races, lost replies, crashes and restarts.
+- The rest of accounts, everything on the page, and what happens in races, lost replies, crashes and restarts.
 
 Run the tests with `stet test`. Some need Chromium, and `--scripts` also opens the built server in it.
 

@@ -165,10 +165,10 @@ fn set_up_users(name: Str) -> Customer {
   expect signed_out.post("/_calls/sign_out", "").status() == 204
   (leaver, leaver_id) = invited("left-{name}", :mentor)
   admin.send(Server.people.invite("new-{name}", "new-{name}@example.com", :trainee))
+  run_contest(name, teacher, trainee, trainee_id)
 
   // The mentor then tries this on someone whom they outrank, and not just on the leaver.
-  admin.send(Server.people.set_disabled(invited("off-{name}").1, true))
-  run_contest(name, teacher, trainee, trainee_id)
+  admin.send(Server.people.set_disabled(trainee_id, false))
   Customer {
     people: [copy teacher, copy trainee],
     staff: [copy admin],

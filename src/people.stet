@@ -1,6 +1,6 @@
-// What staff and admins do to other people's accounts. Each can change those of a lower rank, and
-// admins can also demote or disable each other. Nobody can change their own, so an admin is always
-// left.
+// What mentors and admins do to other people's accounts. A mentor may be a rival, so they only
+// invite trainees and delete those invitations. Admins also give roles, and disable or enable
+// anyone, even each other. Nobody can change their own, so an admin is always left.
 //
 // Nothing here sets a password or an address, since whoever can do that can sign in as anyone, and
 // read what's private to them. People choose their own passwords, by a link that's mailed to them.
@@ -74,6 +74,7 @@ export mutation withdraw(staff: Staff, edit db: State, edit tx: Tx, id: Text) {
   spec was_disabled = (old tx).members.get(id)?.disabled == true
   claim if succeeds and was_disabled { staff.role >= Role.admin.rank() }
 
+  if tx.members.get(id)?.disabled == true { roles.check_at_least(staff.role, :admin) }
   members.withdraw_invitation(edit tx, id, members.as_staff(staff), database)
   db.names.remove(id)
 }
@@ -94,6 +95,7 @@ export mutation set_disabled(
   // Anyone but an admin is refused, whoever the account belongs to.
   claim if succeeds { staff.role >= Role.admin.rank() }
 
+  roles.check_at_least(staff.role, :admin)
   if is_disabled {
     members.disable(edit tx, id, members.as_staff(staff), database)
   } else {
