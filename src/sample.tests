@@ -1,7 +1,18 @@
-import ../share/cut { running_time }
+import ../share/cut { Clip, running_time }
 import ../share/examples { clip }
 import ../share/scoring { score }
+import ../share/screening { screen }
 import ./review
+
+pub const dinner = 2
+pub const garage = 4
+pub const phone_call = 6
+pub const terrace = 8
+pub const footprints = 9
+pub const safe = 10
+pub const train = 11
+
+pub fn whole(shot_id: Int) -> Clip { clip(shot_id, 1, brief().shots[shot_id - 1].length) }
 
 expect review.mistake(brief()) is none and review.still_needed(brief()).is_empty()
 
@@ -12,6 +23,37 @@ test "the sample can be cut for full marks, though not by leaving its shots whol
   ]
   expect running_time(trimmed) == 47 and score(brief(), trimmed) == 100
 
-  whole = trimmed.map(it => clip(it.shot_id, 1, brief().shots[it.shot_id - 1].length))
-  expect running_time(whole) == 68 and score(brief(), whole) < 90
+  untrimmed = trimmed.map(it => whole(it.shot_id))
+  expect running_time(untrimmed) == 68 and score(brief(), untrimmed) < 90
+}
+
+// ## Which alibis are named
+
+const suspect_the_driver = 0
+const overlook_the_niece = 2
+
+// Returns what a goal earns, and the shots that helped and hurt.
+fn verdict(goal_position: Int, clips: [Clip]) -> (Int, List<Int>, List<Int>) {
+  mark = copy scoring.marks(brief(), screen(brief(), clips))[goal_position]
+  (mark.percent(), mark.helped.keys(), mark.hurt.keys())
+}
+
+test "an alibi doesn't help someone whom nothing accuses" {
+  clips = [terrace, safe, train].map(whole)
+  expect [0, 1, 2, 3].map(position => verdict(position, clips).0) == [0, 0, 100, 100]
+  expect score(brief(), clips) == 50
+  expect verdict(overlook_the_niece, clips) == (100, [], [])
+}
+
+test "an alibi only hurts if there's a suspicion for it to spoil" {
+  expect verdict(suspect_the_driver, [clip(garage, 8, 12), whole(safe), whole(train)])
+    == (0, [], [])
+  expect verdict(suspect_the_driver, [garage, train].map(whole)) == (58, [garage], [garage])
+}
+
+test "an alibi helps against a lead with 21 points left, and not one with 19" {
+  (lead, ending) = (clip(footprints, 6, 7), [clip(terrace, 5, 5), whole(train)])
+  expect verdict(overlook_the_niece, [lead, clip(safe, 1, 6)] + ending)
+    == (11, [terrace], [footprints])
+  expect verdict(overlook_the_niece, [lead, clip(safe, 1, 7)] + ending) == (10, [], [footprints])
 }
