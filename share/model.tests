@@ -74,7 +74,9 @@ fn Instant.against(self, id: Int) -> List<Int> {
   @about(id).filter(it => it.points > 0).map(it => it.shot_id)
 }
 
+// An alibi only counts if the other clues alone would put its character on the line or over it.
 fn Instant.in_favor_of(self, id: Int) -> List<Int> {
+  if @about(id).sum(it => max(it.points, 0)) < line { return [] }
   @about(id).filter(it => it.points < 0).map(it => it.shot_id)
 }
 

@@ -63,6 +63,9 @@ pub fn marks(brief: Brief, film: Screening) -> List<Mark> {
   // No shot gets the credit or the blame unless the viewer saw a clue in it.
   claim every mark in result { names_only_what_was_seen(film, mark) }
 
+  // Nor does an alibi, unless there was enough against its character for it to matter.
+  claim every mark in result { names_no_idle_alibi(film, mark, judged_beats(film, mark.goal.aim)) }
+
   final_position = film.beats.last()?.frame.position else 0
   build_up = film.beats.filter(beat => beat.frame.position < final_position)
   ending = film.beats[max(film.beats.size - 1, 0)..]
@@ -77,9 +80,11 @@ pub fn marks(brief: Brief, film: Screening) -> List<Mark> {
 }
 
 fn mark_suspected(brief: Brief, film: Screening, goal: Goal, beats: [Beat]) -> Mark {
+  proved require goal.aim is :mislead | :unmask
   claim result.goal == goal and result.judged == beats.size
   claim result.met == beats.count(beat => beat.suspect == goal.character_id)
   claim names_only_what_was_seen(film, result)
+  claim names_no_idle_alibi(film, result, beats)
 
   var mark = Mark { goal, judged: beats.size }
   for beat in beats {
@@ -105,9 +110,11 @@ fn obstacles(brief: Brief, film: Screening, character_id: Int, beat: Beat) -> Li
 }
 
 fn mark_overlooked(brief: Brief, film: Screening, goal: Goal, beats: [Beat]) -> Mark {
+  proved require goal.aim is :conceal | :clear
   claim result.goal == goal and result.judged == beats.size
   claim result.met == beats.count(beat => is_overlooked(brief, beat, goal.character_id))
   claim names_only_what_was_seen(film, result)
+  claim names_no_idle_alibi(film, result, beats)
 
   var mark = Mark { goal, judged: beats.size }
   for beat in beats {
@@ -181,6 +188,34 @@ spec fn names_only_what_was_seen(film: Screening, mark: Mark) -> Bool {
   every shot_id: Int {
     if mark.helped.has(shot_id) or mark.hurt.has(shot_id) {
       any seen in film.sightings { seen.shot_id == shot_id }
+    }
+  }
+}
+
+// Whether a shot has an alibi that still has points in a second when the clues against its
+// character, alibis aside, add up to the line or more.
+spec fn has_telling_alibi(film: Screening, shot_id: Int, character_id: Int, at: Int) -> Bool {
+  own = film.sightings.filter(seen => seen.clue.character_id == character_id)
+  against = own.filter(seen => seen.clue.strength != :alibi)
+  against.sum(seen => seen.pull(at, film.memory)) >= threshold and any seen in own {
+    seen.shot_id == shot_id and seen.clue.strength == :alibi and seen.pull(at, film.memory) != 0
+  }
+}
+
+// Only an alibi can help someone to be overlooked. A shot can keep them from being suspected by an
+// alibi, or by accusing someone else.
+spec fn names_no_idle_alibi(film: Screening, mark: Mark, beats: [Beat]) -> Bool {
+  id = mark.goal.character_id
+  every shot_id: Int {
+    is_telling = any beat in beats { has_telling_alibi(film, shot_id, id, beat.at) }
+    accuses_another = any seen in film.sightings {
+      seen.shot_id == shot_id and seen.clue.character_id != id and seen.clue.strength != :alibi
+    }
+
+    match mark.goal.aim {
+      :conceal | :clear => if mark.helped.has(shot_id) { is_telling }
+      :mislead | :unmask => if mark.hurt.has(shot_id) { is_telling or accuses_another }
+      :plant => true
     }
   }
 }
