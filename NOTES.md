@@ -4,7 +4,6 @@
 The brief is silent on these. Each line says what the app does until the owner decides otherwise.
 
 - **May a mentor delete the invitation of someone whom an admin has disabled?** No, only an admin may. Deleting it frees the address, so the mentor could invite them again, which would enable them in all but name. Mentors delete any other trainee's unaccepted invitation.
-- **Is a shot responsible if its clue made no difference?** Yes. An alibi is named as helping or hurting even where nothing accuses that character, while a shot with no clue is never named, though suspicion fades during it. The alternative is to name only shots that change a goal's mark.
 
 ## Rules that always hold
 Who may see and do what:
@@ -52,6 +51,7 @@ The contest:
 - A film of one shot earns nothing for a goal about what comes before the final shot.
 - What's left of a clue is rounded toward zero to whole points, and each goal's percentage is rounded down before they're averaged.
 - A shot is named for a goal only if one of its clues still has points in a second that's judged. Where someone should be suspected, clues against them help in the seconds that they are. In the others, their alibis hurt, and so do clues against anyone who has reached the line with at least as many points. Where someone should be overlooked, their alibis help in the seconds that they are, and clues against them hurt in the others. A planted clue's shot helps.
+- An alibi only helps or hurts in a judged second in which what's left of the clues against its character, alibis aside, adds up to the line or more. That goes for closed contests too.
 - A draft can open once it has two characters, two shots, enough footage for the shortest running time, a goal, and a clue against anyone whom a goal needs one for. Nothing checks that full marks are possible, so its mentor can try it in the cutting room, where their cut isn't saved.
 - Goals that plainly contradict each other are refused, and so are two characters or two shots with the same name.
 - A brief has up to 6 characters, 30 shots of up to 30 seconds and 5 clues each, and 5 goals. A running time is from 2 to 300 seconds, and a clue fades in 5 to 120.

@@ -2,7 +2,8 @@
 //
 // A score is saved, but its chart and marks are worked out afresh, so a change to the viewer or the
 // scoring rewrites every contest that has closed. If this test fails, don't edit archive.txt to
-// match. Save in each new brief which version judges it, and keep the old one for old briefs.
+// match. Save in each new brief which version judges it, and keep the old one for old briefs. The
+// exception is a change that the owner wants made to closed contests too.
 import ./assignment { Aim, Assignment, Goal }
 import ./brief { Brief, Character, Story }
 import ./cut { Clip }

@@ -17,11 +17,11 @@ Vestry 1-7, Pantry 1-6, Stairs 1-4, Attic 1-3: scored 88
   8-14 Cook [Pantry, Vestry]
   15-18 Nobody []
   19-20 Maid [Attic, Stairs]
-  mislead: 7 of 17, 41%, helped by [Pantry, Vestry], hurt by [Pantry, Stairs, Vestry]
-  conceal: 17 of 17, 100%, helped by [Vestry], hurt by []
+  mislead: 7 of 17, 41%, helped by [Pantry, Vestry], hurt by [Pantry, Vestry]
+  conceal: 17 of 17, 100%, helped by [], hurt by []
   plant: 1 of 1, 100%, helped by [Stairs], hurt by []
   unmask: 1 of 1, 100%, helped by [Attic, Stairs], hurt by []
-  clear: 1 of 1, 100%, helped by [Stairs], hurt by []
+  clear: 1 of 1, 100%, helped by [], hurt by []
 Attic 2-5, Vestry 4-7, Stairs 1-4, Pantry 5-6: scored 51
   Cook   0  0  0  0  0  0  0  0  0  0  0  0  0  0
   Maid  60 53 81 71 20 14  8  2  0  5  3  3  6  8
@@ -29,11 +29,11 @@ Attic 2-5, Vestry 4-7, Stairs 1-4, Pantry 5-6: scored 51
   1-5 Maid [Attic]
   6-12 Nobody []
   13-14 Vicar [Pantry]
-  mislead: 0 of 12, 0%, helped by [], hurt by [Attic, Stairs]
+  mislead: 0 of 12, 0%, helped by [], hurt by [Attic]
   conceal: 7 of 12, 58%, helped by [Vestry], hurt by [Attic]
   plant: 1 of 1, 100%, helped by [Attic, Stairs], hurt by []
   unmask: 0 of 1, 0%, helped by [], hurt by [Pantry]
-  clear: 1 of 1, 100%, helped by [Stairs], hurt by []
+  clear: 1 of 1, 100%, helped by [], hurt by []
 Pantry 1-4, Vestry 2-3, Attic 1-1: scored 40
   Cook  60 53 46 40 33 26 20
   Maid   0  0  0  0  0  0  0

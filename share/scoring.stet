@@ -64,7 +64,9 @@ pub fn marks(brief: Brief, film: Screening) -> List<Mark> {
   claim every mark in result { names_only_what_was_seen(film, mark) }
 
   // Nor does an alibi, unless there was enough against its character for it to matter.
-  claim every mark in result { names_no_idle_alibi(film, mark, judged_beats(film, mark.goal.aim)) }
+  claim every mark in result {
+    names_no_idle_alibi(film, mark, judged_beats(film, mark.goal.aim))
+  }
 
   final_position = film.beats.last()?.frame.position else 0
   build_up = film.beats.filter(beat => beat.frame.position < final_position)
@@ -102,11 +104,19 @@ fn mark_suspected(brief: Brief, film: Screening, goal: Goal, beats: [Beat]) -> M
 // The shots that stand between a character and suspicion: their alibis, and the clues against
 // anyone who looks at least as guilty.
 fn obstacles(brief: Brief, film: Screening, character_id: Int, beat: Beat) -> List<Int> {
+  claim every shot_id in result {
+    has_telling_alibi(film, shot_id, character_id, beat.at)
+      or accuses_another(film, shot_id, character_id)
+  }
+
   bar = max(level_of(brief, beat, character_id), threshold)
   rivals =
     brief.story.cast.filter(it => it.id != character_id and level_of(brief, beat, it.id) >= bar)
-  film.clearing_shots(character_id, beat.at)
-    + rivals.flat_map(rival => film.accusing_shots(rival.id, beat.at))
+  alibis = film.clearing_shots(character_id, beat.at)
+  distractions = rivals.flat_map(rival => film.accusing_shots(rival.id, beat.at))
+  prove every shot_id in alibis { has_telling_alibi(film, shot_id, character_id, beat.at) }
+  prove every shot_id in distractions { accuses_another(film, shot_id, character_id) }
+  alibis + distractions
 }
 
 fn mark_overlooked(brief: Brief, film: Screening, goal: Goal, beats: [Beat]) -> Mark {
@@ -202,19 +212,25 @@ spec fn has_telling_alibi(film: Screening, shot_id: Int, character_id: Int, at: 
   }
 }
 
+spec fn accuses_another(film: Screening, shot_id: Int, character_id: Int) -> Bool {
+  any seen in film.sightings {
+    seen.shot_id == shot_id
+      and seen.clue.character_id != character_id
+      and seen.clue.strength != :alibi
+  }
+}
+
 // Only an alibi can help someone to be overlooked. A shot can keep them from being suspected by an
 // alibi, or by accusing someone else.
 spec fn names_no_idle_alibi(film: Screening, mark: Mark, beats: [Beat]) -> Bool {
   id = mark.goal.character_id
   every shot_id: Int {
     is_telling = any beat in beats { has_telling_alibi(film, shot_id, id, beat.at) }
-    accuses_another = any seen in film.sightings {
-      seen.shot_id == shot_id and seen.clue.character_id != id and seen.clue.strength != :alibi
-    }
-
     match mark.goal.aim {
       :conceal | :clear => if mark.helped.has(shot_id) { is_telling }
-      :mislead | :unmask => if mark.hurt.has(shot_id) { is_telling or accuses_another }
+      :mislead | :unmask => if mark.hurt.has(shot_id) {
+        is_telling or accuses_another(film, shot_id, id)
+      }
       :plant => true
     }
   }

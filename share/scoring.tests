@@ -68,3 +68,14 @@ test "each stretch of the film names its suspect and the shots responsible" {
   expect stretches.map(it => (it.first, it.last, it.suspect, it.shot_ids.keys()))
     == [(1, 3, none, []), (4, 10, driver, [garage]), (11, 14, none, []), (15, 16, niece, [study])]
 }
+
+test "an alibi is named when the clues that it answers are exactly on the line" {
+  // With this memory, the driver's clue has 20 points left in the fifth second, and then 10.
+  var contest = the_will()
+  contest.assignment.memory = 6
+  contest.assignment.goals = [goal(:clear, driver), goal(:unmask, driver)]
+  for (last, is_named) in [(7, true), (8, false)] {
+    earned = marks(contest, screen(contest, [clip(garage, 4, last), clip(hall, 8, 8)]))
+    expect (earned[0].helped.has(hall), earned[1].hurt.has(hall)) == (is_named, is_named)
+  }
+}

@@ -95,16 +95,27 @@ pub fn Screening.accusing_shots(self, character_id: Int, at: Int) -> List<Int> {
   @reasons(character_id, at).filter(reason => reason.points > 0).map(reason => reason.seen.shot_id)
 }
 
+// The ids of the shots whose alibis count for a character in the second `at`. None do unless the
+// clues against that character would otherwise reach the line.
 pub fn Screening.clearing_shots(self, character_id: Int, at: Int) -> List<Int> {
   claim every shot_id: Int {
-    result.has(shot_id) == any seen in @sightings {
-      seen.shot_id == shot_id
-        and seen.clue.character_id == character_id
-        and seen.pull(at, @memory) < 0
-    }
+    result.has(shot_id)
+      == (@points_against(character_id, at) >= viewer.threshold and any seen in @sightings {
+        seen.shot_id == shot_id
+          and seen.clue.character_id == character_id
+          and seen.pull(at, @memory) < 0
+      })
   }
 
+  if @points_against(character_id, at) < viewer.threshold { return [] }
   @reasons(character_id, at).filter(reason => reason.points < 0).map(reason => reason.seen.shot_id)
+}
+
+// What's left of the clues against a character in the second `at`, alibis aside.
+fn Screening.points_against(self, character_id: Int, at: Int) -> Int {
+  @sightings
+    .filter(seen => seen.clue.character_id == character_id and seen.clue.strength != :alibi)
+    .sum(seen => seen.pull(at, @memory))
 }
 
 // Seconds in a row in which the viewer suspects the same character, or nobody.

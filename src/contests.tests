@@ -130,3 +130,11 @@ test "the guide gives each kind of clue's points" with test_tabs {
     expect tab.texts(css(".stats dd")) == ["+15", "+35", "+60", "−40"]
   })
 }
+
+test "the guide says when an alibi is named" with test_tabs {
+  play(() => {
+    tab = joined("ann").open_tab("/guide")
+    expect tab.is_visible("When a shot is named")
+    expect tab.has_text(css(".guide"), "alibis aside, adds up to 20 or more.")
+  })
+}

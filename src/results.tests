@@ -183,7 +183,7 @@ test "a cut is charted and explained with three characters, whose ids aren't in 
     expect tab.texts(css(".score strong")) == ["88"]
     expect tab.texts(css(".percent")) == ["41%", "100%", "100%", "100%", "100%"]
     expect tab.texts(css(".marks li:first-child .because"))
-      == ["Met in 7 of 17 seconds. Helped by Vestry, Pantry. Hurt by Vestry, Pantry, Stairs."]
+      == ["Met in 7 of 17 seconds. Helped by Vestry, Pantry. Hurt by Vestry, Pantry."]
     expect tab.texts(css(".suspects span")) == ["Cook", "Maid"]
     expect [0, 1, 2].map(billing => tab.count(css(".dot.cast-{billing}"))) == [4, 3, 2]
 

@@ -42,6 +42,24 @@ view GuideScreen() at "/guide" in Shell {
         <dd>{how_judged(aim)}</dd>
       }
     </dl>
+    <h2>"When a shot is named"</h2>
+    <p>
+      "A goal names a shot as helping or hurting only if one of its clues still has points in a second that the goal judges."
+    </p>
+    <ul>
+      <li>
+        "Where someone should be suspected, clues against them help in the seconds that they are. In the others, their alibis hurt, and so do clues against anyone who has reached the line with at least as many points."
+      </li>
+      <li>
+        "Where someone should be overlooked, their alibis help in the seconds that they are, and clues against them hurt in the others."
+      </li>
+      <li>
+        "Where viewers should see a clue against someone, each shot that shows one before the final shot helps."
+      </li>
+    </ul>
+    <p>
+      "An alibi only helps or hurts in a second when what's left of the clues against its character, alibis aside, adds up to {threshold} or more."
+    </p>
     <h2>"The contest"</h2>
     <p>
       "Your work is saved as you go, and only you can see it. To take part, hand in a cut that's within the running time. The mentor can watch that and send you a note, and you can replace it as often as you like. When the mentor closes the contest, every cut is locked and shown to everyone."

@@ -66,10 +66,7 @@ view PersonRow(person: Person, is_admin: Bool) {
       </button>
     }
     if person.may_change and person.is_invited and (is_admin or not person.is_disabled) {
-      <button
-        aria-label="Delete {person.email}"
-        on.click={await Server.people.withdraw(person.id)}
-      >
+      <button aria-label="Delete {person.email}" on.click={await Server.people.withdraw(person.id)}>
         "Delete"
       </button>
     }
