@@ -1,6 +1,6 @@
 # Same Footage, Different Film
 
-An editing contest. A mentor describes shots in words, notes the second at which each reveals a clue, and sets an assignment such as "viewers suspect the driver until the final shot". Trainees choose, order and trim those shots, while a simulated viewer's suspicions are charted, traced to the shots responsible and scored. When the mentor closes the contest, the cuts are locked and ranked, and anyone can play two side by side.
+An editing contest. A mentor describes shots in words, notes the second at which each reveals a clue, and sets an assignment such as "viewers suspect the driver until the final shot". Trainees choose, order and trim those shots, while a simulated viewer's suspicions are charted, traced to the shots responsible and scored. When the mentor closes the contest, the cuts are locked and ranked, and anyone can play two side by side. Editors can still watch what's in their own cutting room.
 
     ADMIN_EMAIL=you@example.com ADMIN_PASSWORD=a-long-password stet run --watch
 
@@ -25,7 +25,7 @@ The contest, for every mutation, including any that's added later:
 - Only a mentor sets a contest, and only its own mentor changes it or writes its notes.
 - A saved brief's ids are distinct, and its clues and goals agree with its cast and shots.
 - No brief changes once its contest is open, no cut changes once it's closed, and it never reopens.
-- Only its editor changes a cut or work in progress, and a mentor can't enter their own contest.
+- Only its editor changes a cut or work in progress, and only until the close. A mentor can't enter their own contest.
 - A cut that's handed in uses each shot at most once, is within the running time, and has the viewer's score.
 
 The contest, for the code that there is today:
@@ -60,7 +60,7 @@ Run the tests with `stet test`. Some need Chromium, and `--scripts` also opens t
 - src/ is the server. Start with state.stet, for the data and its rules, and access.stet, for who may see and do what.
 - site/ is the page, which starts in site/src/app.stet.
 
-The page uses Stet's look, sortable list, range slider, data table, undo, shortcuts, dialogs, menus, tabs, toasts and tooltips. It leaves out extra/panes, since on a phone the cutting room has to show one pane at a time, where those would scroll sideways. Stet has no chart here, so that's drawn in SVG.
+The page uses Stet's look, sortable list, range slider, data table, undo, shortcuts, dialogs, menus, tabs, toasts and tooltips. It leaves out extra/panes, since on a phone the cutting room has to show one pane at a time, where those would scroll sideways. After the close, its clips are a plain list, since they can't be moved or trimmed. Stet has no chart here, so that's drawn in SVG.
 
 ## Putting it online
 Stet's pages are experimental.

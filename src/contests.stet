@@ -46,7 +46,8 @@ export query list(user: User, db: State) -> List<ListedContest> {
   listed.sorted_by(contest => contest.since).reversed()
 }
 
-// `still_needed` lists what keeps a draft from opening.
+// `has_started` says that the user has clips saved there. `still_needed` lists what keeps a draft
+// from opening.
 pub data ShownContest {
   id: Text,
   brief: Brief,
@@ -55,6 +56,7 @@ pub data ShownContest {
   is_mine: Bool,
   may_enter: Bool,
   may_watch: Bool,
+  has_started: Bool,
   cut_count: Int,
   still_needed: List<Text>,
 }
@@ -69,6 +71,7 @@ export query one(user: User, db: State, id: Text) -> ShownContest {
     is_mine: access.is_mentor_of(user, saved),
     may_enter: access.entry_refusal(user, saved) is none,
     may_watch: access.may_watch_all(user, saved),
+    has_started: not access.own_bench(db, user, id).is_empty(),
     cut_count: db.entries.count_under(id),
     still_needed: review.still_needed(saved.brief),
   }

@@ -3,3 +3,6 @@
 .clip-heading > :first-child { flex: 1; min-width: 0 }
 .clip h3 { font: 600 1.15rem/1.25 var(--font-heading) }
 .trimmer { margin-inline: calc(50% / var(--cells) - 16px) }
+
+.fixed-clips { display: grid; gap: 0.6rem; margin: 0; padding: 0; list-style: none }
+.fixed-clips .clip { padding: 0.75rem 1rem }

@@ -27,12 +27,15 @@ pub view ClipList(brief: Brief, clips: List<Clip>, on.edit: Change, on.preview: 
     view row(clip) {
       if find_shot(brief.shots, clip.shot_id) is some(shot) {
         <div class="clip">
-          <ClipHeading
-            shot={shot}
-            clip={clip}
-            is_final={clips.last() == clip}
-            on.remove={on.edit(:remove(shot.id))}
-          />
+          <ClipHeading shot={shot} clip={clip} is_final={clips.last() == clip}>
+            <button
+              class="ghost icon small"
+              aria-label="Take out {shot.title}"
+              on.click={on.edit(:remove(shot.id))}
+            >
+              <Icon name={icons.x}/>
+            </button>
+          </ClipHeading>
           <Strip brief={brief} shot={shot} kept={clip}/>
           <Trimmer
             shot={shot}
@@ -47,7 +50,22 @@ pub view ClipList(brief: Brief, clips: List<Clip>, on.edit: Change, on.preview: 
   </Sortable>
 }
 
-view ClipHeading(shot: Shot, clip: Clip, is_final: Bool, on.remove) {
+// The same list, with nothing to move, trim or take out.
+pub view FixedClipList(brief: Brief, clips: List<Clip>) {
+  <ol class="fixed-clips" aria-label="Clips">
+    for clip in clips {
+      shot = find_shot(brief.shots, clip.shot_id) else continue
+      <li class="card clip">
+        <ClipHeading shot={shot} clip={clip} is_final={clips.last() == clip}/>
+        <Strip brief={brief} shot={shot} kept={clip}/>
+        <ClueList brief={brief} shot={shot} kept={clip}/>
+      </li>
+    }
+  </ol>
+}
+
+// `children` are the clip's buttons.
+view ClipHeading(shot: Shot, clip: Clip, is_final: Bool, children: view() = view() {}) {
   <div class="clip-heading">
     <div>
       <h3>{shot.title}</h3>
@@ -56,9 +74,7 @@ view ClipHeading(shot: Shot, clip: Clip, is_final: Bool, on.remove) {
       </small>
     </div>
     if is_final { <span class="badge primary">"Final shot"</span> }
-    <button class="ghost icon small" aria-label="Take out {shot.title}" on.click={on.remove()}>
-      <Icon name={icons.x}/>
-    </button>
+    children()
   </div>
 }
 

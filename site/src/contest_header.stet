@@ -48,7 +48,7 @@ view ContestLinks(contest: ShownContest) {
     <a href="/contests/{contest.id}" aria-current={if @section == "" { "page" }}>
       "Brief"
     </a>
-    if contest.is_mine or contest.may_enter {
+    if contest.is_mine or contest.may_enter or contest.has_started {
       <a
         href="/contests/{contest.id}/cutting-room"
         aria-current={if @section == "cutting-room" { "page" }}

@@ -6,6 +6,9 @@
   height: max(32rem, calc(100dvh - var(--look-bars) - 5.5rem));
 }
 
+.room.closed { grid-template-columns: minmax(0, 2fr) minmax(0, 3fr) }
+.closed .pane:focus-visible { outline: 2px solid var(--primary); outline-offset: -2px }
+
 .toolbar { display: flex; flex-wrap: wrap; gap: 0.5rem 1.75rem; align-items: center; grid-column: 1 / -1; padding: 0.6rem 1rem }
 .extras { --gap: 0.75rem }
 .history { --gap: 0 }

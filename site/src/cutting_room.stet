@@ -6,7 +6,7 @@ import ../../share/brief { Brief }
 import ../../share/changes { Change }
 import ../../share/cut { Clip, running_time }
 import ../../share/scoring { score }
-import ./clip_list { ClipList }
+import ./clip_list { ClipList, FixedClipList }
 import ./preview { Preview }
 import ./story_parts { ShotCard }
 
@@ -102,17 +102,7 @@ pub view CuttingRoom(
       </div>
       <div class="row end extras">children()</div>
     </div>
-    <div class="segmented switcher" role="group" aria-label="Panes">
-      for choice in Pane.all {
-        <button
-          aria-label="Show {choice.label}"
-          aria-pressed={@pane == choice}
-          on.click={@pane = choice}
-        >
-          {choice.label}
-        </button>
-      }
-    </div>
+    <Switcher choices={Pane.all} pane={edit @pane}/>
     <section class="pane footage" aria-label="Footage">
       <h2>"Footage"</h2>
       <Bin brief={brief} clips={clips} on.edit={make(value)}/>
@@ -126,6 +116,44 @@ pub view CuttingRoom(
       <h2>"The viewer's suspicions"</h2>
       <Preview brief={brief} clips={@shown}/>
     </section>
+  </div>
+}
+
+// The room after the close. It has no footage to choose from, and no way to report an edit.
+pub view ClosedRoom(brief: Brief, clips: List<Clip>, children: view(), advice: view()) {
+  var pane = Pane.sequence
+
+  <div class="room closed showing-{@pane.name}">
+    <div class="toolbar card">
+      <p class="score"><strong>{score(brief, clips)}</strong> " out of 100"</p>
+      <RunningTime brief={brief} seconds={running_time(clips)}/>
+      <div class="row end extras">children()</div>
+    </div>
+    <Switcher choices={[:sequence, :viewer]} pane={edit @pane}/>
+    // Nothing in this pane takes the focus, so it does, for a keyboard to scroll it.
+    <section class="pane sequence" aria-label="Your cut" tabindex="0">
+      <h2>"Your cut"</h2>
+      advice()
+      <FixedClipList brief={brief} clips={clips}/>
+    </section>
+    <section class="pane viewer" aria-label="The viewer">
+      <h2>"The viewer's suspicions"</h2>
+      <Preview brief={brief} clips={clips}/>
+    </section>
+  </div>
+}
+
+view Switcher(choices: [Pane], edit pane: Pane) {
+  <div class="segmented switcher" role="group" aria-label="Panes">
+    for choice in choices {
+      <button
+        aria-label="Show {choice.label}"
+        aria-pressed={@pane == choice}
+        on.click={@pane = choice}
+      >
+        {choice.label}
+      </button>
+    }
   </div>
 }
 

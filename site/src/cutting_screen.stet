@@ -7,7 +7,7 @@ import ../../src/contests { ShownContest }
 import ../../src/entries { Film }
 import ../../src/notes { ShownNote }
 import ./contest_header { ContestHeader }
-import ./cutting_room { CuttingRoom }
+import ./cutting_room { ClosedRoom, CuttingRoom }
 import ./hand_in { HandIn }
 import ./layout { Shell }
 import ./mentor_notes { MentorNote }
@@ -24,6 +24,14 @@ view CuttingScreen(id: Text) at "/contests/{id}/cutting-room" in Shell {
     <TryOut contest={@contest}/>
   } else if @contest.may_enter {
     <Bench contest={@contest} saved={@saved} film={@film} note={@note}/>
+  } else if not @saved.is_empty() {
+    <ClosedRoom brief={@contest.brief} clips={@saved}>
+      view advice() { <MentorNote mentor={@contest.mentor} note={@note}/> }
+      <p>
+        <strong>{fate(@film, @saved)}</strong> " "
+        <span class="muted">"The contest has closed, so it can't change."</span>
+      </p>
+    </ClosedRoom>
   } else {
     <p class="empty">
       "This contest has closed, so its cuts can't change. "
@@ -34,6 +42,15 @@ view CuttingScreen(id: Text) at "/contests/{id}/cutting-room" in Shell {
       }
     </p>
   }
+}
+
+fn fate(film: Film?, clips: [Clip]) -> Text {
+  entered = film else return "This work was never handed in."
+  if entered.clips == clips {
+    return "This is the cut that you handed in, “{entered.title}”."
+  }
+
+  "This differs from the cut that you handed in, “{entered.title}”, which scored {entered.score}."
 }
 
 // Draws the changes that are still on their way too, so that editing never waits for the server.

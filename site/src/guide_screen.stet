@@ -62,7 +62,7 @@ view GuideScreen() at "/guide" in Shell {
     </p>
     <h2>"The contest"</h2>
     <p>
-      "Your work is saved as you go, and only you can see it. To take part, hand in a cut that's within the running time. The mentor can watch that and send you a note, and you can replace it as often as you like. When the mentor closes the contest, every cut is locked and shown to everyone."
+      "Your work is saved as you go, and only you can see it. To take part, hand in a cut that's within the running time. The mentor can watch that and send you a note, and you can replace it as often as you like. When the mentor closes the contest, every cut is locked and shown to everyone. You can still play what's in your cutting room, but not change it."
     </p>
   </article>
 }

@@ -1,0 +1,179 @@
+// The cutting room after the close. These scenes use the sample, set by Mia.
+import calls { Seen }
+import test_tabs { BrowserTab, css }
+import server/scenarios { TestClient, becomes_true, kill, start, wait }
+import ../share/changes { Change }
+import ../share/cut { Clip }
+import ../share/examples { clip }
+import ./account { joined, signed_in }
+import ./bench
+import ./contests
+import ./entries
+import ./main { play }
+import ./sample { dinner, footprints, garage, phone_call, safe, terrace, train, whole }
+import ./scenes { hand_in, mentor, opened }
+
+with scenarios, test_tabs
+
+// This runs for 26 s, which is too short to hand in, and scores 50.
+fn sketch() -> List<Clip> { [terrace, safe, train].map(whole) }
+
+// This runs for 52 s, and scores 84.
+fn finished() -> List<Clip> { [garage, dinner, phone_call, footprints, train].map(whole) }
+
+fn working(name: Str, id: Str, clips: List<Clip>) -> TestClient {
+  editor = joined(name)
+  editor.send(Server.bench.apply(id, :replace([], clips)))
+  editor
+}
+
+// Follows the link from the results, which is where a closed contest's poster leads.
+fn room_of(editor: TestClient, id: Str) -> BrowserTab {
+  tab = editor.open_tab("/contests/{id}/cuts")
+  tab.click("Cutting room")
+  tab
+}
+
+// The score, the running time, and what became of the work.
+fn summary(tab: BrowserTab) -> List<Text> { tab.texts(css(".toolbar strong")) }
+
+test "work that was never handed in can be watched after the close and a restart" {
+  play(() => {
+    mia = mentor("mia")
+    id = opened(mia, sample.brief())
+    ann = working("ann", id, sketch())
+    mia.send(Server.contests.close(id))
+    kill()
+    start([])
+
+    tab = room_of(ann, id)
+    expect summary(tab) == ["50", "26 s", "This work was never handed in."]
+    expect tab.texts(css(".clip h3")) == ["The terrace", "The empty safe", "The morning train"]
+    expect tab.texts(css(".percent")) == ["0%", "0%", "100%", "100%"]
+    expect tab.texts(css(".marks li:nth-child(3) .because")) == ["Met in 16 of 16 seconds."]
+    expect (tab.attribute(css("polyline.cast-1"), "points") else "").ends_with(
+      "22,0 23,-56 24,-55 25,-54 26,-51"
+    )
+
+    tab.click("Play")
+    wait(4500ms)
+    expect tab.texts(css(".monitor figcaption")) == ["1. The terrace · Wide · second 5"]
+
+    tab.click("Results")
+    expect tab.is_visible("Nobody handed in a cut.")
+    expect tab.texts(css(".byline")) == ["Closed Set by mia"]
+    for other in [mia, signed_in("admin")] {
+      expect other.send(Server.bench.clips(id)).is_empty()
+      expect other.open_tab("/contests/{id}/cutting-room").count(css(".clip")) == 0
+    }
+  })
+}
+
+test "a room that's open at the close keeps its trims, and no pointer, key or call changes them" {
+  play(() => {
+    mia = mentor("mia")
+    id = opened(mia, sample.brief())
+    ann = working("ann", id, finished())
+    tab = ann.open_tab("/contests/{id}/cutting-room")
+    tab.type("First second of The garage", "4")
+    saved = [clip(garage, 4, 12)] + finished()[1..]
+
+    // This edit is still on its way at the close, so the room mustn't show it.
+    tab.set_network(:late_request(2s))
+    tab.click("Take out Dinner")
+    mia.send(Server.contests.close(id))
+    expect becomes_true(15s, () => tab.is_visible("This work was never handed in."))
+    wait(5s)
+
+    // The only controls are the viewer's. Play is the one that has no text.
+    expect tab.texts(css(".room button")) == ["", "Goals", "Watch", "Turns"]
+    expect tab.is_visible("Play")
+      and tab.count(css(".room input")) == 1
+      and tab.is_visible("Playhead")
+    for key in ["control+z", "control+shift+z", "space", "down", "delete"] {
+      tab.press_in(css(".sequence"), key)
+    }
+
+    changes: List<Change> = [
+      :add(whole(safe)),
+      :trim(whole(garage)),
+      :move(garage, none),
+      :remove(garage),
+      :replace(saved, []),
+    ]
+    for change in changes {
+      expect ann.send(Server.bench.apply(id, change)) fails e and e.kind is :forbidden
+    }
+
+    expect hand_in(ann, id, saved) fails e and e.kind is :forbidden
+    expect ann.send(Server.bench.clips(id)) == saved
+    expect tab.texts(css(".kept"))[..2] == ["Seconds 4–12 of 12 · 9 s", "Seconds 1–12 of 12 · 12 s"]
+    expect tab.count(css(".clip .cell.dropped")) == 3
+  })
+}
+
+test "work that has changed since its hand-in says so, and leaves the results alone" {
+  play(() => {
+    mia = mentor("mia")
+    id = opened(mia, sample.brief())
+    bo = working("bo", id, finished())
+    hand_in(bo, id, finished(), "Ashes")
+    bo.send(Server.bench.apply(id, :remove(dinner)))
+    _ = working("ann", id, sketch())
+    mia.send(Server.contests.close(id))
+
+    tab = room_of(bo, id)
+    expect summary(tab)
+      == ["86", "40 s", "This differs from the cut that you handed in, “Ashes”, which scored 84."]
+    tab.click("Results")
+    expect tab.texts(css("tbody td:nth-child(n+6)")) == ["52 s", "84"]
+    expect tab.texts(css(".byline")) == ["Closed Set by mia · 1 cut"]
+    expect tab.is_visible("Dinner in 1 of 1 cut") and tab.is_visible("The terrace in 0 of 1 cut")
+  })
+}
+
+type Afterthought = left_alone | trimmed | reordered | withdrawn
+
+table opening_words(afterthought: Afterthought) -> Str {
+  :left_alone            => "This is the cut that you handed in, “Ashes”."
+  :trimmed or :reordered => "This differs from the cut that you handed in"
+  :withdrawn             => "This work was never handed in."
+}
+
+test "work is only called the cut that was handed in if it's just that" {
+  afterthought = Afterthought.all[each(0..4)]
+  play(() => {
+    mia = mentor("mia")
+    id = opened(mia, sample.brief())
+    bo = working("bo", id, finished())
+    hand_in(bo, id, finished(), "Ashes")
+    match afterthought {
+      :left_alone => {}
+      :trimmed => bo.send(Server.bench.apply(id, :trim(clip(train, 1, 9))))
+      :reordered => bo.send(Server.bench.apply(id, :move(dinner, garage)))
+      :withdrawn => bo.send(Server.entries.withdraw(id, Seen.of(bo.send(Server.entries.mine(id)))))
+    }
+
+    mia.send(Server.contests.close(id))
+    expect summary(room_of(bo, id))[2].starts_with(opening_words(afterthought))
+  })
+}
+
+test "an editor with no clips saved has no cutting room, even if they handed in" {
+  play(() => {
+    mia = mentor("mia")
+    id = opened(mia, sample.brief())
+    (cy, di) = (joined("cy"), working("di", id, finished()))
+    hand_in(di, id, finished(), "Ashes")
+    di.send(Server.bench.apply(id, :replace(finished(), [])))
+    mia.send(Server.contests.close(id))
+    for (editor, said) in [
+      (cy, "You didn't hand in a cut."),
+      (di, "Yours is “Ashes”, which scored 84."),
+    ] {
+      tab = editor.open_tab("/contests/{id}/cutting-room")
+      expect tab.texts(css(".contest-links a")) == ["Brief", "Results"]
+      expect tab.has_text(css("main"), said) and tab.count(css(".room")) == 0
+    }
+  })
+}
