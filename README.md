@@ -40,6 +40,7 @@ Accounts, for every route, including any that's added later:
 What's private:
 - Queries can only look inside cuts, work in progress and notes through three functions. Those give a cut only to its editor and the contest's mentor until the close, work in progress only to its editor, and a note only to its editor and that mentor.
 - No query or mutation about contests gives a different reply, or refusal, because of a cut, work in progress, a note or a draft that its caller may not see. None copies any of those to another row. Everyone may know how many cuts a contest has, but not whose they are until the close. This is in src/privacy.stet, and covers the exports that are listed there, so a test fails if one is added without a proof. It leaves out the exports for accounts, how long a reply takes, and the updates that are sent to open pages.
+- The query for a contest's email addresses gives them only to its own mentor, while they're a mentor or an admin. They get one for each cut, and it's that editor's own. The proofs are of `access.addresses`, so the line that passes it the rows and the accounts is only tested, and so is that no other query about contests has an address.
 - Saving work, a cut or a note changes no other table. Nothing proves that the other mutations don't publish a secret that their own caller may see, as a mentor may a cut.
 
 ## What's checked as it runs

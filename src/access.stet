@@ -2,8 +2,10 @@
 // test the user themselves.
 import calls
 import server/backend { User }
+import server/members { Members }
 import server/private_rows { Private }
 import ../share/cut { Clip }
+import ./roles { Role }
 import ./state { Bench, Contest, Entry, Note, State }
 
 // ## Contests
@@ -112,6 +114,28 @@ pub fn all_entries(db: State, user: User, id: Str) -> List<(Text, Entry)> {
 
   db.entries.keys_in(:under(id)).map(((_, editor_id)) => {
     (editor_id, entry(db, user, id, editor_id) else panic("this user may watch every cut"))
+  })
+}
+
+// The email address of each editor who has a cut in a contest, by their id. It's empty for anyone
+// who may not see those.
+pub fn addresses(db: State, accounts: Members, user: User, id: Str) -> List<(Text, Text)> {
+  // Only the contest's own mentor gets any, and only while they're a mentor or an admin.
+  spec may_see_them = db.contests.row(id)?.mentor_id == user.id and user.role >= Role.mentor.rank()
+  claim may_see_them or result.is_empty()
+
+  // They get one for each cut, and it's that editor's own. Work in progress adds nobody.
+  claim if may_see_them {
+    keys = db.entries.keys_in(:under(id))
+    result.size == keys.size and every i, (editor_id, address) in result {
+      editor_id == keys[i].1 and accounts.get(editor_id)?.name == address
+    }
+  }
+
+  if user.role < Role.mentor.rank() or db.contests.get(id)?.mentor_id != user.id { return [] }
+  db.entries.keys_in(:under(id)).map(((_, editor_id)) => {
+    account = accounts.get(editor_id) else panic("only someone who never signed in can be deleted")
+    (editor_id, account.name)
   })
 }
 

@@ -8,7 +8,7 @@ import ../share/footage { Title }
 import ../share/scoring { Percent }
 import ./access
 import ./account
-import ./state { Entry, State }
+import ./state { database, Entry, State }
 
 pub data Film { title: Title, clips: List<Clip>, score: Int, handed_in: Moment }
 
@@ -135,4 +135,11 @@ export query standings(user: User, db: State, id: Text) -> List<Standing> {
   }
 
   ranked.sorted_by(standing => (standing.place, standing.film.handed_in))
+}
+
+// Gives each editor's id and email address. This isn't part of the standings, because a query that
+// reads the accounts can't take the State, and is then run every 2 seconds for each open page.
+export query addresses(user: User, id: Text) -> List<(Text, Text)> {
+  // The State is read first, so that everyone who has a cut in it is in the accounts.
+  access.addresses(database.state(), database.members(), user, id)
 }

@@ -18,14 +18,14 @@ test "an editor reads the mentor's note, which says when it's about an earlier c
     hand_in(ann, id, slow_cut())
     (office, room) =
       (mia.open_tab("/contests/{id}/cuts/{ann_id}"), ann.open_tab("/contests/{id}/cutting-room"))
-    office.type("Your note to ann", "Come in later.")
+    office.type("Your note to ann (ann@example.com)", "Come in later.")
     office.click("Save note")
     expect becomes_true(15s, () => room.is_visible("Come in later."))
     expect room.is_visible("mia, on your cut")
 
     hand_in(ann, id, perfect_cut())
     expect becomes_true(15s, () => room.is_visible("mia, on an earlier cut of yours"))
-    office.type("Your note to ann", " ")
+    office.type("Your note to ann (ann@example.com)", " ")
     office.click("Save note")
     expect becomes_true(15s, () => room.count(css(".mentor-note")) == 0)
   })
@@ -38,7 +38,7 @@ test "a note is about the cut that it was begun on, though that's replaced meanw
     id = opened(mia)
     hand_in(ann, id, slow_cut(), "Ashes")
     office = mia.open_tab("/contests/{id}/cuts/{ann_id}")
-    office.type("Your note to ann", "The start drags.")
+    office.type("Your note to ann (ann@example.com)", "The start drags.")
     hand_in(ann, id, perfect_cut(), "Cinders")
     expect becomes_true(15s, () => office.is_visible("Cinders"))
     wait(1s)
@@ -68,7 +68,7 @@ test "a note is current just if the cut hasn't changed since its writing began" 
       }
 
       match step {
-        0 | 1 | 3 | 4 => office.type("Your note to ann", "Draft {step}")
+        0 | 1 | 3 | 4 => office.type("Your note to ann (ann@example.com)", "Draft {step}")
         2 | 5 => office.click("Save note")
         else => {}
       }

@@ -2,6 +2,7 @@
 // an order or a refusal. Nothing calls this code.
 import calls { Edit, Seen }
 import server/backend { Staff, Tx, User }
+import server/members { Members }
 import server/private_rows { Private }
 import ../share/assignment { Assignment }
 import ../share/brief { Brief, Story }
@@ -184,6 +185,34 @@ fn no_refusal_tells(edit db: State, user: User, secret: Secret, id: Text) -> Pro
   secret.save(edit db)
   after = outcome(() => entries.standings(user, db, id))
   prove before is :refused(_) and after is :refused(_)
+  proof_only(identical(before, after))
+}
+
+// The export reads the accounts through a port, and replies with just what this function gives.
+pub fn no_addresses_tell(
+  edit db: State,
+  accounts: Members,
+  user: User,
+  secret: Secret,
+  id: Text,
+) -> Proof fails nothing {
+  claim result
+
+  if not secret.is_kept_from(user, db) { return proof_only(true) }
+  is_own = db.contests.get(id)?.mentor_id == user.id
+  before = access.addresses(db, accounts, user, id)
+  keys = db.entries.keys_in(:under(id))
+  secret.save(edit db)
+
+  // A contest's own mentor finds the same keys in the same order, and nobody else looks.
+  if is_own {
+    new_keys = db.entries.keys_in(:under(id))
+    prove every key in keys { new_keys.has(key) }
+    prove every key in new_keys { keys.has(key) }
+    proof same_members_sorted(keys, new_keys, (a, b) => a < b)
+  }
+
+  after = access.addresses(db, accounts, user, id)
   proof_only(identical(before, after))
 }
 

@@ -8,7 +8,7 @@ test "each export about contests has a proof that it keeps the secrets" with sce
       bench/apply bench/clips
       contests/close contests/create contests/delete contests/list contests/load_sample
       contests/one contests/open contests/reuse
-      entries/hand_in entries/mine entries/standings entries/withdraw
+      entries/addresses entries/hand_in entries/mine entries/standings entries/withdraw
       notes/about notes/mine notes/save
       setup/add_shot setup/remove_shot setup/save_assignment setup/save_shot setup/save_story
       """

@@ -34,7 +34,7 @@ pub type EditorKey = (Text, Text)
 
 // A private row belongs to its editor, and only access.stet and the invariants can look inside it.
 pub type State {
-  // By user id. Show these to others, and not email addresses.
+  // By user id. Show these to others. Email addresses are only for mentors.
   pub names: store.Table<Text, UserName> = store.Table(),
   pub contests: store.Table<Text, Contest> = store.Table(),  // by id
   pub benches: store.Table<EditorKey, Private<Bench>> = store.Table(),

@@ -8,6 +8,7 @@ import ../../src/entries { Standing }
 import ../../src/notes
 import ./chart { Chart, ceiling }
 import ./contest_header { ContestHeader }
+import ./credits { with_addresses }
 import ./layout { Shell }
 import ./mentor_notes { MentorNote, NoteForm }
 import ./projector { Monitor, Transport }
@@ -20,7 +21,9 @@ view ScreeningScreen(
   edit against: Text = "",
 ) at "/contests/{id}/cuts/{editor_id}" in Shell {
   live contest = await Server.contests.one(id)
-  live standings = await Server.entries.standings(id)
+  live ranked = await Server.entries.standings(id)
+  live addresses = await Server.entries.addresses(id)
+  live standings = with_addresses(@ranked, @addresses)
   live note = await Server.notes.about(id, editor_id)
   live others = @standings.filter(it => it.editor_id != editor_id)
   live rival = @others.filter(it => it.editor_id == @against)

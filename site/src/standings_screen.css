@@ -13,3 +13,6 @@
 .trophy { width: 2.5rem; height: 2.5rem; color: var(--primary-text) }
 
 a.row-link { color: var(--primary-text); font-weight: 600 }
+
+/* A name and an address would push the scores out of sight on one line. */
+.editor { white-space: normal; overflow-wrap: break-word }

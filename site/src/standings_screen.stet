@@ -11,13 +11,16 @@ import ../../src/entries { Standing }
 import ../../src/notes
 import ./chart { SuspectBand }
 import ./contest_header { ContestHeader }
+import ./credits { with_addresses }
 import ./footage_use { FootageUse }
 import ./layout { Shell }
 import ./mentor_notes { MentorNote }
 
 view StandingsScreen(id: Text) at "/contests/{id}/cuts" in Shell {
   live contest = await Server.contests.one(id)
-  live standings = await Server.entries.standings(id)
+  live ranked = await Server.entries.standings(id)
+  live addresses = await Server.entries.addresses(id)
+  live standings = with_addresses(@ranked, @addresses)
   live note = await Server.notes.mine(id)
   live is_closed = @contest.stage == :closed
 
@@ -108,7 +111,11 @@ view StandingsTable(id: Text, brief: Brief, standings: List<Standing>) {
     view cell(row, field) {
       match field {
         "title" => <a class="row-link" href="/contests/{id}/cuts/{row.editor_id}">{row.title}</a>
-        "editor" => if row.is_mine { <strong>"{row.editor} (you)"</strong> } else { {row.editor} }
+        "editor" => if row.is_mine {
+          <strong>"{row.editor} (you)"</strong>
+        } else {
+          <span class="editor">{row.editor}</span>
+        }
         "clips" => <SuspectBand brief={brief} film={screen(brief, row.clips)}/>
         "handed_in" => <RelativeTime at={row.handed_in} is_past={true}/>
         "seconds" => "{row.seconds} s"

@@ -1,0 +1,108 @@
+// Who is shown editors' email addresses. These scenes use the sample, set by Mia.
+import calls { Edit }
+import test_tabs { BrowserTab, css }
+import server/scenarios { TestClient, anonymous, becomes_true, checkpoint, wait }
+import ../share/cut { Clip }
+import ./account { joined, mailed_code, signed_in }
+import ./bench
+import ./contests
+import ./entries
+import ./main { play }
+import ./notes
+import ./people { invited }
+import ./reset
+import ./sample { dinner, footprints, garage, phone_call, train, whole }
+import ./scenes { hand_in, mentor, opened }
+
+with scenarios, test_tabs
+
+const sam_a = "Sam (sam.a@example.com)"
+const sam_b = "Sam (sam.b@example.com)"
+
+fn a_cut() -> List<Clip> { [garage, dinner, phone_call, footprints, train].map(whole) }
+
+fn sam(mailbox: Str) -> TestClient {
+  since = checkpoint()
+  signed_in("admin").send(Server.people.invite("Sam", "{mailbox}@example.com", :trainee))
+  anonymous().send(Server.reset.set_password(mailed_code(mailbox, since), "a-password"))
+  signed_in(mailbox)
+}
+
+// The Sam who joins second wins, so the results aren't in the order of the accounts.
+fn two_sams(mia: TestClient) -> Text {
+  id = opened(mia, sample.brief())
+  hand_in(sam("sam.a"), id, a_cut().reversed(), "Ashes")
+  hand_in(sam("sam.b"), id, a_cut(), "Blank")
+  id
+}
+
+// Each cut's title, and then its editor.
+fn credits(tab: BrowserTab) -> List<Text> {
+  tab.texts(css("tbody td:is(:nth-child(2), :nth-child(3))"))
+}
+
+test "the mentor sees each Sam's address with the right cut, before and after the close" {
+  is_closed = each(false, true)
+  play(() => {
+    mia = mentor("mia")
+    id = two_sams(mia)
+    if is_closed { mia.send(Server.contests.close(id)) }
+    tab = mia.open_tab("/contests/{id}/cuts")
+    expect credits(tab) == ["Blank", sam_b, "Ashes", sam_a]
+    for (title, editor) in [("Ashes", sam_a), ("Blank", sam_b)] {
+      tab.visit("/contests/{id}/cuts")
+      tab.click(css("a.row-link", text: title))
+      tab.type("Your note to {editor}", "About {title}")
+      tab.click("Save note")
+    }
+
+    expect signed_in("sam.a").send(Server.notes.mine(id)).text == "About Ashes"
+    expect signed_in("sam.b").send(Server.notes.mine(id)).text == "About Blank"
+  })
+}
+
+test "a cut that comes in while the mentor watches gets its address, and unfinished work doesn't" {
+  play(() => {
+    mia = mentor("mia")
+    id = opened(mia, sample.brief())
+    tab = mia.open_tab("/contests/{id}/cuts")
+    joined("ann").send(Server.bench.apply(id, :replace([], a_cut())))
+    hand_in(sam("sam.a"), id, a_cut(), "Ashes")
+    expect becomes_true(5s, () => credits(tab) == ["Ashes", sam_a])
+    expect mia.send(Server.entries.addresses(id)).map(it => copy it.1) == ["sam.a@example.com"]
+  })
+}
+
+test "no trainee, other mentor or admin is sent an address with the results" {
+  play(() => {
+    mia = mentor("mia")
+    (id, others) = (two_sams(mia), [joined("ann"), mentor("max"), signed_in("admin")])
+    for other in others { expect other.send(Server.entries.addresses(id)).is_empty() }
+    mia.send(Server.contests.close(id))
+    for other in others {
+      tab = other.open_tab("/contests/{id}/cuts")
+      expect credits(tab) == ["Blank", "Sam", "Ashes", "Sam"]
+      tab.click("Ashes")
+      wait(5s)
+      expect tab.is_visible("Ashes") and not tab.received_text().contains("@example.com")
+    }
+  })
+}
+
+test "a mentor keeps the addresses as an admin, and loses them as a trainee" {
+  play(() => {
+    ((mia, mia_id), admin) = (invited("mia", :mentor), signed_in("admin"))
+    id = two_sams(mia)
+    admin.send(Server.people.set_role(mia_id, :admin))
+    left_open = mia.open_tab("/contests/{id}/cuts")
+    expect credits(left_open) == ["Blank", sam_b, "Ashes", sam_a]
+
+    admin.send(Server.people.set_role(mia_id, :trainee))
+    expect becomes_true(5s, () => credits(left_open) == ["Blank", "Sam", "Ashes", "Sam"])
+    tab = mia.open_tab("/contests/{id}/cuts", browser: "phone")
+    tab.click("Ashes")
+    tab.type("Your note to Sam", "Turn it around.")
+    tab.click("Save note")
+    expect not tab.received_text().contains("@example.com")
+  })
+}
