@@ -19,7 +19,7 @@ The film and its score:
 - A clue fades evenly, and a character's suspicion is what's left of their clues, or zero. Nobody has any without a clue against them that has been seen and hasn't yet faded.
 - In each second, the suspect is whoever has reached the line and is ahead of everyone else. The proofs take the line, and each kind of clue's points, from the code, so those figures are only tested.
 - Each goal is judged in the seconds that "How it works" says, and earns the share in which it was met. The score is the average, rounded down, and is 100 only if every goal is met throughout.
-- A shot is only named as helping or hurting if the viewer saw a clue in it. It's only named for an alibi if, in a judged second when that alibi still has points, the other clues against that character add up to the line or more. Which of the remaining shots are named is only tested.
+- A shot is only named as helping or hurting if the viewer saw a clue in it. To help someone be overlooked, it needs an alibi that still has points in a judged second when the clues against them, alibis aside, add up to the line or more. To hurt their being suspected, it needs such an alibi, or a clue against someone else. Which of those shots are named is only tested.
 
 The contest, for every mutation, including any that's added later:
 - Only a mentor sets a contest, and only its own mentor changes it or writes its notes.
