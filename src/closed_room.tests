@@ -47,7 +47,7 @@ test "work that was never handed in can be watched after the close and a restart
     start([])
 
     tab = room_of(ann, id)
-    expect summary(tab) == ["50", "26 s", "This work was never handed in."]
+    expect summary(tab) == ["50", "26 s", "This work isn't in the contest."]
     expect tab.texts(css(".clip h3")) == ["The terrace", "The empty safe", "The morning train"]
     expect tab.texts(css(".percent")) == ["0%", "0%", "100%", "100%"]
     expect tab.texts(css(".marks li:nth-child(3) .because")) == ["Met in 16 of 16 seconds."]
@@ -82,7 +82,7 @@ test "a room that's open at the close keeps its trims, and no pointer, key or ca
     tab.set_network(:late_request(2s))
     tab.click("Take out Dinner")
     mia.send(Server.contests.close(id))
-    expect becomes_true(15s, () => tab.is_visible("This work was never handed in."))
+    expect becomes_true(15s, () => tab.is_visible("This work isn't in the contest."))
     wait(5s)
 
     // The only controls are the viewer's. Play is the one that has no text.
@@ -137,7 +137,7 @@ type Afterthought = left_alone | trimmed | reordered | withdrawn
 table opening_words(afterthought: Afterthought) -> Str {
   :left_alone            => "This is the cut that you handed in, “Ashes”."
   :trimmed or :reordered => "This differs from the cut that you handed in"
-  :withdrawn             => "This work was never handed in."
+  :withdrawn             => "This work isn't in the contest."
 }
 
 test "work is only called the cut that was handed in if it's just that" {

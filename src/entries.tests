@@ -225,7 +225,7 @@ test "an editor whose cut arrives just after the close is told so" with test_tab
     tab.set_network(:late_request(2s))
     tab.click("Hand it in")
     mia.send(Server.contests.close(id))
-    expect becomes_true(15s, () => tab.has_text(css("main"), "This work was never handed in."))
+    expect becomes_true(15s, () => tab.has_text(css("main"), "This work isn't in the contest."))
     expect places(mia, id).is_empty() and not tab.is_visible("Your cut is in.")
   })
 }

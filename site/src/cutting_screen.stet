@@ -45,7 +45,7 @@ view CuttingScreen(id: Text) at "/contests/{id}/cutting-room" in Shell {
 }
 
 fn fate(film: Film?, clips: [Clip]) -> Text {
-  entered = film else return "This work was never handed in."
+  entered = film else return "This work isn't in the contest."
   if entered.clips == clips {
     return "This is the cut that you handed in, “{entered.title}”."
   }
