@@ -1,6 +1,6 @@
 // What a mentor gives every editor. A form shows the message that follows each `where`.
 import ./assignment { Assignment, Goal }
-import ./footage { Prose, RowId, Shot, Title, find_shot }
+import ./footage { Clue, Prose, RowId, Shot, Title, find_shot }
 
 pub type Name = Text
   where not it.is_blank() and it.char_count() <= 30, "Enter a name of up to 30 characters."
@@ -39,6 +39,14 @@ pub fn Brief.mention(self, character_id: Int) -> Text {
 
 pub fn Brief.shot_title(self, shot_id: Int) -> Text {
   find_shot(@shots, shot_id)?.title else "A removed shot"
+}
+
+// The clue that the final shot has to show, as it is now, and its shot.
+pub fn Brief.find_reveal(self) -> (Shot, Clue)? {
+  :clue(shot_id, clue_id) = @assignment.the_reveal else return none
+  shot = try find_shot(@shots, shot_id)
+  clue = try shot.clues.first_where(it => it.id == clue_id)
+  (shot, clue)
 }
 
 pub fn Brief.describe(self, goal: Goal) -> Text {

@@ -1,6 +1,7 @@
 // Listing contests, and taking one from a draft to its close.
 import calls { Seen }
 import server/backend { Staff, Tx, User }
+import ../share/assignment { for_new_drafts }
 import ../share/brief { Brief, Story }
 import ./access
 import ./account
@@ -78,7 +79,7 @@ export query one(user: User, db: State, id: Text) -> ShownContest {
 }
 
 export mutation create(_: Staff, edit db: State, edit tx: Tx, story: Story) -> Text {
-  add_draft(edit db, edit tx, Brief { story })
+  add_draft(edit db, edit tx, Brief { story, assignment: for_new_drafts })
 }
 
 export mutation load_sample(_: Staff, edit db: State, edit tx: Tx) -> Text {

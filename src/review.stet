@@ -14,6 +14,14 @@ spec fn has_sound_clues(brief: Brief, shot: Shot) -> Bool {
   }
 }
 
+spec fn has_sound_reveal(brief: Brief) -> Bool {
+  if brief.assignment.the_reveal is :clue(shot_id, clue_id) {
+    any shot in brief.shots {
+      shot.id == shot_id and any clue in shot.clues { clue.id == clue_id }
+    }
+  }
+}
+
 // Returns why a brief can't be saved, or none if it can.
 pub fn mistake(brief: Brief) -> Text? {
   // The viewer and the scoring rely on these.
@@ -21,6 +29,7 @@ pub fn mistake(brief: Brief) -> Text? {
     brief.story.cast.all_distinct(it => it.id)
       and brief.shots.all_distinct(it => it.id)
       and (every shot in brief.shots { has_sound_clues(brief, shot) })
+      and has_sound_reveal(brief)
       and every goal in brief.assignment.goals { is_cast(brief, goal.character_id) }
   }
 
@@ -61,12 +70,17 @@ fn shot_mistake(brief: Brief, shot: Shot) -> Text? {
 
 fn assignment_mistake(brief: Brief) -> Text? {
   claim if result is none {
-    every goal in brief.assignment.goals { is_cast(brief, goal.character_id) }
+    has_sound_reveal(brief)
+      and every goal in brief.assignment.goals { is_cast(brief, goal.character_id) }
   }
 
   goals = brief.assignment.goals
   if brief.assignment.shortest > brief.assignment.longest {
     return "The shortest running time can't be more than the longest."
+  }
+
+  if brief.assignment.the_reveal != :no_clue and brief.find_reveal() is none {
+    return "The reveal would be a clue that isn't in the footage. Set it to something else first."
   }
 
   if goals.any(goal => brief.billing(goal.character_id) is none) {

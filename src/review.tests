@@ -1,5 +1,5 @@
 import ../share/brief { Story }
-import ../share/examples { driver, goal, niece, the_will }
+import ../share/examples { driver, goal, niece, study, the_will }
 
 fn changed(change: fn(edit Brief)) -> Brief {
   var brief = the_will()
@@ -24,6 +24,12 @@ test "a brief whose parts disagree is explained" {
     == "A goal would be about someone who isn't in the cast."
   expect mistake(changed(it => it.assignment.shortest = 17))
     == "The shortest running time can't be more than the longest."
+}
+
+test "the reveal has to be a clue in the shot that it names" {
+  (shot_id, clue_id) = each((study, 5), (study, 4), (9, 5))
+  found = mistake(changed(it => it.assignment.the_reveal = :clue(shot_id, clue_id)))
+  expect (found is none) == ((shot_id, clue_id) == (study, 5))
 }
 
 test "goals that no cut could meet together are refused" {

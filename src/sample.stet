@@ -31,6 +31,9 @@ pub fn brief() -> Brief {
       shortest: 45,
       longest: 60,
       memory: 20,
+      most_clips: 3,
+      shortest_clip: 3,
+      the_reveal: :clue(11, 7),
     },
   }
 }

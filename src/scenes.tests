@@ -1,7 +1,7 @@
 // What many scenes begin with.
 import calls { Edit, ExportCall, Seen }
 import server/scenarios { TestClient }
-import ../share/assignment { Assignment }
+import ../share/assignment { for_new_drafts }
 import ../share/brief { Brief }
 import ../share/cut { Clip }
 import ../share/examples { the_will }
@@ -18,7 +18,7 @@ pub fn brief_of(viewer: TestClient, id: Str) -> Brief { viewer.send(Server.conte
 pub fn drafted(owner: TestClient, brief: Brief = the_will()) -> Text {
   id = owner.send(Server.contests.create(brief.story))
   for shot in brief.shots { owner.send(Server.setup.add_shot(id, shot)) }
-  _ = owner.send(Server.setup.save_assignment(id, Edit.of(Assignment {}, brief.assignment)))
+  _ = owner.send(Server.setup.save_assignment(id, Edit.of(for_new_drafts, brief.assignment)))
   id
 }
 

@@ -1,13 +1,14 @@
-// The dialog in which a mentor sets a draft's goals and running time.
+// The dialog in which a mentor sets a draft's goals, running time and cutting rules.
 import editing { Draft }
 import widgets/dialog
-import ../../share/assignment { Aim }
+import ../../share/assignment { Aim, Reveal }
 import ../../share/brief { Brief }
 import ../../src/setup
 import ./form_parts {
   AddRowButton, CharacterOptions, RemoveRowButton, SaveOrCancel, may_close, new_row_id,
 }
 import ./layout { Field }
+import ./story_parts { describe_clue }
 
 pub view AssignmentDialog(id: Text, brief: Brief, on.close) {
   var draft = Draft.of(brief.assignment)
@@ -71,7 +72,54 @@ pub view AssignmentDialog(id: Text, brief: Brief, on.close) {
         <Field label="Longest cut (s)" inputmode="numeric" value={edit @draft.longest} required/>
         <Field label="A clue fades in (s)" inputmode="numeric" value={edit @draft.memory} required/>
       </div>
+      <fieldset class="form-rows">
+        <legend>"Cutting rules"</legend>
+        <div class="form-row">
+          <Field
+            label="Most clips from one shot"
+            inputmode="numeric"
+            value={edit @draft.most_clips}
+            required
+          />
+          <Field
+            label="Shortest clip (s)"
+            inputmode="numeric"
+            value={edit @draft.shortest_clip}
+            required
+          />
+        </div>
+        <div class="form-row"><RevealField brief={brief} chosen={edit @draft.the_reveal}/></div>
+      </fieldset>
       <SaveOrCancel on.cancel={on.close()}/>
     </form>
   </dialog.AlertDialog>
+}
+
+fn option_for(choice: Reveal?) -> Text {
+  if choice is some(:clue(shot_id, clue_id)) { "{shot_id}/{clue_id}" } else { "" }
+}
+
+fn from_option(option: Str) -> Reveal {
+  [shot_id, clue_id] = option.split('/').list().filter_map(it => it.to_int()) else return :no_clue
+  :clue(shot_id, clue_id)
+}
+
+view RevealField(brief: Brief, edit chosen: Draft<Reveal>) {
+  <label>
+    "The reveal, which the final shot must show"
+    <select
+      form-part={edit @chosen}
+      value={option_for(@chosen.value())}
+      on.change={@chosen.set(from_option(value))}
+    >
+      <option value="">"None"</option>
+      for shot in brief.shots {
+        for clue in shot.clues.sorted_by(it => it.second) {
+          <option value={option_for(Reveal.clue(shot.id, clue.id))}>
+            {describe_clue(shot, clue)}
+          </option>
+        }
+      }
+    </select>
+  </label>
 }

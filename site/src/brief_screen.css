@@ -9,6 +9,9 @@
 .goals { margin: 0 }
 .goals li::marker { color: var(--primary-text); font-weight: 600 }
 
-.limits { display: flex; flex-wrap: wrap; gap: 0.5rem 2.5rem; margin: auto 0 0 }
-.limits dt { color: var(--muted-foreground); font-size: 0.85rem }
-.limits dd { margin: 0; font-size: 1.2rem; font-weight: 600 }
+.limits, .cutting-rules { display: flex; flex-wrap: wrap; gap: 0.5rem 2.5rem; margin: 0 }
+.limits { margin-top: auto }
+dt { color: var(--muted-foreground); font-size: 0.85rem }
+dd { margin: 0; font-size: 1.2rem; font-weight: 600 }
+.reveal { flex-basis: 100% }
+.reveal dd { font-size: 1rem }

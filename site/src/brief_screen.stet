@@ -11,7 +11,7 @@ import ./contest_header { ContestHeader }
 import ./layout { Shell }
 import ./shot_form { EditShotDialog, NewShotDialog }
 import ./story_form { StoryDialog }
-import ./story_parts { ShotCard, Who }
+import ./story_parts { ShotCard, Who, describe_clue }
 
 view BriefScreen(id: Text) at "/contests/{id}" in Shell {
   live contest = await Server.contests.one(id)
@@ -83,6 +83,20 @@ view AssignmentCard(id: Text, brief: Brief, may_edit: Bool) {
     <dl class="limits">
       <div><dt>"Running time"</dt><dd>"{@assignment.shortest} to {@assignment.longest} s"</dd></div>
       <div><dt>"A clue fades in"</dt><dd>"{@assignment.memory} s"</dd></div>
+    </dl>
+    <dl class="cutting-rules" aria-label="Cutting rules">
+      <div><dt>"Most clips from one shot"</dt><dd>{@assignment.most_clips}</dd></div>
+      <div><dt>"Shortest clip"</dt><dd>"{@assignment.shortest_clip} s"</dd></div>
+      <div class="reveal">
+        <dt>"The reveal, which the final shot must show"</dt>
+        <dd>
+          if brief.find_reveal() is some((shot, clue)) {
+            {describe_clue(shot, clue)}
+          } else {
+            "None"
+          }
+        </dd>
+      </div>
     </dl>
   </article>
 }

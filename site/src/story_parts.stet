@@ -10,6 +10,10 @@ pub fn signed(points: Int) -> Text {
   if points < 0 { "−{-points}" } else { "+{points}" }
 }
 
+pub fn describe_clue(shot: Shot, clue: Clue) -> Text {
+  "{shot.title}, second {clue.second}: {clue.detail}"
+}
+
 // The number in the class `cast-N`, which gives an element the character's color.
 pub fn color_of(brief: Brief, character_id: Int) -> Int { brief.billing(character_id) else 0 }
 
