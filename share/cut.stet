@@ -40,6 +40,21 @@ pub fn fits(shots: [Shot], clips: [Clip]) -> Bool {
   })
 }
 
+// The position at which the final shot begins. That's the last clip, with any clips of the same shot
+// directly before it.
+pub fn final_shot_start(clips: [Clip]) -> Size {
+  claim result < clips.size or result == 0
+
+  // A clip is in the final shot just when the film never cuts away to another shot after it.
+  claim every position, clip in clips {
+    (position >= result) == every later in position..clips.size { clips[later].shot_id == clip.shot_id }
+  }
+
+  last = clips.last() else return 0
+  cutaway = clips.find_last_where(clip => clip.shot_id != last.shot_id) else return 0
+  cutaway + 1
+}
+
 // One second of a film. `position` is its clip's place in the cut.
 pub data Frame { position: Size, shot_id: Int, second: Int }
 

@@ -17,7 +17,7 @@ pub fn contest(seed: u64) -> (Brief, List<Clip>) {
 
   memory = one_of(edit rng, [5, 6, 7, 9, 12, 20, 120])
   clips = cut_of(edit rng, shots)
-  assignment = Assignment { goals, shortest: 2, longest: 300, memory }
+  assignment = Assignment { goals, shortest: 2, longest: 300, memory, most_clips: 4 }
   (Brief { story: Story { title: "Drawn", cast }, shots, assignment }, clips)
 }
 
@@ -35,13 +35,21 @@ fn shot(edit rng: Rng, id: Int, cast: [Character]) -> Shot {
 }
 
 fn cut_of(edit rng: Rng, shots: [Shot]) -> List<Clip> {
-  var chosen = shots.filter(_ => rng.below(4) > 0)
-  rng.shuffle(edit chosen)
-  chosen.map(it => {
-    first = if rng.below(2) == 0 { 1 } else { 1 + rng.below(it.length) }
-    last = if rng.below(2) == 0 { it.length } else { first + rng.below(it.length - first + 1) }
-    Clip { shot_id: it.id, first, last }
-  })
+  var clips = List<Clip>()
+  for chosen in shots.filter(_ => rng.below(4) > 0) {
+    var from = 1
+    for _ in 0..one_of(edit rng, [1, 2, 4]) {
+      if from > chosen.length { break }
+      first = if rng.below(2) == 0 { from } else { from + rng.below(chosen.length - from + 1) }
+      last = if rng.below(3) == 0 { chosen.length } else { first + rng.below(chosen.length - first + 1) }
+      clips.push(Clip { shot_id: chosen.id, first, last })
+      from = last + 1
+    }
+  }
+
+  // In the rest, each shot's clips stay together, as a split leaves them.
+  if rng.below(4) > 0 { rng.shuffle(edit clips) }
+  clips
 }
 
 // Different ids, in no order.

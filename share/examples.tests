@@ -80,6 +80,11 @@ pub fn largest_brief() -> Brief {
   Brief {
     story: Story { title: "The Longest Night ".repeat(3), premise: "Rain. ".repeat(100), cast },
     shots,
-    assignment: Assignment { goals, shortest: 2, longest: 300, memory: 120 },
+    assignment: Assignment { goals, shortest: 2, longest: 300, memory: 120, most_clips: 4 },
   }
+}
+
+// Four clips from each of those shots, which run for the 300 seconds that a cut may.
+pub fn busiest_cut() -> List<Clip> {
+  List.filled_by(120, i => clip(1 + i % 30, 1 + i / 30 * 6, 2 + i / 30 * 6 + i % 2))
 }

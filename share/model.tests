@@ -5,7 +5,7 @@ import ./assignment { Aim, Goal }
 import ./brief { Brief }
 import ./cut { Clip }
 import ./drawn
-import ./examples { clip, largest_brief }
+import ./examples { busiest_cut, clip, largest_brief }
 import ./footage { Strength }
 import ./scoring
 import ./screening
@@ -94,7 +94,13 @@ data Verdict { goal: Goal, met: Int, judged: Int, percent: Int, helped: List<Int
 
 fn judge(film: [Instant], goal: Goal) -> Verdict {
   id = goal.character_id
-  build_up = film.filter(it => it.shot_id != film.last()?.shot_id)
+
+  // The final shot is all that's shown since the film last cut from another shot.
+  var build_up: List<Instant> = copy film
+  while build_up.last() is some(latest) and latest.shot_id == film.last()?.shot_id {
+    _ = build_up.pop()
+  }
+
   if goal.aim == :plant {
     helped = distinct(build_up.flat_map(it => it.against(id)))
     met = Int(not helped.is_empty())
@@ -195,7 +201,7 @@ test "each goal's marks, the shots responsible and the score are the plain judge
 
 test "the longest cut of the largest brief is charted and marked as the plain ones do" {
   set_time_limit(2m)
-  clips = List.filled_by(30, i => clip(30 - i, 1 + i % 20, 10 + i % 20))
+  clips = each(List.filled_by(30, i => clip(30 - i, 1 + i % 20, 10 + i % 20)), busiest_cut())
   compare_charts(largest_brief(), clips)
   compare_marks(largest_brief(), clips)
 }
@@ -216,4 +222,32 @@ test "the drawn contests have ties, crowded seconds, and each aim both met and m
 
   expect ties >= 5 and crowded >= 5 and on_the_line >= 5
   expect outcomes.size == Aim.all.size * 2
+}
+
+test "the drawn cuts return to their final shot, split it, and have it only once" {
+  var returned = 0, split = 0, single = 0
+  for seed in 0..100 {
+    ids = drawn.contest(u64(seed)).1.map(it => it.shot_id)
+    [.., before, last] = ids else continue
+    split += Int(before == last)
+    returned += Int(before != last and ids.count(id => id == last) > 1)
+    single += Int(ids.count(id => id == last) == 1)
+  }
+
+  expect returned >= 10 and split >= 10 and single >= 10
+}
+
+test "a split changes no running time, suspicion, mark or score" (seed: u64) {
+  (brief, clips) = drawn.contest(seed)
+  film = screening.screen(brief, clips)
+  for position, Clip { shot_id, first, last } in clips {
+    for second in first..last {
+      parts = [clip(shot_id, first, second), clip(shot_id, second + 1, last)]
+      divided = clips[..position] + parts + clips[position + 1..]
+      again = screening.screen(brief, divided)
+      expect again.beats.map(it => copy it.levels) == film.beats.map(it => copy it.levels)
+      expect scoring.marks(brief, again) == scoring.marks(brief, film)
+      expect scoring.score(brief, divided) == scoring.score(brief, clips)
+    }
+  }
 }

@@ -68,14 +68,13 @@ pub fn marks(brief: Brief, film: Screening) -> List<Mark> {
     names_no_idle_alibi(film, mark, judged_beats(film, mark.goal.aim))
   }
 
-  final_position = film.beats.last()?.frame.position else 0
-  build_up = film.beats.filter(beat => beat.frame.position < final_position)
+  build_up = film.beats.filter(beat => beat.frame.position < film.final_shot_start)
   ending = film.beats[max(film.beats.size - 1, 0)..]
 
   brief.assignment.goals.map(goal => match goal.aim {
     :mislead => mark_suspected(brief, film, goal, build_up)
     :conceal => mark_overlooked(brief, film, goal, build_up)
-    :plant => mark_planted(film, goal, final_position)
+    :plant => mark_planted(film, goal)
     :unmask => mark_suspected(brief, film, goal, ending)
     :clear => mark_overlooked(brief, film, goal, ending)
   })
@@ -139,9 +138,9 @@ fn mark_overlooked(brief: Brief, film: Screening, goal: Goal, beats: [Beat]) -> 
   mark
 }
 
-fn mark_planted(film: Screening, goal: Goal, final_position: Int) -> Mark {
+fn mark_planted(film: Screening, goal: Goal) -> Mark {
   planted = film.sightings.filter(seen => {
-    seen.position < final_position
+    seen.position < film.final_shot_start
       and seen.clue.character_id == goal.character_id
       and seen.clue.strength != :alibi
   })
@@ -158,7 +157,7 @@ fn level_of(brief: Brief, beat: Beat, character_id: Int) -> Int {
 // These follow the "How it works" screen, and are kept apart from the code that they check.
 
 spec fn is_before_final_shot(film: Screening, position: Int) -> Bool {
-  film.beats.last() is some(last) and position < last.frame.position
+  position < film.final_shot_start
 }
 
 spec fn judged_beats(film: Screening, aim: Aim) -> [Beat] {

@@ -36,6 +36,15 @@ test "a film of one shot earns nothing for what comes before its final shot" {
   expect score(contest, [clip(garage, 4, 10)]) == 0
 }
 
+test "the final shot takes in the clips of that shot directly before it, and no earlier ones" {
+  (early, late) = (clip(hall, 1, 2), clip(hall, 3, 4))
+  expect judge(:mislead, driver, [clip(garage, 4, 6), late, early]) == (3, 3, [garage], [])
+  expect judge(:plant, niece, [clip(garage, 4, 6), early, late]) == (0, 1, [], [])
+  expect judge(:mislead, driver, [early, clip(garage, 4, 6), late]) == (3, 5, [garage], [])
+  expect judge(:plant, niece, [early, clip(garage, 4, 6), late]) == (1, 1, [hall], [])
+  expect judge(:conceal, niece, [early, late]) == (0, 0, [], [])
+}
+
 test "a hint can be planted without giving a character away" {
   expect judge(:conceal, niece, perfect_cut()) == (7, 7, [], [])
   expect judge(:plant, niece, perfect_cut()) == (1, 1, [hall], [])

@@ -7,12 +7,14 @@ import ./viewer { Memory, Sighting }
 // character's id.
 pub data Beat { at: Int, frame: Frame, levels: List<Int>, suspect: Int? }
 
-pub data Screening { sightings: List<Sighting>, beats: List<Beat>, memory: Memory }
+// The clips from the position `final_shot_start` on are the final shot.
+pub data Screening { sightings: List<Sighting>, beats: List<Beat>, memory: Memory, final_shot_start: Size }
 
 pub fn screen(brief: Brief, clips: [Clip]) -> Screening {
   claim result.beats.size == cut.running_time(clips)
   claim result.sightings == viewer.sightings(brief.shots, clips)
   claim result.memory == brief.assignment.memory
+  claim result.final_shot_start == cut.final_shot_start(clips)
 
   // Every figure that's charted or scored is the viewer's suspicion from just those sightings.
   claim every index in 0..result.beats.size {
@@ -41,7 +43,8 @@ pub fn screen(brief: Brief, clips: [Clip]) -> Screening {
   var beats = List<Beat>()
   for index, frame in frames(clips) { beats.push(beat_at(brief, sightings, index + 1, frame)) }
 
-  Screening { sightings, beats, memory: brief.assignment.memory }
+  final_shot_start = cut.final_shot_start(clips)
+  Screening { sightings, beats, memory: brief.assignment.memory, final_shot_start }
 }
 
 fn beat_at(brief: Brief, sightings: [Sighting], at: Int, frame: Frame) -> Beat {
