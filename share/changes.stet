@@ -2,24 +2,25 @@
 // making the same one twice is harmless.
 import ./cut { Clip }
 
+// No two clips share a second, so a change names a clip by its shot and its seconds.
 pub type Change =
   | add(Clip)
-  | trim(Clip)
-  | move(shot_id: Int, before: Int?)
-  | remove(shot_id: Int)
+  | trim(seen: Clip, wanted: Clip)
+  | move(clip: Clip, before: Clip?)
+  | remove(List<Clip>)
   | replace(seen: List<Clip>, wanted: List<Clip>)
 
-// Another tab may have changed the cut. So a change to a shot that has left it does nothing, and
-// nor does replacing any cut but the one that was seen.
+// Another tab may have changed the cut. So a change does nothing to a clip that isn't as it was
+// seen, and takes no second that another clip has. Nor does it replace any cut but the one seen.
 pub fn Change.apply(self, edit clips: List<Clip>) {
   // No work is lost by accident, however out of date the tab that made the change.
   claim every clip in old clips { clips.has(clip) or @gives_up(clip) }
 
   match self {
-    :add(clip) => if position_of(clips, clip.shot_id) is none { clips.push(clip) }
-    :trim(clip) => if position_of(clips, clip.shot_id) is some(at) { clips[at] = clip }
-    :move(shot_id, before) => move(edit clips, shot_id, before)
-    :remove(shot_id) => clips.retain(clip => clip.shot_id != shot_id)
+    :add(clip) => if not clips.any(it => it.overlaps(clip)) { clips.push(clip) }
+    :trim(seen, wanted) => trim(edit clips, seen, wanted)
+    :move(clip, before) => move(edit clips, clip, before)
+    :remove(unwanted) => clips.retain(clip => not unwanted.has(clip))
     :replace(seen, wanted) => if clips == seen { clips = wanted }
   }
 }
@@ -27,24 +28,26 @@ pub fn Change.apply(self, edit clips: List<Clip>) {
 // Whether the editor chose to do without this clip, as it's trimmed now.
 spec fn Change.gives_up(self, clip: Clip) -> Bool {
   match self {
-    :trim(trimmed) => trimmed.shot_id == clip.shot_id
-    :remove(shot_id) => shot_id == clip.shot_id
-    :replace(seen, _) => seen.has(clip)
+    :trim(seen, _) => seen == clip
+    :remove(seen) | :replace(seen, _) => seen.has(clip)
     :add(_) | :move(_, _) => false
   }
 }
 
-fn position_of(clips: [Clip], shot_id: Int?) -> Size? {
-  clips.find_where(clip => clip.shot_id == shot_id)
+fn trim(edit clips: List<Clip>, seen: Clip, wanted: Clip) {
+  at = clips.find(seen) else return
+  is_taken = clips.any(it => it != seen and it.overlaps(wanted))
+  if wanted.shot_id == seen.shot_id and not is_taken { clips[at] = wanted }
 }
 
-// Puts a shot before another, or else at the end.
-fn move(edit clips: List<Clip>, shot_id: Int, before: Int?) {
+// Puts a clip before another, or at the end if `before` is none.
+fn move(edit clips: List<Clip>, clip: Clip, before: Clip?) {
   claim is_permutation(clips, old clips)
 
-  from = position_of(clips, shot_id) else return
-  clip = clips.remove(from)
-  clips.insert(position_of(clips, before) else clips.size, clip)
+  from = clips.find(clip) else return
+  to = if before is some(next) { clips.find(next) else return } else { clips.size }
+  _ = clips.remove(from)
+  clips.insert(if to > from { to - 1 } else { to }, clip)
 }
 
 pub fn after(clips: [Clip], changes: [Change]) -> List<Clip> {

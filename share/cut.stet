@@ -1,12 +1,17 @@
 // A cut is a list of clips, in the order that they're shown.
-import ./footage { Second, Shot, find_shot }
+import ./brief { Brief }
+import ./footage { Second, find_shot }
 
-// The part of a shot that's kept, which includes both `first` and `last`.
-pub data Clip { key shot_id: Int, first: Second, last: Second } where first <= last
+// A part of a shot that's kept, which includes both `first` and `last`.
+pub data Clip { shot_id: Int, first: Second, last: Second } where first <= last
 
 pub fn Clip.length(self) -> Int { @last - @first + 1 }
 
 pub fn Clip.keeps(self, second: Int) -> Bool { @first <= second <= @last }
+
+pub fn Clip.overlaps(self, other: Clip) -> Bool {
+  @shot_id == other.shot_id and @first <= other.last and other.first <= @last
+}
 
 pub fn running_time(clips: [Clip]) -> Int {
   claim result == clips.sum(clip => clip.last - clip.first + 1)
@@ -14,30 +19,49 @@ pub fn running_time(clips: [Clip]) -> Int {
   clips.sum(clip => clip.length())
 }
 
-// Whether a cut uses only these shots, each at most once, and no second that they don't have.
-pub fn fits(shots: [Shot], clips: [Clip]) -> Bool {
+// Whether a cut uses only this brief's footage, with no second twice and not too many clips from a
+// shot. Even work in progress has to.
+pub fn fits(brief: Brief, clips: [Clip]) -> Bool {
   // No shot is stretched or repeated to fill the running time.
   claim if result {
     every clip in clips {
-      any shot in shots { shot.id == clip.shot_id and clip.last <= shot.length }
-        and clips.count(other => other.shot_id == clip.shot_id) == 1
+      (any shot in brief.shots { shot.id == clip.shot_id and clip.last <= shot.length })
+        and clips.count(other => other.shot_id == clip.shot_id) <= brief.assignment.most_clips
     }
   }
 
+  claim if result { are_apart(clips) }
+
   // Any other cut fits, as long as no two shots have the same id.
   claim if not result {
-    any clip in clips {
-      clips.count(other => other.shot_id == clip.shot_id) > 1
-        or (every shot in shots { shot.id != clip.shot_id })
-        or (any shot in shots { shot.id == clip.shot_id and shot.length < clip.last })
+    not are_apart(clips) or any clip in clips {
+      clips.count(other => other.shot_id == clip.shot_id) > brief.assignment.most_clips
+        or (every shot in brief.shots { shot.id != clip.shot_id })
+        or (any shot in brief.shots { shot.id == clip.shot_id and shot.length < clip.last })
     }
   }
 
   clips.all(clip => {
-    find_shot(shots, clip.shot_id) is some(shot)
+    find_shot(brief.shots, clip.shot_id) is some(shot)
       and clip.last <= shot.length
-      and clips.count(other => other.shot_id == clip.shot_id) == 1
+      and clips.count(other => other.shot_id == clip.shot_id) <= brief.assignment.most_clips
+      and clips.count(other => other.overlaps(clip)) == 1
   })
+}
+
+// Of any two clips from one shot, one ends before the other begins.
+pub spec fn are_apart(clips: [Clip]) -> Bool {
+  every i, one in clips {
+    every j, other in clips {
+      i == j or one.shot_id != other.shot_id or one.last < other.first or other.last < one.first
+    }
+  }
+}
+
+// What to tell someone whose cut doesn't fit.
+pub fn what_fits(brief: Brief) -> Text {
+  most = brief.assignment.most_clips.with_noun("clip", "clips")
+  "A cut can only use this contest's footage, with no second twice and up to {most} from a shot."
 }
 
 // The position at which the final shot begins. That's the last clip, with any clips of the same shot

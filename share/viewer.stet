@@ -63,7 +63,7 @@ pub fn sightings(shots: [Shot], clips: [Clip]) -> List<Sighting> {
 // So no editor can make a clue count twice, in any cut that may be handed in. review.stet sees to
 // it that a shot's clues have different ids.
 pub proof fn no_clue_counts_twice(shots: [Shot], clips: [Clip], shot_id: Int, clue_id: Int) {
-  require cut.fits(shots, clips)
+  require cut.are_apart(clips)
   require every shot in shots { shot.clues.all_distinct(clue => clue.id) }
   claim sightings(shots, clips).count(seen => seen.shot_id == shot_id and seen.clue.id == clue_id)
     <= 1

@@ -24,9 +24,7 @@ export mutation apply(user: User, edit db: State, id: Text, change: Change) {
   contest = access.contest_to_enter(db, user, id)
   var edited = access.own_bench(db, user, id)
   change.apply(edit edited)
-  if not cut.fits(contest.brief.shots, edited) {
-    fail calls.invalid("A cut can only use this contest's footage, and each shot once.")
-  }
+  if not cut.fits(contest.brief, edited) { fail calls.invalid(cut.what_fits(contest.brief)) }
 
   db.benches.put((id, user.id), Private(user.id, Bench { clips: edited }))
 }

@@ -14,7 +14,7 @@ test "work in progress outlasts a restart, and each editor has their own" {
     mia = mentor("mia")
     (id, ann, bo) = (opened(mia), joined("ann"), joined("bo"))
     ann.send(Server.bench.apply(id, :add(clip(hall, 1, 8))))
-    ann.send(Server.bench.apply(id, :trim(clip(hall, 2, 3))))
+    ann.send(Server.bench.apply(id, :trim(clip(hall, 1, 8), clip(hall, 2, 3))))
     kill()
     start([])
     expect ann.send(Server.bench.clips(id)) == [clip(hall, 2, 3)]
@@ -40,7 +40,8 @@ test "footage that doesn't exist is refused" {
     twice = Change.replace([], [clip(garage, 1, 2), clip(garage, 4, 5)])
     for change in [Change.add(clip(9, 1, 2)), Change.add(clip(study, 1, 7)), twice] {
       expect ann.send(Server.bench.apply(id, change)) fails e
-        and e.message == "A cut can only use this contest's footage, and each shot once."
+        and e.message
+          == "A cut can only use this contest's footage, with no second twice and up to 1 clip from a shot."
     }
   })
 }
@@ -252,8 +253,13 @@ test "Undo and Redo move only this device's work, whether or not it has heard fr
         :redo => laptop.press_in("Use Hall", "control+shift+z")
         :add_elsewhere | :trim_elsewhere => {
           edited = clip(if i % 2 == 0 { garage } else { study }, 1, 1 + i % 6)
-          change: Change = if turn == :add_elsewhere { :add(edited) } else { :trim(edited) }
-          ann.send(Server.bench.apply(id, change))
+          held = theirs.first_where(it => it.shot_id == edited.shot_id)
+          if turn == :trim_elsewhere {
+            ann.send(Server.bench.apply(id, :trim(held else edited, edited)))
+          } else {
+            ann.send(Server.bench.apply(id, :add(edited)))
+          }
+
           theirs = ann.send(Server.bench.clips(id)).filter(it => it.shot_id != hall)
         }
       }

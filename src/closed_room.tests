@@ -96,9 +96,9 @@ test "a room that's open at the close keeps its trims, and no pointer, key or ca
 
     changes: List<Change> = [
       :add(whole(safe)),
-      :trim(whole(garage)),
-      :move(garage, none),
-      :remove(garage),
+      :trim(saved[0], whole(garage)),
+      :move(saved[0], none),
+      :remove([saved[0]]),
       :replace(saved, []),
     ]
     for change in changes {
@@ -118,7 +118,7 @@ test "work that has changed since its hand-in says so, and leaves the results al
     id = opened(mia, sample.brief())
     bo = working("bo", id, finished())
     hand_in(bo, id, finished(), "Ashes")
-    bo.send(Server.bench.apply(id, :remove(dinner)))
+    bo.send(Server.bench.apply(id, :remove([whole(dinner)])))
     _ = working("ann", id, sketch())
     mia.send(Server.contests.close(id))
 
@@ -149,8 +149,8 @@ test "work is only called the cut that was handed in if it's just that" {
     hand_in(bo, id, finished(), "Ashes")
     match afterthought {
       :left_alone => {}
-      :trimmed => bo.send(Server.bench.apply(id, :trim(clip(train, 1, 9))))
-      :reordered => bo.send(Server.bench.apply(id, :move(dinner, garage)))
+      :trimmed => bo.send(Server.bench.apply(id, :trim(whole(train), clip(train, 1, 9))))
+      :reordered => bo.send(Server.bench.apply(id, :move(whole(dinner), whole(garage))))
       :withdrawn => bo.send(Server.entries.withdraw(id, Seen.of(bo.send(Server.entries.mine(id)))))
     }
 

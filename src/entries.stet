@@ -56,12 +56,10 @@ export mutation hand_in(
 fn check_cut(brief: Brief, clips: [Clip]) {
   // The rules would hold if every cut were refused, so this claims just when one is accepted.
   claim succeeds
-    == (fits(brief.shots, clips)
+    == (fits(brief, clips)
       and brief.assignment.shortest <= running_time(clips) <= brief.assignment.longest)
 
-  if not fits(brief.shots, clips) {
-    fail calls.invalid("A cut can only use this contest's footage, and each shot once.")
-  }
+  if not fits(brief, clips) { fail calls.invalid(cut.what_fits(brief)) }
 
   (seconds, shortest, longest) =
     (running_time(clips), brief.assignment.shortest, brief.assignment.longest)

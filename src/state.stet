@@ -169,7 +169,7 @@ pub State is saved_state.Stored {
 }
 
 fn is_fair(brief: Brief, entry: Entry) -> Bool {
-  fits(brief.shots, entry.clips)
+  fits(brief, entry.clips)
     and brief.assignment.shortest <= running_time(entry.clips) <= brief.assignment.longest
     and entry.score == scoring.score(brief, entry.clips)
 }

@@ -52,7 +52,7 @@ pub view Chart(brief: Brief, clips: [Clip], film: Screening, top: Int, now: Int,
     </div>
     <SuspectBand brief={brief} film={film}/>
     <ol class="band shots" aria-label="Shots">
-      for clip in clips {
+      for position, clip in clips key position {
         title = brief.shot_title(clip.shot_id)
         <li style.flex-grow={clip.length()} data-tip="{title}, {clip.length()} s">
           <span>{label(title)}</span>

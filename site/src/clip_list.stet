@@ -4,12 +4,45 @@ import extra/sortable { Sortable }
 import widgets/range_slider { Range }
 import ../../share/brief { Brief }
 import ../../share/changes { Change }
-import ../../share/cut { Clip }
+import ../../share/cut { Clip, final_shot_start }
 import ../../share/footage { Shot, find_shot }
+import ./clip_rows { Row, rows_for }
 import ./story_parts { ClueList, Strip }
 
-// `on.preview` hears of a trim while it's being dragged.
-pub view ClipList(brief: Brief, clips: List<Clip>, on.edit: Change, on.preview: Clip) {
+// The other clips from the same shot.
+fn others_of(clips: [Clip], clip: Clip) -> List<Clip> {
+  clips.filter(it => it.shot_id == clip.shot_id and it != clip)
+}
+
+// What a clip's controls call it. That's just its shot's title, unless the shot has other clips.
+fn name_of(brief: Brief, clip: Clip, others: [Clip]) -> Text {
+  title = brief.shot_title(clip.shot_id)
+  if others.is_empty() { title } else { "{title} {clip.first}–{clip.last}" }
+}
+
+// `on.preview` hears of a trim while it's being dragged, and `shown` is the cut with that trim.
+pub view ClipList(
+  brief: Brief,
+  clips: List<Clip>,
+  shown: List<Clip>,
+  on.edit: Change,
+  on.preview: Change,
+) {
+  var drawn = List<Row>()
+  live rows = rows_for(clips, @drawn)
+  live final_start = final_shot_start(clips)
+
+  task remember_rows {
+    restart on @rows
+
+    @drawn = @rows
+  }
+
+  fn move(id: Int, before_id: Int?) {
+    moved = @rows.first_where(row => row.id == id) else return
+    on.edit(:move(moved.clip, @rows.first_where(row => row.id == before_id)?.clip))
+  }
+
   if clips.is_empty() {
     <p class="empty">
       "Choose shots from the footage. Then drag them into order here, and trim them."
@@ -17,48 +50,73 @@ pub view ClipList(brief: Brief, clips: List<Clip>, on.edit: Change, on.preview: 
   }
   <Sortable
     class="clips"
-    items={clips}
-    id={clip => clip.shot_id}
-    name={clip => brief.shot_title(clip.shot_id)}
+    items={@rows}
+    id={row => row.id}
+    name={row => name_of(brief, row.clip, others_of(clips, row.clip))}
     label="Clips"
     by_handle_only={true}
-    on.move={on.edit(:move(value.id, value.before))}
+    on.move={move(value.id, value.before)}
   >
-    view row(clip) {
-      if find_shot(brief.shots, clip.shot_id) is some(shot) {
-        <div class="clip">
-          <ClipHeading shot={shot} clip={clip} is_final={clips.last() == clip}>
-            <button
-              class="ghost icon small"
-              aria-label="Take out {shot.title}"
-              on.click={on.edit(:remove(shot.id))}
-            >
-              <Icon name={icons.x}/>
-            </button>
-          </ClipHeading>
-          <Strip brief={brief} shot={shot} kept={clip}/>
-          <Trimmer
-            shot={shot}
-            clip={clip}
-            on.preview={on.preview(value)}
-            on.trim={on.edit(:trim(value))}
-          />
-          <ClueList brief={brief} shot={shot} kept={clip}/>
-        </div>
+    view row(it) {
+      if find_shot(brief.shots, it.clip.shot_id) is some(shot) {
+        <ClipCard
+          brief={brief}
+          shot={shot}
+          clip={shown.get(it.position) else it.clip}
+          others={others_of(clips, it.clip)}
+          is_final={it.position >= @final_start}
+          on.preview={on.preview(:trim(it.clip, value))}
+          on.trim={on.edit(:trim(it.clip, value))}
+          on.remove={on.edit(:remove([it.clip]))}
+        />
       }
     }
   </Sortable>
 }
 
+view ClipCard(
+  brief: Brief,
+  shot: Shot,
+  clip: Clip,
+  others: List<Clip>,
+  is_final: Bool,
+  on.preview: Clip,
+  on.trim: Clip,
+  on.remove,
+) {
+  live name = name_of(brief, clip, others)
+
+  <div class="clip">
+    <ClipHeading shot={shot} clip={clip} is_final={is_final}>
+      <button class="ghost icon small" aria-label="Take out {@name}" on.click={on.remove()}>
+        <Icon name={icons.x}/>
+      </button>
+    </ClipHeading>
+    <Strip brief={brief} shot={shot} kept={clip} others={others}/>
+    <Trimmer
+      shot={shot}
+      clip={clip}
+      others={others}
+      name={@name}
+      on.preview={on.preview(value)}
+      on.trim={on.trim(value)}
+    />
+    <ClueList brief={brief} shot={shot} kept={clip} others={others}/>
+  </div>
+}
+
 // The same list, with nothing to move, trim or take out.
 pub view FixedClipList(brief: Brief, clips: List<Clip>) {
+  live final_start = final_shot_start(clips)
+
   <ol class="fixed-clips" aria-label="Clips">
-    for clip in clips {
+    for position, clip in clips key position {
       shot = find_shot(brief.shots, clip.shot_id) else continue
+      others = others_of(clips, clip)
       <li class="card clip">
-        <ClipHeading shot={shot} clip={clip} is_final={clips.last() == clip}/>
-        <Strip brief={brief} shot={shot} kept={clip}/>
-        <ClueList brief={brief} shot={shot} kept={clip}/>
+        <ClipHeading shot={shot} clip={clip} is_final={position >= @final_start}/>
+        <Strip brief={brief} shot={shot} kept={clip} others={others}/>
+        <ClueList brief={brief} shot={shot} kept={clip} others={others}/>
       </li>
     }
   </ol>
@@ -78,7 +136,7 @@ view ClipHeading(shot: Shot, clip: Clip, is_final: Bool, children: view() = view
   </div>
 }
 
-view Trimmer(shot: Shot, clip: Clip, on.preview: Clip, on.trim: Clip) {
+view Trimmer(shot: Shot, clip: Clip, others: [Clip], name: Str, on.preview: Clip, on.trim: Clip) {
   var range = Range { low: clip.first, high: clip.last }
 
   // Undo, or another tab, can move the thumbs too.
@@ -88,17 +146,22 @@ view Trimmer(shot: Shot, clip: Clip, on.preview: Clip, on.trim: Clip) {
     @range = Range { low: clip.first, high: clip.last }
   }
 
+  // A thumb stops at a second that another clip has.
   fn trimmed() -> Clip {
-    Clip { shot_id: shot.id, first: @range.low, last: @range.high }
+    before = others.filter(it => it.last < clip.first).map(it => it.last).max() else 0
+    after = others.filter(it => it.first > clip.last).map(it => it.first).min() else shot.length + 1
+    (first, last) = (@range.low.clamp(before + 1, after - 1), @range.high.clamp(before + 1, after - 1))
+    @range = Range { low: first, high: last }
+    Clip { shot_id: shot.id, first, last }
   }
 
   // The thumbs point at the middles of the strip's cells. A browser reports no change for a touch
   // that's interrupted, or a later drag back to where that began, so the pointer ends a trim too.
   <div class="trimmer" style.--cells={shot.length} data-never-store="">
     <range_slider.Slider
-      aria-label="Trim {shot.title}"
-      low_label="First second of {shot.title}"
-      high_label="Last second of {shot.title}"
+      aria-label="Trim {name}"
+      low_label="First second of {name}"
+      high_label="Last second of {name}"
       min={1}
       max={shot.length}
       value={edit @range}

@@ -41,12 +41,12 @@ pub view CuttingRoom(
   live may_travel = clips == @as_left
 
   // A trim that's still being dragged shows everywhere, but is only saved when it's let go.
-  var trimming: Clip? = none
-  live shown = if @trimming is some(clip) { changes.after(clips, [:trim(clip)]) } else { clips }
+  var trimming: Change? = none
+  live shown = if @trimming is some(trim) { changes.after(clips, [trim]) } else { clips }
 
   // A thumb that's dragged back to where it began never reports a change, so that ends the trim.
-  fn preview(clip: Clip) {
-    @trimming = if clips.has(clip) { none } else { clip }
+  fn preview(trim: Change) {
+    @trimming = if changes.after(clips, [trim]) == clips { none } else { trim }
   }
 
   fn make(change: Change) {
@@ -110,7 +110,7 @@ pub view CuttingRoom(
     <section class="pane sequence" aria-label="Your cut" tabindex="-1">
       <h2>"Your cut"</h2>
       advice()
-      <ClipList brief={brief} clips={@shown} on.edit={make(value)} on.preview={preview(value)}/>
+      <ClipList brief={brief} clips={clips} shown={@shown} on.edit={make(value)} on.preview={preview(value)}/>
     </section>
     <section class="pane viewer" aria-label="The viewer">
       <h2>"The viewer's suspicions"</h2>
@@ -160,7 +160,8 @@ view Switcher(choices: [Pane], edit pane: Pane) {
 view Bin(brief: Brief, clips: [Clip], on.edit: Change) {
   <ul class="bin">
     for shot in brief.shots {
-      is_used = clips.any(clip => clip.shot_id == shot.id)
+      used = clips.filter(clip => clip.shot_id == shot.id)
+      is_used = not used.is_empty()
       <ShotCard brief={brief} shot={shot} class.used={is_used}>
         <button
           class="small"
@@ -168,7 +169,7 @@ view Bin(brief: Brief, clips: [Clip], on.edit: Change) {
           aria-pressed={is_used}
           on.click={
             whole = Clip { shot_id: shot.id, first: 1, last: shot.length }
-            on.edit(if is_used { :remove(shot.id) } else { :add(whole) })
+            on.edit(if is_used { :remove(used) } else { :add(whole) })
           }
         >
           if is_used {

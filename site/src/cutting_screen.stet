@@ -1,5 +1,6 @@
 // Where an editor makes a cut, and where a mentor tries out their own assignment.
 import widgets/dialog
+import ../../share/brief { Brief }
 import ../../share/changes
 import ../../share/cut { Clip }
 import ../../src/bench
@@ -81,11 +82,21 @@ view Bench(contest: ShownContest, saved: List<Clip>, film: Film?, note: ShownNot
   </CuttingRoom>
 }
 
+fn those_that_fit(brief: Brief, clips: [Clip]) -> List<Clip> {
+  if cut.fits(brief, clips) { return copy clips }
+  var kept = List<Clip>()
+  for clip in clips {
+    if cut.fits(brief, kept + [clip]) { kept.push(clip) }
+  }
+
+  kept
+}
+
 view TryOut(contest: ShownContest) {
   var clips: List<Clip> = []
 
-  // The footage of a draft can change under a try-out, from another tab.
-  live usable = @clips.filter(clip => cut.fits(contest.brief.shots, [clip]))
+  // The footage and rules of a draft can change under a try-out, from another tab.
+  live usable = those_that_fit(contest.brief, @clips)
 
   <CuttingRoom
     brief={contest.brief}

@@ -21,11 +21,26 @@ pub view Who(brief: Brief, id: Int) {
   <span class="who cast-{color_of(brief, id)}">{brief.name_of(id)}</span>
 }
 
-// A shot as a strip of film, with a cell for each second. Any seconds outside `kept` are dimmed.
-pub view Strip(brief: Brief, shot: Shot, kept: Clip? = none) {
+// What became of a second, as it's told on one clip of its shot.
+type Fate = kept | elsewhere | dropped
+
+fn fate(second: Int, kept: Clip?, others: [Clip]) -> Fate {
+  if kept?.keeps(second) != false { return :kept }
+  if others.any(clip => clip.keeps(second)) { :elsewhere } else { :dropped }
+}
+
+// A shot as a strip of film, with a cell for each second. Outside `kept`, those that the shot's
+// other clips have are hatched, and the rest are dimmed.
+pub view Strip(brief: Brief, shot: Shot, kept: Clip? = none, others: [Clip] = []) {
   <div class="strip" aria-hidden="true">
     for second in 1..=shot.length key second {
-      <span class="cell" class.dropped={kept?.keeps(second) == false}>
+      its_fate = fate(second, kept, others)
+      <span
+        class="cell"
+        class.dropped={its_fate == :dropped}
+        class.elsewhere={its_fate == :elsewhere}
+        data-tip={if its_fate == :elsewhere { "In another clip" }}
+      >
         <Pips brief={brief} shot={shot} second={second}/>
       </span>
     }
@@ -42,23 +57,24 @@ pub view Pips(brief: Brief, shot: Shot, second: Int) {
   }
 }
 
-pub view ClueList(brief: Brief, shot: Shot, kept: Clip? = none) {
+pub view ClueList(brief: Brief, shot: Shot, kept: Clip? = none, others: [Clip] = []) {
   <ul class="clues">
     for clue in shot.clues.sorted_by(it => it.second) {
-      <ClueLine brief={brief} clue={clue} is_dropped={kept?.keeps(clue.second) == false}/>
+      <ClueLine brief={brief} clue={clue} its_fate={fate(clue.second, kept, others)}/>
     }
   </ul>
 }
 
-view ClueLine(brief: Brief, clue: Clue, is_dropped: Bool) {
-  <li class.dropped={is_dropped}>
+view ClueLine(brief: Brief, clue: Clue, its_fate: Fate) {
+  <li class.dropped={its_fate == :dropped} class.elsewhere={its_fate == :elsewhere}>
     <span class="clue-facts">
       <Who brief={brief} id={clue.character_id}/>
       " "
       <span class="muted">
         "{clue.strength.label} {signed(clue.strength.points)} at second {clue.second}"
       </span>
-      if is_dropped { " " <span class="badge">"Cut out"</span> }
+      if its_fate == :dropped { " " <span class="badge">"Cut out"</span> }
+      if its_fate == :elsewhere { " " <span class="badge">"In another clip"</span> }
     </span>
     " "
     <span class="clue-detail">{clue.detail}</span>
