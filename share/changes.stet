@@ -6,6 +6,7 @@ import ./cut { Clip }
 pub type Change =
   | add(Clip)
   | trim(seen: Clip, wanted: Clip)
+  | split(clip: Clip, after: Int)
   | move(clip: Clip, before: Clip?)
   | remove(List<Clip>)
   | replace(seen: List<Clip>, wanted: List<Clip>)
@@ -19,6 +20,7 @@ pub fn Change.apply(self, edit clips: List<Clip>) {
   match self {
     :add(clip) => if not clips.any(it => it.overlaps(clip)) { clips.push(clip) }
     :trim(seen, wanted) => trim(edit clips, seen, wanted)
+    :split(clip, second) => split(edit clips, clip, second)
     :move(clip, before) => move(edit clips, clip, before)
     :remove(unwanted) => clips.retain(clip => not unwanted.has(clip))
     :replace(seen, wanted) => if clips == seen { clips = wanted }
@@ -28,7 +30,7 @@ pub fn Change.apply(self, edit clips: List<Clip>) {
 // Whether the editor chose to do without this clip, as it's trimmed now.
 spec fn Change.gives_up(self, clip: Clip) -> Bool {
   match self {
-    :trim(seen, _) => seen == clip
+    :trim(seen, _) | :split(seen, _) => seen == clip
     :remove(seen) | :replace(seen, _) => seen.has(clip)
     :add(_) | :move(_, _) => false
   }
@@ -38,6 +40,13 @@ fn trim(edit clips: List<Clip>, seen: Clip, wanted: Clip) {
   at = clips.find(seen) else return
   is_taken = clips.any(it => it != seen and it.overlaps(wanted))
   if wanted.shot_id == seen.shot_id and not is_taken { clips[at] = wanted }
+}
+
+fn split(edit clips: List<Clip>, clip: Clip, second: Int) {
+  at = clips.find(clip) else return
+  if not (clip.first <= second < clip.last) { return }
+  clips[at] = Clip { ..clip, last: second }
+  clips.insert(at + 1, Clip { ..clip, first: second + 1 })
 }
 
 // Puts a clip before another, or at the end if `before` is none.

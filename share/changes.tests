@@ -35,10 +35,21 @@ test "each clip of a shot is moved, trimmed or taken out on its own" {
   expect after(intercut(), [:remove([early, late])]) == [of(hall)]
 }
 
+test "a split's two parts take the clip's place" {
+  expect after(intercut(), [:split(late, 6)])
+    == [clip(garage, 6, 6), clip(garage, 7, 10), of(hall), early]
+  expect after(intercut(), [:split(early, 2)])
+    == [late, of(hall), clip(garage, 1, 2), clip(garage, 3, 3)]
+  for second in [5, 10, Int.max_value()] {
+    expect after(intercut(), [:split(late, second)]) == intercut()
+  }
+}
+
 test "a change does nothing if it names a clip that isn't there, or takes another's second" {
   gone = clip(garage, 1, 2)
   changes: List<Change> = [
     :trim(gone, clip(garage, 2, 2)),
+    :split(gone, 1),
     :move(gone, late),
     :move(late, gone),
     :move(late, late),

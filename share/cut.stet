@@ -1,6 +1,6 @@
 // A cut is a list of clips, in the order that they're shown.
 import ./brief { Brief }
-import ./footage { Second, find_shot }
+import ./footage { Second, Shot, find_shot }
 
 // A part of a shot that's kept, which includes both `first` and `last`.
 pub data Clip { shot_id: Int, first: Second, last: Second } where first <= last
@@ -64,14 +64,29 @@ pub fn what_fits(brief: Brief) -> Text {
   "A cut can only use this contest's footage, with no second twice and up to {most} from a shot."
 }
 
-// The position at which the final shot begins. That's the last clip, with any clips of the same shot
-// directly before it.
+// The longest run of a shot's seconds that no clip keeps, and the earliest of those that tie.
+pub fn longest_unused(shot: Shot, clips: [Clip]) -> Clip? {
+  var longest: Clip? = none, first = 1
+  for second in 1..=shot.length {
+    if clips.any(clip => clip.shot_id == shot.id and clip.keeps(second)) {
+      first = second + 1
+    } else if second - first + 1 > (longest?.length() else 0) {
+      longest = Clip { shot_id: shot.id, first, last: second }
+    }
+  }
+
+  longest
+}
+
+// The position at which the final shot begins. That's the last clip, with any clips of the same
+// shot directly before it.
 pub fn final_shot_start(clips: [Clip]) -> Size {
   claim result < clips.size or result == 0
 
   // A clip is in the final shot just when the film never cuts away to another shot after it.
   claim every position, clip in clips {
-    (position >= result) == every later in position..clips.size { clips[later].shot_id == clip.shot_id }
+    (position >= result)
+      == every later in position..clips.size { clips[later].shot_id == clip.shot_id }
   }
 
   last = clips.last() else return 0

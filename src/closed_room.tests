@@ -97,6 +97,7 @@ test "a room that's open at the close keeps its trims, and no pointer, key or ca
     changes: List<Change> = [
       :add(whole(safe)),
       :trim(saved[0], whole(garage)),
+      :split(saved[0], 6),
       :move(saved[0], none),
       :remove([saved[0]]),
       :replace(saved, []),

@@ -1,14 +1,18 @@
 // Cuts that have several clips from one shot. These scenes use the sample, set by Mia.
+import calls { Edit }
+import tasks
 import test_tabs { BrowserTab, css }
-import server/scenarios { TestClient }
+import server/scenarios { TestClient, becomes_true, kill, start, wait }
+import ../share/assignment { Assignment }
 import ../share/changes { Change }
 import ../share/cut { Clip }
 import ../share/examples { clip }
 import ./account { joined }
 import ./bench
 import ./main { play }
-import ./sample { dinner, garage, whole }
-import ./scenes { mentor, opened }
+import ./sample { dinner, footprints, garage, intercut, phone_call, train, whole }
+import ./setup
+import ./scenes { drafted, mentor, opened }
 
 with scenarios, test_tabs
 
@@ -119,5 +123,162 @@ test "the server refuses work that has a second twice, or too many clips from a 
 
     room.ann.send(Server.bench.apply(room.id, :trim(clip(garage, 1, 4), clip(garage, 1, 5))))
     expect room.saved() == work
+  })
+}
+
+// ## Splitting and adding
+
+fn split(tab: BrowserTab, name: Str, second: Int) {
+  tab.click("Split {name}")
+  tab.click("Split after second {second}")
+}
+
+// The score, the running time and what each goal earns.
+fn figures(tab: BrowserTab) -> Text {
+  tab.texts(css(".score strong, .running-time strong, .percent")).join(", ")
+}
+
+fn final_shot(tab: BrowserTab) -> List<Text> { tab.texts(css(".clip:has(.badge.primary) .kept")) }
+
+test "splits change no figure until a part is moved, and each edit is one step of Undo" {
+  play(() => {
+    five = [garage, dinner, phone_call, footprints, train].map(whole)
+    room = Room(five)
+    tab = room.tab
+    expect figures(tab) == "84, 52 s, 42%, 100%, 95%, 100%"
+    split(tab, "The garage", 6)
+    split(tab, "The morning train", 4)
+    expect tab.count(css(".clip")) == 7 and figures(tab) == "84, 52 s, 42%, 100%, 95%, 100%"
+    expect final_shot(tab) == ["Seconds 1–4 of 10 · 4 s", "Seconds 5–10 of 10 · 6 s"]
+    expect not tab.is_visible("Cut out")
+
+    room.move(2, "down", 3)
+    expect room.saved() == intercut() and figures(tab) == "85, 52 s, 61%, 100%, 80%, 100%"
+    expect tab.texts(css(".marks .because"))[0].cut_text("Hurt by ").1
+      == "Dinner, The phone call, Footprints, The garage."
+    for _ in 0..3 { tab.click("Undo") }
+    expect room.saved() == five and tab.is_disabled("Undo")
+  })
+}
+
+test "more of a shot is added until it has its most clips, and all go out and come back together" {
+  play(() => {
+    room = Room([clip(garage, 5, 8)])
+    tab = room.tab
+    expect tab.count("Add more of Dinner") == 0
+    for _ in 0..2 { tab.click("Add more of The garage") }
+    expect room.saved() == [clip(garage, 5, 8), clip(garage, 1, 4), clip(garage, 9, 12)]
+    tab.type("Last second of The garage 1–4", "5")
+    expect tab.value("Last second of The garage 1–4") == "4"
+    tab.type("Last second of The garage 9–12", "11")
+    three: List<Clip> = [clip(garage, 5, 8), clip(garage, 1, 4), clip(garage, 9, 11)]
+    expect room.saved() == three
+    expect tab.count("Add more of The garage") == 0 and tab.count(css(".clip [aria-haspopup]")) == 0
+
+    tab.click("Use The garage")
+    expect room.saved().is_empty()
+    tab.click("Undo")
+    expect room.saved() == three
+  })
+}
+
+test "the keyboard splits, adds and undoes, even as the last split takes its button away" {
+  play(() => {
+    room = Room([clip(garage, 5, 8)])
+    tab = room.tab
+    tab.press_in("Add more of The garage", "enter")
+    tab.press_in("Split The garage 5–8", "enter")
+    expect tab.texts(css("[role=menuitem]")) == [5, 6, 7].map(it => "Split after second {it}")
+    for key in ["down", "enter"] { tab.press(key) }
+    expect room.saved() == [clip(garage, 5, 6), clip(garage, 7, 8), clip(garage, 1, 4)]
+    tab.press("control+z")
+    tab.press_in("Add more of The garage", "enter")
+    expect room.saved().size == 3
+    tab.press("control+z")
+    expect room.saved() == [clip(garage, 5, 8), clip(garage, 1, 4)]
+  })
+}
+
+test "a finger splits and adds on a phone" {
+  play(() => {
+    room = Room([clip(garage, 5, 8)])
+    tab = room.tab
+    tab.resize(390, 800)
+    for target in [
+      "Add more of The garage",
+      "Show Your cut",
+      "Split The garage 1–4",
+      "Split after second 3",
+    ] {
+      tab.tap(target)
+      wait(1s)
+    }
+
+    expect room.saved() == [clip(garage, 5, 8), clip(garage, 1, 3), clip(garage, 4, 4)]
+    expect not tab.overflows_horizontally(css("html"))
+  })
+}
+
+test "a subtitle outlasts a split, but not a cut to another shot" {
+  play(() => {
+    tab = Room([clip(garage, 3, 3), clip(garage, 4, 4), clip(dinner, 1, 1), clip(garage, 6, 6)]).tab
+    tab.click("Watch")
+    for (second, count) in [(1, 1), (2, 1), (3, 0), (4, 0)] {
+      tab.type("Playhead", "{second}")
+      expect tab.count(css(".subtitles p")) == count
+    }
+  })
+}
+
+test "a mentor intercuts in a try-out, which follows a change to the rules" {
+  play(() => {
+    mia = mentor("mia")
+    (id, rules) = (drafted(mia, sample.brief()), sample.brief().assignment)
+    tab = mia.open_tab("/contests/{id}/cutting-room")
+    tab.click("Use The garage")
+    split(tab, "The garage", 6)
+    tab.click("Take out The garage 1–6")
+    tab.click("Add more of The garage")
+    expect tab.texts(css(".kept")) == ["Seconds 7–12 of 12 · 6 s", "Seconds 1–6 of 12 · 6 s"]
+    _ = mia.send(Server.setup.save_assignment(id, Edit.of(rules, Assignment {
+      ..rules,
+      most_clips: 1,
+    })))
+
+    expect becomes_true(15s, () => tab.texts(css(".kept")) == ["Seconds 7–12 of 12 · 6 s"])
+  })
+}
+
+// ## Edits that are repeated, late or at the same time
+
+test "a split that arrives twice, and a trim from a tab that hasn't heard of it, leave its two parts" {
+  play(() => {
+    room = Room([whole(garage)])
+    behind = room.ann.open_tab("/contests/{room.id}/cutting-room", browser: "phone")
+    behind.set_network(:lost_request(1000), only: "/_calls/live")
+    split(room.tab, "The garage", 6)
+    room.ann.send(Server.bench.apply(room.id, :split(whole(garage), 6)))
+    expect behind.texts(css(".kept")) == ["Seconds 1–12 of 12 · 12 s"]
+    behind.type("First second of The garage", "3")
+    wait(1s)
+    expect behind.texts(css(".kept")) == ["Seconds 1–6 of 12 · 6 s", "Seconds 7–12 of 12 · 6 s"]
+    kill()
+    start([])
+    expect room.saved() == [clip(garage, 1, 6), clip(garage, 7, 12)]
+  })
+}
+
+test "when devices split, trim and add at once, each edit is made whole or not at all" {
+  play(() => {
+    (id, ann, seen) = (opened(mentor("mia"), sample.brief()), joined("ann"), clip(garage, 1, 8))
+    ann.send(Server.bench.apply(id, :add(seen)))
+    (halves, longer, more) =
+      ([clip(garage, 1, 4), clip(garage, 5, 8)], clip(garage, 1, 9), clip(garage, 9, 12))
+    changes: List<Change> = [:split(seen, 4), :trim(seen, longer), :add(more)]
+    simulate(only: [], () => {
+      _ = tasks.map_index(changes.size, i => ann.post_call(Server.bench.apply(id, changes[i])))
+      saved = ann.send(Server.bench.clips(id))
+      expect saved == [halves[0], halves[1], more] or saved == [longer]
+    })
   })
 }

@@ -14,6 +14,14 @@ pub const train = 11
 
 pub fn whole(shot_id: Int) -> Clip { clip(shot_id, 1, brief().shots[shot_id - 1].length) }
 
+// This runs for 52 s, and scores 85.
+pub fn intercut() -> List<Clip> {
+  [
+    clip(garage, 1, 6), whole(dinner), whole(phone_call), whole(footprints), clip(garage, 7, 12),
+    clip(train, 1, 4), clip(train, 5, 10),
+  ]
+}
+
 expect review.mistake(brief()) is none and review.still_needed(brief()).is_empty()
 
 test "the sample can be cut for full marks, though not by leaving its shots whole" {

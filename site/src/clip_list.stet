@@ -1,6 +1,7 @@
-// The clips of a cut, to put in order and trim.
+// The clips of a cut, to put in order, trim and split.
 import icons { Icon }
 import extra/sortable { Sortable }
+import widgets/menus
 import widgets/range_slider { Range }
 import ../../share/brief { Brief }
 import ../../share/changes { Change }
@@ -67,6 +68,7 @@ pub view ClipList(
           is_final={it.position >= @final_start}
           on.preview={on.preview(:trim(it.clip, value))}
           on.trim={on.edit(:trim(it.clip, value))}
+          on.split={on.edit(:split(it.clip, value))}
           on.remove={on.edit(:remove([it.clip]))}
         />
       }
@@ -82,12 +84,16 @@ view ClipCard(
   is_final: Bool,
   on.preview: Clip,
   on.trim: Clip,
+  on.split: Int,
   on.remove,
 ) {
   live name = name_of(brief, clip, others)
 
   <div class="clip">
     <ClipHeading shot={shot} clip={clip} is_final={is_final}>
+      if others.size + 1 < brief.assignment.most_clips and clip.first < clip.last {
+        <SplitMenu clip={clip} name={@name} on.split={on.split(value)}/>
+      }
       <button class="ghost icon small" aria-label="Take out {@name}" on.click={on.remove()}>
         <Icon name={icons.x}/>
       </button>
@@ -103,6 +109,15 @@ view ClipCard(
     />
     <ClueList brief={brief} shot={shot} kept={clip} others={others}/>
   </div>
+}
+
+view SplitMenu(clip: Clip, name: Str, on.split: Int) {
+  <menus.Menu class="ghost icon small" aria-label="Split {name}" data-tip="Split">
+    view label() { <Icon name={icons.scissors}/> }
+    for second in clip.first..clip.last key second {
+      <menus.MenuItem on.click={on.split(second)}>"Split after second {second}"</menus.MenuItem>
+    }
+  </menus.Menu>
 }
 
 // The same list, with nothing to move, trim or take out.

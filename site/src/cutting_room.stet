@@ -4,7 +4,7 @@ import extra/undo
 import widgets/shortcuts { Command }
 import ../../share/brief { Brief }
 import ../../share/changes { Change }
-import ../../share/cut { Clip, running_time }
+import ../../share/cut { Clip, longest_unused, running_time }
 import ../../share/scoring { score }
 import ./clip_list { ClipList, FixedClipList }
 import ./preview { Preview }
@@ -103,7 +103,7 @@ pub view CuttingRoom(
       <div class="row end extras">children()</div>
     </div>
     <Switcher choices={Pane.all} pane={edit @pane}/>
-    <section class="pane footage" aria-label="Footage">
+    <section class="pane footage" aria-label="Footage" tabindex="-1">
       <h2>"Footage"</h2>
       <Bin brief={brief} clips={clips} on.edit={make(value)}/>
     </section>
@@ -163,6 +163,16 @@ view Bin(brief: Brief, clips: [Clip], on.edit: Change) {
       used = clips.filter(clip => clip.shot_id == shot.id)
       is_used = not used.is_empty()
       <ShotCard brief={brief} shot={shot} class.used={is_used}>
+        if is_used and used.size < brief.assignment.most_clips and longest_unused(shot, used) is some(more) {
+          <button
+            class="ghost small"
+            aria-label="Add more of {shot.title}"
+            data-tip="Add seconds {more.first}–{more.last} at the end"
+            on.click={on.edit(:add(more))}
+          >
+            <Icon name={icons.plus}/> "More"
+          </button>
+        }
         <button
           class="small"
           aria-label="Use {shot.title}"

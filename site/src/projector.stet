@@ -9,8 +9,10 @@ import ./story_parts { color_of, timecode }
 const subtitle_seconds = 4
 
 pub view Monitor(brief: Brief, film: Screening, beat: Beat) {
+  // A cut to another shot ends a subtitle, and a split doesn't.
   live subtitles = film.sightings.filter(seen => {
-    seen.position == beat.frame.position and seen.at <= beat.at < seen.at + subtitle_seconds
+    seen.at <= beat.at < seen.at + subtitle_seconds
+      and film.beats[seen.at - 1..beat.at].all(since => since.frame.shot_id == seen.shot_id)
   })
 
   if find_shot(brief.shots, beat.frame.shot_id) is some(shot) {
