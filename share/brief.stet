@@ -43,6 +43,12 @@ pub fn Brief.shot_title(self, shot_id: Int) -> Text {
 
 // The clue that the final shot has to show, as it is now, and its shot.
 pub fn Brief.find_reveal(self) -> (Shot, Clue)? {
+  claim if result is some((found_shot, found_clue)) {
+    @assignment.the_reveal == :clue(found_shot.id, found_clue.id)
+      and @shots.has(found_shot)
+      and found_shot.clues.has(found_clue)
+  }
+
   :clue(shot_id, clue_id) = @assignment.the_reveal else return none
   shot = try find_shot(@shots, shot_id)
   clue = try shot.clues.first_where(it => it.id == clue_id)

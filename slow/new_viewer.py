@@ -80,7 +80,8 @@ with tempfile.TemporaryDirectory() as name:
         person = dict(name="Ann", email="ann@example.com", password=PASSWORD)
         ann("account/join", **person, code=None)
         ann("account/join", **person, code=wait_for(log, r'code to join"\n.* (\S+)\n')[1])
-        clips = [dict(shot_id=it["id"], first=1, last=it["length"]) for it in brief["shots"][:5]]
+        shots = brief["shots"][:4] + brief["shots"][-1:]  # The last has the reveal.
+        clips = [dict(shot_id=it["id"], first=1, last=it["length"]) for it in shots]
         ann("entries/hand_in", id=contest, replacing=None, clips=clips, title="Ashes")
         saved = ann("entries/mine", id=contest)
 

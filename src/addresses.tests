@@ -31,7 +31,7 @@ fn sam(mailbox: Str) -> TestClient {
 // The Sam who joins second wins, so the results aren't in the order of the accounts.
 fn two_sams(mia: TestClient) -> Text {
   id = opened(mia, sample.brief())
-  hand_in(sam("sam.a"), id, a_cut().reversed(), "Ashes")
+  hand_in(sam("sam.a"), id, [footprints, phone_call, dinner, garage, train].map(whole), "Ashes")
   hand_in(sam("sam.b"), id, a_cut(), "Blank")
   id
 }

@@ -1,13 +1,18 @@
 // The rules that a mentor sets for the cutting. These scenes use the sample, unless they say not.
 import calls { Edit, Seen }
 import test_tabs { BrowserTab, css }
-import server/scenarios { wait }
+import server/scenarios { TestClient, wait }
 import ../share/brief { Brief }
 import ../share/assignment { Assignment, Reveal }
+import ../share/cut { Clip }
+import ../share/examples { clip }
+import ./account { joined }
+import ./bench
+import ./entries
 import ./contests
 import ./main { play }
-import ./sample { dinner, garage }
-import ./scenes { brief_of, drafted, mentor, opened }
+import ./sample { dinner, flashes, flawless, garage, intercut, train, unrevealing }
+import ./scenes { brief_of, drafted, hand_in, mentor, opened }
 import ./setup
 
 with scenarios, test_tabs
@@ -127,4 +132,99 @@ test "two tabs that choose different reveals never end up with a third" {
     tab.click("Save")
     expect brief_of(mia, id).assignment.the_reveal == :clue(dinner, 9)
   })
+}
+
+// ## Keeping them
+
+// Makes these clips the editor's work, and opens their cutting room.
+fn room_with(editor: TestClient, id: Str, clips: List<Clip>) -> BrowserTab {
+  editor.send(Server.bench.apply(id, :replace(editor.send(Server.bench.clips(id)), clips)))
+  editor.open_tab("/contests/{id}/cutting-room")
+}
+
+fn score_and_time(tab: BrowserTab) -> List<Text> { tab.texts(css(".toolbar strong")) }
+
+fn objections(tab: BrowserTab) -> List<Text> { tab.texts(css(".rule-checks .broken")) }
+
+const no_reveal = "The final shot doesn't show the reveal."
+
+test "any clip of the final shot may show the reveal, but not an earlier clip of that shot" {
+  play(() => {
+    (id, ann) = (opened(mentor("mia"), sample.brief()), joined("ann"))
+    (middle, boarding, palm) =
+      (intercut()[..5].map(it => it), clip(train, 1, 4), clip(train, 5, 10))
+    hand_in(ann, id, middle + [palm, boarding])
+    expect ann.send(Server.entries.mine(id))?.score == 85
+
+    framed = [boarding] + middle + [palm]
+    tab = room_with(ann, id, framed)
+    expect tab.texts(css(".marks .because"))[0].starts_with("Met in 26 of 46 seconds.")
+    expect tab.count(css(".clip .badge.primary")) == 1 and objections(tab).is_empty()
+    tab.click("Hand in")
+    tab.click("Hand it in")
+    expect ann.send(Server.entries.mine(id))?.score == 84
+
+    spoiled = [palm] + middle + [boarding]
+    again = room_with(ann, id, spoiled)
+    expect again.texts(css(".percent")) == ["54%", "100%", "52%", "0%"]
+    expect score_and_time(again) == ["51", "52 s"]
+    expect objections(again) == [no_reveal] and again.is_disabled("Hand in")
+    expect hand_in(ann, id, spoiled) fails e and e.message == no_reveal
+  })
+}
+
+test "work with short clips or no reveal is saved and scored, but can't be handed in" {
+  play(() => {
+    (id, ann) = (opened(mentor("mia"), sample.brief()), joined("ann"))
+    tab = room_with(ann, id, flashes())
+    expect score_and_time(tab) == ["98", "45 s"] and tab.is_disabled("Hand in")
+    expect tab.texts(css(".clip:has(.too-short) h3")) == ["The garage", "Dinner", "Footprints"]
+    expect objections(tab) == ["3 clips are shorter than 3 s."]
+    expect hand_in(ann, id, flashes()) fails e and e.message == "3 clips are shorter than 3 s."
+
+    second = room_with(ann, id, unrevealing())
+    expect score_and_time(second) == ["96", "48 s"] and objections(second) == [no_reveal]
+    expect hand_in(ann, id, unrevealing()) fails e and e.message == no_reveal
+
+    third = room_with(ann, id, flawless())
+    expect score_and_time(third) == ["100", "45 s"] and third.is_enabled("Hand in")
+    expect third.texts(css(".clip:has(.badge.warning) h3")) == ["The morning train"]
+    hand_in(ann, id, flawless())
+    expect ann.send(Server.entries.mine(id))?.score == 100
+  })
+}
+
+test "a clip is measured alone, even where it carries straight on from another" {
+  play(() => {
+    (id, ann) = (opened(mentor("mia"), sample.brief()), joined("ann"))
+    rest = flawless()[1..].map(it => it)
+    hand_in(ann, id, [clip(garage, 3, 5), clip(garage, 6, 8)] + rest)
+    expect hand_in(ann, id, [clip(garage, 3, 6), clip(garage, 7, 8)] + rest) fails e
+      and e.message == "1 clip is shorter than 3 s."
+  })
+}
+
+test "a trim that breaks the rules, and departs from the cut that's in, doesn't move its thumb" {
+  set_time_limit(2m)
+  play(() => {
+    (id, ann) = (opened(mentor("mia"), sample.brief()), joined("ann"))
+    hand_in(ann, id, flawless())
+    tab = room_with(ann, id, flawless())
+    for width in [390, 1100, 1300, 1400] {
+      tab.resize(width, 900)
+      if width < 1024 { tab.click("Show Your cut") }
+      before = thumb_height(tab)
+      tab.type("First second of The morning train", "10")
+      expect objections(tab).size == 2 and thumb_height(tab) == before
+      tab.click("Undo")
+    }
+  })
+}
+
+fn top_of(tab: BrowserTab, selector: Str) -> F64 { tab.bounding_box(css(selector)).y }
+
+// How far the last clip's thumbs are from the top of the toolbar, if nothing had been scrolled.
+fn thumb_height(tab: BrowserTab) -> Text {
+  in_list = top_of(tab, ".clips > li:last-child .trimmer") - top_of(tab, ".clips")
+  (top_of(tab, ".sequence") - top_of(tab, ".toolbar") + in_list).to_fixed(0)
 }

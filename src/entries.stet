@@ -4,6 +4,7 @@ import server/backend { Tx, User }
 import server/private_rows { Private }
 import ../share/brief { Brief }
 import ../share/cut { Clip, fits, running_time }
+import ../share/cutting_rules
 import ../share/footage { Title }
 import ../share/scoring { Percent }
 import ./access
@@ -57,7 +58,8 @@ fn check_cut(brief: Brief, clips: [Clip]) {
   // The rules would hold if every cut were refused, so this claims just when one is accepted.
   claim succeeds
     == (fits(brief, clips)
-      and brief.assignment.shortest <= running_time(clips) <= brief.assignment.longest)
+      and brief.assignment.shortest <= running_time(clips) <= brief.assignment.longest
+      and cutting_rules.are_kept(brief, clips))
 
   if not fits(brief, clips) { fail calls.invalid(cut.what_fits(brief)) }
 
@@ -67,6 +69,11 @@ fn check_cut(brief: Brief, clips: [Clip]) {
     fail calls.invalid(
       "This cut runs for {seconds} s, and has to run for {shortest} to {longest} s."
     )
+  }
+
+  if cutting_rules.short_clips(brief, clips) is some(why) { fail calls.invalid(why) }
+  if not cutting_rules.shows_reveal(brief, clips) {
+    fail calls.invalid(cutting_rules.reveal_is_missing)
   }
 }
 

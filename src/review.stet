@@ -15,11 +15,7 @@ spec fn has_sound_clues(brief: Brief, shot: Shot) -> Bool {
 }
 
 spec fn has_sound_reveal(brief: Brief) -> Bool {
-  if brief.assignment.the_reveal is :clue(shot_id, clue_id) {
-    any shot in brief.shots {
-      shot.id == shot_id and any clue in shot.clues { clue.id == clue_id }
-    }
-  }
+  brief.assignment.the_reveal == :no_clue or brief.find_reveal() is not none
 }
 
 // Returns why a brief can't be saved, or none if it can.

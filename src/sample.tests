@@ -4,7 +4,9 @@ import ../share/scoring { score }
 import ../share/screening { screen }
 import ./review
 
+pub const arrival = 1
 pub const dinner = 2
+pub const glove_box = 3
 pub const garage = 4
 pub const phone_call = 6
 pub const terrace = 8
@@ -19,6 +21,30 @@ pub fn intercut() -> List<Clip> {
   [
     clip(garage, 1, 6), whole(dinner), whole(phone_call), whole(footprints), clip(garage, 7, 12),
     clip(train, 1, 4), clip(train, 5, 10),
+  ]
+}
+
+// This runs for 45 s and scores 98, but has three clips of one second.
+pub fn flashes() -> List<Clip> {
+  [
+    clip(garage, 3, 3), whole(arrival), whole(glove_box), clip(dinner, 9, 9), clip(phone_call, 1, 8),
+    whole(safe), clip(footprints, 2, 2), whole(train),
+  ]
+}
+
+// This runs for 48 s and scores 96, but lacks the reveal.
+pub fn unrevealing() -> List<Clip> {
+  [
+    clip(garage, 3, 9), whole(arrival), whole(glove_box), clip(phone_call, 1, 8), whole(safe),
+    clip(dinner, 8, 12), clip(footprints, 3, 6),
+  ]
+}
+
+// This runs for 45 s, keeps the rules and scores 100.
+pub fn flawless() -> List<Clip> {
+  [
+    clip(garage, 3, 8), clip(dinner, 8, 12), clip(glove_box, 1, 4), clip(arrival, 1, 9),
+    whole(phone_call), whole(train),
   ]
 }
 

@@ -6,6 +6,7 @@ import server/saved_state
 import server/store
 import ../share/brief { Brief }
 import ../share/cut { Clip, fits, running_time }
+import ../share/cutting_rules
 import ../share/footage { Prose, Title }
 import ../share/scoring { Percent }
 import ./review
@@ -171,6 +172,7 @@ pub State is saved_state.Stored {
 fn is_fair(brief: Brief, entry: Entry) -> Bool {
   fits(brief, entry.clips)
     and brief.assignment.shortest <= running_time(entry.clips) <= brief.assignment.longest
+    and cutting_rules.are_kept(brief, entry.clips)
     and entry.score == scoring.score(brief, entry.clips)
 }
 

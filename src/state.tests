@@ -1,6 +1,7 @@
 // These tests break each rule in `State.rules` and `State.invariants` on purpose. The mutations
 // never do, so nothing else would notice if a rule were weakened or removed.
-import ../share/examples { clip, garage, perfect_cut, slow_cut, the_will }
+import ../share/assignment { Assignment }
+import ../share/examples { clip, garage, perfect_cut, slow_cut, study, the_will }
 
 fn contest_by(mentor_id: Str, stage: Stage) -> Contest {
   Contest { mentor_id, brief: the_will(), stage, since: Moment.epoch() }
@@ -103,6 +104,31 @@ test "a cut fits its brief, and has the viewer's score" {
     score = scoring.score(the_will(), clips)
     expect not is_allowed("ann", :open, db => enter(edit db, "ann", clips, score))
   }
+}
+
+test "a cut that's handed in keeps its contest's cutting rules" {
+  var strict = contest_by("mia", :open)
+  strict.brief.assignment = Assignment {
+    ..strict.brief.assignment,
+    most_clips: 2,
+    shortest_clip: 3,
+    the_reveal: :clue(study, 5),
+  }
+
+  (start, end) = (clip(garage, 1, 3), clip(study, 4, 6))
+  (clips, is_kept): (List<Clip>, Bool) = each(
+    ([start, clip(garage, 4, 6), end], true),
+    ([start, clip(garage, 3, 6), end], false),
+    ([start, clip(garage, 4, 6), clip(garage, 7, 9), end], false),
+    ([start, clip(garage, 4, 5), end], false),
+    ([start, end, clip(garage, 4, 6)], false),
+  )
+  var before = State {}
+  before.contests.insert("1", strict)
+  var after = copy before, tx = saved_state.fake_tx("ann", Moment.epoch(), Role.trainee.rank())
+  enter(edit after, "ann", clips, scoring.score(strict.brief, clips))
+  saved_state.run_rules(before, after, edit tx)
+  expect (tx.broken_rule is none) == is_kept
 }
 
 test "only a contest's mentor writes its notes" {

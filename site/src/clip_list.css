@@ -2,6 +2,8 @@
 .clip-heading { display: flex; gap: 0.4rem; align-items: start }
 .clip-heading > :first-child { flex: 1; min-width: 0 }
 .clip h3 { font: 600 1.15rem/1.25 var(--font-heading) }
+.kept { white-space: nowrap }
+.too-short { justify-self: start }
 .trimmer { margin-inline: calc(50% / var(--cells) - 16px) }
 
 .fixed-clips { display: grid; gap: 0.6rem; margin: 0; padding: 0; list-style: none }

@@ -6,6 +6,7 @@ import widgets/range_slider { Range }
 import ../../share/brief { Brief }
 import ../../share/changes { Change }
 import ../../share/cut { Clip, final_shot_start }
+import ../../share/cutting_rules { is_too_short }
 import ../../share/footage { Shot, find_shot }
 import ./clip_rows { Row, rows_for }
 import ./story_parts { ClueList, Strip }
@@ -91,7 +92,7 @@ view ClipCard(
 
   <div class="clip">
     <ClipHeading shot={shot} clip={clip} is_final={is_final}>
-      if others.size + 1 < brief.assignment.most_clips and clip.first < clip.last {
+      if others.size + 1 < brief.assignment.most_clips {
         <SplitMenu clip={clip} name={@name} on.split={on.split(value)}/>
       }
       <button class="ghost icon small" aria-label="Take out {@name}" on.click={on.remove()}>
@@ -107,12 +108,13 @@ view ClipCard(
       on.preview={on.preview(value)}
       on.trim={on.trim(value)}
     />
+    <ShortMark brief={brief} clip={clip}/>
     <ClueList brief={brief} shot={shot} kept={clip} others={others}/>
   </div>
 }
 
 view SplitMenu(clip: Clip, name: Str, on.split: Int) {
-  <menus.Menu class="ghost icon small" aria-label="Split {name}" data-tip="Split">
+  <menus.Menu class="ghost icon small" aria-label="Split {name}" data-tip="Split" disabled={clip.first == clip.last}>
     view label() { <Icon name={icons.scissors}/> }
     for second in clip.first..clip.last key second {
       <menus.MenuItem on.click={on.split(second)}>"Split after second {second}"</menus.MenuItem>
@@ -131,6 +133,7 @@ pub view FixedClipList(brief: Brief, clips: List<Clip>) {
       <li class="card clip">
         <ClipHeading shot={shot} clip={clip} is_final={position >= @final_start}/>
         <Strip brief={brief} shot={shot} kept={clip} others={others}/>
+        <ShortMark brief={brief} clip={clip}/>
         <ClueList brief={brief} shot={shot} kept={clip} others={others}/>
       </li>
     }
@@ -149,6 +152,13 @@ view ClipHeading(shot: Shot, clip: Clip, is_final: Bool, children: view() = view
     if is_final { <span class="badge primary">"Final shot"</span> }
     children()
   </div>
+}
+
+// This goes below the thumbs, so that it doesn't move one that's being dragged.
+view ShortMark(brief: Brief, clip: Clip) {
+  if is_too_short(brief, clip) {
+    <span class="badge danger too-short">"Shorter than {brief.assignment.shortest_clip} s"</span>
+  }
 }
 
 view Trimmer(shot: Shot, clip: Clip, others: [Clip], name: Str, on.preview: Clip, on.trim: Clip) {

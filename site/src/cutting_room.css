@@ -11,6 +11,8 @@
 
 .toolbar { display: flex; flex-wrap: wrap; gap: 0.5rem 1.75rem; align-items: center; grid-column: 1 / -1; padding: 0.6rem 1rem }
 .extras { --gap: 0.75rem }
+/* Its words change with an edit, so they mustn't decide where the toolbar wraps. */
+.room:not(.closed) .extras { flex: 1 1 23rem; flex-wrap: nowrap; justify-content: end; min-width: 0; white-space: nowrap }
 .history { --gap: 0 }
 .switcher { display: none }
 
@@ -26,12 +28,17 @@
 
 .bin { display: grid; gap: 0.6rem; margin: 0; padding: 0; list-style: none }
 .used { background: none }
+.add-more { align-self: start }
 
 .running-time { --tone: var(--success); display: grid; gap: 0.3rem; width: 15rem }
 .running-time.under { --tone: var(--muted-foreground) }
 .running-time.over { --tone: var(--destructive) }
 .running-time strong { font-size: 1.25rem; font-variant-numeric: tabular-nums }
 .running-time span { color: var(--tone); font-size: 0.85rem }
+
+.rule-checks { width: 17rem; color: var(--success); font-size: 0.85rem; white-space: nowrap }
+.rule-checks p { display: flex; gap: 0.35rem; align-items: center }
+.rule-checks .broken { color: var(--destructive) }
 
 .gauge { position: relative; height: 4px; border-radius: 2px; background: var(--secondary) }
 .gauge > div { position: absolute }
@@ -46,6 +53,7 @@
   .pane > h2 { display: none }
   .showing-footage .footage, .showing-sequence .sequence, .showing-viewer .viewer { display: block }
   .toolbar { column-gap: 0.75rem }
-  .extras { display: contents }
+  .room .toolbar .extras { display: contents; white-space: normal }
   .running-time { flex: 1 1 55% }
+  .rule-checks { order: 1; width: 100% }
 }

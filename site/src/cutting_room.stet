@@ -5,6 +5,7 @@ import widgets/shortcuts { Command }
 import ../../share/brief { Brief }
 import ../../share/changes { Change }
 import ../../share/cut { Clip, longest_unused, running_time }
+import ../../share/cutting_rules
 import ../../share/scoring { score }
 import ./clip_list { ClipList, FixedClipList }
 import ./preview { Preview }
@@ -80,6 +81,7 @@ pub view CuttingRoom(
     <div class="toolbar card">
       <p class="score"><strong>{score(brief, @shown)}</strong> " out of 100"</p>
       <RunningTime brief={brief} seconds={running_time(@shown)}/>
+      <RuleChecks brief={brief} clips={@shown}/>
       <div class="row history">
         <button
           class="ghost icon"
@@ -163,15 +165,17 @@ view Bin(brief: Brief, clips: [Clip], on.edit: Change) {
       used = clips.filter(clip => clip.shot_id == shot.id)
       is_used = not used.is_empty()
       <ShotCard brief={brief} shot={shot} class.used={is_used}>
-        if is_used and used.size < brief.assignment.most_clips and longest_unused(shot, used) is some(more) {
-          <button
-            class="ghost small"
-            aria-label="Add more of {shot.title}"
-            data-tip="Add seconds {more.first}–{more.last} at the end"
-            on.click={on.edit(:add(more))}
-          >
-            <Icon name={icons.plus}/> "More"
-          </button>
+        view footer() {
+          if is_used and used.size < brief.assignment.most_clips and longest_unused(shot, used) is some(more) {
+            <button
+              class="small add-more"
+              aria-label="Add more of {shot.title}"
+              data-tip="Add seconds {more.first}–{more.last} at the end"
+              on.click={on.edit(:add(more))}
+            >
+              <Icon name={icons.plus}/> "Add more"
+            </button>
+          }
         }
         <button
           class="small"
@@ -223,4 +227,32 @@ view RunningTime(brief: Brief, seconds: Int) {
       <div class="elapsed" style.width="{percent(seconds)}%"></div>
     </div>
   </div>
+}
+
+// Each rule has its line whether it's kept or not, so that nothing moves under a thumb in a trim.
+view RuleChecks(brief: Brief, clips: [Clip]) {
+  live shortest = brief.assignment.shortest_clip
+  live has_reveal = brief.assignment.the_reveal != :no_clue
+
+  if @shortest > 1 or @has_reveal {
+    <div class="rule-checks" role="status">
+      if @shortest > 1 {
+        short = cutting_rules.short_clips(brief, clips)
+        <RuleCheck is_kept={short is none}>{short else "No clip is too short."}</RuleCheck>
+      }
+      if @has_reveal {
+        is_shown = cutting_rules.shows_reveal(brief, clips)
+        <RuleCheck is_kept={is_shown}>
+          {if is_shown { "The final shot shows the reveal." } else { cutting_rules.reveal_is_missing }}
+        </RuleCheck>
+      }
+    </div>
+  }
+}
+
+view RuleCheck(is_kept: Bool, children: view()) {
+  <p class.broken={not is_kept}>
+    <Icon name={if is_kept { icons.check } else { icons.triangle_alert }}/>
+    children()
+  </p>
 }

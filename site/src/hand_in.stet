@@ -6,6 +6,7 @@ import widgets/menus
 import widgets/toasts
 import ../../share/brief { Brief }
 import ../../share/cut { Clip, running_time }
+import ../../share/cutting_rules
 import ../../share/scoring { score }
 import ../../src/entries { Film }
 import ./form_parts { may_close }
@@ -21,12 +22,13 @@ pub view HandIn(id: Text, brief: Brief, clips: List<Clip>, film: Film?, on.resto
   live decision = calls.deciding_on(film)
   live is_current = film?.clips == clips
   live is_in_time = brief.assignment.shortest <= running_time(clips) <= brief.assignment.longest
+  live may_hand_in = @is_in_time and cutting_rules.are_kept(brief, clips)
   var is_asking = false
 
   <p class="status entry-status" class.success={@is_current} class.warning={not @is_current}>
     <span>{status(film, clips)}</span>
   </p>
-  <button class.primary={not @is_current} disabled={not @is_in_time} on.click={@is_asking = true}>
+  <button class.primary={not @is_current} disabled={not @may_hand_in} on.click={@is_asking = true}>
     if @is_current { "Rename" } else { "Hand in" }
   </button>
   if film is some(entered) {

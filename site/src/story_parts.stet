@@ -60,12 +60,12 @@ pub view Pips(brief: Brief, shot: Shot, second: Int) {
 pub view ClueList(brief: Brief, shot: Shot, kept: Clip? = none, others: [Clip] = []) {
   <ul class="clues">
     for clue in shot.clues.sorted_by(it => it.second) {
-      <ClueLine brief={brief} clue={clue} its_fate={fate(clue.second, kept, others)}/>
+      <ClueLine brief={brief} clue={clue} is_reveal={brief.assignment.the_reveal == :clue(shot.id, clue.id)} its_fate={fate(clue.second, kept, others)}/>
     }
   </ul>
 }
 
-view ClueLine(brief: Brief, clue: Clue, its_fate: Fate) {
+view ClueLine(brief: Brief, clue: Clue, is_reveal: Bool, its_fate: Fate) {
   <li class.dropped={its_fate == :dropped} class.elsewhere={its_fate == :elsewhere}>
     <span class="clue-facts">
       <Who brief={brief} id={clue.character_id}/>
@@ -73,6 +73,7 @@ view ClueLine(brief: Brief, clue: Clue, its_fate: Fate) {
       <span class="muted">
         "{clue.strength.label} {signed(clue.strength.points)} at second {clue.second}"
       </span>
+      if is_reveal { " " <span class="badge warning">"The reveal"</span> }
       if its_fate == :dropped { " " <span class="badge">"Cut out"</span> }
       if its_fate == :elsewhere { " " <span class="badge">"In another clip"</span> }
     </span>
@@ -81,8 +82,8 @@ view ClueLine(brief: Brief, clue: Clue, its_fate: Fate) {
   </li>
 }
 
-// `children` are the card's buttons.
-pub view ShotCard(brief: Brief, shot: Shot, children: view(), ...li) {
+// `children` are the buttons beside the card's title, and `footer` goes below its clues.
+pub view ShotCard(brief: Brief, shot: Shot, children: view(), footer: view() = view() {}, ...li) {
   <li class="card shot" ...>
     <div class="shot-heading">
       <div>
@@ -98,5 +99,6 @@ pub view ShotCard(brief: Brief, shot: Shot, children: view(), ...li) {
     } else {
       <ClueList brief={brief} shot={shot}/>
     }
+    footer()
   </li>
 }
