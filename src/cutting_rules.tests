@@ -5,7 +5,8 @@ import server/scenarios { TestClient, wait }
 import ../share/brief { Brief }
 import ../share/assignment { Assignment, Reveal }
 import ../share/cut { Clip }
-import ../share/examples { clip }
+import ../share/examples { clip, driver, goal, the_will }
+import ../share/footage { Clue, Shot }
 import ./account { joined }
 import ./bench
 import ./entries
@@ -227,4 +228,51 @@ fn top_of(tab: BrowserTab, selector: Str) -> F64 { tab.bounding_box(css(selector
 fn thumb_height(tab: BrowserTab) -> Text {
   in_list = top_of(tab, ".clips > li:last-child .trimmer") - top_of(tab, ".clips")
   (top_of(tab, ".sequence") - top_of(tab, ".toolbar") + in_list).to_fixed(0)
+}
+
+// ## Drafts whose rules can't be kept
+
+// Shot 1 has 4 seconds and shot 2 has 2. Each has a clue whose id is 0.
+fn six_seconds(shortest: Int, longest: Int, shortest_clip: Int, the_reveal: Reveal) -> Brief {
+  clue = Clue { id: 0, second: 2, character_id: driver, detail: "Ash" }
+  Brief {
+    story: the_will().story,
+    shots: [
+      Shot { id: 1, title: "Long", length: 4, clues: [clue] },
+      Shot { id: 2, title: "Short", length: 2, clues: [clue] },
+    ],
+    assignment: Assignment {
+      goals: [goal(:unmask, driver)],
+      shortest,
+      longest,
+      most_clips: 3,
+      shortest_clip,
+      the_reveal,
+    },
+  }
+}
+
+test "a draft can't open if no cut could keep its rules and its running time, and says so" {
+  brief = each(six_seconds(5, 5, 4, :no_clue), six_seconds(2, 3, 4, :clue(1, 0)))
+  play(() => {
+    mia = mentor("mia")
+    (id, why) =
+      (drafted(mia, brief), "Change the cutting rules or the running time: no cut could keep both.")
+    tab = mia.open_tab("/contests/{id}")
+    expect tab.texts(css(".to-do li")) == [why] and tab.is_disabled("Open contest")
+    expect mia.send(Server.contests.open(id, Seen.of(brief))) fails e and e.message == why
+  })
+}
+
+test "a shot that's shorter than the shortest clip may be used whole, and only whole" {
+  play(() => {
+    (mia, ann) = (mentor("mia"), joined("ann"))
+    id = opened(mia, six_seconds(5, 5, 3, :no_clue))
+    hand_in(ann, id, [clip(1, 1, 3), clip(2, 1, 2)])
+    expect hand_in(ann, id, [clip(1, 1, 4), clip(2, 1, 1)]) fails e
+      and e.message == "1 clip is shorter than 3 s."
+    expect hand_in(ann, id, [clip(1, 1, 3), clip(2, 1, 1), clip(2, 2, 2)]) fails e
+      and e.message == "2 clips are shorter than 3 s."
+    hand_in(ann, opened(mia, six_seconds(2, 3, 4, :clue(2, 0))), [clip(2, 1, 2)])
+  })
 }

@@ -2,6 +2,7 @@
 import unicode
 import ../share/assignment { Goal }
 import ../share/brief { Brief }
+import ../share/cutting_rules
 import ../share/footage { Shot }
 
 spec fn is_cast(brief: Brief, id: Int) -> Bool {
@@ -119,6 +120,8 @@ pub fn still_needed(brief: Brief) -> List<Text> {
     needed.push("Describe at least two shots.")
   } else if footage < brief.assignment.shortest {
     needed.push("Add footage or shorten the running time: there are only {footage} seconds.")
+  } else if not can_be_cut(brief) {
+    needed.push("Change the cutting rules or the running time: no cut could keep both.")
   }
 
   if brief.assignment.goals.is_empty() { needed.push("Give the assignment a goal.") }
@@ -130,6 +133,25 @@ pub fn still_needed(brief: Brief) -> List<Text> {
   }
 
   needed
+}
+
+// Whether any cut could keep both the cutting rules and the running time. One clip can be as long
+// as any several from its shot, and be placed over any clue, so only its length matters.
+fn can_be_cut(brief: Brief) -> Bool {
+  final_shot_id = brief.find_reveal().map(((shot, _)) => shot.id)
+
+  // For each running time, whether the shots so far can make it.
+  var possible = List.filled_by(brief.assignment.longest + 1, seconds => seconds == 0)
+  for shot in brief.shots {
+    least = cutting_rules.shortest_clip_of(brief, shot)
+    possible = List.filled_by(possible.size, seconds => {
+      (possible[seconds] and shot.id != final_shot_id)
+        or (seconds >= least
+          and possible[max(seconds - shot.length, 0)..seconds - least + 1].has(true))
+    })
+  }
+
+  possible[min(brief.assignment.shortest, possible.size)..].has(true)
 }
 
 fn needs_clue(brief: Brief, character_id: Int) -> Bool {

@@ -1,5 +1,9 @@
+import random
+import ../share/assignment { Assignment, Reveal }
+import ../share/cut { Clip }
+import ../share/footage { Clue }
 import ../share/brief { Story }
-import ../share/examples { driver, goal, niece, study, the_will }
+import ../share/examples { clip, driver, goal, niece, study, the_will }
 
 fn changed(change: fn(edit Brief)) -> Brief {
   var brief = the_will()
@@ -57,4 +61,74 @@ test "a draft lists what it needs before it can open" {
     "Add footage or shorten the running time: there are only 14 seconds.",
     "Add a clue against the driver, since a goal needs one.",
   ]
+}
+
+// ## Whether any cut could be handed in
+
+// A few short shots, each with a clue, and a narrow running time that there's enough footage for.
+fn tight_brief(seed: u64) -> Brief {
+  var rng = random.new(seed)
+  shots = List.filled_by(2 + rng.below(2), id => {
+    length = 1 + rng.below(5)
+    clue = Clue { id: 0, second: 1 + rng.below(length), character_id: driver, detail: "Ash" }
+    Shot { id, title: "Shot {id}", length, clues: [clue] }
+  })
+
+  shortest = 2 + rng.below(shots.sum(it => it.length) - 1)
+  assignment = Assignment {
+    goals: [goal(:unmask, driver)],
+    shortest,
+    longest: shortest + rng.below(2),
+    most_clips: 1 + rng.below(4),
+    shortest_clip: 1 + rng.below(5),
+    the_reveal: if rng.below(3) == 0 {
+      Reveal.no_clue
+    } else {
+      Reveal.clue(rng.below(shots.size), 0)
+    },
+  }
+
+  Brief { story: the_will().story, shots, assignment }
+}
+
+// Tries every cut that ends with these clips, by the tests that a hand-in has to pass.
+fn can_lead_up_to(brief: Brief, ending: [Clip]) -> Bool {
+  seconds = cut.running_time(ending)
+  if seconds > brief.assignment.longest or not cut.fits(brief, ending) { return false }
+  if ending.any(it => cutting_rules.is_too_short(brief, it)) { return false }
+  if seconds >= brief.assignment.shortest and cutting_rules.are_kept(brief, ending) { return true }
+  for shot in brief.shots {
+    for first in 1..=shot.length {
+      for last in first..=shot.length {
+        // Any clip may be the last. The order of the rest is left out, to keep this quick.
+        if ending.size > 1 and (shot.id, first) < (ending[0].shot_id, ending[0].first) { continue }
+        if can_lead_up_to(brief, [clip(shot.id, first, last)] + ending) { return true }
+      }
+    }
+  }
+
+  false
+}
+
+test "a draft can open just when a search of its cuts finds one to hand in" (seed: u64) {
+  set_time_limit(2m)
+  brief = tight_brief(seed)
+  expect still_needed(brief).is_empty() == can_lead_up_to(brief, [])
+}
+
+test "the tight briefs are often ruled out by the shortest clip, and by the reveal" {
+  var can_open = 0, by_length = 0, by_reveal = 0
+  for seed in 0..200 {
+    brief = tight_brief(u64(seed))
+    unrevealed = Brief {
+      ..brief,
+      assignment: Assignment { ..brief.assignment, the_reveal: :no_clue },
+    }
+
+    can_open += Int(can_be_cut(brief))
+    by_length += Int(not can_be_cut(unrevealed))
+    by_reveal += Int(can_be_cut(unrevealed) and not can_be_cut(brief))
+  }
+
+  expect can_open >= 50 and by_length >= 5 and by_reveal >= 5
 }
