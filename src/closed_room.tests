@@ -10,7 +10,7 @@ import ./bench
 import ./contests
 import ./entries
 import ./main { play }
-import ./sample { dinner, footprints, garage, phone_call, safe, terrace, train, whole }
+import ./sample { dinner, footprints, garage, intercut, phone_call, safe, terrace, train, whole }
 import ./scenes { hand_in, mentor, opened }
 
 with scenarios, test_tabs
@@ -176,5 +176,17 @@ test "an editor with no clips saved has no cutting room, even if they handed in"
       expect tab.texts(css(".contest-links a")) == ["Brief", "Results"]
       expect tab.has_text(css("main"), said) and tab.count(css(".room")) == 0
     }
+  })
+}
+
+test "intercut work is listed with its final shot, and with no clue wrongly cut out" {
+  play(() => {
+    mia = mentor("mia")
+    id = opened(mia, sample.brief())
+    ann = working("ann", id, intercut())
+    mia.send(Server.contests.close(id))
+    tab = room_of(ann, id)
+    expect tab.count(css(".clip")) == 7 and tab.count(css(".clip .badge.primary")) == 2
+    expect tab.count(css(".cell.elsewhere")) == 22 and not tab.is_visible("Cut out")
   })
 }

@@ -13,6 +13,7 @@ import ./contests
 import ./entries
 import ./main { play }
 import ./people { invited }
+import ./sample { flawless, intercut }
 import ./scenes { hand_in, mentor, opened }
 
 with scenarios, test_tabs
@@ -193,5 +194,41 @@ test "a cut is charted and explained with three characters, whose ids aren't in 
     expect tab.texts(css(".legend li")) == ["Cook 48", "Maid 0", "Vicar 35"]
     expect tab.texts(css(".mind .because")) == ["Pantry +33, Pantry +15", "Vestry −4", "Pantry +35"]
     expect tab.texts(css(".suspected .who")) == ["Cook"]
+  })
+}
+
+test "an intercut film is ranked and played in its order, and counts once for each shot" {
+  play(() => {
+    (mia, ann) = (mentor("mia"), joined("ann"))
+    id = opened(mia, sample.brief())
+    hand_in(ann, id, intercut(), "Ashes")
+    hand_in(joined("bo"), id, flawless(), "Blank")
+    mia.send(Server.contests.close(id))
+
+    tab = ann.open_tab("/contests/{id}/cuts")
+    expect column(tab, 1) == ["1", "2"] and column(tab, 3) == ["bo", "ann (you)"]
+    expect tab.is_visible("The garage in 2 of 2 cuts")
+      and tab.is_visible("The morning train in 2 of 2 cuts")
+    tab.click("Figures for The garage")
+    expect tab.texts(css("details[open] li"))
+      == ["Seconds 1–2: 1 cut", "Seconds 3–8: 2 cuts", "Seconds 9–12: 1 cut"]
+
+    tab.click("Ashes")
+    tab.type("Compare with", "Blank (bo)")
+    expect tab.texts(css(".score strong")) == ["85", "100"]
+    expect tab.texts(css(".feature:first-child .band.shots li")) == [
+      "Garage", "Dinner", "Phone call", "Footprints", "Garage", "Morning train", "Morning train",
+    ]
+    for (second, anns, bos) in [
+      (37, "5. The garage · Medium · second 7", "6. The morning train · Close-up · second 2"),
+      (
+        47,
+        "7. The morning train · Close-up · second 5",
+        "6. The morning train · Close-up · second 10",
+      ),
+    ] {
+      tab.type("Playhead", "{second}")
+      expect tab.texts(css(".monitor figcaption")) == [anns, bos]
+    }
   })
 }

@@ -5,8 +5,6 @@ import ../../share/footage { Shot }
 import ./story_parts { Pips }
 
 pub view FootageUse(brief: Brief, cuts: List<List<Clip>>) {
-  live clips = cuts.flat_map(it => copy it)
-
   <section aria-label="How the footage was used">
     <hgroup>
       <h2>"How the footage was used"</h2>
@@ -17,7 +15,7 @@ pub view FootageUse(brief: Brief, cuts: List<List<Clip>>) {
         <ShotUse
           brief={brief}
           shot={shot}
-          uses={@clips.filter(it => it.shot_id == shot.id)}
+          uses={uses_of(shot, cuts)}
           cut_count={cuts.size}
         />
       }
@@ -25,13 +23,24 @@ pub view FootageUse(brief: Brief, cuts: List<List<Clip>>) {
   </section>
 }
 
+// The clips of one shot in one cut.
+type Use = List<Clip>
+
+fn uses_of(shot: Shot, cuts: [List<Clip>]) -> List<Use> {
+  cuts.map(clips => clips.filter(clip => clip.shot_id == shot.id)).filter(it => not it.is_empty())
+}
+
+fn count_keeping(uses: [Use], second: Int) -> Int {
+  uses.count(clips => clips.any(clip => clip.keeps(second)))
+}
+
 // Seconds in a row that the same number of cuts kept.
 data Run { key first: Int, last: Int, kept: Int }
 
-fn runs(shot: Shot, uses: [Clip]) -> List<Run> {
+fn runs(shot: Shot, uses: [Use]) -> List<Run> {
   var found = List<Run>()
   for second in 1..=shot.length {
-    kept = uses.count(clip => clip.keeps(second))
+    kept = count_keeping(uses, second)
     if found.last()?.kept == kept {
       found[found.size - 1].last = second
     } else {
@@ -46,7 +55,7 @@ fn Run.seconds(self) -> Text {
   if @first == @last { "Second {@first}" } else { "Seconds {@first}–{@last}" }
 }
 
-view ShotUse(brief: Brief, shot: Shot, uses: List<Clip>, cut_count: Int) {
+view ShotUse(brief: Brief, shot: Shot, uses: List<Use>, cut_count: Int) {
   <li class="shot-use">
     <p>
       <strong>{shot.title}</strong> " "
@@ -54,7 +63,7 @@ view ShotUse(brief: Brief, shot: Shot, uses: List<Clip>, cut_count: Int) {
     </p>
     <div class="strip" aria-hidden="true">
       for second in 1..=shot.length key second {
-        kept = uses.count(clip => clip.keeps(second))
+        kept = count_keeping(uses, second)
         <span
           class="cell"
           style.--share="{kept * 100 / cut_count}%"
