@@ -338,6 +338,35 @@ test "the chart's dots, shots and playhead are drawn at their seconds" with test
   })
 }
 
+test "the chart's axis has times, each under its second" with test_tabs {
+  play(() => {
+    tab = cutting(slow_cut())
+    tab.resize(1400, 900)
+    plot = tab.bounding_box(css(".plot"))
+    expect tab.texts(css(".times span")) == ["0:05", "0:10", "0:15"]
+    middles = tab.bounding_boxes(css(".times span")).map(it => it.x + it.width / 2.0 - plot.x)
+    expect middles.map(x => (x * 16.0 / plot.width).to_fixed(1)) == ["4.5", "9.5", "14.5"]
+  })
+}
+
+test "a band leaves out a label that has no room, and keeps the name as a tip" with test_tabs {
+  play(() => {
+    // The driver is suspected for the first second only, and the niece for the last two.
+    tab = cutting([clip(garage, 4, 4), clip(hall, 8, 8), clip(study, 1, 6)])
+    tab.resize(1400, 900)
+    expect labels_shown(tab) == [true, true, true, true, true]
+    tab.resize(320, 800)
+    tab.click("Show The viewer")
+    expect labels_shown(tab) == [false, true, false, false, true]
+    expect tab.attribute(css(".suspects li:first-child"), "data-tip") == "The driver"
+    expect tab.attribute(css(".shots li:first-child"), "data-tip") == "Garage, 1 s"
+  })
+}
+
+fn labels_shown(tab: BrowserTab) -> List<Bool> {
+  tab.bounding_boxes(css(".band b")).map(it => it.width > 0.0)
+}
+
 test "each goal and each turn names the shots responsible" with test_tabs {
   play(() => {
     tab = cutting([clip(garage, 4, 5), clip(hall, 7, 8), clip(study, 1, 4)])

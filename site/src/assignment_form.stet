@@ -75,12 +75,14 @@ pub view AssignmentDialog(id: Text, brief: Brief, on.close) {
       <fieldset class="form-rows">
         <legend>"Cutting rules"</legend>
         <div class="form-row">
-          <Field
-            label="Most clips from one shot"
-            inputmode="numeric"
-            value={edit @draft.most_clips}
-            required
-          />
+          <div class="wider">
+            <Field
+              label="Most clips from one shot"
+              inputmode="numeric"
+              value={edit @draft.most_clips}
+              required
+            />
+          </div>
           <Field
             label="Shortest clip (s)"
             inputmode="numeric"

@@ -29,15 +29,22 @@ polygon { fill: var(--who); opacity: 0.1 }
 
 .dot.alibi { background: var(--background) }
 
+.times { position: relative; grid-column: 2; height: 1rem; color: var(--muted-foreground); font-size: 0.7rem; line-height: 1 }
+.times span { position: absolute; translate: -50%; font-variant-numeric: tabular-nums; white-space: nowrap }
+
 .chart > .band { grid-column: 2 }
 .band { display: flex; width: 100%; margin: 0; padding: 0; list-style: none; font-size: 0.7rem }
 .band li { flex-basis: 0; min-width: 0; margin: 0; line-height: 1.35rem }
 
-.band span {
+.band span { container-type: inline-size; display: block; height: 1.35rem; margin-inline: 1px; border-radius: 3px }
+
+/* A label has no width unless there's room for all of it, or for its first few letters and "…". */
+.band b {
+  --needed: calc(0.3rem + min(var(--letters) * 0.75em, 3em));
   display: block;
   overflow: hidden;
-  margin-inline: 1px;
-  border-radius: 3px;
+  max-width: calc((100cqw - var(--needed)) * 1000);
+  font-weight: inherit;
   text-indent: 0.3rem;
   text-overflow: ellipsis;
   white-space: nowrap;

@@ -21,6 +21,12 @@ fn label(name: Str) -> Text {
   "{initial.upper_ascii()}{rest[initial.size..]}"
 }
 
+// The seconds to print along the axis of a film this long. A phone has room for six.
+fn ticks(length: Int) -> List<Int> {
+  step = [1, 2, 5, 10, 15, 30, 60, 120].first_where(it => length / it <= 6) else 180
+  List.filled_by(length / step, i => (i + 1) * step)
+}
+
 // `now` is the playhead, which follows the pointer. The film mustn't be empty.
 pub view Chart(brief: Brief, clips: [Clip], film: Screening, top: Int, now: Int, on.seek: Int) {
   live length = film.beats.size
@@ -50,12 +56,17 @@ pub view Chart(brief: Brief, clips: [Clip], film: Screening, top: Int, now: Int,
         <ClueDot brief={brief} film={film} seen={seen} top={top}/>
       }
     </div>
+    <div class="times" aria-hidden="true">
+      for second in ticks(@length) {
+        <span style.left="{percent(F64(second) - 0.5, @length)}%">{timecode(second)}</span>
+      }
+    </div>
     <SuspectBand brief={brief} film={film}/>
     <ol class="band shots" aria-label="Shots">
       for position, clip in clips key position {
         title = brief.shot_title(clip.shot_id)
         <li style.flex-grow={clip.length()} data-tip="{title}, {clip.length()} s">
-          <span>{label(title)}</span>
+          <span><BandLabel name={title}/></span>
         </li>
       }
     </ol>
@@ -66,14 +77,17 @@ pub view Chart(brief: Brief, clips: [Clip], film: Screening, top: Int, now: Int,
 pub view SuspectBand(brief: Brief, film: Screening) {
   <ol class="band suspects" aria-hidden="true">
     for stretch in film.stretches() {
-      <li style.flex-grow={stretch.last - stretch.first + 1}>
+      <li style.flex-grow={stretch.last - stretch.first + 1} data-tip={stretch.suspect.map(id => brief.name_of(id))}>
         if stretch.suspect is some(id) {
-          <span class="cast-{color_of(brief, id)}">{label(brief.name_of(id))}</span>
+          <span class="cast-{color_of(brief, id)}"><BandLabel name={brief.name_of(id)}/></span>
         }
       </li>
     }
   </ol>
 }
+
+// chart.css leaves this out where there's too little room for it.
+view BandLabel(name: Str) {<b style.--letters={label(name).char_count()}>{label(name)}</b>}
 
 view Lines(brief: Brief, clips: [Clip], film: Screening, top: Int) {
   live length = film.beats.size
