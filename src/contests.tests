@@ -138,3 +138,12 @@ test "the guide says when an alibi is named" with test_tabs {
     expect tab.has_text(css(".guide"), "alibis aside, adds up to 20 or more.")
   })
 }
+
+test "the guide explains the final shot and each cutting rule" with test_tabs {
+  play(() => {
+    tab = joined("ann").open_tab("/guide")
+    expect tab.has_text(css(".guide"), "with any clips of the same shot directly before it.")
+    expect tab.texts(css(".cutting-rules dt"))
+      == ["The most clips from one shot", "The shortest clip", "The reveal"]
+  })
+}

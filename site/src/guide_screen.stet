@@ -34,6 +34,28 @@ view GuideScreen() at "/guide" in Shell {
     <p>
       "The viewer suspects whoever has the most points, as long as that's at least {threshold}, which is the chart's dotted line. A tie leaves them undecided. Anyone under the line is overlooked."
     </p>
+    <h2>"Intercutting, and the final shot"</h2>
+    <p>
+      "To cut away from a shot and come back to it, split its clip, or add more of it from the footage. A shot's clips may go in any order, but no second is shown twice. A split alone changes no suspicion, and nor does it change the score."
+    </p>
+    <p>
+      "The final shot is the last clip, with any clips of the same shot directly before it. That shot's earlier clips count as before the final shot."
+    </p>
+    <h2>"The cutting rules"</h2>
+    <p>"The mentor sets three, which are in the brief."</p>
+    <dl class="aims cutting-rules">
+      <dt>"The most clips from one shot"</dt>
+      <dd>"From 1 to 4. Once a shot has that many, you can't split it or add more of it."</dd>
+      <dt>"The shortest clip"</dt>
+      <dd>
+        "From 1 to 10 seconds. Each clip is measured alone, even if it carries straight on from the one before. A shot that's shorter than this may be used whole."
+      </dd>
+      <dt>"The reveal"</dt>
+      <dd>"One clue, or none, which the final shot must show."</dd>
+    </dl>
+    <p>
+      "Work that has too short a clip, or lacks the reveal, is still saved, charted and scored, but can't be handed in."
+    </p>
     <h2>"The score"</h2>
     <p>"Each goal earns up to 100%, and the score is their average, rounded down."</p>
     <dl class="aims">
@@ -62,7 +84,7 @@ view GuideScreen() at "/guide" in Shell {
     </p>
     <h2>"The contest"</h2>
     <p>
-      "Your work is saved as you go, and only you can see it. To take part, hand in a cut that's within the running time. The mentor can watch that and send you a note, and you can replace it as often as you like. When the mentor closes the contest, every cut is locked and shown to everyone. You can still play what's in your cutting room, but not change it."
+      "Your work is saved as you go, and only you can see it. To take part, hand in a cut that's within the running time and keeps the cutting rules. The mentor can watch that and send you a note, and you can replace it as often as you like. When the mentor closes the contest, every cut is locked and shown to everyone. You can still play what's in your cutting room, but not change it."
     </p>
   </article>
 }
