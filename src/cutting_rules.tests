@@ -276,3 +276,23 @@ test "a shot that's shorter than the shortest clip may be used whole, and only w
     hand_in(ann, opened(mia, six_seconds(2, 3, 4, :clue(2, 0))), [clip(2, 1, 2)])
   })
 }
+
+// slow/old_data.py checks that saved contests get these rules, with the old build's own data.
+test "a contest from before the rules has no splitting or adding, and takes the cuts that it did" {
+  Assignment { goals, shortest, longest, memory, .. } = sample.brief().assignment
+  play(() => {
+    (mia, ann) = (mentor("mia"), joined("ann"))
+    id = opened(mia, Brief {
+      ..sample.brief(),
+      assignment: Assignment { goals, shortest, longest, memory },
+    })
+
+    tab = room_with(ann, id, flashes())
+    expect score_and_time(tab) == ["98", "45 s"] and tab.is_enabled("Hand in")
+    expect tab.count(css(".clip [aria-haspopup], .add-more, .too-short, .rule-checks")) == 0
+    hand_in(ann, id, unrevealing())
+    expect ann.send(Server.entries.mine(id))?.score == 96
+    expect rules_shown(mia.open_tab("/contests/{mia.send(Server.contests.reuse(id))}"))
+      == ["1", "1 s", "None"]
+  })
+}
