@@ -2,7 +2,7 @@ import tasks
 import test_tabs { BrowserTab, css }
 import server/scenarios { TestClient, anonymous, becomes_true, kill, start, wait }
 import ../share/examples {
-  clip, endless_cut, garage, hall, largest_brief, perfect_cut, slow_cut, study,
+  busiest_cut, clip, endless_cut, garage, hall, largest_brief, perfect_cut, slow_cut, study,
 }
 import ./account { joined, signed_in }
 import ./bench
@@ -134,10 +134,11 @@ test "a cut is handed in once, even if the server crashes or its disk fails" {
 
 test "the largest contest takes the longest cut" {
   set_time_limit(2m)
+  clips = each(List.filled_by(30, i => clip(i + 1, 1, 10)), busiest_cut())
   play(() => {
     (mia, ann) = (mentor("mia"), joined("ann"))
     id = opened(mia, largest_brief())
-    hand_in(ann, id, List.filled_by(30, i => clip(i + 1, 1, 10)))
+    hand_in(ann, id, clips)
     expect mia.send(Server.entries.standings(id)).map(it => running_time(it.film.clips)) == [300]
   })
 }
