@@ -232,3 +232,16 @@ test "an intercut film is ranked and played in its order, and counts once for ea
     }
   })
 }
+
+test "a band in the list of cuts gives its tips, and still leads to its film" {
+  play(() => {
+    mia = mentor("mia")
+    tab = mia.open_tab("/contests/{three_cuts(mia).0}/cuts")
+    tab.resize(1400, 900)
+    ending = css("tbody tr:first-child .suspects li:last-child")
+    tab.hover(ending)
+    expect becomes_true(2s, () => tab.texts(css("[role=tooltip]")) == ["The niece"])
+    tab.click(ending)
+    expect tab.texts(css(".credits h2")) == ["Cinders"]
+  })
+}

@@ -14,5 +14,8 @@
 
 a.row-link { color: var(--primary-text); font-weight: 600 }
 
+/* The title's link covers its row, and would keep the pointer from the band's tips. */
+.over-row { position: relative; z-index: 1; display: block; width: 100%; text-decoration: none }
+
 /* A name and an address would push the scores out of sight on one line. */
 .editor { white-space: normal; overflow-wrap: break-word }

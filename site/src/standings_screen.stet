@@ -116,7 +116,9 @@ view StandingsTable(id: Text, brief: Brief, standings: List<Standing>) {
         } else {
           <span class="editor">{row.editor}</span>
         }
-        "clips" => <SuspectBand brief={brief} film={screen(brief, row.clips)}/>
+        "clips" => <a class="over-row" href="/contests/{id}/cuts/{row.editor_id}" tabindex="-1" aria-hidden="true">
+          <SuspectBand brief={brief} film={screen(brief, row.clips)}/>
+        </a>
         "handed_in" => <RelativeTime at={row.handed_in} is_past={true}/>
         "seconds" => "{row.seconds} s"
         "score" => <strong>{row.score}</strong>
