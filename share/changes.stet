@@ -1,6 +1,6 @@
 // The edits that make a cut. The page applies each at once and the server applies it again, so
 // making the same one twice is harmless.
-import ./cut { Clip }
+import ./cut { Clip, are_apart }
 
 // No two clips share a second, so a change names a clip by its shot and its seconds.
 pub type Change =
@@ -16,6 +16,9 @@ pub type Change =
 pub fn Change.apply(self, edit clips: List<Clip>) {
   // No work is lost by accident, however out of date the tab that made the change.
   claim every clip in old clips { clips.has(clip) or @gives_up(clip) }
+
+  // Only replacing the whole cut could show a second twice, which the server then refuses.
+  claim if are_apart(old clips) and self is not :replace(_, _) { are_apart(clips) }
 
   match self {
     :add(clip) => if not clips.any(it => it.overlaps(clip)) { clips.push(clip) }
@@ -53,14 +56,41 @@ fn split(edit clips: List<Clip>, clip: Clip, second: Int) {
 fn move(edit clips: List<Clip>, clip: Clip, before: Clip?) {
   claim is_permutation(clips, old clips)
 
+  // The clip ends up in that place, unless nothing moves, and one that's there already stays.
+  claim clips == old clips or any at in 0..clips.size { is_placed(clips, at, clip, before) }
+  claim if are_apart(old clips) {
+    every at in 0..clips.size {
+      if is_placed(old clips, at, clip, before) { clips == old clips }
+    }
+  }
+
   from = clips.find(clip) else return
   to = if before is some(next) { clips.find(next) else return } else { clips.size }
   _ = clips.remove(from)
   clips.insert(if to > from { to - 1 } else { to }, clip)
 }
 
+spec fn is_placed(clips: [Clip], at: Int, clip: Clip, before: Clip?) -> Bool {
+  clips.get(at) == clip and clips.get(at + 1) == before
+}
+
 pub fn after(clips: [Clip], changes: [Change]) -> List<Clip> {
   var edited: List<Clip> = copy clips
   for change in changes { change.apply(edit edited) }
   edited
+}
+
+pub proof fn twice_is_once(clips: [Clip], change: Change) {
+  require are_apart(clips)
+  claim after(after(clips, [change]), [change]) == after(clips, [change])
+
+  once = after(clips, [change])
+  match change {
+    :add(clip) => prove once.any(it => it.overlaps(clip))
+    :trim(seen, wanted) => prove once == clips or seen == wanted or not once.has(seen)
+    :split(clip, _) => prove once == clips or not once.has(clip)
+    :move(clip, before) => prove are_apart(once)
+    :remove(unwanted) => prove every clip in once { not unwanted.has(clip) }
+    :replace(_, _) => {}
+  }
 }

@@ -66,6 +66,13 @@ pub fn what_fits(brief: Brief) -> Text {
 
 // The longest run of a shot's seconds that no clip keeps, and the earliest of those that tie.
 pub fn longest_unused(shot: Shot, clips: [Clip]) -> Clip? {
+  claim (result is none) == every second in 1..=shot.length { is_used(clips, shot.id, second) }
+  claim if result is some(run) {
+    run.shot_id == shot.id
+      and run.last <= shot.length
+      and every second in run.first..=run.last { not is_used(clips, shot.id, second) }
+  }
+
   var longest: Clip? = none, first = 1
   for second in 1..=shot.length {
     if clips.any(clip => clip.shot_id == shot.id and clip.keeps(second)) {
@@ -76,6 +83,12 @@ pub fn longest_unused(shot: Shot, clips: [Clip]) -> Clip? {
   }
 
   longest
+}
+
+spec fn is_used(clips: [Clip], shot_id: Int, second: Int) -> Bool {
+  any clip in clips {
+    clip.shot_id == shot_id and clip.first <= second <= clip.last
+  }
 }
 
 // The position at which the final shot begins. That's the last clip, with any clips of the same
@@ -127,4 +140,10 @@ pub fn frames(clips: [Clip]) -> List<Frame> {
   }
 
   film
+}
+
+// What a viewer would object to, said of the film and not of its clips.
+pub proof fn no_second_is_shown_twice(brief: Brief, clips: [Clip]) {
+  require fits(brief, clips)
+  claim frames(clips).all_distinct(frame => (frame.shot_id, frame.second))
 }

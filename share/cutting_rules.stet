@@ -5,33 +5,40 @@ import ./cut { Clip, final_shot_start }
 import ./footage { Shot, find_shot }
 
 // The fewest seconds that a clip of this shot may have.
-pub fn shortest_clip_of(brief: Brief, shot: Shot) -> Int { min(brief.assignment.shortest_clip, shot.length) }
+pub fn shortest_clip_of(brief: Brief, shot: Shot) -> Int {
+  min(brief.assignment.shortest_clip, shot.length)
+}
 
 pub fn is_too_short(brief: Brief, clip: Clip) -> Bool {
   // A clip is measured alone, and one that's under the limit has to be the whole of its shot.
   claim if find_shot(brief.shots, clip.shot_id) is some(shot) and clip.last <= shot.length {
-    result == (clip.last - clip.first + 1 < brief.assignment.shortest_clip and (clip.first, clip.last) != (1, shot.length))
+    result
+      == (clip.last - clip.first + 1 < brief.assignment.shortest_clip
+        and (clip.first, clip.last) != (1, shot.length))
   }
 
-  find_shot(brief.shots, clip.shot_id) is some(shot) and clip.length() < shortest_clip_of(brief, shot)
+  find_shot(brief.shots, clip.shot_id) is some(shot)
+    and clip.length() < shortest_clip_of(brief, shot)
 }
 
 // This is true of any cut if there's no reveal.
 pub fn shows_reveal(brief: Brief, clips: [Clip]) -> Bool {
   // Some clip has the reveal's second, and the film never cuts away to another shot after that.
-  claim result == if brief.find_reveal() is some((shot, clue)) {
-    any position, clip in clips {
-      clip.first <= clue.second <= clip.last
-        and every later in position..clips.size { clips[later].shot_id == shot.id }
+  claim result
+    == if brief.find_reveal() is some((shot, clue)) {
+      any position, clip in clips {
+        clip.first <= clue.second <= clip.last
+          and every later in position..clips.size { clips[later].shot_id == shot.id }
+      }
     }
-  }
 
   (shot, clue) = brief.find_reveal() else return true
   clips[final_shot_start(clips)..].any(clip => clip.shot_id == shot.id and clip.keeps(clue.second))
 }
 
 pub fn are_kept(brief: Brief, clips: [Clip]) -> Bool {
-  claim result == (shows_reveal(brief, clips) and every clip in clips { not is_too_short(brief, clip) })
+  claim result
+    == (shows_reveal(brief, clips) and every clip in clips { not is_too_short(brief, clip) })
 
   short_clips(brief, clips) is none and shows_reveal(brief, clips)
 }

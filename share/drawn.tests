@@ -41,7 +41,12 @@ fn cut_of(edit rng: Rng, shots: [Shot]) -> List<Clip> {
     for _ in 0..one_of(edit rng, [1, 2, 4]) {
       if from > chosen.length { break }
       first = if rng.below(2) == 0 { from } else { from + rng.below(chosen.length - from + 1) }
-      last = if rng.below(3) == 0 { chosen.length } else { first + rng.below(chosen.length - first + 1) }
+      last = if rng.below(3) == 0 {
+        chosen.length
+      } else {
+        first + rng.below(chosen.length - first + 1)
+      }
+
       clips.push(Clip { shot_id: chosen.id, first, last })
       from = last + 1
     }

@@ -8,7 +8,12 @@ import ./viewer { Memory, Sighting }
 pub data Beat { at: Int, frame: Frame, levels: List<Int>, suspect: Int? }
 
 // The clips from the position `final_shot_start` on are the final shot.
-pub data Screening { sightings: List<Sighting>, beats: List<Beat>, memory: Memory, final_shot_start: Size }
+pub data Screening {
+  sightings: List<Sighting>,
+  beats: List<Beat>,
+  memory: Memory,
+  final_shot_start: Size,
+}
 
 pub fn screen(brief: Brief, clips: [Clip]) -> Screening {
   claim result.beats.size == cut.running_time(clips)

@@ -46,11 +46,24 @@ pub fn sightings(shots: [Shot], clips: [Clip]) -> List<Sighting> {
     }
   }
 
+  // What's left of them adds up clip by clip, which is why a split changes nothing (splits.stet).
+  claim every tally: Tally { tally.total(result) == tally.of_cut(shots, clips) }
+
   var learned = List<Sighting>()
   for position, clip in clips {
+    invariant every tally: Tally {
+      tally.total(learned) == tally.of_cut(shots, clips[..position])
+    }
+
     shot = find_shot(shots, clip.shot_id) else continue
     elapsed = running_time(clips[..position])
-    for clue in shot.clues {
+    for index, clue in shot.clues {
+      invariant every tally: Tally {
+        tally.total(learned)
+          == tally.of_cut(shots, clips[..position])
+            + tally.of_clues(shot.clues[..index], clip, elapsed)
+      }
+
       if not clip.keeps(clue.second) { continue }
       at = elapsed + clue.second - clip.first + 1
       learned.push(Sighting { at, position, shot_id: shot.id, clue })
@@ -58,6 +71,41 @@ pub fn sightings(shots: [Shot], clips: [Clip]) -> List<Sighting> {
   }
 
   learned
+}
+
+// One character's points in the film's second `now`.
+pub data Tally { character_id: Int, now: Int, memory: Memory }
+
+// What a clue that was seen in the second `at` adds to them.
+pub spec fn Tally.of_clue(self, clue: Clue, at: Int) -> Int {
+  age = @now - at
+  if clue.character_id == @character_id and 0 <= age < @memory {
+    clue.strength.points * (@memory - age) / @memory
+  } else {
+    0
+  }
+}
+
+pub spec fn Tally.total(self, learned: [Sighting]) -> Int {
+  learned.sum(seen => @of_clue(seen.clue, seen.at))
+}
+
+// The clip begins after `elapsed` seconds of the film.
+pub spec fn Tally.of_clues(self, clues: [Clue], clip: Clip, elapsed: Int) -> Int {
+  clues.sum(clue => if clip.first <= clue.second <= clip.last {
+    @of_clue(clue, elapsed + clue.second - clip.first + 1)
+  } else {
+    0
+  })
+}
+
+pub spec fn Tally.of_cut(self, shots: [Shot], clips: [Clip]) -> Int {
+  decreases clips.size
+
+  clip = clips.last() else return 0
+  earlier = clips[..clips.size - 1]
+  shot = find_shot(shots, clip.shot_id) else return @of_cut(shots, earlier)
+  @of_cut(shots, earlier) + @of_clues(shot.clues, clip, earlier.sum(it => it.length()))
 }
 
 // So no editor can make a clue count twice, in any cut that may be handed in. review.stet sees to
@@ -68,14 +116,25 @@ pub proof fn no_clue_counts_twice(shots: [Shot], clips: [Clip], shot_id: Int, cl
   claim sightings(shots, clips).count(seen => seen.shot_id == shot_id and seen.clue.id == clue_id)
     <= 1
 
-  // The shot has at most one position, so its sightings are that position's.
+  // At most one clip keeps the clue's second, so the clue's sightings are that clip's.
   learned = sightings(shots, clips)
-  position = clips.find_where(clip => clip.shot_id == shot_id) else return
-  prove every other, clip in clips { clip.shot_id != shot_id or other == position }
+  first =
+    learned.first_where(seen => seen.shot_id == shot_id and seen.clue.id == clue_id) else return
+  prove every seen in learned {
+    if seen.shot_id == shot_id and seen.clue.id == clue_id {
+      seen.clue == first.clue and seen.position == first.position
+    }
+  }
+
+  shot = find_shot(shots, shot_id) else return
+  prove shot.clues.count(clue => clue.id == clue_id) <= 1
+  clip = clips[first.position]
+  prove shot.clues.count(clue => clue.id == clue_id and clip.first <= clue.second <= clip.last) <= 1
+  prove learned.count(seen => seen.position == first.position and seen.clue.id == clue_id) <= 1
   count_same(
     learned,
     seen => seen.shot_id == shot_id and seen.clue.id == clue_id,
-    seen => seen.position == position and seen.clue.id == clue_id,
+    seen => seen.position == first.position and seen.clue.id == clue_id,
   )
 }
 

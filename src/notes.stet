@@ -42,9 +42,7 @@ export mutation save(
 
   contest = access.own_contest(db, user, id)
   if not db.entries.has((id, editor_id)) { fail calls.not_found("That cut has been withdrawn.") }
-  if not fits(contest.brief, watched) {
-    fail calls.invalid("That isn't a cut of this footage.")
-  }
+  if not fits(contest.brief, watched) { fail calls.invalid("That isn't a cut of this footage.") }
 
   text = change.over(shown(db, user, id, editor_id).text)
   if text.is_blank() {

@@ -27,8 +27,14 @@ pub fn intercut() -> List<Clip> {
 // This runs for 45 s and scores 98, but has three clips of one second.
 pub fn flashes() -> List<Clip> {
   [
-    clip(garage, 3, 3), whole(arrival), whole(glove_box), clip(dinner, 9, 9), clip(phone_call, 1, 8),
-    whole(safe), clip(footprints, 2, 2), whole(train),
+    clip(garage, 3, 3),
+    whole(arrival),
+    whole(glove_box),
+    clip(dinner, 9, 9),
+    clip(phone_call, 1, 8),
+    whole(safe),
+    clip(footprints, 2, 2),
+    whole(train),
   ]
 }
 

@@ -155,6 +155,16 @@ pub State is saved_state.Stored {
     kept_is_sound = checks.keeps_rule("the parts of a brief agree with one another", is_sound)
     proved require kept_is_sound
 
+    is_work_sound = after.benches.all_changes(before.benches, ((id, _), _, bench) => {
+      stored = bench else return true
+      after.contests.get(id) is some(contest)
+        and stored.read(private_rows.read_as(stored.owner)) is some(work)
+        and fits(contest.brief, work.clips)
+    })
+
+    kept_is_work_sound = checks.keeps_rule("work in progress fits its brief", is_work_sound)
+    proved require kept_is_work_sound
+
     // A score is saved, while its chart and marks are worked out afresh. So this also stops a
     // version whose viewer would give any saved cut another score.
     are_fair = after.entries.all_changes(before.entries, ((id, _), _, entry) => {

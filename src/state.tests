@@ -77,6 +77,13 @@ test "only its editor changes work in progress, until the close" {
   expect not is_allowed(each("bo", "mia"), stage, db => db.benches.remove(key))
 }
 
+test "work in progress fits its brief" {
+  key: EditorKey = ("1", "ann")
+  for clips in [slow_cut() + [clip(garage, 1, 1)], [clip(garage, 1, 11)], [clip(9, 1, 9)]] {
+    expect not is_allowed("ann", :open, db => db.benches.put(key, Private("ann", Bench { clips })))
+  }
+}
+
 test "only its editor changes a cut, and a mentor can't enter" {
   expect is_allowed("max", :open, db => enter(edit db, "max", perfect_cut(), 100))
   expect not is_allowed("mia", :open, db => enter(edit db, "mia", perfect_cut(), 100))

@@ -77,7 +77,10 @@ pub view Chart(brief: Brief, clips: [Clip], film: Screening, top: Int, now: Int,
 pub view SuspectBand(brief: Brief, film: Screening) {
   <ol class="band suspects" aria-hidden="true">
     for stretch in film.stretches() {
-      <li style.flex-grow={stretch.last - stretch.first + 1} data-tip={stretch.suspect.map(id => brief.name_of(id))}>
+      <li
+        style.flex-grow={stretch.last - stretch.first + 1}
+        data-tip={stretch.suspect.map(id => brief.name_of(id))}
+      >
         if stretch.suspect is some(id) {
           <span class="cast-{color_of(brief, id)}"><BandLabel name={brief.name_of(id)}/></span>
         }
@@ -87,7 +90,9 @@ pub view SuspectBand(brief: Brief, film: Screening) {
 }
 
 // chart.css leaves this out where there's too little room for it.
-view BandLabel(name: Str) {<b style.--letters={label(name).char_count()}>{label(name)}</b>}
+view BandLabel(name: Str) {
+  <b style.--letters={label(name).char_count()}>{label(name)}</b>
+}
 
 view Lines(brief: Brief, clips: [Clip], film: Screening, top: Int) {
   live length = film.beats.size

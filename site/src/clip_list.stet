@@ -114,7 +114,12 @@ view ClipCard(
 }
 
 view SplitMenu(clip: Clip, name: Str, on.split: Int) {
-  <menus.Menu class="ghost icon small" aria-label="Split {name}" data-tip="Split" disabled={clip.first == clip.last}>
+  <menus.Menu
+    class="ghost icon small"
+    aria-label="Split {name}"
+    data-tip="Split"
+    disabled={clip.first == clip.last}
+  >
     view label() { <Icon name={icons.scissors}/> }
     for second in clip.first..clip.last key second {
       <menus.MenuItem on.click={on.split(second)}>"Split after second {second}"</menus.MenuItem>
@@ -175,7 +180,8 @@ view Trimmer(shot: Shot, clip: Clip, others: [Clip], name: Str, on.preview: Clip
   fn trimmed() -> Clip {
     before = others.filter(it => it.last < clip.first).map(it => it.last).max() else 0
     after = others.filter(it => it.first > clip.last).map(it => it.first).min() else shot.length + 1
-    (first, last) = (@range.low.clamp(before + 1, after - 1), @range.high.clamp(before + 1, after - 1))
+    (first, last) =
+      (@range.low.clamp(before + 1, after - 1), @range.high.clamp(before + 1, after - 1))
     @range = Range { low: first, high: last }
     Clip { shot_id: shot.id, first, last }
   }

@@ -112,7 +112,13 @@ pub view CuttingRoom(
     <section class="pane sequence" aria-label="Your cut" tabindex="-1">
       <h2>"Your cut"</h2>
       advice()
-      <ClipList brief={brief} clips={clips} shown={@shown} on.edit={make(value)} on.preview={preview(value)}/>
+      <ClipList
+        brief={brief}
+        clips={clips}
+        shown={@shown}
+        on.edit={make(value)}
+        on.preview={preview(value)}
+      />
     </section>
     <section class="pane viewer" aria-label="The viewer">
       <h2>"The viewer's suspicions"</h2>
@@ -166,7 +172,9 @@ view Bin(brief: Brief, clips: [Clip], on.edit: Change) {
       is_used = not used.is_empty()
       <ShotCard brief={brief} shot={shot} class.used={is_used}>
         view footer() {
-          if is_used and used.size < brief.assignment.most_clips and longest_unused(shot, used) is some(more) {
+          if is_used
+              and used.size < brief.assignment.most_clips
+              and longest_unused(shot, used) is some(more) {
             <button
               class="small add-more"
               aria-label="Add more of {shot.title}"
@@ -243,7 +251,13 @@ view RuleChecks(brief: Brief, clips: [Clip]) {
       if @has_reveal {
         is_shown = cutting_rules.shows_reveal(brief, clips)
         <RuleCheck is_kept={is_shown}>
-          {if is_shown { "The final shot shows the reveal." } else { cutting_rules.reveal_is_missing }}
+          {
+            if is_shown {
+              "The final shot shows the reveal."
+            } else {
+              cutting_rules.reveal_is_missing
+            }
+          }
         </RuleCheck>
       }
     </div>

@@ -86,7 +86,8 @@ fn those_that_fit(brief: Brief, clips: [Clip]) -> List<Clip> {
   if cut.fits(brief, clips) { return copy clips }
   var kept = List<Clip>()
   for clip in clips {
-    if cut.fits(brief, kept + [clip]) { kept.push(clip) }
+    kept.push(clip)
+    if not cut.fits(brief, kept) { _ = kept.pop() }
   }
 
   kept

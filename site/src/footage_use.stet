@@ -12,12 +12,7 @@ pub view FootageUse(brief: Brief, cuts: List<List<Clip>>) {
     </hgroup>
     <ul class="tiles">
       for shot in brief.shots {
-        <ShotUse
-          brief={brief}
-          shot={shot}
-          uses={uses_of(shot, cuts)}
-          cut_count={cuts.size}
-        />
+        <ShotUse brief={brief} shot={shot} uses={uses_of(shot, cuts)} cut_count={cuts.size}/>
       }
     </ul>
   </section>

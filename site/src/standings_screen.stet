@@ -116,7 +116,12 @@ view StandingsTable(id: Text, brief: Brief, standings: List<Standing>) {
         } else {
           <span class="editor">{row.editor}</span>
         }
-        "clips" => <a class="over-row" href="/contests/{id}/cuts/{row.editor_id}" tabindex="-1" aria-hidden="true">
+        "clips" => <a
+          class="over-row"
+          href="/contests/{id}/cuts/{row.editor_id}"
+          tabindex="-1"
+          aria-label="Watch {row.title}"
+        >
           <SuspectBand brief={brief} film={screen(brief, row.clips)}/>
         </a>
         "handed_in" => <RelativeTime at={row.handed_in} is_past={true}/>

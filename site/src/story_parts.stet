@@ -60,7 +60,12 @@ pub view Pips(brief: Brief, shot: Shot, second: Int) {
 pub view ClueList(brief: Brief, shot: Shot, kept: Clip? = none, others: [Clip] = []) {
   <ul class="clues">
     for clue in shot.clues.sorted_by(it => it.second) {
-      <ClueLine brief={brief} clue={clue} is_reveal={brief.assignment.the_reveal == :clue(shot.id, clue.id)} its_fate={fate(clue.second, kept, others)}/>
+      <ClueLine
+        brief={brief}
+        clue={clue}
+        is_reveal={brief.assignment.the_reveal == :clue(shot.id, clue.id)}
+        its_fate={fate(clue.second, kept, others)}
+      />
     }
   </ul>
 }
