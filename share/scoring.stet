@@ -160,7 +160,7 @@ spec fn is_before_final_shot(film: Screening, position: Int) -> Bool {
   position < film.final_shot_start
 }
 
-spec fn judged_beats(film: Screening, aim: Aim) -> [Beat] {
+pub spec fn judged_beats(film: Screening, aim: Aim) -> [Beat] {
   if aim is :unmask | :clear {
     if film.beats.last() is some(last) { [last] } else { [] }
   } else {
@@ -168,13 +168,13 @@ spec fn judged_beats(film: Screening, aim: Aim) -> [Beat] {
   }
 }
 
-spec fn is_overlooked(brief: Brief, beat: Beat, character_id: Int) -> Bool {
+pub spec fn is_overlooked(brief: Brief, beat: Beat, character_id: Int) -> Bool {
   brief.billing(character_id) is some(billing)
     and beat.levels.get(billing) is some(level)
     and level < threshold
 }
 
-spec fn is_marked_rightly(brief: Brief, film: Screening, mark: Mark) -> Bool {
+pub spec fn is_marked_rightly(brief: Brief, film: Screening, mark: Mark) -> Bool {
   (id, beats) = (mark.goal.character_id, judged_beats(film, mark.goal.aim))
   match mark.goal.aim {
     :mislead | :unmask =>

@@ -1,7 +1,7 @@
 // What the viewer makes of a whole cut, second by second, and which shots are responsible.
 import ./brief { Brief }
 import ./cut { Clip, Frame, frames }
-import ./viewer { Memory, Sighting }
+import ./viewer { Memory, Sighting, Tally }
 
 // The viewer's mind in the film's second `at`. `levels` is in the cast's order, and `suspect` is a
 // character's id.
@@ -17,6 +17,7 @@ pub data Screening {
 
 pub fn screen(brief: Brief, clips: [Clip]) -> Screening {
   claim result.beats.size == cut.running_time(clips)
+  claim viewer.sightings(brief.shots, clips) returns _
   claim result.sightings == viewer.sightings(brief.shots, clips)
   claim result.memory == brief.assignment.memory
   claim result.final_shot_start == cut.final_shot_start(clips)
@@ -26,6 +27,14 @@ pub fn screen(brief: Brief, clips: [Clip]) -> Screening {
     result.beats[index].levels == brief.story.cast.map(character => {
       viewer.suspicion(result.sightings, character.id, index + 1, brief.assignment.memory)
     })
+  }
+
+  // The same again, in the terms that splits.stet follows.
+  claim every index, beat in result.beats {
+    every billing, character in brief.story.cast {
+      tally = Tally { character_id: character.id, now: index + 1, memory: brief.assignment.memory }
+      beat.levels[billing] == max(tally.total(result.sightings), 0)
+    }
   }
 
   // Each beat is the next second of the film.

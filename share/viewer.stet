@@ -55,6 +55,9 @@ pub fn sightings(shots: [Shot], clips: [Clip]) -> List<Sighting> {
       tally.total(learned) == tally.of_cut(shots, clips[..position])
     }
 
+    invariant every seen in learned { seen.position < position }
+    invariant every done in 0..position { are_learned_once(shots, clips[done], done, learned) }
+
     shot = find_shot(shots, clip.shot_id) else continue
     elapsed = running_time(clips[..position])
     for index, clue in shot.clues {
@@ -64,6 +67,10 @@ pub fn sightings(shots: [Shot], clips: [Clip]) -> List<Sighting> {
             + tally.of_clues(shot.clues[..index], clip, elapsed)
       }
 
+      invariant every seen in learned { seen.position <= position }
+      invariant every done in 0..position { are_learned_once(shots, clips[done], done, learned) }
+      invariant are_counted(shot.clues[..index], clip, position, learned)
+
       if not clip.keeps(clue.second) { continue }
       at = elapsed + clue.second - clip.first + 1
       learned.push(Sighting { at, position, shot_id: shot.id, clue })
@@ -71,6 +78,19 @@ pub fn sightings(shots: [Shot], clips: [Clip]) -> List<Sighting> {
   }
 
   learned
+}
+
+spec fn are_learned_once(shots: [Shot], clip: Clip, position: Int, learned: [Sighting]) -> Bool {
+  if find_shot(shots, clip.shot_id) is some(shot) {
+    are_counted(shot.clues, clip, position, learned)
+  }
+}
+
+spec fn are_counted(clues: [Clue], clip: Clip, position: Int, learned: [Sighting]) -> Bool {
+  every clue_id: Int {
+    learned.count(seen => seen.position == position and seen.clue.id == clue_id)
+      == clues.count(clue => clue.id == clue_id and clip.first <= clue.second <= clip.last)
+  }
 }
 
 // One character's points in the film's second `now`.
@@ -160,6 +180,9 @@ pub fn suspicion(learned: [Sighting], character_id: Int, now: Int, memory: Memor
   // It's what's left of all the character's clues, and never less than zero.
   spec own = learned.filter(seen => seen.clue.character_id == character_id)
   claim result == max(own.sum(seen => seen.pull(now, memory)), 0)
+
+  // That's the tally that splits.stet follows.
+  claim result == max(Tally { character_id, now, memory }.total(learned), 0)
 
   // A clue doesn't go unnoticed. Only an alibi can take anything from one that has just been seen.
   claim if every seen in own { seen.clue.strength != :alibi } {

@@ -13,6 +13,7 @@ import server/http
 import server/members
 import server/private_rows
 import server/saved_state
+import ../share/splits  // so that its proof is checked
 import ./access
 import ./people
 import ./privacy
