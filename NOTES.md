@@ -56,6 +56,7 @@ The contest:
 - Equal scores share a place, and are listed in the order that they were last handed in.
 - The figures for the footage's use count a cut once for each shot, however many clips it has of it.
 - The lists of shots that helped, hurt or caused a turn name each once. The figures beside a character's suspicion are one for each clue, so they may repeat a shot.
+- A clue's subtitle stays through a split, and ends at a cut to another shot.
 - The chart has times along its axis. Its bands leave out a label that has no room for its first few letters, and each has the full name as a tip.
 - "Until the final shot" is a share of the seconds before that shot, however few.
 - A film of one shot earns nothing for a goal about what comes before the final shot.

@@ -1,6 +1,6 @@
 # Same Footage, Different Film
 
-An editing contest. A mentor describes shots in words, notes the second at which each reveals a clue, and sets an assignment such as "viewers suspect the driver until the final shot". Trainees choose, order and trim those shots, while a simulated viewer's suspicions are charted, traced to the shots responsible and scored. When the mentor closes the contest, the cuts are locked and ranked, and anyone can play two side by side. Editors can still watch what's in their own cutting room.
+An editing contest. A mentor describes shots in words, notes the second at which each reveals a clue, and sets an assignment such as "viewers suspect the driver until the final shot". Its cutting rules give the most clips from one shot, the shortest clip, and a reveal that the final shot must show. Trainees choose, order, trim, split and intercut those shots, while a simulated viewer's suspicions are charted, traced to the shots responsible and scored. When the mentor closes the contest, the cuts are locked and ranked, and anyone can play two side by side. Editors can still watch what's in their own cutting room.
 
     ADMIN_EMAIL=you@example.com ADMIN_PASSWORD=a-long-password stet run --watch
 
@@ -15,6 +15,9 @@ Mentors and admins are trusted. A mentor watches their contest's cuts before the
 
 The film and its score:
 - Running time is the sum of the kept seconds. The film shows just those, once each and in order.
+- No cut that fits its brief shows a second of footage twice, or has more clips from a shot than the brief allows.
+- The final shot is the last clip, with any clips of the same shot directly before it.
+- A split alone changes no running time, suspicion or score.
 - The viewer learns a clue exactly when its second survives the trim, and at the moment that it's shown. In a cut that can be handed in, no clue counts twice.
 - A clue fades evenly, and a character's suspicion is what's left of their clues, or zero. Nobody has any without a clue against them that has been seen and hasn't yet faded.
 - In each second, the suspect is whoever has reached the line and is ahead of everyone else. The proofs take the line, and each kind of clue's points, from the code, so those figures are only tested.
@@ -23,15 +26,17 @@ The film and its score:
 
 The contest, for every mutation, including any that's added later:
 - Only a mentor sets a contest, and only its own mentor changes it or writes its notes.
-- A saved brief's ids are distinct, and its clues and goals agree with its cast and shots.
+- A saved brief's ids are distinct, and its clues, goals and reveal agree with its cast and shots.
 - No brief changes once its contest is open, no cut changes once it's closed, and it never reopens.
 - Only its editor changes a cut or work in progress, and only until the close. A mentor can't enter their own contest.
-- A cut that's handed in uses each shot at most once, is within the running time, and has the viewer's score.
+- Saved work and cuts that are handed in both fit their brief, so neither has a second twice or too many clips from a shot.
+- A cut that's handed in is within the running time, and has the viewer's score. Each of its clips is long enough or is a whole shot, and its final shot shows the reveal, if there is one.
 
 The contest, for the code that there is today:
 - The list has every open or closed contest and the user's own drafts, and nothing else.
 - A hand-in that's accepted saves the cut that was sent, and a mentor can close their open contest. That other valid writes are accepted is only tested.
-- An edit that's accepted is made to the editor's saved work, and only drops or retrims a clip that it names, or that was in the cut that it replaces. That it has the effect that was meant is only tested.
+- An edit that's accepted is made to the editor's saved work, and only drops, trims or splits a clip that it names by its very seconds, or that was in the cut that it replaces. Making an edit twice in a row is the same as making it once. That it has the effect that was meant, and keeps the other clips in order, is only tested.
+- The run that's offered as more of a shot has only unused seconds, and there's one if any second is unused. That it's the longest, and the earliest of those, is only tested.
 - The mentor always gets the results, and everyone does after the close. They have every cut once, as it was saved, and best first. Equal scores share a place, and are in the order that they were handed in.
 
 Accounts, for every route, including any that's added later:
@@ -44,20 +49,20 @@ What's private:
 - Saving work, a cut or a note changes no other table. Nothing proves that the other mutations don't publish a secret that their own caller may see, as a mentor may a cut.
 
 ## What's checked as it runs
-- When a new version first starts, it checks every saved brief, and scores every saved cut again. It won't start if a score differs. slow/new_viewer.py tests that it refuses, with two real builds. The gate doesn't run that.
+- When a new version first starts, it checks every saved brief and all saved work, and scores every saved cut again. It won't start if a score differs. slow/new_viewer.py tests that it refuses, with two real builds. The gate doesn't run that.
 - Only a mentor can set someone else's name. That's checked at every save.
 
 ## What's only tested
 - The figures for the line and the clues, the shots that are named for each goal, and the turns. The whole viewer and the scoring are compared with a plain model on drawn briefs, and with answers that were worked out by hand.
-- That a closed contest's charts and marks stay the same from one version to the next. share/archive.txt records one contest's.
+- That a closed contest's charts and marks stay the same from one version to the next. share/archive.txt records one contest's. slow/old_data.py opens data that was saved before there were cutting rules, with two real builds. The gate doesn't run that.
 - That the whole server keeps those secrets, and email addresses. Scenes are played with and without each, and outsiders' replies to the reads and writes are compared. One scene checks that a rival's open page is sent nothing when a hidden cut changes.
-- That contradictory goals and repeated names are refused, and when a draft is ready to open.
+- That contradictory goals and repeated names are refused, and when a draft is ready to open. Whether any cut could keep its rules and running time is compared with a search through the cuts of small briefs.
 - The rest of accounts, everything on the page, and what happens in races, lost replies, crashes and restarts.
 
 Run the tests with `stet test`. Some need Chromium, and `--scripts` also opens the built server in it.
 
 ## The code
-- share/ has the footage, the viewer and the scoring. The page runs them as someone edits, and the server runs them to score.
+- share/ has the footage, the edits, the cutting rules, the viewer and the scoring. The page runs them as someone edits, and the server runs them to score.
 - src/ is the server. Start with state.stet, for the data and its rules, and access.stet, for who may see and do what.
 - site/ is the page, which starts in site/src/app.stet.
 
