@@ -26,7 +26,7 @@ pub view HandIn(id: Text, brief: Brief, clips: List<Clip>, film: Film?, on.resto
   var is_asking = false
 
   <p class="status entry-status" class.success={@is_current} class.warning={not @is_current}>
-    <span>{status(film, clips)}</span>
+    <span data-tip={status(film, clips)}>{status(film, clips)}</span>
   </p>
   <button class.primary={not @is_current} disabled={not @may_hand_in} on.click={@is_asking = true}>
     if @is_current { "Rename" } else { "Hand in" }
