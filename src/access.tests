@@ -4,6 +4,8 @@ import server/scenarios { TestClient, anonymous }
 import server/two_worlds
 import ../share/examples { endless_cut, perfect_cut, slow_cut, the_will }
 import ../share/brief { Story }
+import ../share/changes { Change }
+import ../share/cut { Clip }
 import ../share/footage { Shot }
 import ./bench
 import ./contests
@@ -192,7 +194,16 @@ fn run_contest(name: Str, teacher: TestClient, trainee: TestClient, trainee_id: 
   teacher.send(Server.setup.remove_shot(draft, Seen.of(brief.shots[1])))
 
   id = opened(teacher)
-  trainee.send(Server.bench.apply(id, :replace([], perfect_cut())))
+  [first, second, ..] = perfect_cut() else panic("it has three clips")
+  edits: List<Change> = [
+    :replace([], [first]),
+    :add(second),
+    :move(second, first),
+    :trim(second, Clip { ..second, last: 1 }),
+    :split(second, 1),
+    :remove([first]),
+  ]
+  for change in edits { trainee.send(Server.bench.apply(id, change)) }
   hand_in(trainee, id, perfect_cut())
   trainee.send(Server.entries.withdraw(id, Seen.of(trainee.send(Server.entries.mine(id)))))
   hand_in(trainee, id, slow_cut(), "Film of {name}")
