@@ -16,6 +16,14 @@ pub type Shots = List<Shot> where it.size <= 30, "A contest can have up to 30 sh
 
 pub data Brief { story: Story, shots: Shots = [], assignment: Assignment = Assignment {} }
 
+pub fn Brief.is_same_exercise(self, other: Brief) -> Bool {
+  // Only the title and the premise may differ, so a field that's added later has to be compared.
+  spec retold = Story { ..@story, title: other.story.title, premise: other.story.premise }
+  claim result == (other == Brief { ..self, story: retold })
+
+  @assignment == other.assignment and @story.cast == other.story.cast and @shots == other.shots
+}
+
 // The character's position in the cast, which also chooses their color.
 pub fn Brief.billing(self, character_id: Int) -> Size? {
   claim if result is some(billing) {

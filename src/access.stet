@@ -167,9 +167,9 @@ pub fn entry(db: State, user: User, id: Str, editor_id: Str) -> Entry? {
       and (user.id == row.owner or user.id == held.mentor_id or held.stage == :closed))
   claim if result is some(found) { is_saved(db, id, editor_id, found) }
 
-  saved = try db.contests.get(id)
+  may_watch = try db.contests.read(id, saved => may_watch_all(user, saved))
   stored = try db.entries.get((id, editor_id))
-  if stored.owner != user.id and not may_watch_all(user, saved) { return none }
+  if stored.owner != user.id and not may_watch { return none }
   stored.read(private_rows.read_as(stored.owner))
 }
 

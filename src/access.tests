@@ -40,6 +40,10 @@ test "each route keeps users apart" with scenarios {
     :shared_input("/_calls/entries/withdraw", "id"),
     :shared_input("/_calls/notes/mine", "id"),
     :shared_input("/_calls/notes/about", "id"),
+
+    // Anyone's cut may be a record once its contest has closed. A test below covers the time
+    // before.
+    :shared("/_calls/records/to_beat"),
   ])
 }
 
@@ -80,6 +84,7 @@ test "until the close, no rival can tell what's in a cut, or its score" with sce
   two_worlds.run(play, worlds => {
     (id, ann, bo, admin) = (opened(mentor("mia")), joined("ann"), joined("bo"), signed_in("admin"))
     hand_in(bo, id, slow_cut())
+    _ = opened(admin)  // This is on the same exercise, so its record could give the cut away.
     _ = worlds.secretly_either(
       owner: ann,
       outsiders: [copy bo, copy admin, anonymous()],

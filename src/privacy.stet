@@ -14,6 +14,7 @@ import ./bench
 import ./contests { ListedContest, ShownContest }
 import ./entries { Film, Standing }
 import ./notes { ShownNote }
+import ./records
 import ./setup
 import ./state { Bench, Contest, EditorKey, Entry, Note, State }
 
@@ -185,6 +186,33 @@ fn no_refusal_tells(edit db: State, user: User, secret: Secret, id: Text) -> Pro
   secret.save(edit db)
   after = outcome(() => entries.standings(user, db, id))
   prove before is :refused(_) and after is :refused(_)
+  proof_only(identical(before, after))
+}
+
+pub fn no_record_tells(edit db: State, user: User, secret: Secret, id: Text) -> Proof
+    fails nothing {
+  claim result
+
+  if not secret.is_kept_from(user, db) { return proof_only(true) }
+  was = copy db
+  before = outcome(() => records.to_beat(user, db, id))
+  secret.save(edit db)
+
+  // The same cuts are in the running, so the same one is the best.
+  if was.contests.get(id) is some(contest) and not is_hidden_draft(contest, user) {
+    prove identical(db.contests.row(id), some(contest)) and identical(was.names, db.names)
+    prove every key: EditorKey {
+      identical(records.contender(was, user, id, key), records.contender(db, user, id, key))
+    } by {
+      cases secret
+    }
+
+    best = records.best_cut(was, user, id, contest.brief)
+    new_best = records.best_cut(db, user, id, contest.brief)
+    prove identical(best, new_best)
+  }
+
+  after = outcome(() => records.to_beat(user, db, id))
   proof_only(identical(before, after))
 }
 

@@ -10,6 +10,7 @@ test "each export about contests has a proof that it keeps the secrets" with sce
       contests/one contests/open contests/reuse
       entries/addresses entries/hand_in entries/mine entries/standings entries/withdraw
       notes/about notes/mine notes/save
+      records/to_beat
       setup/add_shot setup/remove_shot setup/save_assignment setup/save_shot setup/save_story
       """
 

@@ -8,6 +8,7 @@ import ./contests
 import ./entries
 import ./notes
 import ./people
+import ./records
 import ./reset
 import ./setup
 import ./state { database }
@@ -27,6 +28,7 @@ pub fn add(edit router: backend.Router) {
   entries.add_routes(edit router)
   notes.add_routes(edit router)
   people.add_routes(edit router)
+  records.add_routes(edit router)
   reset.add_routes(edit router)
   setup.add_routes(edit router)
   backend.add_sign_out(edit router, database)

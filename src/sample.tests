@@ -16,6 +16,9 @@ pub const train = 11
 
 pub fn whole(shot_id: Int) -> Clip { clip(shot_id, 1, brief().shots[shot_id - 1].length) }
 
+// This runs for 52 s, and scores 84.
+pub fn plain_cut() -> List<Clip> { [garage, dinner, phone_call, footprints, train].map(whole) }
+
 // This runs for 52 s, and scores 85.
 pub fn intercut() -> List<Clip> {
   [

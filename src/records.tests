@@ -1,0 +1,120 @@
+// Which cut is a contest's record. These scenes use the sample.
+import calls { Edit, Seen }
+import server/scenarios { TestClient, wait }
+import ../share/brief { Brief }
+import ../share/cut { Clip }
+import ./account { joined, signed_in }
+import ./bench
+import ./contests
+import ./entries
+import ./main { play }
+import ./sample { flawless, intercut, plain_cut }
+import ./scenes { brief_of, drafted, hand_in, mentor, opened }
+
+with scenarios
+
+pub fn loaded(owner: TestClient) -> Text { owner.send(Server.contests.load_sample()) }
+
+pub fn open_sample(owner: TestClient) -> Text {
+  id = loaded(owner)
+  owner.send(Server.contests.open(id, Seen.of(sample.brief())))
+  id
+}
+
+// Runs the sample from start to finish, for one editor.
+pub fn set_record(owner: TestClient, editor: TestClient, clips: List<Clip>, title: Str) {
+  id = open_sample(owner)
+  hand_in(editor, id, clips, title)
+  owner.send(Server.contests.close(id))
+}
+
+fn record(reader: TestClient, id: Str) -> Record? { reader.send(Server.records.to_beat(id)) }
+
+const wet_night: Record = Record { score: 85, title: "Wet Night", editor: "ann" }
+const harmonica: Record = Record { score: 100, title: "Harmonica", editor: "bo" }
+
+test "a cut in an open contest only counts for its editor and its mentor, until the close" {
+  play(() => {
+    (mia, max, bo) = (mentor("mia"), mentor("max"), joined("bo"))
+    rivals = [joined("ann"), copy mia, signed_in("admin")]
+    set_record(mia, rivals[0], intercut(), "Wet Night")
+    (spring, autumn) = (open_sample(max), open_sample(mia))
+    hand_in(bo, spring, flawless(), "Harmonica")
+    for rival in rivals { expect record(rival, autumn) == wet_night }
+    expect record(mia, mia.send(Server.contests.reuse(spring))) == wet_night
+    for insider in [copy bo, copy max] {
+      expect record(insider, autumn) == harmonica and record(insider, spring) == wet_night
+    }
+
+    max.send(Server.contests.close(spring))
+    for rival in rivals { expect record(rival, autumn) == harmonica }
+    expect record(bo, spring) is none
+  })
+}
+
+test "of equal scores, the record is the one that was handed in first, whichever contest is older" {
+  is_ann_in_older = each(false, true)
+  play(() => {
+    (mia, ann, cy) = (mentor("mia"), joined("ann"), joined("cy"))
+    ids = [open_sample(mia), open_sample(mia)]
+    (anns, cys) = if is_ann_in_older { (ids[0], ids[1]) } else { (ids[1], ids[0]) }
+    hand_in(cy, cys, plain_cut(), "Blue")
+    hand_in(ann, anns, intercut(), "Wet Night")
+    wait(1s)
+    hand_in(cy, cys, intercut(), "Echo")
+    for id in [cys, anns] { mia.send(Server.contests.close(id)) }
+    expect record(mia, loaded(mia)) == wet_night
+  })
+}
+
+test "a cut that was withdrawn or replaced is no record, and nor is saved work" {
+  play(() => {
+    (mia, ann, bo) = (mentor("mia"), joined("ann"), joined("bo"))
+    (id, next) = (open_sample(mia), open_sample(mia))
+    bo.send(Server.bench.apply(id, :replace([], flawless())))
+    for editor in [copy ann, copy bo] { hand_in(editor, id, flawless()) }
+    hand_in(ann, id, intercut(), "Wet Night")
+    bo.send(Server.entries.withdraw(id, Seen.of(bo.send(Server.entries.mine(id)))))
+    mia.send(Server.contests.close(id))
+    for reader in [mia, ann, bo] { expect record(reader, next) == wet_night }
+  })
+}
+
+// The sample, with one thing changed in each.
+fn other_exercises() -> List<Brief> {
+  var briefs = List.filled(15, sample.brief())
+  briefs[0].story.cast[3].name = "The cook"
+  briefs[1].shots[0].title = "Departure"
+  briefs[2].shots[0].description = "Snow."
+  briefs[3].shots[0].framing = :insert
+  briefs[4].shots[0].length = 11
+  briefs[5].shots[0].clues[0].strength = :hint
+  briefs[6].shots[0].clues[0].character_id = 4
+  briefs[7].shots[0].clues[0].detail = "He yawns."
+  briefs[8].assignment.goals[1].character_id = 3
+  briefs[9].assignment.shortest = 44
+  briefs[10].assignment.longest = 61
+  briefs[11].assignment.memory = 21
+  briefs[12].assignment.most_clips = 4
+  briefs[13].assignment.shortest_clip = 2
+  briefs[14].assignment.the_reveal = :no_clue
+  briefs
+}
+
+test "only the title and the premise may differ" {
+  play(() => {
+    mia = mentor("mia")
+    set_record(mia, joined("ann"), intercut(), "Wet Night")
+    var retold = sample.brief()
+    retold.story.title = "Spring class"
+    retold.story.premise = ""
+    expect record(mia, drafted(mia, retold)) == wet_night
+    for brief in other_exercises() { expect record(mia, drafted(mia, brief)) is none }
+  })
+}
+
+test "nobody else can ask for a draft's record" {
+  play(() => {
+    expect record(mentor("max"), loaded(mentor("mia"))) fails e and e.kind is :not_found
+  })
+}
