@@ -11,8 +11,9 @@
 
 .toolbar { display: flex; flex-wrap: wrap; gap: 0.5rem 1.75rem; align-items: center; grid-column: 1 / -1; padding: 0.6rem 1rem }
 .extras { --gap: 0.75rem }
-/* Its words change with an edit, so they mustn't decide where the toolbar wraps. */
-.room:not(.closed) .extras { flex: 1 1 23rem; flex-wrap: nowrap; justify-content: end; min-width: 0; white-space: nowrap }
+/* The words in these change with an edit, so they mustn't decide where the toolbar wraps. */
+.toolbar .score { width: 7.25rem }
+.room:not(.closed) .extras { flex: 1 1 27rem; flex-wrap: nowrap; justify-content: end; min-width: 0; white-space: nowrap }
 .history { --gap: 0 }
 .switcher { display: none }
 
@@ -52,8 +53,9 @@
   .pane { display: none; overflow: visible; padding: 0 }
   .pane > h2 { display: none }
   .showing-footage .footage, .showing-sequence .sequence, .showing-viewer .viewer { display: block }
-  .toolbar { column-gap: 0.75rem }
+  .toolbar { gap: 0.75rem }
   .room .toolbar .extras { display: contents; white-space: normal }
-  .running-time { flex: 1 1 55% }
-  .rule-checks { order: 1; width: 100% }
+  .running-time { flex: 1 1 max(55%, 10.5rem); white-space: nowrap }
+  .running-time span { display: block }
+  .rule-checks { order: 2; width: 100% }
 }

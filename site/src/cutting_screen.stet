@@ -69,7 +69,7 @@ view Bench(contest: ShownContest, saved: List<Clip>, film: Film?, note: ShownNot
 
   <CuttingRoom brief={contest.brief} clips={@clips} on.edit={Server.bench.apply(contest.id, value)}>
     view advice() { <MentorNote mentor={contest.mentor} note={note}/> }
-    <small class="muted" role="status">
+    <small class="muted saving" role="status">
       if @unsaved.is_empty() { "Work saved" } else { "Saving…" }
     </small>
     <HandIn

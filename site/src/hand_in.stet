@@ -12,10 +12,20 @@ import ../../src/entries { Film }
 import ./form_parts { may_close }
 import ./layout { Field }
 
-fn status(film: Film?, clips: [Clip]) -> Text {
-  entered = film else return "Not handed in"
-  if entered.clips == clips { return "Handed in as “{entered.title}”" }
-  "Changed since you handed in “{entered.title}” ({entered.score})"
+view Status(film: Film?, is_current: Bool) {
+  <p class="status entry-status" class.success={is_current} class.warning={not is_current}>
+    if film is some(entered) {
+      <span>
+        if is_current { "Handed in as " } else { "Changed since you handed in " }
+        <span class="entry-film">
+          <span class="entry-title" data-tip={entered.title}>"“{entered.title}”"</span>
+          if not is_current { " ({entered.score})" }
+        </span>
+      </span>
+    } else {
+      "Not handed in"
+    }
+  </p>
 }
 
 pub view HandIn(id: Text, brief: Brief, clips: List<Clip>, film: Film?, on.restore: List<Clip>) {
@@ -25,10 +35,8 @@ pub view HandIn(id: Text, brief: Brief, clips: List<Clip>, film: Film?, on.resto
   live may_hand_in = @is_in_time and cutting_rules.are_kept(brief, clips)
   var is_asking = false
 
-  <p class="status entry-status" class.success={@is_current} class.warning={not @is_current}>
-    <span data-tip={status(film, clips)}>{status(film, clips)}</span>
-  </p>
-  <button class.primary={not @is_current} disabled={not @may_hand_in} on.click={@is_asking = true}>
+  <Status film={film} is_current={@is_current}/>
+  <button class="hand-in" class.primary={not @is_current} disabled={not @may_hand_in} on.click={@is_asking = true}>
     if @is_current { "Rename" } else { "Hand in" }
   </button>
   if film is some(entered) {
