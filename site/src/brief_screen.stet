@@ -5,16 +5,19 @@ import widgets/dialog
 import ../../share/brief { Brief }
 import ../../share/footage { Shot }
 import ../../src/contests
+import ../../src/records { Record }
 import ../../src/setup
 import ./assignment_form { AssignmentDialog }
 import ./contest_header { ContestHeader }
 import ./layout { Shell }
+import ./record_line { RecordLine }
 import ./shot_form { EditShotDialog, NewShotDialog }
 import ./story_form { StoryDialog }
 import ./story_parts { ShotCard, Who, describe_clue }
 
 view BriefScreen(id: Text) at "/contests/{id}" in Shell {
   live contest = await Server.contests.one(id)
+  live record = await Server.records.to_beat(id)
   live brief = @contest.brief
   live may_edit = @contest.is_mine and @contest.stage == :draft
 
@@ -36,7 +39,7 @@ view BriefScreen(id: Text) at "/contests/{id}" in Shell {
   }
   <div class="columns">
     <StoryCard id={id} brief={@brief} may_edit={@may_edit}/>
-    <AssignmentCard id={id} brief={@brief} may_edit={@may_edit}/>
+    <AssignmentCard id={id} brief={@brief} record={@record} may_edit={@may_edit}/>
   </div>
   <Footage id={id} brief={@brief} may_edit={@may_edit}/>
 }
@@ -62,7 +65,7 @@ view StoryCard(id: Text, brief: Brief, may_edit: Bool) {
   </article>
 }
 
-view AssignmentCard(id: Text, brief: Brief, may_edit: Bool) {
+view AssignmentCard(id: Text, brief: Brief, record: Record?, may_edit: Bool) {
   var is_editing = false
   live assignment = brief.assignment
 
@@ -98,6 +101,7 @@ view AssignmentCard(id: Text, brief: Brief, may_edit: Bool) {
         </dd>
       </div>
     </dl>
+    <RecordLine record={record}/>
   </article>
 }
 

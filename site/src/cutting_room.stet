@@ -7,8 +7,10 @@ import ../../share/changes { Change }
 import ../../share/cut { Clip, longest_unused, running_time }
 import ../../share/cutting_rules
 import ../../share/scoring { score }
+import ../../src/records { Record }
 import ./clip_list { ClipList, FixedClipList }
 import ./preview { Preview }
+import ./record_line { RecordLine }
 import ./story_parts { ShotCard }
 
 table Pane | label: Str {
@@ -28,6 +30,7 @@ const commands: List<Command<Step>> = [
 pub view CuttingRoom(
   brief: Brief,
   clips: List<Clip>,
+  record: Record?,
   on.edit: Change,
   children: view(),
   advice: view() = view() {},
@@ -79,6 +82,7 @@ pub view CuttingRoom(
     on.keydown={if @listener.press(event, commands) is some(step) { travel(step) }}
   >
     <div class="toolbar card">
+      <RecordLine record={record}/>
       <p class="score"><strong>{score(brief, @shown)}</strong> " out of 100"</p>
       <RunningTime brief={brief} seconds={running_time(@shown)}/>
       <RuleChecks brief={brief} clips={@shown}/>

@@ -7,6 +7,7 @@ import ../../src/bench
 import ../../src/contests { ShownContest }
 import ../../src/entries { Film }
 import ../../src/notes { ShownNote }
+import ../../src/records { Record }
 import ./contest_header { ContestHeader }
 import ./cutting_room { ClosedRoom, CuttingRoom }
 import ./hand_in { HandIn }
@@ -18,13 +19,14 @@ view CuttingScreen(id: Text) at "/contests/{id}/cutting-room" in Shell {
   live saved = await Server.bench.clips(id)
   live film = await Server.entries.mine(id)
   live note = await Server.notes.mine(id)
+  live record = await Server.records.to_beat(id)
 
   <title>"Cutting {@contest.brief.story.title}"</title>
   <ContestHeader contest={@contest}/>
   if @contest.is_mine {
-    <TryOut contest={@contest}/>
+    <TryOut contest={@contest} record={@record}/>
   } else if @contest.may_enter {
-    <Bench contest={@contest} saved={@saved} film={@film} note={@note}/>
+    <Bench contest={@contest} saved={@saved} film={@film} note={@note} record={@record}/>
   } else if not @saved.is_empty() {
     <ClosedRoom brief={@contest.brief} clips={@saved}>
       view advice() { <MentorNote mentor={@contest.mentor} note={@note}/> }
@@ -55,7 +57,7 @@ fn fate(film: Film?, clips: [Clip]) -> Text {
 }
 
 // Draws the changes that are still on their way too, so that editing never waits for the server.
-view Bench(contest: ShownContest, saved: List<Clip>, film: Film?, note: ShownNote) {
+view Bench(contest: ShownContest, saved: List<Clip>, film: Film?, note: ShownNote, record: Record?) {
   live unsaved = Server.bench.apply.pending.filter(call => call.args.id == contest.id)
   live clips = changes.after(saved, @unsaved.map(call => copy call.args.change))
 
@@ -67,7 +69,7 @@ view Bench(contest: ShownContest, saved: List<Clip>, film: Film?, note: ShownNot
     }
   }
 
-  <CuttingRoom brief={contest.brief} clips={@clips} on.edit={Server.bench.apply(contest.id, value)}>
+  <CuttingRoom brief={contest.brief} clips={@clips} record={record} on.edit={Server.bench.apply(contest.id, value)}>
     view advice() { <MentorNote mentor={contest.mentor} note={note}/> }
     <small class="muted saving" role="status">
       if @unsaved.is_empty() { "Work saved" } else { "Saving…" }
@@ -93,7 +95,7 @@ fn those_that_fit(brief: Brief, clips: [Clip]) -> List<Clip> {
   kept
 }
 
-view TryOut(contest: ShownContest) {
+view TryOut(contest: ShownContest, record: Record?) {
   var clips: List<Clip> = []
 
   // The footage and rules of a draft can change under a try-out, from another tab.
@@ -102,6 +104,7 @@ view TryOut(contest: ShownContest) {
   <CuttingRoom
     brief={contest.brief}
     clips={@usable}
+    record={record}
     on.edit={@clips = changes.after(@usable, [value])}
   >
     <small class="muted">"Try your assignment here. Nothing is saved."</small>

@@ -64,6 +64,10 @@ view GuideScreen() at "/guide" in Shell {
         <dd>{how_judged(aim)}</dd>
       }
     </dl>
+    <h2>"The record"</h2>
+    <p>
+      "A draft or an open contest shows the best cut from any other contest with the same characters, shots, clues and assignment, or the first to be handed in if there's a tie. Until its own contest closes, a cut is private, so only its editor and its mentor see it as the record."
+    </p>
     <h2>"When a shot is named"</h2>
     <p>
       "A goal names a shot as helping or hurting only if one of its clues still has points in a second that the goal judges."

@@ -1,0 +1,189 @@
+// The record, as the brief and the cutting room show it. These scenes use the sample.
+import calls { Seen }
+import test_tabs { BrowserTab, css }
+import server/scenarios { TestClient, anonymous, becomes_true, checkpoint, kill, start, wait }
+import ../share/cut { Clip }
+import ./account { joined, mailed_code, signed_in }
+import ./bench
+import ./contests
+import ./entries
+import ./main { play }
+import ./people
+import ./records { loaded, open_sample, set_record }
+import ./reset
+import ./sample { flawless, intercut, plain_cut, train, whole }
+import ./scenes { brief_of, hand_in, mentor }
+import ./toolbar { after_handing_in, drop_to_clips, is_legible, long_title }
+
+with scenarios, test_tabs
+
+const wet_night = "Record: 85, “Wet Night” by Ann"
+const harmonica = "Record: 100, “Harmonica” by Bo"
+
+fn shown(tab: BrowserTab) -> List<Text> { tab.texts(css(".record")) }
+
+// What the brief shows, and then the cutting room.
+fn on_both_screens(reader: TestClient, id: Str) -> List<Text> {
+  tab = reader.open_tab("/contests/{id}")
+  in_brief = shown(tab)
+  tab.visit("/contests/{id}/cutting-room")
+  in_room = shown(tab)
+  tab.close()
+  in_brief + in_room
+}
+
+// `tab` is Max's, and shows the brief of the contest with this id.
+data Spring { max: TestClient, bo: TestClient, id: Text, tab: BrowserTab }
+
+// Mia runs the sample for Bo and Ann, and Max makes a draft of his own from it.
+fn spring_draft() -> Spring {
+  (mia, max, bo) = (mentor("mia"), mentor("max"), joined("Bo"))
+  earlier = open_sample(mia)
+  hand_in(bo, earlier, plain_cut(), "Blue")
+  hand_in(joined("Ann"), earlier, the_intercut(), "Wet Night")
+  mia.send(Server.contests.close(earlier))
+
+  tab = max.open_tab("/contests/{earlier}")
+  tab.click("Reuse footage")
+  tab.click("Edit the story")
+  tab.type("Title", "Spring class")
+  tab.type("Premise", "The sapphire has gone again.")
+  tab.click("Save")
+  Spring { max, bo, id: tab.address().cut_last('/').1 else panic("it has an id"), tab }
+}
+
+fn spring_class() -> Spring {
+  spring = spring_draft()
+  spring.max.send(Server.contests.open(spring.id, Seen.of(brief_of(spring.max, spring.id))))
+  spring
+}
+
+// The sample's intercut, with the train left whole.
+fn the_intercut() -> List<Clip> { intercut()[..5].map(it => it) + [whole(train)] }
+
+test "there's no record on a new server, or after a contest that nobody entered" {
+  play(() => {
+    mia = mentor("mia")
+    id = open_sample(mia)
+    expect on_both_screens(mia, id).is_empty()
+    mia.send(Server.contests.close(id))
+    expect on_both_screens(mia, loaded(mia)).is_empty()
+  })
+}
+
+test "reused footage has its record under another mentor, title and premise, as plain text" {
+  play(() => {
+    Spring { max, id, tab, .. } = spring_draft()
+    expect tab.texts(css("h1")) == ["Spring class"]
+    expect shown(tab) == [wet_night] and tab.count(css(".record a, a .record")) == 0
+    expect on_both_screens(max, id) == [wet_night, wet_night]
+  })
+}
+
+test "the record goes when the exercise changes, and returns when it's changed back" {
+  play(() => {
+    Spring { max, id, tab, .. } = spring_draft()
+    room = max.open_tab("/contests/{id}/cutting-room", browser: "phone")
+    for (button, field, changed, original) in [
+      ("Edit the assignment", "A clue fades in (s)", "25", "20"),
+      ("Edit the assignment", "Shortest clip (s)", "2", "3"),
+      ("Edit Arrival", "At second", "7", "6"),
+    ] {
+      for value in [changed, original] {
+        tab.click(button)
+        tab.type(field, value)
+        tab.click("Save")
+        expected: List<Text> = if value == original { [wet_night] } else { [] }
+        expect shown(tab) == expected and becomes_true(2s, () => shown(room) == expected)
+      }
+    }
+
+    tab.click("Open contest")
+    tab.click("Open it")
+    cy = joined("Cy")
+    expect on_both_screens(cy, id) == [wet_night, wet_night]
+    kill()
+    start([])
+    expect on_both_screens(cy, id) == [wet_night, wet_night]
+  })
+}
+
+test "a tie or a withdrawn cut leaves the record as it was, and a closed contest shows none" {
+  play(() => {
+    (Spring { max, bo, id, .. }, cy) = (spring_class(), joined("Cy"))
+    hand_in(cy, id, the_intercut(), "Echo")
+    bo.send(Server.bench.apply(id, :replace([], flawless())))
+    hand_in(bo, id, flawless())
+    bo.send(Server.entries.withdraw(id, Seen.of(bo.send(Server.entries.mine(id)))))
+    max.send(Server.contests.close(id))
+
+    results = cy.send(Server.entries.standings(id))
+    expect results.map(it => (it.place, copy it.editor, it.film.score)) == [(1, "Cy", 85)]
+    tab = cy.open_tab("/contests/{id}/cuts")
+    expect tab.texts(css(".byline")) == ["Closed Set by max · 1 cut"]
+    expect not tab.screen().contains("Record")
+    for reader in [copy max, copy bo, cy] { expect on_both_screens(reader, id).is_empty() }
+    expect on_both_screens(bo, open_sample(max)) == [wet_night, wet_night]
+  })
+}
+
+test "a better cut is the record for other contests, and reaches their open pages at the close" {
+  play(() => {
+    (Spring { max, bo, id, .. }, cy) = (spring_class(), joined("Cy"))
+    autumn = open_sample(mentor("meg"))
+    tabs = ["", "/cutting-room"].map(screen => cy.open_tab("/contests/{autumn}{screen}"))
+    hand_in(bo, id, flawless(), "Harmonica")
+    hand_in(cy, id, plain_cut())
+    wait(3s)
+    for tab in tabs {
+      expect shown(tab) == [wet_night] and not tab.received_text().contains("Harmonica")
+    }
+
+    for reader in [copy max, bo, cy] {
+      expect on_both_screens(reader, id) == [wet_night, wet_night]
+    }
+
+    max.send(Server.contests.close(id))
+    for tab in tabs { expect becomes_true(2s, () => shown(tab) == [harmonica]) }
+    expect on_both_screens(max, loaded(max)) == [harmonica, harmonica]
+  })
+}
+
+test "on a phone, the record and the score that was handed in can be read after a trim" {
+  set_time_limit(2m)
+  play(() => {
+    tab = after_handing_in(joined("Cy"), spring_class().id, plain_cut())
+    before = drop_to_clips(tab)
+    tab.type("First second of Dinner", "5")
+    expect drop_to_clips(tab) == before and not tab.overflows_horizontally(css("html"))
+    expect tab.is_visible("Changed since you handed in “{long_title}” (84)")
+    expect shown(tab) == [wet_night]
+    expect is_legible(tab, ".entry-status") and is_legible(tab, ".record")
+  })
+}
+
+test "the longest record is shown in full, just above the score" {
+  set_time_limit(2m)
+  play(() => {
+    (mia, name) = (mentor("mia"), "W".repeat(100))
+    since = checkpoint()
+    mia.send(Server.people.invite(name, "ann@example.com", :trainee))
+    anonymous().send(Server.reset.set_password(mailed_code("ann", since), "a-password"))
+    set_record(mia, signed_in("ann"), the_intercut(), long_title)
+    tab = mia.open_tab("/contests/{loaded(mia)}/cutting-room")
+    expect shown(tab) == ["Record: 85, “{long_title}” by {name}"]
+    for width in [390, 1100, 1400] {
+      tab.resize(width, 900)
+      (record, score) = (tab.bounding_box(css(".record")), tab.bounding_box(css(".score")))
+      expect score.x == record.x and 0.0 < score.y - record.y - record.height < 30.0
+      expect is_legible(tab, ".record") and not tab.overflows_horizontally(css("html"))
+    }
+  })
+}
+
+test "the guide explains the record" {
+  play(() => {
+    tab = joined("Cy").open_tab("/guide")
+    expect tab.has_text(css(".guide"), "the best cut from any other contest with the same")
+  })
+}
