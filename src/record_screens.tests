@@ -162,6 +162,41 @@ test "on a phone, the record and the score that was handed in can be read after 
   })
 }
 
+type Grip = mouse | touch | interrupted_touch
+
+test "a record that's set while a thumb is held waits until that's let go" {
+  set_time_limit(2m)
+  (grip, is_dragged) = (Grip.all[each(0..3)], each(false, true))
+  play(() => {
+    (mia, bo) = (mentor("mia"), joined("Bo"))
+    earlier = open_sample(mia)
+    hand_in(bo, earlier, flawless(), "Harmonica")
+    tab = after_handing_in(joined("Cy"), open_sample(mia), plain_cut())
+    (page, thumb) = (css("body"), tab.bounding_box("First second of The garage"))
+    (x, y) = (thumb.x + 8.0, thumb.y + thumb.height / 2.0)
+    if grip == :mouse {
+      tab.point_at(page, x, y)
+      tab.pointer_down()
+      if is_dragged { tab.point_at(page, x + 50.0, y) }
+    } else {
+      tab.finger_down(page, x, y)
+      if is_dragged { tab.finger_move(page, x + 50.0, y) }
+    }
+
+    mia.send(Server.contests.close(earlier))
+    expect becomes_true(2s, () => tab.received_text().contains("Harmonica"))
+    expect tab.bounding_box("First second of The garage").y == thumb.y and shown(tab).is_empty()
+    match grip {
+      :mouse => tab.pointer_up()
+      :touch => tab.finger_up()
+      :interrupted_touch => tab.cancel_touch()
+    }
+
+    expect shown(tab) == [harmonica]
+    expect tab.value("First second of The garage") == if is_dragged { "3" } else { "1" }
+  })
+}
+
 test "the longest record is shown in full, just above the score" {
   set_time_limit(2m)
   play(() => {

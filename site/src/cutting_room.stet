@@ -48,6 +48,18 @@ pub view CuttingRoom(
   var trimming: Change? = none
   live shown = if @trimming is some(trim) { changes.after(clips, [trim]) } else { clips }
 
+  // A new record can make the toolbar taller, so it waits while the cut is being handled. A pointer
+  // that is interrupted, or let go somewhere else, leaves the pane.
+  var is_pressed = false
+  var steady_record = copy record
+
+  task follow_record {
+    run while not @is_pressed and @trimming is none
+    restart on record
+
+    @steady_record = record
+  }
+
   // A thumb that's dragged back to where it began never reports a change, so that ends the trim.
   fn preview(trim: Change) {
     @trimming = if changes.after(clips, [trim]) == clips { none } else { trim }
@@ -82,7 +94,7 @@ pub view CuttingRoom(
     on.keydown={if @listener.press(event, commands) is some(step) { travel(step) }}
   >
     <div class="toolbar card">
-      <RecordLine record={record}/>
+      <RecordLine record={@steady_record}/>
       <p class="score"><strong>{score(brief, @shown)}</strong> " out of 100"</p>
       <RunningTime brief={brief} seconds={running_time(@shown)}/>
       <RuleChecks brief={brief} clips={@shown}/>
@@ -113,7 +125,14 @@ pub view CuttingRoom(
       <h2>"Footage"</h2>
       <Bin brief={brief} clips={clips} on.edit={make(value)}/>
     </section>
-    <section class="pane sequence" aria-label="Your cut" tabindex="-1">
+    <section
+      class="pane sequence"
+      aria-label="Your cut"
+      tabindex="-1"
+      on.pointerdown={@is_pressed = true}
+      on.pointerup={@is_pressed = false}
+      on.pointerleave={@is_pressed = false}
+    >
       <h2>"Your cut"</h2>
       advice()
       <ClipList

@@ -57,7 +57,13 @@ fn fate(film: Film?, clips: [Clip]) -> Text {
 }
 
 // Draws the changes that are still on their way too, so that editing never waits for the server.
-view Bench(contest: ShownContest, saved: List<Clip>, film: Film?, note: ShownNote, record: Record?) {
+view Bench(
+  contest: ShownContest,
+  saved: List<Clip>,
+  film: Film?,
+  note: ShownNote,
+  record: Record?,
+) {
   live unsaved = Server.bench.apply.pending.filter(call => call.args.id == contest.id)
   live clips = changes.after(saved, @unsaved.map(call => copy call.args.change))
 
@@ -69,7 +75,12 @@ view Bench(contest: ShownContest, saved: List<Clip>, film: Film?, note: ShownNot
     }
   }
 
-  <CuttingRoom brief={contest.brief} clips={@clips} record={record} on.edit={Server.bench.apply(contest.id, value)}>
+  <CuttingRoom
+    brief={contest.brief}
+    clips={@clips}
+    record={record}
+    on.edit={Server.bench.apply(contest.id, value)}
+  >
     view advice() { <MentorNote mentor={contest.mentor} note={note}/> }
     <small class="muted saving" role="status">
       if @unsaved.is_empty() { "Work saved" } else { "Saving…" }

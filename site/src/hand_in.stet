@@ -36,7 +36,12 @@ pub view HandIn(id: Text, brief: Brief, clips: List<Clip>, film: Film?, on.resto
   var is_asking = false
 
   <Status film={film} is_current={@is_current}/>
-  <button class="hand-in" class.primary={not @is_current} disabled={not @may_hand_in} on.click={@is_asking = true}>
+  <button
+    class="hand-in"
+    class.primary={not @is_current}
+    disabled={not @may_hand_in}
+    on.click={@is_asking = true}
+  >
     if @is_current { "Rename" } else { "Hand in" }
   </button>
   if film is some(entered) {
