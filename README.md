@@ -1,6 +1,6 @@
 # Same Footage, Different Film
 
-An editing contest. A mentor describes shots in words, notes the second at which each reveals a clue, and sets an assignment such as "viewers suspect the driver until the final shot". Its cutting rules give the most clips from one shot, the shortest clip, and a reveal that the final shot must show. Trainees choose, order, trim, split and intercut those shots, while a simulated viewer's suspicions are charted, traced to the shots responsible and scored. When the mentor closes the contest, the cuts are locked and ranked, and anyone can play two side by side. Editors can still watch what's in their own cutting room.
+An editing contest. A mentor describes shots in words, notes the second at which each reveals a clue, and sets an assignment such as "viewers suspect the driver until the final shot". Its cutting rules give the most clips from one shot, the shortest clip, and a reveal that the final shot must show. Trainees choose, order, trim, split and intercut those shots, while a simulated viewer's suspicions are charted, traced to the shots responsible and scored. A record gives them the best cut from other contests on the same exercise to aim at. When the mentor closes the contest, the cuts are locked and ranked, and anyone can play two side by side. Editors can still watch what's in their own cutting room.
 
     ADMIN_EMAIL=you@example.com ADMIN_PASSWORD=a-long-password stet run --watch
 
@@ -38,13 +38,14 @@ The contest, for the code that there is today:
 - An edit that's accepted is made to the editor's saved work, and only drops, trims or splits a clip that it names by its very seconds, or that was in the cut that it replaces. Making an edit twice in a row is the same as making it once. That it has the effect that was meant, and keeps the other clips in order, is only tested.
 - The run that's offered as more of a shot has only unused seconds, and there's one if any second is unused. That it's the longest, and the earliest of those, is only tested.
 - The mentor always gets the results, and everyone does after the close. They have every cut once, as it was saved, and best first. Equal scores share a place, and are in the order that they were handed in.
+- A record is the score, title and editor of a saved cut in another contest, whose brief differs in nothing but its title and premise. Of those cuts that the reader may see, none scored more, or scored the same and was handed in earlier. A draft or an open contest has a record whenever there's such a cut, and a closed one never does.
 
 Accounts, for every route, including any that's added later:
 - Nobody but an admin disables or enables an account, or deletes one that's disabled. That an admin can, and that a disabled person is kept out, is only tested.
 
 What's private:
 - Queries can only look inside cuts, work in progress and notes through three functions. Those give a cut only to its editor and the contest's mentor until the close, work in progress only to its editor, and a note only to its editor and that mentor.
-- No query or mutation about contests gives a different reply, or refusal, because of a cut, work in progress, a note or a draft that its caller may not see. None copies any of those to another row. Everyone may know how many cuts a contest has, but not whose they are until the close. This is in src/privacy.stet, and covers the exports that are listed there, so a test fails if one is added without a proof. It leaves out the exports for accounts, how long a reply takes, and the updates that are sent to open pages.
+- No query or mutation about contests gives a different reply, or refusal, because of a cut, work in progress, a note or a draft that its caller may not see. None copies any of those to another row. So a record gives away no cut in an open contest. Everyone may know how many cuts a contest has, but not whose they are until the close. This is in src/privacy.stet, and covers the exports that are listed there, so a test fails if one is added without a proof. It leaves out the exports for accounts, how long a reply takes, and the updates that are sent to open pages.
 - The query for a contest's email addresses gives them only to its own mentor, while they're a mentor or an admin. They get one for each cut, and it's that editor's own. The proofs are of `access.addresses`, so the line that passes it the rows and the accounts is only tested, and so is that no other query about contests has an address.
 - Saving work, a cut or a note changes no other table. Nothing proves that the other mutations don't publish a secret that their own caller may see, as a mentor may a cut.
 
@@ -54,9 +55,10 @@ What's private:
 
 ## What's only tested
 - The figures for the line and the clues, the shots that are named for each goal, and the turns. The whole viewer and the scoring are compared with a plain model on drawn briefs, and with answers that were worked out by hand.
-- That a closed contest's charts and marks stay the same from one version to the next. share/archive.txt records one contest's. slow/old_data.py opens data that was saved before there were cutting rules, with two real builds. The gate doesn't run that.
+- That a closed contest's charts and marks stay the same from one version to the next. share/archive.txt records one contest's. slow/old_data.py opens data that was saved before there were cutting rules or records, with two real builds. The gate doesn't run that.
 - That the whole server keeps those secrets, and email addresses. Scenes are played with and without each, and outsiders' replies to the reads and writes are compared. One scene checks that a rival's open page is sent nothing when a hidden cut changes.
 - That contradictory goals and repeated names are refused, and when a draft is ready to open. Whether any cut could keep its rules and running time is compared with a search through the cuts of small briefs.
+- That the toolbar cuts only a title short, and moves no clip during a trim. That's measured in Chromium, at widths from 320 to 1400 pixels.
 - The rest of accounts, everything on the page, and what happens in races, lost replies, crashes and restarts.
 
 Run the tests with `stet test`. Some need Chromium, and `--scripts` also opens the built server in it.

@@ -75,6 +75,10 @@ with tempfile.TemporaryDirectory() as name:
         assert film["score"] == 98
         assert ann("notes/mine", id=contest) == dict(text="Too quick.", is_outdated=False)
 
+        # The old samples share a record. Today's sample has other rules, so it's another exercise.
+        assert ann("records/to_beat", id=contest) == dict(score=98, title="Flashes", editor="Ann")
+        assert mia("records/to_beat", id=mia("contests/load_sample")) is None
+
         assert is_refused(dict(split=[FLASHES[1], 5]))
         assert is_refused(dict(add=cut((4, 4, 12))[0]))
         ann("entries/hand_in", id=contest, replacing=film, clips=UNREVEALING, title="No reveal")
