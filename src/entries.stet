@@ -132,6 +132,10 @@ export query standings(user: User, db: State, id: Text) -> List<Standing> {
     film: Film(entry),
   })
 
+  prove every one in ranked {
+    one.place == 1 + ranked.count(other => other.film.score > one.film.score)
+  }
+
   // A better score always has a better place.
   prove every one in ranked {
     every other in ranked {
