@@ -11,43 +11,47 @@ Anyone can join as a trainee, unless share/joining.stet says otherwise. Admins m
 Mentors and admins are trusted. A mentor watches their contest's cuts before the close, and could enter a copy of one under a second address. An admin who enters a contest could disable a rival.
 
 ## What's proved
-`stet prove` shows these for every input, taking Stet's store and sign-in on trust. They say nothing of a call that panics, or of how the page draws an answer.
+`stet prove` shows these for every input, taking Stet's store and sign-in on trust. They say nothing of a call that panics, or of what the page sends and draws.
+
+A *brief* is a contest's story, shots and assignment. *Work* is what an editor has saved in the cutting room, whether or not they hand it in. *The line* is how many points it takes to be suspected.
 
 The film and its score:
 - Running time is the sum of the kept seconds. The film shows just those, once each and in order.
-- No cut that fits its brief shows a second of footage twice, or has more clips from a shot than the brief allows.
 - The final shot is the last clip, with any clips of the same shot directly before it.
 - A split alone changes no running time, suspicion or score.
 - The viewer learns a clue exactly when its second survives the trim, and at the moment that it's shown. In a cut that can be handed in, no clue counts twice.
 - A clue fades evenly, and a character's suspicion is what's left of their clues, or zero. Nobody has any without a clue against them that has been seen and hasn't yet faded.
-- In each second, the suspect is whoever has reached the line and is ahead of everyone else. The proofs take the line, and each kind of clue's points, from the code, so those figures are only tested.
+- In each second, the suspect is whoever has reached the line and is ahead of everyone else. The figures for the line and for each kind of clue are only tested.
 - Each goal is judged in the seconds that "How it works" says, and earns the share in which it was met. The score is the average, rounded down, and is 100 only if every goal is met throughout.
-- A shot is only named as helping or hurting if the viewer saw a clue in it. To help someone be overlooked, it needs an alibi that still has points in a judged second when the clues against them, alibis aside, add up to the line or more. To hurt their being suspected, it needs such an alibi, or a clue against someone else. Which of those shots are named is only tested.
+- A shot is only named as helping or hurting if the viewer saw a clue in it. To help someone be overlooked, it needs an alibi that matters: one that still has points in a judged second when they'd reach the line without their alibis. To hurt their being suspected, it needs such an alibi, or a clue against someone else. Which of those shots are named is only tested.
 
-The contest, for every mutation, including any that's added later:
+The contest, for every change to the data, including any that's added later:
 - Only a mentor sets a contest, and only its own mentor changes it or writes its notes.
-- A saved brief's ids are distinct, and its clues, goals and reveal agree with its cast and shots.
+- A saved brief's clues, goals and reveal refer only to characters, shots and seconds that it has.
 - No brief changes once its contest is open, no cut changes once it's closed, and it never reopens.
-- Only its editor changes a cut or work in progress, and only until the close. A mentor can't enter their own contest.
-- Saved work and cuts that are handed in both fit their brief, so neither has a second twice or too many clips from a shot.
+- Only its editor changes a cut or their work, and only until the close. A mentor can't enter their own contest.
+- Saved work and cuts that are handed in use only the contest's footage. Neither shows a second twice, or has more clips from a shot than the brief allows.
 - A cut that's handed in is within the running time, and has the viewer's score. Each of its clips is long enough or is a whole shot, and its final shot shows the reveal, if there is one.
 
 The contest, for the code that there is today:
-- The list has every open or closed contest and the user's own drafts, and nothing else.
-- A hand-in that's accepted saves the cut that was sent, and a mentor can close their open contest. That other valid writes are accepted is only tested.
-- An edit that's accepted is made to the editor's saved work, and only drops, trims or splits a clip that it names by its very seconds, or that was in the cut that it replaces. Making an edit twice in a row is the same as making it once. That it has the effect that was meant, and keeps the other clips in order, is only tested.
-- The run that's offered as more of a shot has only unused seconds, and there's one if any second is unused. That it's the longest, and the earliest of those, is only tested.
-- The mentor always gets the results, and everyone does after the close. They have every cut once, as it was saved, and best first. Equal scores share a place, and are in the order that they were handed in.
-- A record is the score, title and editor of a saved cut in another contest, whose brief differs in nothing but its title and premise. Of those cuts that the reader may see, none scored more, or scored the same and was handed in earlier. A draft or an open contest has a record whenever there's such a cut, and a closed one never does.
+- The list of contests has every open or closed one and the user's own drafts, and nothing else.
+- A hand-in that's accepted saves the cut that was sent, and a mentor can close their open contest. That other valid changes are accepted is only tested.
+- An edit that's accepted is made to the editor's saved work. Even from a tab that's out of date, it only drops, trims or splits a clip that's still as that tab showed it. Making an edit twice in a row is the same as making it once. That it has the effect that was meant, and keeps the other clips in order, is only tested.
+- "Add more" offers only unused seconds of a shot, and finds some if there are any. That they're the longest run, and the earliest of those, is only tested.
+- The mentor always gets the results, and everyone does after the close. They have every cut once, as it was saved, and best first. Equal scores share a place, and are in the order that they were last handed in. That each has the right editor's name beside it is only tested.
+- A record is the score, title and editor of a saved cut in another contest on the same exercise. That's a brief which differs only in its title and premise, though a part that's typed in again may count as a difference.
+- Of such cuts that the reader may see, the record is the best, and then the earliest. A draft or an open contest has one whenever there's such a cut, and a closed one never does.
 
 Accounts, for every route, including any that's added later:
-- Nobody but an admin disables or enables an account, or deletes one that's disabled. That an admin can, and that a disabled person is kept out, is only tested.
+- Nobody but an admin disables or enables an account, or deletes one that's disabled. That an admin can, that a disabled person is kept out, and that only an admin can make someone a mentor or an admin, are only tested.
 
 What's private:
-- Queries can only look inside cuts, work in progress and notes through three functions. Those give a cut only to its editor and the contest's mentor until the close, work in progress only to its editor, and a note only to its editor and that mentor.
-- No query or mutation about contests gives a different reply, or refusal, because of a cut, work in progress, a note or a draft that its caller may not see. None copies any of those to another row. So a record gives away no cut in an open contest. Everyone may know how many cuts a contest has, but not whose they are until the close. This is in src/privacy.stet, and covers the exports that are listed there, so a test fails if one is added without a proof. It leaves out the exports for accounts, how long a reply takes, and the updates that are sent to open pages.
-- The query for a contest's email addresses gives them only to its own mentor, while they're a mentor or an admin. They get one for each cut, and it's that editor's own. The proofs are of `access.addresses`, so the line that passes it the rows and the accounts is only tested, and so is that no other query about contests has an address.
-- Saving work, a cut or a note changes no other table. Nothing proves that the other mutations don't publish a secret that their own caller may see, as a mentor may a cut.
+- Until the close, a cut can be read only by its editor and the contest's mentor. Work can be read only by its editor, and a note only by its editor and that mentor. That a note is saved for the editor whom the mentor chose is only tested.
+- No reply or refusal about contests depends on a cut, work, a note or a draft that its caller may not see. Nor can that caller get one copied elsewhere. So a record tells a rival nothing of a cut in an open contest. Everyone may know how many cuts a contest has, but not whose they are until the close.
+- Saving work, a cut or a note changes no other kind of data.
+- A contest's list of email addresses goes only to its own mentor, while they're a mentor or an admin. It has one for each cut, and it's that editor's own. That's proved of the function that makes the list. The one line that calls it is only tested, and so is that no other reply about contests has an address.
+
+The proofs of privacy leave out the calls for accounts, how long a reply takes, and the updates that are sent to open pages. Nor do they show that other changes, such as closing a contest, never publish a secret that their own caller may see. src/privacy.stet lists the calls that they cover, and a test fails if one about contests is added without a proof.
 
 ## What's checked as it runs
 - When a new version first starts, it checks every saved brief and all saved work, and scores every saved cut again. It won't start if a score differs. slow/new_viewer.py tests that it refuses, with two real builds. The gate doesn't run that.
