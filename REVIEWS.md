@@ -36,3 +36,41 @@ Each was seen, and each follows from a rule in README.md or NOTES.md.
 - **A mentor's record may be a cut that's still private,** with nothing to say so. Mia's brief showed "Record: 100, “First” by ann" while Cy's showed none. If she shows her screen to a class, that gives away Ann's score. This is the open question in NOTES.md.
 - **Renaming a cut gives up a tied record.** Ann handed in 100 a minute before Bo, and then changed only her title. The record became Bo's, though the ticket gives a tie to the cut "that was handed in first". The Rename dialog doesn't warn of it.
 - **Edits can be lost.** After 40 seconds offline, two edits were taken back with notices, and Redo couldn't restore them. A trim from a tab that hadn't heard of another device's trim of that clip was dropped with no notice, under "Work saved".
+
+## 2027-01-09, a second look, at e5ba598
+The code is the same as in the review above, so its findings still stand and aren't repeated.
+
+### What was tried
+- In Chromium against the built server: scrolling, tapping and reordering by touch, double clicks and double taps, a session that ends during an edit, Back after signing out, long titles, and names written right to left.
+- A class of 120 handing in at once on the largest brief (0.9 s), all five pages of its results against the server's, two of its cuts side by side, and a restart.
+- Accounts: joining at an address that's invited or differs only in its capitals, a changed password, a demoted mentor's contests, and restarts with another ADMIN_EMAIL.
+- In scenes: the mentor's forms, including from two tabs; editing and Undo by keyboard; a run of edits with late, lost or repeated calls; a close or a withdrawal under an open form; and a hand-in with a full or failing disk and a power cut.
+
+No score or place was wrong, and nobody saw what was private. The bugs are again all on the page.
+
+### Bugs, worst first
+Each uses the sample. The plain cut is as above, and the tight cut is the one in TICKET.md.
+
+1. **On a touch screen, scrolling the list of clips trims one, and saves it.**
+   - Input: at 390 by 800, with the plain cut, show Your cut. Put a finger on the line between The garage's thumbs, 40% of the way along, and swipe straight up to scroll.
+   - Right: the list scrolls, and the cut is still 52 s and 84. The editor touched neither thumb and made no sideways move.
+   - Seen: the list scrolls, and The garage is saved as seconds 6–12. That drops its damning clue, and leaves 47 s and 80. By then that clip's seconds, the score and Undo have all scrolled out of sight, so nothing on the screen shows it. Undo restores it, if it's noticed.
+   - It happens within 18 pixels above or below each slider, which is about a sixth of the list's height, and on a tablet 1180 wide too. A swipe down from the middle of The morning train's slider cut out the reveal. This was with Chromium's touch emulation, not a real phone.
+
+2. **A note is labelled with the wrong cut, in two more ways than bug 2 above.** Neither needs a reload during the typing. NOTES.md says that a note is "about the cut that was on their screen when they began typing".
+   - Input: Cy hands in the plain cut. The mentor opens it, types one letter in the note and deletes it. Cy hands in the tight cut. The mentor, who now sees that, writes "Much tighter." and saves. Right: Cy reads "on your cut". Seen: "on an earlier cut of yours". The mentor's empty box already said "They've changed their cut since you wrote it", when there was no note.
+   - Input: the mentor saves "Lose The glove box." on the tight cut, and Cy replaces that with the plain cut. The mentor opens it, types nothing, and presses Save note. Right: it's still "on an earlier cut of yours". Seen: "on your cut", over a cut that has no glove box.
+
+3. **A Hebrew name garbles the running time in a cut's credits.**
+   - Input: an editor named דנה כהן hands in the tight cut, and a rival opens it after the close.
+   - Right: "Cut by NAME · 45 s · place 1".
+   - Seen, from left to right: "Cut by 45 · NAME s · place 1".
+
+### For the owner to decide
+Each was seen, and none breaks a written rule.
+- **Nobody can take down an abusive title, and it can become every later class's record.** A trainee handed in the tight cut as "Our mentor is a fool". An admin disabled them before the close, but the cut still won. Newly loaded samples then showed "Record: 100, “Our mentor is a fool” by Ann", to the mentor and to a trainee. Nothing can beat 100, and neither a mentor nor an admin can remove or retitle a cut, even before the close.
+- **A trainee can enter twice, and under a rival's name.** That "Ann" was Bo, who joined again as bo+2@example.com. Only the contest's mentor sees the address, so the class takes the cut for Ann's. README.md only warns that a mentor could use a second address.
+- **A contest can open in which every cut scores 0.** In the sample, make the only goal "suspect the driver at the very end", and have clues fade in 5 s. The reveal accuses the niece, so no cut that keeps the rules can meet it. It opens with no warning, and can't be changed or deleted after that. NOTES.md says that nothing checks for full marks.
+- **Removing a goal and adding it back loses the record.** With the sample's fourth goal, the brief reads just as before, and nothing says why the record has gone. NOTES.md allows this.
+- **One long title pushes everyone's score out of sight in the results.** With a title of 60 characters, the Score column starts at x = 1111, in a window 820 or 1024 wide. With a long address too, its mentor loses it at 1280. The table does scroll sideways.
+- **The chart jumps as a cut plays,** on a phone or with two cuts side by side, as the reasons above it grow and shrink. On a phone that's up to 39 pixels for the sample, and 77 if its clues fade in 60 s. Side by side on the largest brief, it's over 2,000.
