@@ -10,30 +10,12 @@ import ../share/examples { clip }
 import ./account { joined }
 import ./bench
 import ./main { play }
+import ./rooms { Room }
 import ./sample { dinner, footprints, garage, intercut, phone_call, train, whole }
 import ./setup
 import ./scenes { drafted, mentor, opened }
 
 with scenarios, test_tabs
-
-data Room { id: Text, ann: TestClient, tab: BrowserTab }
-
-fn Room.new(clips: List<Clip>) -> Room {
-  (id, ann) = (opened(mentor("mia"), sample.brief()), joined("ann"))
-  ann.send(Server.bench.apply(id, :replace([], clips)))
-  tab = ann.open_tab("/contests/{id}/cutting-room")
-  Room { id, ann, tab }
-}
-
-fn Room.saved(self) -> List<Clip> { @ann.send(Server.bench.clips(@id)) }
-
-// Moves the clip that's `number`th in the cut, with the keyboard.
-fn Room.move(self, number: Int, key: Str, steps: Int) {
-  @tab.focus(css(".clips > li:nth-child({number}) > button"))
-  @tab.press("space")
-  for _ in 0..steps { @tab.press(key) }
-  @tab.press("space")
-}
 
 test "each clip of a shot is moved, trimmed and taken out on its own" {
   play(() => {
@@ -116,12 +98,12 @@ test "the server refuses work that has a second twice, or too many clips from a 
       :add(clip(garage, 12, 12)),
     ]
     for change in changes {
-      expect room.ann.send(Server.bench.apply(room.id, change)) fails e
+      expect room.editor.send(Server.bench.apply(room.id, change)) fails e
         and e.message
           == "A cut can only use this contest's footage, with no second twice and up to 3 clips from a shot."
     }
 
-    room.ann.send(Server.bench.apply(room.id, :trim(clip(garage, 1, 4), clip(garage, 1, 5))))
+    room.editor.send(Server.bench.apply(room.id, :trim(clip(garage, 1, 4), clip(garage, 1, 5))))
     expect room.saved() == work
   })
 }
@@ -254,10 +236,10 @@ test "a mentor intercuts in a try-out, which follows a change to the rules" {
 test "a split that arrives twice, and a trim from a tab that hasn't heard of it, leave its two parts" {
   play(() => {
     room = Room([whole(garage)])
-    behind = room.ann.open_tab("/contests/{room.id}/cutting-room", browser: "phone")
+    behind = room.editor.open_tab("/contests/{room.id}/cutting-room", browser: "phone")
     behind.set_network(:lost_request(1000), only: "/_calls/live")
     split(room.tab, "The garage", 6)
-    room.ann.send(Server.bench.apply(room.id, :split(whole(garage), 6)))
+    room.editor.send(Server.bench.apply(room.id, :split(whole(garage), 6)))
     expect behind.texts(css(".kept")) == ["Seconds 1–12 of 12 · 12 s"]
     behind.type("First second of The garage", "3")
     wait(1s)
