@@ -19,7 +19,9 @@ pub fn Room.new(
   id = opened(mia, brief)
   editor.send(Server.bench.apply(id, :replace([], clips)))
   address = "/contests/{id}/cutting-room"
-  if not has_touch_screen { return Room { id, mia, editor, tab: editor.open_tab(address) } }
+  if not has_touch_screen {
+    return Room { id, mia, editor, tab: editor.open_tab(address) }
+  }
 
   // The first tab signs this browser in.
   editor.open_tab("/guide", browser: "touch").close()
@@ -41,7 +43,9 @@ pub fn Room.move(self, number: Int, key: Str, steps: Int) {
 
 // The running time and the score.
 pub fn Room.figures(self) -> Text {
-  @tab.texts(css(".running-time strong")).join("") + ", " + @tab.texts(css(".score strong")).join("")
+  @tab.texts(css(".running-time strong")).join("")
+    + ", "
+    + @tab.texts(css(".score strong")).join("")
 }
 
 // Resizes the window, and has it show the list of clips.

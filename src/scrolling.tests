@@ -20,7 +20,7 @@ test "a swipe from a slider scrolls, and a sideways drag of its thumb trims" {
     room.show_cut(width)
     height = room.slider(1).height
     for below_top in [height / 2.0, -10.0, height + 10.0] {
-      for (number, along, down) in [(1, 0.4, -150.0), (5, 0.5, 150.0)] {
+      for (number, along, down) in [(1, 0.4, -100.0), (5, 0.5, 50.0)] {
         room.scroll_to(number, 500.0)
         slider = room.slider(number)
         y = slider.y + below_top
@@ -91,7 +91,7 @@ test "after a scroll, a tap, a short drag and the keys each still trim" {
       room.swipe([start, start.plus(0.0, -90.0)])
       match step {
         0 => room.swipe([room.thumb(1, :first, 4)])
-        1 => room.swipe([room.thumb(1, :first, 4), room.thumb(1, :first, 4).plus(14.0, 0.0)])
+        1 => room.swipe([room.thumb(1, :first, 4), room.thumb(1, :first, 4).plus(20.0, 0.0)])
         else => room.tab.press_in("First second of The garage", "right")
       }
 

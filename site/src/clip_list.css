@@ -6,5 +6,8 @@
 .too-short { justify-self: start }
 .trimmer { margin-inline: calc(50% / var(--cells) - 16px) }
 
+/* A swipe from a clip's handle moves the clip, so that's kept well away from the slider. */
+.clips > :global(li > button) { align-self: start; margin-top: 0.35rem }
+
 .fixed-clips { display: grid; gap: 0.6rem; margin: 0; padding: 0; list-style: none }
 .fixed-clips .clip { padding: 0.75rem 1rem }

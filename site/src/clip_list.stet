@@ -9,6 +9,7 @@ import ../../share/cut { Clip, final_shot_start }
 import ../../share/cutting_rules { is_too_short }
 import ../../share/footage { Shot, find_shot }
 import ./clip_rows { Row, rows_for }
+import ./gestures { slider_gesture }
 import ./story_parts { ClueList, Strip }
 
 // The other clips from the same shot.
@@ -168,6 +169,10 @@ view ShortMark(brief: Brief, clip: Clip) {
 
 view Trimmer(shot: Shot, clip: Clip, others: [Clip], name: Str, on.preview: Clip, on.trim: Clip) {
   var range = Range { low: clip.first, high: clip.last }
+  live gesture = slider_gesture()
+
+  // What the clip becomes if a touch turns out to be a tap.
+  var tapped = clip
 
   // Undo, or another tab, can move the thumbs too.
   task follow_clip {
@@ -186,9 +191,31 @@ view Trimmer(shot: Shot, clip: Clip, others: [Clip], name: Str, on.preview: Clip
     Clip { shot_id: shot.id, first, last }
   }
 
+  // A browser brings a thumb to a finger at once, even to one that's about to scroll.
+  fn slide() {
+    if @gesture.accept_slide() {
+      on.preview(trimmed())
+    } else {
+      @tapped = trimmed()
+      @range = Range { low: clip.first, high: clip.last }
+    }
+  }
+
   // The thumbs point at the middles of the strip's cells. A browser reports no change for a touch
   // that's interrupted, or a later drag back to where that began, so the pointer ends a trim too.
-  <div class="trimmer" style.--cells={shot.length} data-never-store="">
+  // One element mustn't hear both a press and its moves, or it would take the mouse from the thumb.
+  <div
+    class="trimmer"
+    style.--cells={shot.length}
+    data-never-store=""
+    on.pointerdown={@gesture.pointer_down(event)}
+    on.touchstart={
+      @tapped = clip
+      @gesture.touch_start(event.handle)
+    }
+    on.touchend={@gesture.touch_end()}
+    on.touchcancel={@gesture.touch_end()}
+  >
     <range_slider.Slider
       aria-label="Trim {name}"
       low_label="First second of {name}"
@@ -196,10 +223,14 @@ view Trimmer(shot: Shot, clip: Clip, others: [Clip], name: Str, on.preview: Clip
       min={1}
       max={shot.length}
       value={edit @range}
-      on.input={on.preview(trimmed())}
+      on.input={slide()}
       on.change={on.trim(trimmed())}
-      on.pointerup={on.trim(trimmed())}
-      on.pointercancel={on.trim(trimmed())}
+      on.pointermove={@gesture.pointer_move(event)}
+      on.pointerup={on.trim(if @gesture.is_tap { @tapped } else { trimmed() })}
+      on.pointercancel={
+        @gesture.pointer_cancel()
+        on.trim(trimmed())
+      }
     />
   </div>
 }
