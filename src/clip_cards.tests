@@ -3,6 +3,8 @@ import test_tabs { BoundingBox, css }
 import server/scenarios
 import ../share/brief { Brief }
 import ../share/examples { clip }
+import ../share/footage { Clue, Shot }
+import ./contests
 import ./main { play }
 import ./rooms { Room, Thumb, in_card }
 import ./sample { plain_cut, train }
@@ -54,6 +56,54 @@ test "the final clip's controls are in its card, and can be used" {
       room.tab.click("Take out {shot.title} 6–8")
       expect room.saved()[4..] == [clip(train, 3, 5)]
       for _ in 0..4 { room.tab.press_in("Undo", "control+z") }
+    }
+  })
+}
+
+// The sample, with the oddest shots that there can be as its first four. Each has all the clues
+// that it may, in its last second, about someone with the longest name.
+pub fn with_odd_shots() -> Brief {
+  var brief = sample.brief()
+  brief.story.cast[3].name = "M".repeat(30)
+  character_id = brief.story.cast[3].id
+  shapes: List<(Text, Int)> = [
+    ("W".repeat(60), 30),
+    ("A", 1),
+    ("Wide wet way ".repeat(4), 2),
+    ("Rain on the old roof", 21),
+  ]
+  for i, (title, length) in shapes {
+    clues =
+      List.filled_by(5, id => Clue { id, second: length, character_id, detail: "W".repeat(140) })
+    brief.shots[i] = Shot { id: i + 1, title, length, clues }
+  }
+
+  brief
+}
+
+// Every fortieth, and those where the columns are narrowest and the layout changes.
+fn widths() -> List<Int> { List.filled_by(28, i => 320 + 40 * i) + [375, 1023, 1024] }
+
+test "at any width, every clip fits in its card, whatever its shot and whichever is final" {
+  set_time_limit(5m)
+  (final_id, has_touch_screen) = (each(1..=4), each(false, true))
+  play(() => {
+    clips = [clip(1, 10, 29), clip(2, 1, 1), clip(3, 1, 1), clip(4, 10, 21)]
+    room = Room(
+      clips.sorted_by(it => it.shot_id == final_id),
+      brief: with_odd_shots(),
+      has_touch_screen: has_touch_screen,
+    )
+    for width in widths() {
+      room.show_cut(width)
+      for number in 1..=4 { expect_to_fit(room, number) }
+    }
+
+    room.mia.send(Server.contests.close(room.id))
+    room.tab.reload()
+    for width in [320, 1024] {
+      room.tab.resize(width, 800)
+      expect not room.tab.overflows_horizontally(css("html, .sequence, .fixed-clips .clip"))
     }
   })
 }
