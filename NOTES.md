@@ -57,6 +57,7 @@ The cutting room:
 - Work in the cutting room is saved as it's done, and may be any length. It may also have clips that are too short, or lack the reveal. It's still charted and scored, and the room says why it can't be handed in. Only a cut that's handed in takes part.
 - An editor can split a clip after any of its seconds but the last, or add more of a shot, which puts its longest unused run at the end, the earliest if tied. Neither is available once the shot has its most clips. Taking a shot out from the footage removes all its clips. Each edit is one step of Undo.
 - On a touch screen, a swipe up or down from on or near a slider only scrolls, and adds no step to Undo. A finger trims by dragging sideways, or by a tap that isn't stopping a scroll. Dragging a clip's handle, beside its title, still moves the clip.
+- From 320 to 1400 pixels, a clip's strip, thumbs and buttons are wholly inside its card, whatever its shot's title or length.
 - A trim stops at a second that another clip has. A clue is only called "Cut out" if no clip keeps it.
 - An edit names each clip by its shot and its seconds, as the tab showed them. It leaves alone a clip that has since been trimmed or split elsewhere, and a move does nothing if the clip that it was to go before has changed or gone. There's no notice, and the tab then shows the saved work.
 - After the close, an editor who has clips saved keeps their cutting room, where they can play that work but not edit it or hand it in. It says whether the work is the cut that they handed in, differs from it, or isn't in the contest, which covers a cut that was withdrawn. The work adds nothing to the results, the count of cuts or the figures for the footage's use.

@@ -1,8 +1,8 @@
-.clip { display: grid; flex: 1; gap: 0.35rem; min-width: 0; padding: 0.5rem 0.35rem 0.5rem 0 }
-.clip-heading { display: flex; gap: 0.4rem; align-items: start }
-.clip-heading > :first-child { flex: 1; min-width: 0 }
+.clip { display: grid; grid-template-columns: minmax(0, 1fr); flex: 1; gap: 0.35rem; min-width: 0; padding: 0.5rem 0.35rem 0.5rem 0 }
+.clip-heading { display: flex; flex-wrap: wrap; gap: 0 0.4rem; align-items: start }
+.clip-title { display: flex; flex: 1 1 0; flex-wrap: wrap; gap: 0.15rem 0.4rem; align-items: center; min-width: 0 }
 .clip h3 { font: 600 1.15rem/1.25 var(--font-heading) }
-.kept { white-space: nowrap }
+.kept { width: 100%; white-space: nowrap }
 .too-short { justify-self: start }
 .trimmer { margin-inline: calc(50% / var(--cells) - 16px) }
 

@@ -146,17 +146,18 @@ pub view FixedClipList(brief: Brief, clips: List<Clip>) {
   </ol>
 }
 
-// `children` are the clip's buttons.
+// `children` are the clip's buttons. Its seconds have a line to themselves, so that a trim doesn't
+// change how the title wraps.
 view ClipHeading(shot: Shot, clip: Clip, is_final: Bool, children: view() = view() {}) {
   <div class="clip-heading">
-    <div>
+    <div class="clip-title">
       <h3>{shot.title}</h3>
-      <small class="muted kept">
-        "Seconds {clip.first}–{clip.last} of {shot.length} · {clip.length()} s"
-      </small>
+      if is_final { <span class="badge primary">"Final shot"</span> }
     </div>
-    if is_final { <span class="badge primary">"Final shot"</span> }
     children()
+    <small class="muted kept">
+      "Seconds {clip.first}–{clip.last} of {shot.length} · {clip.length()} s"
+    </small>
   </div>
 }
 
