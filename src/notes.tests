@@ -1,12 +1,14 @@
 import calls { Seen }
-import test_tabs { css }
-import server/scenarios { becomes_true, wait }
+import test_tabs { BrowserTab, css }
+import server/scenarios { TestClient, becomes_true, wait }
+import ../share/cut { Clip }
 import ../share/examples { perfect_cut, slow_cut }
 import ./account { joined }
 import ./contests
 import ./entries
 import ./main { play }
 import ./people { invited }
+import ./sample { flawless, plain_cut }
 import ./scenes { hand_in, mentor, opened }
 
 with scenarios
@@ -113,5 +115,81 @@ test "a note outlasts the cut's withdrawal, and then says that it's about an ear
     _ = mia.send(Server.notes.save(id, ann_id, slow_cut(), Edit.of("", "Too slow.")))
     ann.send(Server.entries.withdraw(id, Seen.of(ann.send(Server.entries.mine(id)))))
     expect ann.send(Server.notes.mine(id)) == ShownNote { text: "Too slow.", is_outdated: true }
+  })
+}
+
+// ## Unsaved text
+// These scenes use the sample.
+
+const note_box = "Your note to cy (cy@example.com)"
+
+// Cy has handed in the plain cut, and `office` is Mia's tab, which shows that.
+data Desk { id: Text, mia: TestClient, cy: TestClient, office: BrowserTab }
+
+fn Desk.new() -> Desk {
+  (mia, (cy, cy_id)) = (mentor("mia"), invited("cy"))
+  id = opened(mia, sample.brief())
+  hand_in(cy, id, plain_cut())
+  Desk { id, mia, cy, office: mia.open_tab("/contests/{id}/cuts/{cy_id}") }
+}
+
+fn Desk.replace_cut(self, clips: List<Clip>) {
+  hand_in(@cy, @id, clips)
+  wait(3s)
+}
+
+fn Desk.save(self) {
+  @office.click("Save note")
+  wait(1s)
+}
+
+fn Desk.is_warning(self) -> Bool {
+  @office.has_text(css("form"), "They've changed their cut since you wrote it")
+}
+
+fn Desk.as_cy_reads_it(self) -> List<Text> {
+  room = @cy.open_tab("/contests/{@id}/cutting-room")
+  note = room.texts(css(".mentor-note :is(small, p)"))
+  room.close()
+  note
+}
+
+test "a note keeps its cut through a reload or Back, and through a save with no change"
+    with test_tabs {
+  is_reloaded = each(true, false)
+  play(() => {
+    desk = Desk()
+    office = desk.office
+    office.type(note_box, "Lose the harmonica.")
+    if not is_reloaded { office.click("Brief") }
+    desk.replace_cut(flawless())
+    if is_reloaded { office.reload() } else { office.back() }
+    wait(1s)
+    expect office.value(note_box) == "Lose the harmonica." and desk.is_warning()
+    desk.save()
+    stale: List<Text> = ["mia, on an earlier cut of yours", "Lose the harmonica."]
+    expect desk.as_cy_reads_it() == stale
+
+    office.reload()
+    desk.save()
+    expect desk.as_cy_reads_it() == stale
+    for key in ["x", "backspace"] { office.press_in(note_box, key) }
+    desk.save()
+    expect desk.as_cy_reads_it() == stale
+    office.type(note_box, "Much tighter.")
+    desk.save()
+    expect desk.as_cy_reads_it() == ["mia, on your cut", "Much tighter."]
+  })
+}
+
+test "a letter that's typed and deleted doesn't tie the next note to the old cut" with test_tabs {
+  play(() => {
+    desk = Desk()
+    for key in ["x", "backspace"] { desk.office.press_in(note_box, key) }
+    desk.replace_cut(flawless())
+    expect desk.office.value(note_box) == "" and not desk.is_warning()
+    desk.office.type(note_box, "Much tighter.")
+    desk.save()
+    expect desk.as_cy_reads_it() == ["mia, on your cut", "Much tighter."]
   })
 }
