@@ -40,6 +40,17 @@ export mutation save(
   // Nothing of the note gets into a table that a rival can read.
   claim identical(db, State { ..old db, notes: db.notes })
 
+  // New words are saved with the cut that they were begun on. Old words are never passed off as
+  // being about another.
+  claim if succeeds and not result.is_empty() {
+    if access.note(old db, user, id, editor_id)?.text == result {
+      identical(db, old db)
+    } else {
+      db.notes.row((id, editor_id)) is some(row)
+        and identical(row, Private(editor_id, Note { text: result, about: watched }))
+    }
+  }
+
   contest = access.own_contest(db, user, id)
   if not db.entries.has((id, editor_id)) { fail calls.not_found("That cut has been withdrawn.") }
   if not fits(contest.brief, watched) { fail calls.invalid("That isn't a cut of this footage.") }

@@ -2,13 +2,13 @@ import calls { Seen }
 import test_tabs { BrowserTab, css }
 import server/scenarios { TestClient, becomes_true, wait }
 import ../share/cut { Clip }
-import ../share/examples { perfect_cut, slow_cut }
+import ../share/examples { clip, perfect_cut, slow_cut }
 import ./account { joined }
 import ./contests
 import ./entries
 import ./main { play }
 import ./people { invited }
-import ./sample { flawless, plain_cut }
+import ./sample { dinner, flawless, plain_cut }
 import ./scenes { hand_in, mentor, opened }
 
 with scenarios
@@ -191,5 +191,68 @@ test "a letter that's typed and deleted doesn't tie the next note to the old cut
     desk.office.type(note_box, "Much tighter.")
     desk.save()
     expect desk.as_cy_reads_it() == ["mia, on your cut", "Much tighter."]
+  })
+}
+
+type Deed = type_letter | delete_letter | empty | save | replace_cut | reload | go_and_come_back
+type Deeds = List<Deed> where it.size <= 16
+
+// Mia only ever types one letter, so a text is told by its length. `cut` counts Cy's hand-ins.
+data Wording { length: Int = 0, cut: Int = 0 }
+
+test "whatever the mentor does, a note is about the cut on which its unsaved text was begun" (
+  deeds: Deeds,
+) with test_tabs {
+  set_time_limit(5m)
+  play(() => {
+    desk = Desk()
+    office = desk.office
+    var cut = 0, saved = Wording {}, typed = Wording {}
+
+    // Every case ends with each kind of deed, so that even an empty list tries something.
+    ending: List<Deed> = [
+      :type_letter, :replace_cut, :reload, :type_letter, :save, :save, :type_letter, :replace_cut,
+      :delete_letter, :type_letter, :go_and_come_back, :save, :replace_cut, :empty, :type_letter,
+      :save,
+    ]
+
+    for deed in deeds + ending {
+      match deed {
+        :type_letter | :delete_letter => {
+          if typed.length == 0 or typed.length == saved.length { typed.cut = cut }
+          office.press_in(note_box, "end")
+          office.press(if deed == :type_letter { "x" } else { "backspace" })
+          typed.length = max(typed.length + if deed == :type_letter { 1 } else { -1 }, 0)
+        }
+        :empty => {
+          office.type(note_box, "")
+          typed.length = 0
+        }
+        :save => {
+          desk.save()
+          if typed.length != saved.length { saved = typed }
+        }
+        :replace_cut => {
+          cut += 1
+          var clips = plain_cut()
+          clips[1] = clip(dinner, 1 + cut % 5, 12 - cut / 5)
+          desk.replace_cut(clips)
+        }
+        :reload => office.reload()
+        :go_and_come_back => {
+          office.click("Brief")
+          office.back()
+        }
+      }
+
+      wait(1s)
+      about = if typed.length == saved.length { saved.cut } else { typed.cut }
+      expect office.value(note_box) == "x".repeat(typed.length)
+      expect desk.is_warning() == (typed.length > 0 and about != cut)
+      expect desk.cy.send(Server.notes.mine(desk.id)) == ShownNote {
+        text: "x".repeat(saved.length),
+        is_outdated: saved.length > 0 and saved.cut != cut,
+      }
+    }
   })
 }
