@@ -42,6 +42,7 @@ The record:
 The cutting room:
 
 19. Scrolling never changes my work.
+20. A note only says "on your cut" if it was written about the cut that I have in now.
 
 ## Other rules
 - A contest's mentor may watch the cuts that have been handed in before the close. Nobody else may, not even an admin.
@@ -85,4 +86,6 @@ The cutting room:
 - The People screen says who is disabled, to mentors as well as admins.
 - Escape, or a click outside a dialog, asks before it discards what's been entered there. Cancel doesn't ask.
 - A new version whose viewer would give any saved cut another score refuses to start. Its log names the cut, and the data is left as it was.
-- A mentor can write or change a note before or after the close. It's about the cut that was on their screen when they began typing. It stays if that cut is replaced or withdrawn, and then says that it's about an earlier one. It can't be changed while its editor has no cut in.
+- A mentor can write or change a note before or after the close. It's about the cut that was on their screen when they began typing, for as long as that unsaved text is kept. Emptying the box, or putting it back to the saved text, starts afresh, and saving an unchanged note changes nothing. It stays if that cut is replaced or withdrawn, and then says that it's about an earlier one. It can't be changed while its editor has no cut in.
+- The mentor is warned when the text in the box is about an earlier cut, and never under an empty box.
+- A note's unsaved text stays on the mentor's device, through a reload, another screen or a closed tab, until they save it, discard it or sign out. It may also go if their session ends and the page is then reloaded, as may what's typed in any other form.

@@ -28,7 +28,7 @@ fn shown(db: State, user: User, id: Str, editor_id: Str) -> ShownNote {
 }
 
 // `watched` is the cut that was on the mentor's screen as they began to write, which the editor may
-// since have replaced. A blank text removes the note.
+// since have replaced. A blank text removes the note, and the same text changes nothing.
 export mutation save(
   user: User,
   edit db: State,
@@ -55,7 +55,9 @@ export mutation save(
   if not db.entries.has((id, editor_id)) { fail calls.not_found("That cut has been withdrawn.") }
   if not fits(contest.brief, watched) { fail calls.invalid("That isn't a cut of this footage.") }
 
-  text = change.over(shown(db, user, id, editor_id).text)
+  saved = shown(db, user, id, editor_id).text
+  text = change.over(saved)
+  if text == saved { return text }
   if text.is_blank() {
     db.notes.remove((id, editor_id))
     return ""

@@ -194,6 +194,83 @@ test "a letter that's typed and deleted doesn't tie the next note to the old cut
   })
 }
 
+test "unsaved text keeps its cut through a closed tab, a withdrawal or a failed save"
+    with test_tabs {
+  mishap = each(0..3)
+  play(() => {
+    var desk = Desk()
+    desk.office.type(note_box, "Lose the harmonica.")
+    address = desk.office.address()
+    match mishap {
+      0 => desk.office.close()
+      1 => {
+        desk.cy.send(
+          Server.entries.withdraw(desk.id, Seen.of(desk.cy.send(Server.entries.mine(desk.id))))
+        )
+        expect becomes_true(3s, () => desk.office.count(note_box) == 0)
+        expect desk.office.screen().contains("Lose the harmonica.")
+      }
+      else => {
+        desk.office.set_network(:offline)
+        desk.save()
+        wait(40s)
+        desk.office.set_network(:ok)
+      }
+    }
+
+    desk.replace_cut(flawless())
+    if mishap == 0 { desk.office = desk.mia.open_tab(address) }
+    expect becomes_true(15s, () => desk.is_warning())
+    desk.save()
+    expect desk.as_cy_reads_it() == ["mia, on an earlier cut of yours", "Lose the harmonica."]
+  })
+}
+
+test "a mentor's second tab follows a note, and doesn't save over one that it hasn't shown"
+    with test_tabs {
+  play(() => {
+    desk = Desk()
+    phone = desk.mia.open_tab(desk.office.address(), browser: "phone")
+    phone.type(note_box, "Too slow.")
+    phone.click("Save note")
+    expect becomes_true(3s, () => desk.office.value(note_box) == "Too slow.")
+    desk.replace_cut(flawless())
+    desk.office.type(note_box, "Much tighter.")
+    desk.save()
+    expect desk.as_cy_reads_it() == ["mia, on your cut", "Much tighter."]
+
+    desk.office.type(note_box, "Nearly there.")
+    phone.type(note_box, "Perfect.")
+    phone.click("Save note")
+    wait(3s)
+    desk.save()
+    expect desk.as_cy_reads_it() == ["mia, on your cut", "Perfect."]
+    expect desk.office.value(note_box) == "Nearly there."
+
+    // Taking the saved text starts afresh, as typing it would.
+    desk.office.click("Use theirs")
+    desk.replace_cut(plain_cut())
+    desk.office.press_in(note_box, "!")
+    desk.save()
+    expect desk.as_cy_reads_it() == ["mia, on your cut", "Perfect.!"]
+  })
+}
+
+test "an unsaved note is erased from the device at a sign-out" with test_tabs {
+  play(() => {
+    office = Desk().office
+    address = office.address()
+    office.type(note_box, "Lose the harmonica.")
+    office.click("Sign out")
+    office.type("Email", "mia@example.com")
+    office.type("Password", "a-password")
+    office.press("enter")
+    wait(1s)
+    office.visit(address)
+    expect office.value(note_box) == "" and not office.screen().contains("Lose the harmonica.")
+  })
+}
+
 type Deed = type_letter | delete_letter | empty | save | replace_cut | reload | go_and_come_back
 type Deeds = List<Deed> where it.size <= 16
 

@@ -14,8 +14,8 @@ import ./screening_screen
 import ./standings_screen
 import ./sign_in { SignInForm }
 
-// The page's settings, which an ordinary app leaves as they are.
-const config = site.Config {}
+// A class may share its computers, so a mentor's unsaved note mustn't outlast a sign-out.
+const config = site.Config { erase_unsent_at_sign_out: true }
 
 // This takes a screen's place if there's no such address, or if a query that the screen awaits is
 // refused.
