@@ -149,6 +149,29 @@ test "a better cut is the record for other contests, and reaches their open page
   })
 }
 
+test "a cut is nobody's record until its contest closes, not even its editor's or its mentor's" {
+  play(() => {
+    (mia, ann, cy) = (mentor("mia"), joined("Ann"), joined("Cy"))
+    set_record(mia, joined("Bo"), plain_cut(), "Blue")
+    (entered, other) = (open_sample(mia), open_sample(mia))
+    hand_in(ann, entered, flawless(), "First")
+    tabs = [
+      mia.open_tab("/contests/{other}"),
+      ann.open_tab("/contests/{other}"),
+      cy.open_tab("/contests/{other}"),
+      ann.open_tab("/contests/{other}/cutting-room"),
+      cy.open_tab("/contests/{other}/cutting-room"),
+      mia.open_tab("/contests/{loaded(mia)}"),
+    ]
+
+    for tab in tabs { expect shown(tab) == ["Record: 84, “Blue” by Bo"] }
+    mia.send(Server.contests.close(entered))
+    for tab in tabs {
+      expect becomes_true(2s, () => shown(tab) == ["Record: 100, “First” by Ann"])
+    }
+  })
+}
+
 test "on a phone, the record and the score that was handed in can be read after a trim" {
   set_time_limit(2m)
   play(() => {
