@@ -216,6 +216,27 @@ pub fn no_record_tells(edit db: State, user: User, secret: Secret, id: Text) -> 
   proof_only(identical(before, after))
 }
 
+// Nobody's screen has a record that would be news to anyone else who may see the contest.
+pub fn one_record_for_all(db: State, one: User, other: User, id: Text) -> Proof fails nothing {
+  claim result
+
+  contest = db.contests.get(id) else return proof_only(true)
+  if is_hidden_draft(contest, one) or is_hidden_draft(contest, other) { return proof_only(true) }
+
+  // The same cuts are in the running, so the same one is the best.
+  prove every key: EditorKey {
+    identical(records.contender(db, one, id, key), records.contender(db, other, id, key))
+  }
+
+  best = records.best_cut(db, one, id, contest.brief)
+  others_best = records.best_cut(db, other, id, contest.brief)
+  prove identical(best, others_best)
+
+  first = outcome(() => records.to_beat(one, db, id))
+  second = outcome(() => records.to_beat(other, db, id))
+  proof_only(identical(first, second))
+}
+
 // The export reads the accounts through a port, and replies with just what this function gives.
 pub fn no_addresses_tell(
   edit db: State,

@@ -30,6 +30,16 @@ export query to_beat(user: User, db: State, id: Text) -> Record? {
         or every key: EditorKey { contender(db, user, id, key) is none })
   }
 
+  // Showing it to a class gives nothing away, since it's from a contest that has closed.
+  claim if succeeds and result is some(record) {
+    any key: EditorKey {
+      db.contests.row(key.0)?.stage == :closed
+        and access.entry(db, user, key.0, key.1) is some(cut)
+        and record
+          == Record { score: cut.score, title: cut.title, editor: db.names.row(key.1) else "" }
+    }
+  }
+
   // It's a real cut's score, title and editor. No other beats that cut, or tied with it earlier.
   claim if succeeds and result is some(record) {
     any key: EditorKey {
