@@ -1,7 +1,7 @@
 # Notes
 
 ## Open questions
-- Should a record wait for the close for everyone? The ticket counts a cut in "any other contest", but rule 8 keeps a cut and its score from rivals until its contest closes, and anyone could read them off a second contest on the same exercise. Rule 8 wins, so until then a cut only counts for the two who may already see it: its editor and its mentor. They may therefore see a higher record than everyone else, with nothing to say that it's still private.
+None.
 
 ## Rules that always hold
 Who may see and do what:
@@ -38,11 +38,12 @@ The record:
 
 17. A record is always a real cut's score, title and editor, from another contest on the same exercise.
 18. A record changes no score, place or count of cuts, and never affects whether a cut can be handed in.
+19. Everyone who can see a contest sees the same record, and it's never from a contest that's still open.
 
-The cutting room:
+The cutting room, and notes:
 
-19. Scrolling never changes my work.
-20. A note only says "on your cut" if it was written about the cut that I have in now.
+20. Scrolling never changes my work.
+21. A note only says "on your cut" if it was written about the cut that I have in now.
 
 ## Other rules
 - A contest's mentor may watch the cuts that have been handed in before the close. Nobody else may, not even an admin.
@@ -66,7 +67,7 @@ The cutting room:
 - Undo and Redo only take back or repeat what was done in that tab. Their steps end when the cut changes in any other way, as on another device.
 - A contest has no deadline. It's open until its mentor closes it.
 - Equal scores share a place, and are listed in the order that they were last handed in.
-- A contest's record is the best cut that the reader may see in any other contest on the same exercise, whoever set it. Of equal scores, it's the one that was handed in first. As in the results, renaming or replacing a cut hands it in anew.
+- A contest's record is the best cut in any closed contest on the same exercise, whoever set it. Of equal scores, it's the one that was handed in first. As in the results, renaming or replacing a cut hands it in anew.
 - Contests are on the same exercise if only their titles and premises differ. A character, shot, clue or goal that's removed and typed in again may count as a different one. A sample from before the cutting rules has other rules than today's, so it's another exercise.
 - A draft or an open contest shows its record as plain text, in the brief and near the score in the cutting room, and keeps it up to date. A closed contest shows none.
 - In the cutting room's toolbar, only a film's title is ever cut short. Nothing there moves a clip during a trim, so a record that changes while a thumb is held is shown once that's let go.

@@ -242,6 +242,7 @@ test "the longest record is shown in full, just above the score" {
 test "the guide explains the record" {
   play(() => {
     tab = joined("Cy").open_tab("/guide")
-    expect tab.has_text(css(".guide"), "the best cut from any other contest with the same")
+    expect tab.has_text(css(".guide"), "the best cut from any closed contest with the same")
+    expect tab.has_text(css(".guide"), "A cut doesn't count until its own contest closes")
   })
 }

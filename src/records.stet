@@ -8,10 +8,10 @@ import ./state { EditorKey, Entry, State }
 
 pub data Record { score: Int, title: Title, editor: Text }
 
-// The cut under this key, if it's in another contest on the same exercise and the user may see it.
+// The cut under this key, if it's in another contest on the same exercise, which has closed.
 pub spec fn contender(db: State, user: User, id: Str, key: EditorKey) -> Entry? {
   (own, other) = (try db.contests.row(id), try db.contests.row(key.0))
-  if key.0 == id or other.stage == :draft or not other.brief.is_same_exercise(own.brief) {
+  if key.0 == id or other.stage != :closed or not other.brief.is_same_exercise(own.brief) {
     return none
   }
 
@@ -63,7 +63,7 @@ export query to_beat(user: User, db: State, id: Text) -> Record? {
   Record { score: best.score, title: best.title, editor: account.name_of(db, editor_id) }
 }
 
-// A cut that the user may not see yet doesn't count, or a second contest would give it away.
+// A cut in an open contest doesn't count, or a second contest would give it away.
 pub fn best_cut(db: State, user: User, id: Str, brief: Brief) -> (EditorKey, Entry)? {
   proved require db.contests.row(id) is some(held) and identical(held.brief, brief)
 
@@ -90,7 +90,7 @@ fn rank(key: EditorKey, entry: Entry) -> (Int, Moment, EditorKey) {
   (-entry.score, entry.handed_in, key)
 }
 
-// The keys of all the cuts in other contests on the same exercise.
+// The keys of all the cuts in other closed contests on the same exercise.
 fn keys_elsewhere(db: State, id: Str, brief: Brief) -> List<EditorKey> {
   claim every key in result { key.0 != id and has_run(db, key.0, brief) }
   claim every key: EditorKey {
@@ -120,10 +120,12 @@ fn keys_elsewhere(db: State, id: Str, brief: Brief) -> List<EditorKey> {
   keys
 }
 
-// Whether this contest was opened on the brief's exercise.
+// Whether this contest was on the brief's exercise, and has closed.
 fn has_run(db: State, id: Str, brief: Brief) -> Bool {
   claim result
-    == (db.contests.row(id) is some(it) and it.stage != :draft and it.brief.is_same_exercise(brief))
+    == (db.contests.row(id) is some(it)
+      and it.stage == :closed
+      and it.brief.is_same_exercise(brief))
 
-  db.contests.read(id, it => it.stage != :draft and it.brief.is_same_exercise(brief)) == true
+  db.contests.read(id, it => it.stage == :closed and it.brief.is_same_exercise(brief)) == true
 }

@@ -33,7 +33,7 @@ fn record(reader: TestClient, id: Str) -> Record? { reader.send(Server.records.t
 const wet_night: Record = Record { score: 85, title: "Wet Night", editor: "ann" }
 const harmonica: Record = Record { score: 100, title: "Harmonica", editor: "bo" }
 
-test "a cut in an open contest only counts for its editor and its mentor, until the close" {
+test "a cut in an open contest counts for nobody until the close, and then for everyone" {
   play(() => {
     (mia, max, bo) = (mentor("mia"), mentor("max"), joined("bo"))
     rivals = [joined("ann"), copy mia, signed_in("admin")]
@@ -43,11 +43,11 @@ test "a cut in an open contest only counts for its editor and its mentor, until 
     for rival in rivals { expect record(rival, autumn) == wet_night }
     expect record(mia, mia.send(Server.contests.reuse(spring))) == wet_night
     for insider in [copy bo, copy max] {
-      expect record(insider, autumn) == harmonica and record(insider, spring) == wet_night
+      expect record(insider, autumn) == wet_night and record(insider, spring) == wet_night
     }
 
     max.send(Server.contests.close(spring))
-    for rival in rivals { expect record(rival, autumn) == harmonica }
+    for reader in rivals[..] + [copy bo, max] { expect record(reader, autumn) == harmonica }
     expect record(bo, spring) is none
   })
 }

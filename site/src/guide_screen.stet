@@ -66,7 +66,7 @@ view GuideScreen() at "/guide" in Shell {
     </dl>
     <h2>"The record"</h2>
     <p>
-      "A draft or an open contest shows the best cut from any other contest with the same characters, shots, clues and assignment, or the first to be handed in if there's a tie. Until its own contest closes, a cut is private, so only its editor and its mentor see it as the record."
+      "A draft or an open contest shows the best cut from any closed contest with the same characters, shots, clues and assignment, or the first to be handed in if there's a tie. Everyone sees the same record. A cut doesn't count until its own contest closes, even for its editor and its mentor."
     </p>
     <h2>"When a shot is named"</h2>
     <p>
