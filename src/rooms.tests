@@ -3,24 +3,24 @@ import test_tabs { BoundingBox, BrowserTab, css, open_blank_tab }
 import server/scenarios { TestClient }
 import ../share/brief { Brief }
 import ../share/cut { Clip }
-import ./account { joined }
 import ./bench
+import ./people { invited }
 import ./sample
 import ./scenes { mentor, opened }
 
-pub data Room { id: Text, mia: TestClient, editor: TestClient, tab: BrowserTab }
+pub data Room { id: Text, mia: TestClient, editor: TestClient, editor_id: Text, tab: BrowserTab }
 
 pub fn Room.new(
   clips: List<Clip>,
   brief: Brief = sample.brief(),
   has_touch_screen: Bool = false,
 ) -> Room {
-  (mia, editor) = (mentor("mia"), joined("cy"))
+  (mia, (editor, editor_id)) = (mentor("mia"), invited("cy"))
   id = opened(mia, brief)
   editor.send(Server.bench.apply(id, :replace([], clips)))
   address = "/contests/{id}/cutting-room"
   if not has_touch_screen {
-    return Room { id, mia, editor, tab: editor.open_tab(address) }
+    return Room { id, mia, editor, editor_id, tab: editor.open_tab(address) }
   }
 
   // The first tab signs this browser in.
@@ -28,7 +28,7 @@ pub fn Room.new(
   tab = open_blank_tab("touch")
   tab.add_touch_screen()
   tab.visit(address)
-  Room { id, mia, editor, tab }
+  Room { id, mia, editor, editor_id, tab }
 }
 
 pub fn Room.saved(self) -> List<Clip> { @editor.send(Server.bench.clips(@id)) }
