@@ -1,14 +1,22 @@
 // A slider stays where it is while one of its thumbs is held.
-import calls { Edit }
+import calls { Edit, Seen }
 import test_tabs { css }
-import server/scenarios { wait }
+import server/scenarios { becomes_true, wait }
 import ../share/examples { clip }
-import ./account { joined }
+import ../share/footage { Shot }
+import ./account { joined, signed_in }
+import ./bench
+import ./clip_cards { with_odd_shots }
+import ./contests
+import ./entries
 import ./main { play }
 import ./notes
+import ./people
+import ./records { loaded, set_record }
 import ./rooms { Pointer, Room, Thumb }
-import ./sample { plain_cut, train }
+import ./sample { dinner, flawless, garage, plain_cut, train, whole }
 import ./scenes { hand_in }
+import ./setup
 
 with scenarios, test_tabs
 
@@ -78,5 +86,136 @@ test "a rival's hand-in and a note wait until a thumb is let go" {
     expect room.slider(1) == lower
     room.let_go(:finger)
     expect room.tab.is_visible("Lose the harmonica.") and room.saved() == plain_cut()
+  })
+}
+
+test "no drag moves its own slider, at any width, wherever the list is scrolled to" {
+  set_time_limit(5m)
+  (pointer, is_odd) = (Pointer.all[each(0..2)], each(false, true))
+  play(() => {
+    // Each drag drops and regains the final clip's clues, and makes it too short and long enough.
+    (brief, work) = if is_odd {
+      (with_odd_shots(), [whole(train), clip(1, 1, 30)])
+    } else {
+      (sample.brief(), [whole(dinner), whole(garage)])
+    }
+
+    room = Room(work, brief: brief, has_touch_screen: pointer == :finger)
+    end = work[1].last
+    for width in [320, 375, 600, 1024, 1100, 1400] {
+      room.show_cut(width, 1100)
+      for (thumb, from, to) in [
+        (Thumb.last, end, 2),
+        (Thumb.last, 2, end),
+        (Thumb.first, 1, end),
+        (Thumb.first, end, 1),
+      ] {
+        room.scroll_to(2, 150.0)
+        drag_steadily(room, pointer, 2, thumb, [from, 9, to])
+      }
+
+      expect room.saved() == work
+    }
+  })
+}
+
+// All that can change the cutting room from outside it, but for the close.
+type News =
+  | rival_hands_in
+  | rival_withdraws
+  | note_is_written
+  | note_is_outdated
+  | note_is_removed
+  | record_is_set
+  | editor_is_promoted
+  | editor_hands_in_elsewhere
+  | editor_edits_elsewhere
+
+test "no news moves a held slider, and all of it shows once that's let go" {
+  set_time_limit(5m)
+  (pointer, width) = each((Pointer.finger, 390), (Pointer.mouse, 700), (Pointer.mouse, 1100))
+  play(() => {
+    (room, bo, admin) =
+      (Room(plain_cut(), has_touch_screen: pointer == :finger), joined("bo"), signed_in("admin"))
+    (id, cy, tab) = (room.id, room.editor, room.tab)
+    room.show_cut(width, 1300)
+    for news in [
+      News.rival_hands_in,
+      :rival_withdraws,
+      :editor_hands_in_elsewhere,
+      :note_is_written,
+      :note_is_outdated,
+      :note_is_removed,
+      :record_is_set,
+      :editor_is_promoted,
+      :editor_edits_elsewhere,
+    ] {
+      (slider, start, before) = (room.slider(2), room.thumb(2, :first, 1), tab.screen())
+      room.press(pointer, start)
+
+      // A thumb is still held if the pointer has strayed from the list, and nothing is trimmed.
+      room.drag(pointer, start.plus(-40.0, 0.0))
+      room.drag(pointer, start.plus(-40.0, -450.0))
+      match news {
+        :rival_hands_in => hand_in(bo, id, plain_cut())
+        :rival_withdraws =>
+          bo.send(Server.entries.withdraw(id, Seen.of(bo.send(Server.entries.mine(id)))))
+        :editor_hands_in_elsewhere => hand_in(cy, id, plain_cut())
+        :note_is_written => write_note(room, "", "Lose the harmonica.")
+        :note_is_outdated => hand_in(cy, id, flawless())
+        :note_is_removed => write_note(room, "Lose the harmonica.", "")
+        :record_is_set => set_record(room.mia, bo, flawless(), "Harmonica")
+        :editor_is_promoted => admin.send(Server.people.set_role(room.editor_id, :mentor))
+        :editor_edits_elsewhere => cy.send(Server.bench.apply(id, :remove([whole(garage)])))
+      }
+
+      wait(3s)
+      expect (news, room.slider(2)) == (news, slider) and tab.texts(css(".clip h3"))[1] == "Dinner"
+      room.let_go(pointer)
+      shown = tab.screen()
+      tab.reload()
+      room.show_cut(width, 1300)
+      expect shown != before and shown == tab.screen()
+    }
+  })
+}
+
+test "a change to a draft waits until its mentor lets go of a thumb in a try-out" {
+  set_time_limit(2m)
+  play(() => {
+    var room = Room([])
+    id = loaded(room.mia)
+    room.tab = room.mia.open_tab("/contests/{id}/cutting-room")
+    room.tab.click("Use The garage")
+    room.show_cut(390)
+    slider = room.slider(1)
+    room.press(:mouse, room.thumb(1, :first, 1))
+    shot = sample.brief().shots[garage - 1]
+    _ = room.mia.send(Server.setup.save_shot(id, garage, Edit.of(shot, Shot {
+      ..shot,
+      length: 30,
+    })))
+
+    wait(3s)
+    expect room.slider(1) == slider
+    room.let_go(:mouse)
+    expect room.tab.texts(css(".kept")) == ["Seconds 1–12 of 30 · 12 s"]
+  })
+}
+
+test "a close locks the room at once, though a thumb is held" {
+  set_time_limit(2m)
+  pointer = Pointer.all[each(0..2)]
+  play(() => {
+    room = Room(plain_cut())
+    room.show_cut(390)
+    room.press(pointer, room.thumb(1, :first, 1))
+    room.drag(pointer, room.thumb(1, :first, 4))
+    expect room.figures() != "52 s, 84"
+    room.mia.send(Server.contests.close(room.id))
+    expect becomes_true(2s, () => room.tab.count(css(".trimmer")) == 0)
+    expect room.tab.texts(css(".byline")) == ["Closed Set by mia"] and room.figures() == "52 s, 84"
+    room.let_go(pointer)
+    expect room.saved() == plain_cut()
   })
 }
