@@ -70,7 +70,8 @@ The cutting room, and notes:
 - A contest's record is the best cut in any closed contest on the same exercise, whoever set it. Of equal scores, it's the one that was handed in first. As in the results, renaming or replacing a cut hands it in anew.
 - Contests are on the same exercise if only their titles and premises differ. A character, shot, clue or goal that's removed and typed in again may count as a different one. A sample from before the cutting rules has other rules than today's, so it's another exercise.
 - A draft or an open contest shows its record as plain text, in the brief and near the score in the cutting room, and keeps it up to date. A closed contest shows none.
-- In the cutting room's toolbar, only a film's title is ever cut short. Nothing there moves a clip during a trim, so a record that changes while a thumb is held is shown once that's let go.
+- In the cutting room's toolbar, only a film's title is ever cut short.
+- While a thumb is held, its slider keeps its place and width on the screen. News, such as the count of cuts, a note, a record or an edit from another device, is shown once it's let go. A close locks the room at once, and that trim isn't saved.
 - The figures for the footage's use count a cut once for each shot, however many clips it has of it.
 - The lists of shots that helped, hurt or caused a turn name each once. The figures beside a character's suspicion are one for each clue, so they may repeat a shot.
 - A clue's subtitle stays through a split, and ends at a cut to another shot.

@@ -13,7 +13,7 @@ import ./main { play }
 import ./notes
 import ./people
 import ./records { loaded, set_record }
-import ./rooms { Pointer, Room, Thumb }
+import ./rooms { Point, Pointer, Room, Thumb }
 import ./sample { dinner, flawless, garage, plain_cut, train, whole }
 import ./scenes { hand_in }
 import ./setup
@@ -93,7 +93,7 @@ test "no drag moves its own slider, at any width, wherever the list is scrolled 
   set_time_limit(5m)
   (pointer, is_odd) = (Pointer.all[each(0..2)], each(false, true))
   play(() => {
-    // Each drag drops and regains the final clip's clues, and makes it too short and long enough.
+    // Between them, the drags drop and regain the final clip's clues, and make it too short.
     (brief, work) = if is_odd {
       (with_odd_shots(), [whole(train), clip(1, 1, 30)])
     } else {
@@ -101,14 +101,16 @@ test "no drag moves its own slider, at any width, wherever the list is scrolled 
     }
 
     room = Room(work, brief: brief, has_touch_screen: pointer == :finger)
-    end = work[1].last
+
+    // The thumbs are left far enough apart for a finger to take the one that it means to.
+    (end, early) = (work[1].last, if is_odd { 5 } else { 2 })
     for width in [320, 375, 600, 1024, 1100, 1400] {
       room.show_cut(width, 1100)
       for (thumb, from, to) in [
-        (Thumb.last, end, 2),
-        (Thumb.last, 2, end),
-        (Thumb.first, 1, end),
-        (Thumb.first, end, 1),
+        (Thumb.last, end, early),
+        (Thumb.last, early, end),
+        (Thumb.first, 1, end - 4),
+        (Thumb.first, end - 4, 1),
       ] {
         room.scroll_to(2, 150.0)
         drag_steadily(room, pointer, 2, thumb, [from, 9, to])
@@ -200,6 +202,23 @@ test "a change to a draft waits until its mentor lets go of a thumb in a try-out
     expect room.slider(1) == slider
     room.let_go(:mouse)
     expect room.tab.texts(css(".kept")) == ["Seconds 1–12 of 30 · 12 s"]
+  })
+}
+
+test "a clip that's dragged by its handle is shown in its new place, and news then flows again" {
+  set_time_limit(2m)
+  pointer = Pointer.all[each(0..2)]
+  play(() => {
+    room = Room(plain_cut())
+    room.show_cut(1280, 1000)
+    handle = room.tab.bounding_box(css(".clips > li:first-child > button"))
+    start = Point { x: handle.x + 16.0, y: handle.y + 16.0 }
+    room.press(pointer, start)
+    for down in [20.0, 330.0] { room.drag(pointer, start.plus(0.0, down)) }
+    room.let_go(pointer)
+    expect room.tab.texts(css(".clip h3"))[..2] == ["Dinner", "The garage"]
+    hand_in(joined("bo"), room.id, plain_cut())
+    expect becomes_true(3s, () => room.tab.texts(css(".byline")) == ["Open Set by mia · 1 cut"])
   })
 }
 

@@ -5,10 +5,12 @@ import router
 import widgets/dialog
 import ../../src/account
 import ../../src/contests { ShownContest }
+import ./holding { steady }
 
 // `children` are the screen's own buttons.
 pub view ContestHeader(contest: ShownContest, children: view() = view() {}) {
-  live is_mentor = Server.account.is_mentor()
+  live latest_is_mentor = Server.account.is_mentor()
+  live is_mentor = steady(@latest_is_mentor)
 
   <header class="contest-header">
     <hgroup>
@@ -25,7 +27,7 @@ pub view ContestHeader(contest: ShownContest, children: view() = view() {}) {
     </hgroup>
     <ContestLinks contest={contest}/>
     <div class="row">
-      if @is_mentor == true and contest.stage != :draft {
+      if @is_mentor.value == true and contest.stage != :draft {
         <button
           class="ghost"
           on.click={router.push("/contests/{await Server.contests.reuse(contest.id)}")}

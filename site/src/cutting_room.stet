@@ -9,6 +9,7 @@ import ../../share/cutting_rules
 import ../../share/scoring { score }
 import ../../src/records { Record }
 import ./clip_list { ClipList, FixedClipList }
+import ./holding { Hold }
 import ./preview { Preview }
 import ./record_line { RecordLine }
 import ./story_parts { ShotCard }
@@ -48,25 +49,22 @@ pub view CuttingRoom(
   var trimming: Change? = none
   live shown = if @trimming is some(trim) { changes.after(clips, [trim]) } else { clips }
 
-  // A new record can make the toolbar taller, so it waits while the cut is being handled. A pointer
-  // that is interrupted, or let go somewhere else, leaves the pane.
+  // While a clip is in hand, news waits, and the list keeps its height. If it shrank while it was
+  // scrolled to its end, it would drop. A pointer that's interrupted, or let go somewhere else,
+  // leaves the list.
   var is_pressed = false
-  var steady_record = copy record
-
-  task follow_record {
-    run while not @is_pressed and @trimming is none
-    restart on record
-
-    @steady_record = record
-  }
+  var list_height = 0.0
+  live is_in_hand = @is_pressed or @trimming is not none
 
   // A thumb that's dragged back to where it began never reports a change, so that ends the trim.
   fn preview(trim: Change) {
     @trimming = if changes.after(clips, [trim]) == clips { none } else { trim }
   }
 
+  // An edit ends any hold, or it wouldn't be shown.
   fn make(change: Change) {
     @trimming = none
+    @is_pressed = false
     edited = changes.after(clips, [change])
     if edited == clips { return }
     if not @may_travel { @history.clear() }
@@ -94,7 +92,7 @@ pub view CuttingRoom(
     on.keydown={if @listener.press(event, commands) is some(step) { travel(step) }}
   >
     <div class="toolbar card">
-      <RecordLine record={@steady_record}/>
+      <RecordLine record={record}/>
       <p class="score"><strong>{score(brief, @shown)}</strong> " out of 100"</p>
       <RunningTime brief={brief} seconds={running_time(@shown)}/>
       <RuleChecks brief={brief} clips={@shown}/>
@@ -125,23 +123,28 @@ pub view CuttingRoom(
       <h2>"Footage"</h2>
       <Bin brief={brief} clips={clips} on.edit={make(value)}/>
     </section>
-    <section
-      class="pane sequence"
-      aria-label="Your cut"
-      tabindex="-1"
-      on.pointerdown={@is_pressed = true}
-      on.pointerup={@is_pressed = false}
-      on.pointerleave={@is_pressed = false}
-    >
+    <section class="pane sequence" aria-label="Your cut" tabindex="-1">
       <h2>"Your cut"</h2>
       advice()
-      <ClipList
-        brief={brief}
-        clips={clips}
-        shown={@shown}
-        on.edit={make(value)}
-        on.preview={preview(value)}
-      />
+      if @is_in_hand { <Hold/> }
+      <div
+        class.in-hand={@is_in_hand}
+        style.min-height="{if @is_in_hand { @list_height } else { 0.0 }}px"
+        on.pointerdown={
+          @is_pressed = event.button == 0
+          @list_height = event.height
+        }
+        on.pointerup={@is_pressed = false}
+        on.pointerleave={@is_pressed = false}
+      >
+        <ClipList
+          brief={brief}
+          clips={clips}
+          shown={@shown}
+          on.edit={make(value)}
+          on.preview={preview(value)}
+        />
+      </div>
     </section>
     <section class="pane viewer" aria-label="The viewer">
       <h2>"The viewer's suspicions"</h2>

@@ -11,8 +11,12 @@ import ../../src/records { Record }
 import ./contest_header { ContestHeader }
 import ./cutting_room { ClosedRoom, CuttingRoom }
 import ./hand_in { HandIn }
+import ./holding { steady }
 import ./layout { Shell }
 import ./mentor_notes { MentorNote }
+
+// These wait for a thumb to be let go. So does the saved work, in Bench.
+data News { contest: ShownContest, film: Film?, note: ShownNote, record: Record? }
 
 view CuttingScreen(id: Text) at "/contests/{id}/cutting-room" in Shell {
   live contest = await Server.contests.one(id)
@@ -20,13 +24,23 @@ view CuttingScreen(id: Text) at "/contests/{id}/cutting-room" in Shell {
   live film = await Server.entries.mine(id)
   live note = await Server.notes.mine(id)
   live record = await Server.records.to_beat(id)
+  live steady_news = steady(News { contest: @contest, film: @film, note: @note, record: @record })
+  live news = @steady_news.value
 
   <title>"Cutting {@contest.brief.story.title}"</title>
-  <ContestHeader contest={@contest}/>
+  <ContestHeader contest={@news.contest}/>
+
+  // A close doesn't wait, so the room is chosen by the contest as it is now.
   if @contest.is_mine {
-    <TryOut contest={@contest} record={@record}/>
+    <TryOut contest={@news.contest} record={@news.record}/>
   } else if @contest.may_enter {
-    <Bench contest={@contest} saved={@saved} film={@film} note={@note} record={@record}/>
+    <Bench
+      contest={@news.contest}
+      saved={@saved}
+      film={@news.film}
+      note={@news.note}
+      record={@news.record}
+    />
   } else if not @saved.is_empty() {
     <ClosedRoom brief={@contest.brief} clips={@saved}>
       view advice() { <MentorNote mentor={@contest.mentor} note={@note}/> }
@@ -65,7 +79,8 @@ view Bench(
   record: Record?,
 ) {
   live unsaved = Server.bench.apply.pending.filter(call => call.args.id == contest.id)
-  live clips = changes.after(saved, @unsaved.map(call => copy call.args.change))
+  live work = steady(changes.after(saved, @unsaved.map(call => copy call.args.change)))
+  live clips = @work.value
 
   action restore(handed_in: List<Clip>) {
     skip if running
