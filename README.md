@@ -1,6 +1,6 @@
 # Same Footage, Different Film
 
-An editing contest. A mentor describes shots in words, notes the second at which each reveals a clue, and sets an assignment such as "viewers suspect the driver until the final shot". Its cutting rules give the most clips from one shot, the shortest clip, and a reveal that the final shot must show. Trainees choose, order, trim, split and intercut those shots, while a simulated viewer's suspicions are charted, traced to the shots responsible and scored. A record gives them the best cut from other contests on the same exercise to aim at. When the mentor closes the contest, the cuts are locked and ranked, and anyone can play two side by side. Editors can still watch what's in their own cutting room.
+An editing contest. A mentor describes shots in words, notes the second at which each reveals a clue, and sets an assignment such as "viewers suspect the driver until the final shot". Its cutting rules give the most clips from one shot, the shortest clip, and a reveal that the final shot must show. Trainees choose, order, trim, split and intercut those shots, while a simulated viewer's suspicions are charted, traced to the shots responsible and scored. A record gives them the best cut from closed contests on the same exercise to aim at. When the mentor closes the contest, the cuts are locked and ranked, and anyone can play two side by side. Editors can still watch what's in their own cutting room.
 
     ADMIN_EMAIL=you@example.com ADMIN_PASSWORD=a-long-password stet run --watch
 
@@ -39,14 +39,15 @@ The contest, for the code that there is today:
 - An edit that's accepted is made to the editor's saved work. Even from a tab that's out of date, it only drops, trims or splits a clip that's still as that tab showed it. Making an edit twice in a row is the same as making it once. That it has the effect that was meant, and keeps the other clips in order, is only tested.
 - "Add more" offers only unused seconds of a shot, and finds some if there are any. That they're the longest run, and the earliest of those, is only tested.
 - The mentor always gets the results, and everyone does after the close. They have every cut once, as it was saved, and best first. Equal scores share a place, and are in the order that they were last handed in. That each has the right editor's name beside it is only tested.
-- A record is the score, title and editor of a saved cut in another contest on the same exercise. That's a brief which differs only in its title and premise, though a part that's typed in again may count as a difference.
-- Of such cuts that the reader may see, the record is the best, and then the earliest. A draft or an open contest has one whenever there's such a cut, and a closed one never does.
+- A record is the score, title and editor of a saved cut in another contest on the same exercise, which has closed. That's a brief which differs only in its title and premise, though a part that's typed in again may count as a difference.
+- Of such cuts, the record is the best, and then the earliest. A draft or an open contest has one whenever there's such a cut, and a closed one never does. Everyone who may see a contest gets the same record.
+- A note with new words is saved for the editor whom the mentor chose, with the cut that the mentor's page names. Saving the same words again changes nothing. That the page names the cut on which the typing began, and labels the note by it, is only tested.
 
 Accounts, for every route, including any that's added later:
 - Nobody but an admin disables or enables an account, or deletes one that's disabled. That an admin can, that a disabled person is kept out, and that only an admin can make someone a mentor or an admin, are only tested.
 
 What's private:
-- Until the close, a cut can be read only by its editor and the contest's mentor. Work can be read only by its editor, and a note only by its editor and that mentor. That a note is saved for the editor whom the mentor chose is only tested.
+- Until the close, a cut can be read only by its editor and the contest's mentor. Work can be read only by its editor, and a note only by its editor and that mentor.
 - No reply or refusal about contests depends on a cut, work, a note or a draft that its caller may not see. Nor can that caller get one copied elsewhere. So a record tells a rival nothing of a cut in an open contest. Everyone may know how many cuts a contest has, but not whose they are until the close.
 - Saving work, a cut or a note changes no other kind of data.
 - A contest's list of email addresses goes only to its own mentor, while they're a mentor or an admin. It has one for each cut, and it's that editor's own. That's proved of the function that makes the list. The one line that calls it is only tested, and so is that no other reply about contests has an address.
@@ -63,6 +64,8 @@ The proofs of privacy leave out the calls for accounts, how long a reply takes, 
 - That the whole server keeps those secrets, and email addresses. Scenes are played with and without each, and outsiders' replies to the reads and writes are compared. One scene checks that a rival's open page is sent nothing when a hidden cut changes.
 - That contradictory goals and repeated names are refused, and when a draft is ready to open. Whether any cut could keep its rules and running time is compared with a search through the cuts of small briefs.
 - That the toolbar cuts only a title short, and moves no clip during a trim. That's measured in Chromium, at widths from 320 to 1400 pixels.
+- That a swipe up or down changes no clip, that each clip's controls fit in its card, and that no drag or news moves a held slider. Those are measured in Chromium too, with its emulated touch screen and not a real phone. A scene can't have a finger stop a list that's still gliding, or show a scrollbar, so those two were only tried by hand.
+- Which cut a note is about. Drawn runs of typing, saving, reloading and handing in are compared with a plain model.
 - The rest of accounts, everything on the page, and what happens in races, lost replies, crashes and restarts.
 
 Run the tests with `stet test`. Some need Chromium, and `--scripts` also opens the built server in it.
@@ -72,7 +75,7 @@ Run the tests with `stet test`. Some need Chromium, and `--scripts` also opens t
 - src/ is the server. Start with state.stet, for the data and its rules, and access.stet, for who may see and do what.
 - site/ is the page, which starts in site/src/app.stet.
 
-The page uses Stet's look, sortable list, range slider, data table, undo, shortcuts, dialogs, menus, tabs, toasts and tooltips. It leaves out extra/panes, since on a phone the cutting room has to show one pane at a time, where those would scroll sideways. After the close, its clips are a plain list, since they can't be moved or trimmed. Stet has no chart here, so that's drawn in SVG.
+The page uses Stet's look, sortable list, range slider, data table, undo, drafts, shortcuts, dialogs, menus, tabs, toasts and tooltips. It leaves out extra/panes, since on a phone the cutting room has to show one pane at a time, where those would scroll sideways. After the close, its clips are a plain list, since they can't be moved or trimmed. Stet has no chart here, so that's drawn in SVG.
 
 ## Putting it online
 Stet's pages are experimental.
