@@ -26,7 +26,7 @@ body { overflow-wrap: anywhere }
    was before the list last shrank, or gain a scrollbar that narrows the slider. */
 :is(html, .sequence):has(.in-hand) { overflow-anchor: none }
 .sequence { scrollbar-gutter: stable }
-@media (width < 64rem) { html:has(.sequence) { scrollbar-gutter: stable } }
+@media (width < 64rem) { html:has(.sequence) { overflow-y: scroll } }
 
 .tiles {
   display: grid;

@@ -14,8 +14,11 @@ pub const long_title = "The Long Wet Night of the Harrow Sapphire, and What Foll
 
 expect long_title.char_count() == 60
 
-// These include the widths at which the toolbar's rows only just fit.
-const widths: [Int] = [320, 340, 360, 375, 390, 430, 600, 1024, 1100, 1270, 1300, 1330, 1340, 1400]
+// These include the widths at which the toolbar's rows only just fit, and what a scrollbar leaves
+// of the narrowest.
+const widths: [Int] = [
+  305, 320, 340, 360, 375, 390, 430, 600, 1024, 1100, 1270, 1300, 1330, 1340, 1400,
+]
 
 // The editor hands in these clips, and is then looking at them in the cutting room.
 pub fn after_handing_in(editor: TestClient, id: Str, clips: List<Clip>) -> BrowserTab {

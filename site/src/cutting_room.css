@@ -37,8 +37,8 @@
 .running-time strong { font-size: 1.25rem; font-variant-numeric: tabular-nums }
 .running-time span { color: var(--tone); font-size: 0.85rem }
 
-.rule-checks { width: 17rem; color: var(--success); font-size: 0.85rem; white-space: nowrap }
-.rule-checks p { display: flex; gap: 0.35rem; align-items: center }
+.rule-checks { width: 17rem; color: var(--success); font-size: 0.85rem }
+.rule-checks p { display: flex; gap: 0.35rem; align-items: center; white-space: nowrap }
 .rule-checks .broken { color: var(--destructive) }
 
 .gauge { position: relative; height: 4px; border-radius: 2px; background: var(--secondary) }
