@@ -277,23 +277,14 @@ type Deeds = List<Deed> where it.size <= 16
 // Mia only ever types one letter, so a text is told by its length. `cut` counts Cy's hand-ins.
 data Wording { length: Int = 0, cut: Int = 0 }
 
-test "whatever the mentor does, a note is about the cut on which its unsaved text was begun" (
-  deeds: Deeds,
-) with test_tabs {
-  set_time_limit(5m)
+// Does each deed, and then compares the box, the warning and Cy's note with what they should be.
+fn act_out(deeds: [Deed]) {
   play(() => {
     desk = Desk()
     office = desk.office
     var cut = 0, saved = Wording {}, typed = Wording {}
 
-    // Every case ends with each kind of deed, so that even an empty list tries something.
-    ending: List<Deed> = [
-      :type_letter, :replace_cut, :reload, :type_letter, :save, :save, :type_letter, :replace_cut,
-      :delete_letter, :type_letter, :go_and_come_back, :save, :replace_cut, :empty, :type_letter,
-      :save,
-    ]
-
-    for deed in deeds + ending {
+    for deed in deeds {
       match deed {
         :type_letter | :delete_letter => {
           if typed.length == 0 or typed.length == saved.length { typed.cut = cut }
@@ -332,4 +323,21 @@ test "whatever the mentor does, a note is about the cut on which its unsaved tex
       }
     }
   })
+}
+
+test "whatever the mentor does, a note is about the cut on which its unsaved text was begun" (
+  deeds: Deeds,
+) with test_tabs {
+  set_time_limit(5m)
+  act_out(deeds + [:type_letter, :save])
+}
+
+test "a note is begun afresh from the saved text or an empty box, and not by a reload"
+    with test_tabs {
+  set_time_limit(2m)
+  act_out([
+    :type_letter, :replace_cut, :reload, :type_letter, :save, :save, :type_letter, :replace_cut,
+    :delete_letter, :type_letter, :go_and_come_back, :save, :replace_cut, :empty, :type_letter,
+    :save,
+  ])
 }
