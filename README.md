@@ -41,7 +41,7 @@ The contest, for the code that there is today:
 - The mentor always gets the results, and everyone does after the close. They have every cut once, as it was saved, and best first. Equal scores share a place, and are in the order that they were last handed in. That each has the right editor's name beside it is only tested.
 - A record is the score, title and editor of a saved cut in another contest on the same exercise, which has closed. That's a brief which differs only in its title and premise, though a part that's typed in again may count as a difference.
 - Of such cuts, the record is the best, and then the earliest. A draft or an open contest has one whenever there's such a cut, and a closed one never does. Everyone who may see a contest gets the same record.
-- A note with new words is saved for the editor whom the mentor chose, with the cut that the mentor's page names. Saving the same words again changes nothing. That the page names the cut on which the typing began, and labels the note by it, is only tested.
+- If a note is accepted, its new words are saved for the editor whom the mentor chose, with the cut that the mentor's page names. Saving the same words again changes nothing. That the page names the cut on which the typing began, and labels the note by it, is only tested.
 
 Accounts, for every route, including any that's added later:
 - Nobody but an admin disables or enables an account, or deletes one that's disabled. That an admin can, that a disabled person is kept out, and that only an admin can make someone a mentor or an admin, are only tested.

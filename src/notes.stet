@@ -40,6 +40,12 @@ export mutation save(
   // Nothing of the note gets into a table that a rival can read.
   claim identical(db, State { ..old db, notes: db.notes })
 
+  // The reply has the words that were typed, unless those were blank.
+  claim if succeeds {
+    typed = change.over(shown(old db, user, id, editor_id).text)
+    result == typed or (typed.is_blank() and result.is_empty())
+  }
+
   // New words are saved with the cut that they were begun on. Old words are never passed off as
   // being about another.
   claim if succeeds and not result.is_empty() {
