@@ -9,9 +9,8 @@ import ../share/cut { Clip }
 import ../share/footage { Shot }
 import ./bench
 import ./contests
-import ./entries
 import ./notes
-import ./scenes { drafted, hand_in, handing_in, mentor, opened }
+import ./scenes { drafted, hand_in, handing_in, mentor, opened, withdraw }
 import ./setup
 import ./account { joined, signed_in }
 import ./main { play }
@@ -75,7 +74,7 @@ test "only mentors can tell what a trainee's email address is" with scenarios {
     )
     try_writes(bo, id)
     hand_in(bo, id, slow_cut())
-    bo.send(Server.entries.withdraw(id, Seen.of(bo.send(Server.entries.mine(id)))))
+    withdraw(bo, id)
   })
 }
 
@@ -210,7 +209,7 @@ fn run_contest(name: Str, teacher: TestClient, trainee: TestClient, trainee_id: 
   ]
   for change in edits { trainee.send(Server.bench.apply(id, change)) }
   hand_in(trainee, id, perfect_cut())
-  trainee.send(Server.entries.withdraw(id, Seen.of(trainee.send(Server.entries.mine(id)))))
+  withdraw(trainee, id)
   hand_in(trainee, id, slow_cut(), "Film of {name}")
   _ = teacher.send(Server.notes.save(id, trainee_id, slow_cut(), Edit.of("", "Note to {name}")))
 }

@@ -1,25 +1,20 @@
 // Who is shown editors' email addresses. These scenes use the sample, set by Mia.
-import calls { Edit }
 import test_tabs { BrowserTab, css }
 import server/scenarios { TestClient, anonymous, becomes_true, checkpoint, wait }
-import ../share/cut { Clip }
 import ./account { joined, mailed_code, signed_in }
-import ./bench
 import ./contests
 import ./entries
 import ./main { play }
 import ./notes
 import ./people { invited }
 import ./reset
-import ./sample { dinner, footprints, garage, phone_call, train, whole }
-import ./scenes { hand_in, mentor, opened }
+import ./sample { dinner, footprints, garage, phone_call, plain_cut, train, whole }
+import ./scenes { hand_in, mentor, open_sample, save_work }
 
 with scenarios, test_tabs
 
 const sam_a = "Sam (sam.a@example.com)"
 const sam_b = "Sam (sam.b@example.com)"
-
-fn a_cut() -> List<Clip> { [garage, dinner, phone_call, footprints, train].map(whole) }
 
 fn sam(mailbox: Str) -> TestClient {
   since = checkpoint()
@@ -30,9 +25,9 @@ fn sam(mailbox: Str) -> TestClient {
 
 // The Sam who joins second wins, so the results aren't in the order of the accounts.
 fn two_sams(mia: TestClient) -> Text {
-  id = opened(mia, sample.brief())
+  id = open_sample(mia)
   hand_in(sam("sam.a"), id, [footprints, phone_call, dinner, garage, train].map(whole), "Ashes")
-  hand_in(sam("sam.b"), id, a_cut(), "Blank")
+  hand_in(sam("sam.b"), id, plain_cut(), "Blank")
   id
 }
 
@@ -64,10 +59,10 @@ test "the mentor sees each Sam's address with the right cut, before and after th
 test "a cut that comes in while the mentor watches gets its address, and unfinished work doesn't" {
   play(() => {
     mia = mentor("mia")
-    id = opened(mia, sample.brief())
+    id = open_sample(mia)
     tab = mia.open_tab("/contests/{id}/cuts")
-    joined("ann").send(Server.bench.apply(id, :replace([], a_cut())))
-    hand_in(sam("sam.a"), id, a_cut(), "Ashes")
+    save_work(joined("ann"), id, plain_cut())
+    hand_in(sam("sam.a"), id, plain_cut(), "Ashes")
     expect becomes_true(5s, () => credits(tab) == ["Ashes", sam_a])
     expect mia.send(Server.entries.addresses(id)).map(it => copy it.1) == ["sam.a@example.com"]
   })

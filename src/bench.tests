@@ -5,7 +5,7 @@ import ../share/examples { clip, garage, hall, perfect_cut, slow_cut, study }
 import ./account { joined }
 import ./contests
 import ./main { play }
-import ./scenes { drafted, mentor, opened }
+import ./scenes { drafted, mentor, opened, save_work }
 
 with scenarios
 
@@ -294,7 +294,7 @@ test "a mentor tries out a draft, and nothing is saved" with test_tabs {
 
 fn cutting(clips: List<Clip>) -> BrowserTab {
   (id, ann) = (opened(mentor("mia")), joined("ann"))
-  ann.send(Server.bench.apply(id, :replace([], clips)))
+  save_work(ann, id, clips)
   ann.open_tab("/contests/{id}/cutting-room")
 }
 

@@ -3,11 +3,10 @@ import test_tabs { BoundingBox, css }
 import server/scenarios
 import ../share/brief { Brief }
 import ../share/examples { clip }
-import ../share/footage { Clue, Shot }
 import ./contests
 import ./main { play }
 import ./rooms { Room, Thumb, in_card }
-import ./sample { plain_cut, train }
+import ./sample { plain_cut, train, with_odd_shots }
 
 with scenarios, test_tabs
 
@@ -27,7 +26,7 @@ fn expect_to_fit(room: Room, number: Int) {
 }
 
 // The sample, with the longest title and the longest shot that there can be.
-pub fn with_long_train() -> Brief {
+fn with_long_train() -> Brief {
   var brief = sample.brief()
   brief.shots[train - 1].title = "W".repeat(60)
   brief.shots[train - 1].length = 30
@@ -58,27 +57,6 @@ test "the final clip's controls are in its card, and can be used" {
       for _ in 0..4 { room.tab.press_in("Undo", "control+z") }
     }
   })
-}
-
-// The sample, with the oddest shots that there can be as its first four. Each has all the clues
-// that it may, in its last second, about someone with the longest name.
-pub fn with_odd_shots() -> Brief {
-  var brief = sample.brief()
-  brief.story.cast[3].name = "M".repeat(30)
-  character_id = brief.story.cast[3].id
-  shapes: List<(Text, Int)> = [
-    ("W".repeat(60), 30),
-    ("A", 1),
-    ("Wide wet way ".repeat(4), 2),
-    ("Rain on the old roof", 21),
-  ]
-  for i, (title, length) in shapes {
-    clues =
-      List.filled_by(5, id => Clue { id, second: length, character_id, detail: "W".repeat(140) })
-    brief.shots[i] = Shot { id: i + 1, title, length, clues }
-  }
-
-  brief
 }
 
 // Every fortieth, and those where the columns are narrowest and the layout changes.

@@ -1,5 +1,4 @@
 // The cutting room after the close. These scenes use the sample, set by Mia.
-import calls { Seen }
 import test_tabs { BrowserTab, css }
 import server/scenarios { TestClient, becomes_true, kill, start, wait }
 import ../share/changes { Change }
@@ -8,22 +7,18 @@ import ../share/examples { clip }
 import ./account { joined, signed_in }
 import ./bench
 import ./contests
-import ./entries
 import ./main { play }
-import ./sample { dinner, footprints, garage, intercut, phone_call, safe, terrace, train, whole }
-import ./scenes { hand_in, mentor, opened }
+import ./sample { dinner, garage, intercut, plain_cut, safe, terrace, train, whole }
+import ./scenes { hand_in, mentor, open_sample, save_work, withdraw }
 
 with scenarios, test_tabs
 
 // This runs for 26 s, which is too short to hand in, and scores 50.
 fn sketch() -> List<Clip> { [terrace, safe, train].map(whole) }
 
-// This runs for 52 s, and scores 84.
-fn finished() -> List<Clip> { [garage, dinner, phone_call, footprints, train].map(whole) }
-
 fn working(name: Str, id: Str, clips: List<Clip>) -> TestClient {
   editor = joined(name)
-  editor.send(Server.bench.apply(id, :replace([], clips)))
+  save_work(editor, id, clips)
   editor
 }
 
@@ -40,7 +35,7 @@ fn summary(tab: BrowserTab) -> List<Text> { tab.texts(css(".toolbar strong")) }
 test "work that was never handed in can be watched after the close and a restart" {
   play(() => {
     mia = mentor("mia")
-    id = opened(mia, sample.brief())
+    id = open_sample(mia)
     ann = working("ann", id, sketch())
     mia.send(Server.contests.close(id))
     kill()
@@ -72,11 +67,11 @@ test "work that was never handed in can be watched after the close and a restart
 test "a room that's open at the close keeps its trims, and no pointer, key or call changes them" {
   play(() => {
     mia = mentor("mia")
-    id = opened(mia, sample.brief())
-    ann = working("ann", id, finished())
+    id = open_sample(mia)
+    ann = working("ann", id, plain_cut())
     tab = ann.open_tab("/contests/{id}/cutting-room")
     tab.type("First second of The garage", "4")
-    saved = [clip(garage, 4, 12)] + finished()[1..]
+    saved = [clip(garage, 4, 12)] + plain_cut()[1..]
 
     // This edit is still on its way at the close, so the room mustn't show it.
     tab.set_network(:late_request(2s))
@@ -116,9 +111,9 @@ test "a room that's open at the close keeps its trims, and no pointer, key or ca
 test "work that has changed since its hand-in says so, and leaves the results alone" {
   play(() => {
     mia = mentor("mia")
-    id = opened(mia, sample.brief())
-    bo = working("bo", id, finished())
-    hand_in(bo, id, finished(), "Ashes")
+    id = open_sample(mia)
+    bo = working("bo", id, plain_cut())
+    hand_in(bo, id, plain_cut(), "Ashes")
     bo.send(Server.bench.apply(id, :remove([whole(dinner)])))
     _ = working("ann", id, sketch())
     mia.send(Server.contests.close(id))
@@ -145,14 +140,14 @@ test "work is only called the cut that was handed in if it's just that" {
   afterthought = Afterthought.all[each(0..4)]
   play(() => {
     mia = mentor("mia")
-    id = opened(mia, sample.brief())
-    bo = working("bo", id, finished())
-    hand_in(bo, id, finished(), "Ashes")
+    id = open_sample(mia)
+    bo = working("bo", id, plain_cut())
+    hand_in(bo, id, plain_cut(), "Ashes")
     match afterthought {
       :left_alone => {}
       :trimmed => bo.send(Server.bench.apply(id, :trim(whole(train), clip(train, 1, 9))))
       :reordered => bo.send(Server.bench.apply(id, :move(whole(dinner), whole(garage))))
-      :withdrawn => bo.send(Server.entries.withdraw(id, Seen.of(bo.send(Server.entries.mine(id)))))
+      :withdrawn => withdraw(bo, id)
     }
 
     mia.send(Server.contests.close(id))
@@ -163,10 +158,10 @@ test "work is only called the cut that was handed in if it's just that" {
 test "an editor with no clips saved has no cutting room, even if they handed in" {
   play(() => {
     mia = mentor("mia")
-    id = opened(mia, sample.brief())
-    (cy, di) = (joined("cy"), working("di", id, finished()))
-    hand_in(di, id, finished(), "Ashes")
-    di.send(Server.bench.apply(id, :replace(finished(), [])))
+    id = open_sample(mia)
+    (cy, di) = (joined("cy"), working("di", id, plain_cut()))
+    hand_in(di, id, plain_cut(), "Ashes")
+    save_work(di, id, [])
     mia.send(Server.contests.close(id))
     for (editor, said) in [
       (cy, "You didn't hand in a cut."),
@@ -182,7 +177,7 @@ test "an editor with no clips saved has no cutting room, even if they handed in"
 test "intercut work is listed with its final shot, and with no clue wrongly cut out" {
   play(() => {
     mia = mentor("mia")
-    id = opened(mia, sample.brief())
+    id = open_sample(mia)
     ann = working("ann", id, intercut())
     mia.send(Server.contests.close(id))
     tab = room_of(ann, id)

@@ -1,10 +1,9 @@
 import test_tabs { css, open_tab }
 import server/scenarios { anonymous, becomes_true, kill, start, wait }
 import ../share/examples { perfect_cut, slow_cut }
-import ./bench
 import ./account { join_by_form, joined }
 import ./main { play }
-import ./scenes { brief_of, drafted, hand_in, mentor, opened }
+import ./scenes { brief_of, drafted, hand_in, mentor, opened, save_work }
 
 with scenarios
 
@@ -113,7 +112,7 @@ test "each poster says how far this editor has got, newest first" with test_tabs
     hand_in(joined("bo"), entered, perfect_cut())
     wait(1h)
     started = opened(mia)
-    ann.send(Server.bench.apply(started, :replace([], slow_cut())))
+    save_work(ann, started, slow_cut())
 
     tab = ann.open_tab("/")
     expect tab.texts(css(".figures span"))

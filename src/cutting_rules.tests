@@ -8,12 +8,11 @@ import ../share/cut { Clip }
 import ../share/examples { clip, driver, goal, the_will }
 import ../share/footage { Clue, Shot }
 import ./account { joined }
-import ./bench
 import ./entries
 import ./contests
 import ./main { play }
-import ./sample { dinner, flashes, flawless, garage, intercut, train, unrevealing }
-import ./scenes { brief_of, drafted, hand_in, mentor, opened }
+import ./sample { dinner, flashes, garage, intercut, tight_cut, train, unrevealing }
+import ./scenes { brief_of, draft_sample, drafted, hand_in, mentor, open_sample, opened, save_work }
 import ./setup
 
 with scenarios, test_tabs
@@ -43,7 +42,7 @@ test "a new draft starts with 3, 2 and none, and the sample has 3, 3 and the tra
 test "a mentor changes each rule, and reusing the footage copies them" {
   play(() => {
     mia = mentor("mia")
-    id = mia.send(Server.contests.load_sample())
+    id = draft_sample(mia)
     tab = mia.open_tab("/contests/{id}")
     tab.click("Edit the assignment")
     tab.type("Most clips from one shot", "5")
@@ -71,7 +70,7 @@ test "a mentor changes each rule, and reusing the footage copies them" {
 test "the reveal follows its clue, which can't be removed until the reveal is something else" {
   play(() => {
     mia = mentor("mia")
-    tab = mia.open_tab("/contests/{mia.send(Server.contests.load_sample())}")
+    tab = mia.open_tab("/contests/{draft_sample(mia)}")
     tab.click("Edit The morning train")
     tab.type("At second", "2")
     tab.click("Save")
@@ -100,7 +99,7 @@ test "the reveal follows its clue, which can't be removed until the reveal is so
 test "no cutting rule changes once a contest is open" {
   play(() => {
     mia = mentor("mia")
-    (id, rules) = (opened(mia, sample.brief()), sample.brief().assignment)
+    (id, rules) = (open_sample(mia), sample.brief().assignment)
     for changed in [
       Assignment { ..rules, most_clips: 4 },
       Assignment { ..rules, shortest_clip: 1 },
@@ -139,7 +138,7 @@ test "two tabs that choose different reveals never end up with a third" {
 
 // Makes these clips the editor's work, and opens their cutting room.
 fn room_with(editor: TestClient, id: Str, clips: List<Clip>) -> BrowserTab {
-  editor.send(Server.bench.apply(id, :replace(editor.send(Server.bench.clips(id)), clips)))
+  save_work(editor, id, clips)
   editor.open_tab("/contests/{id}/cutting-room")
 }
 
@@ -151,7 +150,7 @@ const no_reveal = "The final shot doesn't show the reveal."
 
 test "any clip of the final shot may show the reveal, but not an earlier clip of that shot" {
   play(() => {
-    (id, ann) = (opened(mentor("mia"), sample.brief()), joined("ann"))
+    (id, ann) = (open_sample(mentor("mia")), joined("ann"))
     (middle, boarding, palm) =
       (intercut()[..5].map(it => it), clip(train, 1, 4), clip(train, 5, 10))
     hand_in(ann, id, middle + [palm, boarding])
@@ -176,7 +175,7 @@ test "any clip of the final shot may show the reveal, but not an earlier clip of
 
 test "work with short clips or no reveal is saved and scored, but can't be handed in" {
   play(() => {
-    (id, ann) = (opened(mentor("mia"), sample.brief()), joined("ann"))
+    (id, ann) = (open_sample(mentor("mia")), joined("ann"))
     tab = room_with(ann, id, flashes())
     expect score_and_time(tab) == ["98", "45 s"] and tab.is_disabled("Hand in")
     expect tab.texts(css(".clip:has(.too-short) h3")) == ["The garage", "Dinner", "Footprints"]
@@ -187,18 +186,18 @@ test "work with short clips or no reveal is saved and scored, but can't be hande
     expect score_and_time(second) == ["96", "48 s"] and objections(second) == [no_reveal]
     expect hand_in(ann, id, unrevealing()) fails e and e.message == no_reveal
 
-    third = room_with(ann, id, flawless())
+    third = room_with(ann, id, tight_cut())
     expect score_and_time(third) == ["100", "45 s"] and third.is_enabled("Hand in")
     expect third.texts(css(".clip:has(.badge.warning) h3")) == ["The morning train"]
-    hand_in(ann, id, flawless())
+    hand_in(ann, id, tight_cut())
     expect ann.send(Server.entries.mine(id))?.score == 100
   })
 }
 
 test "a clip is measured alone, even where it carries straight on from another" {
   play(() => {
-    (id, ann) = (opened(mentor("mia"), sample.brief()), joined("ann"))
-    rest = flawless()[1..].map(it => it)
+    (id, ann) = (open_sample(mentor("mia")), joined("ann"))
+    rest = tight_cut()[1..].map(it => it)
     hand_in(ann, id, [clip(garage, 3, 5), clip(garage, 6, 8)] + rest)
     expect hand_in(ann, id, [clip(garage, 3, 6), clip(garage, 7, 8)] + rest) fails e
       and e.message == "1 clip is shorter than 3 s."
@@ -208,9 +207,9 @@ test "a clip is measured alone, even where it carries straight on from another" 
 test "a trim that breaks the rules, and departs from the cut that's in, doesn't move its thumb" {
   set_time_limit(2m)
   play(() => {
-    (id, ann) = (opened(mentor("mia"), sample.brief()), joined("ann"))
-    hand_in(ann, id, flawless())
-    tab = room_with(ann, id, flawless())
+    (id, ann) = (open_sample(mentor("mia")), joined("ann"))
+    hand_in(ann, id, tight_cut())
+    tab = room_with(ann, id, tight_cut())
     for width in [390, 1100, 1300, 1400] {
       tab.resize(width, 900)
       if width < 1024 { tab.click("Show Your cut") }

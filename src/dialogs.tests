@@ -3,9 +3,8 @@ import test_tabs { BrowserTab, css }
 import server/scenarios
 import ../share/examples { slow_cut }
 import ./account { joined }
-import ./bench
 import ./main { play }
-import ./scenes { drafted, mentor, opened }
+import ./scenes { drafted, mentor, opened, save_work }
 
 with scenarios, test_tabs
 
@@ -26,7 +25,7 @@ fn screen_with(form: Form) -> BrowserTab {
     :story | :assignment | :new_shot | :shot => mia.open_tab("/contests/{drafted(mia)}")
     :hand_in => {
       (id, ann) = (opened(mia), joined("ann"))
-      ann.send(Server.bench.apply(id, :replace([], slow_cut())))
+      save_work(ann, id, slow_cut())
       ann.open_tab("/contests/{id}/cutting-room")
     }
   }

@@ -5,10 +5,9 @@ import ../share/examples {
   busiest_cut, clip, endless_cut, garage, hall, largest_brief, perfect_cut, slow_cut, study,
 }
 import ./account { joined, signed_in }
-import ./bench
 import ./contests
 import ./main { play }
-import ./scenes { hand_in, handing_in, mentor, opened }
+import ./scenes { hand_in, handing_in, mentor, opened, save_work, withdrawing }
 
 with scenarios
 
@@ -73,7 +72,7 @@ test "a late call doesn't replace or withdraw a newer cut" {
     (id, ann) = (opened(mentor("mia")), joined("ann"))
     hand_in(ann, id, endless_cut())
     late_hand_in = handing_in(ann, id, slow_cut(), "Late")
-    late_withdrawal = Server.entries.withdraw(id, Seen.of(ann.send(Server.entries.mine(id))))
+    late_withdrawal = withdrawing(ann, id)
     hand_in(ann, id, perfect_cut())
     for call in [late_hand_in, late_withdrawal] {
       expect ann.send(call) fails e and e.code == "changed_elsewhere"
@@ -95,8 +94,7 @@ test "after the close and a restart, no cut is added, replaced or withdrawn" {
     closed = "This contest has closed, so its cuts can't change."
     expect hand_in(ann, id, perfect_cut()) fails e and e.message == closed
     expect hand_in(bo, id, perfect_cut()) fails e and e.message == closed
-    seen = Seen.of(ann.send(Server.entries.mine(id)))
-    expect ann.send(Server.entries.withdraw(id, seen)) fails e and e.message == closed
+    expect ann.send(withdrawing(ann, id)) fails e and e.message == closed
     expect places(bo, id) == [(1, "ann", 85)]
   })
 }
@@ -146,7 +144,7 @@ test "the largest contest takes the longest cut" {
 // ## Through the page
 
 fn cutting_room(editor: TestClient, id: Str, clips: List<Clip>) -> BrowserTab {
-  editor.send(Server.bench.apply(id, :replace([], clips)))
+  save_work(editor, id, clips)
   editor.open_tab("/contests/{id}/cutting-room")
 }
 
@@ -186,7 +184,7 @@ test "a rival's open page hears of nothing but the number of cuts" with test_tab
     expect tab.texts(css(".byline")) == ["Open Set by mia · 1 cut"]
 
     received = tab.received_text()
-    ann.send(Server.bench.apply(id, :replace([], perfect_cut())))
+    save_work(ann, id, perfect_cut())
     hand_in(ann, id, perfect_cut())
     wait(3s)
     expect tab.received_text() == received

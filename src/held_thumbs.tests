@@ -1,21 +1,18 @@
 // A slider stays where it is while one of its thumbs is held.
-import calls { Edit, Seen }
+import calls { Edit }
 import test_tabs { css }
 import server/scenarios { becomes_true, wait }
 import ../share/examples { clip }
 import ../share/footage { Shot }
 import ./account { joined, signed_in }
 import ./bench
-import ./clip_cards { with_odd_shots }
 import ./contests
-import ./entries
 import ./main { play }
 import ./notes
 import ./people
-import ./records { loaded, set_record }
 import ./rooms { Point, Pointer, Room, Thumb }
-import ./sample { dinner, flawless, garage, plain_cut, train, whole }
-import ./scenes { hand_in }
+import ./sample { dinner, garage, plain_cut, tight_cut, train, whole, with_odd_shots }
+import ./scenes { draft_sample, hand_in, set_record, withdraw }
 import ./setup
 
 with scenarios, test_tabs
@@ -160,13 +157,12 @@ test "no news moves a held slider, and all of it shows once that's let go" {
       room.drag(pointer, start.plus(-40.0, -450.0))
       match news {
         :rival_hands_in => hand_in(bo, id, plain_cut())
-        :rival_withdraws =>
-          bo.send(Server.entries.withdraw(id, Seen.of(bo.send(Server.entries.mine(id)))))
+        :rival_withdraws => withdraw(bo, id)
         :editor_hands_in_elsewhere => hand_in(cy, id, plain_cut())
         :note_is_written => write_note(room, "", "Lose the harmonica.")
-        :note_is_outdated => hand_in(cy, id, flawless())
+        :note_is_outdated => hand_in(cy, id, tight_cut())
         :note_is_removed => write_note(room, "Lose the harmonica.", "")
-        :record_is_set => set_record(room.mia, bo, flawless(), "Harmonica")
+        :record_is_set => set_record(room.mia, bo, tight_cut(), "Harmonica")
         :editor_is_promoted => admin.send(Server.people.set_role(room.editor_id, :mentor))
         :editor_edits_elsewhere => cy.send(Server.bench.apply(id, :remove([whole(garage)])))
       }
@@ -186,7 +182,7 @@ test "a change to a draft waits until its mentor lets go of a thumb in a try-out
   set_time_limit(2m)
   play(() => {
     var room = Room([])
-    id = loaded(room.mia)
+    id = draft_sample(room.mia)
     room.tab = room.mia.open_tab("/contests/{id}/cutting-room")
     room.tab.click("Use The garage")
     room.show_cut(390)

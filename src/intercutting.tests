@@ -2,7 +2,7 @@
 import calls { Edit }
 import tasks
 import test_tabs { BrowserTab, css }
-import server/scenarios { TestClient, becomes_true, kill, start, wait }
+import server/scenarios { becomes_true, kill, start, wait }
 import ../share/assignment { Assignment }
 import ../share/changes { Change }
 import ../share/cut { Clip }
@@ -11,9 +11,9 @@ import ./account { joined }
 import ./bench
 import ./main { play }
 import ./rooms { Room }
-import ./sample { dinner, footprints, garage, intercut, phone_call, train, whole }
+import ./sample { dinner, garage, intercut, plain_cut, train, whole }
 import ./setup
-import ./scenes { drafted, mentor, opened }
+import ./scenes { drafted, mentor, open_sample }
 
 with scenarios, test_tabs
 
@@ -124,8 +124,7 @@ fn final_shot(tab: BrowserTab) -> List<Text> { tab.texts(css(".clip:has(.badge.p
 
 test "splits change no figure until a part is moved, and each edit is one step of Undo" {
   play(() => {
-    five = [garage, dinner, phone_call, footprints, train].map(whole)
-    room = Room(five)
+    room = Room(plain_cut())
     tab = room.tab
     expect figures(tab) == "84, 52 s, 42%, 100%, 95%, 100%"
     split(tab, "The garage", 6)
@@ -139,7 +138,7 @@ test "splits change no figure until a part is moved, and each edit is one step o
     expect tab.texts(css(".marks .because"))[0].cut_text("Hurt by ").1
       == "Dinner, The phone call, Footprints, The garage."
     for _ in 0..3 { tab.click("Undo") }
-    expect room.saved() == five and tab.is_disabled("Undo")
+    expect room.saved() == plain_cut() and tab.is_disabled("Undo")
   })
 }
 
@@ -252,7 +251,7 @@ test "a split that arrives twice, and a trim from a tab that hasn't heard of it,
 
 test "when devices split, trim and add at once, each edit is made whole or not at all" {
   play(() => {
-    (id, ann, seen) = (opened(mentor("mia"), sample.brief()), joined("ann"), clip(garage, 1, 8))
+    (id, ann, seen) = (open_sample(mentor("mia")), joined("ann"), clip(garage, 1, 8))
     ann.send(Server.bench.apply(id, :add(seen)))
     (halves, longer, more) =
       ([clip(garage, 1, 4), clip(garage, 5, 8)], clip(garage, 1, 9), clip(garage, 9, 12))

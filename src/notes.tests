@@ -1,15 +1,13 @@
-import calls { Seen }
 import test_tabs { BrowserTab, css }
 import server/scenarios { TestClient, becomes_true, wait }
 import ../share/cut { Clip }
 import ../share/examples { clip, perfect_cut, slow_cut }
 import ./account { joined }
 import ./contests
-import ./entries
 import ./main { play }
 import ./people { invited }
-import ./sample { dinner, flawless, plain_cut }
-import ./scenes { hand_in, mentor, opened }
+import ./sample { dinner, plain_cut, tight_cut }
+import ./scenes { hand_in, mentor, open_sample, opened, withdraw }
 
 with scenarios
 
@@ -101,7 +99,7 @@ test "a note on a cut that has been withdrawn is refused" {
     (mia, (ann, ann_id)) = (mentor("mia"), invited("ann"))
     id = opened(mia)
     hand_in(ann, id, slow_cut())
-    ann.send(Server.entries.withdraw(id, Seen.of(ann.send(Server.entries.mine(id)))))
+    withdraw(ann, id)
     expect mia.send(Server.notes.save(id, ann_id, slow_cut(), Edit.of("", "Hello?"))) fails e
       and e.message == "That cut has been withdrawn."
   })
@@ -113,7 +111,7 @@ test "a note outlasts the cut's withdrawal, and then says that it's about an ear
     id = opened(mia)
     hand_in(ann, id, slow_cut())
     _ = mia.send(Server.notes.save(id, ann_id, slow_cut(), Edit.of("", "Too slow.")))
-    ann.send(Server.entries.withdraw(id, Seen.of(ann.send(Server.entries.mine(id)))))
+    withdraw(ann, id)
     expect ann.send(Server.notes.mine(id)) == ShownNote { text: "Too slow.", is_outdated: true }
   })
 }
@@ -128,7 +126,7 @@ data Desk { id: Text, mia: TestClient, cy: TestClient, office: BrowserTab }
 
 fn Desk.new() -> Desk {
   (mia, (cy, cy_id)) = (mentor("mia"), invited("cy"))
-  id = opened(mia, sample.brief())
+  id = open_sample(mia)
   hand_in(cy, id, plain_cut())
   Desk { id, mia, cy, office: mia.open_tab("/contests/{id}/cuts/{cy_id}") }
 }
@@ -162,7 +160,7 @@ test "a note keeps its cut through a reload or Back, and through a save with no 
     office = desk.office
     office.type(note_box, "Lose the harmonica.")
     if not is_reloaded { office.click("Brief") }
-    desk.replace_cut(flawless())
+    desk.replace_cut(tight_cut())
     if is_reloaded { office.reload() } else { office.back() }
     wait(1s)
     expect office.value(note_box) == "Lose the harmonica." and desk.is_warning()
@@ -186,7 +184,7 @@ test "a letter that's typed and deleted doesn't tie the next note to the old cut
   play(() => {
     desk = Desk()
     for key in ["x", "backspace"] { desk.office.press_in(note_box, key) }
-    desk.replace_cut(flawless())
+    desk.replace_cut(tight_cut())
     expect desk.office.value(note_box) == "" and not desk.is_warning()
     desk.office.type(note_box, "Much tighter.")
     desk.save()
@@ -204,9 +202,7 @@ test "unsaved text keeps its cut through a closed tab, a withdrawal or a failed 
     match mishap {
       0 => desk.office.close()
       1 => {
-        desk.cy.send(
-          Server.entries.withdraw(desk.id, Seen.of(desk.cy.send(Server.entries.mine(desk.id))))
-        )
+        withdraw(desk.cy, desk.id)
         expect becomes_true(3s, () => desk.office.count(note_box) == 0)
         expect desk.office.screen().contains("Lose the harmonica.")
       }
@@ -218,7 +214,7 @@ test "unsaved text keeps its cut through a closed tab, a withdrawal or a failed 
       }
     }
 
-    desk.replace_cut(flawless())
+    desk.replace_cut(tight_cut())
     if mishap == 0 { desk.office = desk.mia.open_tab(address) }
     expect becomes_true(15s, () => desk.is_warning())
     desk.save()
@@ -234,7 +230,7 @@ test "a mentor's second tab follows a note, and doesn't save over one that it ha
     phone.type(note_box, "Too slow.")
     phone.click("Save note")
     expect becomes_true(3s, () => desk.office.value(note_box) == "Too slow.")
-    desk.replace_cut(flawless())
+    desk.replace_cut(tight_cut())
     desk.office.type(note_box, "Much tighter.")
     desk.save()
     expect desk.as_cy_reads_it() == ["mia, on your cut", "Much tighter."]

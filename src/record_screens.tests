@@ -4,16 +4,16 @@ import test_tabs { BrowserTab, css }
 import server/scenarios { TestClient, anonymous, becomes_true, checkpoint, kill, start, wait }
 import ../share/cut { Clip }
 import ./account { joined, mailed_code, signed_in }
-import ./bench
 import ./contests
 import ./entries
 import ./main { play }
 import ./people
-import ./records { loaded, open_sample, set_record }
 import ./reset
-import ./sample { flawless, intercut, plain_cut, train, whole }
-import ./scenes { brief_of, hand_in, mentor }
-import ./toolbar { after_handing_in, drop_to_clips, is_legible, long_title }
+import ./sample { intercut, long_title, plain_cut, tight_cut, train, whole }
+import ./scenes {
+  brief_of, draft_sample, hand_in, mentor, open_sample, save_work, set_record, withdraw,
+}
+import ./toolbar { after_handing_in, drop_to_clips, is_legible }
 
 with scenarios, test_tabs
 
@@ -67,7 +67,7 @@ test "there's no record on a new server, or after a contest that nobody entered"
     id = open_sample(mia)
     expect on_both_screens(mia, id).is_empty()
     mia.send(Server.contests.close(id))
-    expect on_both_screens(mia, loaded(mia)).is_empty()
+    expect on_both_screens(mia, draft_sample(mia)).is_empty()
   })
 }
 
@@ -112,9 +112,9 @@ test "a tie or a withdrawn cut leaves the record as it was, and a closed contest
   play(() => {
     (Spring { max, bo, id, .. }, cy) = (spring_class(), joined("Cy"))
     hand_in(cy, id, the_intercut(), "Echo")
-    bo.send(Server.bench.apply(id, :replace([], flawless())))
-    hand_in(bo, id, flawless())
-    bo.send(Server.entries.withdraw(id, Seen.of(bo.send(Server.entries.mine(id)))))
+    save_work(bo, id, tight_cut())
+    hand_in(bo, id, tight_cut())
+    withdraw(bo, id)
     max.send(Server.contests.close(id))
 
     results = cy.send(Server.entries.standings(id))
@@ -132,7 +132,7 @@ test "a better cut is the record for other contests, and reaches their open page
     (Spring { max, bo, id, .. }, cy) = (spring_class(), joined("Cy"))
     autumn = open_sample(mentor("meg"))
     tabs = ["", "/cutting-room"].map(screen => cy.open_tab("/contests/{autumn}{screen}"))
-    hand_in(bo, id, flawless(), "Harmonica")
+    hand_in(bo, id, tight_cut(), "Harmonica")
     hand_in(cy, id, plain_cut())
     wait(3s)
     for tab in tabs {
@@ -145,7 +145,7 @@ test "a better cut is the record for other contests, and reaches their open page
 
     max.send(Server.contests.close(id))
     for tab in tabs { expect becomes_true(2s, () => shown(tab) == [harmonica]) }
-    expect on_both_screens(max, loaded(max)) == [harmonica, harmonica]
+    expect on_both_screens(max, draft_sample(max)) == [harmonica, harmonica]
   })
 }
 
@@ -154,14 +154,14 @@ test "a cut is nobody's record until its contest closes, not even its editor's o
     (mia, ann, cy) = (mentor("mia"), joined("Ann"), joined("Cy"))
     set_record(mia, joined("Bo"), plain_cut(), "Blue")
     (entered, other) = (open_sample(mia), open_sample(mia))
-    hand_in(ann, entered, flawless(), "First")
+    hand_in(ann, entered, tight_cut(), "First")
     tabs = [
       mia.open_tab("/contests/{other}"),
       ann.open_tab("/contests/{other}"),
       cy.open_tab("/contests/{other}"),
       ann.open_tab("/contests/{other}/cutting-room"),
       cy.open_tab("/contests/{other}/cutting-room"),
-      mia.open_tab("/contests/{loaded(mia)}"),
+      mia.open_tab("/contests/{draft_sample(mia)}"),
     ]
 
     for tab in tabs { expect shown(tab) == ["Record: 84, “Blue” by Bo"] }
@@ -193,7 +193,7 @@ test "a record that's set while a thumb is held waits until that's let go" {
   play(() => {
     (mia, bo) = (mentor("mia"), joined("Bo"))
     earlier = open_sample(mia)
-    hand_in(bo, earlier, flawless(), "Harmonica")
+    hand_in(bo, earlier, tight_cut(), "Harmonica")
     tab = after_handing_in(joined("Cy"), open_sample(mia), plain_cut())
     (page, thumb) = (css("body"), tab.bounding_box("First second of The garage"))
     (x, y) = (thumb.x + 8.0, thumb.y + thumb.height / 2.0)
@@ -228,7 +228,7 @@ test "the longest record is shown in full, just above the score" {
     mia.send(Server.people.invite(name, "ann@example.com", :trainee))
     anonymous().send(Server.reset.set_password(mailed_code("ann", since), "a-password"))
     set_record(mia, signed_in("ann"), the_intercut(), long_title)
-    tab = mia.open_tab("/contests/{loaded(mia)}/cutting-room")
+    tab = mia.open_tab("/contests/{draft_sample(mia)}/cutting-room")
     expect shown(tab) == ["Record: 85, “{long_title}” by {name}"]
     for width in [390, 1100, 1400] {
       tab.resize(width, 900)

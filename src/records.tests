@@ -1,32 +1,15 @@
 // Which cut is a contest's record. These scenes use the sample.
-import calls { Edit, Seen }
 import server/scenarios { TestClient, wait }
 import ../share/brief { Brief }
-import ../share/cut { Clip }
 import ./account { joined, signed_in }
-import ./bench
 import ./contests
-import ./entries
 import ./main { play }
-import ./sample { flawless, intercut, plain_cut }
-import ./scenes { brief_of, drafted, hand_in, mentor, opened }
+import ./sample { intercut, plain_cut, tight_cut }
+import ./scenes {
+  draft_sample, drafted, hand_in, mentor, open_sample, save_work, set_record, withdraw,
+}
 
 with scenarios
-
-pub fn loaded(owner: TestClient) -> Text { owner.send(Server.contests.load_sample()) }
-
-pub fn open_sample(owner: TestClient) -> Text {
-  id = loaded(owner)
-  owner.send(Server.contests.open(id, Seen.of(sample.brief())))
-  id
-}
-
-// Runs the sample from start to finish, for one editor.
-pub fn set_record(owner: TestClient, editor: TestClient, clips: List<Clip>, title: Str) {
-  id = open_sample(owner)
-  hand_in(editor, id, clips, title)
-  owner.send(Server.contests.close(id))
-}
 
 fn record(reader: TestClient, id: Str) -> Record? { reader.send(Server.records.to_beat(id)) }
 
@@ -39,7 +22,7 @@ test "a cut in an open contest counts for nobody until the close, and then for e
     rivals = [joined("ann"), copy mia, signed_in("admin")]
     set_record(mia, rivals[0], intercut(), "Wet Night")
     (spring, autumn) = (open_sample(max), open_sample(mia))
-    hand_in(bo, spring, flawless(), "Harmonica")
+    hand_in(bo, spring, tight_cut(), "Harmonica")
     for rival in rivals { expect record(rival, autumn) == wet_night }
     expect record(mia, mia.send(Server.contests.reuse(spring))) == wet_night
     for insider in [copy bo, copy max] {
@@ -63,7 +46,7 @@ test "of equal scores, the record is the one that was handed in first, whichever
     wait(1s)
     hand_in(cy, cys, intercut(), "Echo")
     for id in [cys, anns] { mia.send(Server.contests.close(id)) }
-    expect record(mia, loaded(mia)) == wet_night
+    expect record(mia, draft_sample(mia)) == wet_night
   })
 }
 
@@ -71,10 +54,10 @@ test "a cut that was withdrawn or replaced is no record, and nor is saved work" 
   play(() => {
     (mia, ann, bo) = (mentor("mia"), joined("ann"), joined("bo"))
     (id, next) = (open_sample(mia), open_sample(mia))
-    bo.send(Server.bench.apply(id, :replace([], flawless())))
-    for editor in [copy ann, copy bo] { hand_in(editor, id, flawless()) }
+    save_work(bo, id, tight_cut())
+    for editor in [copy ann, copy bo] { hand_in(editor, id, tight_cut()) }
     hand_in(ann, id, intercut(), "Wet Night")
-    bo.send(Server.entries.withdraw(id, Seen.of(bo.send(Server.entries.mine(id)))))
+    withdraw(bo, id)
     mia.send(Server.contests.close(id))
     for reader in [mia, ann, bo] { expect record(reader, next) == wet_night }
   })
@@ -115,6 +98,6 @@ test "only the title and the premise may differ" {
 
 test "nobody else can ask for a draft's record" {
   play(() => {
-    expect record(mentor("max"), loaded(mentor("mia"))) fails e and e.kind is :not_found
+    expect record(mentor("max"), draft_sample(mentor("mia"))) fails e and e.kind is :not_found
   })
 }

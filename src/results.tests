@@ -1,5 +1,4 @@
 // The screens that show a contest's cuts.
-import calls { Seen }
 import test_tabs { BrowserTab, css }
 import server/scenarios { TestClient, becomes_true }
 import ../share/archive { closed_contest }
@@ -10,11 +9,10 @@ import ../share/examples { clip, endless_cut, goal, perfect_cut, slow_cut }
 import ../share/footage { Shot }
 import ./account { joined }
 import ./contests
-import ./entries
 import ./main { play }
 import ./people { invited }
-import ./sample { flawless, intercut }
-import ./scenes { hand_in, mentor, opened }
+import ./sample { intercut, tight_cut }
+import ./scenes { hand_in, mentor, open_sample, opened, withdraw }
 
 with scenarios, test_tabs
 
@@ -140,7 +138,7 @@ test "the mentor is told if the cut that they're watching is withdrawn" {
     (id, ann) = three_cuts(mia)
     tab = mia.open_tab("/contests/{id}/cuts")
     tab.click("Ashes")
-    ann.send(Server.entries.withdraw(id, Seen.of(ann.send(Server.entries.mine(id)))))
+    withdraw(ann, id)
     expect becomes_true(
       15s,
       () => tab.is_visible("There's no such cut. Its editor may have withdrawn it."),
@@ -200,9 +198,9 @@ test "a cut is charted and explained with three characters, whose ids aren't in 
 test "an intercut film is ranked and played in its order, and counts once for each shot" {
   play(() => {
     (mia, ann) = (mentor("mia"), joined("ann"))
-    id = opened(mia, sample.brief())
+    id = open_sample(mia)
     hand_in(ann, id, intercut(), "Ashes")
-    hand_in(joined("bo"), id, flawless(), "Blank")
+    hand_in(joined("bo"), id, tight_cut(), "Blank")
     mia.send(Server.contests.close(id))
 
     tab = ann.open_tab("/contests/{id}/cuts")

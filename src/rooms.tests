@@ -6,7 +6,7 @@ import ../share/cut { Clip }
 import ./bench
 import ./people { invited }
 import ./sample
-import ./scenes { mentor, opened }
+import ./scenes { mentor, opened, save_work }
 
 pub data Room { id: Text, mia: TestClient, editor: TestClient, editor_id: Text, tab: BrowserTab }
 
@@ -17,7 +17,7 @@ pub fn Room.new(
 ) -> Room {
   (mia, (editor, editor_id)) = (mentor("mia"), invited("cy"))
   id = opened(mia, brief)
-  editor.send(Server.bench.apply(id, :replace([], clips)))
+  save_work(editor, id, clips)
   address = "/contests/{id}/cutting-room"
   if not has_touch_screen {
     return Room { id, mia, editor, editor_id, tab: editor.open_tab(address) }

@@ -1,3 +1,4 @@
+// The sample's shots, and the cuts of it that scenes share.
 import ../share/cut { Clip, running_time }
 import ../share/examples { clip }
 import ../share/scoring { score }
@@ -50,12 +51,37 @@ pub fn unrevealing() -> List<Clip> {
 }
 
 // This runs for 45 s, keeps the rules and scores 100.
-pub fn flawless() -> List<Clip> {
+pub fn tight_cut() -> List<Clip> {
   [
     clip(garage, 3, 8), clip(dinner, 8, 12), clip(glove_box, 1, 4), clip(arrival, 1, 9),
     whole(phone_call), whole(train),
   ]
 }
+
+// The sample, with the oddest shots that there can be as its first four. Each has all the clues
+// that it may, in its last second, about someone with the longest name.
+pub fn with_odd_shots() -> Brief {
+  var brief = brief()
+  brief.story.cast[3].name = "M".repeat(30)
+  character_id = brief.story.cast[3].id
+  shapes: List<(Text, Int)> = [
+    ("W".repeat(60), 30),
+    ("A", 1),
+    ("Wide wet way ".repeat(4), 2),
+    ("Rain on the old roof", 21),
+  ]
+  for i, (title, length) in shapes {
+    clues =
+      List.filled_by(5, id => Clue { id, second: length, character_id, detail: "W".repeat(140) })
+    brief.shots[i] = Shot { id: i + 1, title, length, clues }
+  }
+
+  brief
+}
+
+pub const long_title = "The Long Wet Night of the Harrow Sapphire, and What Followed"
+
+expect long_title.char_count() == 60
 
 expect review.mistake(brief()) is none and review.still_needed(brief()).is_empty()
 

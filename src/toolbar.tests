@@ -3,16 +3,11 @@ import test_tabs { BrowserTab, css }
 import server/scenarios { TestClient }
 import ../share/cut { Clip }
 import ./account { joined }
-import ./bench
 import ./main { play }
-import ./sample { flawless }
-import ./scenes { hand_in, mentor, opened }
+import ./sample { long_title, tight_cut }
+import ./scenes { hand_in, mentor, open_sample, save_work }
 
 with scenarios, test_tabs
-
-pub const long_title = "The Long Wet Night of the Harrow Sapphire, and What Followed"
-
-expect long_title.char_count() == 60
 
 // These include the widths at which the toolbar's rows only just fit, and what a scrollbar leaves
 // of the narrowest.
@@ -23,7 +18,7 @@ const widths: [Int] = [
 // The editor hands in these clips, and is then looking at them in the cutting room.
 pub fn after_handing_in(editor: TestClient, id: Str, clips: List<Clip>) -> BrowserTab {
   hand_in(editor, id, clips, long_title)
-  editor.send(Server.bench.apply(id, :replace([], clips)))
+  save_work(editor, id, clips)
   tab = editor.open_tab("/contests/{id}/cutting-room")
   tab.resize(390, 800)
   tab.click("Show Your cut")
@@ -46,7 +41,7 @@ pub fn drop_to_clips(tab: BrowserTab) -> Text {
 test "only the title in the status is ever cut short" {
   set_time_limit(2m)
   play(() => {
-    tab = after_handing_in(joined("cy"), opened(mentor("mia"), sample.brief()), flawless())
+    tab = after_handing_in(joined("cy"), open_sample(mentor("mia")), tight_cut())
     tab.type("First second of Dinner", "7")
     expect tab.is_visible("Changed since you handed in “{long_title}” (100)")
     for width in widths {
@@ -60,7 +55,7 @@ test "only the title in the status is ever cut short" {
 test "a trim that changes the score, the running time and the status moves nothing" {
   set_time_limit(2m)
   play(() => {
-    tab = after_handing_in(joined("cy"), opened(mentor("mia"), sample.brief()), flawless())
+    tab = after_handing_in(joined("cy"), open_sample(mentor("mia")), tight_cut())
     before = drops_to_clips(tab)
     tab.set_network(:offline)
     tab.type("First second of The morning train", "10")
