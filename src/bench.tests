@@ -1,11 +1,12 @@
 import tasks
 import test_tabs { BrowserTab, css }
 import server/scenarios { becomes_true, kill, start, wait }
-import ../share/examples { clip, garage, hall, perfect_cut, slow_cut, study }
+import ../share/examples { clip, garage, hall, perfect_cut, slow_cut, study, the_will }
 import ./account { joined }
 import ./contests
 import ./main { play }
-import ./scenes { drafted, mentor, opened, save_work }
+import ./rooms { Room }
+import ./scenes { drafted, mentor, opened }
 
 with scenarios
 
@@ -61,29 +62,27 @@ test "nobody works on a draft, a closed contest or their own" {
 
 // ## Through the page
 
-fn titles(tab: BrowserTab) -> List<Text> { tab.texts(css(".clip h3")) }
-
-fn running_time(tab: BrowserTab) -> Text { copy tab.texts(css(".running-time p"))[0] }
-
 test "an editor chooses, trims and orders shots, and finds them after a reload" with test_tabs {
   play(() => {
-    tab = joined("ann").open_tab("/contests/{opened(mentor("mia"))}")
+    room = Room([], the_will())
+    tab = room.tab
+    tab.visit("/contests/{room.id}")
     tab.click("Cutting room")
-    expect running_time(tab) == "0 s too short for 8 to 16 s"
+    expect room.timing() == "0 s too short for 8 to 16 s"
     for title in ["Study", "Garage", "Hall"] { tab.click("Use {title}") }
-    expect running_time(tab) == "24 s too long for 8 to 16 s"
+    expect room.timing() == "24 s too long for 8 to 16 s"
 
     tab.click("Take out Hall")
-    expect running_time(tab) == "16 s within 8 to 16 s"
+    expect room.timing() == "16 s within 8 to 16 s"
     tab.type("First second of Garage", "5")
     tab.type("Last second of Study", "5")
     tab.focus(css(".clips li:first-child > button"))
     for key in ["space", "down", "space"] { tab.press(key) }
 
     tab.reload()
-    expect titles(tab) == ["Garage", "Study"]
-    expect tab.texts(css(".kept")) == ["Seconds 5–10 of 10 · 6 s", "Seconds 1–5 of 6 · 5 s"]
-    expect running_time(tab) == "11 s within 8 to 16 s"
+    expect room.titles() == ["Garage", "Study"]
+    expect room.kept() == ["Seconds 5–10 of 10 · 6 s", "Seconds 1–5 of 6 · 5 s"]
+    expect room.timing() == "11 s within 8 to 16 s"
     expect tab.texts(css(".clip .clue-facts"))
       == ["The driver Damning +60 at second 4 Cut out", "The niece Damning +60 at second 5"]
     expect tab.count(css(".clip .cell.dropped")) == 5
@@ -93,23 +92,23 @@ test "an editor chooses, trims and orders shots, and finds them after a reload" 
 
 test "undo and redo move the trim, and are saved" with test_tabs {
   play(() => {
-    (id, ann) = (opened(mentor("mia")), joined("ann"))
-    tab = ann.open_tab("/contests/{id}/cutting-room")
+    room = Room([], the_will())
+    tab = room.tab
     tab.click("Use Garage")
     tab.type("First second of Garage", "4")
     tab.click("Undo")
     expect tab.value("First second of Garage") == "1"
-    expect ann.send(Server.bench.clips(id)) == [clip(garage, 1, 10)]
+    expect room.saved() == [clip(garage, 1, 10)]
     tab.press_in("First second of Garage", "control+shift+z")
     expect tab.value("First second of Garage") == "4" and tab.is_disabled("Redo")
-    expect ann.send(Server.bench.clips(id)) == [clip(garage, 4, 10)]
+    expect room.saved() == [clip(garage, 4, 10)]
   })
 }
 
 test "a trim shows as its thumb is dragged, and is saved when that's let go" with test_tabs {
   play(() => {
-    (id, ann) = (opened(mentor("mia")), joined("ann"))
-    tab = ann.open_tab("/contests/{id}/cutting-room")
+    room = Room([], the_will())
+    tab = room.tab
     tab.resize(1400, 900)
     tab.click("Use Garage")
     (thumb, strip) =
@@ -117,17 +116,17 @@ test "a trim shows as its thumb is dragged, and is saved when that's let go" wit
     tab.point_at(css("body"), thumb.x + 8.0, thumb.y + thumb.height / 2.0)
     tab.pointer_down()
     tab.point_at(css("body"), thumb.x + 8.0 + strip.width * 0.4, thumb.y + thumb.height / 2.0)
-    expect tab.texts(css(".kept")) == ["Seconds 5–10 of 10 · 6 s"]
-    expect ann.send(Server.bench.clips(id)) == [clip(garage, 1, 10)]
+    expect room.kept() == ["Seconds 5–10 of 10 · 6 s"]
+    expect room.saved() == [clip(garage, 1, 10)]
     tab.pointer_up()
-    expect ann.send(Server.bench.clips(id)) == [clip(garage, 5, 10)]
+    expect room.saved() == [clip(garage, 5, 10)]
   })
 }
 
 test "a trim whose touch is interrupted is saved as it's shown" with test_tabs {
   play(() => {
-    (id, ann) = (opened(mentor("mia")), joined("ann"))
-    tab = ann.open_tab("/contests/{id}/cutting-room")
+    room = Room([], the_will())
+    tab = room.tab
     tab.resize(1400, 900)
     tab.click("Use Garage")
     (thumb, strip) =
@@ -136,8 +135,8 @@ test "a trim whose touch is interrupted is saved as it's shown" with test_tabs {
     tab.finger_down(css("body"), x, y)
     for share in [0.2, 0.4] { tab.finger_move(css("body"), x + strip.width * share, y) }
     tab.cancel_touch()
-    expect tab.texts(css(".kept")) == ["Seconds 5–10 of 10 · 6 s"] and tab.is_visible("Work saved")
-    expect ann.send(Server.bench.clips(id)) == [clip(garage, 5, 10)]
+    expect room.kept() == ["Seconds 5–10 of 10 · 6 s"] and tab.is_visible("Work saved")
+    expect room.saved() == [clip(garage, 5, 10)]
   })
 }
 
@@ -166,64 +165,63 @@ test "wherever and however a drag ends, the cut that's shown is the one that's s
   set_time_limit(2m)
   (one, other) = (Gesture.all[each(0..3)], Gesture.all[each(0..3)])
   play(() => {
-    (id, ann) = (opened(mentor("mia")), joined("ann"))
-    tab = ann.open_tab("/contests/{id}/cutting-room")
+    room = Room([], the_will())
+    tab = room.tab
     tab.resize(1400, 900)
     tab.click("Use Garage")
     for (gesture, from, to) in [(one, 1, 3), (other, 3, 1), (one, 1, 1), (other, 1, 7)] {
       drag_trim(tab, gesture, from, to)
-      expect tab.texts(css(".kept")) == ["Seconds {to}–10 of 10 · {11 - to} s"]
-      expect ann.send(Server.bench.clips(id)) == [clip(garage, to, 10)]
+      expect room.kept() == ["Seconds {to}–10 of 10 · {11 - to} s"]
+      expect room.saved() == [clip(garage, to, 10)]
     }
 
     // Each drag that moved the trim was one step.
     for first in [1, 3, 1] {
       tab.click("Undo")
-      expect ann.send(Server.bench.clips(id)) == [clip(garage, first, 10)]
+      expect room.saved() == [clip(garage, first, 10)]
     }
   })
 }
 
 test "edits show at once and are saved in order, whatever the network does" with test_tabs {
   play(() => {
-    (id, ann) = (opened(mentor("mia")), joined("ann"))
-    tab = ann.open_tab("/contests/{id}/cutting-room")
+    room = Room([], the_will())
+    tab = room.tab
     tab.set_network(each(:lost_request(1), :lost_reply(1), :late_request(5s), :repeat(5s)))
     tab.click("Use Study")
     tab.set_network(:ok)
     tab.click("Use Garage")
     tab.type("Last second of Study", "5")
-    expect running_time(tab) == "15 s within 8 to 16 s"
+    expect room.timing() == "15 s within 8 to 16 s"
     wait(45s)
-    expect tab.is_visible("Work saved") and titles(tab) == ["Study", "Garage"]
-    expect ann.send(Server.bench.clips(id)) == [clip(study, 1, 5), clip(garage, 1, 10)]
+    expect tab.is_visible("Work saved") and room.titles() == ["Study", "Garage"]
+    expect room.saved() == [clip(study, 1, 5), clip(garage, 1, 10)]
   })
 }
 
 test "an editor's laptop and phone work on the same cut" with test_tabs {
   play(() => {
-    (address, ann) = ("/contests/{opened(mentor("mia"))}/cutting-room", joined("ann"))
-    (laptop, phone) = (ann.open_tab(address), ann.open_tab(address, browser: "phone"))
+    room = Room([], the_will())
+    (laptop, phone) = (room.tab, room.on_phone().tab)
     phone.hide()
     laptop.click("Use Hall")
     phone.show()
     phone.click("Use Garage")
-    expect becomes_true(15s, () => titles(laptop) == ["Hall", "Garage"])
+    expect becomes_true(15s, () => room.titles() == ["Hall", "Garage"])
   })
 }
 
 test "Undo on the laptop leaves what has since been done on the phone" with test_tabs {
   play(() => {
-    (id, ann) = (opened(mentor("mia")), joined("ann"))
-    address = "/contests/{id}/cutting-room"
-    (laptop, phone) = (ann.open_tab(address), ann.open_tab(address, browser: "phone"))
+    room = Room([], the_will())
+    (laptop, phone) = (room.tab, room.on_phone().tab)
     laptop.click("Use Hall")
     phone.click("Use Garage")
     phone.click("Use Study")
-    expect becomes_true(15s, () => titles(laptop) == ["Hall", "Garage", "Study"])
+    expect becomes_true(15s, () => room.titles() == ["Hall", "Garage", "Study"])
     expect laptop.is_disabled("Undo")
     laptop.press_in("Use Hall", "control+z")
-    expect ann.send(Server.bench.clips(id)).map(it => it.shot_id) == [hall, garage, study]
+    expect room.saved().map(it => it.shot_id) == [hall, garage, study]
   })
 }
 
@@ -237,8 +235,8 @@ test "Undo and Redo move only this device's work, whether or not it has heard fr
   set_time_limit(2m)
   is_behind = each(false, true)
   play(() => {
-    (id, ann) = (opened(mentor("mia")), joined("ann"))
-    laptop = ann.open_tab("/contests/{id}/cutting-room")
+    room = Room([], the_will())
+    laptop = room.tab
     if is_behind {
       laptop.set_network(:lost_request(1000), only: "/_calls/live")
     }
@@ -255,48 +253,41 @@ test "Undo and Redo move only this device's work, whether or not it has heard fr
           edited = clip(if i % 2 == 0 { garage } else { study }, 1, 1 + i % 6)
           held = theirs.first_where(it => it.shot_id == edited.shot_id)
           if turn == :trim_elsewhere {
-            ann.send(Server.bench.apply(id, :trim(held else edited, edited)))
+            room.apply(:trim(held else edited, edited))
           } else {
-            ann.send(Server.bench.apply(id, :add(edited)))
+            room.apply(:add(edited))
           }
 
-          theirs = ann.send(Server.bench.clips(id)).filter(it => it.shot_id != hall)
+          theirs = room.saved().filter(it => it.shot_id != hall)
         }
       }
 
       wait(1s)
-      expect ann.send(Server.bench.clips(id)).filter(it => it.shot_id != hall) == theirs
+      expect room.saved().filter(it => it.shot_id != hall) == theirs
     }
 
     // Undo still takes back an edit of the laptop's own, and no more than that.
     laptop.click("Use Hall")
     wait(1s)
-    before = ann.send(Server.bench.clips(id))
+    before = room.saved()
     laptop.click("Use Hall")
-    expect ann.send(Server.bench.clips(id)) != before
+    expect room.saved() != before
     laptop.click("Undo")
-    expect ann.send(Server.bench.clips(id)) == before
+    expect room.saved() == before
   })
 }
 
 test "a mentor tries out a draft, and nothing is saved" with test_tabs {
   play(() => {
-    mia = mentor("mia")
-    tab = mia.open_tab("/contests/{drafted(mia)}/cutting-room")
-    tab.click("Use Hall")
-    expect titles(tab) == ["Hall"]
-    tab.reload()
-    expect titles(tab).is_empty()
+    room = Room.try_out(the_will())
+    room.tab.click("Use Hall")
+    expect room.titles() == ["Hall"]
+    room.tab.reload()
+    expect room.titles().is_empty()
   })
 }
 
 // ## What the viewer is shown to think
-
-fn cutting(clips: List<Clip>) -> BrowserTab {
-  (id, ann) = (opened(mentor("mia")), joined("ann"))
-  save_work(ann, id, clips)
-  ann.open_tab("/contests/{id}/cutting-room")
-}
 
 // Returns the points of a character's line on the chart, by their place in the cast.
 fn line(tab: BrowserTab, billing: Int) -> Text? {
@@ -305,7 +296,7 @@ fn line(tab: BrowserTab, billing: Int) -> Text? {
 
 test "the chart and the score follow a trim that drops a clue" with test_tabs {
   play(() => {
-    tab = cutting(perfect_cut())
+    tab = Room(perfect_cut(), the_will()).tab
     expect tab.texts(css(".score")) == ["100 out of 100"]
     expect line(tab, 0) == "1,-60 2,-54 3,-48 4,-42 5,-36 6,-30 7,-24 8,-18 9,-12"
     expect line(tab, 1) == "1,0 2,0 3,0 4,0 5,0 6,0 7,-15 8,-73 9,-66"
@@ -323,7 +314,7 @@ test "the chart and the score follow a trim that drops a clue" with test_tabs {
 
 test "the chart's dots, shots and playhead are drawn at their seconds" with test_tabs {
   play(() => {
-    tab = cutting(slow_cut())
+    tab = Room(slow_cut(), the_will()).tab
     tab.resize(1400, 900)
     plot = tab.bounding_box(css(".plot"))
     second = plot.width / 16.0
@@ -340,7 +331,7 @@ test "the chart's dots, shots and playhead are drawn at their seconds" with test
 
 test "the chart's axis has times, each under its second" with test_tabs {
   play(() => {
-    tab = cutting(slow_cut())
+    tab = Room(slow_cut(), the_will()).tab
     tab.resize(1400, 900)
     plot = tab.bounding_box(css(".plot"))
     expect tab.texts(css(".times span")) == ["0:05", "0:10", "0:15"]
@@ -352,7 +343,7 @@ test "the chart's axis has times, each under its second" with test_tabs {
 test "a band leaves out a label that has no room, and keeps the name as a tip" with test_tabs {
   play(() => {
     // The driver is suspected for the first second only, and the niece for the last two.
-    tab = cutting([clip(garage, 4, 4), clip(hall, 8, 8), clip(study, 1, 6)])
+    tab = Room([clip(garage, 4, 4), clip(hall, 8, 8), clip(study, 1, 6)], the_will()).tab
     tab.resize(1400, 900)
     expect labels_shown(tab) == [true, true, true, true, true]
     tab.resize(320, 800)
@@ -369,8 +360,9 @@ fn labels_shown(tab: BrowserTab) -> List<Bool> {
 
 test "each goal and each turn names the shots responsible" with test_tabs {
   play(() => {
-    tab = cutting([clip(garage, 4, 5), clip(hall, 7, 8), clip(study, 1, 4)])
-    expect tab.texts(css(".percent")) == ["75%", "0%"] and tab.texts(css(".score strong")) == ["37"]
+    room = Room([clip(garage, 4, 5), clip(hall, 7, 8), clip(study, 1, 4)], the_will())
+    tab = room.tab
+    expect room.percents() == ["75%", "0%"] and room.figures() == "8 s, 37"
     expect tab.texts(css(".marks .because"))
       == ["Met in 3 of 4 seconds. Helped by Garage. Hurt by Hall.", "Not met."]
     tab.click("Turns")
@@ -382,7 +374,7 @@ test "each goal and each turn names the shots responsible" with test_tabs {
 
 test "a clue's subtitle shows from its second, and not before" with test_tabs {
   play(() => {
-    tab = cutting(slow_cut())
+    tab = Room(slow_cut(), the_will()).tab
     tab.click("Watch")
     for (second, count) in [(3, 0), (4, 1), (7, 1), (8, 0)] {
       tab.type("Playhead", "{second}")
@@ -393,7 +385,7 @@ test "a clue's subtitle shows from its second, and not before" with test_tabs {
 
 test "a cut plays a second at a time, and stops at its end" with test_tabs {
   play(() => {
-    tab = cutting(perfect_cut())
+    tab = Room(perfect_cut(), the_will()).tab
     tab.click("Play")
     expect tab.texts(css(".subtitles p")) == ["Ash on his cuff"]
     wait(7500ms)

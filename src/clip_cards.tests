@@ -3,7 +3,6 @@ import test_tabs { BoundingBox, css }
 import server/scenarios
 import ../share/brief { Brief }
 import ../share/examples { clip }
-import ./contests
 import ./main { play }
 import ./rooms { Room, Thumb, in_card }
 import ./sample { plain_cut, train, with_odd_shots }
@@ -77,7 +76,7 @@ test "at any width, every clip fits in its card, whatever its shot and whichever
       for number in 1..=4 { expect_to_fit(room, number) }
     }
 
-    room.mia.send(Server.contests.close(room.id))
+    room.close_contest()
     room.tab.reload()
     for width in [320, 1024] {
       room.tab.resize(width, 800)

@@ -1,50 +1,42 @@
 // The cutting room after the close. These scenes use the sample, set by Mia.
-import test_tabs { BrowserTab, css }
-import server/scenarios { TestClient, becomes_true, kill, start, wait }
+import test_tabs { css }
+import server/scenarios { becomes_true, kill, start, wait }
 import ../share/changes { Change }
 import ../share/cut { Clip }
 import ../share/examples { clip }
 import ./account { joined, signed_in }
 import ./bench
-import ./contests
 import ./main { play }
+import ./rooms { Room }
 import ./sample { dinner, garage, intercut, plain_cut, safe, terrace, train, whole }
-import ./scenes { hand_in, mentor, open_sample, save_work, withdraw }
+import ./scenes { hand_in, save_work, withdraw }
 
 with scenarios, test_tabs
 
 // This runs for 26 s, which is too short to hand in, and scores 50.
 fn sketch() -> List<Clip> { [terrace, safe, train].map(whole) }
 
-fn working(name: Str, id: Str, clips: List<Clip>) -> TestClient {
-  editor = joined(name)
-  save_work(editor, id, clips)
-  editor
-}
-
 // Follows the link from the results, which is where a closed contest's poster leads.
-fn room_of(editor: TestClient, id: Str) -> BrowserTab {
-  tab = editor.open_tab("/contests/{id}/cuts")
-  tab.click("Cutting room")
-  tab
+fn come_from_results(room: Room) {
+  room.tab.visit("/contests/{room.id}/cuts")
+  room.tab.click("Cutting room")
 }
 
-// The score, the running time, and what became of the work.
-fn summary(tab: BrowserTab) -> List<Text> { tab.texts(css(".toolbar strong")) }
+// What the room says became of the work.
+fn fate(room: Room) -> Text { room.tab.texts(css(".extras strong")).join("") }
 
 test "work that was never handed in can be watched after the close and a restart" {
   play(() => {
-    mia = mentor("mia")
-    id = open_sample(mia)
-    ann = working("ann", id, sketch())
-    mia.send(Server.contests.close(id))
+    room = Room(sketch())
+    (id, mia, tab) = (room.id, room.mia, room.tab)
+    room.close_contest()
     kill()
     start([])
 
-    tab = room_of(ann, id)
-    expect summary(tab) == ["50", "26 s", "This work isn't in the contest."]
-    expect tab.texts(css(".clip h3")) == ["The terrace", "The empty safe", "The morning train"]
-    expect tab.texts(css(".percent")) == ["0%", "0%", "100%", "100%"]
+    come_from_results(room)
+    expect room.figures() == "26 s, 50" and fate(room) == "This work isn't in the contest."
+    expect room.titles() == ["The terrace", "The empty safe", "The morning train"]
+    expect room.percents() == ["0%", "0%", "100%", "100%"]
     expect tab.texts(css(".marks li:nth-child(3) .because")) == ["Met in 16 of 16 seconds."]
     expect (tab.attribute(css("polyline.cast-1"), "points") else "").ends_with(
       "22,0 23,-56 24,-55 25,-54 26,-51"
@@ -66,17 +58,15 @@ test "work that was never handed in can be watched after the close and a restart
 
 test "a room that's open at the close keeps its trims, and no pointer, key or call changes them" {
   play(() => {
-    mia = mentor("mia")
-    id = open_sample(mia)
-    ann = working("ann", id, plain_cut())
-    tab = ann.open_tab("/contests/{id}/cutting-room")
+    room = Room(plain_cut())
+    tab = room.tab
     tab.type("First second of The garage", "4")
     saved = [clip(garage, 4, 12)] + plain_cut()[1..]
 
     // This edit is still on its way at the close, so the room mustn't show it.
     tab.set_network(:late_request(2s))
     tab.click("Take out Dinner")
-    mia.send(Server.contests.close(id))
+    room.close_contest()
     expect becomes_true(15s, () => tab.is_visible("This work isn't in the contest."))
     wait(5s)
 
@@ -97,30 +87,27 @@ test "a room that's open at the close keeps its trims, and no pointer, key or ca
       :remove([saved[0]]),
       :replace(saved, []),
     ]
-    for change in changes {
-      expect ann.send(Server.bench.apply(id, change)) fails e and e.kind is :forbidden
-    }
+    for change in changes { expect room.apply(change) fails e and e.kind is :forbidden }
 
-    expect hand_in(ann, id, saved) fails e and e.kind is :forbidden
-    expect ann.send(Server.bench.clips(id)) == saved
-    expect tab.texts(css(".kept"))[..2] == ["Seconds 4–12 of 12 · 9 s", "Seconds 1–12 of 12 · 12 s"]
+    expect hand_in(room.editor, room.id, saved) fails e and e.kind is :forbidden
+    expect room.saved() == saved
+    expect room.kept()[..2] == ["Seconds 4–12 of 12 · 9 s", "Seconds 1–12 of 12 · 12 s"]
     expect tab.count(css(".clip .cell.dropped")) == 3
   })
 }
 
 test "work that has changed since its hand-in says so, and leaves the results alone" {
   play(() => {
-    mia = mentor("mia")
-    id = open_sample(mia)
-    bo = working("bo", id, plain_cut())
-    hand_in(bo, id, plain_cut(), "Ashes")
-    bo.send(Server.bench.apply(id, :remove([whole(dinner)])))
-    _ = working("ann", id, sketch())
-    mia.send(Server.contests.close(id))
+    room = Room(plain_cut())
+    tab = room.tab
+    room.hand_in_work("Ashes")
+    room.apply(:remove([whole(dinner)]))
+    save_work(joined("ann"), room.id, sketch())
+    room.close_contest()
 
-    tab = room_of(bo, id)
-    expect summary(tab)
-      == ["86", "40 s", "This differs from the cut that you handed in, “Ashes”, which scored 84."]
+    come_from_results(room)
+    expect room.figures() == "40 s, 86"
+    expect fate(room) == "This differs from the cut that you handed in, “Ashes”, which scored 84."
     tab.click("Results")
     expect tab.texts(css("tbody td:nth-child(n+6)")) == ["52 s", "84"]
     expect tab.texts(css(".byline")) == ["Closed Set by mia · 1 cut"]
@@ -139,35 +126,32 @@ table opening_words(afterthought: Afterthought) -> Str {
 test "work is only called the cut that was handed in if it's just that" {
   afterthought = Afterthought.all[each(0..4)]
   play(() => {
-    mia = mentor("mia")
-    id = open_sample(mia)
-    bo = working("bo", id, plain_cut())
-    hand_in(bo, id, plain_cut(), "Ashes")
+    room = Room(plain_cut())
+    room.hand_in_work("Ashes")
     match afterthought {
       :left_alone => {}
-      :trimmed => bo.send(Server.bench.apply(id, :trim(whole(train), clip(train, 1, 9))))
-      :reordered => bo.send(Server.bench.apply(id, :move(whole(dinner), whole(garage))))
-      :withdrawn => withdraw(bo, id)
+      :trimmed => room.apply(:trim(whole(train), clip(train, 1, 9)))
+      :reordered => room.apply(:move(whole(dinner), whole(garage)))
+      :withdrawn => withdraw(room.editor, room.id)
     }
 
-    mia.send(Server.contests.close(id))
-    expect summary(room_of(bo, id))[2].starts_with(opening_words(afterthought))
+    room.close_contest()
+    come_from_results(room)
+    expect fate(room).starts_with(opening_words(afterthought))
   })
 }
 
 test "an editor with no clips saved has no cutting room, even if they handed in" {
   play(() => {
-    mia = mentor("mia")
-    id = open_sample(mia)
-    (cy, di) = (joined("cy"), working("di", id, plain_cut()))
-    hand_in(di, id, plain_cut(), "Ashes")
-    save_work(di, id, [])
-    mia.send(Server.contests.close(id))
+    room = Room(plain_cut())
+    room.hand_in_work("Ashes")
+    room.start_over([])
+    room.close_contest()
     for (editor, said) in [
-      (cy, "You didn't hand in a cut."),
-      (di, "Yours is “Ashes”, which scored 84."),
+      (joined("di"), "You didn't hand in a cut."),
+      (copy room.editor, "Yours is “Ashes”, which scored 84."),
     ] {
-      tab = editor.open_tab("/contests/{id}/cutting-room")
+      tab = editor.open_tab("/contests/{room.id}/cutting-room")
       expect tab.texts(css(".contest-links a")) == ["Brief", "Results"]
       expect tab.has_text(css("main"), said) and tab.count(css(".room")) == 0
     }
@@ -176,11 +160,10 @@ test "an editor with no clips saved has no cutting room, even if they handed in"
 
 test "intercut work is listed with its final shot, and with no clue wrongly cut out" {
   play(() => {
-    mia = mentor("mia")
-    id = open_sample(mia)
-    ann = working("ann", id, intercut())
-    mia.send(Server.contests.close(id))
-    tab = room_of(ann, id)
+    room = Room(intercut())
+    tab = room.tab
+    room.close_contest()
+    come_from_results(room)
     expect tab.count(css(".clip")) == 7 and tab.count(css(".clip .badge.primary")) == 2
     expect tab.count(css(".cell.elsewhere")) == 22 and not tab.is_visible("Cut out")
   })

@@ -1,18 +1,18 @@
 // The rules that a mentor sets for the cutting. These scenes use the sample, unless they say not.
 import calls { Edit, Seen }
 import test_tabs { BrowserTab, css }
-import server/scenarios { TestClient, wait }
+import server/scenarios { wait }
 import ../share/brief { Brief }
 import ../share/assignment { Assignment, Reveal }
-import ../share/cut { Clip }
 import ../share/examples { clip, driver, goal, the_will }
 import ../share/footage { Clue, Shot }
 import ./account { joined }
 import ./entries
 import ./contests
 import ./main { play }
+import ./rooms { Room }
 import ./sample { dinner, flashes, garage, intercut, tight_cut, train, unrevealing }
-import ./scenes { brief_of, draft_sample, drafted, hand_in, mentor, open_sample, opened, save_work }
+import ./scenes { brief_of, draft_sample, drafted, hand_in, mentor, open_sample, opened }
 import ./setup
 
 with scenarios, test_tabs
@@ -136,61 +136,51 @@ test "two tabs that choose different reveals never end up with a third" {
 
 // ## Keeping them
 
-// Makes these clips the editor's work, and opens their cutting room.
-fn room_with(editor: TestClient, id: Str, clips: List<Clip>) -> BrowserTab {
-  save_work(editor, id, clips)
-  editor.open_tab("/contests/{id}/cutting-room")
-}
-
-fn score_and_time(tab: BrowserTab) -> List<Text> { tab.texts(css(".toolbar strong")) }
-
-fn objections(tab: BrowserTab) -> List<Text> { tab.texts(css(".rule-checks .broken")) }
-
 const no_reveal = "The final shot doesn't show the reveal."
 
 test "any clip of the final shot may show the reveal, but not an earlier clip of that shot" {
   play(() => {
-    (id, ann) = (open_sample(mentor("mia")), joined("ann"))
+    room = Room([])
+    (id, cy, tab) = (room.id, room.editor, room.tab)
     (middle, boarding, palm) =
       (intercut()[..5].map(it => it), clip(train, 1, 4), clip(train, 5, 10))
-    hand_in(ann, id, middle + [palm, boarding])
-    expect ann.send(Server.entries.mine(id))?.score == 85
+    hand_in(cy, id, middle + [palm, boarding])
+    expect cy.send(Server.entries.mine(id))?.score == 85
 
     framed = [boarding] + middle + [palm]
-    tab = room_with(ann, id, framed)
+    room.start_over(framed)
     expect tab.texts(css(".marks .because"))[0].starts_with("Met in 26 of 46 seconds.")
-    expect tab.count(css(".clip .badge.primary")) == 1 and objections(tab).is_empty()
+    expect tab.count(css(".clip .badge.primary")) == 1 and room.objections().is_empty()
     tab.click("Hand in")
     tab.click("Hand it in")
-    expect ann.send(Server.entries.mine(id))?.score == 84
+    expect cy.send(Server.entries.mine(id))?.score == 84
 
     spoiled = [palm] + middle + [boarding]
-    again = room_with(ann, id, spoiled)
-    expect again.texts(css(".percent")) == ["54%", "100%", "52%", "0%"]
-    expect score_and_time(again) == ["51", "52 s"]
-    expect objections(again) == [no_reveal] and again.is_disabled("Hand in")
-    expect hand_in(ann, id, spoiled) fails e and e.message == no_reveal
+    room.start_over(spoiled)
+    expect room.percents() == ["54%", "100%", "52%", "0%"] and room.figures() == "52 s, 51"
+    expect room.objections() == [no_reveal] and tab.is_disabled("Hand in")
+    expect hand_in(cy, id, spoiled) fails e and e.message == no_reveal
   })
 }
 
 test "work with short clips or no reveal is saved and scored, but can't be handed in" {
   play(() => {
-    (id, ann) = (open_sample(mentor("mia")), joined("ann"))
-    tab = room_with(ann, id, flashes())
-    expect score_and_time(tab) == ["98", "45 s"] and tab.is_disabled("Hand in")
+    room = Room(flashes())
+    (id, cy, tab) = (room.id, room.editor, room.tab)
+    expect room.figures() == "45 s, 98" and tab.is_disabled("Hand in")
     expect tab.texts(css(".clip:has(.too-short) h3")) == ["The garage", "Dinner", "Footprints"]
-    expect objections(tab) == ["3 clips are shorter than 3 s."]
-    expect hand_in(ann, id, flashes()) fails e and e.message == "3 clips are shorter than 3 s."
+    expect room.objections() == ["3 clips are shorter than 3 s."]
+    expect hand_in(cy, id, flashes()) fails e and e.message == "3 clips are shorter than 3 s."
 
-    second = room_with(ann, id, unrevealing())
-    expect score_and_time(second) == ["96", "48 s"] and objections(second) == [no_reveal]
-    expect hand_in(ann, id, unrevealing()) fails e and e.message == no_reveal
+    room.start_over(unrevealing())
+    expect room.figures() == "48 s, 96" and room.objections() == [no_reveal]
+    expect hand_in(cy, id, unrevealing()) fails e and e.message == no_reveal
 
-    third = room_with(ann, id, tight_cut())
-    expect score_and_time(third) == ["100", "45 s"] and third.is_enabled("Hand in")
-    expect third.texts(css(".clip:has(.badge.warning) h3")) == ["The morning train"]
-    hand_in(ann, id, tight_cut())
-    expect ann.send(Server.entries.mine(id))?.score == 100
+    room.start_over(tight_cut())
+    expect room.figures() == "45 s, 100" and tab.is_enabled("Hand in")
+    expect tab.texts(css(".clip:has(.badge.warning) h3")) == ["The morning train"]
+    hand_in(cy, id, tight_cut())
+    expect cy.send(Server.entries.mine(id))?.score == 100
   })
 }
 
@@ -207,15 +197,15 @@ test "a clip is measured alone, even where it carries straight on from another" 
 test "a trim that breaks the rules, and departs from the cut that's in, doesn't move its thumb" {
   set_time_limit(2m)
   play(() => {
-    (id, ann) = (open_sample(mentor("mia")), joined("ann"))
-    hand_in(ann, id, tight_cut())
-    tab = room_with(ann, id, tight_cut())
+    room = Room(tight_cut())
+    room.hand_in_work("Untitled")
+    tab = room.tab
     for width in [390, 1100, 1300, 1400] {
       tab.resize(width, 900)
       if width < 1024 { tab.click("Show Your cut") }
       before = thumb_height(tab)
       tab.type("First second of The morning train", "10")
-      expect objections(tab).size == 2 and thumb_height(tab) == before
+      expect room.objections().size == 2 and thumb_height(tab) == before
       tab.click("Undo")
     }
   })
@@ -280,17 +270,16 @@ test "a shot that's shorter than the shortest clip may be used whole, and only w
 test "a contest from before the rules has no splitting or adding, and takes the cuts that it did" {
   Assignment { goals, shortest, longest, memory, .. } = sample.brief().assignment
   play(() => {
-    (mia, ann) = (mentor("mia"), joined("ann"))
-    id = opened(mia, Brief {
+    room = Room(flashes(), Brief {
       ..sample.brief(),
       assignment: Assignment { goals, shortest, longest, memory },
     })
 
-    tab = room_with(ann, id, flashes())
-    expect score_and_time(tab) == ["98", "45 s"] and tab.is_enabled("Hand in")
+    (id, mia, cy, tab) = (room.id, room.mia, room.editor, room.tab)
+    expect room.figures() == "45 s, 98" and tab.is_enabled("Hand in")
     expect tab.count(css(".clip [aria-haspopup], .add-more, .too-short, .rule-checks")) == 0
-    hand_in(ann, id, unrevealing())
-    expect ann.send(Server.entries.mine(id))?.score == 96
+    hand_in(cy, id, unrevealing())
+    expect cy.send(Server.entries.mine(id))?.score == 96
     expect rules_shown(mia.open_tab("/contests/{mia.send(Server.contests.reuse(id))}"))
       == ["1", "1 s", "None"]
   })

@@ -1,10 +1,10 @@
 // What every dialog with a form does, whichever screen it's on.
 import test_tabs { BrowserTab, css }
 import server/scenarios
-import ../share/examples { slow_cut }
-import ./account { joined }
+import ../share/examples { slow_cut, the_will }
 import ./main { play }
-import ./scenes { drafted, mentor, opened, save_work }
+import ./rooms { Room }
+import ./scenes { drafted, mentor }
 
 with scenarios, test_tabs
 
@@ -19,15 +19,13 @@ table Form   | opener: Str           | field: Str {
 }
 
 fn screen_with(form: Form) -> BrowserTab {
-  mia = mentor("mia")
   match form {
-    :contest => mia.open_tab("/")
-    :story | :assignment | :new_shot | :shot => mia.open_tab("/contests/{drafted(mia)}")
-    :hand_in => {
-      (id, ann) = (opened(mia), joined("ann"))
-      save_work(ann, id, slow_cut())
-      ann.open_tab("/contests/{id}/cutting-room")
+    :contest => mentor("mia").open_tab("/")
+    :story | :assignment | :new_shot | :shot => {
+      mia = mentor("mia")
+      mia.open_tab("/contests/{drafted(mia)}")
     }
+    :hand_in => Room(slow_cut(), the_will()).tab
   }
 }
 

@@ -1,12 +1,14 @@
 import tasks
-import test_tabs { BrowserTab, css }
+import test_tabs { css }
 import server/scenarios { TestClient, anonymous, becomes_true, kill, start, wait }
 import ../share/examples {
   busiest_cut, clip, endless_cut, garage, hall, largest_brief, perfect_cut, slow_cut, study,
+  the_will,
 }
 import ./account { joined, signed_in }
 import ./contests
 import ./main { play }
+import ./rooms { Room }
 import ./scenes { hand_in, handing_in, mentor, opened, save_work, withdrawing }
 
 with scenarios
@@ -143,16 +145,10 @@ test "the largest contest takes the longest cut" {
 
 // ## Through the page
 
-fn cutting_room(editor: TestClient, id: Str, clips: List<Clip>) -> BrowserTab {
-  save_work(editor, id, clips)
-  editor.open_tab("/contests/{id}/cutting-room")
-}
-
 test "an editor hands in a cut, changes it, goes back to it and withdraws it" with test_tabs {
   play(() => {
-    (mia, ann) = (mentor("mia"), joined("ann"))
-    id = opened(mia)
-    tab = cutting_room(ann, id, slow_cut())
+    room = Room(slow_cut(), the_will())
+    (id, mia, tab) = (room.id, room.mia, room.tab)
     expect tab.is_visible("Not handed in")
     tab.click("Hand in")
     expect tab.has_text(css("dialog"), "It runs for 16 s and scores 85.")
@@ -162,11 +158,11 @@ test "an editor hands in a cut, changes it, goes back to it and withdraws it" wi
 
     tab.click("Use Hall")
     expect tab.is_visible("Changed since you handed in “Ashes” (85)") and tab.is_disabled("Hand in")
-    expect places(mia, id) == [(1, "ann", 85)]
+    expect places(mia, id) == [(1, "cy", 85)]
     tab.click("More")
     tab.click("Go back to the cut I handed in")
     tab.click("Discard")
-    expect tab.texts(css(".clip h3")) == ["Garage", "Study"]
+    expect room.titles() == ["Garage", "Study"]
 
     tab.click("More")
     tab.click("Withdraw from the contest")
@@ -193,18 +189,17 @@ test "a rival's open page hears of nothing but the number of cuts" with test_tab
 
 test "a long title doesn't push the cutting room off a phone" with test_tabs {
   play(() => {
-    (id, ann) = (opened(mentor("mia")), joined("ann"))
-    hand_in(ann, id, slow_cut(), "Ashes ".repeat(10))
-    tab = cutting_room(ann, id, perfect_cut())
-    tab.resize(390, 800)
-    expect not tab.overflows_horizontally(css("html"))
+    room = Room(slow_cut(), the_will())
+    room.hand_in_work("Ashes ".repeat(10))
+    room.start_over(perfect_cut())
+    room.tab.resize(390, 800)
+    expect not room.tab.overflows_horizontally(css("html"))
   })
 }
 
 test "a cut is handed in though the reply is lost" with test_tabs {
   play(() => {
-    (id, ann) = (opened(mentor("mia")), joined("ann"))
-    tab = cutting_room(ann, id, perfect_cut())
+    tab = Room(perfect_cut(), the_will()).tab
     tab.click("Hand in")
     tab.type("Your film's title", "Ashes")
     tab.set_network(each(:lost_request(1), :lost_reply(1), :repeat(5s)))
@@ -216,9 +211,7 @@ test "a cut is handed in though the reply is lost" with test_tabs {
 
 test "an editor whose cut arrives just after the close is told so" with test_tabs {
   play(() => {
-    mia = mentor("mia")
-    id = opened(mia)
-    tab = cutting_room(joined("ann"), id, perfect_cut())
+    Room { id, mia, tab, .. } = Room(perfect_cut(), the_will())
     tab.click("Hand in")
     tab.type("Your film's title", "Ashes")
     tab.set_network(:late_request(2s))

@@ -5,14 +5,12 @@ import server/scenarios { becomes_true, wait }
 import ../share/examples { clip }
 import ../share/footage { Shot }
 import ./account { joined, signed_in }
-import ./bench
-import ./contests
 import ./main { play }
 import ./notes
-import ./people
+import ./people { id_of }
 import ./rooms { Point, Pointer, Room, Thumb }
 import ./sample { dinner, garage, plain_cut, tight_cut, train, whole, with_odd_shots }
-import ./scenes { draft_sample, hand_in, set_record, withdraw }
+import ./scenes { hand_in, set_record, withdraw }
 import ./setup
 
 with scenarios, test_tabs
@@ -58,7 +56,9 @@ test "at the end of the list, a trim that shortens its card doesn't move its sli
 }
 
 fn write_note(room: Room, was: Str, now: Str) {
-  _ = room.mia.send(Server.notes.save(room.id, room.editor_id, plain_cut(), Edit.of(was, now)))
+  _ = room.mia.send(
+    Server.notes.save(room.id, id_of(room.mia, "cy"), plain_cut(), Edit.of(was, now))
+  )
 }
 
 test "a rival's hand-in and a note wait until a thumb is let go" {
@@ -163,12 +163,12 @@ test "no news moves a held slider, and all of it shows once that's let go" {
         :note_is_outdated => hand_in(cy, id, tight_cut())
         :note_is_removed => write_note(room, "Lose the harmonica.", "")
         :record_is_set => set_record(room.mia, bo, tight_cut(), "Harmonica")
-        :editor_is_promoted => admin.send(Server.people.set_role(room.editor_id, :mentor))
-        :editor_edits_elsewhere => cy.send(Server.bench.apply(id, :remove([whole(garage)])))
+        :editor_is_promoted => admin.send(Server.people.set_role(id_of(admin, "cy"), :mentor))
+        :editor_edits_elsewhere => room.apply(:remove([whole(garage)]))
       }
 
       wait(3s)
-      expect (news, room.slider(2)) == (news, slider) and tab.texts(css(".clip h3"))[1] == "Dinner"
+      expect (news, room.slider(2)) == (news, slider) and room.titles()[1] == "Dinner"
       room.let_go(pointer)
       shown = tab.screen()
       tab.reload()
@@ -181,15 +181,13 @@ test "no news moves a held slider, and all of it shows once that's let go" {
 test "a change to a draft waits until its mentor lets go of a thumb in a try-out" {
   set_time_limit(2m)
   play(() => {
-    var room = Room([])
-    id = draft_sample(room.mia)
-    room.tab = room.mia.open_tab("/contests/{id}/cutting-room")
+    room = Room.try_out()
     room.tab.click("Use The garage")
     room.show_cut(390)
     slider = room.slider(1)
     room.press(:mouse, room.thumb(1, :first, 1))
     shot = sample.brief().shots[garage - 1]
-    _ = room.mia.send(Server.setup.save_shot(id, garage, Edit.of(shot, Shot {
+    _ = room.mia.send(Server.setup.save_shot(room.id, garage, Edit.of(shot, Shot {
       ..shot,
       length: 30,
     })))
@@ -197,7 +195,7 @@ test "a change to a draft waits until its mentor lets go of a thumb in a try-out
     wait(3s)
     expect room.slider(1) == slider
     room.let_go(:mouse)
-    expect room.tab.texts(css(".kept")) == ["Seconds 1–12 of 30 · 12 s"]
+    expect room.kept() == ["Seconds 1–12 of 30 · 12 s"]
   })
 }
 
@@ -212,7 +210,7 @@ test "a clip that's dragged by its handle is shown in its new place, and news th
     room.press(pointer, start)
     for down in [20.0, 330.0] { room.drag(pointer, start.plus(0.0, down)) }
     room.let_go(pointer)
-    expect room.tab.texts(css(".clip h3"))[..2] == ["Dinner", "The garage"]
+    expect room.titles()[..2] == ["Dinner", "The garage"]
     hand_in(joined("bo"), room.id, plain_cut())
     expect becomes_true(3s, () => room.tab.texts(css(".byline")) == ["Open Set by mia · 1 cut"])
   })
@@ -227,7 +225,7 @@ test "a close locks the room at once, though a thumb is held" {
     room.press(pointer, room.thumb(1, :first, 1))
     room.drag(pointer, room.thumb(1, :first, 4))
     expect room.figures() != "52 s, 84"
-    room.mia.send(Server.contests.close(room.id))
+    room.close_contest()
     expect becomes_true(2s, () => room.tab.count(css(".trimmer")) == 0)
     expect room.tab.texts(css(".byline")) == ["Closed Set by mia"] and room.figures() == "52 s, 84"
     room.let_go(pointer)

@@ -13,7 +13,7 @@ import ./main { play }
 import ./rooms { Room }
 import ./sample { dinner, garage, intercut, plain_cut, train, whole }
 import ./setup
-import ./scenes { drafted, mentor, open_sample }
+import ./scenes { mentor, open_sample }
 
 with scenarios, test_tabs
 
@@ -98,27 +98,17 @@ test "the server refuses work that has a second twice, or too many clips from a 
       :add(clip(garage, 12, 12)),
     ]
     for change in changes {
-      expect room.editor.send(Server.bench.apply(room.id, change)) fails e
+      expect room.apply(change) fails e
         and e.message
           == "A cut can only use this contest's footage, with no second twice and up to 3 clips from a shot."
     }
 
-    room.editor.send(Server.bench.apply(room.id, :trim(clip(garage, 1, 4), clip(garage, 1, 5))))
+    room.apply(:trim(clip(garage, 1, 4), clip(garage, 1, 5)))
     expect room.saved() == work
   })
 }
 
 // ## Splitting and adding
-
-fn split(tab: BrowserTab, name: Str, second: Int) {
-  tab.click("Split {name}")
-  tab.click("Split after second {second}")
-}
-
-// The score, the running time and what each goal earns.
-fn figures(tab: BrowserTab) -> Text {
-  tab.texts(css(".score strong, .running-time strong, .percent")).join(", ")
-}
 
 fn final_shot(tab: BrowserTab) -> List<Text> { tab.texts(css(".clip:has(.badge.primary) .kept")) }
 
@@ -126,15 +116,17 @@ test "splits change no figure until a part is moved, and each edit is one step o
   play(() => {
     room = Room(plain_cut())
     tab = room.tab
-    expect figures(tab) == "84, 52 s, 42%, 100%, 95%, 100%"
-    split(tab, "The garage", 6)
-    split(tab, "The morning train", 4)
-    expect tab.count(css(".clip")) == 7 and figures(tab) == "84, 52 s, 42%, 100%, 95%, 100%"
+    expect room.figures() == "52 s, 84" and room.percents() == ["42%", "100%", "95%", "100%"]
+    room.split("The garage", 6)
+    room.split("The morning train", 4)
+    expect tab.count(css(".clip")) == 7
+    expect room.figures() == "52 s, 84" and room.percents() == ["42%", "100%", "95%", "100%"]
     expect final_shot(tab) == ["Seconds 1–4 of 10 · 4 s", "Seconds 5–10 of 10 · 6 s"]
     expect not tab.is_visible("Cut out")
 
     room.move(2, "down", 3)
-    expect room.saved() == intercut() and figures(tab) == "85, 52 s, 61%, 100%, 80%, 100%"
+    expect room.saved() == intercut()
+    expect room.figures() == "52 s, 85" and room.percents() == ["61%", "100%", "80%", "100%"]
     expect tab.texts(css(".marks .because"))[0].cut_text("Hurt by ").1
       == "Dinner, The phone call, Footprints, The garage."
     for _ in 0..3 { tab.click("Undo") }
@@ -213,20 +205,19 @@ test "a subtitle outlasts a split, but not a cut to another shot" {
 
 test "a mentor intercuts in a try-out, which follows a change to the rules" {
   play(() => {
-    mia = mentor("mia")
-    (id, rules) = (drafted(mia, sample.brief()), sample.brief().assignment)
-    tab = mia.open_tab("/contests/{id}/cutting-room")
+    room = Room.try_out()
+    (id, mia, tab, rules) = (room.id, room.mia, room.tab, sample.brief().assignment)
     tab.click("Use The garage")
-    split(tab, "The garage", 6)
+    room.split("The garage", 6)
     tab.click("Take out The garage 1–6")
     tab.click("Add more of The garage")
-    expect tab.texts(css(".kept")) == ["Seconds 7–12 of 12 · 6 s", "Seconds 1–6 of 12 · 6 s"]
+    expect room.kept() == ["Seconds 7–12 of 12 · 6 s", "Seconds 1–6 of 12 · 6 s"]
     _ = mia.send(Server.setup.save_assignment(id, Edit.of(rules, Assignment {
       ..rules,
       most_clips: 1,
     })))
 
-    expect becomes_true(15s, () => tab.texts(css(".kept")) == ["Seconds 7–12 of 12 · 6 s"])
+    expect becomes_true(15s, () => room.kept() == ["Seconds 7–12 of 12 · 6 s"])
   })
 }
 
@@ -235,14 +226,14 @@ test "a mentor intercuts in a try-out, which follows a change to the rules" {
 test "a split that arrives twice, and a trim from a tab that hasn't heard of it, leave its two parts" {
   play(() => {
     room = Room([whole(garage)])
-    behind = room.editor.open_tab("/contests/{room.id}/cutting-room", browser: "phone")
-    behind.set_network(:lost_request(1000), only: "/_calls/live")
-    split(room.tab, "The garage", 6)
-    room.editor.send(Server.bench.apply(room.id, :split(whole(garage), 6)))
-    expect behind.texts(css(".kept")) == ["Seconds 1–12 of 12 · 12 s"]
-    behind.type("First second of The garage", "3")
+    behind = room.on_phone()
+    behind.tab.set_network(:lost_request(1000), only: "/_calls/live")
+    room.split("The garage", 6)
+    room.apply(:split(whole(garage), 6))
+    expect behind.kept() == ["Seconds 1–12 of 12 · 12 s"]
+    behind.tab.type("First second of The garage", "3")
     wait(1s)
-    expect behind.texts(css(".kept")) == ["Seconds 1–6 of 12 · 6 s", "Seconds 7–12 of 12 · 6 s"]
+    expect behind.kept() == ["Seconds 1–6 of 12 · 6 s", "Seconds 7–12 of 12 · 6 s"]
     kill()
     start([])
     expect room.saved() == [clip(garage, 1, 6), clip(garage, 7, 12)]

@@ -9,11 +9,12 @@ import ./entries
 import ./main { play }
 import ./people
 import ./reset
+import ./rooms { Room }
 import ./sample { intercut, long_title, plain_cut, tight_cut, train, whole }
 import ./scenes {
   brief_of, draft_sample, hand_in, mentor, open_sample, save_work, set_record, withdraw,
 }
-import ./toolbar { after_handing_in, drop_to_clips, is_legible }
+import ./toolbar { drop_to_clips, is_legible }
 
 with scenarios, test_tabs
 
@@ -175,7 +176,11 @@ test "a cut is nobody's record until its contest closes, not even its editor's o
 test "on a phone, the record and the score that was handed in can be read after a trim" {
   set_time_limit(2m)
   play(() => {
-    tab = after_handing_in(joined("Cy"), spring_class().id, plain_cut())
+    room = Room(plain_cut())
+    set_record(room.mia, joined("Ann"), intercut(), "Wet Night")
+    room.hand_in_work(long_title)
+    room.show_cut(390)
+    tab = room.tab
     before = drop_to_clips(tab)
     tab.type("First second of Dinner", "5")
     expect drop_to_clips(tab) == before and not tab.overflows_horizontally(css("html"))
@@ -191,10 +196,11 @@ test "a record that's set while a thumb is held waits until that's let go" {
   set_time_limit(2m)
   (grip, is_dragged) = (Grip.all[each(0..3)], each(false, true))
   play(() => {
-    (mia, bo) = (mentor("mia"), joined("Bo"))
-    earlier = open_sample(mia)
-    hand_in(bo, earlier, tight_cut(), "Harmonica")
-    tab = after_handing_in(joined("Cy"), open_sample(mia), plain_cut())
+    room = Room(plain_cut())
+    (mia, tab, earlier) = (room.mia, room.tab, open_sample(room.mia))
+    hand_in(joined("Bo"), earlier, tight_cut(), "Harmonica")
+    room.hand_in_work(long_title)
+    room.show_cut(390)
     (page, thumb) = (css("body"), tab.bounding_box("First second of The garage"))
     (x, y) = (thumb.x + 8.0, thumb.y + thumb.height / 2.0)
     if grip == :mouse {

@@ -2,36 +2,103 @@
 import test_tabs { BoundingBox, BrowserTab, css, open_blank_tab }
 import server/scenarios { TestClient }
 import ../share/brief { Brief }
+import ../share/changes { Change }
 import ../share/cut { Clip }
+import ./account { joined }
 import ./bench
-import ./people { invited }
+import ./contests
 import ./sample
-import ./scenes { mentor, opened, save_work }
+import ./scenes { drafted, hand_in, mentor, opened, save_work }
 
-pub data Room { id: Text, mia: TestClient, editor: TestClient, editor_id: Text, tab: BrowserTab }
+// ## Opening a room
 
+// `tab` shows the editor's cutting room in the contest with this id, which Mia has set.
+pub data Room { id: Text, mia: TestClient, editor: TestClient, tab: BrowserTab }
+
+// Cy's room in an open contest, where these clips are his work.
 pub fn Room.new(
-  clips: List<Clip>,
+  work: List<Clip>,
   brief: Brief = sample.brief(),
   has_touch_screen: Bool = false,
 ) -> Room {
-  (mia, (editor, editor_id)) = (mentor("mia"), invited("cy"))
+  (mia, cy) = (mentor("mia"), joined("cy"))
   id = opened(mia, brief)
-  save_work(editor, id, clips)
-  address = "/contests/{id}/cutting-room"
+  if not work.is_empty() { save_work(cy, id, work) }
   if not has_touch_screen {
-    return Room { id, mia, editor, editor_id, tab: editor.open_tab(address) }
+    return Room { id, mia, editor: cy, tab: cy.open_tab(address_of(id)) }
   }
 
   // The first tab signs this browser in.
-  editor.open_tab("/guide", browser: "touch").close()
+  cy.open_tab("/guide", browser: "touch").close()
   tab = open_blank_tab("touch")
   tab.add_touch_screen()
-  tab.visit(address)
-  Room { id, mia, editor, editor_id, tab }
+  tab.visit(address_of(id))
+  Room { id, mia, editor: cy, tab }
 }
 
+// Mia's room in a draft of her own.
+pub fn Room.try_out(brief: Brief = sample.brief()) -> Room {
+  mia = mentor("mia")
+  id = drafted(mia, brief)
+  Room { id, mia, editor: mia, tab: mia.open_tab(address_of(id)) }
+}
+
+// The same room, on the editor's other device.
+pub fn Room.on_phone(self) -> Room {
+  Room { ..self, tab: @editor.open_tab(address_of(@id), browser: "phone") }
+}
+
+fn address_of(id: Str) -> Text { "/contests/{id}/cutting-room" }
+
+// ## On the server
+
 pub fn Room.saved(self) -> List<Clip> { @editor.send(Server.bench.clips(@id)) }
+
+// Makes an edit, as the editor's other device would.
+pub fn Room.apply(self, change: Change) { @editor.send(Server.bench.apply(@id, change)) }
+
+// Makes these clips the editor's work, and loads the room again.
+pub fn Room.start_over(self, work: List<Clip>) {
+  save_work(@editor, @id, work)
+  @tab.reload()
+}
+
+// Hands in the saved work, and loads the room again.
+pub fn Room.hand_in_work(self, title: Str) {
+  hand_in(@editor, @id, @saved(), title)
+  @tab.reload()
+}
+
+pub fn Room.close_contest(self) { @mia.send(Server.contests.close(@id)) }
+
+// ## What it shows
+
+// The running time and the score, as in "52 s, 84".
+pub fn Room.figures(self) -> Text {
+  (@tab.texts(css(".running-time strong")) + @tab.texts(css(".score strong"))).join(", ")
+}
+
+// What it says of the running time, as in "52 s within 45 to 60 s".
+pub fn Room.timing(self) -> Text { @tab.texts(css(".running-time p")).join("") }
+
+// What each goal earns.
+pub fn Room.percents(self) -> List<Text> { @tab.texts(css(".percent")) }
+
+// The cutting rules that it says are broken.
+pub fn Room.objections(self) -> List<Text> { @tab.texts(css(".rule-checks .broken")) }
+
+// Each clip's title.
+pub fn Room.titles(self) -> List<Text> { @tab.texts(css(".clip h3")) }
+
+// Each clip's seconds, as in "Seconds 5–10 of 10 · 6 s".
+pub fn Room.kept(self) -> List<Text> { @tab.texts(css(".kept")) }
+
+// ## Working in it
+
+pub fn Room.split(self, name: Str, second: Int) {
+  @tab.click("Split {name}")
+  @tab.click("Split after second {second}")
+}
 
 // Moves the clip that's `number`th in the cut, with the keyboard.
 pub fn Room.move(self, number: Int, key: Str, steps: Int) {
@@ -39,13 +106,6 @@ pub fn Room.move(self, number: Int, key: Str, steps: Int) {
   @tab.press("space")
   for _ in 0..steps { @tab.press(key) }
   @tab.press("space")
-}
-
-// The running time and the score.
-pub fn Room.figures(self) -> Text {
-  @tab.texts(css(".running-time strong")).join("")
-    + ", "
-    + @tab.texts(css(".score strong")).join("")
 }
 
 // Resizes the window, and has it show the list of clips.

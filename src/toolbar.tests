@@ -1,11 +1,9 @@
 // How the cutting room's toolbar is laid out, at each width. These scenes use the sample.
 import test_tabs { BrowserTab, css }
-import server/scenarios { TestClient }
-import ../share/cut { Clip }
-import ./account { joined }
+import server/scenarios
 import ./main { play }
+import ./rooms { Room }
 import ./sample { long_title, tight_cut }
-import ./scenes { hand_in, mentor, open_sample, save_work }
 
 with scenarios, test_tabs
 
@@ -14,16 +12,6 @@ with scenarios, test_tabs
 const widths: [Int] = [
   305, 320, 340, 360, 375, 390, 430, 600, 1024, 1100, 1270, 1300, 1330, 1340, 1400,
 ]
-
-// The editor hands in these clips, and is then looking at them in the cutting room.
-pub fn after_handing_in(editor: TestClient, id: Str, clips: List<Clip>) -> BrowserTab {
-  hand_in(editor, id, clips, long_title)
-  save_work(editor, id, clips)
-  tab = editor.open_tab("/contests/{id}/cutting-room")
-  tab.resize(390, 800)
-  tab.click("Show Your cut")
-  tab
-}
 
 // Whether all of this is drawn, inside the toolbar.
 pub fn is_legible(tab: BrowserTab, selector: Str) -> Bool {
@@ -41,7 +29,10 @@ pub fn drop_to_clips(tab: BrowserTab) -> Text {
 test "only the title in the status is ever cut short" {
   set_time_limit(2m)
   play(() => {
-    tab = after_handing_in(joined("cy"), open_sample(mentor("mia")), tight_cut())
+    room = Room(tight_cut())
+    room.hand_in_work(long_title)
+    room.show_cut(390)
+    tab = room.tab
     tab.type("First second of Dinner", "7")
     expect tab.is_visible("Changed since you handed in “{long_title}” (100)")
     for width in widths {
@@ -55,11 +46,14 @@ test "only the title in the status is ever cut short" {
 test "a trim that changes the score, the running time and the status moves nothing" {
   set_time_limit(2m)
   play(() => {
-    tab = after_handing_in(joined("cy"), open_sample(mentor("mia")), tight_cut())
+    room = Room(tight_cut())
+    room.hand_in_work(long_title)
+    room.show_cut(390)
+    tab = room.tab
     before = drops_to_clips(tab)
     tab.set_network(:offline)
     tab.type("First second of The morning train", "10")
-    expect tab.texts(css(".toolbar strong")) == ["75", "36 s"] and tab.is_visible("Saving…")
+    expect room.figures() == "36 s, 75" and tab.is_visible("Saving…")
     expect drops_to_clips(tab) == before
   })
 }
