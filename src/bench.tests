@@ -5,7 +5,7 @@ import ../share/examples { clip, garage, hall, perfect_cut, slow_cut, study, the
 import ./account { joined }
 import ./contests
 import ./main { play }
-import ./rooms { Room }
+import ./rooms { Pointer, Room }
 import ./scenes { drafted, mentor, opened }
 
 with scenarios
@@ -108,17 +108,12 @@ test "undo and redo move the trim, and are saved" with test_tabs {
 test "a trim shows as its thumb is dragged, and is saved when that's let go" with test_tabs {
   play(() => {
     room = Room([], the_will())
-    tab = room.tab
-    tab.resize(1400, 900)
-    tab.click("Use Garage")
-    (thumb, strip) =
-      (tab.bounding_box("First second of Garage"), tab.bounding_box(css(".clip .strip")))
-    tab.point_at(css("body"), thumb.x + 8.0, thumb.y + thumb.height / 2.0)
-    tab.pointer_down()
-    tab.point_at(css("body"), thumb.x + 8.0 + strip.width * 0.4, thumb.y + thumb.height / 2.0)
+    room.show_cut(1400, 900)
+    room.tab.click("Use Garage")
+    room.hold_thumb(:mouse, 1, :first, [1, 5])
     expect room.kept() == ["Seconds 5–10 of 10 · 6 s"]
     expect room.saved() == [clip(garage, 1, 10)]
-    tab.pointer_up()
+    room.let_go(:mouse)
     expect room.saved() == [clip(garage, 5, 10)]
   })
 }
@@ -126,58 +121,31 @@ test "a trim shows as its thumb is dragged, and is saved when that's let go" wit
 test "a trim whose touch is interrupted is saved as it's shown" with test_tabs {
   play(() => {
     room = Room([], the_will())
-    tab = room.tab
-    tab.resize(1400, 900)
-    tab.click("Use Garage")
-    (thumb, strip) =
-      (tab.bounding_box("First second of Garage"), tab.bounding_box(css(".clip .strip")))
-    (x, y) = (thumb.x + 8.0, thumb.y + thumb.height / 2.0)
-    tab.finger_down(css("body"), x, y)
-    for share in [0.2, 0.4] { tab.finger_move(css("body"), x + strip.width * share, y) }
-    tab.cancel_touch()
-    expect room.kept() == ["Seconds 5–10 of 10 · 6 s"] and tab.is_visible("Work saved")
+    room.show_cut(1400, 900)
+    room.tab.click("Use Garage")
+    room.drag_thumb(:interrupted_finger, 1, :first, [1, 3, 5])
+    expect room.kept() == ["Seconds 5–10 of 10 · 6 s"] and room.tab.is_visible("Work saved")
     expect room.saved() == [clip(garage, 5, 10)]
   })
-}
-
-type Gesture = mouse | touch | interrupted_touch
-
-// Drags the garage's first thumb from one second, by way of the fifth, to another.
-fn drag_trim(tab: BrowserTab, gesture: Gesture, from: Int, to: Int) {
-  (page, strip) = (css("body"), tab.bounding_box(css(".clip .strip")))
-  thumb = tab.bounding_box("First second of Garage")
-  y = thumb.y + thumb.height / 2.0
-  stops = [from, 5, to].map(second => thumb.x + 8.0 + strip.width * F64(second - 1) / 10.0)
-  if gesture == :mouse {
-    tab.point_at(page, stops[0], y)
-    tab.pointer_down()
-    for x in stops[1..] { tab.point_at(page, x, y) }
-    tab.pointer_up()
-  } else {
-    tab.finger_down(page, stops[0], y)
-    for x in stops[1..] { tab.finger_move(page, x, y) }
-    if gesture == :touch { tab.finger_up() } else { tab.cancel_touch() }
-  }
 }
 
 test "wherever and however a drag ends, the cut that's shown is the one that's saved"
     with test_tabs {
   set_time_limit(2m)
-  (one, other) = (Gesture.all[each(0..3)], Gesture.all[each(0..3)])
+  (one, other) = (Pointer.all[each(0..3)], Pointer.all[each(0..3)])
   play(() => {
     room = Room([], the_will())
-    tab = room.tab
-    tab.resize(1400, 900)
-    tab.click("Use Garage")
-    for (gesture, from, to) in [(one, 1, 3), (other, 3, 1), (one, 1, 1), (other, 1, 7)] {
-      drag_trim(tab, gesture, from, to)
+    room.show_cut(1400, 900)
+    room.tab.click("Use Garage")
+    for (pointer, from, to) in [(one, 1, 3), (other, 3, 1), (one, 1, 1), (other, 1, 7)] {
+      room.drag_thumb(pointer, 1, :first, [from, 5, to])
       expect room.kept() == ["Seconds {to}–10 of 10 · {11 - to} s"]
       expect room.saved() == [clip(garage, to, 10)]
     }
 
     // Each drag that moved the trim was one step.
     for first in [1, 3, 1] {
-      tab.click("Undo")
+      room.tab.click("Undo")
       expect room.saved() == [clip(garage, first, 10)]
     }
   })

@@ -4,7 +4,7 @@ import server/scenarios
 import ../share/brief { Brief }
 import ../share/examples { clip }
 import ./main { play }
-import ./rooms { Room, Thumb, in_card }
+import ./rooms { Room, in_card }
 import ./sample { plain_cut, train, with_odd_shots }
 
 with scenarios, test_tabs
@@ -43,14 +43,9 @@ test "the final clip's controls are in its card, and can be used" {
       room.show_cut(width, 768)
       room.scroll(5000.0)
       expect_to_fit(room, 5)
-      for (thumb, from, to) in [(Thumb.first, 1, 3), (Thumb.last, shot.length, 8)] {
-        room.press(:mouse, room.thumb(5, thumb, from))
-        room.drag(:mouse, room.thumb(5, thumb, to))
-        room.let_go(:mouse)
-      }
-
-      room.tab.click("Split {shot.title}")
-      room.tab.click("Split after second 5")
+      room.drag_thumb(:mouse, 5, :first, [1, 3])
+      room.drag_thumb(:mouse, 5, :last, [shot.length, 8])
+      room.split(shot.title, 5)
       room.tab.click("Take out {shot.title} 6–8")
       expect room.saved()[4..] == [clip(train, 3, 5)]
       for _ in 0..4 { room.tab.press_in("Undo", "control+z") }

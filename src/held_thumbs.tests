@@ -67,7 +67,7 @@ test "a rival's hand-in and a note wait until a thumb is let go" {
     (room, bo) = (Room(plain_cut()), joined("bo"))
     room.show_cut(390)
     slider = room.slider(1)
-    room.press(:finger, room.thumb(1, :first, 1))
+    room.hold_thumb(:finger, 1, :first, [1])
     hand_in(bo, room.id, plain_cut())
     wait(3s)
     expect room.slider(1) == slider
@@ -77,7 +77,7 @@ test "a rival's hand-in and a note wait until a thumb is let go" {
     hand_in(room.editor, room.id, plain_cut())
     wait(3s)
     lower = room.slider(1)
-    room.press(:finger, room.thumb(1, :first, 1))
+    room.hold_thumb(:finger, 1, :first, [1])
     write_note(room, "", "Lose the harmonica.")
     wait(3s)
     expect room.slider(1) == lower
@@ -88,7 +88,7 @@ test "a rival's hand-in and a note wait until a thumb is let go" {
 
 test "no drag moves its own slider, at any width, wherever the list is scrolled to" {
   set_time_limit(5m)
-  (pointer, is_odd) = (Pointer.all[each(0..2)], each(false, true))
+  (pointer, is_odd) = (each(Pointer.mouse, Pointer.finger), each(false, true))
   play(() => {
     // Between them, the drags drop and regain the final clip's clues, and make it too short.
     (brief, work) = if is_odd {
@@ -185,7 +185,7 @@ test "a change to a draft waits until its mentor lets go of a thumb in a try-out
     room.tab.click("Use The garage")
     room.show_cut(390)
     slider = room.slider(1)
-    room.press(:mouse, room.thumb(1, :first, 1))
+    room.hold_thumb(:mouse, 1, :first, [1])
     shot = sample.brief().shots[garage - 1]
     _ = room.mia.send(Server.setup.save_shot(room.id, garage, Edit.of(shot, Shot {
       ..shot,
@@ -201,7 +201,7 @@ test "a change to a draft waits until its mentor lets go of a thumb in a try-out
 
 test "a clip that's dragged by its handle is shown in its new place, and news then flows again" {
   set_time_limit(2m)
-  pointer = Pointer.all[each(0..2)]
+  pointer: Pointer = each(:mouse, :finger)
   play(() => {
     room = Room(plain_cut())
     room.show_cut(1280, 1000)
@@ -218,12 +218,11 @@ test "a clip that's dragged by its handle is shown in its new place, and news th
 
 test "a close locks the room at once, though a thumb is held" {
   set_time_limit(2m)
-  pointer = Pointer.all[each(0..2)]
+  pointer: Pointer = each(:mouse, :finger)
   play(() => {
     room = Room(plain_cut())
     room.show_cut(390)
-    room.press(pointer, room.thumb(1, :first, 1))
-    room.drag(pointer, room.thumb(1, :first, 4))
+    room.hold_thumb(pointer, 1, :first, [1, 4])
     expect room.figures() != "52 s, 84"
     room.close_contest()
     expect becomes_true(2s, () => room.tab.count(css(".trimmer")) == 0)

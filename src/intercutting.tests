@@ -10,7 +10,7 @@ import ../share/examples { clip }
 import ./account { joined }
 import ./bench
 import ./main { play }
-import ./rooms { Room }
+import ./rooms { Pointer, Room }
 import ./sample { dinner, garage, intercut, plain_cut, train, whole }
 import ./setup
 import ./scenes { mentor, open_sample }
@@ -62,28 +62,15 @@ test "a thumb keeps the focus as its keys move it, and stops at another clip" {
 }
 
 test "a thumb that's dragged over another clip stops short of it" {
-  is_touch = each(false, true)
+  pointer: Pointer = each(:mouse, :finger)
   play(() => {
     room = Room([clip(garage, 1, 3), clip(garage, 7, 8)])
-    (tab, page) = (room.tab, css("body"))
-    tab.resize(1400, 900)
-    thumb = tab.bounding_box("Last second of The garage 1–3")
-    strip = tab.bounding_box(css(".clips > li:first-child .strip"))
-    y = thumb.y + thumb.height / 2.0
-    stops = [3.0, 5.0, 8.0, 11.0].map(second => strip.x + strip.width * (second - 0.5) / 12.0 + 8.0)
-    if is_touch {
-      tab.finger_down(page, stops[0], y)
-      for x in stops[1..] { tab.finger_move(page, x, y) }
-    } else {
-      tab.point_at(page, stops[0], y)
-      tab.pointer_down()
-      for x in stops[1..] { tab.point_at(page, x, y) }
-    }
-
-    expect tab.value("Last second of The garage 1–6") == "6"
-    if is_touch { tab.finger_up() } else { tab.pointer_up() }
+    room.show_cut(1400, 900)
+    room.hold_thumb(pointer, 1, :last, [3, 5, 8, 11])
+    expect room.tab.value("Last second of The garage 1–6") == "6"
+    room.let_go(pointer)
     expect room.saved() == [clip(garage, 1, 6), clip(garage, 7, 8)]
-    tab.click("Undo")
+    room.tab.click("Undo")
     expect room.saved() == [clip(garage, 1, 3), clip(garage, 7, 8)]
   })
 }

@@ -9,7 +9,7 @@ import ./entries
 import ./main { play }
 import ./people
 import ./reset
-import ./rooms { Room }
+import ./rooms { Pointer, Room }
 import ./sample { intercut, long_title, plain_cut, tight_cut, train, whole }
 import ./scenes {
   brief_of, draft_sample, hand_in, mentor, open_sample, save_work, set_record, withdraw,
@@ -190,37 +190,21 @@ test "on a phone, the record and the score that was handed in can be read after 
   })
 }
 
-type Grip = mouse | touch | interrupted_touch
-
 test "a record that's set while a thumb is held waits until that's let go" {
   set_time_limit(2m)
-  (grip, is_dragged) = (Grip.all[each(0..3)], each(false, true))
+  (pointer, is_dragged) = (Pointer.all[each(0..3)], each(false, true))
   play(() => {
     room = Room(plain_cut())
     (mia, tab, earlier) = (room.mia, room.tab, open_sample(room.mia))
     hand_in(joined("Bo"), earlier, tight_cut(), "Harmonica")
     room.hand_in_work(long_title)
     room.show_cut(390)
-    (page, thumb) = (css("body"), tab.bounding_box("First second of The garage"))
-    (x, y) = (thumb.x + 8.0, thumb.y + thumb.height / 2.0)
-    if grip == :mouse {
-      tab.point_at(page, x, y)
-      tab.pointer_down()
-      if is_dragged { tab.point_at(page, x + 50.0, y) }
-    } else {
-      tab.finger_down(page, x, y)
-      if is_dragged { tab.finger_move(page, x + 50.0, y) }
-    }
-
+    slider = room.slider(1)
+    room.hold_thumb(pointer, 1, :first, if is_dragged { [1, 3] } else { [1] })
     mia.send(Server.contests.close(earlier))
     expect becomes_true(2s, () => tab.received_text().contains("Harmonica"))
-    expect tab.bounding_box("First second of The garage").y == thumb.y and shown(tab).is_empty()
-    match grip {
-      :mouse => tab.pointer_up()
-      :touch => tab.finger_up()
-      :interrupted_touch => tab.cancel_touch()
-    }
-
+    expect room.slider(1) == slider and shown(tab).is_empty()
+    room.let_go(pointer)
     expect shown(tab) == [harmonica]
     expect tab.value("First second of The garage") == if is_dragged { "3" } else { "1" }
   })

@@ -108,6 +108,8 @@ pub fn Room.move(self, number: Int, key: Str, steps: Int) {
   @tab.press("space")
 }
 
+// ## Pointing at it, which takes Chromium
+
 // Resizes the window, and has it show the list of clips.
 pub fn Room.show_cut(self, width: Int, height: Int = 800) {
   @tab.resize(width, height)
@@ -146,12 +148,13 @@ pub fn Room.thumb(self, number: Int, thumb: Thumb, second: Int) -> Point {
   }
 }
 
-pub type Pointer = mouse | finger
+// An interrupted finger is never lifted, since the browser cancels its touch.
+pub type Pointer = mouse | finger | interrupted_finger
 
 pub fn Room.press(self, pointer: Pointer, at: Point) {
   y = at.y - @tab.bounding_box(css("body")).y
   match pointer {
-    :finger => @tab.finger_down(css("body"), at.x, y)
+    :finger | :interrupted_finger => @tab.finger_down(css("body"), at.x, y)
     :mouse => {
       @tab.point_at(css("body"), at.x, y)
       @tab.pointer_down()
@@ -162,7 +165,7 @@ pub fn Room.press(self, pointer: Pointer, at: Point) {
 pub fn Room.drag(self, pointer: Pointer, to: Point) {
   y = to.y - @tab.bounding_box(css("body")).y
   match pointer {
-    :finger => @tab.finger_move(css("body"), to.x, y)
+    :finger | :interrupted_finger => @tab.finger_move(css("body"), to.x, y)
     :mouse => @tab.point_at(css("body"), to.x, y)
   }
 }
@@ -170,8 +173,20 @@ pub fn Room.drag(self, pointer: Pointer, to: Point) {
 pub fn Room.let_go(self, pointer: Pointer) {
   match pointer {
     :finger => @tab.finger_up()
+    :interrupted_finger => @tab.cancel_touch()
     :mouse => @tab.pointer_up()
   }
+}
+
+// Presses a clip's thumb at the first of these seconds, drags it through the rest, and holds it.
+pub fn Room.hold_thumb(self, pointer: Pointer, number: Int, thumb: Thumb, seconds: [Int]) {
+  @press(pointer, @thumb(number, thumb, seconds[0]))
+  for second in seconds[1..] { @drag(pointer, @thumb(number, thumb, second)) }
+}
+
+pub fn Room.drag_thumb(self, pointer: Pointer, number: Int, thumb: Thumb, seconds: [Int]) {
+  @hold_thumb(pointer, number, thumb, seconds)
+  @let_go(pointer)
 }
 
 // Puts a finger on the first point, slides it to each of the others, and lifts it.

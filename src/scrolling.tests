@@ -32,7 +32,7 @@ test "a swipe from a slider scrolls, and a sideways drag of its thumb trims" {
     }
 
     room.scroll_to(1, 500.0)
-    room.swipe([room.thumb(1, :first, 1), room.thumb(1, :first, 3)])
+    room.drag_thumb(:finger, 1, :first, [1, 3])
     expect room.saved()[0] == clip(garage, 3, 12) and room.figures() == "50 s, 85"
     room.tab.click("Undo")
     expect room.saved() == plain_cut() and room.figures() == "52 s, 84"
