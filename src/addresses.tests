@@ -1,13 +1,12 @@
 // Who is shown editors' email addresses. These scenes use the sample, set by Mia.
 import test_tabs { BrowserTab, css }
-import server/scenarios { TestClient, anonymous, becomes_true, checkpoint, wait }
-import ./account { joined, mailed_code, signed_in }
+import server/scenarios { TestClient, becomes_true, wait }
+import ./account { joined, signed_in }
 import ./contests
 import ./entries
 import ./main { play }
 import ./notes
 import ./people { invited }
-import ./reset
 import ./sample { dinner, footprints, garage, phone_call, plain_cut, train, whole }
 import ./scenes { hand_in, mentor, open_sample, save_work }
 
@@ -16,12 +15,7 @@ with scenarios, test_tabs
 const sam_a = "Sam (sam.a@example.com)"
 const sam_b = "Sam (sam.b@example.com)"
 
-fn sam(mailbox: Str) -> TestClient {
-  since = checkpoint()
-  signed_in("admin").send(Server.people.invite("Sam", "{mailbox}@example.com", :trainee))
-  anonymous().send(Server.reset.set_password(mailed_code(mailbox, since), "a-password"))
-  signed_in(mailbox)
-}
+fn sam(mailbox: Str) -> TestClient { invited(mailbox, shown_as: "Sam").0 }
 
 // The Sam who joins second wins, so the results aren't in the order of the accounts.
 fn two_sams(mia: TestClient) -> Text {

@@ -194,31 +194,6 @@ test "a clip is measured alone, even where it carries straight on from another" 
   })
 }
 
-test "a trim that breaks the rules, and departs from the cut that's in, doesn't move its thumb" {
-  set_time_limit(2m)
-  play(() => {
-    room = Room(tight_cut())
-    room.hand_in_work("Untitled")
-    tab = room.tab
-    for width in [390, 1100, 1300, 1400] {
-      tab.resize(width, 900)
-      if width < 1024 { tab.click("Show Your cut") }
-      before = thumb_height(tab)
-      tab.type("First second of The morning train", "10")
-      expect room.objections().size == 2 and thumb_height(tab) == before
-      tab.click("Undo")
-    }
-  })
-}
-
-fn top_of(tab: BrowserTab, selector: Str) -> F64 { tab.bounding_box(css(selector)).y }
-
-// How far the last clip's thumbs are from the top of the toolbar, if nothing had been scrolled.
-fn thumb_height(tab: BrowserTab) -> Text {
-  in_list = top_of(tab, ".clips > li:last-child .trimmer") - top_of(tab, ".clips")
-  (top_of(tab, ".sequence") - top_of(tab, ".toolbar") + in_list).to_fixed(0)
-}
-
 // ## Drafts whose rules can't be kept
 
 // Shot 1 has 4 seconds and shot 2 has 2. Each has a clue whose id is 0.

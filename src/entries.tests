@@ -187,16 +187,6 @@ test "a rival's open page hears of nothing but the number of cuts" with test_tab
   })
 }
 
-test "a long title doesn't push the cutting room off a phone" with test_tabs {
-  play(() => {
-    room = Room(slow_cut(), the_will())
-    room.hand_in_work("Ashes ".repeat(10))
-    room.start_over(perfect_cut())
-    room.tab.resize(390, 800)
-    expect not room.tab.overflows_horizontally(css("html"))
-  })
-}
-
 test "a cut is handed in though the reply is lost" with test_tabs {
   play(() => {
     tab = Room(perfect_cut(), the_will()).tab

@@ -1,6 +1,6 @@
-// A slider stays where it is while one of its thumbs is held.
+// A slider stays where it is while its thumb is held, whatever the trim rewords or the news says.
 import calls { Edit }
-import test_tabs { css }
+import test_tabs { BoundingBox, css }
 import server/scenarios { becomes_true, wait }
 import ../share/examples { clip }
 import ../share/footage { Shot }
@@ -8,12 +8,17 @@ import ./account { joined, signed_in }
 import ./main { play }
 import ./notes
 import ./people { id_of }
-import ./rooms { Point, Pointer, Room, Thumb }
-import ./sample { dinner, garage, plain_cut, tight_cut, train, whole, with_odd_shots }
-import ./scenes { hand_in, set_record, withdraw }
+import ./rooms { Point, Pointer, Room, Thumb, toolbar_widths }
+import ./sample {
+  dinner, garage, intercut, long_title, plain_cut, tight_cut, train, whole, with_odd_shots,
+}
+import ./scenes { hand_in, open_sample, set_record, withdraw }
 import ./setup
+import ./contests
 
 with scenarios, test_tabs
+
+// ## Trims
 
 // Drags a thumb from the first of these seconds through the rest, and expects its slider to stay.
 fn drag_steadily(room: Room, pointer: Pointer, number: Int, thumb: Thumb, seconds: [Int]) {
@@ -55,6 +60,89 @@ test "at the end of the list, a trim that shortens its card doesn't move its sli
   })
 }
 
+test "no drag moves its own slider, at any width, wherever the list is scrolled to" {
+  set_time_limit(5m)
+  (pointer, is_odd) = (each(Pointer.mouse, Pointer.finger), each(false, true))
+  play(() => {
+    // Between them, the drags drop and regain the final clip's clues, and make it too short.
+    (brief, work) = if is_odd {
+      (with_odd_shots(), [whole(train), clip(1, 1, 30)])
+    } else {
+      (sample.brief(), [whole(dinner), whole(garage)])
+    }
+
+    room = Room(work, brief: brief, has_touch_screen: pointer == :finger)
+
+    // The thumbs are left far enough apart for a finger to take the one that it means to.
+    (end, early) = (work[1].last, if is_odd { 5 } else { 2 })
+    for width in [320, 375, 600, 1024, 1100, 1400] {
+      room.show_cut(width, 1100)
+      for (thumb, from, to) in [
+        (Thumb.last, end, early),
+        (Thumb.last, early, end),
+        (Thumb.first, 1, end - 4),
+        (Thumb.first, end - 4, 1),
+      ] {
+        room.scroll_to(2, 150.0)
+        drag_steadily(room, pointer, 2, thumb, [from, 9, to])
+      }
+
+      expect room.saved() == work
+    }
+  })
+}
+
+// Where the last clip's slider is at each width. The window is tall enough for the whole room, so
+// that no scrolling hides a change above it.
+fn last_slider_at(room: Room, widths: [Int]) -> List<(Int, BoundingBox)> {
+  widths.map(width => {
+    room.show_cut(width, 2500)
+    (width, room.slider(room.titles().size))
+  })
+}
+
+test "a trim that changes the score, the running time and the status moves nothing" {
+  set_time_limit(2m)
+  play(() => {
+    room = Room(tight_cut())
+    room.hand_in_work(long_title)
+    before = last_slider_at(room, toolbar_widths)
+    room.tab.set_network(:offline)
+    room.tab.type("First second of The morning train", "10")
+    expect room.figures() == "36 s, 75" and room.tab.is_visible("Saving…")
+    expect last_slider_at(room, toolbar_widths) == before
+  })
+}
+
+test "a trim that breaks the rules, and departs from the cut that's in, doesn't move its thumb" {
+  set_time_limit(2m)
+  play(() => {
+    room = Room(tight_cut())
+    room.hand_in_work("Untitled")
+    for width in [390, 1100, 1300, 1400] {
+      before = last_slider_at(room, [width])
+      room.tab.type("First second of The morning train", "10")
+      expect room.objections().size == 2 and last_slider_at(room, [width]) == before
+      room.tab.click("Undo")
+    }
+  })
+}
+
+test "on a phone, a trim under a record doesn't move its slider" {
+  set_time_limit(2m)
+  play(() => {
+    room = Room(plain_cut())
+    set_record(room.mia, joined("Ann"), intercut(), "Wet Night")
+    room.hand_in_work(long_title)
+    room.show_cut(390, 2500)
+    slider = room.slider(2)
+    room.tab.type("First second of Dinner", "5")
+    expect room.tab.count(css(".record")) == 1 and room.slider(2) == slider
+  })
+}
+
+// ## News
+
 fn write_note(room: Room, was: Str, now: Str) {
   _ = room.mia.send(
     Server.notes.save(room.id, id_of(room.mia, "cy"), plain_cut(), Edit.of(was, now))
@@ -86,35 +174,23 @@ test "a rival's hand-in and a note wait until a thumb is let go" {
   })
 }
 
-test "no drag moves its own slider, at any width, wherever the list is scrolled to" {
-  set_time_limit(5m)
-  (pointer, is_odd) = (each(Pointer.mouse, Pointer.finger), each(false, true))
+test "a record that's set while a thumb is held waits until that's let go" {
+  set_time_limit(2m)
+  (pointer, is_dragged) = (Pointer.all[each(0..3)], each(false, true))
   play(() => {
-    // Between them, the drags drop and regain the final clip's clues, and make it too short.
-    (brief, work) = if is_odd {
-      (with_odd_shots(), [whole(train), clip(1, 1, 30)])
-    } else {
-      (sample.brief(), [whole(dinner), whole(garage)])
-    }
-
-    room = Room(work, brief: brief, has_touch_screen: pointer == :finger)
-
-    // The thumbs are left far enough apart for a finger to take the one that it means to.
-    (end, early) = (work[1].last, if is_odd { 5 } else { 2 })
-    for width in [320, 375, 600, 1024, 1100, 1400] {
-      room.show_cut(width, 1100)
-      for (thumb, from, to) in [
-        (Thumb.last, end, early),
-        (Thumb.last, early, end),
-        (Thumb.first, 1, end - 4),
-        (Thumb.first, end - 4, 1),
-      ] {
-        room.scroll_to(2, 150.0)
-        drag_steadily(room, pointer, 2, thumb, [from, 9, to])
-      }
-
-      expect room.saved() == work
-    }
+    room = Room(plain_cut())
+    (mia, tab, earlier) = (room.mia, room.tab, open_sample(room.mia))
+    hand_in(joined("Bo"), earlier, tight_cut(), "Harmonica")
+    room.hand_in_work(long_title)
+    room.show_cut(390)
+    slider = room.slider(1)
+    room.hold_thumb(pointer, 1, :first, if is_dragged { [1, 3] } else { [1] })
+    mia.send(Server.contests.close(earlier))
+    expect becomes_true(2s, () => tab.received_text().contains("Harmonica"))
+    expect room.slider(1) == slider and tab.count(css(".record")) == 0
+    room.let_go(pointer)
+    expect tab.texts(css(".record")) == ["Record: 100, “Harmonica” by Bo"]
+    expect tab.value("First second of The garage") == if is_dragged { "3" } else { "1" }
   })
 }
 

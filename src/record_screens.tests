@@ -1,20 +1,15 @@
 // The record, as the brief and the cutting room show it. These scenes use the sample.
 import calls { Seen }
 import test_tabs { BrowserTab, css }
-import server/scenarios { TestClient, anonymous, becomes_true, checkpoint, kill, start, wait }
-import ../share/cut { Clip }
-import ./account { joined, mailed_code, signed_in }
+import server/scenarios { TestClient, becomes_true, kill, start, wait }
+import ./account { joined }
 import ./contests
 import ./entries
 import ./main { play }
-import ./people
-import ./reset
-import ./rooms { Pointer, Room }
-import ./sample { intercut, long_title, plain_cut, tight_cut, train, whole }
+import ./sample { intercut, plain_cut, tight_cut }
 import ./scenes {
   brief_of, draft_sample, hand_in, mentor, open_sample, save_work, set_record, withdraw,
 }
-import ./toolbar { drop_to_clips, is_legible }
 
 with scenarios, test_tabs
 
@@ -41,7 +36,7 @@ fn spring_draft() -> Spring {
   (mia, max, bo) = (mentor("mia"), mentor("max"), joined("Bo"))
   earlier = open_sample(mia)
   hand_in(bo, earlier, plain_cut(), "Blue")
-  hand_in(joined("Ann"), earlier, the_intercut(), "Wet Night")
+  hand_in(joined("Ann"), earlier, intercut(), "Wet Night")
   mia.send(Server.contests.close(earlier))
 
   tab = max.open_tab("/contests/{earlier}")
@@ -58,9 +53,6 @@ fn spring_class() -> Spring {
   spring.max.send(Server.contests.open(spring.id, Seen.of(brief_of(spring.max, spring.id))))
   spring
 }
-
-// The sample's intercut, with the train left whole.
-fn the_intercut() -> List<Clip> { intercut()[..5].map(it => it) + [whole(train)] }
 
 test "there's no record on a new server, or after a contest that nobody entered" {
   play(() => {
@@ -112,7 +104,7 @@ test "the record goes when the exercise changes, and returns when it's changed b
 test "a tie or a withdrawn cut leaves the record as it was, and a closed contest shows none" {
   play(() => {
     (Spring { max, bo, id, .. }, cy) = (spring_class(), joined("Cy"))
-    hand_in(cy, id, the_intercut(), "Echo")
+    hand_in(cy, id, intercut(), "Echo")
     save_work(bo, id, tight_cut())
     hand_in(bo, id, tight_cut())
     withdraw(bo, id)
@@ -169,62 +161,6 @@ test "a cut is nobody's record until its contest closes, not even its editor's o
     mia.send(Server.contests.close(entered))
     for tab in tabs {
       expect becomes_true(2s, () => shown(tab) == ["Record: 100, “First” by Ann"])
-    }
-  })
-}
-
-test "on a phone, the record and the score that was handed in can be read after a trim" {
-  set_time_limit(2m)
-  play(() => {
-    room = Room(plain_cut())
-    set_record(room.mia, joined("Ann"), intercut(), "Wet Night")
-    room.hand_in_work(long_title)
-    room.show_cut(390)
-    tab = room.tab
-    before = drop_to_clips(tab)
-    tab.type("First second of Dinner", "5")
-    expect drop_to_clips(tab) == before and not tab.overflows_horizontally(css("html"))
-    expect tab.is_visible("Changed since you handed in “{long_title}” (84)")
-    expect shown(tab) == [wet_night]
-    expect is_legible(tab, ".entry-status") and is_legible(tab, ".record")
-  })
-}
-
-test "a record that's set while a thumb is held waits until that's let go" {
-  set_time_limit(2m)
-  (pointer, is_dragged) = (Pointer.all[each(0..3)], each(false, true))
-  play(() => {
-    room = Room(plain_cut())
-    (mia, tab, earlier) = (room.mia, room.tab, open_sample(room.mia))
-    hand_in(joined("Bo"), earlier, tight_cut(), "Harmonica")
-    room.hand_in_work(long_title)
-    room.show_cut(390)
-    slider = room.slider(1)
-    room.hold_thumb(pointer, 1, :first, if is_dragged { [1, 3] } else { [1] })
-    mia.send(Server.contests.close(earlier))
-    expect becomes_true(2s, () => tab.received_text().contains("Harmonica"))
-    expect room.slider(1) == slider and shown(tab).is_empty()
-    room.let_go(pointer)
-    expect shown(tab) == [harmonica]
-    expect tab.value("First second of The garage") == if is_dragged { "3" } else { "1" }
-  })
-}
-
-test "the longest record is shown in full, just above the score" {
-  set_time_limit(2m)
-  play(() => {
-    (mia, name) = (mentor("mia"), "W".repeat(100))
-    since = checkpoint()
-    mia.send(Server.people.invite(name, "ann@example.com", :trainee))
-    anonymous().send(Server.reset.set_password(mailed_code("ann", since), "a-password"))
-    set_record(mia, signed_in("ann"), the_intercut(), long_title)
-    tab = mia.open_tab("/contests/{draft_sample(mia)}/cutting-room")
-    expect shown(tab) == ["Record: 85, “{long_title}” by {name}"]
-    for width in [390, 1100, 1400] {
-      tab.resize(width, 900)
-      (record, score) = (tab.bounding_box(css(".record")), tab.bounding_box(css(".score")))
-      expect score.x == record.x and 0.0 < score.y - record.y - record.height < 30.0
-      expect is_legible(tab, ".record") and not tab.overflows_horizontally(css("html"))
     }
   })
 }

@@ -110,6 +110,12 @@ pub fn Room.move(self, number: Int, key: Str, steps: Int) {
 
 // ## Pointing at it, which takes Chromium
 
+// These include the widths at which the toolbar's rows only just fit, and what a scrollbar leaves
+// of the narrowest.
+pub const toolbar_widths: [Int] = [
+  305, 320, 340, 360, 375, 390, 430, 600, 1024, 1100, 1270, 1300, 1330, 1340, 1400,
+]
+
 // Resizes the window, and has it show the list of clips.
 pub fn Room.show_cut(self, width: Int, height: Int = 800) {
   @tab.resize(width, height)

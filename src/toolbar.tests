@@ -1,29 +1,22 @@
-// How the cutting room's toolbar is laid out, at each width. These scenes use the sample.
+// How the cutting room's toolbar is laid out, at each width.
 import test_tabs { BrowserTab, css }
 import server/scenarios
+import ../share/examples { perfect_cut, slow_cut, the_will }
+import ./account { joined }
 import ./main { play }
-import ./rooms { Room }
-import ./sample { long_title, tight_cut }
+import ./people { invited }
+import ./rooms { Room, toolbar_widths }
+import ./sample { intercut, long_title, plain_cut, tight_cut }
+import ./scenes { draft_sample, mentor, set_record }
 
 with scenarios, test_tabs
 
-// These include the widths at which the toolbar's rows only just fit, and what a scrollbar leaves
-// of the narrowest.
-const widths: [Int] = [
-  305, 320, 340, 360, 375, 390, 430, 600, 1024, 1100, 1270, 1300, 1330, 1340, 1400,
-]
-
 // Whether all of this is drawn, inside the toolbar.
-pub fn is_legible(tab: BrowserTab, selector: Str) -> Bool {
+fn is_legible(tab: BrowserTab, selector: Str) -> Bool {
   (part, toolbar) = (tab.bounding_box(css(selector)), tab.bounding_box(css(".toolbar")))
   toolbar.x < part.x
     and part.x + part.width < toolbar.x + toolbar.width
     and not tab.overflows_horizontally(css(selector))
-}
-
-// How far the list of clips is from the top of the toolbar, if nothing had been scrolled.
-pub fn drop_to_clips(tab: BrowserTab) -> Text {
-  (tab.bounding_box(css(".sequence")).y - tab.bounding_box(css(".toolbar")).y).to_fixed(0)
 }
 
 test "only the title in the status is ever cut short" {
@@ -35,7 +28,7 @@ test "only the title in the status is ever cut short" {
     tab = room.tab
     tab.type("First second of Dinner", "7")
     expect tab.is_visible("Changed since you handed in “{long_title}” (100)")
-    for width in widths {
+    for width in toolbar_widths {
       tab.resize(width, 900)
       expect is_legible(tab, ".entry-status") and not tab.overflows_horizontally(css(".toolbar"))
       expect tab.overflows_horizontally(css(".entry-title")) == (width != 600)
@@ -43,24 +36,44 @@ test "only the title in the status is ever cut short" {
   })
 }
 
-test "a trim that changes the score, the running time and the status moves nothing" {
-  set_time_limit(2m)
+test "a long title doesn't push the cutting room off a phone" {
   play(() => {
-    room = Room(tight_cut())
-    room.hand_in_work(long_title)
-    room.show_cut(390)
-    tab = room.tab
-    before = drops_to_clips(tab)
-    tab.set_network(:offline)
-    tab.type("First second of The morning train", "10")
-    expect room.figures() == "36 s, 75" and tab.is_visible("Saving…")
-    expect drops_to_clips(tab) == before
+    room = Room(slow_cut(), the_will())
+    room.hand_in_work("Ashes ".repeat(10))
+    room.start_over(perfect_cut())
+    room.tab.resize(390, 800)
+    expect not room.tab.overflows_horizontally(css("html"))
   })
 }
 
-fn drops_to_clips(tab: BrowserTab) -> List<(Int, Text)> {
-  widths.map(width => {
-    tab.resize(width, 900)
-    (width, drop_to_clips(tab))
+test "on a phone, the record and the score that was handed in can be read after a trim" {
+  set_time_limit(2m)
+  play(() => {
+    room = Room(plain_cut())
+    set_record(room.mia, joined("Ann"), intercut(), "Wet Night")
+    room.hand_in_work(long_title)
+    room.show_cut(390)
+    tab = room.tab
+    tab.type("First second of Dinner", "5")
+    expect not tab.overflows_horizontally(css("html"))
+    expect tab.is_visible("Changed since you handed in “{long_title}” (84)")
+    expect tab.texts(css(".record")) == ["Record: 85, “Wet Night” by Ann"]
+    expect is_legible(tab, ".entry-status") and is_legible(tab, ".record")
+  })
+}
+
+test "the longest record is shown in full, just above the score" {
+  set_time_limit(2m)
+  play(() => {
+    (mia, name) = (mentor("mia"), "W".repeat(100))
+    set_record(mia, invited("ann", shown_as: name).0, intercut(), long_title)
+    tab = mia.open_tab("/contests/{draft_sample(mia)}/cutting-room")
+    expect tab.texts(css(".record")) == ["Record: 85, “{long_title}” by {name}"]
+    for width in [390, 1100, 1400] {
+      tab.resize(width, 900)
+      (record, score) = (tab.bounding_box(css(".record")), tab.bounding_box(css(".score")))
+      expect score.x == record.x and 0.0 < score.y - record.y - record.height < 30.0
+      expect is_legible(tab, ".record") and not tab.overflows_horizontally(css("html"))
+    }
   })
 }
