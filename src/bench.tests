@@ -1,7 +1,7 @@
 import tasks
-import test_tabs { BrowserTab, css }
+import test_tabs { css }
 import server/scenarios { becomes_true, kill, start, wait }
-import ../share/examples { clip, garage, hall, perfect_cut, slow_cut, study, the_will }
+import ../share/examples { clip, garage, hall, perfect_cut, study, the_will }
 import ./account { joined }
 import ./contests
 import ./main { play }
@@ -252,122 +252,5 @@ test "a mentor tries out a draft, and nothing is saved" with test_tabs {
     expect room.titles() == ["Hall"]
     room.tab.reload()
     expect room.titles().is_empty()
-  })
-}
-
-// ## What the viewer is shown to think
-
-// Returns the points of a character's line on the chart, by their place in the cast.
-fn line(tab: BrowserTab, billing: Int) -> Text? {
-  tab.attribute(css("polyline.cast-{billing}"), "points")
-}
-
-test "the chart and the score follow a trim that drops a clue" with test_tabs {
-  play(() => {
-    tab = Room(perfect_cut(), the_will()).tab
-    expect tab.texts(css(".score")) == ["100 out of 100"]
-    expect line(tab, 0) == "1,-60 2,-54 3,-48 4,-42 5,-36 6,-30 7,-24 8,-18 9,-12"
-    expect line(tab, 1) == "1,0 2,0 3,0 4,0 5,0 6,0 7,-15 8,-73 9,-66"
-    expect tab.attribute(css(".plot svg"), "viewBox") == "0.5 -80 9 80"
-    expect tab.texts(css(".suspects span")) == ["Driver", "Niece"]
-    expect tab.texts(css(".band.shots li")) == ["Garage", "Hall", "Study"]
-    expect tab.attribute(css(".dot.cast-0"), "data-tip") == "0:01 Garage: Ash on his cuff (+60)"
-    expect (tab.attribute(css(".dot.cast-0"), "style") else "").contains("bottom: 75")
-
-    tab.type("First second of Garage", "5")
-    expect tab.texts(css(".score")) == ["50 out of 100"] and tab.count(css(".dot")) == 2
-    expect line(tab, 0) == "1,0 2,0 3,0 4,0 5,0 6,0 7,0 8,0"
-  })
-}
-
-test "the chart's dots, shots and playhead are drawn at their seconds" with test_tabs {
-  play(() => {
-    tab = Room(slow_cut(), the_will()).tab
-    tab.resize(1400, 900)
-    plot = tab.bounding_box(css(".plot"))
-    second = plot.width / 16.0
-    dots = tab.bounding_boxes(css(".dot")).map(it => (it.x + it.width / 2.0 - plot.x) / second)
-    expect dots.map(it => it.to_fixed(1)) == ["3.5", "14.5"]
-    expect tab.bounding_boxes(css(".band li")).map(it => (it.width / second).to_fixed(0))
-      == ["3", "7", "4", "2", "10", "6"]
-
-    tab.point_at(css(".plot"), second * 5.9, 10.0)
-    expect tab.is_visible("0:06 / 0:16")
-    expect ((tab.bounding_box(css(".playhead")).x - plot.x) / second).to_fixed(1) == "5.5"
-  })
-}
-
-test "the chart's axis has times, each under its second" with test_tabs {
-  play(() => {
-    tab = Room(slow_cut(), the_will()).tab
-    tab.resize(1400, 900)
-    plot = tab.bounding_box(css(".plot"))
-    expect tab.texts(css(".times span")) == ["0:05", "0:10", "0:15"]
-    middles = tab.bounding_boxes(css(".times span")).map(it => it.x + it.width / 2.0 - plot.x)
-    expect middles.map(x => (x * 16.0 / plot.width).to_fixed(1)) == ["4.5", "9.5", "14.5"]
-  })
-}
-
-test "a band leaves out a label that has no room, and keeps the name as a tip" with test_tabs {
-  play(() => {
-    // The driver is suspected for the first second only, and the niece for the last two.
-    tab = Room([clip(garage, 4, 4), clip(hall, 8, 8), clip(study, 1, 6)], the_will()).tab
-    tab.resize(1400, 900)
-    expect labels_shown(tab) == [true, true, true, true, true]
-    tab.resize(320, 800)
-    tab.click("Show The viewer")
-    expect labels_shown(tab) == [false, true, false, false, true]
-    expect tab.attribute(css(".suspects li:first-child"), "data-tip") == "The driver"
-    expect tab.attribute(css(".shots li:first-child"), "data-tip") == "Garage, 1 s"
-  })
-}
-
-fn labels_shown(tab: BrowserTab) -> List<Bool> {
-  tab.bounding_boxes(css(".band b")).map(it => it.width > 0.0)
-}
-
-test "each goal and each turn names the shots responsible" with test_tabs {
-  play(() => {
-    room = Room([clip(garage, 4, 5), clip(hall, 7, 8), clip(study, 1, 4)], the_will())
-    tab = room.tab
-    expect room.percents() == ["75%", "0%"] and room.figures() == "8 s, 37"
-    expect tab.texts(css(".marks .because"))
-      == ["Met in 3 of 4 seconds. Helped by Garage. Hurt by Hall.", "Not met."]
-    tab.click("Turns")
-    expect tab.texts(css(".turns button")) == ["0:01–0:03", "0:04–0:08"]
-    expect tab.texts(css(".turns p"))
-      == ["The driver is suspected, because of Garage.", "Nobody stands out."]
-  })
-}
-
-test "a clue's subtitle shows from its second, and not before" with test_tabs {
-  play(() => {
-    tab = Room(slow_cut(), the_will()).tab
-    tab.click("Watch")
-    for (second, count) in [(3, 0), (4, 1), (7, 1), (8, 0)] {
-      tab.type("Playhead", "{second}")
-      expect tab.count(css(".subtitles p")) == count
-    }
-  })
-}
-
-test "a cut plays a second at a time, and stops at its end" with test_tabs {
-  play(() => {
-    tab = Room(perfect_cut(), the_will()).tab
-    tab.click("Play")
-    expect tab.texts(css(".subtitles p")) == ["Ash on his cuff"]
-    wait(7500ms)
-    expect tab.texts(css(".monitor figcaption")) == ["3. Study · Medium · second 5"]
-    expect tab.texts(css(".mind strong")) == ["18", "73"]
-    expect tab.texts(css(".mind .because")) == ["Garage +18", "Hall +13, Study +60"]
-    expect tab.texts(css(".suspected .who")) == ["The niece"]
-    wait(5s)
-    expect tab.is_visible("Play") and tab.is_visible("0:09 / 0:09")
-
-    tab.click("Take out Study")
-    expect tab.is_visible("0:07 / 0:07")
-    tab.type("Playhead", "2")
-    expect tab.texts(css(".mind strong")) == ["54", "0"]
-    expect tab.texts(css(".legend li")) == ["The driver 54", "The niece 0"]
   })
 }

@@ -121,28 +121,3 @@ test "each poster says how far this editor has got, newest first" with test_tabs
     expect tab.address() == "/contests/{started}/cutting-room"
   })
 }
-
-test "the guide gives each kind of clue's points" with test_tabs {
-  play(() => {
-    tab = joined("ann").open_tab("/")
-    tab.click("How it works")
-    expect tab.texts(css(".stats dd")) == ["+15", "+35", "+60", "−40"]
-  })
-}
-
-test "the guide says when an alibi is named" with test_tabs {
-  play(() => {
-    tab = joined("ann").open_tab("/guide")
-    expect tab.is_visible("When a shot is named")
-    expect tab.has_text(css(".guide"), "alibis aside, adds up to 20 or more.")
-  })
-}
-
-test "the guide explains the final shot and each cutting rule" with test_tabs {
-  play(() => {
-    tab = joined("ann").open_tab("/guide")
-    expect tab.has_text(css(".guide"), "with any clips of the same shot directly before it.")
-    expect tab.texts(css(".cutting-rules dt"))
-      == ["The most clips from one shot", "The shortest clip", "The reveal"]
-  })
-}

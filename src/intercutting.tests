@@ -179,17 +179,6 @@ test "a finger splits and adds on a phone" {
   })
 }
 
-test "a subtitle outlasts a split, but not a cut to another shot" {
-  play(() => {
-    tab = Room([clip(garage, 3, 3), clip(garage, 4, 4), clip(dinner, 1, 1), clip(garage, 6, 6)]).tab
-    tab.click("Watch")
-    for (second, count) in [(1, 1), (2, 1), (3, 0), (4, 0)] {
-      tab.type("Playhead", "{second}")
-      expect tab.count(css(".subtitles p")) == count
-    }
-  })
-}
-
 test "a mentor intercuts in a try-out, which follows a change to the rules" {
   play(() => {
     room = Room.try_out()

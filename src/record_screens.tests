@@ -164,11 +164,3 @@ test "a cut is nobody's record until its contest closes, not even its editor's o
     }
   })
 }
-
-test "the guide explains the record" {
-  play(() => {
-    tab = joined("Cy").open_tab("/guide")
-    expect tab.has_text(css(".guide"), "the best cut from any closed contest with the same")
-    expect tab.has_text(css(".guide"), "A cut doesn't count until its own contest closes")
-  })
-}

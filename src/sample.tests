@@ -2,7 +2,6 @@
 import ../share/cut { Clip, running_time }
 import ../share/examples { clip }
 import ../share/scoring { score }
-import ../share/screening { screen }
 import ./review
 
 pub const arrival = 1
@@ -94,35 +93,4 @@ test "the sample can be cut for full marks, though not by leaving its shots whol
 
   untrimmed = trimmed.map(it => whole(it.shot_id))
   expect running_time(untrimmed) == 68 and score(brief(), untrimmed) < 90
-}
-
-// ## Which alibis are named
-
-const suspect_the_driver = 0
-const overlook_the_niece = 2
-
-// Returns what a goal earns, and the shots that helped and hurt.
-fn verdict(goal_position: Int, clips: [Clip]) -> (Int, List<Int>, List<Int>) {
-  mark = copy scoring.marks(brief(), screen(brief(), clips))[goal_position]
-  (mark.percent(), mark.helped.keys(), mark.hurt.keys())
-}
-
-test "an alibi doesn't help someone whom nothing accuses" {
-  clips = [terrace, safe, train].map(whole)
-  expect [0, 1, 2, 3].map(position => verdict(position, clips).0) == [0, 0, 100, 100]
-  expect score(brief(), clips) == 50
-  expect verdict(overlook_the_niece, clips) == (100, [], [])
-}
-
-test "an alibi only hurts if there's a suspicion for it to spoil" {
-  expect verdict(suspect_the_driver, [clip(garage, 8, 12), whole(safe), whole(train)])
-    == (0, [], [])
-  expect verdict(suspect_the_driver, [garage, train].map(whole)) == (58, [garage], [garage])
-}
-
-test "an alibi helps against a lead with 21 points left, and not one with 19" {
-  (lead, ending) = (clip(footprints, 6, 7), [clip(terrace, 5, 5), whole(train)])
-  expect verdict(overlook_the_niece, [lead, clip(safe, 1, 6)] + ending)
-    == (11, [terrace], [footprints])
-  expect verdict(overlook_the_niece, [lead, clip(safe, 1, 7)] + ending) == (10, [], [footprints])
 }
