@@ -60,3 +60,16 @@ test "a dialog only gives up what's been entered if it's told to" {
     expect tab.count(css("dialog")) == 0
   })
 }
+
+test "Escape doesn't throw away a shot that's being described" {
+  play(() => {
+    mia = mentor("mia")
+    tab = mia.open_tab("/contests/{drafted(mia)}")
+    tab.click("Add a shot")
+    tab.type("What the camera sees", "Dust, and long shadows.")
+    tab.press("escape")
+    expect tab.is_visible("Discard what you've entered?")
+    tab.click("Keep editing")
+    expect tab.value("What the camera sees") == "Dust, and long shadows."
+  })
+}

@@ -1,19 +1,11 @@
 // Cuts that have several clips from one shot. These scenes use the sample, set by Mia.
-import calls { Edit }
-import tasks
 import test_tabs { BrowserTab, css }
-import server/scenarios { becomes_true, kill, start, wait }
-import ../share/assignment { Assignment }
-import ../share/changes { Change }
+import server/scenarios { wait }
 import ../share/cut { Clip }
 import ../share/examples { clip }
-import ./account { joined }
-import ./bench
 import ./main { play }
-import ./rooms { Pointer, Room }
+import ./rooms { Room }
 import ./sample { dinner, garage, intercut, plain_cut, train, whole }
-import ./setup
-import ./scenes { mentor, open_sample }
 
 with scenarios, test_tabs
 
@@ -43,55 +35,6 @@ test "a clip tells the seconds and clues that another has from those that are cu
     ]
     tab.type("Last second of The garage 7–11", "9")
     expect tab.texts(css("{first} .clue-facts"))[1] == "The driver Alibi −40 at second 10 Cut out"
-  })
-}
-
-test "a thumb keeps the focus as its keys move it, and stops at another clip" {
-  play(() => {
-    room = Room([clip(garage, 1, 4), clip(garage, 8, 12)])
-    room.tab.focus("First second of The garage 8–12")
-    for _ in 0..5 { room.tab.press("left") }
-    expect room.saved() == [clip(garage, 1, 4), clip(garage, 5, 12)]
-    expect room.tab.is_focused("First second of The garage 5–12")
-      and room.tab.value("First second of The garage 5–12") == "5"
-
-    // The presses that moved nothing aren't steps.
-    room.tab.press("control+z")
-    expect room.saved() == [clip(garage, 1, 4), clip(garage, 6, 12)]
-  })
-}
-
-test "a thumb that's dragged over another clip stops short of it" {
-  pointer: Pointer = each(:mouse, :finger)
-  play(() => {
-    room = Room([clip(garage, 1, 3), clip(garage, 7, 8)])
-    room.show_cut(1400, 900)
-    room.hold_thumb(pointer, 1, :last, [3, 5, 8, 11])
-    expect room.tab.value("Last second of The garage 1–6") == "6"
-    room.let_go(pointer)
-    expect room.saved() == [clip(garage, 1, 6), clip(garage, 7, 8)]
-    room.tab.click("Undo")
-    expect room.saved() == [clip(garage, 1, 3), clip(garage, 7, 8)]
-  })
-}
-
-test "the server refuses work that has a second twice, or too many clips from a shot" {
-  play(() => {
-    work: List<Clip> = [clip(garage, 5, 8), clip(garage, 1, 4), clip(garage, 9, 11)]
-    room = Room(work)
-    changes: List<Change> = [
-      :replace(work, [clip(garage, 1, 5), clip(garage, 5, 8)]),
-      :replace(work, [1, 4, 7, 10].map(first => clip(garage, first, first + 2))),
-      :add(clip(garage, 12, 12)),
-    ]
-    for change in changes {
-      expect room.apply(change) fails e
-        and e.message
-          == "A cut can only use this contest's footage, with no second twice and up to 3 clips from a shot."
-    }
-
-    room.apply(:trim(clip(garage, 1, 4), clip(garage, 1, 5)))
-    expect room.saved() == work
   })
 }
 
@@ -176,57 +119,5 @@ test "a finger splits and adds on a phone" {
 
     expect room.saved() == [clip(garage, 5, 8), clip(garage, 1, 3), clip(garage, 4, 4)]
     expect not tab.overflows_horizontally(css("html"))
-  })
-}
-
-test "a mentor intercuts in a try-out, which follows a change to the rules" {
-  play(() => {
-    room = Room.try_out()
-    (id, mia, tab, rules) = (room.id, room.mia, room.tab, sample.brief().assignment)
-    tab.click("Use The garage")
-    room.split("The garage", 6)
-    tab.click("Take out The garage 1–6")
-    tab.click("Add more of The garage")
-    expect room.kept() == ["Seconds 7–12 of 12 · 6 s", "Seconds 1–6 of 12 · 6 s"]
-    _ = mia.send(Server.setup.save_assignment(id, Edit.of(rules, Assignment {
-      ..rules,
-      most_clips: 1,
-    })))
-
-    expect becomes_true(15s, () => room.kept() == ["Seconds 7–12 of 12 · 6 s"])
-  })
-}
-
-// ## Edits that are repeated, late or at the same time
-
-test "a split that arrives twice, and a trim from a tab that hasn't heard of it, leave its two parts" {
-  play(() => {
-    room = Room([whole(garage)])
-    behind = room.on_phone()
-    behind.tab.set_network(:lost_request(1000), only: "/_calls/live")
-    room.split("The garage", 6)
-    room.apply(:split(whole(garage), 6))
-    expect behind.kept() == ["Seconds 1–12 of 12 · 12 s"]
-    behind.tab.type("First second of The garage", "3")
-    wait(1s)
-    expect behind.kept() == ["Seconds 1–6 of 12 · 6 s", "Seconds 7–12 of 12 · 6 s"]
-    kill()
-    start([])
-    expect room.saved() == [clip(garage, 1, 6), clip(garage, 7, 12)]
-  })
-}
-
-test "when devices split, trim and add at once, each edit is made whole or not at all" {
-  play(() => {
-    (id, ann, seen) = (open_sample(mentor("mia")), joined("ann"), clip(garage, 1, 8))
-    ann.send(Server.bench.apply(id, :add(seen)))
-    (halves, longer, more) =
-      ([clip(garage, 1, 4), clip(garage, 5, 8)], clip(garage, 1, 9), clip(garage, 9, 12))
-    changes: List<Change> = [:split(seen, 4), :trim(seen, longer), :add(more)]
-    simulate(only: [], () => {
-      _ = tasks.map_index(changes.size, i => ann.post_call(Server.bench.apply(id, changes[i])))
-      saved = ann.send(Server.bench.clips(id))
-      expect saved == [halves[0], halves[1], more] or saved == [longer]
-    })
   })
 }

@@ -174,19 +174,6 @@ test "a mentor's mistakes are explained, and what was typed stays" with test_tab
   })
 }
 
-test "Escape doesn't throw away a shot that's being described" with test_tabs {
-  play(() => {
-    mia = mentor("mia")
-    tab = mia.open_tab("/contests/{drafted(mia)}")
-    tab.click("Add a shot")
-    tab.type("What the camera sees", "Dust, and long shadows.")
-    tab.press("escape")
-    expect tab.is_visible("Discard what you've entered?")
-    tab.click("Keep editing")
-    expect tab.value("What the camera sees") == "Dust, and long shadows."
-  })
-}
-
 test "a mentor edits one shot and removes another" with test_tabs {
   play(() => {
     mia = mentor("mia")

@@ -1,0 +1,40 @@
+// A mentor's cutting room, where nothing is saved.
+import calls { Edit }
+import test_tabs
+import server/scenarios { becomes_true }
+import ../share/assignment { Assignment }
+import ../share/examples { garage, the_will }
+import ./main { play }
+import ./rooms { Room }
+import ./sample
+import ./setup
+
+with scenarios, test_tabs
+
+test "a mentor tries out a draft, and nothing is saved" {
+  play(() => {
+    room = Room.try_out(the_will())
+    room.tab.click("Use Hall")
+    expect room.titles() == ["Hall"]
+    room.tab.reload()
+    expect room.titles().is_empty()
+  })
+}
+
+test "a mentor intercuts in a try-out, which follows a change to the rules" {
+  play(() => {
+    room = Room.try_out()
+    (id, mia, tab, rules) = (room.id, room.mia, room.tab, sample.brief().assignment)
+    tab.click("Use The garage")
+    room.split("The garage", 6)
+    tab.click("Take out The garage 1–6")
+    tab.click("Add more of The garage")
+    expect room.kept() == ["Seconds 7–12 of 12 · 6 s", "Seconds 1–6 of 12 · 6 s"]
+    _ = mia.send(Server.setup.save_assignment(id, Edit.of(rules, Assignment {
+      ..rules,
+      most_clips: 1,
+    })))
+
+    expect becomes_true(15s, () => room.kept() == ["Seconds 7–12 of 12 · 6 s"])
+  })
+}
