@@ -168,3 +168,24 @@ test "intercut work is listed with its final shot, and with no clue wrongly cut 
     expect tab.count(css(".cell.elsewhere")) == 22 and not tab.is_visible("Cut out")
   })
 }
+
+test "on a phone it opens on the cut, under the note, and offers only that and the viewer" {
+  play(() => {
+    room = Room(plain_cut())
+    tab = room.tab
+    room.hand_in_work("Blue")
+    room.close_contest()
+    room.write_note("", "Lose the harmonica.")
+    tab.resize(390, 800)
+    come_from_results(room)
+
+    expect tab.texts(css(".switcher button")) == ["Your cut", "The viewer"]
+    expect tab.attribute("Show Your cut", "aria-pressed") == "true" and room.percents().is_empty()
+    expect tab.texts(css(".mentor-note :is(small, p)"))
+      == ["mia, on your cut", "Lose the harmonica."]
+    note = tab.bounding_box(css(".mentor-note"))
+    expect note.y + note.height <= tab.bounding_box(css(".fixed-clips")).y
+    tab.click("Show The viewer")
+    expect room.percents() == ["42%", "100%", "95%", "100%"]
+  })
+}

@@ -11,7 +11,7 @@ import ./entries
 import ./contests
 import ./main { play }
 import ./rooms { Room }
-import ./sample { dinner, flashes, garage, intercut, tight_cut, train, unrevealing }
+import ./sample { dinner, flashes, garage, intercut, plain_cut, tight_cut, train, unrevealing }
 import ./scenes { brief_of, draft_sample, drafted, hand_in, mentor, open_sample, opened }
 import ./setup
 
@@ -181,6 +181,29 @@ test "work with short clips or no reveal is saved and scored, but can't be hande
     expect tab.texts(css(".clip:has(.badge.warning) h3")) == ["The morning train"]
     hand_in(cy, id, tight_cut())
     expect cy.send(Server.entries.mine(id))?.score == 100
+  })
+}
+
+fn readiness(room: Room) -> (Text, Text, Bool) {
+  (room.timing(), room.figures(), room.tab.is_enabled("Hand in"))
+}
+
+test "the room offers a hand-in at just the shortest and the longest running time, and no further" {
+  play(() => {
+    room = Room(plain_cut())
+    tab = room.tab
+    tab.type("First second of Dinner", "8")
+    expect readiness(room) == ("45 s within 45 to 60 s", "45 s, 84", true)
+    tab.type("First second of Dinner", "9")
+    expect readiness(room) == ("44 s too short for 45 to 60 s", "44 s, 84", false)
+
+    tab.type("First second of Dinner", "1")
+    tab.click("Use The back stairs")
+    room.move(6, "up", 1)
+    expect room.titles()[4..] == ["The back stairs", "The morning train"]
+    expect readiness(room) == ("61 s too long for 45 to 60 s", "61 s, 81", false)
+    tab.type("Last second of The back stairs", "8")
+    expect readiness(room) == ("60 s within 45 to 60 s", "60 s, 81", true)
   })
 }
 

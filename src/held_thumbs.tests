@@ -6,7 +6,6 @@ import ../share/examples { clip }
 import ../share/footage { Shot }
 import ./account { joined, signed_in }
 import ./main { play }
-import ./notes
 import ./people { id_of }
 import ./rooms { Point, Pointer, Room, Thumb, toolbar_widths }
 import ./sample {
@@ -143,12 +142,6 @@ test "on a phone, a trim under a record doesn't move its slider" {
 
 // ## News
 
-fn write_note(room: Room, was: Str, now: Str) {
-  _ = room.mia.send(
-    Server.notes.save(room.id, id_of(room.mia, "cy"), plain_cut(), Edit.of(was, now))
-  )
-}
-
 test "a rival's hand-in and a note wait until a thumb is let go" {
   set_time_limit(2m)
   play(() => {
@@ -166,7 +159,7 @@ test "a rival's hand-in and a note wait until a thumb is let go" {
     wait(3s)
     lower = room.slider(1)
     room.hold_thumb(:finger, 1, :first, [1])
-    write_note(room, "", "Lose the harmonica.")
+    room.write_note("", "Lose the harmonica.")
     wait(3s)
     expect room.slider(1) == lower
     room.let_go(:finger)
@@ -235,9 +228,9 @@ test "no news moves a held slider, and all of it shows once that's let go" {
         :rival_hands_in => hand_in(bo, id, plain_cut())
         :rival_withdraws => withdraw(bo, id)
         :editor_hands_in_elsewhere => hand_in(cy, id, plain_cut())
-        :note_is_written => write_note(room, "", "Lose the harmonica.")
+        :note_is_written => room.write_note("", "Lose the harmonica.")
         :note_is_outdated => hand_in(cy, id, tight_cut())
-        :note_is_removed => write_note(room, "Lose the harmonica.", "")
+        :note_is_removed => room.write_note("Lose the harmonica.", "")
         :record_is_set => set_record(room.mia, bo, tight_cut(), "Harmonica")
         :editor_is_promoted => admin.send(Server.people.set_role(id_of(admin, "cy"), :mentor))
         :editor_edits_elsewhere => room.apply(:remove([whole(garage)]))
@@ -305,5 +298,29 @@ test "a close locks the room at once, though a thumb is held" {
     expect room.tab.texts(css(".byline")) == ["Closed Set by mia"] and room.figures() == "52 s, 84"
     room.let_go(pointer)
     expect room.saved() == plain_cut()
+  })
+}
+
+test "going Back with a thumb held saves no trim, and holds no more news" {
+  set_time_limit(2m)
+  play(() => {
+    (room, bo) = (Room(plain_cut()), joined("bo"))
+    (tab, byline) = (room.tab, css(".byline"))
+    tab.visit("/contests/{room.id}")
+    tab.click("Cutting room")
+    room.show_cut(1280)
+    room.hold_thumb(:mouse, 1, :first, [1, 3])
+    hand_in(bo, room.id, plain_cut())
+    wait(3s)
+    expect room.figures() == "50 s, 85" and tab.texts(byline) == ["Open Set by mia"]
+    tab.back()
+    expect tab.texts(byline) == ["Open Set by mia · 1 cut"]
+
+    room.let_go(:mouse)
+    tab.click("Cutting room")
+    expect room.figures() == "52 s, 84" and room.saved() == plain_cut()
+    expect tab.texts(byline) == ["Open Set by mia · 1 cut"]
+    withdraw(bo, room.id)
+    expect becomes_true(3s, () => tab.texts(byline) == ["Open Set by mia"])
   })
 }

@@ -252,6 +252,32 @@ test "a mentor's second tab follows a note, and doesn't save over one that it ha
   })
 }
 
+test "unsaved text comes back only on its own editor's cut, and can be discarded" with test_tabs {
+  play(() => {
+    desk = Desk()
+    office = desk.office
+    hand_in(joined("bo"), desk.id, plain_cut(), "Echo")
+    office.type(note_box, "Lose the harmonica.")
+    office.click("Cuts so far")
+    office.click("Echo")
+    expect office.value("Your note to bo (bo@example.com)") == ""
+
+    desk.replace_cut(tight_cut())
+    office.click("Cuts so far")
+    office.click("Untitled")
+    reminder = "You typed this earlier, and it hasn't been saved."
+    expect office.value(note_box) == "Lose the harmonica."
+    expect office.screen().contains(reminder) and desk.is_warning()
+    office.click("Discard")
+    expect office.value(note_box) == ""
+    expect not office.screen().contains(reminder) and not desk.is_warning()
+
+    office.type(note_box, "Much tighter.")
+    desk.save()
+    expect desk.as_cy_reads_it() == ["mia, on your cut", "Much tighter."]
+  })
+}
+
 test "an unsaved note is erased from the device at a sign-out" with test_tabs {
   play(() => {
     office = Desk().office

@@ -1,6 +1,6 @@
 // The screens that show a contest's cuts.
 import test_tabs { BrowserTab, css }
-import server/scenarios { TestClient, becomes_true }
+import server/scenarios { TestClient, becomes_true, wait }
 import ../share/archive { closed_contest }
 import ../share/assignment { Assignment }
 import ../share/brief { Brief }
@@ -11,8 +11,9 @@ import ./account { joined }
 import ./contests
 import ./main { play }
 import ./people { invited }
-import ./sample { intercut, tight_cut }
-import ./scenes { hand_in, mentor, open_sample, opened, withdraw }
+import ./rooms { Room }
+import ./sample { intercut, plain_cut, tight_cut }
+import ./scenes { draft_sample, hand_in, mentor, open_sample, opened, withdraw }
 
 with scenarios, test_tabs
 
@@ -155,6 +156,28 @@ test "editors who tie for first are joint winners" {
     tab = ann.open_tab("/contests/{id}/cuts")
     expect tab.texts(css(".winners a")) == ["Cinders", "Embers"]
       and column(tab, 1) == ["1", "1", "3"]
+  })
+}
+
+test "a cut that's renamed is handed in anew, and so gives way in a tie and as the record" {
+  play(() => {
+    room = Room(plain_cut())
+    tab = room.tab
+    room.hand_in_work("Blue")
+    wait(1m)
+    hand_in(joined("Bo"), room.id, plain_cut(), "Echo")
+    wait(1m)
+    tab.click("Rename")
+    expect tab.value("Your film's title") == "Blue"
+    expect tab.has_text(css("dialog"), "It replaces “Blue”, which scored 84.")
+    tab.type("Your film's title", "Azure")
+    tab.click("Hand it in")
+    room.close_contest()
+
+    tab.visit("/contests/{room.id}/cuts")
+    expect column(tab, 2) == ["Echo", "Azure"] and column(tab, 1) == ["1", "1"]
+    draft = room.mia.open_tab("/contests/{draft_sample(room.mia)}", browser: "office")
+    expect draft.texts(css(".record")) == ["Record: 84, “Echo” by Bo"]
   })
 }
 

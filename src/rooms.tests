@@ -1,4 +1,5 @@
 // An editor's cutting room, for the scenes that work in one.
+import calls { Edit }
 import test_tabs { BoundingBox, BrowserTab, css, open_blank_tab }
 import server/scenarios { TestClient }
 import ../share/brief { Brief }
@@ -7,6 +8,8 @@ import ../share/cut { Clip }
 import ./account { joined }
 import ./bench
 import ./contests
+import ./notes
+import ./people { id_of }
 import ./sample
 import ./scenes { drafted, hand_in, mentor, opened, save_work }
 
@@ -67,6 +70,11 @@ pub fn Room.start_over(self, work: List<Clip>) {
 pub fn Room.hand_in_work(self, title: Str) {
   hand_in(@editor, @id, @saved(), title)
   @tab.reload()
+}
+
+// Mia changes her note to Cy, which is about the work that he has saved.
+pub fn Room.write_note(self, was: Str, now: Str) {
+  _ = @mia.send(Server.notes.save(@id, id_of(@mia, "cy"), @saved(), Edit.of(was, now)))
 }
 
 pub fn Room.close_contest(self) { @mia.send(Server.contests.close(@id)) }

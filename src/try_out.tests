@@ -1,6 +1,6 @@
 // A mentor's cutting room, where nothing is saved.
 import calls { Edit }
-import test_tabs
+import test_tabs { css }
 import server/scenarios { becomes_true }
 import ../share/assignment { Assignment }
 import ../share/examples { garage, the_will }
@@ -36,5 +36,29 @@ test "a mentor intercuts in a try-out, which follows a change to the rules" {
     })))
 
     expect becomes_true(15s, () => room.kept() == ["Seconds 7–12 of 12 · 6 s"])
+  })
+}
+
+test "a try-out is scored and undone from its first shot, and is never handed in" {
+  play(() => {
+    room = Room.try_out()
+    tab = room.tab
+    tab.click("Use The morning train")
+    expect room.figures() == "10 s, 25" and room.percents() == ["0%", "0%", "0%", "100%"]
+    reasons = tab.texts(css(".marks .because"))
+    for goal in [0, 2] {
+      expect reasons[goal] == "Nothing comes before the final shot."
+    }
+
+    expect tab.count("Hand in") == 0
+
+    tab.click("Use The garage")
+    expect room.figures() == "22 s, 40" and tab.count("Hand in") == 0
+    expect room.objections() == ["The final shot doesn't show the reveal."]
+    tab.click("Undo")
+    expect room.figures() == "10 s, 25"
+    tab.click("Undo")
+    expect room.figures() == "0 s, 0" and tab.count("Hand in") == 0
+    expect tab.is_visible("The viewer is waiting for the first shot.")
   })
 }

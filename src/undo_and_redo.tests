@@ -5,6 +5,7 @@ import ../share/cut { Clip }
 import ../share/examples { clip, garage, hall, study, the_will }
 import ./main { play }
 import ./rooms { Room }
+import ./sample { plain_cut }
 
 with scenarios, test_tabs
 
@@ -20,6 +21,44 @@ test "undo and redo move the trim, and are saved" {
     tab.press_in("First second of Garage", "control+shift+z")
     expect tab.value("First second of Garage") == "4" and tab.is_disabled("Redo")
     expect room.saved() == [clip(garage, 4, 10)]
+  })
+}
+
+test "a new edit ends the steps that Redo could have taken" {
+  play(() => {
+    room = Room(plain_cut())
+    tab = room.tab
+    tab.type("First second of The garage", "3")
+    tab.click("Take out Dinner")
+    expect room.figures() == "38 s, 87"
+    for _ in 0..2 { tab.click("Undo") }
+    expect room.figures() == "52 s, 84"
+    tab.click("Redo")
+    expect room.figures() == "50 s, 85" and tab.is_enabled("Redo")
+    tab.type("Last second of The morning train", "8")
+    expect room.figures() == "48 s, 85" and tab.is_disabled("Redo")
+    tab.click("Undo")
+    expect room.figures() == "50 s, 85"
+  })
+}
+
+test "an edit that's taken back in an outage leaves no step behind" {
+  play(() => {
+    room = Room(plain_cut())
+    tab = room.tab
+    tab.set_network(:offline)
+    tab.click("Take out Dinner")
+    expect room.figures() == "40 s, 86" and tab.is_visible("Saving…")
+    wait(40s)
+    expect room.figures() == "52 s, 84"
+    expect tab.is_visible("The server can't be reached. Please try again.")
+    expect tab.is_disabled("Undo") and tab.is_disabled("Redo")
+
+    tab.set_network(:ok)
+    tab.type("First second of The garage", "3")
+    expect room.figures() == "50 s, 85"
+    tab.click("Undo")
+    expect room.figures() == "52 s, 84" and room.saved() == plain_cut() and tab.is_disabled("Undo")
   })
 }
 
