@@ -14,7 +14,6 @@
 /* The words in these change with an edit, so they mustn't decide where the toolbar wraps. */
 .toolbar .score { width: 7.25rem }
 .room:not(.closed) .extras { flex: 1 1 27rem; flex-wrap: nowrap; justify-content: end; min-width: 0; white-space: nowrap }
-.history { --gap: 0 }
 .switcher { display: none }
 
 .pane { position: relative; overflow: hidden auto; padding-inline-end: 0.25rem; scrollbar-width: thin; outline: none }

@@ -1,7 +1,5 @@
 // The footage, the cut and the viewer, side by side. A narrow screen shows one at a time.
 import icons { Icon }
-import extra/undo
-import widgets/shortcuts { Command }
 import ../../share/brief { Brief }
 import ../../share/changes { Change }
 import ../../share/cut { Clip, longest_unused, running_time }
@@ -13,19 +11,13 @@ import ./holding { Hold }
 import ./preview { Preview }
 import ./record_line { RecordLine }
 import ./story_parts { ShotCard }
+import ./undo_history { UndoButtons, undo_history }
 
 table Pane | label: Str {
   footage  | "Footage"
   sequence | "Your cut"
   viewer   | "The viewer"
 }
-
-type Step = back | forward
-
-const commands: List<Command<Step>> = [
-  Command { id: :back, label: "Undo", keys: "mod+z" },
-  Command { id: :forward, label: "Redo", keys: "mod+shift+z" },
-]
 
 // `children` go at the end of the toolbar, and `advice` above the cut.
 pub view CuttingRoom(
@@ -36,14 +28,8 @@ pub view CuttingRoom(
   children: view(),
   advice: view() = view() {},
 ) {
-  var history = undo.History<List<Clip>>.new()
-  var listener = shortcuts.Listener()
+  live history = undo_history(clips, on.edit: on.edit(value))
   var pane = Pane.footage
-
-  // A step of the history is a whole cut. So once the cut isn't as this room left it, as after an
-  // edit on another device, taking one would undo that too.
-  var as_left = copy clips
-  live may_travel = clips == @as_left
 
   // A trim that's still being dragged shows everywhere, but is only saved when it's let go.
   var trimming: Change? = none
@@ -63,59 +49,18 @@ pub view CuttingRoom(
 
   // An edit ends any hold, or it wouldn't be shown.
   fn make(change: Change) {
+    @history.make(change)
     @trimming = none
     @is_pressed = false
-    edited = changes.after(clips, [change])
-    if edited == clips { return }
-    if not @may_travel { @history.clear() }
-    @history.record(clips)
-    @as_left = edited
-    on.edit(change)
   }
 
-  fn travel(step: Step) {
-    if not @may_travel { return }
-    var version = copy clips
-    has_moved = if step == :back {
-      @history.undo(edit version)
-    } else {
-      @history.redo(edit version)
-    }
-
-    if not has_moved { return }
-    @as_left = version
-    on.edit(:replace(clips, version))
-  }
-
-  <div
-    class="room showing-{@pane.name}"
-    on.keydown={if @listener.press(event, commands) is some(step) { travel(step) }}
-  >
+  <div class="room showing-{@pane.name}" on.keydown={@history.hear_shortcut(event)}>
     <div class="toolbar card">
       <RecordLine record={record}/>
       <p class="score"><strong>{score(brief, @shown)}</strong> " out of 100"</p>
       <RunningTime brief={brief} seconds={running_time(@shown)}/>
       <RuleChecks brief={brief} clips={@shown}/>
-      <div class="row history">
-        <button
-          class="ghost icon"
-          aria-label="Undo"
-          data-tip="Undo"
-          disabled={not (@may_travel and @history.can_undo())}
-          on.click={travel(:back)}
-        >
-          <Icon name={icons.undo_2}/>
-        </button>
-        <button
-          class="ghost icon"
-          aria-label="Redo"
-          data-tip="Redo"
-          disabled={not (@may_travel and @history.can_redo())}
-          on.click={travel(:forward)}
-        >
-          <Icon name={icons.redo_2}/>
-        </button>
-      </div>
+      <UndoButtons history={@history}/>
       <div class="row end extras">children()</div>
     </div>
     <Switcher choices={Pane.all} pane={edit @pane}/>

@@ -1,0 +1,1 @@
+.history { --gap: 0 }
