@@ -22,12 +22,6 @@ body { overflow-wrap: anywhere }
 .shell > main > section { border-top: 1px solid var(--border) }
 @media (width >= 64rem) { .shell > header { padding-inline: max(2.5rem, 50% - 45.5rem) } }
 
-/* A trim can make the list of clips longer. Whatever scrolls it mustn't then go back to where it
-   was before the list last shrank, or gain a scrollbar that narrows the slider. */
-:is(html, .sequence):has(.in-hand) { overflow-anchor: none }
-.sequence { scrollbar-gutter: stable }
-@media (width < 64rem) { html:has(.sequence) { overflow-y: scroll } }
-
 .tiles {
   display: grid;
   grid-template-columns: repeat(auto-fill, minmax(min(20rem, 100%), 1fr));

@@ -4,6 +4,7 @@ import icons { Icon }
 import widgets/dialog
 import ../../share/brief { Brief }
 import ../../share/footage { Shot }
+import ../../src/account
 import ../../src/contests
 import ../../src/records { Record }
 import ../../src/setup
@@ -17,12 +18,13 @@ import ./story_parts { ShotCard, Who, describe_clue }
 
 view BriefScreen(id: Text) at "/contests/{id}" in Shell {
   live contest = await Server.contests.one(id)
+  live is_mentor = Server.account.is_mentor()
   live record = await Server.records.to_beat(id)
   live brief = @contest.brief
   live may_edit = @contest.is_mine and @contest.stage == :draft
 
   <title>{@brief.story.title}</title>
-  <ContestHeader contest={@contest}>
+  <ContestHeader contest={@contest} is_mentor={@is_mentor}>
     if @contest.may_enter {
       <a class="button primary" href="/contests/{id}/cutting-room">
         <Icon name={icons.scissors}/>"Start cutting"

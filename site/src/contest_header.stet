@@ -3,15 +3,11 @@ import calls
 import icons { Icon }
 import router
 import widgets/dialog
-import ../../src/account
 import ../../src/contests { ShownContest }
-import ./holding { steady }
 
-// `children` are the screen's own buttons.
-pub view ContestHeader(contest: ShownContest, children: view() = view() {}) {
-  live latest_is_mentor = Server.account.is_mentor()
-  live is_mentor = steady(@latest_is_mentor)
-
+// `is_mentor` says whether the user may set contests, and is none until that's known. `children`
+// are the screen's own buttons.
+pub view ContestHeader(contest: ShownContest, is_mentor: Bool?, children: view() = view() {}) {
   <header class="contest-header">
     <hgroup>
       <h1>{contest.brief.story.title}</h1>
@@ -27,7 +23,7 @@ pub view ContestHeader(contest: ShownContest, children: view() = view() {}) {
     </hgroup>
     <ContestLinks contest={contest}/>
     <div class="row">
-      if @is_mentor.value == true and contest.stage != :draft {
+      if is_mentor == true and contest.stage != :draft {
         <button
           class="ghost"
           on.click={router.push("/contests/{await Server.contests.reuse(contest.id)}")}

@@ -7,7 +7,7 @@ import ../../share/cutting_rules
 import ../../share/scoring { score }
 import ../../src/records { Record }
 import ./clip_list { ClipList, FixedClipList }
-import ./holding { Hold }
+import ./holding { HoldArea, thumb_hold }
 import ./preview { Preview }
 import ./record_line { RecordLine }
 import ./story_parts { ShotCard }
@@ -24,6 +24,7 @@ pub view CuttingRoom(
   brief: Brief,
   clips: List<Clip>,
   record: Record?,
+  hold: thumb_hold,
   on.edit: Change,
   children: view(),
   advice: view() = view() {},
@@ -31,27 +32,12 @@ pub view CuttingRoom(
   live history = undo_history(clips, on.edit: on.edit(value))
   var pane = Pane.footage
 
-  // A trim that's still being dragged shows everywhere, but is only saved when it's let go.
-  var trimming: Change? = none
-  live shown = if @trimming is some(trim) { changes.after(clips, [trim]) } else { clips }
-
-  // While a clip is in hand, news waits, and the list keeps its height. If it shrank while it was
-  // scrolled to its end, it would drop. A pointer that's interrupted, or let go somewhere else,
-  // leaves the list.
-  var is_pressed = false
-  var list_height = 0.0
-  live is_in_hand = @is_pressed or @trimming is not none
-
-  // A thumb that's dragged back to where it began never reports a change, so that ends the trim.
-  fn preview(trim: Change) {
-    @trimming = if changes.after(clips, [trim]) == clips { none } else { trim }
-  }
+  live shown = hold.with_trim(clips)
 
   // An edit ends any hold, or it wouldn't be shown.
   fn make(change: Change) {
     @history.make(change)
-    @trimming = none
-    @is_pressed = false
+    hold.end()
   }
 
   <div class="room showing-{@pane.name}" on.keydown={@history.hear_shortcut(event)}>
@@ -71,25 +57,15 @@ pub view CuttingRoom(
     <section class="pane sequence" aria-label="Your cut" tabindex="-1">
       <h2>"Your cut"</h2>
       advice()
-      if @is_in_hand { <Hold/> }
-      <div
-        class.in-hand={@is_in_hand}
-        style.min-height="{if @is_in_hand { @list_height } else { 0.0 }}px"
-        on.pointerdown={
-          @is_pressed = event.button == 0
-          @list_height = event.height
-        }
-        on.pointerup={@is_pressed = false}
-        on.pointerleave={@is_pressed = false}
-      >
+      <HoldArea hold={hold}>
         <ClipList
           brief={brief}
           clips={clips}
           shown={@shown}
           on.edit={make(value)}
-          on.preview={preview(value)}
+          on.preview={hold.preview(clips, value)}
         />
-      </div>
+      </HoldArea>
     </section>
     <section class="pane viewer" aria-label="The viewer">
       <h2>"The viewer's suspicions"</h2>

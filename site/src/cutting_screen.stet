@@ -3,6 +3,7 @@ import widgets/dialog
 import ../../share/brief { Brief }
 import ../../share/changes
 import ../../share/cut { Clip }
+import ../../src/account
 import ../../src/bench
 import ../../src/contests { ShownContest }
 import ../../src/entries { Film }
@@ -11,35 +12,59 @@ import ../../src/records { Record }
 import ./contest_header { ContestHeader }
 import ./cutting_room { ClosedRoom, CuttingRoom }
 import ./hand_in { HandIn }
-import ./holding { steady }
+import ./holding { steady, thumb_hold }
 import ./layout { Shell }
 import ./mentor_notes { MentorNote }
 
-// These wait for a thumb to be let go. So does the saved work, in Bench.
-data News { contest: ShownContest, film: Film?, note: ShownNote, record: Record? }
+// All that an open room shows from the server, which waits while a thumb is held.
+data News {
+  contest: ShownContest,
+  is_mentor: Bool?,
+  work: List<Clip>,
+  film: Film?,
+  note: ShownNote,
+  record: Record?,
+}
 
 view CuttingScreen(id: Text) at "/contests/{id}/cutting-room" in Shell {
   live contest = await Server.contests.one(id)
+  live is_mentor = Server.account.is_mentor()
   live saved = await Server.bench.clips(id)
   live film = await Server.entries.mine(id)
   live note = await Server.notes.mine(id)
   live record = await Server.records.to_beat(id)
-  live steady_news = steady(News { contest: @contest, film: @film, note: @note, record: @record })
+
+  // The work has the changes that are still on their way, so editing never waits for the server.
+  live unsaved = Server.bench.apply.pending.filter(call => call.args.id == id)
+  live work = changes.after(@saved, @unsaved.map(call => copy call.args.change))
+
+  live hold = thumb_hold()
+  live steady_news = steady(@hold, News {
+    contest: @contest,
+    is_mentor: @is_mentor,
+    work: @work,
+    film: @film,
+    note: @note,
+    record: @record,
+  })
+
   live news = @steady_news.value
 
   <title>"Cutting {@contest.brief.story.title}"</title>
-  <ContestHeader contest={@news.contest}/>
+  <ContestHeader contest={@news.contest} is_mentor={@news.is_mentor}/>
 
   // A close doesn't wait, so the room is chosen by the contest as it is now.
   if @contest.is_mine {
-    <TryOut contest={@news.contest} record={@news.record}/>
+    <TryOut contest={@news.contest} record={@news.record} hold={@hold}/>
   } else if @contest.may_enter {
     <Bench
       contest={@news.contest}
-      saved={@saved}
+      work={@news.work}
+      is_saving={not @unsaved.is_empty()}
       film={@news.film}
       note={@news.note}
       record={@news.record}
+      hold={@hold}
     />
   } else if not @saved.is_empty() {
     <ClosedRoom brief={@contest.brief} clips={@saved}>
@@ -70,40 +95,38 @@ fn fate(film: Film?, clips: [Clip]) -> Text {
   "This differs from the cut that you handed in, “{entered.title}”, which scored {entered.score}."
 }
 
-// Draws the changes that are still on their way too, so that editing never waits for the server.
 view Bench(
   contest: ShownContest,
-  saved: List<Clip>,
+  work: List<Clip>,
+  is_saving: Bool,
   film: Film?,
   note: ShownNote,
   record: Record?,
+  hold: thumb_hold,
 ) {
-  live unsaved = Server.bench.apply.pending.filter(call => call.args.id == contest.id)
-  live work = steady(changes.after(saved, @unsaved.map(call => copy call.args.change)))
-  live clips = @work.value
-
   action restore(handed_in: List<Clip>) {
     skip if running
 
     if await dialog.confirm("Discard your changes since handing in?", accept: "Discard") {
-      await Server.bench.apply(contest.id, :replace(@clips, handed_in))
+      await Server.bench.apply(contest.id, :replace(work, handed_in))
     }
   }
 
   <CuttingRoom
     brief={contest.brief}
-    clips={@clips}
+    clips={work}
     record={record}
+    hold={hold}
     on.edit={Server.bench.apply(contest.id, value)}
   >
     view advice() { <MentorNote mentor={contest.mentor} note={note}/> }
     <small class="muted saving" role="status">
-      if @unsaved.is_empty() { "Work saved" } else { "Saving…" }
+      if is_saving { "Saving…" } else { "Work saved" }
     </small>
     <HandIn
       id={contest.id}
       brief={contest.brief}
-      clips={@clips}
+      clips={work}
       film={film}
       on.restore={restore(value)}
     />
@@ -121,7 +144,7 @@ fn those_that_fit(brief: Brief, clips: [Clip]) -> List<Clip> {
   kept
 }
 
-view TryOut(contest: ShownContest, record: Record?) {
+view TryOut(contest: ShownContest, record: Record?, hold: thumb_hold) {
   var clips: List<Clip> = []
 
   // The footage and rules of a draft can change under a try-out, from another tab.
@@ -131,6 +154,7 @@ view TryOut(contest: ShownContest, record: Record?) {
     brief={contest.brief}
     clips={@usable}
     record={record}
+    hold={hold}
     on.edit={@clips = changes.after(@usable, [value])}
   >
     <small class="muted">"Try your assignment here. Nothing is saved."</small>

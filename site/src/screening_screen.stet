@@ -3,6 +3,7 @@ import ../../share/brief { Brief }
 import ../../share/cut { running_time }
 import ../../share/scoring
 import ../../share/screening { screen }
+import ../../src/account
 import ../../src/contests
 import ../../src/entries { Standing }
 import ../../src/notes
@@ -21,6 +22,7 @@ view ScreeningScreen(
   edit against: Text = "",
 ) at "/contests/{id}/cuts/{editor_id}" in Shell {
   live contest = await Server.contests.one(id)
+  live is_mentor = Server.account.is_mentor()
   live ranked = await Server.entries.standings(id)
   live addresses = await Server.entries.addresses(id)
   live standings = with_addresses(@ranked, @addresses)
@@ -29,7 +31,7 @@ view ScreeningScreen(
   live rival = @others.filter(it => it.editor_id == @against)
 
   <title>"A cut of {@contest.brief.story.title}"</title>
-  <ContestHeader contest={@contest}/>
+  <ContestHeader contest={@contest} is_mentor={@is_mentor}/>
   if @standings.first_where(it => it.editor_id == editor_id) is some(chosen) {
     if chosen.is_mine { <MentorNote mentor={@contest.mentor} note={@note}/> }
     <Bill brief={@contest.brief} shown={[chosen] + @rival}>

@@ -6,6 +6,7 @@ import widgets/relative_time { RelativeTime }
 import ../../share/brief { Brief }
 import ../../share/cut { Clip, running_time }
 import ../../share/screening { screen }
+import ../../src/account
 import ../../src/contests
 import ../../src/entries { Standing }
 import ../../src/notes
@@ -18,6 +19,7 @@ import ./mentor_notes { MentorNote }
 
 view StandingsScreen(id: Text) at "/contests/{id}/cuts" in Shell {
   live contest = await Server.contests.one(id)
+  live is_mentor = Server.account.is_mentor()
   live ranked = await Server.entries.standings(id)
   live addresses = await Server.entries.addresses(id)
   live standings = with_addresses(@ranked, @addresses)
@@ -25,7 +27,7 @@ view StandingsScreen(id: Text) at "/contests/{id}/cuts" in Shell {
   live is_closed = @contest.stage == :closed
 
   <title>"Cuts of {@contest.brief.story.title}"</title>
-  <ContestHeader contest={@contest}/>
+  <ContestHeader contest={@contest} is_mentor={@is_mentor}/>
   <MentorNote mentor={@contest.mentor} note={@note}/>
   if @standings.is_empty() {
     <p class="empty">
