@@ -168,6 +168,14 @@ view ShortMark(brief: Brief, clip: Clip) {
   }
 }
 
+// The clip as it's trimmed to this range. A trim stops at a second that another clip has.
+fn trimmed(shot: Shot, clip: Clip, others: [Clip], range: Range) -> Clip {
+  before = others.filter(it => it.last < clip.first).map(it => it.last).max() else 0
+  after = others.filter(it => it.first > clip.last).map(it => it.first).min() else shot.length + 1
+  (first, last) = (range.low.clamp(before + 1, after - 1), range.high.clamp(before + 1, after - 1))
+  Clip { shot_id: shot.id, first, last }
+}
+
 view Trimmer(shot: Shot, clip: Clip, others: [Clip], name: Str, on.preview: Clip, on.trim: Clip) {
   var range = Range { low: clip.first, high: clip.last }
   live gesture = slider_gesture()
@@ -175,36 +183,37 @@ view Trimmer(shot: Shot, clip: Clip, others: [Clip], name: Str, on.preview: Clip
   // What the clip becomes if a touch turns out to be a tap.
   var tapped = clip
 
+  fn move_thumbs_to(kept: Clip) { @range = Range { low: kept.first, high: kept.last } }
+
   // Undo, or another tab, can move the thumbs too.
   task follow_clip {
     restart on clip
 
-    @range = Range { low: clip.first, high: clip.last }
+    move_thumbs_to(clip)
   }
 
-  // A thumb stops at a second that another clip has.
-  fn trimmed() -> Clip {
-    before = others.filter(it => it.last < clip.first).map(it => it.last).max() else 0
-    after = others.filter(it => it.first > clip.last).map(it => it.first).min() else shot.length + 1
-    (first, last) =
-      (@range.low.clamp(before + 1, after - 1), @range.high.clamp(before + 1, after - 1))
-    @range = Range { low: first, high: last }
-    Clip { shot_id: shot.id, first, last }
+  // Pulls back a thumb that has strayed over another clip, and returns what's then between the two.
+  fn settle_thumbs() -> Clip {
+    kept = trimmed(shot, clip, others, @range)
+    move_thumbs_to(kept)
+    kept
   }
 
   // A browser brings a thumb to a finger at once, even to one that's about to scroll.
   fn slide() {
     if @gesture.accept_slide() {
-      on.preview(trimmed())
+      on.preview(settle_thumbs())
     } else {
-      @tapped = trimmed()
-      @range = Range { low: clip.first, high: clip.last }
+      @tapped = trimmed(shot, clip, others, @range)
+      move_thumbs_to(clip)
     }
   }
 
   // The thumbs point at the middles of the strip's cells. A browser reports no change for a touch
   // that's interrupted, or a later drag back to where that began, so the pointer ends a trim too.
   // One element mustn't hear both a press and its moves, or it would take the mouse from the thumb.
+  // Without data-never-store, a reload could put the thumbs back as if they were unsaved typing,
+  // and their handlers would save that as a trim.
   <div
     class="trimmer"
     style.--cells={shot.length}
@@ -225,12 +234,12 @@ view Trimmer(shot: Shot, clip: Clip, others: [Clip], name: Str, on.preview: Clip
       max={shot.length}
       value={edit @range}
       on.input={slide()}
-      on.change={on.trim(trimmed())}
+      on.change={on.trim(settle_thumbs())}
       on.pointermove={@gesture.pointer_move(event)}
-      on.pointerup={on.trim(if @gesture.is_tap { @tapped } else { trimmed() })}
+      on.pointerup={on.trim(if @gesture.is_tap { @tapped } else { settle_thumbs() })}
       on.pointercancel={
         @gesture.pointer_cancel()
-        on.trim(trimmed())
+        on.trim(settle_thumbs())
       }
     />
   </div>
