@@ -202,13 +202,16 @@ pub fn no_record_tells(edit db: State, user: User, secret: Secret, id: Text) -> 
   if was.contests.get(id) is some(contest) and not is_hidden_draft(contest, user) {
     prove identical(db.contests.row(id), some(contest)) and identical(was.names, db.names)
     prove every key: EditorKey {
-      identical(records.contender(was, user, id, key), records.contender(db, user, id, key))
+      identical(
+        records.contender(was, user, contest.brief, key),
+        records.contender(db, user, contest.brief, key),
+      )
     } by {
       cases secret
     }
 
-    best = records.best_cut(was, user, id, contest.brief)
-    new_best = records.best_cut(db, user, id, contest.brief)
+    best = records.best_cut(was, user, contest.brief)
+    new_best = records.best_cut(db, user, contest.brief)
     prove identical(best, new_best)
   }
 
@@ -225,11 +228,14 @@ pub fn one_record_for_all(db: State, one: User, other: User, id: Text) -> Proof 
 
   // The same cuts are in the running, so the same one is the best.
   prove every key: EditorKey {
-    identical(records.contender(db, one, id, key), records.contender(db, other, id, key))
+    identical(
+      records.contender(db, one, contest.brief, key),
+      records.contender(db, other, contest.brief, key),
+    )
   }
 
-  best = records.best_cut(db, one, id, contest.brief)
-  others_best = records.best_cut(db, other, id, contest.brief)
+  best = records.best_cut(db, one, contest.brief)
+  others_best = records.best_cut(db, other, contest.brief)
   prove identical(best, others_best)
 
   first = outcome(() => records.to_beat(one, db, id))

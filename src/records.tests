@@ -18,19 +18,19 @@ const harmonica: Record = Record { score: 100, title: "Harmonica", editor: "bo" 
 
 test "a cut in an open contest counts for nobody until the close, and then for everyone" {
   play(() => {
-    (mia, max, bo) = (mentor("mia"), mentor("max"), joined("bo"))
-    rivals = [joined("ann"), copy mia, signed_in("admin")]
-    set_record(mia, rivals[0], intercut(), "Wet Night")
+    (mia, max, ann, bo) = (mentor("mia"), mentor("max"), joined("ann"), joined("bo"))
+    everyone = [copy mia, copy max, copy ann, copy bo, signed_in("admin")]
+    set_record(mia, ann, intercut(), "Wet Night")
     (spring, autumn) = (open_sample(max), open_sample(mia))
     hand_in(bo, spring, tight_cut(), "Harmonica")
-    for rival in rivals { expect record(rival, autumn) == wet_night }
-    expect record(mia, mia.send(Server.contests.reuse(spring))) == wet_night
-    for insider in [copy bo, copy max] {
-      expect record(insider, autumn) == wet_night and record(insider, spring) == wet_night
+    for reader in everyone {
+      expect record(reader, autumn) == wet_night and record(reader, spring) == wet_night
     }
 
+    expect record(mia, mia.send(Server.contests.reuse(spring))) == wet_night
+
     max.send(Server.contests.close(spring))
-    for reader in rivals[..] + [copy bo, max] { expect record(reader, autumn) == harmonica }
+    for reader in everyone { expect record(reader, autumn) == harmonica }
     expect record(bo, spring) is none
   })
 }

@@ -1,4 +1,4 @@
-// The best cut from other contests on the same exercise, as the brief and the cutting room show it.
+// The best cut from closed contests on the same exercise, for the brief and the cutting room.
 import ../../src/records { Record }
 
 pub view RecordLine(record: Record?) {
