@@ -1,8 +1,17 @@
-// The cutting rules that work in progress may break, and a cut that's handed in may not. cut.fits
-// has the one that both keep.
+// The rules that work in progress may break, and a cut that's handed in may not: the running time,
+// the shortest clip and the reveal. cut.fits has those that both keep.
+import ./assignment { Assignment }
 import ./brief { Brief }
-import ./cut { Clip, final_shot_start }
+import ./cut { Clip, final_shot_start, running_time }
 import ./footage { Shot, find_shot }
+
+pub type Timing = too_short | within | too_long
+
+// How a running time compares with the brief's limits, which are themselves allowed.
+pub fn timing(brief: Brief, seconds: Int) -> Timing {
+  if seconds > brief.assignment.longest { return :too_long }
+  if seconds < brief.assignment.shortest { :too_short } else { :within }
+}
 
 // The fewest seconds that a clip of this shot may have.
 pub fn shortest_clip_of(brief: Brief, shot: Shot) -> Int {
@@ -36,6 +45,7 @@ pub fn shows_reveal(brief: Brief, clips: [Clip]) -> Bool {
   clips[final_shot_start(clips)..].any(clip => clip.shot_id == shot.id and clip.keeps(clue.second))
 }
 
+// Whether a cut keeps the shortest clip and the reveal, whatever its running time.
 pub fn are_kept(brief: Brief, clips: [Clip]) -> Bool {
   claim result
     == (shows_reveal(brief, clips) and every clip in clips { not is_too_short(brief, clip) })
@@ -44,6 +54,22 @@ pub fn are_kept(brief: Brief, clips: [Clip]) -> Bool {
 }
 
 // ## In words, for the cutting room and the server's refusals
+
+// Returns why work can't be handed in, or none if it can. The page and the server both go by this.
+pub fn objection(brief: Brief, clips: [Clip]) -> Text? {
+  claim (result is none)
+    == (brief.assignment.shortest <= running_time(clips) <= brief.assignment.longest
+      and are_kept(brief, clips))
+
+  seconds = running_time(clips)
+  Assignment { shortest, longest, .. } = brief.assignment
+  if timing(brief, seconds) != :within {
+    return "This cut runs for {seconds} s, and has to run for {shortest} to {longest} s."
+  }
+
+  if short_clips(brief, clips) is some(why) { return why }
+  if shows_reveal(brief, clips) { none } else { reveal_is_missing }
+}
 
 pub const reveal_is_missing = "The final shot doesn't show the reveal."
 

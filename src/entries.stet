@@ -62,19 +62,7 @@ fn check_cut(brief: Brief, clips: [Clip]) {
       and cutting_rules.are_kept(brief, clips))
 
   if not fits(brief, clips) { fail calls.invalid(cut.what_fits(brief)) }
-
-  (seconds, shortest, longest) =
-    (running_time(clips), brief.assignment.shortest, brief.assignment.longest)
-  if seconds < shortest or seconds > longest {
-    fail calls.invalid(
-      "This cut runs for {seconds} s, and has to run for {shortest} to {longest} s."
-    )
-  }
-
-  if cutting_rules.short_clips(brief, clips) is some(why) { fail calls.invalid(why) }
-  if not cutting_rules.shows_reveal(brief, clips) {
-    fail calls.invalid(cutting_rules.reveal_is_missing)
-  }
+  if cutting_rules.objection(brief, clips) is some(why) { fail calls.invalid(why) }
 }
 
 export mutation withdraw(user: User, edit db: State, id: Text, seen: Seen<Film?>) {

@@ -31,8 +31,7 @@ view Status(film: Film?, is_current: Bool) {
 pub view HandIn(id: Text, brief: Brief, clips: List<Clip>, film: Film?, on.restore: List<Clip>) {
   live decision = calls.deciding_on(film)
   live is_current = film?.clips == clips
-  live is_in_time = brief.assignment.shortest <= running_time(clips) <= brief.assignment.longest
-  live may_hand_in = @is_in_time and cutting_rules.are_kept(brief, clips)
+  live may_hand_in = cutting_rules.objection(brief, clips) is none
   var is_asking = false
 
   <Status film={film} is_current={@is_current}/>

@@ -13,21 +13,20 @@ pub view ScoreAndTime(brief: Brief, clips: [Clip]) {
 view TimeGauge(brief: Brief, seconds: Int) {
   live shortest = brief.assignment.shortest
   live longest = brief.assignment.longest
+  live timing = cutting_rules.timing(brief, seconds)
 
   // The gauge runs on for a quarter past the limit.
   fn percent(time: Int) -> Int { min(time * 80 / @longest, 100) }
 
-  <div class="running-time" class.over={seconds > @longest} class.under={seconds < @shortest}>
+  <div class="running-time" class.over={@timing == :too_long} class.under={@timing == :too_short}>
     <p>
       <strong>"{seconds} s"</strong>
       " "
       <span>
-        if seconds > @longest {
-          "too long for {@shortest} to {@longest} s"
-        } else if seconds < @shortest {
-          "too short for {@shortest} to {@longest} s"
-        } else {
-          "within {@shortest} to {@longest} s"
+        match @timing {
+          :too_short => "too short for {@shortest} to {@longest} s"
+          :within => "within {@shortest} to {@longest} s"
+          :too_long => "too long for {@shortest} to {@longest} s"
         }
       </span>
     </p>
