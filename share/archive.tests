@@ -65,20 +65,20 @@ fn cuts() -> List<List<Clip>> {
 }
 
 fn results(brief: Brief, clips: [Clip]) -> List<Text> {
-  film = screen(brief, clips)
+  screening = screen(brief, clips)
   shots = clips.map(it => "{brief.shot_title(it.shot_id)} {it.first}-{it.last}").join(", ")
   var lines: List<Text> = ["{shots}: scored {scoring.score(brief, clips)}"]
   for billing, character in brief.story.cast {
-    levels = film.beats.map(beat => "{beat.levels[billing]}".pad_start(3)).join("")
+    levels = screening.beats.map(beat => "{beat.levels[billing]}".pad_start(3)).join("")
     lines.push("  {character.name.pad_end(5)}{levels}")
   }
 
-  for turn in film.stretches() {
+  for turn in screening.stretches() {
     suspect = turn.suspect.map(id => brief.name_of(id)) else "Nobody"
     lines.push("  {turn.first}-{turn.last} {suspect} {titles(brief, turn.shot_ids)}")
   }
 
-  for mark in scoring.marks(brief, film) {
+  for mark in scoring.marks(brief, screening) {
     outcome = "{mark.met} of {mark.judged}, {mark.percent()}%"
     shots_named = "helped by {titles(brief, mark.helped)}, hurt by {titles(brief, mark.hurt)}"
     lines.push("  {mark.goal.aim.name}: {outcome}, {shots_named}")

@@ -132,14 +132,14 @@ pub fn frames(clips: [Clip]) -> List<Frame> {
     }
   }
 
-  var film = List<Frame>()
+  var shown = List<Frame>()
   for position, clip in clips {
     for second in clip.first..=clip.last {
-      film.push(Frame { position, shot_id: clip.shot_id, second })
+      shown.push(Frame { position, shot_id: clip.shot_id, second })
     }
   }
 
-  film
+  shown
 }
 
 // What a viewer would object to, said of the film and not of its clips.

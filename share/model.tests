@@ -29,7 +29,7 @@ data Remembered { shot_id: Int, character_id: Int, points: Int, seconds_left: In
 
 fn watch(brief: Brief, clips: [Clip]) -> List<Instant> {
   memory = brief.assignment.memory
-  var film = List<Instant>(), mind = List<Remembered>()
+  var instants = List<Instant>(), mind = List<Remembered>()
   for Clip { shot_id, first, last } in clips {
     for second in first..=last {
       for shot in brief.shots.filter(it => it.id == shot_id) {
@@ -45,13 +45,13 @@ fn watch(brief: Brief, clips: [Clip]) -> List<Instant> {
         points: it.points * it.seconds_left / memory,
       })
 
-      film.push(Instant { shot_id, second, thoughts: thoughts.filter(it => it.points != 0) })
+      instants.push(Instant { shot_id, second, thoughts: thoughts.filter(it => it.points != 0) })
       for edit remembered in mind { remembered.seconds_left -= 1 }
       mind.retain(it => it.seconds_left > 0)
     }
   }
 
-  film
+  instants
 }
 
 fn Instant.about(self, id: Int) -> List<Thought> { @thoughts.filter(it => it.character_id == id) }
@@ -92,12 +92,12 @@ fn distinct(ids: [Int]) -> List<Int> { Set.of(ids).keys().sorted() }
 
 data Verdict { goal: Goal, met: Int, judged: Int, percent: Int, helped: List<Int>, hurt: List<Int> }
 
-fn judge(film: [Instant], goal: Goal) -> Verdict {
+fn judge(instants: [Instant], goal: Goal) -> Verdict {
   id = goal.character_id
 
   // The final shot is all that's shown since the film last cut from another shot.
-  var build_up: List<Instant> = copy film
-  while build_up.last() is some(latest) and latest.shot_id == film.last()?.shot_id {
+  var build_up: List<Instant> = copy instants
+  while build_up.last() is some(latest) and latest.shot_id == instants.last()?.shot_id {
     _ = build_up.pop()
   }
 
@@ -107,7 +107,7 @@ fn judge(film: [Instant], goal: Goal) -> Verdict {
     return Verdict { goal, met, judged: 1, percent: met * 100, helped, hurt: [] }
   }
 
-  ending: List<Instant> = if film.last() is some(last) { [copy last] } else { [] }
+  ending: List<Instant> = if instants.last() is some(last) { [copy last] } else { [] }
   judged = if goal.aim is :mislead | :conceal { build_up } else { ending }
   wants_suspicion = goal.aim is :mislead | :unmask
   var met = 0, helped = List<Int>(), hurt = List<Int>()
@@ -134,13 +134,13 @@ fn judge(film: [Instant], goal: Goal) -> Verdict {
 }
 
 // Each run of seconds with one suspect: its first and last second, the suspect and the shots.
-fn turns(film: [Instant]) -> List<(Int, Int, Int?, List<Int>)> {
+fn turns(instants: [Instant]) -> List<(Int, Int, Int?, List<Int>)> {
   var found = List<(Int, Int, Int?, List<Int>)>(), start = 0
-  for end in 1..=film.size {
-    suspect = film[start].suspect()
-    if end < film.size and film[end].suspect() == suspect { continue }
+  for end in 1..=instants.size {
+    suspect = instants[start].suspect()
+    if end < instants.size and instants[end].suspect() == suspect { continue }
     shot_ids = if suspect is some(id) {
-      film[start..end].flat_map(it => it.against(id))
+      instants[start..end].flat_map(it => it.against(id))
     } else {
       []
     }
@@ -211,12 +211,12 @@ test "the drawn contests have ties, crowded seconds, and each aim both met and m
   var ties = 0, crowded = 0, on_the_line = 0, outcomes = Set<(Int, Bool)>()
   for seed in 0..100 {
     (brief, clips) = drawn.contest(u64(seed))
-    film = watch(brief, clips)
-    ties += Int(film.any(it => it.leaders().size > 1))
-    crowded += Int(film.first() is some(opening) and opening.thoughts.size > 1)
-    on_the_line += Int(film.any(it => brief.story.cast.any(who => it.level(who.id) == line)))
+    instants = watch(brief, clips)
+    ties += Int(instants.any(it => it.leaders().size > 1))
+    crowded += Int(instants.first() is some(opening) and opening.thoughts.size > 1)
+    on_the_line += Int(instants.any(it => brief.story.cast.any(who => it.level(who.id) == line)))
     for goal in brief.assignment.goals {
-      outcomes.add((Int(goal.aim), judge(film, goal).percent == 100))
+      outcomes.add((Int(goal.aim), judge(instants, goal).percent == 100))
     }
   }
 
@@ -239,14 +239,14 @@ test "the drawn cuts return to their final shot, split it, and have it only once
 
 test "a split changes no running time, suspicion, mark or score" (seed: u64) {
   (brief, clips) = drawn.contest(seed)
-  film = screening.screen(brief, clips)
+  unsplit = screening.screen(brief, clips)
   for position, Clip { shot_id, first, last } in clips {
     for second in first..last {
       parts = [clip(shot_id, first, second), clip(shot_id, second + 1, last)]
       divided = clips[..position] + parts + clips[position + 1..]
       again = screening.screen(brief, divided)
-      expect again.beats.map(it => copy it.levels) == film.beats.map(it => copy it.levels)
-      expect scoring.marks(brief, again) == scoring.marks(brief, film)
+      expect again.beats.map(it => copy it.levels) == unsplit.beats.map(it => copy it.levels)
+      expect scoring.marks(brief, again) == scoring.marks(brief, unsplit)
       expect scoring.score(brief, divided) == scoring.score(brief, clips)
     }
   }

@@ -56,44 +56,44 @@ pub fn score(brief: Brief, clips: [Clip]) -> Percent {
   total(marks(brief, screen(brief, clips)).map(mark => mark.percent()))
 }
 
-pub fn marks(brief: Brief, film: Screening) -> List<Mark> {
+pub fn marks(brief: Brief, screening: Screening) -> List<Mark> {
   claim result.map(mark => mark.goal) == brief.assignment.goals
-  claim every mark in result { is_marked_rightly(brief, film, mark) }
+  claim every mark in result { is_marked_rightly(brief, screening, mark) }
 
   // No shot gets the credit or the blame unless the viewer saw a clue in it.
-  claim every mark in result { names_only_what_was_seen(film, mark) }
+  claim every mark in result { names_only_what_was_seen(screening, mark) }
 
   // Nor does an alibi, unless there was enough against its character for it to matter.
   claim every mark in result {
-    names_no_idle_alibi(film, mark, judged_beats(film, mark.goal.aim))
+    names_no_idle_alibi(screening, mark, judged_beats(screening, mark.goal.aim))
   }
 
-  build_up = film.beats.filter(beat => beat.frame.position < film.final_shot_start)
-  ending = film.beats[max(film.beats.size - 1, 0)..]
+  build_up = screening.beats.filter(beat => beat.frame.position < screening.final_shot_start)
+  ending = screening.beats[max(screening.beats.size - 1, 0)..]
 
   brief.assignment.goals.map(goal => match goal.aim {
-    :mislead => mark_suspected(brief, film, goal, build_up)
-    :conceal => mark_overlooked(brief, film, goal, build_up)
-    :plant => mark_planted(film, goal)
-    :unmask => mark_suspected(brief, film, goal, ending)
-    :clear => mark_overlooked(brief, film, goal, ending)
+    :mislead => mark_suspected(brief, screening, goal, build_up)
+    :conceal => mark_overlooked(brief, screening, goal, build_up)
+    :plant => mark_planted(screening, goal)
+    :unmask => mark_suspected(brief, screening, goal, ending)
+    :clear => mark_overlooked(brief, screening, goal, ending)
   })
 }
 
-fn mark_suspected(brief: Brief, film: Screening, goal: Goal, beats: [Beat]) -> Mark {
+fn mark_suspected(brief: Brief, screening: Screening, goal: Goal, beats: [Beat]) -> Mark {
   proved require goal.aim is :mislead | :unmask
   claim result.goal == goal and result.judged == beats.size
   claim result.met == beats.count(beat => beat.suspect == goal.character_id)
-  claim names_only_what_was_seen(film, result)
-  claim names_no_idle_alibi(film, result, beats)
+  claim names_only_what_was_seen(screening, result)
+  claim names_no_idle_alibi(screening, result, beats)
 
   var mark = Mark { goal, judged: beats.size }
   for beat in beats {
     if beat.suspect == goal.character_id {
       mark.met += 1
-      mark.helped.extend(film.accusing_shots(goal.character_id, beat.at))
+      mark.helped.extend(screening.accusing_shots(goal.character_id, beat.at))
     } else {
-      mark.hurt.extend(obstacles(brief, film, goal.character_id, beat))
+      mark.hurt.extend(obstacles(brief, screening, goal.character_id, beat))
     }
   }
 
@@ -102,45 +102,45 @@ fn mark_suspected(brief: Brief, film: Screening, goal: Goal, beats: [Beat]) -> M
 
 // The shots that stand between a character and suspicion: their alibis, and the clues against
 // anyone who looks at least as guilty.
-fn obstacles(brief: Brief, film: Screening, character_id: Int, beat: Beat) -> List<Int> {
+fn obstacles(brief: Brief, screening: Screening, character_id: Int, beat: Beat) -> List<Int> {
   claim every shot_id in result {
-    has_telling_alibi(film, shot_id, character_id, beat.at)
-      or accuses_another(film, shot_id, character_id)
+    has_telling_alibi(screening, shot_id, character_id, beat.at)
+      or accuses_another(screening, shot_id, character_id)
   }
 
   bar = max(level_of(brief, beat, character_id), threshold)
   rivals =
     brief.story.cast.filter(it => it.id != character_id and level_of(brief, beat, it.id) >= bar)
-  alibis = film.clearing_shots(character_id, beat.at)
-  distractions = rivals.flat_map(rival => film.accusing_shots(rival.id, beat.at))
-  prove every shot_id in alibis { has_telling_alibi(film, shot_id, character_id, beat.at) }
-  prove every shot_id in distractions { accuses_another(film, shot_id, character_id) }
+  alibis = screening.clearing_shots(character_id, beat.at)
+  distractions = rivals.flat_map(rival => screening.accusing_shots(rival.id, beat.at))
+  prove every shot_id in alibis { has_telling_alibi(screening, shot_id, character_id, beat.at) }
+  prove every shot_id in distractions { accuses_another(screening, shot_id, character_id) }
   alibis + distractions
 }
 
-fn mark_overlooked(brief: Brief, film: Screening, goal: Goal, beats: [Beat]) -> Mark {
+fn mark_overlooked(brief: Brief, screening: Screening, goal: Goal, beats: [Beat]) -> Mark {
   proved require goal.aim is :conceal | :clear
   claim result.goal == goal and result.judged == beats.size
   claim result.met == beats.count(beat => is_overlooked(brief, beat, goal.character_id))
-  claim names_only_what_was_seen(film, result)
-  claim names_no_idle_alibi(film, result, beats)
+  claim names_only_what_was_seen(screening, result)
+  claim names_no_idle_alibi(screening, result, beats)
 
   var mark = Mark { goal, judged: beats.size }
   for beat in beats {
     if level_of(brief, beat, goal.character_id) < threshold {
       mark.met += 1
-      mark.helped.extend(film.clearing_shots(goal.character_id, beat.at))
+      mark.helped.extend(screening.clearing_shots(goal.character_id, beat.at))
     } else {
-      mark.hurt.extend(film.accusing_shots(goal.character_id, beat.at))
+      mark.hurt.extend(screening.accusing_shots(goal.character_id, beat.at))
     }
   }
 
   mark
 }
 
-fn mark_planted(film: Screening, goal: Goal) -> Mark {
-  planted = film.sightings.filter(seen => {
-    seen.position < film.final_shot_start
+fn mark_planted(screening: Screening, goal: Goal) -> Mark {
+  planted = screening.sightings.filter(seen => {
+    seen.position < screening.final_shot_start
       and seen.clue.character_id == goal.character_id
       and seen.clue.strength != :alibi
   })
@@ -156,15 +156,15 @@ fn level_of(brief: Brief, beat: Beat, character_id: Int) -> Int {
 // ## What the claims above mean
 // These follow the "How it works" screen, and are kept apart from the code that they check.
 
-spec fn is_before_final_shot(film: Screening, position: Int) -> Bool {
-  position < film.final_shot_start
+spec fn is_before_final_shot(screening: Screening, position: Int) -> Bool {
+  position < screening.final_shot_start
 }
 
-pub spec fn judged_beats(film: Screening, aim: Aim) -> [Beat] {
+pub spec fn judged_beats(screening: Screening, aim: Aim) -> [Beat] {
   if aim is :unmask | :clear {
-    if film.beats.last() is some(last) { [last] } else { [] }
+    if screening.beats.last() is some(last) { [last] } else { [] }
   } else {
-    film.beats.filter(beat => is_before_final_shot(film, beat.frame.position))
+    screening.beats.filter(beat => is_before_final_shot(screening, beat.frame.position))
   }
 }
 
@@ -174,16 +174,16 @@ pub spec fn is_overlooked(brief: Brief, beat: Beat, character_id: Int) -> Bool {
     and level < threshold
 }
 
-pub spec fn is_marked_rightly(brief: Brief, film: Screening, mark: Mark) -> Bool {
-  (id, beats) = (mark.goal.character_id, judged_beats(film, mark.goal.aim))
+pub spec fn is_marked_rightly(brief: Brief, screening: Screening, mark: Mark) -> Bool {
+  (id, beats) = (mark.goal.character_id, judged_beats(screening, mark.goal.aim))
   match mark.goal.aim {
     :mislead | :unmask =>
       mark.judged == beats.size and mark.met == beats.count(beat => beat.suspect == id)
     :conceal | :clear =>
       mark.judged == beats.size and mark.met == beats.count(beat => is_overlooked(brief, beat, id))
     :plant => {
-      is_planted = any seen in film.sightings {
-        is_before_final_shot(film, seen.position)
+      is_planted = any seen in screening.sightings {
+        is_before_final_shot(screening, seen.position)
           and seen.clue.character_id == id
           and seen.clue.strength != :alibi
       }
@@ -193,26 +193,28 @@ pub spec fn is_marked_rightly(brief: Brief, film: Screening, mark: Mark) -> Bool
   }
 }
 
-spec fn names_only_what_was_seen(film: Screening, mark: Mark) -> Bool {
+spec fn names_only_what_was_seen(screening: Screening, mark: Mark) -> Bool {
   every shot_id: Int {
     if mark.helped.has(shot_id) or mark.hurt.has(shot_id) {
-      any seen in film.sightings { seen.shot_id == shot_id }
+      any seen in screening.sightings { seen.shot_id == shot_id }
     }
   }
 }
 
 // Whether a shot has an alibi that still has points in a second when the clues against its
 // character, alibis aside, add up to the line or more.
-spec fn has_telling_alibi(film: Screening, shot_id: Int, character_id: Int, at: Int) -> Bool {
-  own = film.sightings.filter(seen => seen.clue.character_id == character_id)
+spec fn has_telling_alibi(screening: Screening, shot_id: Int, character_id: Int, at: Int) -> Bool {
+  own = screening.sightings.filter(seen => seen.clue.character_id == character_id)
   against = own.filter(seen => seen.clue.strength != :alibi)
-  against.sum(seen => seen.pull(at, film.memory)) >= threshold and any seen in own {
-    seen.shot_id == shot_id and seen.clue.strength == :alibi and seen.pull(at, film.memory) != 0
+  against.sum(seen => seen.pull(at, screening.memory)) >= threshold and any seen in own {
+    seen.shot_id == shot_id
+      and seen.clue.strength == :alibi
+      and seen.pull(at, screening.memory) != 0
   }
 }
 
-spec fn accuses_another(film: Screening, shot_id: Int, character_id: Int) -> Bool {
-  any seen in film.sightings {
+spec fn accuses_another(screening: Screening, shot_id: Int, character_id: Int) -> Bool {
+  any seen in screening.sightings {
     seen.shot_id == shot_id
       and seen.clue.character_id != character_id
       and seen.clue.strength != :alibi
@@ -221,14 +223,14 @@ spec fn accuses_another(film: Screening, shot_id: Int, character_id: Int) -> Boo
 
 // Only an alibi can help someone to be overlooked. A shot can keep them from being suspected by an
 // alibi, or by accusing someone else.
-spec fn names_no_idle_alibi(film: Screening, mark: Mark, beats: [Beat]) -> Bool {
+spec fn names_no_idle_alibi(screening: Screening, mark: Mark, beats: [Beat]) -> Bool {
   id = mark.goal.character_id
   every shot_id: Int {
-    is_telling = any beat in beats { has_telling_alibi(film, shot_id, id, beat.at) }
+    is_telling = any beat in beats { has_telling_alibi(screening, shot_id, id, beat.at) }
     match mark.goal.aim {
       :conceal | :clear => if mark.helped.has(shot_id) { is_telling }
       :mislead | :unmask => if mark.hurt.has(shot_id) {
-        is_telling or accuses_another(film, shot_id, id)
+        is_telling or accuses_another(screening, shot_id, id)
       }
       :plant => true
     }

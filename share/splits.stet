@@ -108,9 +108,9 @@ proof fn same_build_up(clips: [Clip], parts: [Clip], at: Int) {
 }
 
 proof fn judged_by_time(brief: Brief, clips: [Clip]) {
-  spec film = screen(brief, clips)
-  claim every index, beat in film.beats {
-    (beat.frame.position < film.final_shot_start) == (index < build_up(clips))
+  spec screening = screen(brief, clips)
+  claim every index, beat in screening.beats {
+    (beat.frame.position < screening.final_shot_start) == (index < build_up(clips))
   }
 }
 
@@ -145,7 +145,7 @@ proof fn same_planting(brief: Brief, clips: [Clip], parts: [Clip], at: Int, char
 
 // ## The marks and the score
 
-// Two films in which the viewer thinks the same in each second, and the final shot begins together.
+// The viewer thinks the same in each second of both, and their final shots begin together.
 spec fn look_alike(one: Screening, other: Screening) -> Bool {
   one.beats.size == other.beats.size and every index, beat in one.beats {
     beat.levels == other.beats[index].levels
@@ -155,7 +155,7 @@ spec fn look_alike(one: Screening, other: Screening) -> Bool {
   }
 }
 
-proof fn same_film(brief: Brief, clips: [Clip], parts: [Clip], at: Int) {
+proof fn same_screening(brief: Brief, clips: [Clip], parts: [Clip], at: Int) {
   require is_split(clips, parts, at)
   require screen(brief, clips) returns _, screen(brief, parts) returns _
   claim look_alike(screen(brief, clips), screen(brief, parts))
@@ -213,7 +213,7 @@ proof fn same_mark(brief: Brief, clips: [Clip], parts: [Clip], at: Int, one: Mar
     same_planting(brief, clips, parts, at, id)
   } else {
     (before, after) = (screen(brief, clips), screen(brief, parts))
-    same_film(brief, clips, parts, at)
+    same_screening(brief, clips, parts, at)
     same_judged_beats(before, after, aim)
     same_counts(brief, judged_beats(before, aim), judged_beats(after, aim), id)
   }
@@ -254,6 +254,6 @@ pub proof fn a_split_changes_nothing(
   if parts == clips { return }
   at = clips.find(clip) else return
   same_time(clips, parts, at)
-  same_film(brief, clips, parts, at)
+  same_screening(brief, clips, parts, at)
   same_score(brief, clips, parts, at)
 }

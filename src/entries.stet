@@ -11,6 +11,8 @@ import ./access
 import ./account
 import ./state { database, Entry, State }
 
+// An Entry as it's sent to the page. Apart from prose, `film` always means one of these, and what
+// the viewer makes of its clips is a Screening.
 pub data Film { title: Title, clips: List<Clip>, score: Int, handed_in: Moment }
 
 fn Film.new(entry: Entry) -> Film {

@@ -6,9 +6,9 @@ import ../../share/screening { Screening }
 import ../../share/viewer { Sighting, threshold }
 import ./story_parts { Who, color_of, signed, timecode }
 
-// The most points that a chart of this film has room for.
-pub fn ceiling(film: Screening) -> Int {
-  peak = film.beats.filter_map(beat => beat.levels.max()).max() else 0
+// The most points that a chart of this screening has room for.
+pub fn ceiling(screening: Screening) -> Int {
+  peak = screening.beats.filter_map(beat => beat.levels.max()).max() else 0
   max(peak.ceil_div(40), 2) * 40
 }
 
@@ -28,14 +28,22 @@ fn ticks(length: Int) -> List<Int> {
 }
 
 // `now` is the playhead, which follows the pointer. The film mustn't be empty.
-pub view Chart(brief: Brief, clips: [Clip], film: Screening, top: Int, now: Int, on.seek: Int) {
-  live length = film.beats.size
+pub view Chart(
+  brief: Brief,
+  clips: [Clip],
+  screening: Screening,
+  top: Int,
+  now: Int,
+  on.seek: Int,
+) {
+  live length = screening.beats.size
 
   <div class="chart">
     <ul class="legend">
       for billing, character in brief.story.cast {
         <li>
-          <Who brief={brief} id={character.id}/> " " <b>{film.beats[now - 1].levels[billing]}</b>
+          <Who brief={brief} id={character.id}/> " "
+          <b>{screening.beats[now - 1].levels[billing]}</b>
         </li>
       }
     </ul>
@@ -50,10 +58,10 @@ pub view Chart(brief: Brief, clips: [Clip], film: Screening, top: Int, now: Int,
         (event.x * F64(@length) / event.width + 1.0).to_int_clamped(1, @length)
       )}
     >
-      <Lines brief={brief} clips={clips} film={film} top={top}/>
+      <Lines brief={brief} clips={clips} screening={screening} top={top}/>
       <div class="playhead" style.left="{percent(F64(now) - 0.5, @length)}%"></div>
-      for seen in film.sightings key (seen.position, seen.clue.id) {
-        <ClueDot brief={brief} film={film} seen={seen} top={top}/>
+      for seen in screening.sightings key (seen.position, seen.clue.id) {
+        <ClueDot brief={brief} screening={screening} seen={seen} top={top}/>
       }
     </div>
     <div class="times" aria-hidden="true">
@@ -61,7 +69,7 @@ pub view Chart(brief: Brief, clips: [Clip], film: Screening, top: Int, now: Int,
         <span style.left="{percent(F64(second) - 0.5, @length)}%">{timecode(second)}</span>
       }
     </div>
-    <SuspectBand brief={brief} film={film}/>
+    <SuspectBand brief={brief} screening={screening}/>
     <ol class="band shots" aria-label="Shots">
       for position, clip in clips key position {
         title = brief.shot_title(clip.shot_id)
@@ -74,9 +82,9 @@ pub view Chart(brief: Brief, clips: [Clip], film: Screening, top: Int, now: Int,
 }
 
 // The film as a bar, in the color of whoever is suspected.
-pub view SuspectBand(brief: Brief, film: Screening) {
+pub view SuspectBand(brief: Brief, screening: Screening) {
   <ol class="band suspects" aria-hidden="true">
-    for stretch in film.stretches() {
+    for stretch in screening.stretches() {
       <li
         style.flex-grow={stretch.last - stretch.first + 1}
         data-tip={stretch.suspect.map(id => brief.name_of(id))}
@@ -94,8 +102,8 @@ view BandLabel(name: Str) {
   <b style.--letters={label(name).char_count()}>{label(name)}</b>
 }
 
-view Lines(brief: Brief, clips: [Clip], film: Screening, top: Int) {
-  live length = film.beats.size
+view Lines(brief: Brief, clips: [Clip], screening: Screening, top: Int) {
+  live length = screening.beats.size
 
   // A second's point is in its middle, so the drawing starts half a second before the first.
   <svg
@@ -110,21 +118,21 @@ view Lines(brief: Brief, clips: [Clip], film: Screening, top: Int) {
     }
     <line class="threshold" x1="0.5" x2={F64(@length) + 0.5} y1={-threshold} y2={-threshold}/>
     for billing, character in brief.story.cast {
-      points = film.beats.map(beat => "{beat.at},{-beat.levels[billing]}").join(" ")
+      points = screening.beats.map(beat => "{beat.at},{-beat.levels[billing]}").join(" ")
       <polygon class="cast-{billing}" points="1,0 {points} {@length},0"/>
       <polyline class="cast-{billing}" points={points}/>
     }
   </svg>
 }
 
-view ClueDot(brief: Brief, film: Screening, seen: Sighting, top: Int) {
+view ClueDot(brief: Brief, screening: Screening, seen: Sighting, top: Int) {
   live billing = color_of(brief, seen.clue.character_id)
-  live level = film.beats[seen.at - 1].levels[@billing]
+  live level = screening.beats[seen.at - 1].levels[@billing]
 
   <i
     class="dot cast-{@billing}"
     class.alibi={seen.clue.strength == :alibi}
-    style.left="{percent(F64(seen.at) - 0.5, film.beats.size)}%"
+    style.left="{percent(F64(seen.at) - 0.5, screening.beats.size)}%"
     style.bottom="{percent(F64(@level), top)}%"
     data-tip="{timecode(seen.at)} {brief.shot_title(seen.shot_id)}: {seen.clue.detail} ({signed(seen.clue.strength.points)})"
   ></i>

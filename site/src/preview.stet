@@ -15,7 +15,7 @@ table Report | label: Str {
 }
 
 pub view Preview(brief: Brief, clips: [Clip]) {
-  live film = screen(brief, clips)
+  live screening = screen(brief, clips)
   var playhead = 1
   var is_playing = false
   var report = Report.goals
@@ -27,18 +27,18 @@ pub view Preview(brief: Brief, clips: [Clip]) {
   }
 
   <div class="card stack preview">
-    if @film.beat_near(@playhead) is some(beat) {
+    if @screening.beat_near(@playhead) is some(beat) {
       <Chart
         brief={brief}
         clips={clips}
-        film={@film}
-        top={ceiling(@film)}
+        screening={@screening}
+        top={ceiling(@screening)}
         now={beat.at}
         on.seek={if not @is_playing { @playhead = value }}
       />
       <Transport
         now={beat.at}
-        length={@film.beats.size}
+        length={@screening.beats.size}
         is_playing={edit @is_playing}
         on.seek={@playhead = value}
       />
@@ -53,17 +53,17 @@ pub view Preview(brief: Brief, clips: [Clip]) {
       </tabs.Tabs>
       <tabs.Panel id="report" class="stack">
         match @report {
-          :goals => <Marks brief={brief} marks={scoring.marks(brief, @film)}/>
+          :goals => <Marks brief={brief} marks={scoring.marks(brief, @screening)}/>
           :watch => {
-            <Monitor brief={brief} film={@film} beat={beat}/>
-            <Mind brief={brief} film={@film} beat={beat}/>
+            <Monitor brief={brief} screening={@screening} beat={beat}/>
+            <Mind brief={brief} screening={@screening} beat={beat}/>
           }
-          :turns => <Turns brief={brief} film={@film} on.seek={@playhead = value}/>
+          :turns => <Turns brief={brief} screening={@screening} on.seek={@playhead = value}/>
         }
       </tabs.Panel>
     } else {
       <p class="empty">"The viewer is waiting for the first shot."</p>
-      <Marks brief={brief} marks={scoring.marks(brief, @film)}/>
+      <Marks brief={brief} marks={scoring.marks(brief, @screening)}/>
     }
   </div>
 }

@@ -8,11 +8,11 @@ import ./story_parts { color_of, timecode }
 // A clue's subtitle stays for this many seconds, so that there's time to read it.
 const subtitle_seconds = 4
 
-pub view Monitor(brief: Brief, film: Screening, beat: Beat) {
+pub view Monitor(brief: Brief, screening: Screening, beat: Beat) {
   // A cut to another shot ends a subtitle, and a split doesn't.
-  live subtitles = film.sightings.filter(seen => {
+  live subtitles = screening.sightings.filter(seen => {
     seen.at <= beat.at < seen.at + subtitle_seconds
-      and film.beats[seen.at - 1..beat.at].all(since => since.frame.shot_id == seen.shot_id)
+      and screening.beats[seen.at - 1..beat.at].all(since => since.frame.shot_id == seen.shot_id)
   })
 
   if find_shot(brief.shots, beat.frame.shot_id) is some(shot) {

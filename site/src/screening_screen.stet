@@ -92,7 +92,7 @@ view Feature(
   on.point: Int,
 ) {
   live clips = standing.film.clips
-  live film = screen(brief, @clips)
+  live screening = screen(brief, @clips)
 
   <article class="card feature" aria-label={standing.film.title}>
     <div class="credits">
@@ -102,16 +102,16 @@ view Feature(
       </hgroup>
       <p class="score"><strong>{standing.film.score}</strong> " out of 100"</p>
     </div>
-    if @film.beat_near(playhead) is some(beat) {
+    if @screening.beat_near(playhead) is some(beat) {
       <div class="parts">
         <div class="stack">
-          <Monitor brief={brief} film={@film} beat={beat}/>
-          <Mind brief={brief} film={@film} beat={beat}/>
+          <Monitor brief={brief} screening={@screening} beat={beat}/>
+          <Mind brief={brief} screening={@screening} beat={beat}/>
         </div>
         <Chart
           brief={brief}
           clips={@clips}
-          film={@film}
+          screening={@screening}
           top={top}
           now={beat.at}
           on.seek={on.point(value)}
@@ -119,13 +119,13 @@ view Feature(
         <div class="stack">
           <h3>"Against the assignment"</h3> <Marks
             brief={brief}
-            marks={scoring.marks(brief, @film)}
+            marks={scoring.marks(brief, @screening)}
           />
         </div>
         <div class="stack">
           <h3>"As the viewer saw it"</h3> <Turns
             brief={brief}
-            film={@film}
+            screening={@screening}
             on.seek={on.seek(value)}
           />
         </div>

@@ -124,7 +124,7 @@ view StandingsTable(id: Text, brief: Brief, standings: List<Standing>) {
           tabindex="-1"
           aria-label="Watch {row.title}"
         >
-          <SuspectBand brief={brief} film={screen(brief, row.clips)}/>
+          <SuspectBand brief={brief} screening={screen(brief, row.clips)}/>
         </a>
         "handed_in" => <RelativeTime at={row.handed_in} is_past={true}/>
         "seconds" => "{row.seconds} s"

@@ -41,10 +41,10 @@ pub view Marks(brief: Brief, marks: [Mark]) {
 }
 
 // Each character's suspicion in one second, and what's left of each clue behind it.
-pub view Mind(brief: Brief, film: Screening, beat: Beat) {
+pub view Mind(brief: Brief, screening: Screening, beat: Beat) {
   <ul class="mind" aria-label="Suspicion at {timecode(beat.at)}">
     for billing, character in brief.story.cast {
-      reasons = film.reasons(character.id, beat.at)
+      reasons = screening.reasons(character.id, beat.at)
       <li class="cast-{billing}" class.suspected={beat.suspect == character.id}>
         <Who brief={brief} id={character.id}/>
         " "
@@ -59,9 +59,9 @@ pub view Mind(brief: Brief, film: Screening, beat: Beat) {
 }
 
 // The film as a list of the times that the viewer changed their mind.
-pub view Turns(brief: Brief, film: Screening, on.seek: Int) {
+pub view Turns(brief: Brief, screening: Screening, on.seek: Int) {
   <ol class="turns" aria-label="Turns">
-    for stretch in film.stretches() {
+    for stretch in screening.stretches() {
       <li>
         <button class="link" on.click={on.seek(stretch.first)}>
           "{timecode(stretch.first)}–{timecode(stretch.last)}"
