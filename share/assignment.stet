@@ -15,6 +15,7 @@ pub data Goal { key id: RowId, aim: Aim = :mislead, character_id: Int }
 
 pub type Goals = List<Goal> where it.size <= 5, "An assignment can have up to 5 goals."
 
+// A limit on a cut's running time, in seconds. The saved briefs know it by this name.
 pub type RunningTime = Int where 2 <= it <= 300, "Enter a number from 2 to 300."
 
 pub type ClipCount = Int where 1 <= it <= 4, "Enter a number from 1 to 4."

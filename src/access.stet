@@ -146,7 +146,7 @@ pub spec fn is_saved(db: State, id: Str, editor_id: Str, cut: Entry) -> Bool {
 // ## Private rows
 // main.stet lists these functions as the only ones that can look inside a private row.
 
-pub fn own_bench(db: State, user: User, id: Str) -> List<Clip> {
+pub fn own_work(db: State, user: User, id: Str) -> List<Clip> {
   claim if not result.is_empty() { db.benches.row((id, user.id))?.owner == user.id }
 
   // An editor always gets back the work that was saved.

@@ -41,7 +41,7 @@ export query list(user: User, db: State) -> List<ListedContest> {
     shot_count: saved.brief.shots.size,
     cut_count: db.entries.count_under(id),
     my_score: access.entry(db, user, id, user.id)?.score,
-    has_started: not access.own_bench(db, user, id).is_empty(),
+    has_started: not access.own_work(db, user, id).is_empty(),
   })
 
   listed.sorted_by(contest => contest.since).reversed()
@@ -72,7 +72,7 @@ export query one(user: User, db: State, id: Text) -> ShownContest {
     is_mine: access.is_mentor_of(user, saved),
     may_enter: access.entry_refusal(user, saved) is none,
     may_watch: access.may_watch_all(user, saved),
-    has_started: not access.own_bench(db, user, id).is_empty(),
+    has_started: not access.own_work(db, user, id).is_empty(),
     cut_count: db.entries.count_under(id),
     still_needed: review.still_needed(saved.brief),
   }

@@ -23,7 +23,7 @@ import ./state { database }
 // Only these can look inside a private row. Those in access.stet have claims about whom they do
 // that for, and the invariants show nothing to anyone.
 claim never uses private_rows.read_as except [
-  access.own_bench,
+  access.own_work,
   access.entry,
   access.note,
   state.State.invariants,

@@ -142,7 +142,7 @@ pub fn no_list_tells(edit db: State, user: User, secret: Secret) -> Proof fails 
   // The user's own cut and work in each are the same too.
   prove every (id, _) in listed {
     identical(access.entry(was, user, id, user.id), access.entry(db, user, id, user.id))
-      and access.own_bench(was, user, id) == access.own_bench(db, user, id)
+      and access.own_work(was, user, id) == access.own_work(db, user, id)
   }
 
   after = outcome(() => contests.list(user, db))

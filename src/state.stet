@@ -21,7 +21,8 @@ pub type Stage = draft | open | closed
 // `since` is when the contest reached its stage.
 pub data Contest { mentor_id: Text, brief: Brief, stage: Stage = :draft, since: Moment }
 
-// An editor's work in progress, which may be any length.
+// An editor's work in progress, which may be any length. Elsewhere it's just called work. This
+// type, its table and the calls in bench.stet keep the word bench, since they're saved or sent.
 pub data Bench { clips: List<Clip> }
 
 // A cut that has been handed in. Its score is saved so that no list has to screen it again.

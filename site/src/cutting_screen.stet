@@ -57,7 +57,7 @@ view CuttingScreen(id: Text) at "/contests/{id}/cutting-room" in Shell {
   if @contest.is_mine {
     <TryOut contest={@news.contest} record={@news.record} hold={@hold}/>
   } else if @contest.may_enter {
-    <Bench
+    <EditorsRoom
       contest={@news.contest}
       work={@news.work}
       is_saving={not @unsaved.is_empty()}
@@ -95,7 +95,8 @@ fn fate(film: Film?, clips: [Clip]) -> Text {
   "This differs from the cut that you handed in, “{entered.title}”, which scored {entered.score}."
 }
 
-view Bench(
+// An editor's room in an open contest, where each edit is saved and the work can be handed in.
+view EditorsRoom(
   contest: ShownContest,
   work: List<Clip>,
   is_saving: Bool,

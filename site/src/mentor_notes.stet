@@ -14,7 +14,7 @@ import ../../src/notes { ShownNote }
 // The two are one draft, so that whatever brings the text back brings its cut too.
 data Writing { text: Prose, begun_on: List<Clip>? = none }
 
-pub view NoteForm(id: Text, standing: Standing, note: ShownNote) {
+pub view NoteForm(id: Text, standing: Standing, credit: Text, note: ShownNote) {
   var draft = Draft.of(Writing { text: note.text })
   live is_empty = @draft.text.text().is_blank()
   live is_begun = not @is_empty and @draft.text.text() != note.text
@@ -44,7 +44,7 @@ pub view NoteForm(id: Text, standing: Standing, note: ShownNote) {
   >
     <div>
       <label>
-        "Your note to {standing.editor}"
+        "Your note to {credit}"
         <textarea
           value={edit @draft.text}
           rows="2"

@@ -9,7 +9,7 @@ import ../../src/entries { Standing }
 import ../../src/notes
 import ./chart { Chart, ceiling }
 import ./contest_header { ContestHeader }
-import ./credits { with_addresses }
+import ./credits { Credits }
 import ./layout { Shell }
 import ./mentor_notes { MentorNote, NoteForm }
 import ./projector { Monitor, Transport }
@@ -23,9 +23,9 @@ view ScreeningScreen(
 ) at "/contests/{id}/cuts/{editor_id}" in Shell {
   live contest = await Server.contests.one(id)
   live is_mentor = Server.account.is_mentor()
-  live ranked = await Server.entries.standings(id)
+  live standings = await Server.entries.standings(id)
   live addresses = await Server.entries.addresses(id)
-  live standings = with_addresses(@ranked, @addresses)
+  live credits = Credits(@addresses)
   live note = await Server.notes.about(id, editor_id)
   live others = @standings.filter(it => it.editor_id != editor_id)
   live rival = @others.filter(it => it.editor_id == @against)
@@ -34,27 +34,29 @@ view ScreeningScreen(
   <ContestHeader contest={@contest} is_mentor={@is_mentor}/>
   if @standings.first_where(it => it.editor_id == editor_id) is some(chosen) {
     if chosen.is_mine { <MentorNote mentor={@contest.mentor} note={@note}/> }
-    <Bill brief={@contest.brief} shown={[chosen] + @rival}>
+    <Bill brief={@contest.brief} shown={[chosen] + @rival} credits={@credits}>
       if not @others.is_empty() {
         <label class="compare">
           "Compare with"
           <select value={edit @against}>
             <option value="">"No other cut"</option>
             for other in @others {
-              <option value={other.editor_id}>"{other.film.title} ({other.editor})"</option>
+              <option value={other.editor_id}>"{other.film.title} ({@credits.of(other)})"</option>
             }
           </select>
         </label>
       }
     </Bill>
-    if @contest.is_mine { <NoteForm id={id} standing={chosen} note={@note}/> }
+    if @contest.is_mine {
+      <NoteForm id={id} standing={chosen} credit={@credits.of(chosen)} note={@note}/>
+    }
   } else {
     <p class="empty">"There's no such cut. Its editor may have withdrawn it."</p>
   }
 }
 
 // Cuts that are compared share a scale and a playhead. `children` go beside the scrubber.
-view Bill(brief: Brief, shown: [Standing], children: view()) {
+view Bill(brief: Brief, shown: [Standing], credits: Credits, children: view()) {
   live top = shown.map(it => ceiling(screen(brief, it.film.clips))).max() else 0
   live length = shown.map(it => running_time(it.film.clips)).max() else 0
   var playhead = 1
@@ -74,6 +76,7 @@ view Bill(brief: Brief, shown: [Standing], children: view()) {
       <Feature
         brief={brief}
         standing={standing}
+        credit={credits.of(standing)}
         top={@top}
         playhead={@playhead}
         on.seek={@playhead = value}
@@ -86,6 +89,7 @@ view Bill(brief: Brief, shown: [Standing], children: view()) {
 view Feature(
   brief: Brief,
   standing: Standing,
+  credit: Text,
   top: Int,
   playhead: Int,
   on.seek: Int,
@@ -98,7 +102,7 @@ view Feature(
     <div class="credits">
       <hgroup>
         <h2>{standing.film.title}</h2>
-        <p>"Cut by {standing.editor} · {running_time(@clips)} s · place {standing.place}"</p>
+        <p>"Cut by {credit} · {running_time(@clips)} s · place {standing.place}"</p>
       </hgroup>
       <p class="score"><strong>{standing.film.score}</strong> " out of 100"</p>
     </div>

@@ -12,7 +12,7 @@ import ../../src/entries { Standing }
 import ../../src/notes
 import ./chart { SuspectBand }
 import ./contest_header { ContestHeader }
-import ./credits { with_addresses }
+import ./credits { Credits }
 import ./footage_use { FootageUse }
 import ./layout { Shell }
 import ./mentor_notes { MentorNote }
@@ -20,9 +20,9 @@ import ./mentor_notes { MentorNote }
 view StandingsScreen(id: Text) at "/contests/{id}/cuts" in Shell {
   live contest = await Server.contests.one(id)
   live is_mentor = Server.account.is_mentor()
-  live ranked = await Server.entries.standings(id)
+  live standings = await Server.entries.standings(id)
   live addresses = await Server.entries.addresses(id)
-  live standings = with_addresses(@ranked, @addresses)
+  live credits = Credits(@addresses)
   live note = await Server.notes.mine(id)
   live is_closed = @contest.stage == :closed
 
@@ -35,18 +35,18 @@ view StandingsScreen(id: Text) at "/contests/{id}/cuts" in Shell {
     </p>
   } else {
     if @is_closed {
-      <Winners id={id} winners={@standings.filter(it => it.place == 1)}/>
+      <Winners id={id} winners={@standings.filter(it => it.place == 1)} credits={@credits}/>
     } else {
       <p class="alert">
         "Only you can see these until you close the contest. Editors can still replace them."
       </p>
     }
-    <StandingsTable id={id} brief={@contest.brief} standings={@standings}/>
+    <StandingsTable id={id} brief={@contest.brief} standings={@standings} credits={@credits}/>
     <FootageUse brief={@contest.brief} cuts={@standings.map(it => copy it.film.clips)}/>
   }
 }
 
-view Winners(id: Text, winners: List<Standing>) {
+view Winners(id: Text, winners: List<Standing>, credits: Credits) {
   <div class="card winners">
     <Icon name={icons.trophy} class="trophy"/>
     <div>
@@ -56,7 +56,7 @@ view Winners(id: Text, winners: List<Standing>) {
       for winner in winners {
         <p>
           <a href="/contests/{id}/cuts/{winner.editor_id}">{winner.film.title}</a>
-          " cut by {winner.editor}"
+          " cut by {credits.of(winner)}"
         </p>
       }
     </div>
@@ -70,7 +70,7 @@ data Row {
   editor_id: Text,
   place: Int,
   title: Text,
-  editor: Text,
+  credit: Text,
   is_mine: Bool,
   clips: List<Clip>,
   seconds: Int,
@@ -80,14 +80,14 @@ data Row {
 
 Row is fields.Fields
 
-fn Row.new(standing: Standing) -> Row {
-  Standing { editor_id, editor, is_mine, place, film } = standing
+fn Row.new(standing: Standing, credit: Str) -> Row {
+  Standing { editor_id, is_mine, place, film, .. } = standing
   seconds = running_time(film.clips)
   Row {
     editor_id,
     place,
     title: film.title,
-    editor,
+    credit,
     is_mine,
     clips: film.clips,
     seconds,
@@ -96,27 +96,27 @@ fn Row.new(standing: Standing) -> Row {
   }
 }
 
-view StandingsTable(id: Text, brief: Brief, standings: List<Standing>) {
+view StandingsTable(id: Text, brief: Brief, standings: List<Standing>, credits: Credits) {
   live columns = [
     data_table.column("place", "Place", width: 80),
     data_table.column("title", "Film"),
-    data_table.column("editor", "Editor"),
+    data_table.column("credit", "Editor"),
     data_table.column("clips", "Whom the viewer suspects", sortable: false, width: 380),
     data_table.column("handed_in", "Handed in"),
     data_table.column("seconds", "Length", numeric: true),
     data_table.column("score", "Score", numeric: true),
   ]
-  live rows = standings.map(standing => Row(standing))
+  live rows = standings.map(standing => Row(standing, credits.of(standing)))
   live table = data_table.table(@rows, row => row.editor_id, @columns, default_sort: "place")
 
   <data_table.Table table={@table} label="Cuts">
     view cell(row, field) {
       match field {
         "title" => <a class="row-link" href="/contests/{id}/cuts/{row.editor_id}">{row.title}</a>
-        "editor" => if row.is_mine {
-          <strong>"{row.editor} (you)"</strong>
+        "credit" => if row.is_mine {
+          <strong>"{row.credit} (you)"</strong>
         } else {
-          <span class="editor">{row.editor}</span>
+          <span class="editor">{row.credit}</span>
         }
         "clips" => <a
           class="over-row"
